@@ -1,0 +1,88 @@
+// The rule for races.
+import ./access { Access, is_same_object }
+import ./order { Order, is_chained }
+
+// What an event touches, and the locks that its thread holds meanwhile.
+pub data Footprint { accesses: List<Access>, locks: List<Text> = [] }
+
+// Two events, by their positions in an Order.
+pub data Pair { first: Size, second: Size }
+
+spec fn changes_what_is_shared(a: Footprint, b: Footprint) -> Bool {
+  any x in a.accesses {
+    any y in b.accesses {
+      is_same_object(x.place, y.place) and not (x.kind is :read and y.kind is :read)
+    }
+  }
+}
+
+spec fn is_race(footprints: [Footprint], order: Order, first: Int, second: Int) -> Bool {
+  0 <= first < second < footprints.size
+    and changes_what_is_shared(footprints[first], footprints[second])
+    and not is_chained(order.nodes, first, second)
+    and not is_chained(order.nodes, second, first)
+    and every lock in footprints[first].locks { not footprints[second].locks.has(lock) }
+}
+
+fn Footprint.conflicts_with(self, other: Footprint) -> Bool {
+  claim result == changes_what_is_shared(self, other)
+
+  @accesses.any(mine => other.accesses.any(theirs => mine.conflicts_with(theirs)))
+}
+
+fn Footprint.shares_lock_with(self, other: Footprint) -> Bool {
+  @locks.any(lock => other.locks.has(lock))
+}
+
+// Returns the pairs of events that conflict, with neither a chain nor a lock to protect them.
+pub fn find(footprints: [Footprint], order: Order) -> List<Pair> {
+  require footprints.size == order.nodes.size
+  claim every pair in result { is_race(footprints, order, pair.first, pair.second) }
+  claim every second in 0..footprints.size {
+    every first in 0..second {
+      if is_race(footprints, order, first, second) { result.has(Pair { first, second }) }
+    }
+  }
+
+  // A thread is never blamed for racing with itself.
+  claim every pair in result {
+    order.nodes[pair.first].thread != order.nodes[pair.second].thread
+  }
+
+  var races = List<Pair>()
+  for at in 0..footprints.size {
+    invariant every second in 0..at {
+      every first in 0..second {
+        if is_race(footprints, order, first, second) { races.has(Pair { first, second }) }
+      }
+    }
+
+    races.append(races_with(footprints, order, at))
+  }
+
+  races
+}
+
+// Returns the races between one event and those before it.
+fn races_with(footprints: [Footprint], order: Order, second: Size) -> List<Pair> {
+  require second < footprints.size == order.nodes.size
+  claim every pair in result { is_race(footprints, order, pair.first, pair.second) }
+  claim every first in 0..second {
+    if is_race(footprints, order, first, second) { result.has(Pair { first, second }) }
+  }
+
+  var races = List<Pair>()
+  for first in 0..second {
+    invariant every done in 0..first {
+      if is_race(footprints, order, done, second) { races.has(Pair { first: done, second }) }
+    }
+
+    if order.leads(first, second) { continue }
+    if not footprints[first].conflicts_with(footprints[second]) { continue }
+    if not footprints[first].shares_lock_with(footprints[second]) {
+      races.push(Pair { first, second })
+    }
+  }
+
+  races
+}
