@@ -1,0 +1,45 @@
+// Reads a statement that's written in words, such as "wait for done" or "write 1 to x".
+import ./reference
+import ./tokens { closing_bracket, is_name, is_word, token_at }
+import ./vocabulary { Action, Verb }
+
+fn is_filler(verb: Verb, word: Str) -> Bool {
+  word is "the" | "for" | "on" | "up" | "to" | "from"
+    or (verb is :lock | :unlock and word is "lock" | "mutex")
+}
+
+// Whether what follows the object is only a value or a remark. Anything more might be another
+// action, so it's better not to understand the statement than to drop that part of it.
+fn is_remark(rest: [Text]) -> Bool {
+  match rest {
+    [] | ["."] => true
+    ["(", ..] => closing_bracket(rest, 0) == rest.size - 1
+    ["=" | "==" | "->" | ":" | "to" | "as", ..] => is_constant(rest[1..])
+    else => false
+  }
+}
+
+fn is_constant(tokens: [Text]) -> Bool {
+  unsigned = tokens.strip_prefix(["-"]) else tokens
+  word = unsigned.first() else return false
+  rest = unsigned[1..]
+  is_value = not is_name(word) or word == word.upper_ascii() or word is "true" | "false" | "null"
+  is_word(word) and is_value and (rest.is_empty() or (rest[0] == "(" and is_remark(rest)))
+}
+
+// Where the object's name starts, after the verb and words such as "for the" or "1 to".
+fn object_start(verb: Verb, tokens: [Text]) -> Size {
+  has_value_first = tokens[0].lower_ascii() is "write" | "writes" | "store" | "stores"
+    and token_at(tokens, 2) is "to" | "into"
+    and is_constant(tokens[1..2])
+  var at = if has_value_first { 3 } else { 1 }
+  while is_filler(verb, token_at(tokens, at)) and is_name(token_at(tokens, at + 1)) { at += 1 }
+  at
+}
+
+pub fn parse(tokens: [Text]) -> Action? {
+  verb = try vocabulary.verb(token_at(tokens, 0))
+  if tokens.size == 1 { return verb.alone() }
+  subject = try reference.parse(tokens, object_start(verb, tokens))
+  if is_remark(tokens[subject.end..]) { verb.applied_to(subject) } else { none }
+}

@@ -1,0 +1,82 @@
+// Splits a step's text into words and operators, leaving out its comments.
+import scan
+import unicode
+
+const word_bytes = ascii_set_where(c => c is 'a'..='z' | 'A'..='Z' | '0'..='9' | '_')
+
+// Where one operator begins with another, the longer has to be listed first.
+const operators: List<Text> = [
+  "<<=", ">>=", "->", "==", "!=", "<=", ">=", "+=", "-=", "*=", "/=", "%=", "|=", "&=", "^=", "++",
+  "--", "&&", "||",
+]
+
+fn is_word_char(c: Char) -> Bool {
+  (Int(c) < 128 and word_bytes.has(u8(Int(c)))) or unicode.is_letter(c)
+}
+
+pub fn is_word(token: Str) -> Bool { token.chars.first() is some(c) and is_word_char(c) }
+
+pub fn is_name(token: Str) -> Bool { is_word(token) and not token[0].is_digit() }
+
+// Returns the token at a position, which is empty before the first and after the last.
+pub fn token_at(tokens: [Text], at: Int) -> Str {
+  if 0 <= at < tokens.size { tokens[at] } else { "" }
+}
+
+// Skips a comment, if one is next. A label such as [1] is one too, unless it indexes a name.
+fn skip_comment(edit scanner: scan.Scanner, follows_space: Bool) -> Bool {
+  if scanner.eat("//") or (follows_space and scanner.eat("#")) {
+    _ = scanner.eat_until('\n')
+  } else if scanner.eat("/*") {
+    _ = scanner.eat_until_text("*/")
+    _ = scanner.eat("*/")
+  } else if follows_space and scanner.eat("[") {
+    _ = scanner.eat_until(']')
+    _ = scanner.eat("]")
+  } else {
+    return false
+  }
+
+  true
+}
+
+fn next_token(edit scanner: scan.Scanner) -> Text {
+  start = scanner.offset()
+  if scanner.eat("\"") {
+    _ = scanner.eat_until('"')
+    _ = scanner.eat("\"")
+  } else if scanner.eat_chars_while(is_word_char).is_empty() {
+    for operator in operators {
+      if scanner.eat(operator) { return operator }
+    }
+
+    _ = scanner.next()
+  }
+
+  scanner.text_since(start)
+}
+
+pub fn split(text: Str) -> List<Text> {
+  var scanner = scan.new(text), tokens = List<Text>()
+  loop {
+    follows_space = not scanner.eat_while(" ").is_empty() or scanner.offset() == 0
+    if scanner.is_at_end() { return tokens }
+    if not skip_comment(edit scanner, follows_space) { tokens.push(next_token(edit scanner)) }
+  }
+}
+
+// Returns the position of the bracket that closes the one at `open`.
+pub fn closing_bracket(tokens: [Text], open: Size) -> Size? {
+  var depth = 0
+  for at in open..tokens.size {
+    if tokens[at] is "(" | "[" { depth += 1 }
+    if tokens[at] is ")" | "]" { depth -= 1 }
+    if depth == 0 { return at }
+  }
+
+  none
+}
+
+expect split("p->n += a[i] /* why */ [1] // more") == ["p", "->", "n", "+=", "a", "[", "i", "]"]
+expect split(`log("x = 1") # größe`) == ["log", "(", `"x = 1"`, ")"]
+expect split("größe=1") == ["größe", "=", "1"]
