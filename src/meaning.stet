@@ -1,12 +1,8 @@
 // Works out what the text of a step means.
+import ./code
 import ./phrases
 import ./tokens
-import ./vocabulary { Action }
-
-pub data Meaning {
-  actions: List<Action> = [],
-  is_complete: Bool = true,  // false if some of the text wasn't understood
-}
+import ./vocabulary { Meaning }
 
 // Whether a word only numbers or indents a step, as "2.", "(3)", "t4:" and "->" do.
 fn is_label(word: Str) -> Bool {
@@ -21,22 +17,24 @@ fn without_labels(text: Str) -> Str {
   rest
 }
 
-fn Meaning.add_statement(edit self, statement: [Text]) {
-  // Dots and braces stand for nothing that could be missed.
-  if statement.all(token => token is "." | "…" | "\{" | "}") { return }
-  if phrases.parse(statement) is some(action) {
-    @actions.push(action)
-  } else {
-    @is_complete = false
-  }
+fn of_statement(statement: [Text]) -> Meaning {
+  // These stand for nothing that could be missed.
+  if statement.all(token => token is "." | "…" | "else") { return Meaning {} }
+  if phrases.parse(statement) is some(action) { return Meaning { actions: [action] } }
+  code.parse(statement) else Meaning { is_complete: false }
 }
 
 pub fn of(text: Str) -> Meaning {
   var meaning = Meaning {}
   all_tokens = tokens.split(without_labels(text))
-  for statement in all_tokens.split_where(token => token == ";") {
-    meaning.add_statement(statement)
+  for statement in all_tokens.split_where(token => token is ";" | "\{" | "}") {
+    part = of_statement(statement)
+    meaning.actions.extend(part.actions)
+    meaning.locals.extend(part.locals)
+    if not part.is_complete { meaning.is_complete = false }
   }
 
   meaning
 }
+
+pub fn has_actions(text: Str) -> Bool { not of(text).actions.is_empty() }

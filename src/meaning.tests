@@ -17,13 +17,14 @@ fn summary(text: Str) -> Text {
     }
   }
 
+  for name in meaning.locals { parts.push("local {name}") }
   if not meaning.is_complete { parts.push("?") }
   parts.join(", ")
 }
 
 test "words touch both a name and what it points to" {
   expect summary(each("read x", "Reads the x", "accesses x", "read x -> 0")) == "read x, read *x"
-  expect summary(each("write x", "modifies x", "set x to 1", "store NULL to x", "write x = -1"))
+  expect summary(each("write x", "modifies x", "set x to 1", "store 5 to x", "write x = -1"))
     == "write x, write *x"
   expect summary("set X to 1") == "write X, write *X"
 }
@@ -48,4 +49,44 @@ test "labels and comments are left out" {
 test "what's only partly in the vocabulary isn't understood" {
   expect summary(each("ponder", "read", "free the old buffer", "lock m and write x")) == "?"
   expect summary("lock m; ponder") == "lock m, ?"
+}
+
+test "clearing or checking a pointer leaves its target alone" {
+  expect summary(each("set p to NULL", "store NULL to p", "p = NULL;")) == "write p"
+  expect summary(each("check p", "if (!p)", "p == NULL", "BUG_ON(p)")) == "read p"
+}
+
+test "assignments" {
+  expect summary(each("x = y + 1", "x += y", "x = READ_ONCE(y)", "x = 2 * y")) == "read y, write x"
+  expect summary(each("x++", "--x", "WRITE_ONCE(x, 1)", "atomic_inc(&x)")) == "write x"
+  expect summary("p->a.b = &y") == "read p, write *p.a.b"
+  expect summary("if (c) *p = 1") == "read c, read p, write *p"
+  expect summary("a[i] = 0") == "read i, read a, write *a.[i]"
+  expect summary("p = kzalloc(8)") == "read p, allocate *p, write p"
+}
+
+test "calls" {
+  expect summary(each("raw_spin_lock_irq(&m);", "pthread_mutex_lock(&m)", "m.Lock()")) == "lock m"
+  expect summary("if (p) kfree(p)") == "read p, read p, free *p"
+  expect summary("kfree(p) (too early)") == "read p, free *p"
+  expect summary("n = wait_event(q, ready)") == "wait q, read ready, write n"
+  expect summary("pthread_cond_wait(&c, &m)") == "unlock m, wait c, lock m"
+  expect summary("close() -> kfree(p)") == "read p, free *p, ?"
+}
+
+test "an unknown call is pointed out, and counts only for what it certainly touches" {
+  expect summary(each("flush(p)", "slowpath(&p->m)", "rcu_read_lock()", "kfree(get())")) == "?"
+  expect summary("flush(p->q)") == "read p, read *p.q, ?"
+  expect summary("p->run()") == "read p, read *p.run, ?"
+  expect summary("x = next(y)") == "read y, write x, ?"
+}
+
+test "declarations" {
+  expect summary(each("int t = x", "size_t t = x", "struct node *t = x"))
+    == "read x, write t, local t"
+  expect summary("local a, b") == "local a, local b"
+}
+
+test "prose isn't code" {
+  expect summary(each("sees x = 0", "struct is freed", "*** DEADLOCK ***", "if it fails")) == "?"
 }

@@ -41,5 +41,9 @@ pub fn parse(tokens: [Text]) -> Action? {
   verb = try vocabulary.verb(token_at(tokens, 0))
   if tokens.size == 1 { return verb.alone() }
   subject = try reference.parse(tokens, object_start(verb, tokens))
-  if is_remark(tokens[subject.end..]) { verb.applied_to(subject) } else { none }
+  if not is_remark(tokens[subject.end..]) { return none }
+
+  // Clearing a pointer doesn't touch what it pointed to, which may have been freed.
+  stores_null = verb is :write and tokens.any(token => token is "NULL" | "null")
+  (if stores_null { Verb.assign } else { verb }).applied_to(subject)
 }

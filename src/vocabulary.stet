@@ -6,12 +6,18 @@ pub type Sync = lock(Text) | unlock(Text) | signal(Text) | wait(Text)
 
 // One thing that a thread does. Its accesses come after a lock or a wait has ended, and before an
 // unlock or a signal.
-pub data Action { accesses: List<Access> = [], sync: Sync? = none }
+pub data Action {
+  accesses: List<Access> = [],
+  sync: Sync? = none,
+  continues_call: Bool = false,  // set if the action before it is part of the same call
+}
 
-pub type Verb = read | write | allocate | free | lock | unlock | signal | wait
+// `inspect` and `assign` read and write only the named place, and never what it points to.
+pub type Verb = read | inspect | write | assign | allocate | free | lock | unlock | signal | wait
 
 table plain_verb(word: Str) -> Verb? {
-  "read" or "load" or "use" or "check" or "test" or "access" or "dereference" => :read
+  "read" or "load" or "use" or "access" or "dereference" => :read
+  "check" or "test"                            => :inspect
   "write" or "store" or "set" or "clear" or "update" or "modify" => :write
   "increment" or "decrement" or "initialize"   => :write
   "alloc" or "allocate"                        => :allocate
@@ -30,6 +36,33 @@ pub fn verb(word: Str) -> Verb? {
   plain_verb(lower) else plain_verb(lower.trim_suffix("s")) else plain_verb(lower.trim_suffix("es"))
 }
 
+table plain_function(name: Str) -> Verb? {
+  "read_once" or "atomic_read" or "atomic_load" or "rcu_dereference" => :inspect
+  "write_once" or "atomic_set" or "atomic_store" or "rcu_assign_pointer" => :assign
+  "atomic_inc" or "atomic_dec"    => :assign
+  "kfree" or "kvfree" or "vfree" or "kfree_skb" => :free
+  "spin_lock" or "mutex_lock"     => :lock
+  "spin_unlock" or "mutex_unlock" => :unlock
+  "wake_up" or "wake_up_all" or "complete_all" or "cond_signal" or "cond_broadcast" => :signal
+  "wait_event" or "wait_for_completion" or "cond_wait" => :wait
+  else                            => none
+}
+
+// These don't change what a function does here. Each is removed once, in this order.
+const variant_suffixes: List<Text> = [
+  "_nested", "_interruptible", "_killable", "_irqsave", "_irqrestore", "_irq", "_bh",
+]
+
+// The verb for a call, which may be one of the usual C functions or any of the words.
+pub fn function(name: Str) -> Verb? {
+  lower = name.lower_ascii()
+  var stem = lower.trim_prefix("raw_").trim_prefix("pthread_")
+  for suffix in variant_suffixes { stem = stem.trim_suffix(suffix) }
+  plain_function(stem) else plain_verb(lower)
+}
+
+pub fn is_allocator(name: Str) -> Bool { name.ends_with("alloc") or name is "allocate" | "new" }
+
 // A lock or a signal that's part of an object can't be used without touching that object.
 fn synchronize(sync: Sync, subject: Reference) -> Action {
   Action { accesses: if subject.is_behind_pointer() { subject.access(:read) } else { [] }, sync }
@@ -38,6 +71,8 @@ fn synchronize(sync: Sync, subject: Reference) -> Action {
 pub fn Verb.applied_to(self, subject: Reference) -> Action {
   match self {
     :read => Action { accesses: subject.access_both(:read) }
+    :inspect => Action { accesses: subject.access(:read) }
+    :assign => Action { accesses: subject.access(:write) }
     :write => Action { accesses: subject.access_both(:write) }
     :allocate => Action { accesses: subject.access_both(:allocate) }
     :free => Action { accesses: subject.access_target(:free) }
@@ -53,6 +88,21 @@ pub fn Verb.alone(self) -> Action? {
   match self {
     :lock => Action { sync: :lock("lock") }
     :unlock => Action { sync: :unlock("lock") }
-    :read | :write | :allocate | :free | :signal | :wait => none
+    :read | :inspect | :write | :assign | :allocate | :free | :signal | :wait => none
   }
+}
+
+// A wait on a condition variable gives up its lock, and takes it back afterward.
+pub fn condition_wait(condition: Reference, lock: Reference) -> List<Action> {
+  [
+    Verb.unlock.applied_to(lock),
+    Action { ..Verb.wait.applied_to(condition), continues_call: true },
+    Action { ..Verb.lock.applied_to(lock), continues_call: true },
+  ]
+}
+
+pub data Meaning {
+  actions: List<Action> = [],
+  locals: List<Text> = [],   // the variables that it declares to be its thread's own
+  is_complete: Bool = true,  // false if some of the text wasn't understood
 }

@@ -1,0 +1,187 @@
+// Reads a statement that's written as C, such as `p->count++` or `spin_lock(&lock)`.
+//
+// Stories hold scraps of code that no C grammar would accept. So this goes through the names in
+// the statement, and tells what happens to each from the tokens on either side of it.
+import ./access { Access }
+import ./reference { Reference }
+import ./tokens { is_name, is_word, token_at }
+import ./vocabulary { Action, Meaning }
+
+fn is_condition(word: Str) -> Bool {
+  word is "if" | "while" | "return" | "assert" | "BUG_ON" | "WARN_ON"
+}
+
+fn is_keyword(word: Str) -> Bool {
+  is_condition(word)
+    or word is "else" | "struct" | "sizeof" | "new" | "likely" | "unlikely" | "NULL"
+}
+
+fn is_type(word: Str) -> Bool {
+  word is "int" | "long" | "bool" | "char" | "void" | "unsigned" | "struct" | "auto" | "local"
+    or word is "u8" | "u16" | "u32" | "u64"
+    or word.ends_with("_t")
+}
+
+fn is_assignment(token: Str) -> Bool {
+  token is "++" | "--" or (token.ends_with("=") and token is not "==" | "!=" | "<=" | ">=")
+}
+
+// Two words in a row are a sign of a sentence, and a star at the end is a sign of *emphasis*.
+fn is_prose(tokens: [Text]) -> Bool {
+  if token_at(tokens, tokens.size - 1) == "*" { return true }
+  for at in 1..tokens.size {
+    if is_word(tokens[at - 1]) and is_word(tokens[at]) and not is_keyword(tokens[at - 1]) {
+      return true
+    }
+  }
+
+  false
+}
+
+type Reader {
+  tokens: [Text],
+  meaning: Meaning = Meaning { actions: [Action {}] },
+  writes: List<Access> = [],  // These happen last, once their values are known.
+  next_name: Size = 0,        // A call has already dealt with the names before this position.
+  has_effect: Bool = false,   // Mentioning a name isn't enough to make a statement an action.
+}
+
+fn Reader.token(self, at: Int) -> Str { token_at(@tokens, at) }
+
+fn Reader.touch(edit self, accesses: [Access]) {
+  @meaning.actions[@meaning.actions.size - 1].accesses.extend(accesses)
+}
+
+fn Reader.perform(edit self, action: Action) {
+  @has_effect = true
+  if action.sync is none { @touch(action.accesses) } else { @meaning.actions.push(action) }
+}
+
+// Returns the argument that starts at a position, if it's just the name of an object.
+fn Reader.argument(edit self, start: Size) -> Reference? {
+  argument = try reference.parse(@tokens, start)
+  if @token(argument.end) is not "," | ")" { return none }
+  @next_name = start
+  while not is_name(@token(@next_name)) { @next_name += 1 }
+  @next_name += 1
+  argument
+}
+
+// Returns false if the call isn't in the vocabulary.
+fn Reader.read_call(edit self, start: Size, open: Size) -> Bool {
+  name = @tokens[open - 1]
+  if vocabulary.is_allocator(name) and @token(start - 1) is "=" | "new" { return true }
+  verb = vocabulary.function(name) else return false
+  has_arguments = @token(open + 1) != ")"
+  if start < open - 1 {
+    // In a method's call, such as `m.lock()`, the object comes first.
+    if has_arguments { return false }
+    @perform(verb.applied_to(reference.parse(@tokens[..open - 2], start) else return false))
+  } else if not has_arguments {
+    @perform(verb.alone() else return false)
+  } else {
+    subject = @argument(open + 1) else return false
+    if name.ends_with("cond_wait") and @token(subject.end) == "," {
+      lock = @argument(subject.end + 1) else return false
+      for action in vocabulary.condition_wait(subject, lock) { @perform(action) }
+    } else {
+      @perform(verb.applied_to(subject))
+    }
+  }
+
+  true
+}
+
+// Whether the operator at a position has no left side, as in `&x` but not in `y & x`.
+fn Reader.is_unary(self, at: Int) -> Bool {
+  before = @token(at - 1)
+  is_keyword(before) or not (is_word(before) or before is ")" | "]")
+}
+
+fn Reader.read_value(edit self, value: Reference) {
+  @touch(value.access(:read))
+  if value.is_behind_pointer() { @has_effect = true }
+}
+
+fn Reader.read_name(edit self, at: Size) {
+  plain = reference.parse(@tokens, at) else panic("a name is a reference")
+  next = @token(plain.end)
+  if next == "(" {
+    if @read_call(at, plain.end) { return }
+    @meaning.is_complete = false
+    if plain.is_behind_pointer() { @read_value(plain) }
+    return
+  }
+
+  var start = at
+  while @token(start - 1) == "*" { start -= 1 }
+  if not is_assignment(next) and not @is_unary(start) { start = min(start + 1, at) }
+  named = reference.parse(@tokens, start) else panic("stars and a name are a reference")
+  if is_assignment(next) or @token(start - 1) is "++" | "--" {
+    if next == "=" and vocabulary.is_allocator(@token(plain.end + 1)) {
+      @writes.extend(named.access_target(:allocate))
+    }
+
+    @writes.extend(named.access(:write))
+    @has_effect = true
+  } else if @token(start - 1) == "&" and @is_unary(start - 1) {
+    @touch(named.pointers)
+  } else {
+    @read_value(named)
+  }
+}
+
+fn parse_expression(tokens: [Text]) -> Meaning? {
+  if is_prose(tokens) { return none }
+  var reader = Reader { tokens }
+  for at, token in tokens {
+    if token is "==" | "!=" or is_condition(token) { reader.has_effect = true }
+    if at < reader.next_name or not is_name(token) or is_keyword(token) { continue }
+
+    // An arrow after a call shows what that call goes on to do, as in `close() -> free(p)`.
+    is_inner_call = token_at(tokens, at - 2) == ")" and token_at(tokens, at + 1) == "("
+    if token_at(tokens, at - 1) is not "->" | "." or is_inner_call { reader.read_name(at) }
+  }
+
+  if not reader.has_effect { return none }
+  reader.touch(copy reader.writes)
+  reader.meaning.actions.retain(action => action.sync is not none or not action.accesses.is_empty())
+  reader.meaning
+}
+
+// Returns the position of the variable in a declaration such as `struct node *next = …`.
+fn declared_name(tokens: [Text]) -> Size? {
+  equals = try tokens.find("=")
+  is_declaration = equals >= 2
+    and is_type(tokens[0])
+    and is_name(tokens[equals - 1])
+    and tokens[..equals].all(token => is_name(token) or token == "*")
+  if is_declaration { equals - 1 } else { none }
+}
+
+// Reads `local a, b`.
+fn parse_locals(tokens: [Text]) -> Meaning? {
+  if token_at(tokens, 0) != "local" { return none }
+  var locals = List<Text>()
+  for part in tokens[1..].split_where(token => token == ",") {
+    [name] = part else return none
+    locals.push(name)
+  }
+
+  Meaning { locals }
+}
+
+pub fn parse(tokens: [Text]) -> Meaning? {
+  if declared_name(tokens) is some(at) {
+    return Meaning { ..(try parse_expression(tokens[at..])), locals: [tokens[at]] }
+  }
+
+  parse_locals(tokens) else parse_expression(tokens) else parse_without_remark(tokens)
+}
+
+// Reads a statement such as `kfree(p) (too early)`.
+fn parse_without_remark(tokens: [Text]) -> Meaning? {
+  open = try tokens.find_last_where(token => token == "(")
+  if token_at(tokens, tokens.size - 1) != ")" or is_name(token_at(tokens, open - 1)) { return none }
+  parse_expression(tokens[..open])
+}
