@@ -1,0 +1,68 @@
+// Finds the line that names the threads, which may have prose above it.
+import ./grid { Fragment, Row }
+import ./meaning
+
+pub data Header {
+  row: Size,
+  names: List<Fragment>,
+  bars: List<Size>,  // where it has a `|`, if it has any
+}
+
+const max_name_words = 5
+
+// Whether a text is only an underline or a table's border.
+pub fn is_rule(text: Str) -> Bool {
+  text.chars.all(c => c is '-' | '=' | '_' | '+' | '|' | '~' | ':' | '═' | ' ' | '\t')
+}
+
+pub fn at_row(rows: [Row], row: Size) -> Header {
+  cells = rows[row]
+  var bars = List<Size>()
+  for x, cell in cells {
+    if cell == "|" { bars.push(x) }
+  }
+
+  words = grid.fragments(cells.map(cell => if cell == "|" { grid.hard_gap } else { cell }))
+
+  // The margin of a quoted mail or of a comment isn't a thread.
+  names = words.filter(name => not is_rule(name.text) and name.text is not ">" | "*" | "//" | "#")
+  Header { row, names, bars }
+}
+
+fn could_name_thread(text: Str) -> Bool {
+  text.words().count() <= max_name_words
+    and not text.ends_with(".")
+    and not meaning.has_actions(text)
+}
+
+fn sounds_like_thread(text: Str) -> Bool {
+  lower = text.lower_ascii()
+  ["cpu", "thread", "task", "process", "core"].any(word => lower.contains(word))
+    or lower.trim_end_chars(ascii_set("0123456789:")).size == 1
+}
+
+fn Header.is_underlined(self, rows: [Row]) -> Bool {
+  below = (rows.get(@row + 1) else return false).join("")
+  is_rule(below) and below.trim_chars(ascii_set("| \t")).size > 0
+}
+
+// A line that's plainly a header is preferred. Any other is accepted only if it's above every
+// action, since what's above the header isn't checked.
+pub fn find(rows: [Row]) -> Header? {
+  var fallback: Header? = none, has_seen_action = false
+  for row in 0..rows.size {
+    header = at_row(rows, row)
+    if header.names.size >= 2 and header.names.all(name => could_name_thread(name.text)) {
+      if header.is_underlined(rows) or header.names.all(name => sounds_like_thread(name.text)) {
+        return header
+      }
+
+      if fallback is none and not has_seen_action { fallback = header }
+    } else if header.names.any(name => meaning.has_actions(name.text)) {
+      if fallback is not none { return fallback }
+      has_seen_action = true
+    }
+  }
+
+  fallback
+}

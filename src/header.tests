@@ -1,0 +1,21 @@
+fn names(text: Str) -> List<Text>? {
+  header = try find(text.lines().map(grid.row_of))
+  header.names.map(name => name.text)
+}
+
+test "names are separated by spaces, tabs or bars" {
+  expect names(each("CPU 0  CPU 1", "CPU 0\tCPU 1", "| CPU 0 | CPU 1 |", " *   CPU 0   CPU 1"))
+    == ["CPU 0", "CPU 1"]
+}
+
+test "prose above the header is skipped" {
+  expect names("Fix a race.  It goes\n\nreader  writer") == ["reader", "writer"]
+  expect names("It goes like this:  see\n\nA   B\nread x") == ["A", "B"]
+  expect names("x = 0\n\nopen()  close()\n------  -------") == ["open()", "close()"]
+}
+
+test "a line of steps isn't mistaken for the header" {
+  expect names("lock m   read x\nfoo()   bar()") is none
+  expect names("reader  writer\nread x\nfoo()   bar()\n-----") == ["reader", "writer"]
+  expect names(each("", "only one")) is none
+}
