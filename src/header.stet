@@ -8,6 +8,8 @@ pub data Header {
   bars: List<Size>,  // where it has a `|`, if it has any
 }
 
+pub fn Header.texts(self) -> List<Text> { @names.map(name => name.text) }
+
 const max_name_words = 5
 
 // Whether a text is only an underline or a table's border.

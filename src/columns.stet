@@ -1,0 +1,129 @@
+// Decides where each thread's column begins, and cuts the rows there.
+import ./grid { Fragment, Row, cell, cell_at, hard_gap, is_blank }
+import ./header { Header }
+import ./meaning
+
+// Where each column begins, on one row. The first begins at 0.
+pub type Margins = List<Size>
+
+pub fn column_at(margins: [Size], x: Int) -> Size {
+  margins.find_last_where(margin => margin <= x) else panic("the first margin is 0")
+}
+
+// Whether a cell is a bar on its own, and not part of `||` or `|=`.
+fn is_bar(row: [Text], x: Size) -> Bool {
+  row[x] == "|" and cell(row, x - 1) != "|" and cell(row, x + 1) is not "|" | "="
+}
+
+fn bars(row: [Text]) -> List<Size> {
+  var found = List<Size>()
+  for x in 0..row.size {
+    if is_bar(row, x) { found.push(x) }
+  }
+
+  found
+}
+
+// Where the header's bars continue on a row. They needn't line up, if none is missing.
+fn dividers(header: Header, row: [Text]) -> List<Size> {
+  own = bars(row)
+  is_aligned = header.bars.all(x => cell(row, x) is "|" | "+" | "-")
+  if own.size == header.bars.size and not is_aligned { own } else { header.bars }
+}
+
+// Whether a bar is part of a drawn line, and not the operator in `a | b`.
+fn is_drawn(rows: [Row], y: Size, x: Size) -> Bool {
+  row = rows[y]
+  cell_at(rows, y - 1, x) == "|"
+    or cell_at(rows, y + 1, x) == "|"
+    or (is_blank(cell(row, x - 1)) and is_blank(cell(row, x - 2)))
+    or (is_blank(cell(row, x + 1)) and is_blank(cell(row, x + 2)))
+}
+
+// Returns the rows with gaps in place of the bars between their columns.
+pub fn without_bars(header: Header, rows: [Row]) -> List<Row> {
+  var cleared = copy rows
+  for y, row in rows {
+    for x in dividers(header, row) + bars(row).filter(x => is_drawn(rows, y, x)) {
+      if cell(row, x) == "|" { cleared[y][x] = hard_gap }
+    }
+  }
+
+  cleared
+}
+
+// Where steps begin. Other text later on a row may be only a remark, so it doesn't count.
+fn step_starts(rows: [Row]) -> List<Size> {
+  var starts = Set<Size>()
+  for row in rows {
+    for at, fragment in grid.fragments(row) {
+      if header.is_rule(fragment.text) { continue }
+      if at == 0 or meaning.has_actions(fragment.text) { _ = starts.add(fragment.start) }
+    }
+  }
+
+  starts.keys().sorted()
+}
+
+// A name may be centered over its column, and calls may be nested deeply in the one before it. So
+// the column begins after the widest stretch between the two names in which no step starts.
+fn margin_between(left: Fragment, right: Fragment, starts: [Size]) -> Size {
+  var margin = right.start, widest = 0, previous = left.start
+  for start in starts.filter(start => left.start < start < right.start) + [right.start] {
+    if start > left.end and start - previous >= widest {
+      widest = start - previous
+      margin = start
+    }
+
+    previous = start
+  }
+
+  margin
+}
+
+// Returns the margins of each of the rows below a header.
+pub fn margins(header: Header, rows: [Row]) -> List<Margins> {
+  names = header.names
+  starts = step_starts(without_bars(header, rows))
+  usual: Margins = List.filled_by(names.size, at => {
+    if at == 0 { 0 } else { margin_between(names[at - 1], names[at], starts) }
+  })
+
+  rows.map(row => {
+    var own = copy usual
+    for bar, divider in dividers(header, row) {
+      column = names.count(name => name.start < header.bars[bar])
+      if 0 < column < names.size { own[column] = divider + 1 }
+    }
+
+    own
+  })
+}
+
+// Whether two steps are only one space apart, because the left one fills its column.
+fn are_two_steps(left: Str, right: Str) -> Bool {
+  if left.starts_with("if") or left.starts_with("while") { return false }
+  left.ends_with(";")
+    or (meaning.has_actions(right) and (left.ends_with(")") or meaning.has_actions(left)))
+}
+
+// Returns each column's text. Text that runs on past a margin stays in the column where it began.
+pub fn cut(row: [Text], margins: [Size]) -> List<Text> {
+  var texts = List.filled(margins.size, List<Text>())
+  for whole in grid.fragments(row) {
+    var rest = whole
+    for margin in margins {
+      if not (rest.start < margin < rest.end and row[margin - 1] == " ") { continue }
+      left = grid.fragment(row, rest.start, margin - 1)
+      right = grid.fragment(row, margin, rest.end)
+      if are_two_steps(left.text, right.text) {
+        texts[column_at(margins, left.start)].push(left.text)
+        rest = right
+      }
+    }
+
+    texts[column_at(margins, rest.start)].push(rest.text)
+  }
+
+  texts.map(parts => parts.join(" "))
+}

@@ -1,0 +1,72 @@
+// Lists each step's thread, line and text.
+fn steps(text: Str) -> List<Text> {
+  story = parse(text)
+  story.steps.map(step => "{story.threads[step.thread]}{step.first_line} {step.text}")
+}
+
+test "columns may be set off by spaces, tabs or bars" {
+  text = each(
+    "A         B\n--        --\nlock m\nread x    write y\n          free p",
+    "A\t\tB\n\nlock m\nread x\t\twrite y\n\t\tfree p",
+    "A       | B\n--------+---\nlock m  |\nread x  | write y\n        | free p",
+    "A         B\n        |\nlock m  |\nread x  | write y\n        | free p",
+    "| A | B |\n|---|---|\n| lock m | |\n| read x | write y |\n| | free p |",
+    "A      │B\r\n───────┼───\r\nlock m │\r\nread x │write y\r\n       │free p\r\n",
+  )
+  expect steps(text) == ["A3 lock m", "A4 read x", "B4 write y", "B5 free p"]
+}
+
+test "names may be centered over their columns" {
+  text = """
+         A                    B
+    lock m
+                        x = 1
+      read y            free p
+    """
+  expect steps(text) == ["A2 lock m", "B3 x = 1", "A4 read y", "B4 free p"]
+}
+
+test "nested calls stay in their column" {
+  text = """
+    A                   B
+    f()
+        g()
+            h()
+                x = 1
+                        read x
+    """
+  expect steps(text) == ["A2 f()", "A3 g()", "A4 h()", "A5 x = 1", "B6 read x"]
+}
+
+test "a long step may run into the next column, or right up to it" {
+  text = """
+    A       B
+    p->a = p->b + 1
+    x = 10; y = 2
+    write y read x
+    """
+  expect steps(text) == ["A2 p->a = p->b + 1", "A3 x = 10;", "B3 y = 2", "A4 write y", "B4 read x"]
+}
+
+test "an operator isn't a bar between columns" {
+  expect steps("A           | B\nx = a | b   | y |= 1") == ["A2 x = a | b", "B2 y |= 1"]
+}
+
+test "wide characters take two positions" {
+  expect steps("A            B\nread 数据数  write x") == ["A2 read 数据数", "B2 write x"]
+}
+
+test "prose around the story is left out" {
+  text = "Fix a race.\n\nA   B\nread x\n\nSo take the lock around both of them.\n\nFixes: 123"
+  expect steps(text) == ["A4 read x"]
+}
+
+test "threads with one name are told apart" {
+  expect parse("worker:  worker:\nread x").threads == ["worker #1", "worker #2"]
+}
+
+test "what can't be read" {
+  expect parse(each("", "read x   write x")) fails :no_header
+  expect parse("A   B\nfoo()  bar()") fails :no_actions
+  expect parse("A   B\nread x\n\nA    B\nread y") fails :second_header(4)
+}
