@@ -11,7 +11,7 @@ fn is_label(word: Str) -> Bool {
   number.to_u64() is not none and not word.ends_with(number)
 }
 
-fn without_labels(text: Str) -> Str {
+pub fn without_labels(text: Str) -> Str {
   var rest = text
   while rest.cut(' ') is (word, some(after)) and is_label(word) { rest = after.trim_start() }
   rest

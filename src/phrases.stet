@@ -37,8 +37,15 @@ fn object_start(verb: Verb, tokens: [Text]) -> Size {
   at
 }
 
+// Whether a statement stops before its object, as "wait for" does.
+pub fn is_unfinished(tokens: [Text]) -> Bool {
+  verb = vocabulary.verb(token_at(tokens, 0)) else return false
+  verb.alone() is none and tokens[1..].all(word => is_filler(verb, word))
+}
+
 pub fn parse(tokens: [Text]) -> Action? {
   verb = try vocabulary.verb(token_at(tokens, 0))
+  if is_unfinished(tokens) { return none }
   if tokens.size == 1 { return verb.alone() }
   subject = try reference.parse(tokens, object_start(verb, tokens))
   if not is_remark(tokens[subject.end..]) { return none }

@@ -1,9 +1,10 @@
 // Turns the text of a story into its threads and their steps.
-import ./columns
+import ./columns { Margins }
 import ./grid { Row }
 import ./header { Header }
 import ./meaning
 import ./vocabulary { Meaning }
+import ./wrapping { Passage }
 
 // Lines are those of the input, and count from 1.
 pub data Step { thread: Size, first_line: Size, last_line: Size, text: Text, meaning: Meaning }
@@ -50,33 +51,42 @@ fn without_closing_prose(rows: [Row]) -> [Row] {
   rows[..end]
 }
 
-pub fn parse(text: Str) -> Story {
-  all_rows = text.lines().map(grid.row_of)
-  top = header.find(all_rows) else fail Unreadable.no_header
-  rows = without_closing_prose(all_rows[top.row + 1..])
-  first_line = top.row + 2
-  for y in 0..rows.size {
-    if header.at_row(rows, y).texts() == top.texts() {
-      fail Unreadable.second_header(first_line + y)
+fn read_steps(rows: [Row], margins: [Margins], top_line: Size) -> List<Step> {
+  var lines_by_thread = Map<Size, List<Passage>>()
+  for y, row in rows {
+    for thread, text in columns.cut(row, margins[y]) {
+      if header.is_rule(text) { continue }
+      line = Passage { first_line: top_line + y, last_line: top_line + y, text }
+      lines_by_thread.get_or_insert(thread, []).push(line)
     }
   }
 
-  margins = columns.margins(top, rows)
   var steps = List<Step>()
-  for y, row in columns.without_bars(top, rows) {
-    line = first_line + y
-    for thread, cell in columns.cut(row, margins[y]) {
-      if header.is_rule(cell) { continue }
+  for thread, lines in lines_by_thread {
+    for passage in wrapping.join(lines) {
       steps.push(Step {
         thread,
-        first_line: line,
-        last_line: line,
-        text: cell,
-        meaning: meaning.of(cell),
+        first_line: passage.first_line,
+        last_line: passage.last_line,
+        text: passage.text.replace("\n", " "),
+        meaning: meaning.of(passage.text),
       })
     }
   }
 
+  steps.sorted_by(step => (step.first_line, step.thread))
+}
+
+pub fn parse(text: Str) -> Story {
+  all_rows = text.lines().map(grid.row_of)
+  top = header.find(all_rows) else fail Unreadable.no_header
+  rows = without_closing_prose(all_rows[top.row + 1..])
+  top_line = top.row + 2
+  for y in 0..rows.size {
+    if header.at_row(rows, y).texts() == top.texts() { fail Unreadable.second_header(top_line + y) }
+  }
+
+  steps = read_steps(columns.without_bars(top, rows), columns.margins(top, rows), top_line)
   if steps.all(step => step.meaning.actions.is_empty()) { fail Unreadable.no_actions }
   Story { threads: thread_names(top), steps }
 }

@@ -48,6 +48,18 @@ test "a long step may run into the next column, or right up to it" {
   expect steps(text) == ["A2 p->a = p->b + 1", "A3 x = 10;", "B3 y = 2", "A4 write y", "B4 read x"]
 }
 
+test "wrapped steps are joined in each column" {
+  text = """
+    A                  B
+    wait for           x = f(a, // first
+      done                   b)
+    read y
+    """
+  expect steps(text) == ["A2 wait for done", "B2 x = f(a, // first b)", "A4 read y"]
+  expect parse(text).steps[1].meaning.actions[0].accesses.map(access => access.name)
+    == ["a", "b", "x"]
+}
+
 test "an operator isn't a bar between columns" {
   expect steps("A           | B\nx = a | b   | y |= 1") == ["A2 x = a | b", "B2 y |= 1"]
 }

@@ -4,6 +4,8 @@ import unicode
 
 const word_bytes = ascii_set_where(c => c is 'a'..='z' | 'A'..='Z' | '0'..='9' | '_')
 
+const spaces = ascii_set(" \n")
+
 // Where one operator begins with another, the longer has to be listed first.
 const operators: List<Text> = [
   "<<=", ">>=", "->", "==", "!=", "<=", ">=", "+=", "-=", "*=", "/=", "%=", "|=", "&=", "^=", "++",
@@ -59,7 +61,7 @@ fn next_token(edit scanner: scan.Scanner) -> Text {
 pub fn split(text: Str) -> List<Text> {
   var scanner = scan.new(text), tokens = List<Text>()
   loop {
-    follows_space = not scanner.eat_while(" ").is_empty() or scanner.offset() == 0
+    follows_space = not scanner.eat_while(spaces).is_empty() or scanner.offset() == 0
     if scanner.is_at_end() { return tokens }
     if not skip_comment(edit scanner, follows_space) { tokens.push(next_token(edit scanner)) }
   }

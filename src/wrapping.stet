@@ -1,0 +1,89 @@
+// Joins an action that's wrapped over several lines of its column.
+import ./meaning
+import ./phrases
+import ./reference
+import ./tokens { is_name, token_at }
+import ./vocabulary
+
+// The text keeps its line breaks, since a comment ends at one.
+pub data Passage { first_line: Size, last_line: Size, text: Text }
+
+fn brackets_opened(text: Str) -> Int {
+  words = tokens.split(text)
+  words.count(word => word is "(" | "[") - words.count(word => word is ")" | "]")
+}
+
+// A name or a word is cut in two, so there's no space where the lines meet.
+fn is_cut_short(text: Str) -> Bool {
+  text.ends_with("_") or (text.ends_with("->") and not text.ends_with(" ->"))
+}
+
+fn is_binary_operator(token: Str) -> Bool {
+  token is "+" | "&&" | "||" or (token.ends_with("=") and token != "==")
+}
+
+// Whether `below` carries on with a statement in words, as "done" does after "wait for".
+fn completes_phrase(above: [Text], below: [Text], below_text: Str) -> Bool {
+  is_only_name = reference.parse(below, 0)?.end == below.size and vocabulary.verb(below[0]) is none
+  if token_at(below, 0) is "" | "(" or (meaning.has_actions(below_text) and not is_only_name) {
+    return false
+  }
+
+  joined = above + below
+  phrases.parse(joined) is not none or phrases.is_unfinished(joined)
+}
+
+fn continues(above_text: Str, below_text: Str) -> Bool {
+  if above_text.ends_with("\\") or is_cut_short(above_text) { return true }
+  above = tokens.split(meaning.without_labels(above_text))
+  below = tokens.split(below_text)
+  last = token_at(above, above.size - 1)
+  first = token_at(below, 0)
+  starts_with_field = first is "->" | "." and is_name(token_at(below, 1)) and not below.has("(")
+  is_binary_operator(last)
+    or (is_binary_operator(first) and not below_text.starts_with("=>"))
+    or (is_name(last) and starts_with_field and not below_text.starts_with("-> "))
+    or (above.size == 1 and first == "(" and vocabulary.function(last) is not none)
+    or completes_phrase(above, below, below_text)
+}
+
+fn Passage.is_directly_above(self, other: Passage) -> Bool { @last_line + 1 == other.first_line }
+
+fn Passage.append(edit self, below: Passage) {
+  if @text.ends_with("\\") { _ = @text.pop() } else if not is_cut_short(@text) { @text += "\n" }
+
+  @text += below.text
+  @last_line = below.last_line
+}
+
+// Returns the line that closes the brackets which the line at `start` leaves open. A bracket that's
+// never closed joins nothing, or one slip would swallow the rest of the column.
+fn closing_line(lines: [Passage], opened: [Int], start: Size) -> Size {
+  var depth = 0
+  for at in start..lines.size {
+    if at > start and not lines[at - 1].is_directly_above(lines[at]) { break }
+    depth += opened[at]
+    if depth <= 0 { return at }
+  }
+
+  start
+}
+
+// Takes the lines of one column.
+pub fn join(lines: [Passage]) -> List<Passage> {
+  opened = lines.map(line => brackets_opened(line.text))
+  var passages = List<Passage>(), bracketed_to = -1
+  for at, line in lines {
+    is_bracketed = at <= bracketed_to
+    if not is_bracketed { bracketed_to = closing_line(lines, opened, at) }
+    if edit passages.last() is some(above)
+        and above.is_directly_above(line)
+        and (is_bracketed or continues(above.text, line.text)) {
+      above.append(line)
+    } else {
+      passages.push(line)
+    }
+  }
+
+  passages
+}

@@ -1,0 +1,43 @@
+// Takes a column's lines with a / between them, and returns its steps in the same form.
+fn joined(column: Str) -> Text {
+  var lines = List<Passage>()
+  for at, text in column.split_text(" / ") {
+    if not text.is_empty() { lines.push(Passage { first_line: at, last_line: at, text }) }
+  }
+
+  join(lines).map(passage => passage.text.replace("\n", " ")).join(" / ")
+}
+
+test "open brackets" {
+  expect joined("lock_irq(&l, / f(a, / b)) / x = 1") == "lock_irq(&l, f(a, b)) / x = 1"
+  expect joined("foo( / x = 1 / y = 2") == "foo( / x = 1 / y = 2"
+}
+
+test "operators at either end" {
+  expect joined("x = / a + / b / && c / y++ / z++") == "x = a + b && c / y++ / z++"
+  expect joined("dev-> / count = 1") == "dev->count = 1"
+  expect joined("dev / ->count = 1") == "dev ->count = 1"
+}
+
+test "a name that's cut in two" {
+  expect joined("spin_ / lock / (&m)") == "spin_lock (&m)"
+  expect joined("read coun\\ / ter") == "read counter"
+}
+
+test "words" {
+  expect joined("wait / for / done / write / p->x / set y / to 1")
+    == "wait for done / write p->x / set y to 1"
+  expect joined("1. free the / buffer") == "1. free the buffer"
+}
+
+test "separate steps stay apart" {
+  column = each(
+    "lock / x = 1 / unlock / read x",
+    "read x / sleep",
+    "wait s / (blocks)",
+    "close() -> / lock m",
+    "close / -> free p / => lock m",
+  )
+  expect joined(column) == column
+  expect joined("write /  / x") == "write / x"
+}
