@@ -137,10 +137,7 @@ fn parse_expression(tokens: [Text]) -> Meaning? {
   for at, token in tokens {
     if token is "==" | "!=" or is_condition(token) { reader.has_effect = true }
     if at < reader.next_name or not is_name(token) or is_keyword(token) { continue }
-
-    // An arrow after a call shows what that call goes on to do, as in `close() -> free(p)`.
-    is_inner_call = token_at(tokens, at - 2) == ")" and token_at(tokens, at + 1) == "("
-    if token_at(tokens, at - 1) is not "->" | "." or is_inner_call { reader.read_name(at) }
+    if token_at(tokens, at - 1) is not "->" | "." { reader.read_name(at) }
   }
 
   if not reader.has_effect { return none }

@@ -53,12 +53,13 @@ pub fn without_bars(header: Header, rows: [Row]) -> List<Row> {
 }
 
 // Where steps begin. Other text later on a row may be only a remark, so it doesn't count.
-fn step_starts(rows: [Row]) -> List<Size> {
+fn step_starts(rows: [Row], bare: [Row]) -> List<Size> {
   var starts = Set<Size>()
-  for row in rows {
-    for at, fragment in grid.fragments(row) {
+  for y, row in bare {
+    for fragment in grid.fragments(row) {
       if header.is_rule(fragment.text) { continue }
-      if at == 0 or meaning.has_actions(fragment.text) { _ = starts.add(fragment.start) }
+      is_first = rows[y][..fragment.start].all(before => is_blank(before) or before == "|")
+      if is_first or meaning.has_actions(fragment.text) { _ = starts.add(fragment.start) }
     }
   }
 
@@ -81,10 +82,11 @@ fn margin_between(left: Fragment, right: Fragment, starts: [Size]) -> Size {
   margin
 }
 
-// Returns the margins of each of the rows below a header.
-pub fn margins(header: Header, rows: [Row]) -> List<Margins> {
+// Returns the margins of each of the rows below a header. `bare` has the same rows without their
+// bars and arrows.
+pub fn margins(header: Header, rows: [Row], bare: [Row]) -> List<Margins> {
   names = header.names
-  starts = step_starts(without_bars(header, rows))
+  starts = step_starts(rows, bare)
   usual: Margins = List.filled_by(names.size, at => {
     if at == 0 { 0 } else { margin_between(names[at - 1], names[at], starts) }
   })

@@ -6,7 +6,7 @@ import ./vocabulary { Meaning }
 
 // Whether a word only numbers or indents a step, as "2.", "(3)", "t4:" and "->" do.
 fn is_label(word: Str) -> Bool {
-  if word is "-" | "*" | ">" | "->" | "=>" | "-->" | "==>" { return true }
+  if word is "-" | "*" or word.trim_start_chars(ascii_set("-=+`'\\|")) is ">" | "→" { return true }
   number = word.trim_start_chars(ascii_set("(tT")).trim_end_chars(ascii_set(".:)"))
   number.to_u64() is not none and not word.ends_with(number)
 }

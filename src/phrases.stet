@@ -14,7 +14,7 @@ fn is_remark(rest: [Text]) -> Bool {
   match rest {
     [] | ["."] => true
     ["(", ..] => closing_bracket(rest, 0) == rest.size - 1
-    ["=" | "==" | "->" | ":" | "to" | "as", ..] => is_constant(rest[1..])
+    ["=" | "==" | "->" | "=>" | ":" | "to" | "as", ..] => is_constant(rest[1..])
     else => false
   }
 }

@@ -1,4 +1,5 @@
 // Turns the text of a story into its threads and their steps.
+import ./arrows { Anchor }
 import ./columns { Margins }
 import ./grid { Row }
 import ./header { Header }
@@ -9,8 +10,15 @@ import ./wrapping { Passage }
 // Lines are those of the input, and count from 1.
 pub data Step { thread: Size, first_line: Size, last_line: Size, text: Text, meaning: Meaning }
 
-// The steps are in reading order.
-pub data Story { threads: List<Text>, steps: List<Step> }
+// One step is forced to come before another. Both are positions in a story's steps.
+pub data Arrow { tail: Size, head: Size }
+
+pub data Story {
+  threads: List<Text>,
+  steps: List<Step>,  // in reading order
+  arrows: List<Arrow>,
+  unfollowed_lines: List<Size>,  // where an arrow has two heads, or no step at one of its ends
+}
 
 pub type Unreadable = no_header | second_header(line: Size) | no_actions
 
@@ -77,6 +85,15 @@ fn read_steps(rows: [Row], margins: [Margins], top_line: Size) -> List<Step> {
   steps.sorted_by(step => (step.first_line, step.thread))
 }
 
+fn step_at(steps: [Step], anchor: Anchor, top_line: Size) -> Size? {
+  line = top_line + anchor.row
+  match anchor.search {
+    :above =>
+      steps.find_last_where(step => step.thread == anchor.thread and step.first_line <= line)
+    :below => steps.find_where(step => step.thread == anchor.thread and step.last_line >= line)
+  }
+}
+
 pub fn parse(text: Str) -> Story {
   all_rows = text.lines().map(grid.row_of)
   top = header.find(all_rows) else fail Unreadable.no_header
@@ -86,7 +103,19 @@ pub fn parse(text: Str) -> Story {
     if header.at_row(rows, y).texts() == top.texts() { fail Unreadable.second_header(top_line + y) }
   }
 
-  steps = read_steps(columns.without_bars(top, rows), columns.margins(top, rows), top_line)
+  separated = arrows.separate(top, rows)
+  steps = read_steps(separated.rows, separated.margins, top_line)
   if steps.all(step => step.meaning.actions.is_empty()) { fail Unreadable.no_actions }
-  Story { threads: thread_names(top), steps }
+
+  var story = Story { threads: thread_names(top), steps, arrows: [], unfollowed_lines: [] }
+  for crossing in separated.crossings {
+    ends = (step_at(steps, crossing.tail, top_line), step_at(steps, crossing.head, top_line))
+    if ends is (some(tail), some(head)) and not crossing.has_two_heads {
+      story.arrows.push(Arrow { tail, head })
+    } else {
+      story.unfollowed_lines.push_unique(top_line + crossing.head.row)
+    }
+  }
+
+  story
 }

@@ -82,3 +82,45 @@ test "what can't be read" {
   expect parse("A   B\nfoo()  bar()") fails :no_actions
   expect parse("A   B\nread x\n\nA    B\nread y") fails :second_header(4)
 }
+
+fn links(text: Str) -> List<Text> {
+  story = parse(text)
+  story.arrows.map(arrow => "{story.steps[arrow.tail].text} > {story.steps[arrow.head].text}")
+}
+
+test "an arrow joins the steps beside it, or else the last above its tail and the first below its head" {
+  text = each(
+    "A            B\nwrite x ---> read x",
+    "A            B\nwrite x ->   read x",
+    "A        |   B\nwrite x -|-> read x",
+    "A        |   B\nwrite x  |-> read x",
+    "A            B\nwrite x -->\n             read x\n             read y",
+    "A            B\nread y\nwrite x\n   ------------>\n             read x",
+    "A            B\nread x <---- write x",
+    "A            B\n             write x\n     <-----\nread x",
+    "A        B        C\nwrite x -------->\n         read y   read x",
+    "A            B\nwrite x --+\nread y    |  read z\n          +> read x",
+    "A            B\n          +> read x\nwrite x --+",
+    "A            B\nwrite x ------+\n              v\n             read x",
+  )
+  expect links(text) == ["write x > read x"]
+}
+
+test "an arrow within a column is a remark" {
+  text = """
+    A                      B
+    close()                read x <-- stale
+      -> kfree(p)          work()
+    use p <-- crash          +--> y = 1
+    read y --> 0
+    """
+  story = parse(text)
+  expect story.arrows == [] and story.unfollowed_lines == []
+  expect story.steps.map(step => step.meaning.actions.size) == [0, 1, 1, 0, 1, 1, 1]
+}
+
+test "an arrow with two heads, or with nothing at one end, isn't followed" {
+  story = parse("A            B\nwrite x <--> read x\nwrite y --->")
+  expect story.arrows == [] and story.unfollowed_lines == [2, 3]
+  expect story.steps.map(step => step.text) == ["write x", "read x", "write y"]
+}

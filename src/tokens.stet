@@ -4,6 +4,7 @@ import unicode
 
 const word_bytes = ascii_set_where(c => c is 'a'..='z' | 'A'..='Z' | '0'..='9' | '_')
 
+const shaft_bytes = ascii_set("-=")
 const spaces = ascii_set(" \n")
 
 // Where one operator begins with another, the longer has to be listed first.
@@ -11,6 +12,9 @@ const operators: List<Text> = [
   "<<=", ">>=", "->", "==", "!=", "<=", ">=", "+=", "-=", "*=", "/=", "%=", "|=", "&=", "^=", "++",
   "--", "&&", "||",
 ]
+
+// After a space, each of these begins a remark.
+const remark_marks: List<Text> = ["#", "<--", "<- ", "<==", "←"]
 
 fn is_word_char(c: Char) -> Bool {
   (Int(c) < 128 and word_bytes.has(u8(Int(c)))) or unicode.is_letter(c)
@@ -27,7 +31,8 @@ pub fn token_at(tokens: [Text], at: Int) -> Str {
 
 // Skips a comment, if one is next. A label such as [1] is one too, unless it indexes a name.
 fn skip_comment(edit scanner: scan.Scanner, follows_space: Bool) -> Bool {
-  if scanner.eat("//") or (follows_space and scanner.eat("#")) {
+  if scanner.eat("//")
+      or (follows_space and remark_marks.any(mark => scanner.rest.starts_with(mark))) {
     _ = scanner.eat_until('\n')
   } else if scanner.eat("/*") {
     _ = scanner.eat_until_text("*/")
@@ -40,6 +45,22 @@ fn skip_comment(edit scanner: scan.Scanner, follows_space: Bool) -> Bool {
   }
 
   true
+}
+
+// Skips an arrow that leads on to a result or an inner call, as in `close() -> free(p)`.
+fn skip_arrow(edit scanner: scan.Scanner, follows_call: Bool) -> Bool {
+  rest = scanner.rest
+  after_shaft = rest.trim_start_chars(shaft_bytes)
+  shaft = rest[..rest.size - after_shaft.size]
+  is_arrow = after_shaft.starts_with("→")
+    or (after_shaft.starts_with(">") and (shaft.size >= 2 or shaft == "="))
+    or (follows_call and rest.starts_with("-> "))
+  if is_arrow {
+    scanner.skip_while(shaft_bytes)
+    _ = scanner.next()
+  }
+
+  is_arrow
 }
 
 fn next_token(edit scanner: scan.Scanner) -> Text {
@@ -63,7 +84,9 @@ pub fn split(text: Str) -> List<Text> {
   loop {
     follows_space = not scanner.eat_while(spaces).is_empty() or scanner.offset() == 0
     if scanner.is_at_end() { return tokens }
-    if not skip_comment(edit scanner, follows_space) { tokens.push(next_token(edit scanner)) }
+    if skip_comment(edit scanner, follows_space) { continue }
+    is_arrow = follows_space and skip_arrow(edit scanner, follows_call: tokens.last() == ")")
+    tokens.push(if is_arrow { "=>" } else { next_token(edit scanner) })
   }
 }
 
@@ -82,3 +105,6 @@ pub fn closing_bracket(tokens: [Text], open: Size) -> Size? {
 expect split("p->n += a[i] /* why */ [1] // more") == ["p", "->", "n", "+=", "a", "[", "i", "]"]
 expect split(`log("x = 1") # größe`) == ["log", "(", `"x = 1"`, ")"]
 expect split("größe=1") == ["größe", "=", "1"]
+
+expect split("f() -> g() ---> p -> x <-- here")
+  == ["f", "(", ")", "=>", "g", "(", ")", "=>", "p", "->", "x"]

@@ -36,13 +36,13 @@ fn completes_phrase(above: [Text], below: [Text], below_text: Str) -> Bool {
 fn continues(above_text: Str, below_text: Str) -> Bool {
   if above_text.ends_with("\\") or is_cut_short(above_text) { return true }
   above = tokens.split(meaning.without_labels(above_text))
-  below = tokens.split(below_text)
+  below = tokens.split(meaning.without_labels(below_text))
   last = token_at(above, above.size - 1)
   first = token_at(below, 0)
   starts_with_field = first is "->" | "." and is_name(token_at(below, 1)) and not below.has("(")
   is_binary_operator(last)
-    or (is_binary_operator(first) and not below_text.starts_with("=>"))
-    or (is_name(last) and starts_with_field and not below_text.starts_with("-> "))
+    or is_binary_operator(first)
+    or (is_name(last) and starts_with_field)
     or (above.size == 1 and first == "(" and vocabulary.function(last) is not none)
     or completes_phrase(above, below, below_text)
 }

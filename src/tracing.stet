@@ -1,0 +1,158 @@
+// Follows the arrows that are drawn on a grid, from each head back to its tail.
+import ./grid { Row, cell_at, is_blank }
+import ./tokens { is_word }
+
+pub data Point { y: Int, x: Int }
+
+pub table Direction | dy: Int | dx: Int | stroke: Str {
+  left              | 0       | -1      | "-"
+  right             | 0       | 1       | "-"
+  up                | -1      | 0       | "|"
+  down              | 1       | 0       | "|"
+  up_left           | -1      | -1      | "\\"
+  up_right          | -1      | 1       | "/"
+  down_left         | 1       | -1      | "/"
+  down_right        | 1       | 1       | "\\"
+}
+
+// One end of an arrow, which faces the step that it belongs to.
+pub data End { at: Point, faces: Direction }
+
+pub data Trace { head: End, tail: End, cells: Set<Point>, has_two_heads: Bool }
+
+fn Point.moved(self, direction: Direction, distance: Int = 1) -> Point {
+  Point { y: @y + direction.dy * distance, x: @x + direction.dx * distance }
+}
+
+fn Direction.is_diagonal(self) -> Bool { @dx != 0 and @dy != 0 }
+
+fn Direction.is_drawn_by(self, cell: Str) -> Bool { cell == @stroke or (@dy == 0 and cell == "=") }
+
+type Canvas { rows: [Row] }
+
+fn Canvas.at(self, point: Point) -> Str { cell_at(@rows, point.y, point.x) }
+
+fn Canvas.beside(self, point: Point) -> [Str; 2] {
+  [@at(point.moved(:left)), @at(point.moved(:right))]
+}
+
+// The cells on either side tell a corner or a slope from the same character in `a.b` or `a/b`.
+fn Canvas.is_corner(self, point: Point) -> Bool {
+  @at(point) is "+" | "." | "'" | "`"
+    and @beside(point).any(cell => cell is "-" | ">" | "<" | "→" | "←")
+}
+
+fn Canvas.is_slope(self, point: Point) -> Bool {
+  @at(point) is "/" | "\\" and @beside(point).all(cell => is_blank(cell) or cell == "-")
+}
+
+// Whether a line that's going one way can carry on from a point in another, or in the same.
+fn Canvas.connects(self, from: Point, heading: Direction, turn: Direction) -> Bool {
+  to = from.moved(turn)
+  if turn.is_diagonal() {
+    if @is_slope(to) { return @at(to) == turn.stroke }
+    return @is_slope(from) and @at(from) == turn.stroke and (@at(to) == "-" or @is_corner(to))
+  }
+
+  can_turn = @is_corner(from) or @is_slope(from) or heading.is_diagonal()
+  if turn != heading and not can_turn { return false }
+  is_crossing = @at(to) is "-" | "|" and turn.is_drawn_by(@at(to.moved(turn)))
+  turn.is_drawn_by(@at(to)) or is_crossing or @is_corner(to) or @is_slope(to)
+}
+
+// Returns the width of a word that's set into the line, as in `--IPI-->` or `-- IPI -->`.
+fn Canvas.label_width(self, from: Point, heading: Direction) -> Int? {
+  if heading.dy != 0 or @at(from) != "-" { return none }
+  padding = if @at(from.moved(heading)) == " " { 1 } else { 0 }
+  var width = padding
+  while is_word(@at(from.moved(heading, width + 1))) { width += 1 }
+  if width == padding or (padding == 1 and @at(from.moved(heading, width + 1)) != " ") {
+    return none
+  }
+
+  width += padding
+
+  // In `<-- b -->`, b is a step with two arrows.
+  var dashes = 0
+  while @at(from.moved(heading, width + dashes + 1)) == "-" { dashes += 1 }
+  ends_in_head = @at(from.moved(heading, width + dashes + 1)) is "<" | ">"
+  if dashes >= 2 and not (padding == 1 and ends_in_head) { width } else { none }
+}
+
+// Going straight across comes first. A line that's going up or down turns at its first corner,
+// since the bar between two columns may carry on beyond it.
+fn Canvas.next_heading(self, end: End, seen: Set<Point>) -> Direction? {
+  straight: List<Direction> = if end.faces.dy == 0 { [end.faces] } else { [] }
+  for turn in straight + Direction.all {
+    if not seen.has(end.at.moved(turn)) and @connects(end.at, end.faces, turn) { return turn }
+  }
+
+  none
+}
+
+fn Canvas.follow(self, head: End, backward: Direction) -> Trace {
+  var tail = End { at: head.at, faces: backward }, cells = Set.of([head.at])
+  loop {
+    var distance = 1
+    if @next_heading(tail, cells) is some(turn) {
+      tail.faces = turn
+    } else if @label_width(tail.at, tail.faces) is some(width)
+        and not cells.has(tail.at.moved(tail.faces)) {
+      distance = width + 1
+    } else {
+      break
+    }
+
+    for _ in 0..distance {
+      tail.at = tail.at.moved(tail.faces)
+      _ = cells.add(tail.at)
+    }
+  }
+
+  beyond = tail.at.moved(tail.faces)
+  has_two_heads = (tail.faces is :left and @at(beyond) is "<" | "←")
+    or (tail.faces is :right and @at(beyond) is ">" | "→")
+  if has_two_heads { _ = cells.add(beyond) }
+  Trace { head, tail, cells, has_two_heads }
+}
+
+// Where an arrowhead points, and the way back along its shaft.
+table head_directions(cell: Str) -> (Direction, Direction)? {
+  ">" or "→"        => (:right, :left)
+  "<" or "←"        => (:left, :right)
+  "v" or "V" or "▼" => (:down, :up)
+  "^" or "▲"        => (:up, :down)
+  else              => none
+}
+
+fn is_background(cell: Str) -> Bool { is_blank(cell) or cell == "|" }
+
+// Tells an arrow from an operator or a letter that only looks like the start of one.
+fn Canvas.is_arrow(self, found: Trace) -> Bool {
+  head = found.head
+  if head.faces.dx == 0 {
+    return found.cells.size > 1 and @beside(head.at).all(is_blank)
+  }
+
+  stands_alone = [head, found.tail].all(end => is_background(@at(end.at.moved(end.faces))))
+  if @at(head.at) is "→" | "←" { return found.cells.size > 1 or stands_alone }
+  if found.cells.size != 2 { return found.cells.size > 2 }
+
+  // At the end of a line, `->` only says that a call goes on below.
+  is_last = @rows[head.at.y][head.at.x + 1..].all(is_background)
+  stands_alone and @at(found.tail.at) == "-" and not is_last
+}
+
+pub fn arrows(rows: [Row]) -> List<Trace> {
+  canvas = Canvas { rows }
+  var traces = List<Trace>()
+  for y, row in rows {
+    for x, cell in row {
+      (forward, backward) = head_directions(cell) else continue
+      found = canvas.follow(End { at: Point { y, x }, faces: forward }, backward)
+      if canvas.is_arrow(found) { traces.push(found) }
+    }
+  }
+
+  traces
+}
