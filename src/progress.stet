@@ -1,0 +1,112 @@
+// How far each thread has got, and what stands in the way of its next event.
+import ./script { Event, EventId, Thread }
+
+pub type Obstacle =
+  | held(lock: Text, taken: EventId)
+  | unsignaled(signal: Text, next: EventId?)  // `next` is the first signal that's still to come.
+  | arrow(tail: EventId)
+
+// The thread that has to move before the obstacle can clear.
+pub fn Obstacle.awaited(self) -> Size? {
+  match self {
+    :held(_, taken) => taken.thread
+    :unsignaled(_, next) => next?.thread
+    :arrow(tail) => tail.thread
+  }
+}
+
+pub data Progress {
+  threads: [Thread],
+  cursors: List<Size>,        // the index of each thread's next event
+  moves: List<EventId> = [],  // the events that have run, since these were last taken out
+}
+
+pub fn start(threads: [Thread]) -> Progress {
+  Progress { threads, cursors: List.filled(threads.size, 0) }
+}
+
+pub fn Progress.event(self, id: EventId) -> read Event { @threads[id.thread].events[id.index] }
+
+pub fn Progress.next(self, thread: Size) -> read Event? {
+  @threads[thread].events.get(@cursors[thread])
+}
+
+pub fn Progress.next_id(self, thread: Size) -> EventId {
+  EventId { thread, index: @cursors[thread] }
+}
+
+pub fn Progress.advance(edit self, thread: Size) {
+  @moves.push(@next_id(thread))
+  @cursors[thread] += 1
+}
+
+pub fn Progress.first_thread(self, passes: fn(Size) -> Bool) -> Size? {
+  for thread in 0..@threads.size {
+    if passes(thread) { return thread }
+  }
+
+  none
+}
+
+fn Progress.holder(self, lock: Str) -> EventId? {
+  for number, thread in @threads {
+    if thread.hold(lock, @cursors[number]) is some(hold) {
+      return EventId { thread: number, index: hold.since }
+    }
+  }
+
+  none
+}
+
+fn Progress.missing_signal(self, waiter: Size, signal: Str, needed: Size) -> Obstacle? {
+  var sent = 0, to_come = List<EventId>()
+  for number, thread in @threads {
+    count = thread.sent_before(signal, @cursors[number])
+    sent += count
+    if number != waiter and thread.senders(signal).get(count) is some(index) {
+      to_come.push(EventId { thread: number, index })
+    }
+  }
+
+  if sent >= needed { return none }
+  :unsignaled(signal, to_come.min_by(id => @event(id).first_line))
+}
+
+// What the thread's next event has to come after, apart from another thread's unlock.
+pub fn Progress.missing_cause(self, thread: Size) -> Obstacle? {
+  event = try @next(thread)
+  if event.after.first_where(tail => tail.index >= @cursors[tail.thread]) is some(tail) {
+    return :arrow(tail)
+  }
+
+  some(:wait(signal)) = event.action.sync else return none
+  @missing_signal(thread, signal, event.signals_needed)
+}
+
+pub fn Progress.obstacle(self, thread: Size) -> Obstacle? {
+  if @missing_cause(thread) is some(cause) { return cause }
+  lock = try (try @next(thread)).lock()
+  :held(lock, try @holder(lock))
+}
+
+// The first event that shows the thread running again: its next one, or if that can block, the one
+// after that call.
+pub fn Progress.sign_of_life(self, thread: Size) -> EventId? {
+  events = @threads[thread].events
+  var index = @cursors[thread]
+  if (try @next(thread)).can_block() {
+    index += 1
+    while index < events.size and events[index].action.continues_call { index += 1 }
+  }
+
+  if index < events.size { EventId { thread, index } } else { none }
+}
+
+// Whether the drawing needs the thread's next event to be over by the end of this line.
+pub fn Progress.is_due(self, thread: Size, line: Size) -> Bool {
+  @sign_of_life(thread) is some(id) and @event(id).last_line <= line
+}
+
+pub fn Progress.can_move(self, thread: Size, line: Size) -> Bool {
+  @next(thread) is some(event) and event.first_line <= line and @obstacle(thread) is none
+}
