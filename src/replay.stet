@@ -1,0 +1,191 @@
+// Runs the threads a line at a time, to see whether they can keep to the drawn order.
+//
+// The events on one line may run in any order. A thread that has to wait for a lock takes it as
+// late as it can, since the drawing doesn't show when it stopped waiting.
+import ./progress { Obstacle, Progress }
+import ./script { EventId, Thread }
+
+pub data Blocked { event: EventId, obstacle: Obstacle }
+
+pub type Impossible =
+  | too_early(event: EventId, blocked: Blocked)  // Its thread is still blocked.
+  | not_held(event: EventId, lock: Text)
+
+pub data Replay {
+  order: List<EventId> = [],  // every event, once
+  impossible: List<Impossible> = [],
+  waiting: List<Blocked> = [],  // when the story ends
+}
+
+// Whether another thread has a step under way, on this line, that takes the lock.
+fn is_wanted(state: Progress, lock: Str, rival: Size, line: Size) -> Bool {
+  for number, thread in state.threads {
+    if number == rival { continue }
+    for event in thread.events[state.cursors[number]..] {
+      if event.first_line > line { break }
+      if event.lock() == lock { return true }
+    }
+  }
+
+  false
+}
+
+// Returns how many events a thread can run so as to take its lock and be in nobody's way, because
+// nobody else wants the lock or the thread runs straight on to release it.
+fn harmless_run(state: Progress, thread: Size, line: Size) -> Size? {
+  var trial = Progress { threads: state.threads, cursors: state.cursors }
+  while trial.is_due(thread, line) and trial.can_move(thread, line) {
+    trial.advance(thread)
+    holds = state.threads[thread].holds[trial.cursors[thread]]
+    is_in_the_way = holds.any(hold => {
+      hold.since >= state.cursors[thread] and is_wanted(state, hold.lock, thread, line)
+    })
+
+    if not is_in_the_way { return trial.moves.size }
+  }
+
+  none
+}
+
+// Returns a thread and a number of its events to run, which will never have to be taken back. A
+// wait goes after the line's signals, so that the order of the columns doesn't decide which of them
+// it has seen.
+fn free_move(state: Progress, line: Size) -> (Size, Size)? {
+  var waiter: Size? = none
+  for thread in 0..state.threads.size {
+    event = state.next(thread) else continue
+    if not state.can_move(thread, line) { continue }
+    if not event.can_block() { return (thread, 1) }
+    if event.lock() is none {
+      waiter = waiter else thread
+    } else if harmless_run(state, thread, line) is some(count) {
+      return (thread, count)
+    }
+  }
+
+  (try waiter, 1)
+}
+
+fn run_freely(edit state: Progress, line: Size) {
+  while free_move(state, line) is some((thread, count)) {
+    for _ in 0..count { state.advance(thread) }
+  }
+}
+
+// The threads that could take a lock now, and have a use for it on this line. The most urgent is
+// last.
+fn contenders(state: Progress, line: Size) -> List<Size> {
+  var found = List<Size>()
+  for thread in reverse 0..state.threads.size {
+    goes_on = state.sign_of_life(thread) is some(id) and state.event(id).first_line <= line
+    if goes_on and state.can_move(thread, line) { found.push(thread) }
+  }
+
+  found.sorted_by(thread => state.is_due(thread, line))
+}
+
+// Searches for an order of the line's events that leaves no thread behind. If there's none, it
+// returns the attempt that got furthest.
+fn best_attempt(take start: Progress, line: Size) -> Progress {
+  var best = start, untried: List<Progress> = [start], seen = Set<List<Size>>()
+  while untried.pop() is some(popped) {
+    var state = popped
+    run_freely(edit state, line)
+    if state.first_thread(thread => state.is_due(thread, line)) is none { return state }
+    if not seen.add(state.cursors) { continue }
+    for thread in contenders(state, line) {
+      var branch = state
+      branch.advance(thread)
+      untried.push(branch)
+    }
+
+    if state.moves.size > best.moves.size { best = state }
+  }
+
+  best
+}
+
+// Follows who waits for whom, to the thread at the root of the trouble or to one on a cycle.
+fn root_cause(state: Progress, first: Size, stuck_on: fn(Size) -> Obstacle?) -> Size {
+  var thread = first, seen = Set<Size>()
+  while seen.add(thread) {
+    awaited = stuck_on(thread)?.awaited() else break
+    if stuck_on(awaited) is none { break }
+    thread = awaited
+  }
+
+  thread
+}
+
+// An impossible step is noted and then run anyway, so that one mistake is reported once.
+fn Replay.finish_line(edit self, take start: Progress, line: Size) -> Progress {
+  var state = start
+  loop {
+    state = best_attempt(state, line)
+    first = state.first_thread(thread => state.is_due(thread, line)) else return state
+    thread =
+      root_cause(state, first, t => if state.is_due(t, line) { state.obstacle(t) } else { none })
+    obstacle = state.obstacle(thread) else panic("the furthest attempt has no move left")
+    event = state.sign_of_life(thread) else panic("a thread that's due has more to do")
+    @impossible.push(:too_early(event, Blocked { event: state.next_id(thread), obstacle }))
+    state.advance(thread)
+  }
+}
+
+// A lock that's free is taken on its own line, unless another thread is trying for it too.
+fn take_uncontested_locks(edit state: Progress, line: Size) {
+  for thread in 0..state.threads.size {
+    event = state.next(thread) else continue
+    lock = event.lock() else continue
+    if event.last_line != line or event.action.continues_call or not state.can_move(thread, line) {
+      continue
+    }
+
+    rival = state.first_thread(other => {
+      other != thread and state.can_move(other, line) and state.next(other)?.lock() == lock
+    })
+
+    if rival is none { state.advance(thread) }
+  }
+}
+
+fn unheld_unlocks(threads: [Thread]) -> List<Impossible> {
+  var found = List<Impossible>()
+  for number, thread in threads {
+    for index, event in thread.events {
+      if event.action.sync is some(:unlock(lock)) and thread.hold(lock, index) is none {
+        found.push(:not_held(EventId { thread: number, index }, lock))
+      }
+    }
+  }
+
+  found
+}
+
+pub fn run(threads: [Thread]) -> Replay {
+  var lines = Set<Size>()
+  for thread in threads {
+    for event in thread.events { lines.extend([event.first_line, event.last_line]) }
+  }
+
+  var replay = Replay { impossible: unheld_unlocks(threads) }, state = progress.start(threads)
+  for line in lines.keys().sorted() {
+    state = replay.finish_line(state, line)
+    take_uncontested_locks(edit state, line)
+    replay.order.append(replace(edit state.moves, []))
+  }
+
+  for thread in 0..threads.size {
+    if state.obstacle(thread) is some(obstacle) {
+      replay.waiting.push(Blocked { event: state.next_id(thread), obstacle })
+    }
+  }
+
+  // A lock or a wait that never ends still touches the object that it's part of.
+  for thread in 0..threads.size {
+    while state.next(thread) is not none { state.advance(thread) }
+  }
+
+  replay.order.append(state.moves)
+  replay
+}
