@@ -106,7 +106,7 @@ fn best_attempt(take start: Progress, line: Size) -> Progress {
 }
 
 // Follows who waits for whom, to the thread at the root of the trouble or to one on a cycle.
-fn root_cause(state: Progress, first: Size, stuck_on: fn(Size) -> Obstacle?) -> Size {
+pub fn root_cause(first: Size, stuck_on: fn(Size) -> Obstacle?) -> Size {
   var thread = first, seen = Set<Size>()
   while seen.add(thread) {
     awaited = stuck_on(thread)?.awaited() else break
@@ -123,8 +123,7 @@ fn Replay.finish_line(edit self, take start: Progress, line: Size) -> Progress {
   loop {
     state = best_attempt(state, line)
     first = state.first_thread(thread => state.is_due(thread, line)) else return state
-    thread =
-      root_cause(state, first, t => if state.is_due(t, line) { state.obstacle(t) } else { none })
+    thread = root_cause(first, t => if state.is_due(t, line) { state.obstacle(t) } else { none })
     obstacle = state.obstacle(thread) else panic("the furthest attempt has no move left")
     event = state.sign_of_life(thread) else panic("a thread that's due has more to do")
     @impossible.push(:too_early(event, Blocked { event: state.next_id(thread), obstacle }))

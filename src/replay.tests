@@ -1,10 +1,9 @@
+import ./drawing { draw }
 import ./story
 
-// Takes a story's rows, with a | between the columns A, B and C, and returns its impossible lines.
+// Counts the first of the rows as line 1.
 fn impossible_lines(rows: [Str]) -> List<Int> {
-  padded = rows.map(row => row.split('|').map(cell => cell.trim().pad_end(40)).join(""))
-  text = ["A", "B", "C"].map(name => name.pad_end(40)).join("") + "\n" + padded.join("\n")
-  threads = script.threads_of(story.parse(text))
+  threads = script.threads_of(story.parse(draw(rows)))
   run(threads).impossible.map(found => {
     id = match found {
       :too_early(event, _) => event
