@@ -1,0 +1,130 @@
+// Checks a story, and says what's wrong with it in terms of its steps.
+import ./access { Access }
+import ./links { Cause, Orders }
+import ./races { Footprint, Pair }
+import ./replay { Blocked, Impossible }
+import ./script { Event, EventId, Thread }
+import ./story { Story }
+
+// Every number here is a position in the story's steps.
+pub data Touch { step: Size, access: Access, locks: List<Text> }
+
+pub type Blocker =
+  | held(lock: Text, taken: Size)
+  | unsignaled(signal: Text, next: Size?)
+  | arrow(tail: Size)
+
+pub data Stall { step: Size, blocker: Blocker }
+
+// A link between two threads that a different timing would undo.
+pub data Handover { from: Size, to: Size, cause: Cause }
+
+pub type Finding =
+  | too_early(step: Size, stall: Stall)
+  | not_held(step: Size, lock: Text)
+  | race(first: Touch, second: Touch)
+  | not_forced(first: Touch, second: Touch, handover: Handover)
+
+pub data Verdict { findings: List<Finding>, waiting: List<Stall> }
+
+// The steps that get a number.
+pub fn Finding.steps(self) -> List<Size> {
+  match self {
+    :too_early(step, _) | :not_held(step, _) => [step]
+    :race(first, second) | :not_forced(first, second, _) => [first.step, second.step]
+  }
+}
+
+pub fn Finding.is_impossible(self) -> Bool { self is :too_early(_, _) | :not_held(_, _) }
+
+type Checker { threads: [Thread], orders: Orders, footprints: List<Footprint> }
+
+fn Checker.event(self, id: EventId) -> read Event { @threads[id.thread].events[id.index] }
+
+fn Checker.step_at(self, position: Size) -> Size { @event(@orders.events[position]).step }
+
+fn Checker.touch(self, position: Size, access: Access) -> Touch {
+  Touch { step: @step_at(position), access, locks: @footprints[position].locks }
+}
+
+fn Checker.stall(self, blocked: Blocked) -> Stall {
+  blocker: Blocker = match blocked.obstacle {
+    :held(lock, taken) => :held(lock, @event(taken).step)
+    :unsignaled(signal, next) => :unsignaled(signal, next.map(id => @event(id).step))
+    :arrow(tail) => :arrow(@event(tail).step)
+  }
+
+  Stall { step: @event(blocked.event).step, blocker }
+}
+
+fn Checker.impossible(self, found: Impossible) -> Finding {
+  match found {
+    :too_early(id, blocked) => :too_early(@event(id).step, @stall(blocked))
+    :not_held(id, lock) => :not_held(@event(id).step, lock)
+  }
+}
+
+// Returns one conflict for each object that either event changes.
+fn Checker.conflicts(self, pair: Pair) -> List<(Touch, Touch)> {
+  var by_name = Map<Text, (Touch, Touch)>()
+  for first in @footprints[pair.first].accesses {
+    for second in @footprints[pair.second].accesses {
+      if not first.conflicts_with(second) { continue }
+      changed = if first.kind is :read { second.name } else { first.name }
+      by_name[changed] = (@touch(pair.first, first), @touch(pair.second, second))
+    }
+  }
+
+  by_name.values()
+}
+
+fn Checker.handover(self, pair: Pair) -> Handover {
+  link = @orders.links.first_where(link => {
+    not @orders.forced.leads(link.from, link.to)
+      and @orders.drawn.leads(pair.first, link.from)
+      and @orders.drawn.leads(link.to, pair.second)
+  }) else panic("a chain that isn't forced has a link that isn't")
+
+  Handover { from: @step_at(link.from), to: @step_at(link.to), cause: link.cause }
+}
+
+fn Checker.unprotected(self) -> List<Finding> {
+  var found = List<Finding>()
+  for pair in races.find(@footprints, @orders.drawn) {
+    for (first, second) in @conflicts(pair) {
+      found.push(if first.step < second.step { :race(first, second) } else { :race(second, first) })
+    }
+  }
+
+  for pair in races.find(@footprints, @orders.forced) {
+    if not @orders.drawn.leads(pair.first, pair.second) { continue }
+    for (first, second) in @conflicts(pair) {
+      found.push(:not_forced(first, second, @handover(pair)))
+    }
+  }
+
+  found
+}
+
+// A lock protects the accesses of the events that take it and release it, too.
+fn footprint(thread: Thread, index: Size) -> Footprint {
+  var locks = List<Text>()
+  for hold in thread.holds[index] + thread.holds[index + 1] { locks.push_unique(hold.lock) }
+  Footprint { accesses: thread.events[index].action.accesses, locks }
+}
+
+pub fn check(story: Story) -> Verdict {
+  threads = script.threads_of(story)
+  replayed = replay.run(threads)
+  orders = links.orders(threads, replayed.order)
+  footprints = orders.events.map(id => footprint(threads[id.thread], id.index))
+  checker = Checker { threads, orders, footprints }
+
+  // A step with several actions may lead to the same finding more than once.
+  found =
+    Set.of(replayed.impossible.map(found => checker.impossible(found)) + checker.unprotected())
+  Verdict {
+    findings: found.keys().sorted_by(finding => (not finding.is_impossible(), finding.steps())),
+    waiting: replayed.waiting.map(blocked => checker.stall(blocked)),
+  }
+}

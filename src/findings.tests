@@ -1,0 +1,71 @@
+import ./drawing { draw }
+
+// Gives each finding's kind and rows, counting from 1.
+fn found(rows: [Str]) -> List<Text> {
+  parsed = story.parse(draw(rows))
+  check(parsed).findings.map(finding => {
+    kind = match finding {
+      :too_early(_, _) | :not_held(_, _) => "impossible"
+      :race(_, _) => "race"
+      :not_forced(_, _, _) => "not forced"
+    }
+
+    "{kind} {finding.steps().map(step => "{parsed.steps[step].first_line - 1}").join(" ")}"
+  })
+}
+
+test "a lost update" {
+  expect found(["int t = n", "| int t = n", "n = t + 1", "| n = t + 1"])
+    == ["race 1 4", "race 2 3", "race 3 4"]
+}
+
+test "a lock protects what's done while both hold it" {
+  expect found(["lock m", "x++", "unlock m", "| lock m", "| x++", "| unlock m"]) == []
+  expect found(["lock m", "x++", "unlock m", "| lock n", "| x++", "| unlock n"]) == ["race 2 5"]
+  expect found(["lock m", "unlock m", "x++", "| lock m", "| x++", "| unlock m"]) == ["race 3 5"]
+}
+
+test "an order that comes only from who got a lock first isn't a race, and isn't passed" {
+  expect found(["x++", "lock m", "unlock m", "| lock m", "| unlock m", "| x++"])
+    == ["not forced 1 6"]
+}
+
+test "a free conflicts with each use of the object, even of a lock in it" {
+  expect found(["| spin_lock(&p->lock)", "| p->n++", "kfree(p)"]) == ["race 1 3", "race 2 3"]
+  expect found(["| if (p)", "kfree(p)"]) == []
+  expect found(["wait_for_completion(&p->done)", "| complete(&p->done)", "kfree(p)"]) == []
+}
+
+test "a condition variable hands data over" {
+  expect found([
+    "lock m",
+    "while (!ready) pthread_cond_wait(&c, &m)",
+    "| lock m",
+    "| pthread_cond_signal(&c)",
+    "| ready = 1; data = 2",
+    "| unlock m",
+    "unlock m",
+    "read data",
+  ]) == []
+}
+
+test "each object of a pair of steps is reported once" {
+  expect found(["x = y | y = x"]) == ["race 1 1", "race 1 1"]
+  expect found(["write x; write x | read x"]) == ["race 1 1"]
+}
+
+test "an impossible step isn't called a race as well" {
+  expect found(["lock m", "| lock m", "| x++", "x++"]) == ["impossible 3"]
+  expect found(["wait s", "x++", "| x++", "| signal s"]) == ["impossible 2"]
+}
+
+fn count_with_upward_arrow_to(head: Str) -> Size {
+  check(
+    story.parse("A            B\n          +> {head}\nwrite x --+\n             read x")
+  ).findings.size
+}
+
+test "an arrow can't point up the page, unless its head can wait for it" {
+  expect count_with_upward_arrow_to("read y") == 1
+  expect count_with_upward_arrow_to(each("wait s", "lock m")) == 0
+}
