@@ -1,5 +1,6 @@
 // Checks a story, and says what's wrong with it in terms of its steps.
 import ./access { Access }
+import ./lifetimes
 import ./links { Cause, Orders }
 import ./races { Footprint, Pair }
 import ./replay { Blocked, Impossible }
@@ -24,6 +25,7 @@ pub type Finding =
   | not_held(step: Size, lock: Text)
   | race(first: Touch, second: Touch)
   | not_forced(first: Touch, second: Touch, handover: Handover)
+  | use_after_free(free: Touch, use: Touch)
 
 pub data Verdict { findings: List<Finding>, waiting: List<Stall> }
 
@@ -32,6 +34,7 @@ pub fn Finding.steps(self) -> List<Size> {
   match self {
     :too_early(step, _) | :not_held(step, _) => [step]
     :race(first, second) | :not_forced(first, second, _) => [first.step, second.step]
+    :use_after_free(free, use) => [free.step, use.step]
   }
 }
 
@@ -106,6 +109,20 @@ fn Checker.unprotected(self) -> List<Finding> {
   found
 }
 
+fn Checker.follows(self, earlier: Size, later: Size) -> Bool {
+  @orders.drawn.leads(earlier, later)
+    or @event(@orders.events[earlier]).last_line < @event(@orders.events[later]).first_line
+}
+
+fn Checker.stale_uses(self) -> List<Finding> {
+  threads = @orders.events.map(id => id.thread)
+  uses = lifetimes.stale_uses(@footprints, threads, (earlier, later) => @follows(earlier, later))
+  uses.map(stale => {
+    free = @touch(stale.free.at, stale.free.access)
+    Finding.use_after_free(free, @touch(stale.use.at, stale.use.access))
+  })
+}
+
 // A lock protects the accesses of the events that take it and release it, too.
 fn footprint(thread: Thread, index: Size) -> Footprint {
   var locks = List<Text>()
@@ -121,8 +138,9 @@ pub fn check(story: Story) -> Verdict {
   checker = Checker { threads, orders, footprints }
 
   // A step with several actions may lead to the same finding more than once.
-  found =
-    Set.of(replayed.impossible.map(found => checker.impossible(found)) + checker.unprotected())
+  var found = Set.of(replayed.impossible.map(impossible => checker.impossible(impossible)))
+  found.extend(checker.unprotected())
+  found.extend(checker.stale_uses())
   Verdict {
     findings: found.keys().sorted_by(finding => (not finding.is_impossible(), finding.steps())),
     waiting: replayed.waiting.map(blocked => checker.stall(blocked)),

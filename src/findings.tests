@@ -8,6 +8,7 @@ fn found(rows: [Str]) -> List<Text> {
       :too_early(_, _) | :not_held(_, _) => "impossible"
       :race(_, _) => "race"
       :not_forced(_, _, _) => "not forced"
+      :use_after_free(_, _) => "freed"
     }
 
     "{kind} {finding.steps().map(step => "{parsed.steps[step].first_line - 1}").join(" ")}"
@@ -68,4 +69,21 @@ fn count_with_upward_arrow_to(head: Str) -> Size {
 test "an arrow can't point up the page, unless its head can wait for it" {
   expect count_with_upward_arrow_to("read y") == 1
   expect count_with_upward_arrow_to(each("wait s", "lock m")) == 0
+}
+
+test "a use after a free is found, however well it's ordered" {
+  expect found(["free p", "signal s", "| wait s", "| p->n++"]) == ["freed 1 4"]
+  expect found(["lock m; kfree(p); unlock m", "| lock m; kfree(p)"]) == ["freed 1 2"]
+  expect found(["free p", "write p", "read p"]) == ["freed 1 2", "freed 1 3"]
+  expect found(["kfree(p)", "| p->n++"]) == ["race 1 2", "freed 1 2"]
+}
+
+test "a use beside a free is only a race" {
+  expect found([each("kfree(p) | p->n++", "p->n++ | kfree(p)")]) == ["race 1 1"]
+}
+
+test "a pointer may be cleared or reused after a free" {
+  expect found(["kfree(p)", "p = NULL", "if (p)"]) == []
+  expect found(["kfree(p)", each("p = kmalloc(8)", "alloc p", "p = q"), "p->n = 0"]) == []
+  expect found(["kfree(p)", "post ---> | struct item *p = cached", "| p->n = 0"]) == ["freed 1 3"]
 }

@@ -114,6 +114,19 @@ test "an order that isn't forced is explained" with scenarios {
   })
 }
 
+test "a use after free is explained" with scenarios {
+  ending = """
+    Use after free: [1] A frees p, and then [2] B reads p->n.
+
+    The drawn order is possible, with no races and 1 use after free.
+
+    """
+  with_tool(() => {
+    result = run_command("", input: "A             B\nkfree(p) ---> read p->n")
+    expect result.exit_code == 1 and result.stdout.ends_with(ending)
+  })
+}
+
 test "what can't be checked exits with 2" with scenarios {
   with_tool(() => {
     expect run_command("x")

@@ -120,6 +120,7 @@ fn Report.explanation(self, finding: Finding) -> List<Text> {
       "Not forced: {@touch(first)} before {@touch(second)}.",
       "  That rests on {@handover(handover)}.",
     ]
+    :use_after_free(free, use) => ["Use after free: {@touch(free)}, and then {@touch(use)}."]
   }
 }
 
@@ -135,8 +136,15 @@ fn Report.summary(self) -> List<Text> {
   found = @verdict.findings
   possible = if found.any(finding => finding.is_impossible()) { "impossible" } else { "possible" }
   races = found.count(finding => finding is :race(_, _))
-  counted = if races == 0 { "no races" } else { races.with_noun("race", "races") }
-  var lines: List<Text> = ["The drawn order is {possible}, with {counted}."]
+  var counts: List<Text> = [if races == 0 { "no races" } else { races.with_noun("race", "races") }]
+  for (count, one, many) in [
+    (found.count(finding => finding is :not_forced(_, _, _)), "unforced order", "unforced orders"),
+    (found.count(finding => finding is :use_after_free(_, _)), "use after free", "uses after free"),
+  ] {
+    if count > 0 { counts.push(count.with_noun(one, many)) }
+  }
+
+  var lines: List<Text> = ["The drawn order is {possible}, with {counts.join(" and ")}."]
   unknown = @story.steps.count(step => not step.meaning.is_complete)
   if unknown > 0 {
     lines.push(
