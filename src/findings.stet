@@ -26,6 +26,7 @@ pub type Finding =
   | race(first: Touch, second: Touch)
   | not_forced(first: Touch, second: Touch, handover: Handover)
   | use_after_free(free: Touch, use: Touch)
+  | deadlock(List<Stall>)
 
 pub data Verdict { findings: List<Finding>, waiting: List<Stall> }
 
@@ -35,6 +36,7 @@ pub fn Finding.steps(self) -> List<Size> {
     :too_early(step, _) | :not_held(step, _) => [step]
     :race(first, second) | :not_forced(first, second, _) => [first.step, second.step]
     :use_after_free(free, use) => [free.step, use.step]
+    :deadlock(stalls) => stalls.map(stall => stall.step)
   }
 }
 
@@ -141,6 +143,10 @@ pub fn check(story: Story) -> Verdict {
   var found = Set.of(replayed.impossible.map(impossible => checker.impossible(impossible)))
   found.extend(checker.unprotected())
   found.extend(checker.stale_uses())
+  for cycle in replayed.deadlocks {
+    _ = found.add(:deadlock(cycle.map(blocked => checker.stall(blocked))))
+  }
+
   Verdict {
     findings: found.keys().sorted_by(finding => (not finding.is_impossible(), finding.steps())),
     waiting: replayed.waiting.map(blocked => checker.stall(blocked)),

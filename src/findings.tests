@@ -9,6 +9,7 @@ fn found(rows: [Str]) -> List<Text> {
       :race(_, _) => "race"
       :not_forced(_, _, _) => "not forced"
       :use_after_free(_, _) => "freed"
+      :deadlock(_) => "deadlock"
     }
 
     "{kind} {finding.steps().map(step => "{parsed.steps[step].first_line - 1}").join(" ")}"
@@ -86,4 +87,11 @@ test "a pointer may be cleared or reused after a free" {
   expect found(["kfree(p)", "p = NULL", "if (p)"]) == []
   expect found(["kfree(p)", each("p = kmalloc(8)", "alloc p", "p = q"), "p->n = 0"]) == []
   expect found(["kfree(p)", "post ---> | struct item *p = cached", "| p->n = 0"]) == ["freed 1 3"]
+}
+
+test "a story may end in a deadlock" {
+  expect found(["lock m", "| lock n", "lock n", "| lock m", "| | lock m", "*** DEADLOCK ***"])
+    == ["deadlock 3 4"]
+  expect found(["lock m", "lock m"]) == ["deadlock 2"]
+  expect found(["lock m", "| lock m"]) == []
 }

@@ -127,6 +127,20 @@ test "a use after free is explained" with scenarios {
   })
 }
 
+test "a deadlock is explained" with scenarios {
+  ending = """
+    Deadlock: [1] A waits for lock n, which B has held since line 2.
+    Deadlock: [2] B waits for lock m, which A has held since line 2.
+
+    The drawn order is possible, with no races and 1 deadlock.
+
+    """
+  with_tool(() => {
+    result = run_command("", input: "A       B\nlock m  lock n\nlock n  lock m")
+    expect result.exit_code == 1 and result.stdout.ends_with(ending)
+  })
+}
+
 test "what can't be checked exits with 2" with scenarios {
   with_tool(() => {
     expect run_command("x")

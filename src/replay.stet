@@ -14,7 +14,9 @@ pub type Impossible =
 pub data Replay {
   order: List<EventId> = [],  // every event, once
   impossible: List<Impossible> = [],
-  waiting: List<Blocked> = [],  // when the story ends
+  // In each, a thread waits for a lock that the next one holds.
+  deadlocks: List<List<Blocked>> = [],
+  waiting: List<Blocked> = [],  // the other threads that are blocked when the story ends
 }
 
 // Whether another thread has a step under way, on this line, that takes the lock.
@@ -161,6 +163,32 @@ fn unheld_unlocks(threads: [Thread]) -> List<Impossible> {
   found
 }
 
+// Returns the cycle of threads that wait for each other's locks, if this thread is on one.
+fn deadlock_from(state: Progress, first: Size) -> List<Blocked>? {
+  var cycle = List<Blocked>(), thread = first
+  while cycle.size < state.threads.size {
+    obstacle = try state.obstacle(thread)
+    :held(_, taken) = obstacle else return none
+    cycle.push(Blocked { event: state.next_id(thread), obstacle })
+    thread = taken.thread
+    if thread == first { return cycle }
+  }
+
+  none
+}
+
+fn Replay.note_blocked_threads(edit self, state: Progress) {
+  for thread in 0..state.threads.size {
+    obstacle = state.obstacle(thread) else continue
+    if deadlock_from(state, thread) is some(cycle) {
+      // Each of its threads finds the same cycle.
+      if cycle.all(blocked => blocked.event.thread >= thread) { @deadlocks.push(cycle) }
+    } else {
+      @waiting.push(Blocked { event: state.next_id(thread), obstacle })
+    }
+  }
+}
+
 pub fn run(threads: [Thread]) -> Replay {
   var lines = Set<Size>()
   for thread in threads {
@@ -174,11 +202,7 @@ pub fn run(threads: [Thread]) -> Replay {
     replay.order.append(replace(edit state.moves, []))
   }
 
-  for thread in 0..threads.size {
-    if state.obstacle(thread) is some(obstacle) {
-      replay.waiting.push(Blocked { event: state.next_id(thread), obstacle })
-    }
-  }
+  replay.note_blocked_threads(state)
 
   // A lock or a wait that never ends still touches the object that it's part of.
   for thread in 0..threads.size {

@@ -121,6 +121,8 @@ fn Report.explanation(self, finding: Finding) -> List<Text> {
       "  That rests on {@handover(handover)}.",
     ]
     :use_after_free(free, use) => ["Use after free: {@touch(free)}, and then {@touch(use)}."]
+    :deadlock(stalls) =>
+      stalls.map(stall => "Deadlock: {@actor(stall.step)} waits for {@awaited(stall)}.")
   }
 }
 
@@ -140,6 +142,7 @@ fn Report.summary(self) -> List<Text> {
   for (count, one, many) in [
     (found.count(finding => finding is :not_forced(_, _, _)), "unforced order", "unforced orders"),
     (found.count(finding => finding is :use_after_free(_, _)), "use after free", "uses after free"),
+    (found.count(finding => finding is :deadlock(_)), "deadlock", "deadlocks"),
   ] {
     if count > 0 { counts.push(count.with_noun(one, many)) }
   }
