@@ -26,8 +26,8 @@ pub fn at_row(rows: [Row], row: Size) -> Header {
 
   words = grid.fragments(cells.map(cell => if cell == "|" { grid.hard_gap } else { cell }))
 
-  // The margin of a quoted mail or of a comment isn't a thread.
-  names = words.filter(name => not is_rule(name.text) and name.text is not ">" | "*" | "//" | "#")
+  // The margin of a comment isn't a thread.
+  names = words.filter(name => not is_rule(name.text) and name.text is not "*" | "//" | "#")
   Header { row, names, bars }
 }
 

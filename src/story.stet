@@ -38,11 +38,11 @@ fn thread_names(top: Header) -> List<Text> {
   })
 }
 
-// How many words a paragraph has to start with to be taken for prose.
+// How many plain words a paragraph has to start with to be taken for prose.
 const sentence_words = 5
 
 fn is_sentence(text: Str) -> Bool {
-  text.words().count() >= sentence_words and not text.has('(') and not meaning.has_actions(text)
+  text.words().filter(word => word.bytes.all(byte => byte.is_letter())).size >= sentence_words
 }
 
 // Leaves out the text that follows a story, which starts with a paragraph of prose and has no
@@ -57,6 +57,19 @@ fn without_closing_prose(rows: [Row]) -> [Row] {
   }
 
   rows[..end]
+}
+
+// Blanks the margin of a quoted mail or of a block comment.
+fn without_quote_marks(take row: Row) -> Row {
+  for x in 0..row.size {
+    if row[x] == ">" or (row[x] == "*" and grid.is_blank(grid.cell(row, x + 1))) {
+      row[x] = " "
+    } else if not grid.is_blank(row[x]) {
+      break
+    }
+  }
+
+  row
 }
 
 fn read_steps(rows: [Row], margins: [Margins], top_line: Size) -> List<Step> {
@@ -95,7 +108,7 @@ fn step_at(steps: [Step], anchor: Anchor, top_line: Size) -> Size? {
 }
 
 pub fn parse(text: Str) -> Story {
-  all_rows = text.lines().map(grid.row_of)
+  all_rows = text.lines().map(line => without_quote_marks(grid.row_of(line)))
   top = header.find(all_rows) else fail Unreadable.no_header
   rows = without_closing_prose(all_rows[top.row + 1..])
   top_line = top.row + 2
@@ -104,7 +117,12 @@ pub fn parse(text: Str) -> Story {
   }
 
   separated = arrows.separate(top, rows)
-  steps = read_steps(separated.rows, separated.margins, top_line)
+  var steps = read_steps(separated.rows, separated.margins, top_line)
+  for edit step in steps {
+    is_clock = top.names[step.thread].text.equals_no_case_ascii("time")
+    if is_clock and step.meaning.actions.is_empty() { step.meaning = Meaning {} }
+  }
+
   if steps.all(step => step.meaning.actions.is_empty()) { fail Unreadable.no_actions }
 
   var story = Story { threads: thread_names(top), steps, arrows: [], unfollowed_lines: [] }

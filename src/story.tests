@@ -69,8 +69,18 @@ test "wide characters take two positions" {
 }
 
 test "prose around the story is left out" {
-  text = "Fix a race.\n\nA   B\nread x\n\nSo take the lock around both of them.\n\nFixes: 123"
+  text = "Fix a race.\n\nA   B\nread x\n\nSo make close() take the lock first.\n\nFixes: 123"
   expect steps(text) == ["A4 read x"]
+}
+
+test "a story may be quoted in a mail or a comment" {
+  margin = each("> ", "> > ", " * ")
+  text = ["A       B", "", "read x", "        *p = 1"].map(line => margin + line).join("\n")
+  expect steps(text) == ["A3 read x", "B4 *p = 1"]
+}
+
+test "a column of times has nothing to understand" {
+  expect parse("Time  A       B\nt0    read x").steps.all(step => step.meaning.is_complete)
 }
 
 test "threads with one name are told apart" {
