@@ -78,7 +78,7 @@ fn Reader.read_call(edit self, start: Size, open: Size) -> Bool {
     if has_arguments { return false }
     @perform(verb.applied_to(reference.parse(@tokens[..open - 2], start) else return false))
   } else if not has_arguments {
-    @perform(verb.alone() else return false)
+    @perform(vocabulary.unnamed(name) else return false)
   } else {
     subject = @argument(open + 1) else return false
     if name.ends_with("cond_wait") and @token(subject.end) == "," {

@@ -21,7 +21,13 @@ fn of_statement(statement: [Text]) -> Meaning {
   // These stand for nothing that could be missed.
   if statement.all(token => token is "." | "…" | "else") { return Meaning {} }
   if phrases.parse(statement) is some(action) { return Meaning { actions: [action] } }
-  code.parse(statement) else Meaning { is_complete: false }
+
+  // In "write x = y + 1", the verb only says what the code does.
+  is_announced = vocabulary.verb(statement[0]) is some(:write)
+    and tokens.is_name(tokens.token_at(statement, 1))
+    and statement.has("=")
+  code.parse(if is_announced { statement[1..] } else { statement })
+    else Meaning { is_complete: false }
 }
 
 pub fn of(text: Str) -> Meaning {

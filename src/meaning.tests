@@ -81,6 +81,13 @@ test "an unknown call is pointed out, and counts only for what it certainly touc
   expect summary("x = next(y)") == "read y, write x, ?"
 }
 
+test "a verb may announce an assignment" { expect summary("set x = y + 1") == "read y, write x" }
+
+test "what only sounds like a lock or a wait isn't one" {
+  expect summary(each("release()", "lock acquired", "wait returns", "wait 10ms")) == "?"
+  expect summary("mutex_lock(); unlock()") == "lock lock, unlock lock"
+}
+
 test "declarations" {
   expect summary(each("int t = x", "size_t t = x", "struct node *t = x"))
     == "read x, write t, local t"

@@ -8,6 +8,12 @@ fn is_filler(verb: Verb, word: Str) -> Bool {
     or (verb is :lock | :unlock and word is "lock" | "mutex")
 }
 
+// In "lock held" or "wait returns", the second word tells what happened, and names nothing.
+fn is_outcome(word: Str) -> Bool {
+  word is "acquired" | "held" | "taken" | "released" | "fails" | "failed" | "passes" | "succeeds"
+    or word is "returns" | "ends"
+}
+
 // Whether what follows the object is only a value or a remark. Anything more might be another
 // action, so it's better not to understand the statement than to drop that part of it.
 fn is_remark(rest: [Text]) -> Bool {
@@ -40,15 +46,16 @@ fn object_start(verb: Verb, tokens: [Text]) -> Size {
 // Whether a statement stops before its object, as "wait for" does.
 pub fn is_unfinished(tokens: [Text]) -> Bool {
   verb = vocabulary.verb(token_at(tokens, 0)) else return false
-  verb.alone() is none and tokens[1..].all(word => is_filler(verb, word))
+  vocabulary.unnamed(tokens[0]) is none
+    and tokens[1..].all(word => is_filler(verb, word) and word is not "lock" | "mutex")
 }
 
 pub fn parse(tokens: [Text]) -> Action? {
   verb = try vocabulary.verb(token_at(tokens, 0))
   if is_unfinished(tokens) { return none }
-  if tokens.size == 1 { return verb.alone() }
+  if tokens.size == 1 { return vocabulary.unnamed(tokens[0]) }
   subject = try reference.parse(tokens, object_start(verb, tokens))
-  if not is_remark(tokens[subject.end..]) { return none }
+  if is_outcome(subject.name) or not is_remark(tokens[subject.end..]) { return none }
 
   // Clearing a pointer doesn't touch what it pointed to, which may have been freed.
   stores_null = verb is :write and tokens.any(token => token is "NULL" | "null")

@@ -83,12 +83,13 @@ pub fn Verb.applied_to(self, subject: Reference) -> Action {
   }
 }
 
-// A story with just one lock needn't name it.
-pub fn Verb.alone(self) -> Action? {
-  match self {
-    :lock => Action { sync: :lock("lock") }
-    :unlock => Action { sync: :unlock("lock") }
-    :read | :inspect | :write | :assign | :allocate | :free | :signal | :wait => none
+// A story with just one lock needn't name it. But `release()` may be any function.
+pub fn unnamed(word: Str) -> Action? {
+  if not word.lower_ascii().contains("lock") { return none }
+  match function(word) else verb(word) {
+    some(:lock) => Action { sync: :lock("lock") }
+    some(:unlock) => Action { sync: :unlock("lock") }
+    else => none
   }
 }
 
