@@ -38,7 +38,7 @@ pub fn row_of(line: Str) -> Row {
       }
 
       width = unicode.char_width(shown)
-      if width == 0 and not row.is_empty() {
+      if width == 0 and not is_blank(cell(row, row.size - 1)) {
         row[row.size - 1].push_char(shown)
       } else {
         row.push("{shown}")
@@ -88,3 +88,4 @@ expect starts(" a b  c") == [1, 6]
 expect starts("1234567\tb") == [0, 8]
 expect starts("读写  e\u{301}  x") == [0, 6, 9]
 expect row_of("\u{1b}│").join("") == "\u{fffd}|"
+expect fragments(row_of("a\t\u{301}")).map(found => found.text) == ["a", "\u{301}"]
