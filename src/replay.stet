@@ -19,13 +19,16 @@ pub data Replay {
   waiting: List<Blocked> = [],  // the other threads that are blocked when the story ends
 }
 
-// Whether another thread has a step under way, on this line, that takes the lock.
-fn is_wanted(state: Progress, lock: Str, rival: Size, line: Size) -> Bool {
+// Whether another thread both takes and releases the lock on this line. One that keeps the lock
+// has to be the last to take it, so there's no need to try letting it go first.
+fn is_wanted(state: Progress, lock: Str, asker: Size, line: Size) -> Bool {
   for number, thread in state.threads {
-    if number == rival { continue }
+    if number == asker { continue }
+    var takes = false
     for event in thread.events[state.cursors[number]..] {
       if event.first_line > line { break }
-      if event.lock() == lock { return true }
+      if event.lock() == lock { takes = true }
+      if takes and event.action.sync is some(:unlock(released)) and released == lock { return true }
     }
   }
 

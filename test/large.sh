@@ -1,0 +1,38 @@
+#!/bin/sh
+# Runs stories that are far larger than anyone would type through the built program, $PROGRAM.
+set -eu
+
+# Checks the story in the file `story`, and compares its exit code and its last line.
+expect_verdict() {
+  code=0
+  "$PROGRAM" story > out || code=$?
+  if [ "$code" != "$1" ] || [ "$(tail -n 1 out)" != "$2" ]; then
+    echo "expected $1 and '$2', but got $code and '$(tail -n 1 out)'"
+    exit 1
+  fi
+}
+
+# Three threads take turns under a lock for 15,000 lines, and then A forgets it. Only B has had
+# a turn since A's last, and the 3,332 other turns of B and C come first just by who got the lock.
+awk 'BEGIN {
+  printf "%-20s%-20s%s\n", "A", "B", "C"
+  for (i = 0; i < 5000; i++) {
+    indent = sprintf("%" (i % 3 * 20 + 1) "s", "")
+    print indent "lock m\n" indent "p->count++\n" indent "unlock m"
+  }
+  print "p->count++"
+}' > story
+expect_verdict 1 'The drawn order is possible, with 1 race and 3,332 unforced orders.'
+
+# Each of 300 writes races with each of the other thread's 300.
+awk 'BEGIN { print "A     B"; for (i = 0; i < 300; i++) print "x++   x++" }' > story
+expect_verdict 1 'The drawn order is possible, with 90,000 races.'
+
+# Fifty pairs of threads each claim one lock on the same line. Trying every order wouldn't end.
+awk 'BEGIN {
+  for (i = 0; i < 100; i++) printf "%-12s", "T" i; print ""
+  for (i = 0; i < 100; i++) printf "%-12s", "lock m" int(i / 2); print ""
+  for (i = 0; i < 100; i++) printf "%-12s", "read x"; print ""
+}' > story
+expect_verdict 1 'The drawn order is impossible, with no races.'
+[ "$(grep -c '^Impossible' out)" = 50 ]
