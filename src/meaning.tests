@@ -88,6 +88,11 @@ test "what only sounds like a lock or a wait isn't one" {
   expect summary("mutex_lock(); unlock()") == "lock lock, unlock lock"
 }
 
+test "only a lock is taken or dropped" {
+  expect summary("take lock m; drops the mutex m") == "lock m, unlock m"
+  expect summary("drop ref") == "?"
+}
+
 test "declarations" {
   expect summary(each("int t = x", "size_t t = x", "struct node *t = x"))
     == "read x, write t, local t"

@@ -50,8 +50,18 @@ pub fn is_unfinished(tokens: [Text]) -> Bool {
     and tokens[1..].all(word => is_filler(verb, word) and word is not "lock" | "mutex")
 }
 
+// References are taken and dropped too, so these verbs count only if they say that it's a lock.
+fn loose_lock_verb(tokens: [Text]) -> Verb? {
+  if not tokens.any(word => word is "lock" | "mutex") { return none }
+  match tokens[0].lower_ascii() {
+    "take" | "takes" => :lock
+    "drop" | "drops" => :unlock
+    else => none
+  }
+}
+
 pub fn parse(tokens: [Text]) -> Action? {
-  verb = try vocabulary.verb(token_at(tokens, 0))
+  verb = try (vocabulary.verb(token_at(tokens, 0)) else loose_lock_verb(tokens))
   if is_unfinished(tokens) { return none }
   if tokens.size == 1 { return vocabulary.unnamed(tokens[0]) }
   subject = try reference.parse(tokens, object_start(verb, tokens))
