@@ -52,26 +52,46 @@ pub fn without_bars(header: Header, rows: [Row]) -> List<Row> {
   cleared
 }
 
+// Whether a fragment hangs below an unfinished one, as an argument does below its bracket.
+fn is_continuation(fragment: Fragment, above: [Fragment]) -> Bool {
+  above.any(other => {
+    other.start <= fragment.start <= other.end
+      and [",", "(", "=", "&&", "||", " +"].any(ending => other.text.ends_with(ending))
+      and not header.is_rule(other.text)
+  })
+}
+
 // Where steps begin. Other text later on a row may be only a remark, so it doesn't count.
 fn step_starts(rows: [Row], bare: [Row]) -> List<Size> {
-  var starts = Set<Size>()
+  var starts = Set<Size>(), above = List<Fragment>()
   for y, row in bare {
-    for fragment in grid.fragments(row) {
-      if header.is_rule(fragment.text) { continue }
+    fragments = grid.fragments(row)
+    for fragment in fragments {
+      if header.is_rule(fragment.text) or is_continuation(fragment, above) { continue }
       is_first = rows[y][..fragment.start].all(before => is_blank(before) or before == "|")
       if is_first or meaning.has_actions(fragment.text) { _ = starts.add(fragment.start) }
     }
+
+    above = fragments
   }
 
   starts.keys().sorted()
 }
 
 // A name may be centered over its column, and calls may be nested deeply in the one before it. So
-// the column begins after the widest stretch between the two names in which no step starts.
-fn margin_between(left: Fragment, right: Fragment, starts: [Size]) -> Size {
+// the column begins after the widest stretch between the two names in which no step starts. But if
+// steps begin right below both names, it's at most a little to the left of its name.
+fn margin_between(left: Fragment, right: Fragment, starts: [Size], is_flush: Bool) -> Size {
+  slack = (right.start - left.start) / 4
+  limit = if is_flush and starts.has(right.start) {
+    max(left.end, right.start - slack)
+  } else {
+    left.end
+  }
+
   var margin = right.start, widest = 0, previous = left.start
   for start in starts.filter(start => left.start < start < right.start) + [right.start] {
-    if start > left.end and start - previous >= widest {
+    if start > limit and start - previous >= widest {
       widest = start - previous
       margin = start
     }
@@ -87,8 +107,9 @@ fn margin_between(left: Fragment, right: Fragment, starts: [Size]) -> Size {
 pub fn margins(header: Header, rows: [Row], bare: [Row]) -> List<Margins> {
   names = header.names
   starts = step_starts(rows, bare)
+  is_flush = starts.first() == names[0].start
   usual: Margins = List.filled_by(names.size, at => {
-    if at == 0 { 0 } else { margin_between(names[at - 1], names[at], starts) }
+    if at == 0 { 0 } else { margin_between(names[at - 1], names[at], starts, is_flush) }
   })
 
   rows.map(row => {

@@ -38,6 +38,26 @@ test "nested calls stay in their column" {
   expect steps(text) == ["A2 f()", "A3 g()", "A4 h()", "A5 x = 1", "B6 read x"]
 }
 
+test "an argument that's lined up below its bracket stays in its column" {
+  text = """
+      A                           B
+    spin_lock_irqsave(&dev->lock,
+                      flags);
+                                read x
+    """
+  expect steps(text) == ["A2 spin_lock_irqsave(&dev->lock, flags);", "B4 read x"]
+}
+
+test "one deep indent doesn't move a column that's flush with its name" {
+  text = """
+    A                   B
+    read x              read y
+                 x = 1
+                       y = 1
+    """
+  expect steps(text) == ["A2 read x", "B2 read y", "A3 x = 1", "B4 y = 1"]
+}
+
 test "a long step may run into the next column, or right up to it" {
   text = """
     A       B
