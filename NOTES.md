@@ -12,3 +12,22 @@
 4. A story is called impossible if, and only if, its threads couldn't run in the drawn order.
 5. A step or an arrow that isn't understood is pointed out, and never silently passed as safe.
 6. No input crashes the command.
+
+## Other rules
+- Two accesses under the same lock are protected, even in a story that's impossible.
+- An impossible step is then treated as if it had happened, so later steps aren't blamed for it. The arrow or signal that it was waiting for still orders it.
+- A step that isn't understood doesn't show that a blocked thread has gone on, unless an arrow starts or ends at it.
+- A thread that's still blocked when the story ends is mentioned, but isn't numbered unless it's in a deadlock.
+- Locks aren't recursive. Try-locks, reader-writer locks, semaphores, RCU and barriers aren't in the vocabulary.
+- `lock` and `unlock` with no name mean one lock, called "lock".
+- An arrow into a wait ends it by itself only if the story never sends that signal.
+- An arrow with two heads, or with no step at one end, orders nothing and is listed as not followed.
+- Any other signal of the same name counts as one that could have ended a wait, wherever it's drawn, apart from the waiting thread's own later ones.
+- An atomic access is treated like any other, and can race.
+- `read p` and `write p` touch both `p` and what it points to. `check p`, `if (p)` and `p = NULL` touch only the pointer.
+- Using a lock or a signal inside an object, as in `spin_lock(&p->lock)`, reads that object.
+- An unknown function is taken to touch nothing but the fields that are read for its arguments, or what the assignment or the condition around it names.
+- A freed name means a new object once any thread allocates it, or the thread that freed it assigns to it.
+- Tabs stop every 8 positions. Text that runs on into the next column stays in the one where it began.
+- A column named "Time" may hold any labels.
+- Input is refused if it isn't UTF-8, has no line of thread names, has no action that's understood, or repeats its line of names to start a second story.
