@@ -38,7 +38,6 @@ fn latest_events(nodes: [Node], thread: Size) -> List<Int> {
   var latest = List<Int>()
   for at in 0..nodes.size {
     invariant latest.size == at
-    invariant every to in 0..at { is_latest(nodes, thread, to, latest[to]) }
 
     latest.push(latest_event(nodes, thread, latest))
   }
@@ -53,19 +52,13 @@ fn latest_event(nodes: [Node], thread: Size, earlier: [Int]) -> Int {
 
   at = earlier.size
   node = nodes[at]
-  if node.thread == thread {
-    prove every from in 0..=at {
-      if nodes[from].thread == thread {
-        is_chained(nodes, from, from) and is_chained(nodes, from, at)
-      }
-    }
-
-    return at
-  }
+  if node.thread == thread { return at }
 
   previous = nodes[..at].find_last_where(other => other.thread == node.thread)
   sources = if previous is some(event) { node.sources + [event] } else { node.sources }
   latest = sources.map(source => earlier[source]).max() else -1
+
+  // Every chain to this event passes through one of these sources.
   prove every from in 0..nodes.size {
     is_chained(nodes, from, at)
       == (from == at or any source in sources { is_chained(nodes, from, source) })

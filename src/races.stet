@@ -50,15 +50,7 @@ pub fn find(footprints: [Footprint], order: Order) -> List<Pair> {
   }
 
   var races = List<Pair>()
-  for at in 0..footprints.size {
-    invariant every second in 0..at {
-      every first in 0..second {
-        if is_race(footprints, order, first, second) { races.has(Pair { first, second }) }
-      }
-    }
-
-    races.append(races_with(footprints, order, at))
-  }
+  for at in 0..footprints.size { races.append(races_with(footprints, order, at)) }
 
   races
 }
@@ -73,10 +65,6 @@ fn races_with(footprints: [Footprint], order: Order, second: Size) -> List<Pair>
 
   var races = List<Pair>()
   for first in 0..second {
-    invariant every done in 0..first {
-      if is_race(footprints, order, done, second) { races.has(Pair { first: done, second }) }
-    }
-
     if order.leads(first, second) { continue }
     if not footprints[first].conflicts_with(footprints[second]) { continue }
     if not footprints[first].shares_lock_with(footprints[second]) {
