@@ -1,9 +1,7 @@
 # Notes
 
 ## Open questions
-- **Does a lock that changes hands order the accesses outside it?** As drawn it does, but which thread gets the lock first is shown only by the page. Such a pair isn't called a race, since a chain of synchronization orders it. It isn't passed either: it's numbered as "not forced".
-- **Is a lock or a wait drawn where it begins or where it ends?** People draw both. It's taken to begin on its line and to last as long as it has to, so the impossible step is the thread's next action, if that's drawn too early.
-- **May a story leave out a lock or a signal?** It's taken to be complete. Releasing a lock that wasn't taken, or getting past a wait that nothing signals, is impossible.
+None.
 
 ## Rules that must always hold
 1. Two accesses are called a race only if they touch the same object, at least one changes it, and no chain of synchronization orders them.
@@ -14,6 +12,9 @@
 6. No input crashes the command.
 
 ## Other rules
+- Accesses that are ordered only by who took a lock first, or by one of several signals, aren't called a race. They're numbered as "not forced", and give exit code 1.
+- A lock or a wait begins on its line and lasts as long as it has to. So the impossible step is the thread's next action, if that's drawn too early.
+- A story is taken to be complete. Releasing a lock that wasn't taken, or getting past a wait that nothing signals, is impossible.
 - Two accesses under the same lock are protected, even in a story that's impossible.
 - An impossible step is then treated as if it had happened, so later steps aren't blamed for it. The arrow or signal that it was waiting for still orders it.
 - A step that isn't understood doesn't show that a blocked thread has gone on, unless an arrow starts or ends at it.
