@@ -163,3 +163,107 @@ test "a reader that goes away ends the tool with 141" with scenarios {
     expect process.wait_for_exit(1m) == 141
   })
 }
+
+test "a marker doesn't hide a race" with scenarios {
+  input = """
+    CPU0                            CPU1
+    ----                            ----
+    if (dev->buf)
+    <-- preempted -->
+                                    dev->buf = NULL;
+    """
+  stdout = """
+    line      CPU0                    CPU1
+              ----                    ----
+       3  [1] if (dev->buf)
+       4      <-- preempted -->
+       5                          [2] dev->buf = NULL;
+
+    Race: [1] CPU0 reads dev->buf, and [2] CPU1 writes dev->buf.
+      Nothing orders them. CPU0 holds no lock, and CPU1 holds no lock.
+
+    The drawn order is possible, with 1 race.
+
+    """
+  with_tool(() => {
+    expect run_command("", input) == CommandResult { exit_code: 1, stdout }
+  })
+}
+
+test "a marker may span the columns" with scenarios {
+  input = """
+    CPU0                            CPU1
+                                    n = dev->len
+                  <---------------- race window ---------------->
+    dev->len = 0
+    """
+  stdout = """
+    line      CPU0                                                  CPU1
+              ----                                                  ----
+       2                                                        [1] n = dev->len
+       3      <---------------- race window ---------------->
+       4  [2] dev->len = 0
+
+    Race: [1] CPU1 reads dev->len, and [2] CPU0 writes dev->len.
+      Nothing orders them. CPU1 holds no lock, and CPU0 holds no lock.
+
+    The drawn order is possible, with 1 race.
+
+    """
+  with_tool(() => {
+    expect run_command("", input) == CommandResult { exit_code: 1, stdout }
+  })
+}
+
+test "a labeled arrow orders its steps, and a marker doesn't" with scenarios {
+  input = """
+    CPU0                            CPU1
+    x = 1
+            ------- IPI ------->
+                                    r = x
+    y = 1
+    <=== IRQ ===>
+                                    s = y
+    """
+  stdout = """
+    line      CPU0                CPU1
+              ----                ----
+       2      x = 1
+       4                          r = x
+       5  [1] y = 1
+       6      <=== IRQ ===>
+       7                      [2] s = y
+
+    Arrow: CPU0 on line 2 comes before CPU1 on line 4.
+
+    Race: [1] CPU0 writes y, and [2] CPU1 reads y.
+      Nothing orders them. CPU0 holds no lock, and CPU1 holds no lock.
+
+    The drawn order is possible, with 1 race.
+
+    """
+  with_tool(() => {
+    expect run_command("", input) == CommandResult { exit_code: 1, stdout }
+  })
+}
+
+test "an action between two arrows is a step" with scenarios {
+  input = """
+    CPU0                CPU1                CPU2
+                        x = 1
+    read x <----------- signal s ---------> read x
+    """
+  stdout = """
+    line  CPU0     CPU1       CPU2
+          ----     ----       ----
+       2           x = 1
+       3  read x   signal s   read x
+
+    Arrow: CPU1 on line 3 comes before CPU0 on line 3.
+    Arrow: CPU1 on line 3 comes before CPU2 on line 3.
+
+    The drawn order is possible, with no races.
+
+    """
+  with_tool(() => { expect run_command("", input) == CommandResult { stdout } })
+}
