@@ -10,6 +10,7 @@ None.
 4. A story is called impossible if, and only if, its threads couldn't run in the drawn order.
 5. A step or an arrow that isn't understood is pointed out, and never silently passed as safe.
 6. No input crashes the command.
+7. Adding a marker, on a line of its own between steps, never adds or removes a finding or an arrow.
 
 ## Other rules
 - Accesses that are ordered only by who took a lock first, or by one of several signals, aren't called a race. They're numbered as "not forced", and give exit code 1.
@@ -23,6 +24,9 @@ None.
 - `lock` and `unlock` with no name mean one lock, called "lock".
 - An arrow into a wait ends it by itself only if the story never sends that signal.
 - An arrow with two heads, or with no step at one end, orders nothing and is listed as not followed.
+- A line that holds only markers is read as if it weren't there, so it doesn't cut a wrapped step or a bent arrow. A step that's wrapped around it is printed with it.
+- A marker is never the end of an arrow.
+- Where text comes before the left arrow and the words lie under different threads' names, as in `use p <-- crash      post() --->`, they're two columns' steps and not a marker. A marker there would hide a step and an arrow.
 - Any other signal of the same name counts as one that could have ended a wait, wherever it's drawn, apart from the waiting thread's own later ones.
 - An atomic access is treated like any other, and can race.
 - `read p` and `write p` touch both `p` and what it points to. `check p`, `if (p)` and `p = NULL` touch only the pointer.

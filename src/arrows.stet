@@ -12,7 +12,7 @@ pub data Anchor { thread: Size, row: Size, search: Search }
 pub data Crossing { tail: Anchor, head: Anchor, has_two_heads: Bool }
 
 // The rows are left with just the text of their steps.
-pub data Separated { rows: List<Row>, margins: List<Margins>, crossings: List<Crossing> }
+pub data Separated { rows: List<Row>, usual_margins: Margins, crossings: List<Crossing> }
 
 // How far from an arrow's end a step may start, and still be plainly the one that's meant.
 const reach = 3
@@ -58,7 +58,8 @@ pub fn separate(top: Header, drawn: [Row]) -> Separated {
   var bare = copy rows
   for arrow in traces { erase(edit bare, arrow) }
 
-  margins = columns.margins(top, drawn, bare)
+  usual_margins = columns.usual_margins(top, drawn, bare)
+  margins = drawn.map(row => columns.margins_on(top, row, usual_margins))
   layout = Layout { drawn, bare, margins }
   var crossings = List<Crossing>()
   for arrow in traces {
@@ -69,5 +70,5 @@ pub fn separate(top: Header, drawn: [Row]) -> Separated {
     erase(edit rows, arrow)
   }
 
-  Separated { rows, margins, crossings }
+  Separated { rows, usual_margins, crossings }
 }

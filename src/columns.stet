@@ -102,25 +102,31 @@ fn margin_between(left: Fragment, right: Fragment, starts: [Size], is_flush: Boo
   margin
 }
 
-// Returns the margins of each of the rows below a header. `bare` has the same rows without their
-// bars and arrows.
-pub fn margins(header: Header, rows: [Row], bare: [Row]) -> List<Margins> {
+// Returns the margins for the rows below a header. `bare` has the same rows without their bars and
+// arrows.
+pub fn usual_margins(header: Header, rows: [Row], bare: [Row]) -> Margins {
   names = header.names
   starts = step_starts(rows, bare)
   is_flush = starts.first() == names[0].start
-  usual: Margins = List.filled_by(names.size, at => {
+  List.filled_by(names.size, at => {
     if at == 0 { 0 } else { margin_between(names[at - 1], names[at], starts, is_flush) }
   })
+}
 
-  rows.map(row => {
-    var own = copy usual
-    for bar, divider in dividers(header, row) {
-      column = names.count(name => name.start < header.bars[bar])
-      if 0 < column < names.size { own[column] = divider + 1 }
-    }
+// A row's bars overrule the usual margins.
+pub fn margins_on(header: Header, row: [Text], usual: [Size]) -> Margins {
+  var margins = copy usual
+  for bar, divider in dividers(header, row) {
+    column = header.names.count(name => name.start < header.bars[bar])
+    if 0 < column < header.names.size { margins[column] = divider + 1 }
+  }
 
-    own
-  })
+  margins
+}
+
+// Whether a row has nothing on it but the bars between the columns.
+pub fn is_empty(header: Header, row: [Text]) -> Bool {
+  row.count(cell => not is_blank(cell)) == dividers(header, row).count(x => cell(row, x) == "|")
 }
 
 // Whether two steps are only one space apart, because the left one fills its column.
@@ -130,9 +136,10 @@ fn are_two_steps(left: Str, right: Str) -> Bool {
     or (meaning.has_actions(right) and (left.ends_with(")") or meaning.has_actions(left)))
 }
 
-// Returns each column's text. Text that runs on past a margin stays in the column where it began.
-pub fn cut(row: [Text], margins: [Size]) -> List<Text> {
-  var texts = List.filled(margins.size, List<Text>())
+// Returns a row's text in pieces, each of which belongs to the column where it begins, even if it
+// runs on past a margin.
+pub fn cut(row: [Text], margins: [Size]) -> List<Fragment> {
+  var pieces = List<Fragment>()
   for whole in grid.fragments(row) {
     var rest = whole
     for margin in margins {
@@ -140,13 +147,13 @@ pub fn cut(row: [Text], margins: [Size]) -> List<Text> {
       left = grid.fragment(row, rest.start, margin - 1)
       right = grid.fragment(row, margin, rest.end)
       if are_two_steps(left.text, right.text) {
-        texts[column_at(margins, left.start)].push(left.text)
+        pieces.push(left)
         rest = right
       }
     }
 
-    texts[column_at(margins, rest.start)].push(rest.text)
+    pieces.push(rest)
   }
 
-  texts.map(parts => parts.join(" "))
+  pieces
 }

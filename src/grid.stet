@@ -82,6 +82,11 @@ pub fn fragments(row: [Text]) -> List<Fragment> {
   found
 }
 
+// Returns a stretch of a row with a single space for each gap, as it's printed.
+pub fn squeezed(row: [Text], start: Size, end: Size) -> Fragment {
+  Fragment { start, end, text: fragments(row[start..end]).map(part => part.text).join(" ") }
+}
+
 fn starts(line: Str) -> List<Size> { fragments(row_of(line)).map(found => found.start) }
 
 expect starts(" a b  c") == [1, 6]

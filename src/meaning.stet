@@ -17,6 +17,9 @@ pub fn without_labels(text: Str) -> Str {
   rest
 }
 
+// Whether a line holds no step, once its remarks have been taken out.
+pub fn is_remark(code: Str) -> Bool { without_labels(code).is_blank() }
+
 fn of_statement(statement: [Text]) -> Meaning {
   // These stand for nothing that could be missed.
   if statement.all(token => token is "." | "…" | "else") { return Meaning {} }

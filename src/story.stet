@@ -1,14 +1,22 @@
 // Turns the text of a story into its threads and their steps.
-import ./arrows { Anchor }
-import ./columns { Margins }
+import ./arrows { Anchor, Separated }
+import ./columns
 import ./grid { Row }
 import ./header { Header }
 import ./meaning
+import ./remarks { Line }
 import ./vocabulary { Meaning }
 import ./wrapping { Passage }
 
 // Lines are those of the input, and count from 1.
-pub data Step { thread: Size, first_line: Size, last_line: Size, text: Text, meaning: Meaning }
+pub data Step {
+  thread: Size,
+  first_line: Size,
+  last_line: Size,
+  text: Text,
+  meaning: Meaning,
+  is_remark: Bool,  // set if it's only there to be printed
+}
 
 // One step is forced to come before another. Both are positions in a story's steps.
 pub data Arrow { tail: Size, head: Size }
@@ -45,9 +53,9 @@ fn is_sentence(text: Str) -> Bool {
   text.words().filter(word => word.bytes.all(byte => byte.is_letter())).size >= sentence_words
 }
 
-// Leaves out the text that follows a story, which starts with a paragraph of prose and has no
-// actions in it.
-fn without_closing_prose(rows: [Row]) -> [Row] {
+// Finds the text that follows a story, which starts with a paragraph of prose and has no actions in
+// it. Returns the number of rows above that.
+fn story_height(rows: [Row]) -> Size {
   var end = rows.size
   for y in reverse 1..rows.size {
     fragments = grid.fragments(rows[y])
@@ -56,7 +64,7 @@ fn without_closing_prose(rows: [Row]) -> [Row] {
     if starts_paragraph and fragments.first() is some(first) and is_sentence(first.text) { end = y }
   }
 
-  rows[..end]
+  end
 }
 
 // Blanks the margin of a quoted mail or of a block comment.
@@ -72,25 +80,40 @@ fn without_quote_marks(take row: Row) -> Row {
   row
 }
 
-fn read_steps(rows: [Row], margins: [Margins], top_line: Size) -> List<Step> {
+// The separated rows are those of the lines that aren't asides.
+fn read_steps(top: Header, lines: [Line], separated: Separated) -> List<Step> {
   var lines_by_thread = Map<Size, List<Passage>>()
-  for y, row in rows {
-    for thread, text in columns.cut(row, margins[y]) {
-      if header.is_rule(text) { continue }
-      line = Passage { first_line: top_line + y, last_line: top_line + y, text }
-      lines_by_thread.get_or_insert(thread, []).push(line)
+  var y = 0, next_rows = top.names.map(_ => 0)
+  for line in lines {
+    row = if line.is_aside { List<Text>()[..] } else { separated.rows[y][..] }
+    next_row = if line.is_aside { y } else { y + 1 }
+    margins = columns.margins_on(top, line.cells, separated.usual_margins)
+    for thread, entry in line.entries(row, margins) {
+      if header.is_rule(entry.text) { continue }
+      lines_by_thread.get_or_insert(thread, []).push(Passage {
+        first_line: line.number,
+        last_line: line.number,
+        text: entry.text,
+        code: entry.code,
+        follows_gap: next_rows[thread] < y,
+      })
+
+      next_rows[thread] = next_row
     }
+
+    y = next_row
   }
 
   var steps = List<Step>()
-  for thread, lines in lines_by_thread {
-    for passage in wrapping.join(lines) {
+  for thread, column in lines_by_thread {
+    for passage in wrapping.join(column) {
       steps.push(Step {
         thread,
         first_line: passage.first_line,
         last_line: passage.last_line,
         text: passage.text.replace("\n", " "),
-        meaning: meaning.of(passage.text),
+        meaning: meaning.of(passage.code),
+        is_remark: meaning.is_remark(passage.code),
       })
     }
   }
@@ -98,26 +121,40 @@ fn read_steps(rows: [Row], margins: [Margins], top_line: Size) -> List<Step> {
   steps.sorted_by(step => (step.first_line, step.thread))
 }
 
-fn step_at(steps: [Step], anchor: Anchor, top_line: Size) -> Size? {
-  line = top_line + anchor.row
+fn Step.can_end_arrow(self, thread: Size) -> Bool { @thread == thread and not @is_remark }
+
+fn step_at(steps: [Step], anchor: Anchor, line_numbers: [Size]) -> Size? {
+  line = line_numbers[anchor.row]
   match anchor.search {
     :above =>
-      steps.find_last_where(step => step.thread == anchor.thread and step.first_line <= line)
-    :below => steps.find_where(step => step.thread == anchor.thread and step.last_line >= line)
+      steps.find_last_where(step => step.first_line <= line and step.can_end_arrow(anchor.thread))
+    :below => steps.find_where(step => step.last_line >= line and step.can_end_arrow(anchor.thread))
   }
 }
 
 pub fn parse(text: Str) -> Story {
   all_rows = text.lines().map(line => without_quote_marks(grid.row_of(line)))
   top = header.find(all_rows) else fail Unreadable.no_header
-  rows = without_closing_prose(all_rows[top.row + 1..])
-  top_line = top.row + 2
+  var lines = remarks.lift(top, all_rows)
+
+  // The story is laid out as if its asides weren't there, so that they can't change how it's read.
+  var rows = List<Row>(), line_numbers = List<Size>()
+  for line in lines {
+    if line.is_aside { continue }
+    rows.push(line.cells)
+    line_numbers.push(line.number)
+  }
+
+  rows.truncate(story_height(rows))
+  if line_numbers.get(rows.size) is some(prose) { lines.retain(line => line.number < prose) }
   for y in 0..rows.size {
-    if header.at_row(rows, y).texts() == top.texts() { fail Unreadable.second_header(top_line + y) }
+    if header.at_row(rows, y).texts() == top.texts() {
+      fail Unreadable.second_header(line_numbers[y])
+    }
   }
 
   separated = arrows.separate(top, rows)
-  var steps = read_steps(separated.rows, separated.margins, top_line)
+  var steps = read_steps(top, lines, separated)
   for edit step in steps {
     is_clock = top.names[step.thread].text.equals_no_case_ascii("time")
     if is_clock and step.meaning.actions.is_empty() { step.meaning = Meaning {} }
@@ -127,11 +164,12 @@ pub fn parse(text: Str) -> Story {
 
   var story = Story { threads: thread_names(top), steps, arrows: [], unfollowed_lines: [] }
   for crossing in separated.crossings {
-    ends = (step_at(steps, crossing.tail, top_line), step_at(steps, crossing.head, top_line))
+    ends =
+      (step_at(steps, crossing.tail, line_numbers), step_at(steps, crossing.head, line_numbers))
     if ends is (some(tail), some(head)) and not crossing.has_two_heads {
       story.arrows.push(Arrow { tail, head })
     } else {
-      story.unfollowed_lines.push_unique(top_line + crossing.head.row)
+      story.unfollowed_lines.push_unique(line_numbers[crossing.head.row])
     }
   }
 

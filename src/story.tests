@@ -154,3 +154,40 @@ test "an arrow with two heads, or with nothing at one end, isn't followed" {
   expect story.arrows == [] and story.unfollowed_lines == [2, 3]
   expect story.steps.map(step => step.text) == ["write x", "read x", "write y"]
 }
+
+test "a marker is printed whole in the column where it begins, and hides no step beside it" {
+  text = """
+    A                        B
+    x = 1 <-- preempted -->  r = x
+    <-- woken --> y = 1
+          <----- race window -----> r = y
+                             <- IRQ ->
+    1. <-- a --> x = 2 <-- b --> r = z
+    """
+  expect steps(text) == [
+    "A2 x = 1 <-- preempted -->",
+    "B2 r = x",
+    "A3 <-- woken --> y = 1",
+    "A4 <----- race window ----->",
+    "B4 r = y",
+    "B5 <- IRQ ->",
+    "A6 1. <-- a --> x = 2 <-- b -->",
+    "B6 r = z",
+  ]
+
+  story = parse(text)
+  expect story.arrows == [] and story.unfollowed_lines == []
+  expect story.steps.all(step => step.meaning.is_complete)
+  expect story.steps.map(step => step.meaning.actions.size) == [1, 1, 1, 0, 1, 0, 1, 1]
+}
+
+test "a marker may be in a table whose bars don't line up" {
+  expect steps("| A | B |\n| x = 1 | <-- a --> |\n|        | <-- b --> |\n| <-- c --> | |")
+    == ["A2 x = 1", "B2 <-- a -->", "B3 <-- b -->", "A4 <-- c -->"]
+}
+
+test "an action between two arrows counts, even if an arrow stays in its column" {
+  story = parse("A                   B\n<-- x = 1 -->\n                    <-- r = x -->")
+  expect story.steps.map(step => step.meaning.actions.size) == [1, 1]
+  expect story.arrows == [Arrow { tail: 0, head: 1 }]
+}

@@ -5,8 +5,15 @@ import ./reference
 import ./tokens { is_name, token_at }
 import ./vocabulary
 
-// The text keeps its line breaks, since a comment ends at one.
-pub data Passage { first_line: Size, last_line: Size, text: Text }
+// The text is what's printed, and the code is the same without its remarks. Both keep their line
+// breaks, since a comment may end at one.
+pub data Passage {
+  first_line: Size,
+  last_line: Size,
+  text: Text,
+  code: Text,
+  follows_gap: Bool,  // set if the column is blank on the row above
+}
 
 fn brackets_opened(text: Str) -> Int {
   words = tokens.split(text)
@@ -47,12 +54,16 @@ fn continues(above_text: Str, below_text: Str) -> Bool {
     or completes_phrase(above, below, below_text)
 }
 
-fn Passage.is_directly_above(self, other: Passage) -> Bool { @last_line + 1 == other.first_line }
+fn add_line(edit text: Text, below: Str) {
+  if text.ends_with("\\") { _ = text.pop() } else if not is_cut_short(text) { text += "\n" }
 
-fn Passage.append(edit self, below: Passage) {
-  if @text.ends_with("\\") { _ = @text.pop() } else if not is_cut_short(@text) { @text += "\n" }
+  text += below
+}
 
-  @text += below.text
+fn Passage.append(edit self, remarks: [Passage], below: Passage) {
+  for remark in remarks { add_line(edit @text, remark.text) }
+  add_line(edit @text, below.text)
+  add_line(edit @code, below.code)
   @last_line = below.last_line
 }
 
@@ -61,7 +72,7 @@ fn Passage.append(edit self, below: Passage) {
 fn closing_line(lines: [Passage], opened: [Int], start: Size) -> Size {
   var depth = 0
   for at in start..lines.size {
-    if at > start and not lines[at - 1].is_directly_above(lines[at]) { break }
+    if at > start and lines[at].follows_gap { break }
     depth += opened[at]
     if depth <= 0 { return at }
   }
@@ -69,21 +80,27 @@ fn closing_line(lines: [Passage], opened: [Int], start: Size) -> Size {
   start
 }
 
-// Takes the lines of one column.
+// Takes the lines of one column. A line that's only a remark has no say in what's joined, and
+// stands alone unless a step is wrapped around it.
 pub fn join(lines: [Passage]) -> List<Passage> {
-  opened = lines.map(line => brackets_opened(line.text))
-  var passages = List<Passage>(), bracketed_to = -1
+  opened = lines.map(line => brackets_opened(line.code))
+  var passages = List<Passage>(), bracketed_to = -1, first_remark = 0
   for at, line in lines {
+    if meaning.is_remark(line.code) { continue }
     is_bracketed = at <= bracketed_to
     if not is_bracketed { bracketed_to = closing_line(lines, opened, at) }
+    remarks = lines[first_remark..at]
     if edit passages.last() is some(above)
-        and above.is_directly_above(line)
-        and (is_bracketed or continues(above.text, line.text)) {
-      above.append(line)
+        and not lines[first_remark..=at].any(other => other.follows_gap)
+        and (is_bracketed or continues(above.code, line.code)) {
+      above.append(remarks, line)
     } else {
+      passages.extend(remarks)
       passages.push(line)
     }
+
+    first_remark = at + 1
   }
 
-  passages
+  passages + lines[first_remark..]
 }

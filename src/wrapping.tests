@@ -2,7 +2,9 @@
 fn joined(column: Str) -> Text {
   var lines = List<Passage>()
   for at, text in column.split_text(" / ") {
-    if not text.is_empty() { lines.push(Passage { first_line: at, last_line: at, text }) }
+    if text.is_empty() { continue }
+    follows_gap = lines.last()?.last_line != at - 1
+    lines.push(Passage { first_line: at, last_line: at, text, code: text, follows_gap })
   }
 
   join(lines).map(passage => passage.text.replace("\n", " ")).join(" / ")
