@@ -267,3 +267,107 @@ test "an action between two arrows is a step" with scenarios {
     """
   with_tool(() => { expect run_command("", input) == CommandResult { stdout } })
 }
+
+test "an unlock in a comment releases nothing" with scenarios {
+  input = """
+    CPU0                            CPU1
+    spin_lock(&q->lock);
+    /* we no longer
+       unlock q->lock
+       at this point */
+    q->len++;                       spin_lock(&q->lock);
+    spin_unlock(&q->lock);
+                                    q->len--;
+                                    spin_unlock(&q->lock);
+    """
+  stdout = """
+    line  CPU0                     CPU1
+          ----                     ----
+       2  spin_lock(&q->lock);
+       3  /* we no longer
+       4  unlock q->lock
+       5  at this point */
+       6  q->len++;                spin_lock(&q->lock);
+       7  spin_unlock(&q->lock);
+       8                           q->len--;
+       9                           spin_unlock(&q->lock);
+
+    The drawn order is possible, with no races.
+
+    """
+  with_tool(() => { expect run_command("", input) == CommandResult { stdout } })
+}
+
+test "an action after a comment counts" with scenarios {
+  input = """
+    CPU0                            CPU1
+    x = 1; /* the old value
+              is gone */ y = 2;
+                                    r = y
+    """
+  stdout = """
+    line      CPU0                          CPU1
+              ----                          ----
+       2      x = 1; /* the old value
+       3  [1] is gone */ y = 2;
+       4                                [2] r = y
+
+    Race: [1] CPU0 writes y, and [2] CPU1 reads y.
+      Nothing orders them. CPU0 holds no lock, and CPU1 holds no lock.
+
+    The drawn order is possible, with 1 race.
+
+    """
+  with_tool(() => {
+    expect run_command("", input) == CommandResult { exit_code: 1, stdout }
+  })
+}
+
+test "a comment hides nothing in another column" with scenarios {
+  input = """
+    CPU0                            CPU1
+                                    /* the caller will
+    len = buf->len;                    free buf
+                                       much later */
+    n = buf->size;
+    """
+  stdout = """
+    line  CPU0              CPU1
+          ----              ----
+       2                    /* the caller will
+       3  len = buf->len;   free buf
+       4                    much later */
+       5  n = buf->size;
+
+    The drawn order is possible, with no races.
+
+    """
+  with_tool(() => { expect run_command("", input) == CommandResult { stdout } })
+}
+
+test "a comment that isn't closed ends with its line" with scenarios {
+  input = """
+    CPU0                            CPU1
+    x = 1 /* not closed
+    y = 2
+                                    r = y
+    z = 3 /* done */
+    """
+  stdout = """
+    line      CPU0                      CPU1
+              ----                      ----
+       2      x = 1 /* not closed
+       3  [1] y = 2
+       4                            [2] r = y
+       5      z = 3 /* done */
+
+    Race: [1] CPU0 writes y, and [2] CPU1 reads y.
+      Nothing orders them. CPU0 holds no lock, and CPU1 holds no lock.
+
+    The drawn order is possible, with 1 race.
+
+    """
+  with_tool(() => {
+    expect run_command("", input) == CommandResult { exit_code: 1, stdout }
+  })
+}
