@@ -109,3 +109,90 @@ test "a marker on a line of its own is printed whole, and changes nothing else" 
   printed = grid.row_of(marker).join("").words().list().join(" ")
   expect story.parse(marked.join("\n")).steps.any(step => step.text.contains(printed))
 }
+
+// Lines that would be actions, arrows, prose or the start of a wrapped step, outside a comment.
+const comment_lines: List<Text> = [
+  "kfree(p)", "x = 2;", "unlock m", "signal s", "wait for", "y =", "foo(a,", "spin_", "",
+  "* read x", "then -->", "<---", "a --+", "+-->", "<-- b -->", "a.  x = 3", "// or", "\"quote",
+  "-----", "so it is not a bug",
+]
+
+fn any_comment(edit rng: random.Rng, indent: Size) -> List<Text> {
+  var lines: List<Text> = [" ".repeat(indent) + "/* " + pick(edit rng, comment_lines)]
+  for _ in 0..rng.below(4) {
+    lines.push(" ".repeat(indent + rng.below(4)) + pick(edit rng, comment_lines))
+  }
+
+  last = lines.size - 1
+  lines[last] += " */"
+  lines
+}
+
+test "a closed comment on lines of its own changes nothing" (seed: u64) {
+  var rng = random.new(seed)
+  sheet = any_sheet(edit rng)
+  lines = sheet.story(edit rng)
+  after: Size = 1 + rng.below(lines.size)
+  thread: Size = rng.below(sheet.threads)
+  comment = any_comment(edit rng, indent: rng.below(6)).map(line => sheet.alone(thread, line))
+  commented = lines[..after] + comment + lines[after..]
+  expect verdict(commented, after, added: comment.size) == verdict(lines)
+}
+
+// Each of these is one column's line. A write stands where there's a W.
+const line_shapes: List<Text> = [
+  "", "W", "W", "W /* W", "/* W", "W */ W", "*/ W", "W */", "/* W */ W", "W /* W */", "*/ W /* W",
+  "W // /* W", "W /* a_",
+]
+
+// The writes in a column that are outside its comments, by the rule in README.md. It takes the
+// words of each line.
+fn uncommented(column: [List<Text>]) -> List<Text> {
+  var words = column.flat_map(line => line + ["\n"]), found = List<Text>(), at = 0
+  while at < words.size {
+    word = words[at]
+    rest = words[at + 1..]
+    to_line_end = rest.find("\n") else 0
+    next = rest.find_where(other => other is "/*" | "*/")
+    if word == "/*" and next is some(distance) and rest[distance] == "*/" {
+      at += distance + 1
+    } else if word is "/*" | "//" {
+      at += to_line_end + 1
+    } else if word.starts_with("w") {
+      found.push(word.trim_suffix("++;"))
+    }
+
+    at += 1
+  }
+
+  found
+}
+
+test "exactly the actions outside the comments count, in each column" (seed: u64) {
+  var rng = random.new(seed), count = 0
+  sheet = any_sheet(edit rng)
+  var columns = List.filled(sheet.threads, List<List<Text>>())
+  var lines: List<Text> = [sheet.header(), sheet.row(columns.map(_ => "read z"))]
+  for _ in 0..rng.below(8) {
+    for edit column in columns {
+      var words = List<Text>()
+      for word in pick(edit rng, line_shapes).words() {
+        count += 1
+        if word == "*/" { words.push(";") }
+        words.push(if word == "W" { "w{count}++;" } else { word })
+        if word == "*/" { words.push(";") }
+      }
+
+      column.push(words)
+    }
+
+    lines.push(sheet.row(columns.map(column => column[column.size - 1].join(" "))))
+  }
+
+  parsed = story.parse(lines.join("\n"))
+  for thread, column in columns {
+    own = parsed.steps.filter(step => step.thread == thread)
+    accesses = own.flat_map(step => step.meaning.actions.flat_map(action => action.accesses))
+    expect accesses.map(access => access.name).filter(name => name != "z") == uncommented(column)
+  }
+}
