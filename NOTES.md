@@ -10,7 +10,8 @@ None.
 4. A story is called impossible if, and only if, its threads couldn't run in the drawn order.
 5. A step or an arrow that isn't understood is pointed out, and never silently passed as safe.
 6. No input crashes the command.
-7. Adding a marker, on a line of its own between steps, never adds or removes a finding or an arrow.
+7. Adding a marker or a closed comment, on lines of its own between steps, never adds or removes a finding or an arrow.
+8. An action outside a comment is never dropped as part of one.
 
 ## Other rules
 - Accesses that are ordered only by who took a lock first, or by one of several signals, aren't called a race. They're numbered as "not forced", and give exit code 1.
@@ -24,8 +25,12 @@ None.
 - `lock` and `unlock` with no name mean one lock, called "lock".
 - An arrow into a wait ends it by itself only if the story never sends that signal.
 - An arrow with two heads, or with no step at one end, orders nothing and is listed as not followed.
-- A line that holds only markers is read as if it weren't there, so it doesn't cut a wrapped step or a bent arrow. A step that's wrapped around it is printed with it.
-- A marker is never the end of an arrow.
+- A line that holds only markers and closed comments is read as if it weren't there, so it doesn't cut a wrapped step or a bent arrow. A step that's wrapped around it is printed with it.
+- A marker is never the end of an arrow. A comment, even one that begins with `//`, is only if it's on the same line as that end.
+- An arrow is inside a comment if it starts there. One that leaves another column's step, or only passes through, still counts, and so does one after `//` or in a comment that isn't closed.
+- A comment that runs on into the next column may close there, unless a gap sets that column's text off from it, or that column has a comment open.
+- A `/*` in a string, or after `//`, `#` or `<--`, begins no comment. A `*/` on the same line closes a comment even after a second `/*`.
+- If a story is quoted in a block comment, the last `*/` on a line of its own ends the quote, and closes no comment inside the story.
 - Where text comes before the left arrow and the words lie under different threads' names, as in `use p <-- crash      post() --->`, they're two columns' steps and not a marker. A marker there would hide a step and an arrow.
 - Any other signal of the same name counts as one that could have ended a wait, wherever it's drawn, apart from the waiting thread's own later ones.
 - An atomic access is treated like any other, and can race.

@@ -9,13 +9,18 @@ pub type Search = above | below
 
 pub data Anchor { thread: Size, row: Size, search: Search }
 
-pub data Crossing { tail: Anchor, head: Anchor, has_two_heads: Bool }
+pub data Crossing { tail: Anchor, head: Anchor, trace: Trace }
 
 // The rows are left with just the text of their steps.
-pub data Separated { rows: List<Row>, usual_margins: Margins, crossings: List<Crossing> }
+pub data Separated {
+  rows: List<Row>,
+  usual_margins: Margins,
+  margins: List<Margins>,  // for each row
+  crossings: List<Crossing>,
+}
 
 // How far from an arrow's end a step may start, and still be plainly the one that's meant.
-const reach = 3
+pub const reach = 3
 
 fn erase(edit rows: List<Row>, arrow: Trace) {
   for point in arrow.cells { rows[point.y][point.x] = hard_gap }
@@ -58,17 +63,16 @@ pub fn separate(top: Header, drawn: [Row]) -> Separated {
   var bare = copy rows
   for arrow in traces { erase(edit bare, arrow) }
 
-  usual_margins = columns.usual_margins(top, drawn, bare)
-  margins = drawn.map(row => columns.margins_on(top, row, usual_margins))
+  (usual_margins, margins) = columns.margins(top, drawn, bare)
   layout = Layout { drawn, bare, margins }
   var crossings = List<Crossing>()
   for arrow in traces {
     tail = layout.anchor(arrow.tail, arrow.head, :above)
     head = layout.anchor(arrow.head, arrow.tail, :below)
     if tail.thread == head.thread { continue }
-    crossings.push(Crossing { tail, head, has_two_heads: arrow.has_two_heads })
+    crossings.push(Crossing { tail, head, trace: arrow })
     erase(edit rows, arrow)
   }
 
-  Separated { rows, usual_margins, crossings }
+  Separated { rows, usual_margins, margins, crossings }
 }

@@ -1,4 +1,5 @@
 // Decides where each thread's column begins, and cuts the rows there.
+import ./delimiters { Stretch }
 import ./grid { Fragment, Row, cell, cell_at, hard_gap, is_blank }
 import ./header { Header }
 import ./meaning
@@ -62,12 +63,13 @@ fn is_continuation(fragment: Fragment, above: [Fragment]) -> Bool {
 }
 
 // Where steps begin. Other text later on a row may be only a remark, so it doesn't count.
-fn step_starts(rows: [Row], bare: [Row]) -> List<Size> {
+fn step_starts(rows: [Row], bare: [Row], comments: [List<Stretch>]) -> List<Size> {
   var starts = Set<Size>(), above = List<Fragment>()
   for y, row in bare {
     fragments = grid.fragments(row)
     for fragment in fragments {
       if header.is_rule(fragment.text) or is_continuation(fragment, above) { continue }
+      if comments[y].any(comment => comment.start <= fragment.start < comment.end) { continue }
       is_first = rows[y][..fragment.start].all(before => is_blank(before) or before == "|")
       if is_first or meaning.has_actions(fragment.text) { _ = starts.add(fragment.start) }
     }
@@ -102,15 +104,27 @@ fn margin_between(left: Fragment, right: Fragment, starts: [Size], is_flush: Boo
   margin
 }
 
-// Returns the margins for the rows below a header. `bare` has the same rows without their bars and
-// arrows.
-pub fn usual_margins(header: Header, rows: [Row], bare: [Row]) -> Margins {
-  names = header.names
-  starts = step_starts(rows, bare)
-  is_flush = starts.first() == names[0].start
+fn margins_for(names: [Fragment], starts: [Size], is_flush: Bool) -> Margins {
   List.filled_by(names.size, at => {
     if at == 0 { 0 } else { margin_between(names[at - 1], names[at], starts, is_flush) }
   })
+}
+
+// Returns the usual margins below a header, and those of each row. `bare` has the same rows without
+// their bars and arrows. A comment is placed as a step would be, but moves no other row's margins.
+pub fn margins(header: Header, rows: [Row], bare: [Row]) -> (Margins, List<Margins>) {
+  comments = delimiters.stretches(rows)
+  starts = step_starts(rows, bare, comments)
+  is_flush = starts.first() == header.names[0].start
+  usual = margins_for(header.names, starts, is_flush)
+  by_row = List.filled_by(rows.size, y => {
+    var own_starts = comments[y].filter_map(comment => comment.edge)
+    if own_starts.is_empty() { return margins_on(header, rows[y], usual) }
+    own_starts.extend(starts)
+    margins_on(header, rows[y], margins_for(header.names, own_starts.sorted(), is_flush))
+  })
+
+  (usual, by_row)
 }
 
 // A row's bars overrule the usual margins.

@@ -62,6 +62,13 @@ pub fn cell_at(rows: [Row], y: Int, x: Int) -> Str {
 
 pub fn is_blank(cell: Str) -> Bool { cell == " " or cell == hard_gap }
 
+pub fn is_background(cell: Str) -> Bool { is_blank(cell) or cell == "|" }
+
+// Whether there's more than a single space from `x` on, in the direction `dx`.
+pub fn is_gap(row: [Text], x: Int, dx: Int) -> Bool {
+  is_background(cell(row, x)) and (cell(row, x) != " " or is_background(cell(row, x + dx)))
+}
+
 pub fn fragment(row: [Text], start: Size, end: Size) -> Fragment {
   Fragment { start, end, text: row[start..end].join("") }
 }

@@ -1,5 +1,5 @@
 // Finds words between two arrows that point away from them, as in `<-- preempted -->`.
-import ./grid { Fragment, cell, hard_gap, is_blank }
+import ./grid { Fragment, cell, hard_gap, is_background, is_blank, is_gap }
 import ./header { Header }
 import ./meaning
 
@@ -7,13 +7,6 @@ import ./meaning
 pub data Flanked { left: Fragment, words: List<Text>, right: Fragment }
 
 fn is_stroke(cell: Str) -> Bool { cell is "-" | "=" | "═" }
-
-fn is_background(cell: Str) -> Bool { is_blank(cell) or cell == "|" }
-
-// Whether there's more than a single space from `x` on, in the direction `dx`.
-fn is_gap(row: [Text], x: Int, dx: Int) -> Bool {
-  is_background(cell(row, x)) and (cell(row, x) != " " or is_background(cell(row, x + dx)))
-}
 
 // Returns the far end of the shaft that leaves a head. It may cross the bar between two columns.
 fn shaft_end(row: [Text], head: Size, dx: Int) -> Size {

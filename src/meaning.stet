@@ -17,8 +17,14 @@ pub fn without_labels(text: Str) -> Str {
   rest
 }
 
-// Whether a line holds no step, once its remarks have been taken out.
-pub fn is_remark(code: Str) -> Bool { without_labels(code).is_blank() }
+// What stands for a closed comment, or for one line of it, in a step's code.
+pub const empty_comment = "/**/"
+
+// Whether a line holds no step, once its markers have been taken out and its comments emptied.
+pub fn is_remark(code: Str) -> Bool {
+  rest = without_labels(code).replace(empty_comment, "")
+  rest.is_blank() or rest.trim().starts_with("//")
+}
 
 fn of_statement(statement: [Text]) -> Meaning {
   // These stand for nothing that could be missed.

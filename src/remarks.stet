@@ -1,13 +1,18 @@
 // Takes the remarks out of a story before it's read, and puts them back in the text that's printed.
 import ./columns { column_at }
+import ./comments { Part }
 import ./grid { Fragment, Row, hard_gap }
 import ./header { Header }
 import ./markers { Flanked }
 import ./meaning
+import ./prose
+
+data Comment { thread: Size, text: Text }
 
 pub data Line {
   number: Size,
-  cells: Row,  // with a gap for each marker
+  cells: Row,  // with a gap for each marker, and with each closed comment emptied
+  comments: Map<Size, Comment> = Map(),  // by where they start
   markers: List<Fragment> = [],
   flanked_steps: List<Flanked> = [],
   is_aside: Bool = false,  // set if it has remarks, and nothing else
@@ -35,15 +40,75 @@ fn without_markers(top: Header, number: Size, row: [Text]) -> Line {
   line
 }
 
+// An emptied comment keeps its width, so the text after it stays in the same column.
+fn Line.empty_comment(edit self, written: [Text], part: Part) {
+  if part.start == part.end { return }
+  text = grid.squeezed(written, part.start, part.end).text
+  @comments[part.start] = Comment { thread: part.thread, text }
+  for x in part.start..part.end {
+    @cells[x] = if x == part.start { meaning.empty_comment } else { "" }
+  }
+
+  // The next column's step may be only one space away.
+  if part.end + 1 == part.margin and grid.is_blank(@cells[part.end]) { @cells[part.end] = hard_gap }
+}
+
+fn Line.has_only_remarks(self, top: Header) -> Bool {
+  is_comment = @cells.map(cell => cell == meaning.empty_comment or cell.is_empty())
+  columns.is_empty(top, List.filled_by(@cells.size, x => if is_comment[x] {
+    " "
+  } else {
+    @cells[x]
+  }))
+}
+
+// Whether the header is inside a block comment, which then quotes the whole story.
+fn is_quoted(top: Header, rows: [Row]) -> Bool {
+  var is_open = false
+  for row in rows[..=top.row] {
+    text = row.join("")
+    is_open = (is_open or text.trim_start().starts_with("/*")) and not text.contains("*/")
+  }
+
+  is_open
+}
+
+// How many of the rows below the header may hold the story's comments. The `*/` that ends a quote
+// doesn't close one, and closing prose mustn't sway the margins, unless a comment only looks like
+// it.
+fn commented_height(rows: [Row], is_quoted: Bool) -> Size {
+  quote_end = if is_quoted {
+    rows.find_last_where(row => row.join("").trim() == "*/")
+  } else {
+    none
+  }
+
+  story = rows[..(quote_end else rows.size)]
+  last_closer = story.find_last_where(row => row.join("").contains("*/")) else return 0
+  max(last_closer + 1, prose.story_height(story))
+}
+
 // Returns the lines below the header.
-pub fn lift(top: Header, rows: [Row]) -> List<Line> {
-  var lines = List<Line>()
-  for y in top.row + 1..rows.size { lines.push(without_markers(top, y + 1, rows[y])) }
-  for edit line in lines {
-    line.is_aside = not line.markers.is_empty() and columns.is_empty(top, line.cells)
+pub fn lift(top: Header, all_rows: [Row]) -> List<Line> {
+  written = all_rows[top.row + 1..]
+  var lines = List.filled_by(written.size, y => without_markers(top, top.row + 2 + y, written[y]))
+  height = commented_height(written, is_quoted(top, all_rows))
+  parts = comments.find(top, written[..height], lines[..height].map(line => line.cells))
+  for y, edit line in lines {
+    own = if y < height { parts[y] } else { [] }
+    for part in own { line.empty_comment(written[y], part) }
+    line.is_aside = not (own.is_empty() and line.markers.is_empty()) and line.has_only_remarks(top)
+
+    // A marker in the middle of a comment is printed as part of that.
+    line.markers.retain(marker => line.cells[marker.start] == hard_gap)
   }
 
   lines
+}
+
+// An aside has no bars but those between the columns.
+pub fn Line.cells_without_bars(self) -> Row {
+  @cells.map(cell => if cell == "|" { hard_gap } else { cell })
 }
 
 data Piece { start: Size, text: Text, code: Text }
@@ -76,8 +141,10 @@ fn Line.entry(self, take pieces: List<Piece>) -> Entry {
 pub fn Line.entries(self, row: [Text], margins: [Size]) -> List<Entry> {
   var pieces = margins.map(_ => List<Piece>())
   for part in columns.cut(row, margins) {
-    piece = Piece { start: part.start, text: part.text, code: part.text }
-    pieces[column_at(margins, part.start)].push(piece)
+    var text = ""
+    for x in part.start..part.end { text += @comments.get(x)?.text else row[x] }
+    thread = @comments.get(part.start)?.thread else column_at(margins, part.start)
+    pieces[thread].push(Piece { start: part.start, text, code: part.text })
   }
 
   for marker in @markers {

@@ -4,6 +4,7 @@ import ./columns
 import ./grid { Row }
 import ./header { Header }
 import ./meaning
+import ./prose
 import ./remarks { Line }
 import ./vocabulary { Meaning }
 import ./wrapping { Passage }
@@ -14,8 +15,8 @@ pub data Step {
   first_line: Size,
   last_line: Size,
   text: Text,
+  code: Text,  // the text without its markers, and with its closed comments emptied
   meaning: Meaning,
-  is_remark: Bool,  // set if it's only there to be printed
 }
 
 // One step is forced to come before another. Both are positions in a story's steps.
@@ -46,27 +47,6 @@ fn thread_names(top: Header) -> List<Text> {
   })
 }
 
-// How many plain words a paragraph has to start with to be taken for prose.
-const sentence_words = 5
-
-fn is_sentence(text: Str) -> Bool {
-  text.words().filter(word => word.bytes.all(byte => byte.is_letter())).size >= sentence_words
-}
-
-// Finds the text that follows a story, which starts with a paragraph of prose and has no actions in
-// it. Returns the number of rows above that.
-fn story_height(rows: [Row]) -> Size {
-  var end = rows.size
-  for y in reverse 1..rows.size {
-    fragments = grid.fragments(rows[y])
-    if fragments.any(fragment => meaning.has_actions(fragment.text)) { break }
-    starts_paragraph = rows[y - 1].all(cell => grid.is_blank(cell))
-    if starts_paragraph and fragments.first() is some(first) and is_sentence(first.text) { end = y }
-  }
-
-  end
-}
-
 // Blanks the margin of a quoted mail or of a block comment.
 fn without_quote_marks(take row: Row) -> Row {
   for x in 0..row.size {
@@ -85,7 +65,7 @@ fn read_steps(top: Header, lines: [Line], separated: Separated) -> List<Step> {
   var lines_by_thread = Map<Size, List<Passage>>()
   var y = 0, next_rows = top.names.map(_ => 0)
   for line in lines {
-    row = if line.is_aside { List<Text>()[..] } else { separated.rows[y][..] }
+    row = if line.is_aside { line.cells_without_bars() } else { separated.rows[y] }
     next_row = if line.is_aside { y } else { y + 1 }
     margins = columns.margins_on(top, line.cells, separated.usual_margins)
     for thread, entry in line.entries(row, margins) {
@@ -112,8 +92,8 @@ fn read_steps(top: Header, lines: [Line], separated: Separated) -> List<Step> {
         first_line: passage.first_line,
         last_line: passage.last_line,
         text: passage.text.replace("\n", " "),
+        code: passage.code,
         meaning: meaning.of(passage.code),
-        is_remark: meaning.is_remark(passage.code),
       })
     }
   }
@@ -121,14 +101,20 @@ fn read_steps(top: Header, lines: [Line], separated: Separated) -> List<Step> {
   steps.sorted_by(step => (step.first_line, step.thread))
 }
 
-fn Step.can_end_arrow(self, thread: Size) -> Bool { @thread == thread and not @is_remark }
+// An arrow passes over remarks to reach its step, but it may be drawn to a comment on purpose.
+fn Step.can_end_arrow(self, thread: Size, line: Size) -> Bool {
+  @thread == thread
+    and (not meaning.is_remark(@code) or (@first_line == line and not @code.is_blank()))
+}
 
 fn step_at(steps: [Step], anchor: Anchor, line_numbers: [Size]) -> Size? {
   line = line_numbers[anchor.row]
   match anchor.search {
-    :above =>
-      steps.find_last_where(step => step.first_line <= line and step.can_end_arrow(anchor.thread))
-    :below => steps.find_where(step => step.last_line >= line and step.can_end_arrow(anchor.thread))
+    :above => steps.find_last_where(
+      step => step.first_line <= line and step.can_end_arrow(anchor.thread, line)
+    )
+    :below =>
+      steps.find_where(step => step.last_line >= line and step.can_end_arrow(anchor.thread, line))
   }
 }
 
@@ -145,8 +131,8 @@ pub fn parse(text: Str) -> Story {
     line_numbers.push(line.number)
   }
 
-  rows.truncate(story_height(rows))
-  if line_numbers.get(rows.size) is some(prose) { lines.retain(line => line.number < prose) }
+  rows.truncate(prose.story_height(rows))
+  if line_numbers.get(rows.size) is some(end) { lines.retain(line => line.number < end) }
   for y in 0..rows.size {
     if header.at_row(rows, y).texts() == top.texts() {
       fail Unreadable.second_header(line_numbers[y])
@@ -166,7 +152,7 @@ pub fn parse(text: Str) -> Story {
   for crossing in separated.crossings {
     ends =
       (step_at(steps, crossing.tail, line_numbers), step_at(steps, crossing.head, line_numbers))
-    if ends is (some(tail), some(head)) and not crossing.has_two_heads {
+    if ends is (some(tail), some(head)) and not crossing.trace.has_two_heads {
       story.arrows.push(Arrow { tail, head })
     } else {
       story.unfollowed_lines.push_unique(line_numbers[crossing.head.row])

@@ -191,3 +191,116 @@ test "an action between two arrows counts, even if an arrow stays in its column"
   expect story.steps.map(step => step.meaning.actions.size) == [1, 1]
   expect story.arrows == [Arrow { tail: 0, head: 1 }]
 }
+
+// Lists each access by its thread and name, with a ? for a step that wasn't understood.
+fn touched(text: Str) -> List<Text> {
+  story = parse(text)
+  story.steps.flat_map(step => {
+    accesses = step.meaning.actions.flat_map(action => action.accesses)
+    names = accesses.map(access => "{story.threads[step.thread]} {access.name}")
+    if step.meaning.is_complete { names } else { names + ["?"] }
+  })
+}
+
+test "a comment's lines stay in its column, wherever they're lined up" {
+  text = each(
+    """
+      A                               B
+      spin_lock(&lock);       /* we will
+                                 z = 1; later */ x = 1
+                                      y = 1
+      """,
+    """
+      A                               B
+                                    /* we will
+      x = 1                            z = 1
+                                       later */
+                                      y = 1
+      """,
+    """
+            A                         B
+                              /* we will
+      x = 1                      z = 1 */
+                                      y = 1
+      """,
+    """
+      A                               B
+      x = 1 /* we will
+                                z = 1; */
+                                      y = 1
+      """,
+    "A\tB\n\t/*\nx = 1\t * z = 1\n\t *\n\t */\n\ty = 1",
+    "| A | B |\n| x = 1 | /* we will |\n| | z = 1 */ y = 1 |",
+  )
+  expect touched(text) == ["A x", "B y"]
+}
+
+test "a comment may run on into the next column, and close there" {
+  ending = each("some text; z = 1 */", "a longer text ---> z = 1 */", "a longer text.  z = 1 */")
+  expect touched("A             B\nx = 1 /*\n   {ending}\n              y = 1") == ["A x", "B y"]
+}
+
+test "a comment doesn't hide a step that's one space away in the next column" {
+  text = "A           B\n/* z = 100; y = 1\n   z = 1 */ y = 2"
+  expect touched(text) == ["B y", "B y"]
+}
+
+test "what only looks like the start or the end of a comment hides nothing" {
+  start = each(`x = "/*"`, "x = 1 // /*", "x = 1 /* a */", "x = 1 /*/ a */")
+  expect touched("A                B\n{start}\ny = 1 // */") == ["A x", "A y"]
+  expect touched("A                B\nx = 1 /* a\ny = 1            // */") == ["A x", "A y"]
+}
+
+test "a comment that isn't closed doesn't swallow a line that's joined to it" {
+  expect touched("A                B\nx = /* a\ny") == ["A y", "A x"]
+  start = each("/* see spin_", "// see p->", "/* a\\")
+  expect touched("A                B\nx = 1 {start}\ny = 1") == ["A x", "A y"]
+}
+
+test "a step may be wrapped around a comment" {
+  text = "A                B\nx = /* not\n  z = (1\n  but */ y\nwait for\n/* what */\ns"
+  expect steps(text) == ["A2 x = /* not z = (1 but */ y", "A5 wait for /* what */ s"]
+  expect touched(text) == ["A y", "A x"]
+}
+
+test "a story in a block comment is read, and the end of the quote closes nothing in it" {
+  text = """
+    /*
+     * A                B
+     * x = 1            /* not
+     * y = 1 /* oops       z = 1 */
+     * z = 1
+     */
+    """
+  expect touched(text) == ["A x", "A y", "A z", "?"]
+}
+
+test "a comment isn't closing prose, or a second header" {
+  text =
+    "A              B\nx = 1\n\n/* it will be freed by\n\n   one of the two threads\n   A  B\n*/"
+  expect parse(text + "\n\nSo make close() take the lock first.").steps.size == 5
+}
+
+test "arrows reach their steps past comments, and through them" {
+  text = each(
+    "A            B\nwrite x\n/* a */\n   -------->\n             /* b\n             */\n             read x",
+    "A            B\nwrite x -->\n             // a\n             read x",
+    "A            B\n/* a\n     <------ write x\n*/\nread x",
+    "A        B        C\n         /* a\nwrite x --------> read x\n         */",
+  )
+  expect links(text) == ["write x > read x"]
+}
+
+test "an arrow may be drawn to a comment" {
+  expect links("A            B\nwrite x ---> /* woken */\n             read x")
+    == ["write x > /* woken */"]
+}
+
+test "an arrow inside a comment orders nothing" {
+  arrow =
+    each("-->", "<--", "--------------------->", "<---------------------", "a b c d e f g -->")
+  story =
+    parse("A          B               C\nx = 1 /*\n{arrow}\n*/\n           r = x           r = x")
+  expect story.arrows == [] and story.unfollowed_lines == []
+  expect story.steps.map(step => step.text) == ["x = 1 /*", arrow, "*/", "r = x", "r = x"]
+}

@@ -35,8 +35,8 @@ fn skip_comment(edit scanner: scan.Scanner, follows_space: Bool) -> Bool {
       or (follows_space and remark_marks.any(mark => scanner.rest.starts_with(mark))) {
     _ = scanner.eat_until('\n')
   } else if scanner.eat("/*") {
-    _ = scanner.eat_until_text("*/")
-    _ = scanner.eat("*/")
+    // One that's closed on a later line has already been taken out, so this ends with its line.
+    while not scanner.eat("*/") and scanner.peek() is some(c) and c != '\n' { _ = scanner.next() }
   } else if follows_space and scanner.eat("[") {
     _ = scanner.eat_until(']')
     _ = scanner.eat("]")
@@ -79,16 +79,28 @@ fn next_token(edit scanner: scan.Scanner) -> Text {
   scanner.text_since(start)
 }
 
-pub fn split(text: Str) -> List<Text> {
-  var scanner = scan.new(text), tokens = List<Text>()
+// A comment's place in a text, in bytes.
+pub data Span { start: Size, end: Size }
+
+fn read(text: Str) -> (List<Text>, List<Span>) {
+  var scanner = scan.new(text), tokens = List<Text>(), comments = List<Span>()
   loop {
     follows_space = not scanner.eat_while(spaces).is_empty() or scanner.offset() == 0
-    if scanner.is_at_end() { return tokens }
-    if skip_comment(edit scanner, follows_space) { continue }
+    if scanner.is_at_end() { return (tokens, comments) }
+    start = scanner.offset()
+    if skip_comment(edit scanner, follows_space) {
+      comments.push(Span { start, end: scanner.offset() })
+      continue
+    }
+
     is_arrow = follows_space and skip_arrow(edit scanner, follows_call: tokens.last() == ")")
     tokens.push(if is_arrow { "=>" } else { next_token(edit scanner) })
   }
 }
+
+pub fn split(text: Str) -> List<Text> { read(text).0 }
+
+pub fn comments(text: Str) -> List<Span> { read(text).1 }
 
 // Returns the position of the bracket that closes the one at `open`.
 pub fn closing_bracket(tokens: [Text], open: Size) -> Size? {
@@ -104,6 +116,7 @@ pub fn closing_bracket(tokens: [Text], open: Size) -> Size? {
 
 expect split("p->n += a[i] /* why */ [1] // more") == ["p", "->", "n", "+=", "a", "[", "i", "]"]
 expect split(`log("x = 1") # größe`) == ["log", "(", `"x = 1"`, ")"]
+expect split("a /* not closed\nb */") == ["a", "b", "*", "/"]
 expect split("größe=1") == ["größe", "=", "1"]
 
 expect split("f() -> g() ---> p -> x <-- here")

@@ -1,5 +1,5 @@
 // Follows the arrows that are drawn on a grid, from each head back to its tail.
-import ./grid { Row, cell_at, is_blank }
+import ./grid { Row, cell_at, is_background, is_blank }
 import ./tokens { is_word }
 
 pub data Point { y: Int, x: Int }
@@ -19,6 +19,13 @@ pub table Direction | dy: Int | dx: Int | stroke: Str {
 pub data End { at: Point, faces: Direction }
 
 pub data Trace { head: End, tail: End, cells: Set<Point>, has_two_heads: Bool }
+
+pub fn Trace.is_straight(self) -> Bool { @head.at.y == @tail.at.y and @head.faces.dy == 0 }
+
+// Where an arrow begins on the page, which is at its left end if it's straight.
+pub fn Trace.origin(self) -> Point {
+  if @is_straight() and @head.faces is :left { @head.at } else { @tail.at }
+}
 
 fn Point.moved(self, direction: Direction, distance: Int = 1) -> Point {
   Point { y: @y + direction.dy * distance, x: @x + direction.dx * distance }
@@ -124,8 +131,6 @@ table head_directions(cell: Str) -> (Direction, Direction)? {
   "^" or "▲"        => (:up, :down)
   else              => none
 }
-
-fn is_background(cell: Str) -> Bool { is_blank(cell) or cell == "|" }
 
 // Tells an arrow from an operator or a letter that only looks like the start of one.
 fn Canvas.is_arrow(self, found: Trace) -> Bool {

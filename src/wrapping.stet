@@ -20,9 +20,13 @@ fn brackets_opened(text: Str) -> Int {
   words.count(word => word is "(" | "[") - words.count(word => word is ")" | "]")
 }
 
-// A name or a word is cut in two, so there's no space where the lines meet.
+// A name or a word is cut in two, so there's no space where the lines meet. A comment can't be, or
+// it would swallow the next line.
 fn is_cut_short(text: Str) -> Bool {
-  text.ends_with("_") or (text.ends_with("->") and not text.ends_with(" ->"))
+  looks_cut = text.ends_with("\\")
+    or text.ends_with("_")
+    or (text.ends_with("->") and not text.ends_with(" ->"))
+  looks_cut and tokens.comments(text).last()?.end != text.size
 }
 
 fn is_binary_operator(token: Str) -> Bool {
@@ -41,7 +45,7 @@ fn completes_phrase(above: [Text], below: [Text], below_text: Str) -> Bool {
 }
 
 fn continues(above_text: Str, below_text: Str) -> Bool {
-  if above_text.ends_with("\\") or is_cut_short(above_text) { return true }
+  if is_cut_short(above_text) { return true }
   above = tokens.split(meaning.without_labels(above_text))
   below = tokens.split(meaning.without_labels(below_text))
   last = token_at(above, above.size - 1)
@@ -55,7 +59,7 @@ fn continues(above_text: Str, below_text: Str) -> Bool {
 }
 
 fn add_line(edit text: Text, below: Str) {
-  if text.ends_with("\\") { _ = text.pop() } else if not is_cut_short(text) { text += "\n" }
+  if not is_cut_short(text) { text += "\n" } else if text.ends_with("\\") { _ = text.pop() }
 
   text += below
 }
