@@ -19,3 +19,14 @@ test "a line of steps isn't mistaken for the header" {
   expect names("reader  writer\nread x\nfoo()   bar()\n-----") == ["reader", "writer"]
   expect names(each("", "only one")) is none
 }
+
+test "a line of remarks among the steps isn't mistaken for the header" {
+  remarks =
+    each("/* thread 1 */  /* thread 2 */", "/* task a  task b */", "<-- core -->  <-- core -->")
+  expect names("reader  writer\nfoo()\n{remarks}\nread x") == ["reader", "writer"]
+}
+
+test "the names may be written as comments" {
+  expect names("It goes like this:  see\n\n/* CPU0 */  /* CPU1 */\nread x")
+    == ["/* CPU0 */", "/* CPU1 */"]
+}
