@@ -48,6 +48,13 @@ fn Header.is_underlined(self, rows: [Row]) -> Bool {
   is_rule(below) and below.trim_chars(ascii_set("| \t")).size > 0
 }
 
+// Whether a line has a comment or a marker on it, and is in the middle of a paragraph.
+fn Header.is_remark(self, rows: [Row]) -> Bool {
+  @row > 0
+    and not rows[@row - 1].all(grid.is_blank)
+    and @names.any(name => ["/*", "<-", "<=", "←"].any(mark => name.text.starts_with(mark)))
+}
+
 // A line that's plainly a header is preferred. Any other is accepted only if it's above every
 // action, since what's above the header isn't checked.
 pub fn find(rows: [Row]) -> Header? {
@@ -55,6 +62,7 @@ pub fn find(rows: [Row]) -> Header? {
   for row in 0..rows.size {
     header = at_row(rows, row)
     if header.names.size >= 2 and header.names.all(name => could_name_thread(name.text)) {
+      if fallback is not none and header.is_remark(rows) { continue }
       if header.is_underlined(rows) or header.names.all(name => sounds_like_thread(name.text)) {
         return header
       }
