@@ -8,14 +8,23 @@ import ./tokens
 import ./tracing { Trace }
 
 // One row of a comment. It has the room from `from` up to `to`, and its text is from `start` up to
-// `end`, which are equal if there's none. The next column's room begins at `margin`.
-pub data Part { y: Size, thread: Size, from: Size, to: Size, start: Size, end: Size, margin: Size }
+// `end`, which are equal if there's none.
+pub data Part {
+  y: Size,
+  thread: Size,
+  from: Size,
+  to: Size,
+  start: Size,
+  end: Size,
+  is_last: Bool,  // set if any text after it is another column's
+}
 
 // One column's room on a row, which has neither bars nor arrows between columns.
 type Slot { row: [Text], y: Size, thread: Size, from: Size, to: Size }
 
 fn Slot.part(self, from: Size, to: Size) -> Part {
-  var part = Part { y: @y, thread: @thread, from, to, start: from, end: from, margin: @to }
+  is_last = to <= @to and @row[to..@to].all(is_blank)
+  var part = Part { y: @y, thread: @thread, from, to, start: from, end: from, is_last }
   for x in from..to {
     if not is_blank(cell(@row, x)) { part.cover(x) }
   }

@@ -50,16 +50,13 @@ fn Line.empty_comment(edit self, written: [Text], part: Part) {
   }
 
   // The next column's step may be only one space away.
-  if part.end + 1 == part.margin and grid.is_blank(@cells[part.end]) { @cells[part.end] = hard_gap }
+  if part.is_last and @cells.get(part.end) == " " { @cells[part.end] = hard_gap }
 }
 
 fn Line.has_only_remarks(self, top: Header) -> Bool {
-  is_comment = @cells.map(cell => cell == meaning.empty_comment or cell.is_empty())
-  columns.is_empty(top, List.filled_by(@cells.size, x => if is_comment[x] {
-    " "
-  } else {
-    @cells[x]
-  }))
+  rest: Row =
+    @cells.map(cell => if cell == meaning.empty_comment or cell == "" { " " } else { cell })
+  columns.is_empty(top, rest)
 }
 
 // Whether the header is inside a block comment, which then quotes the whole story.
@@ -73,16 +70,10 @@ fn is_quoted(top: Header, rows: [Row]) -> Bool {
   is_open
 }
 
-// How many of the rows below the header may hold the story's comments. The `*/` that ends a quote
-// doesn't close one, and closing prose mustn't sway the margins, unless a comment only looks like
-// it.
+// How many of the rows below the header to search for comments. That leaves out the `*/` that ends
+// a quote, and any closing prose, which would sway the margins. But a comment can look like prose.
 fn commented_height(rows: [Row], is_quoted: Bool) -> Size {
-  quote_end = if is_quoted {
-    rows.find_last_where(row => row.join("").trim() == "*/")
-  } else {
-    none
-  }
-
+  quote_end = rows.find_last_where(row => is_quoted and row.join("").trim() == "*/")
   story = rows[..(quote_end else rows.size)]
   last_closer = story.find_last_where(row => row.join("").contains("*/")) else return 0
   max(last_closer + 1, prose.story_height(story))
@@ -124,13 +115,14 @@ fn Line.entry(self, take pieces: List<Piece>) -> Entry {
   pieces.sort_by(piece => piece.start)
 
   // A marker between two actions separates them.
-  first = pieces.find_where(piece => not piece.code.is_empty()) else pieces.size
-  last = pieces.find_last_where(piece => not piece.code.is_empty()) else 0
+  first = pieces.find_where(piece => not meaning.is_remark(piece.code)) else pieces.size
+  last = pieces.find_last_where(piece => not meaning.is_remark(piece.code)) else 0
   for at in first..last {
     if pieces[at].code.is_empty() { pieces[at].code = ";" }
   }
 
-  code = pieces[first..].map(piece => piece.code).join(" ")
+  joined = pieces.map(piece => piece.code).join(" ")
+  code = joined.trim_start()
   Entry {
     text: pieces.map(piece => piece.text).join(" "),
     code: if pieces.get(first) is some(piece) { @without_flanks(piece.start, code) } else { code },

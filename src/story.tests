@@ -245,6 +245,16 @@ test "a comment doesn't hide a step that's one space away in the next column" {
   expect touched(text) == ["B y", "B y"]
 }
 
+test "a step that an arrow in a comment points to stays in its own column" {
+  expect touched("A           B\n/* a ---------> y = 1\n*/") == ["B y"]
+}
+
+test "a marker between two comments is no step" {
+  expect links(
+    "A                           B\nwrite x\n/* a */ <-- b --> /* c */\n   ------------------------> read x"
+  ) == ["write x > read x"]
+}
+
 test "what only looks like the start or the end of a comment hides nothing" {
   start = each(`x = "/*"`, "x = 1 // /*", "x = 1 /* a */", "x = 1 /*/ a */")
   expect touched("A                B\n{start}\ny = 1 // */") == ["A x", "A y"]
