@@ -90,4 +90,4 @@ Given each thread's actions, the locks that they hold and the links between thre
 - So no other thread comes before an action until some link has entered its thread, however low on the page it is.
 - The search for races returns exactly the pairs that touch the same object, change it in at least one, share no lock and have no such chain. It never pairs a thread with itself.
 
-The rest is only tested: reading the columns, the words and the arrows, working out the links and the locks, finding impossible steps, uses after free and deadlocks, and turning the pairs into the printed report. On random stories of three threads, the impossible orders and the races are compared with a model that tries every interleaving. Jumbled input is tried for crashes, and one story has 15,000 lines.
+The rest is only tested: reading the columns, the words and the arrows, working out the links and the locks, finding impossible steps, uses after free and deadlocks, and turning the pairs into the printed report. On random stories of three threads, the impossible orders and the races are compared with a model that tries every interleaving. Random markers and comments are added to random stories, whose verdicts have to stay the same, and the actions that count among scattered `/*` and `*/` are compared with a model. Jumbled input is tried for crashes, and one story has 15,000 lines.

@@ -21,19 +21,21 @@ pub data Line {
 // What one column holds on one line, as it's printed and as it's read.
 pub data Entry { text: Text, code: Text }
 
-fn without_markers(top: Header, number: Size, row: [Text]) -> Line {
-  var line = Line { number, cells: copy row }
-  for flanked in markers.find(top, row) {
+fn without_markers(top: Header, number: Size, take row: Row) -> Line {
+  var line = Line { number, cells: row }
+  for flanked in markers.find(top, line.cells) {
     if flanked.has_action() {
       line.flanked_steps.push(flanked)
       continue
     }
 
-    line.markers.push(grid.squeezed(row, flanked.left.start, flanked.right.end))
+    line.markers.push(grid.squeezed(line.cells, flanked.left.start, flanked.right.end))
     for x in flanked.left.start..flanked.right.end {
       // A bar that crosses the marker may divide two columns, or be part of an arrow.
       is_in_shaft = x < flanked.left.end or x >= flanked.right.start
-      if not (row[x] == "|" and (is_in_shaft or top.bars.has(x))) { line.cells[x] = hard_gap }
+      if not (line.cells[x] == "|" and (is_in_shaft or top.bars.has(x))) {
+        line.cells[x] = hard_gap
+      }
     }
   }
 
@@ -59,10 +61,10 @@ fn Line.has_only_remarks(self, top: Header) -> Bool {
   columns.is_empty(top, rest)
 }
 
-// Whether the header is inside a block comment, which then quotes the whole story.
-fn is_quoted(top: Header, rows: [Row]) -> Bool {
+// Whether the rows down to the header leave a block comment open, which then quotes the story.
+fn is_quoted(rows: [Row]) -> Bool {
   var is_open = false
-  for row in rows[..=top.row] {
+  for row in rows {
     text = row.join("")
     is_open = (is_open or text.trim_start().starts_with("/*")) and not text.contains("*/")
   }
@@ -80,11 +82,13 @@ fn commented_height(rows: [Row], is_quoted: Bool) -> Size {
 }
 
 // Returns the lines below the header.
-pub fn lift(top: Header, all_rows: [Row]) -> List<Line> {
-  written = all_rows[top.row + 1..]
-  var lines = List.filled_by(written.size, y => without_markers(top, top.row + 2 + y, written[y]))
-  height = commented_height(written, is_quoted(top, all_rows))
-  parts = comments.find(top, written[..height], lines[..height].map(line => line.cells))
+pub fn lift(top: Header, take rows: List<Row>) -> List<Line> {
+  below = rows.split_off(top.row + 1)
+  height = commented_height(below, is_quoted(rows))
+  written = copy below[..height]
+  var lines = List<Line>()
+  for y, row in take below { lines.push(without_markers(top, top.row + 2 + y, row)) }
+  parts = comments.find(top, written, lines[..height].map(line => line.cells))
   for y, edit line in lines {
     own = if y < height { parts[y] } else { [] }
     for part in own { line.empty_comment(written[y], part) }
@@ -95,11 +99,6 @@ pub fn lift(top: Header, all_rows: [Row]) -> List<Line> {
   }
 
   lines
-}
-
-// An aside has no bars but those between the columns.
-pub fn Line.cells_without_bars(self) -> Row {
-  @cells.map(cell => if cell == "|" { hard_gap } else { cell })
 }
 
 data Piece { start: Size, text: Text, code: Text }
@@ -129,14 +128,20 @@ fn Line.entry(self, take pieces: List<Piece>) -> Entry {
   }
 }
 
+// Returns a fragment's text with its comments put back.
+fn Line.written(self, row: [Text], fragment: Fragment) -> Text {
+  if @comments.is_empty() { return fragment.text }
+  var text = ""
+  for x in fragment.start..fragment.end { text += @comments.get(x)?.text else row[x] }
+  text
+}
+
 // Returns each column's entry. `row` has the line's cells without their bars and arrows.
 pub fn Line.entries(self, row: [Text], margins: [Size]) -> List<Entry> {
   var pieces = margins.map(_ => List<Piece>())
   for part in columns.cut(row, margins) {
-    var text = ""
-    for x in part.start..part.end { text += @comments.get(x)?.text else row[x] }
     thread = @comments.get(part.start)?.thread else column_at(margins, part.start)
-    pieces[thread].push(Piece { start: part.start, text, code: part.text })
+    pieces[thread].push(Piece { start: part.start, text: @written(row, part), code: part.text })
   }
 
   for marker in @markers {
@@ -145,4 +150,10 @@ pub fn Line.entries(self, row: [Text], margins: [Size]) -> List<Entry> {
   }
 
   pieces.map(own => @entry(own))
+}
+
+// An aside has no arrows, and no bars but those between the columns.
+pub fn Line.aside_entries(self, top: Header, usual_margins: [Size]) -> List<Entry> {
+  row: Row = @cells.map(cell => if cell == "|" { hard_gap } else { cell })
+  @entries(row, columns.margins_on(top, @cells, usual_margins))
 }

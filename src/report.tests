@@ -8,7 +8,7 @@ const headers: List<Text> = [
 // The scraps are separated by a ¦.
 const scraps: Text =
   "\n¦\n¦\n¦\n¦ ¦ ¦    ¦\t¦|¦|¦+¦-¦--¦-->¦<--¦->¦<¦>¦→¦v¦^¦\\¦/¦.¦(¦)¦[¦]¦*¦&¦=¦;¦,¦++¦"
-    + "//¦/*¦\"¦x¦p¦1¦数¦\u{301}¦\u{1b}¦if ¦int ¦local ¦to ¦write ¦read x¦lock m¦unlock m¦lock¦"
+    + "//¦/*¦*/¦\"¦x¦p¦1¦数¦\u{301}¦\u{1b}¦if ¦int ¦local ¦to ¦write ¦read x¦lock m¦unlock m¦lock¦"
     + "wait s¦signal s¦kfree(p)¦cond_wait(s, m)¦cond_wait(¦malloc("
 
 test "a jumble of scraps is refused or reported, and can't control the terminal" (seed: u64) {

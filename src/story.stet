@@ -1,6 +1,5 @@
 // Turns the text of a story into its threads and their steps.
 import ./arrows { Anchor, Separated }
-import ./columns
 import ./grid { Row }
 import ./header { Header }
 import ./meaning
@@ -60,15 +59,19 @@ fn without_quote_marks(take row: Row) -> Row {
   row
 }
 
-// The separated rows are those of the lines that aren't asides.
+// The lines that aren't asides have given their cells to the separated rows.
 fn read_steps(top: Header, lines: [Line], separated: Separated) -> List<Step> {
   var lines_by_thread = Map<Size, List<Passage>>()
   var y = 0, next_rows = top.names.map(_ => 0)
   for line in lines {
-    row = if line.is_aside { line.cells_without_bars() } else { separated.rows[y] }
+    entries = if line.is_aside {
+      line.aside_entries(top, separated.usual_margins)
+    } else {
+      line.entries(separated.rows[y], separated.margins[y])
+    }
+
     next_row = if line.is_aside { y } else { y + 1 }
-    margins = columns.margins_on(top, line.cells, separated.usual_margins)
-    for thread, entry in line.entries(row, margins) {
+    for thread, entry in take entries {
       if header.is_rule(entry.text) { continue }
       lines_by_thread.get_or_insert(thread, []).push(Passage {
         first_line: line.number,
@@ -125,9 +128,9 @@ pub fn parse(text: Str) -> Story {
 
   // The story is laid out as if its asides weren't there, so that they can't change how it's read.
   var rows = List<Row>(), line_numbers = List<Size>()
-  for line in lines {
+  for edit line in lines {
     if line.is_aside { continue }
-    rows.push(line.cells)
+    rows.push(replace(edit line.cells, []))
     line_numbers.push(line.number)
   }
 

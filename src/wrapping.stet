@@ -26,7 +26,9 @@ fn is_cut_short(text: Str) -> Bool {
   looks_cut = text.ends_with("\\")
     or text.ends_with("_")
     or (text.ends_with("->") and not text.ends_with(" ->"))
-  looks_cut and tokens.comments(text).last()?.end != text.size
+  if not looks_cut { return false }
+  last_line = text.cut_last('\n').1 else text
+  tokens.comments(last_line).last()?.end != last_line.size
 }
 
 fn is_binary_operator(token: Str) -> Bool {

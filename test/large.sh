@@ -36,3 +36,15 @@ awk 'BEGIN {
 }' > story
 expect_verdict 1 'The drawn order is impossible, with no races.'
 [ "$(grep -c '^Impossible' out)" = 50 ]
+
+# A has a comment of 5,000 lines beside B's markers, and then 5,000 that are never closed. Only the
+# write after the `*/` races with B's read.
+awk 'BEGIN {
+  printf "%-20s%s\n", "A", "B"
+  printf "%-20s%s\n", "/* not", "r = x"
+  for (i = 0; i < 5000; i++) printf "%-20s%s\n", "   x++ -->", "<-- preempted -->"
+  print "*/ x++"
+  for (i = 0; i < 5000; i++) print "/* x++"
+  print "/* so */"
+}' > story
+expect_verdict 1 'The drawn order is possible, with 1 race.'
