@@ -30,6 +30,11 @@ type Outline { x: Size, edge: Size?, stretches: List<(Size, Stretch)> = [] }
 const hanging_indent = 4
 
 fn Outline.add(edit self, y: Size, start: Size, end: Size) {
+  // The comment has its place in the rows that it skipped, too.
+  for skipped in (@stretches.last()?.0 else y) + 1..y {
+    @stretches.push((skipped, Stretch { start, end: start, edge: @edge }))
+  }
+
   @stretches.push((y, Stretch { start, end, edge: @edge }))
 }
 

@@ -229,6 +229,13 @@ test "a comment's lines stay in its column, wherever they're lined up" {
                                 z = 1; */
                                       y = 1
       """,
+    """
+            A                         B
+                                /* f(a,
+                                     z = 1
+      x = 1                      */
+                                      y = 1
+      """,
     "A\tB\n\t/*\nx = 1\t * z = 1\n\t *\n\t */\n\ty = 1",
     "| A | B |\n| x = 1 | /* we will |\n| | z = 1 */ y = 1 |",
   )
