@@ -1,7 +1,7 @@
 # Notes
 
 ## Open questions
-None.
+- **Which column does a comment's line belong to, if it's drawn between two?** It goes where a step would. So a comment that starts far to the right of its column's steps, and has later lines that aren't lined up below its `/*`, may be split between two columns, and is then not closed. That can add findings, against rule 7, but the other choice could drop another thread's action, against rule 8.
 
 ## Rules that must always hold
 1. Two accesses are called a race only if they touch the same object, at least one changes it, and no chain of synchronization orders them.

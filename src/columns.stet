@@ -119,6 +119,12 @@ pub fn margins(header: Header, rows: [Row], bare: [Row]) -> (Margins, List<Margi
   usual = margins_for(header.names, starts, is_flush)
   by_row = List.filled_by(rows.size, y => {
     var own_starts = comments[y].filter_map(comment => comment.edge)
+
+    // If the names are centered, a stray `*/` may be all that shows where the next column begins.
+    for comment in comments[y] {
+      if comment.is_astray and not is_flush { own_starts.push(comment.start) }
+    }
+
     if own_starts.is_empty() { return margins_on(header, rows[y], usual) }
     own_starts.extend(starts)
     margins_on(header, rows[y], margins_for(header.names, own_starts.sorted(), is_flush))

@@ -20,9 +20,13 @@ pub fn closing(row: [Text], start: Size, end: Size) -> Size? {
   if delimiter.opens { none } else { delimiter.x + 2 }
 }
 
-// One row of a comment whose lines are lined up. If its `/*` is the first text on its row, `edge`
-// is where that is.
-pub data Stretch { start: Size, end: Size, edge: Size? }
+// One row of a comment.
+pub data Stretch {
+  start: Size,
+  end: Size,
+  edge: Size?,      // where the comment's `/*` is, if that's the first text on its row
+  is_astray: Bool,  // set if it isn't lined up below the `/*`, so it may be another column's
+}
 
 type Outline { x: Size, edge: Size?, stretches: List<(Size, Stretch)> = [] }
 
@@ -32,10 +36,11 @@ const hanging_indent = 4
 fn Outline.add(edit self, y: Size, start: Size, end: Size) {
   // The comment has its place in the rows that it skipped, too.
   for skipped in (@stretches.last()?.0 else y) + 1..y {
-    @stretches.push((skipped, Stretch { start, end: start, edge: @edge }))
+    @stretches.push((skipped, Stretch { start, end: start, edge: @edge, is_astray: false }))
   }
 
-  @stretches.push((y, Stretch { start, end, edge: @edge }))
+  is_astray = start > @x + hanging_indent and @stretches.last()?.0 != y
+  @stretches.push((y, Stretch { start, end, edge: @edge, is_astray }))
 }
 
 // A fragment carries on with the comment that it hangs below, or closes the nearest on its left.

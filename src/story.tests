@@ -268,6 +268,16 @@ test "what only looks like the start or the end of a comment hides nothing" {
   expect touched("A                B\nx = 1 /* a\ny = 1            // */") == ["A x", "A y"]
 }
 
+test "the end of a comment in another column closes nothing, even below a centered name" {
+  text = """
+          A                 B
+    x = 1 /* a
+    y = 1
+                        z = 1; */
+    """
+  expect touched(text) == ["A x", "A y", "B z", "?"]
+}
+
 test "a comment that isn't closed doesn't swallow a line that's joined to it" {
   expect touched("A                B\nx = /* a\ny") == ["A y", "A x"]
   start = each("/* see spin_", "// see p->", "/* a\\")
