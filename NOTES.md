@@ -26,7 +26,7 @@
 - An arrow into a wait ends it by itself only if the story never sends that signal.
 - An arrow with two heads, or with no step at one end, orders nothing and is listed as not followed.
 - A line that holds only markers and closed comments is read as if it weren't there, so it doesn't cut a wrapped step or a bent arrow. A step that's wrapped around it is printed with it.
-- A marker is never the end of an arrow. A comment, even one that begins with `//`, is only if it's on the same line as that end.
+- A marker is never the end of an arrow. An arrow passes over a line that's only a comment, even one that begins with `//`, unless its end is drawn on that line.
 - An arrow is inside a comment if it starts there. One that leaves another column's step, or only passes through, still counts, and so does one after `//` or in a comment that isn't closed.
 - A comment that runs on into the next column may close there, unless a gap sets that column's text off from it, or that column has a comment open.
 - A `/*` in a string, or after `//`, `#` or `<--`, begins no comment. A `*/` on the same line closes a comment even after a second `/*`.
