@@ -1,85 +1,55 @@
-// Compares the checker with a model that tries every interleaving of a small story. The model is
-// written from the rules in README.md, and shares no code with the checker.
-import random
-import ./findings
-import ./story
+// A model of a small story, which is judged by trying every interleaving. It's written from the
+// rules in README.md and NOTES.md, and shares no code with the checker.
 
-type Op = read(Text) | write(Text) | lock(Text) | unlock(Text) | signal(Text) | wait(Text)
+pub type Sync = lock(Text) | unlock(Text) | signal(Text) | wait(Text)
+
+// An object is spelled as a path, so `*p.a` is the field `a` of what `p` points to.
+pub data Touch { path: Text, changes: Bool = false }
 
 // Several moves of one thread on one row make one step.
-data Move { thread: Size, row: Size, op: Op }
+pub data Move { thread: Size, row: Size, text: Text, sync: Sync? = none, touches: List<Touch> = [] }
 
 // An arrow between the steps of two neighboring threads on a row.
-data Arrow { row: Size, from: Size, to: Size }
+pub data Arrow { row: Size, from: Size, to: Size }
 
-data Model { moves: List<Move> = [], arrows: List<Arrow> = [] }
-
-// Which moves have finished.
-type State = List<Bool>
-
-const thread_count = 3
-
-fn Op.text(self) -> Text {
-  match self {
-    :read(name) => "read {name}"
-    :write(name) => "write {name}"
-    :lock(name) => "lock {name}"
-    :unlock(name) => "unlock {name}"
-    :signal(name) => "signal {name}"
-    :wait(name) => "wait {name}"
-  }
+pub data Model {
+  moves: List<Move> = [],
+  arrows: List<Arrow> = [],
+  owners: List<Size> = [],  // the threads that declare a `y` of their own
 }
 
-fn Model.row_count(self) -> Size { @moves.map(move => move.row + 1).max() else 0 }
+// Which moves have finished.
+pub type State = List<Bool>
 
-fn Model.positions(self) -> List<Size> { List.filled_by(@moves.size, at => Size(at)) }
+pub const thread_count = 3
 
-fn Model.step(self, thread: Size, row: Size) -> List<Size> {
+pub fn Model.row_count(self) -> Size { @moves.map(move => move.row + 1).max() else 0 }
+
+pub fn Model.positions(self) -> List<Size> { List.filled_by(@moves.size, at => Size(at)) }
+
+pub fn Model.step(self, thread: Size, row: Size) -> List<Size> {
   @positions().filter(at => @moves[at].thread == thread and @moves[at].row == row)
 }
 
-fn Model.text(self, is_mirrored: Bool) -> Text {
-  width = 20 + 10 * @moves.size
-  threads: List<Size> = if is_mirrored { [2, 1, 0] } else { [0, 1, 2] }
-  var text = threads.map(thread => "T{thread}".pad_end(width)).join("")
-  for row in 0..@row_count() {
-    text += "\n"
-    for at, thread in threads {
-      step = @step(thread, row).map(move => @moves[move].op.text()).join("; ")
-      right = threads.get(at + 1)
-      text += if @arrows.any(
-        arrow => arrow.row == row and arrow.from == thread and right == arrow.to
-      ) {
-        "{step} ".pad_end(width - 2, '-') + "> "
-      } else if @arrows.any(
-        arrow => arrow.row == row and arrow.to == thread and right == arrow.from
-      ) {
-        "{step} <".pad_end(width - 1, '-') + " "
-      } else {
-        step.pad_end(width)
-      }
-    }
-  }
-
-  text
-}
-
-fn Model.count_done(self, done: State, op: Op, thread: Size? = none) -> Int {
+fn Model.count_done(self, done: State, sync: Sync, thread: Size? = none) -> Int {
   var count = 0
   for at, move in @moves {
-    if done[at] and move.op == op and (thread is none or thread == move.thread) { count += 1 }
+    if done[at] and move.sync == sync and (thread is none or thread == move.thread) { count += 1 }
   }
 
   count
 }
 
+// With no thread, says whether any holds the lock.
+pub fn Model.holds(self, done: State, lock: Str, thread: Size? = none) -> Bool {
+  @count_done(done, :lock(lock), thread) > @count_done(done, :unlock(lock), thread)
+}
+
 // Whether a move is the next of its thread.
 fn Model.is_next(self, done: State, at: Size) -> Bool {
-  for earlier in 0..at {
-    if @moves[earlier].thread == @moves[at].thread and not done[earlier] { return false }
-  }
-
-  not done[at]
+  if done[at] { return false }
+  previous = @moves[..at].find_last_where(move => move.thread == @moves[at].thread) else return true
+  done[previous]
 }
 
 fn Model.can_finish(self, done: State, at: Size) -> Bool {
@@ -87,11 +57,13 @@ fn Model.can_finish(self, done: State, at: Size) -> Bool {
   move = @moves[at]
   tails = @arrows.filter(arrow => @step(arrow.to, arrow.row)[0] == at)
   if not tails.all(arrow => @step(arrow.from, arrow.row).all(tail => done[tail])) { return false }
-  match move.op {
-    :lock(name) => @count_done(done, move.op) == @count_done(done, :unlock(name))
-    :wait(name) => @count_done(done, :signal(name)) > @count_done(done, move.op, move.thread)
-      or (not tails.is_empty() and @moves.all(other => other.op != :signal(name)))
-    :read(_) | :write(_) | :unlock(_) | :signal(_) => true
+  match move.sync {
+    some(:lock(name)) => not @holds(done, name)
+    some(:unlock(name)) => @holds(done, name, move.thread)
+    some(:wait(name)) => @count_done(done, :signal(name))
+        > @count_done(done, :wait(name), move.thread)
+      or (not tails.is_empty() and @moves.all(other => other.sync != :signal(name)))
+    some(:signal(_)) | none => true
   }
 }
 
@@ -117,15 +89,19 @@ fn Model.may_linger(self, done: State, at: Size) -> Bool {
   if @arrows.any(arrow => arrow.row == move.row and arrow.from == move.thread) { return false }
   has_rival = @positions().any(other => {
     other != at
-      and @moves[other].op == move.op
+      and @moves[other].sync == move.sync
       and @moves[other].row <= move.row
       and @can_finish(done, other)
   })
 
-  move.op is :wait(_) or (move.op is :lock(_) and (has_rival or not @can_finish(done, at)))
+  match move.sync {
+    some(:wait(_)) => true
+    some(:lock(_)) => has_rival or not @can_finish(done, at)
+    some(:unlock(_) | :signal(_)) | none => false
+  }
 }
 
-fn Model.is_possible(self) -> Bool {
+pub fn Model.is_possible(self) -> Bool {
   var states: List<State> = [List.filled(@moves.size, false)]
   for row in 0..@row_count() {
     states = @reachable(states, row).filter(done => {
@@ -136,21 +112,31 @@ fn Model.is_possible(self) -> Bool {
   not states.is_empty()
 }
 
-// Two steps, each as its row and thread, and the object that they share.
-type Clash = ((Size, Size), (Size, Size), Text)
+// A step, as its row and its thread.
+pub type Spot = (Size, Size)
 
-fn clash(a: (Size, Size), b: (Size, Size), name: Str) -> Clash { (min(a, b), max(a, b), name) }
+pub fn Move.spot(self) -> Spot { (@row, @thread) }
 
-// The conflicting accesses that some timing lets happen at the same instant, whatever is drawn.
-fn Model.clashes(self) -> Set<Clash> {
-  var found = Set<Clash>()
-  for done in @reachable([List.filled(@moves.size, false)], @row_count()) {
-    ready = @positions().filter(at => @can_finish(done, at)).map(at => @moves[at])
-    for a in ready {
-      for b in ready {
-        if a.thread != b.thread and a.op is :write(name) and (b.op == a.op or b.op == :read(name)) {
-          _ = found.add(clash((a.row, a.thread), (b.row, b.thread), name))
-        }
+// Two steps, and the variable that they meet through.
+pub type Clash = (Spot, Spot, Text)
+
+// Every variable's name is one letter.
+pub fn clash(a: Spot, b: Spot, object: Str) -> Clash {
+  (min(a, b), max(a, b), object.trim_prefix("*")[..1])
+}
+
+fn Model.shared_touches(self, move: Move) -> List<Touch> {
+  move.touches.filter(touch => not (touch.path == "y" and @owners.has(move.thread)))
+}
+
+// The objects that two moves both touch, and that at least one of them changes.
+fn Model.conflicts(self, a: Move, b: Move) -> List<Clash> {
+  var found = List<Clash>()
+  for mine in @shared_touches(a) {
+    for theirs in @shared_touches(b) {
+      is_same = mine.path.starts_with(theirs.path) or theirs.path.starts_with(mine.path)
+      if is_same and (mine.changes or theirs.changes) and a.thread != b.thread {
+        found.push(clash(a.spot(), b.spot(), mine.path))
       }
     }
   }
@@ -158,68 +144,13 @@ fn Model.clashes(self) -> Set<Clash> {
   found
 }
 
-// Adds a move, and perhaps an arrow. A thread releases only the locks that it has asked for.
-fn Model.grown(self, edit rng: random.Rng, crowding: Int) -> Model {
-  thread: Size = rng.below(thread_count)
-  row = if @moves.is_empty() or rng.below(4) >= crowding { @row_count() } else { @row_count() - 1 }
-  is_first = rng.below(3) > 0
-  (object, lock, signal) = if is_first { ("x", "m", "s") } else { ("y", "n", "t") }
-  all = List.filled(@moves.size, true)
-  holds = @count_done(all, :lock(lock), thread) > @count_done(all, :unlock(lock), thread)
-  op: Op = match rng.below(9) {
-    0 => :read(object)
-    1 | 2 => :write(object)
-    3 | 4 => :signal(signal)
-    5 => :wait(signal)
-    else => if holds { :unlock(lock) } else { :lock(lock) }
+// The conflicting accesses that some timing lets happen at the same instant, whatever is drawn.
+pub fn Model.clashes(self) -> Set<Clash> {
+  var pairs = Set<(Size, Size)>()
+  for done in @reachable([List.filled(@moves.size, false)], @row_count()) {
+    ready = @positions().filter(at => @can_finish(done, at))
+    for a in ready { pairs.extend(ready.map(b => (a, b))) }
   }
 
-  var grown = Model { ..self, moves: @moves + [Move { thread, row, op }] }
-  neighbor = if thread == 1 { 2 * rng.below(2) } else { 1 }
-  is_joined = @arrows.any(arrow => arrow.row == row and arrow.from + arrow.to == thread + neighbor)
-  if rng.below(4) == 0 and not is_joined and not @step(neighbor, row).is_empty() {
-    (from, to) = if rng.below(2) == 0 { (thread, neighbor) } else { (neighbor, thread) }
-    grown.arrows.push(Arrow { row, from, to })
-  }
-
-  grown
-}
-
-fn is_judged_possible(text: Str) -> Bool {
-  not findings.check(story.parse(text)).findings.any(finding => finding.is_impossible())
-}
-
-test "the checker agrees with trying every interleaving" (seed: u64, is_mirrored: Bool) {
-  set_time_limit(120s)
-  var rng = random.new(seed), model = Model {}
-  crowding = rng.below(4)
-
-  // An impossible move is checked and then dropped, so that the story can grow long.
-  for _ in 0..18 {
-    grown = model.grown(edit rng, crowding)
-    is_possible = grown.is_possible()
-    expect is_judged_possible(grown.text(is_mirrored)) == is_possible
-    if is_possible { model = grown }
-  }
-
-  parsed = story.parse(model.text(is_mirrored))
-  places: List<(Size, Size)> = parsed.steps.map(step => {
-    (step.first_line - 2, if is_mirrored { 2 - step.thread } else { step.thread })
-  })
-
-  var races = Set<Clash>(), unforced = Set<Clash>()
-  for finding in findings.check(parsed).findings {
-    if finding is :race(a, b) {
-      _ = races.add(clash(places[a.step], places[b.step], a.access.name))
-    }
-
-    if finding is :not_forced(a, b, _) {
-      _ = unforced.add(clash(places[a.step], places[b.step], a.access.name))
-    }
-  }
-
-  // Each race can really happen, and nothing that can happen goes without a number.
-  clashes = model.clashes()
-  expect races.difference(clashes).keys() == []
-  expect clashes.difference(races.union(unforced)).keys() == []
+  Set.of(pairs.keys().flat_map(((a, b)) => @conflicts(@moves[a], @moves[b])))
 }
