@@ -1,12 +1,19 @@
 // Compares the checker with the model, on random stories.
 import random
 import ./findings { Touch }
-import ./model { Clash, Spot, clash }
+import ./model { Arrow, Clash, Model, Spot, clash }
 import ./random_story
 import ./story { Story }
 
-fn is_judged_possible(text: Str) -> Bool {
-  not findings.check(story.parse(text)).findings.any(finding => finding.is_impossible())
+// The story is printed, so that `stet test -v` shows it if the test fails.
+fn read(model: Model, is_mirrored: Bool) -> Story {
+  text = random_story.text(model, is_mirrored)
+  for line in text.lines() { Console.print(line.trim_end()) }
+  story.parse(text)
+}
+
+fn is_judged_possible(parsed: Story) -> Bool {
+  not findings.check(parsed).findings.any(finding => finding.is_impossible())
 }
 
 fn spot_of(parsed: Story, step: Size, is_mirrored: Bool) -> Spot {
@@ -31,11 +38,18 @@ test "the checker agrees with trying every interleaving" (seed: u64, is_mirrored
   for _ in 0..18 {
     grown = random_story.grown(possible, edit rng, recipe)
     is_possible = grown.is_possible()
-    expect is_judged_possible(random_story.text(grown, is_mirrored)) == is_possible
+    expect is_judged_possible(read(grown, is_mirrored)) == is_possible
     if is_possible { possible = grown }
   }
 
-  parsed = story.parse(random_story.text(possible, is_mirrored))
+  parsed = read(possible, is_mirrored)
+  arrows = parsed.arrows.map(arrow => Arrow {
+    tail: spot_of(parsed, arrow.tail, is_mirrored),
+    head: spot_of(parsed, arrow.head, is_mirrored),
+  })
+
+  expect Set.of(arrows) == Set.of(possible.arrows)
+
   var races = Set<Clash>(), unforced = Set<Clash>()
   for finding in findings.check(parsed).findings {
     if finding is :race(a, b) { _ = races.add(clash_of(parsed, a, b, is_mirrored)) }

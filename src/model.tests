@@ -9,8 +9,16 @@ pub data Touch { path: Text, changes: Bool = false }
 // Several moves of one thread on one row make one step.
 pub data Move { thread: Size, row: Size, text: Text, sync: Sync? = none, touches: List<Touch> = [] }
 
-// An arrow between the steps of two neighboring threads on a row.
-pub data Arrow { row: Size, from: Size, to: Size }
+// A condition wait is an unlock, and then a wait and a lock that have no text of their own.
+fn Move.is_implied(self) -> Bool { @text.is_empty() }
+
+// A step, as its row and its thread.
+pub type Spot = (Size, Size)
+
+pub fn Move.spot(self) -> Spot { (@row, @thread) }
+
+// An arrow between the steps of two neighboring threads.
+pub data Arrow { tail: Spot, head: Spot }
 
 pub data Model {
   moves: List<Move> = [],
@@ -27,8 +35,19 @@ pub fn Model.row_count(self) -> Size { @moves.map(move => move.row + 1).max() el
 
 pub fn Model.positions(self) -> List<Size> { List.filled_by(@moves.size, at => Size(at)) }
 
-pub fn Model.step(self, thread: Size, row: Size) -> List<Size> {
-  @positions().filter(at => @moves[at].thread == thread and @moves[at].row == row)
+pub fn Model.step(self, spot: Spot) -> List<Size> {
+  @positions().filter(at => @moves[at].spot() == spot)
+}
+
+// The move that an arrow holds back. It enters a condition wait at the wait.
+fn Model.head(self, arrow: Arrow) -> Size {
+  step = @step(arrow.head)
+  step.first_where(at => @moves[at].is_implied()) else step[0]
+}
+
+// The move that an arrow waits for. It leaves a condition wait as soon as the lock is let go.
+fn Model.tail(self, arrow: Arrow) -> Size {
+  @step(arrow.tail).last_where(at => not @moves[at].is_implied()) else panic("a step has text")
 }
 
 fn Model.count_done(self, done: State, sync: Sync, thread: Size? = none) -> Int {
@@ -55,14 +74,14 @@ fn Model.is_next(self, done: State, at: Size) -> Bool {
 fn Model.can_finish(self, done: State, at: Size) -> Bool {
   if not @is_next(done, at) { return false }
   move = @moves[at]
-  tails = @arrows.filter(arrow => @step(arrow.to, arrow.row)[0] == at)
-  if not tails.all(arrow => @step(arrow.from, arrow.row).all(tail => done[tail])) { return false }
+  arrows = @arrows.filter(arrow => arrow.head == move.spot() and @head(arrow) == at)
+  if not arrows.all(arrow => done[@tail(arrow)]) { return false }
   match move.sync {
     some(:lock(name)) => not @holds(done, name)
     some(:unlock(name)) => @holds(done, name, move.thread)
     some(:wait(name)) => @count_done(done, :signal(name))
         > @count_done(done, :wait(name), move.thread)
-      or (not tails.is_empty() and @moves.all(other => other.sync != :signal(name)))
+      or (not arrows.is_empty() and @moves.all(other => other.sync != :signal(name)))
     some(:signal(_)) | none => true
   }
 }
@@ -85,8 +104,8 @@ fn Model.reachable(self, starts: [State], row: Int) -> List<State> {
 // Whether a move may be left unfinished when its own row is over.
 fn Model.may_linger(self, done: State, at: Size) -> Bool {
   move = @moves[at]
-  if not @is_next(done, at) { return false }
-  if @arrows.any(arrow => arrow.row == move.row and arrow.from == move.thread) { return false }
+  if move.is_implied() { return true }
+  if not @is_next(done, at) or @arrows.any(arrow => @tail(arrow) == at) { return false }
   has_rival = @positions().any(other => {
     other != at
       and @moves[other].sync == move.sync
@@ -111,11 +130,6 @@ pub fn Model.is_possible(self) -> Bool {
 
   not states.is_empty()
 }
-
-// A step, as its row and its thread.
-pub type Spot = (Size, Size)
-
-pub fn Move.spot(self) -> Spot { (@row, @thread) }
 
 // Two steps, and the variable that they meet through.
 pub type Clash = (Spot, Spot, Text)

@@ -1,6 +1,6 @@
 // Makes random models, and draws them as stories.
 import random
-import ./model { Arrow, Model, Move, Sync, Touch, thread_count }
+import ./model { Arrow, Model, Move, Spot, Sync, Touch, thread_count }
 
 // Each statement, the objects that it reads, and those that it changes.
 const statements: List<(Text, Text, Text)> = [
@@ -59,63 +59,119 @@ fn synchronization(thread: Size, row: Size, sync: Sync) -> Move {
   Move { thread, row, text, sync }
 }
 
-fn any_move(model: Model, edit rng: random.Rng, recipe: Recipe, thread: Size, row: Size) -> Move {
+fn condition_wait(thread: Size, row: Size, signal: Str, lock: Str) -> List<Move> {
+  [
+    Move { thread, row, text: "cond_wait({signal}, {lock})", sync: :unlock(lock) },
+    Move { thread, row, text: "", sync: :wait(signal) },
+    Move { thread, row, text: "", sync: :lock(lock) },
+  ]
+}
+
+fn any_action(
+  model: Model,
+  edit rng: random.Rng,
+  recipe: Recipe,
+  thread: Size,
+  row: Size,
+) -> List<Move> {
   (lock, signal) = if rng.below(3) > 0 { ("m", "s") } else { ("n", "t") }
 
   // Now and then a thread takes a lock that it has, or releases one that it hasn't.
   releases = model.holds(model.moves.map(_ => true), lock, thread) != (rng.below(16) == 0)
-  synchronization(thread, row, match rng.below(9) {
-    0..=2 => return statement(thread, row, recipe.statements[rng.below(recipe.statements.size)])
+  sync: Sync = match rng.below(9) {
+    0..=2 => return [statement(thread, row, recipe.statements[rng.below(recipe.statements.size)])]
     3 | 4 => :signal(signal)
     5 => :wait(signal)
+    6 if releases => return condition_wait(thread, row, signal, lock)
     else => if releases { :unlock(lock) } else { :lock(lock) }
-  })
+  }
+
+  [synchronization(thread, row, sync)]
 }
 
-// Adds a move, and perhaps an arrow.
+// An arrow runs in the gutter between its two columns, and needs that to itself on its ends' rows.
+fn gutter(arrow: Arrow) -> Size { min(arrow.tail.1, arrow.head.1) }
+
+fn rows(arrow: Arrow) -> List<Size> { [arrow.tail.0, arrow.head.0] }
+
+// Joins a step to one of a neighbor's last few. The arrow may point up the page.
+fn any_arrow(model: Model, edit rng: random.Rng, spot: Spot) -> Arrow? {
+  neighbor = if spot.1 == 1 { 2 * rng.below(2) } else { 1 }
+  recent = model.moves.filter(move => move.thread == neighbor)
+  other = (try rng.choice(recent.last_items(2))).spot()
+  arrow = if rng.below(2) == 0 {
+    Arrow { tail: spot, head: other }
+  } else {
+    Arrow { tail: other, head: spot }
+  }
+
+  is_crowded = model.arrows.any(drawn => {
+    gutter(drawn) == gutter(arrow) and rows(drawn).any(row => rows(arrow).has(row))
+  })
+
+  if is_crowded { none } else { arrow }
+}
+
+// Adds an action, and perhaps an arrow.
 pub fn grown(model: Model, edit rng: random.Rng, recipe: Recipe) -> Model {
   thread: Size = rng.below(thread_count)
-  rows = model.row_count()
-  row = if rows == 0 or rng.below(4) >= recipe.crowding { rows } else { rows - 1 }
+  height = model.row_count()
+  row = if height == 0 or rng.below(4) >= recipe.crowding { height } else { height - 1 }
   var next = model
-  next.moves.push(any_move(model, edit rng, recipe, thread, row))
-  neighbor = if thread == 1 { 2 * rng.below(2) } else { 1 }
-  is_joined =
-    model.arrows.any(arrow => arrow.row == row and arrow.from + arrow.to == thread + neighbor)
-  if rng.below(4) == 0 and not is_joined and not model.step(neighbor, row).is_empty() {
-    (from, to) = if rng.below(2) == 0 { (thread, neighbor) } else { (neighbor, thread) }
-    next.arrows.push(Arrow { row, from, to })
+  next.moves.extend(any_action(model, edit rng, recipe, thread, row))
+  if rng.below(4) == 0 and any_arrow(model, edit rng, (row, thread)) is some(arrow) {
+    next.arrows.push(arrow)
   }
 
   next
 }
 
-// The line of a model's first row. The names and the declarations are above it.
-pub const first_line = 3
-
-pub fn text(model: Model, is_mirrored: Bool) -> Text {
-  width = 24 + model.moves.sum(move => move.text.size + 2)
-  threads: List<Size> = if is_mirrored { [2, 1, 0] } else { [0, 1, 2] }
-  var drawn = threads.map(thread => "T{thread}".pad_end(width)).join("") + "\n"
-  for thread in threads {
-    drawn += (if model.owners.has(thread) { "local y; if (z)" } else { "if (z)" }).pad_end(width)
-  }
-
-  for row in 0..model.row_count() {
-    drawn += "\n"
-    arrows = model.arrows.filter(arrow => arrow.row == row)
-    for at, thread in threads {
-      step = model.step(thread, row).map(move => copy model.moves[move].text).join("; ")
-      right = threads.get(at + 1)
-      drawn += if arrows.any(arrow => arrow.from == thread and right == arrow.to) {
-        "{step} ".pad_end(width - 2, '-') + "> "
-      } else if arrows.any(arrow => arrow.to == thread and right == arrow.from) {
-        "{step} <".pad_end(width - 1, '-') + " "
-      } else {
-        step.pad_end(width)
-      }
+// Draws the arrows that pass to the right of one column, on one row. Each bends in its own lane,
+// and they may cross.
+fn gutter_text(arrows: [Arrow], row: Size, left_thread: Size) -> Text {
+  var cells = List.filled(3 * arrows.size + 8, " ")
+  for number, arrow in arrows {
+    lane = 3 * number + 4
+    if min(arrow.tail.0, arrow.head.0) < row < max(arrow.tail.0, arrow.head.0) { cells[lane] = "|" }
+    for end in [arrow.tail, arrow.head].filter(end => end.0 == row) {
+      is_left = end.1 == left_thread
+      (from, to) = if is_left { (1, lane) } else { (lane, cells.size - 2) }
+      for x in from..=to { cells[x] = "-" }
+      if arrow.tail.0 != arrow.head.0 { cells[lane] = "+" }
+      if end == arrow.head and is_left { cells[from] = "<" }
+      if end == arrow.head and not is_left { cells[to] = ">" }
     }
   }
 
-  drawn
+  cells.join("")
+}
+
+// The line of a model's first row. The names and the declarations are above it.
+pub const first_line = 3
+
+fn step_text(model: Model, spot: Spot) -> Text {
+  texts = model.step(spot).map(at => copy model.moves[at].text)
+  texts.filter(text => not text.is_empty()).join("; ")
+}
+
+pub fn text(model: Model, is_mirrored: Bool) -> Text {
+  threads: List<Size> = if is_mirrored { [2, 1, 0] } else { [0, 1, 2] }
+  var lines: List<Text> = List.filled(model.row_count() + 2, "")
+  for at, thread in threads {
+    right = threads.get(at + 1)
+    arrows =
+      model.arrows.filter(arrow => right is some(other) and gutter(arrow) == min(thread, other))
+    steps = List.filled_by(model.row_count(), row => step_text(model, (row, thread)))
+    width = max(steps.map(step => step.size).max() else 0, 16)
+    full_width = width + gutter_text(arrows, 0, thread).size
+    lines[0] += "T{thread}".pad_end(full_width)
+    lines[1] += (if model.owners.has(thread) { "local y; if (z)" } else { "if (z)" }).pad_end(
+      full_width
+    )
+    for row, step in steps {
+      lines[row + 2] += step.pad_end(width) + gutter_text(arrows, row, thread)
+    }
+  }
+
+  lines.join("\n")
 }

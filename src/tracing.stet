@@ -63,7 +63,8 @@ fn Canvas.connects(self, from: Point, heading: Direction, turn: Direction) -> Bo
 
   can_turn = @is_corner(from) or @is_slope(from) or heading.is_diagonal()
   if turn != heading and not can_turn { return false }
-  is_crossing = @at(to) is "-" | "|" and turn.is_drawn_by(@at(to.moved(turn)))
+  beyond = to.moved(turn)
+  is_crossing = @at(to) is "-" | "|" and (turn.is_drawn_by(@at(beyond)) or @is_corner(beyond))
   turn.is_drawn_by(@at(to)) or is_crossing or @is_corner(to) or @is_slope(to)
 }
 

@@ -42,4 +42,8 @@ test "arrows may cross" {
   expect traced("a --+\nc --|----> d\n    +--> b") == ["1:2 > 1:9", "0:2 > 2:7"]
 }
 
+test "an arrow may be crossed right after it bends" {
+  expect traced("a --+\nc ------> d\n    |\n    +--> b") == ["1:2 > 1:8", "0:2 > 3:7"]
+}
+
 test "a loop ends" { expect traced("+--+--> b\n|  |\n+--+").size == 1 }
