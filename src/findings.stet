@@ -111,14 +111,28 @@ fn Checker.unprotected(self) -> List<Finding> {
   found
 }
 
-fn Checker.follows(self, earlier: Size, later: Size) -> Bool {
-  @orders.drawn.leads(earlier, later)
-    or @event(@orders.events[earlier]).last_line < @event(@orders.events[later]).first_line
+// The first line on which each event can be over. A lock or a wait lasts until what it waits for,
+// and one that's still blocked lasts beyond the story.
+fn Checker.earliest_lines(self, stuck: [Blocked]) -> List<Int> {
+  var lines = List<Int>(), by_thread = @threads.map(_ => 0)
+  for at, id in @orders.events {
+    edit line = by_thread[id.thread]
+    line = max(line, @event(id).first_line)
+    for source in @orders.drawn.nodes[at].sources { line = max(line, lines[source]) }
+    if stuck.any(blocked => blocked.event == id) { line = Int.max_value() }
+    lines.push(line)
+  }
+
+  lines
 }
 
-fn Checker.stale_uses(self) -> List<Finding> {
+fn Checker.stale_uses(self, stuck: [Blocked]) -> List<Finding> {
+  lines = @earliest_lines(stuck)
   threads = @orders.events.map(id => id.thread)
-  uses = lifetimes.stale_uses(@footprints, threads, (earlier, later) => @follows(earlier, later))
+  uses = lifetimes.stale_uses(@footprints, threads, (earlier, later) => {
+    @orders.drawn.leads(earlier, later) or @event(@orders.events[earlier]).last_line < lines[later]
+  })
+
   uses.map(stale => {
     free = @touch(stale.free.at, stale.free.access)
     Finding.use_after_free(free, @touch(stale.use.at, stale.use.access))
@@ -142,7 +156,7 @@ pub fn check(story: Story) -> Verdict {
   // A step with several actions may lead to the same finding more than once.
   var found = Set.of(replayed.impossible.map(impossible => checker.impossible(impossible)))
   found.extend(checker.unprotected())
-  found.extend(checker.stale_uses())
+  found.extend(checker.stale_uses(replayed.waiting + replayed.deadlocks.join([])))
   for cycle in replayed.deadlocks {
     _ = found.add(:deadlock(cycle.map(blocked => checker.stall(blocked))))
   }

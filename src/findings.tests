@@ -83,6 +83,16 @@ test "a use beside a free is only a race" {
   expect found([each("kfree(p) | p->n++", "p->n++ | kfree(p)")]) == ["race 1 1"]
 }
 
+test "a use that's beside one free is found after another" {
+  expect found(["kfree(p) | kfree(p); p->n++"]).has("freed 1 1")
+}
+
+test "a thread uses a lock or a signal for as long as it's blocked on it" {
+  expect found(["lock p->m", "| lock p->m", "kfree(p)"]) == ["freed 3 2"]
+  expect found(["wait p->s", "| kfree(p)", "| | signal p->s"]).has("freed 2 1")
+  expect found(["wait p->s", "| | signal p->s", "| kfree(p)"]) == ["race 1 3", "race 2 3"]
+}
+
 test "a pointer may be cleared or reused after a free" {
   expect found(["kfree(p)", "p = NULL", "if (p)"]) == []
   expect found(["kfree(p)", each("p = kmalloc(8)", "alloc p", "p = q"), "p->n = 0"]) == []

@@ -1,63 +1,121 @@
 // Compares the checker with the model, on random stories.
 import random
-import ./findings { Touch }
+import ./findings { Stall, Touch, Verdict }
 import ./model { Arrow, Clash, Model, Spot, clash }
 import ./random_story
-import ./story { Story }
+import ./story
+
+// What the checker makes of a model's story.
+data Judged { spots: List<Spot>, arrows: Set<Arrow>, verdict: Verdict }
 
 // The story is printed, so that `stet test -v` shows it if the test fails.
-fn read(model: Model, is_mirrored: Bool) -> Story {
+fn judge(model: Model, is_mirrored: Bool) -> Judged {
   text = random_story.text(model, is_mirrored)
   for line in text.lines() { Console.print(line.trim_end()) }
-  story.parse(text)
+  parsed = story.parse(text)
+  spots: List<Spot> = parsed.steps.map(step => {
+    row = max(step.first_line - random_story.first_line, 0)
+    (row, if is_mirrored { 2 - step.thread } else { step.thread })
+  })
+
+  arrows = parsed.arrows.map(arrow => Arrow { tail: spots[arrow.tail], head: spots[arrow.head] })
+  Judged { spots, arrows: Set.of(arrows), verdict: findings.check(parsed) }
 }
 
-fn is_judged_possible(parsed: Story) -> Bool {
-  not findings.check(parsed).findings.any(finding => finding.is_impossible())
+fn Judged.clash(self, a: Touch, b: Touch) -> Clash {
+  clash(@spots[a.step], @spots[b.step], a.access.name)
 }
 
-fn spot_of(parsed: Story, step: Size, is_mirrored: Bool) -> Spot {
-  column = parsed.steps[step].thread
-  (
-    parsed.steps[step].first_line - random_story.first_line,
-    if is_mirrored { 2 - column } else { column },
-  )
+fn Judged.stalled(self, stalls: [Stall]) -> Set<Spot> {
+  Set.of(stalls.map(stall => @spots[stall.step]))
 }
 
-fn clash_of(parsed: Story, a: Touch, b: Touch, is_mirrored: Bool) -> Clash {
-  clash(spot_of(parsed, a.step, is_mirrored), spot_of(parsed, b.step, is_mirrored), a.access.name)
+fn spots(model: Model, moves: [Size]) -> Set<Spot> {
+  Set.of(moves.map(at => model.moves[at].spot()))
 }
 
-test "the checker agrees with trying every interleaving" (seed: u64, is_mirrored: Bool) {
-  set_time_limit(120s)
+// An impossible action is shown to `inspect` and then dropped, so that the story can grow long.
+fn possible_model(seed: u64, inspect: fn(Model, Bool)) -> Model {
   var rng = random.new(seed)
   recipe = random_story.any_recipe(edit rng)
   var possible = random_story.empty_model(edit rng)
-
-  // An impossible move is checked and then dropped, so that the story can grow long.
-  for _ in 0..18 {
+  for _ in 0..18 + rng.below(12) {
     grown = random_story.grown(possible, edit rng, recipe)
-    is_possible = grown.is_possible()
-    expect is_judged_possible(read(grown, is_mirrored)) == is_possible
+    is_possible = not grown.endings().is_empty()
+    inspect(grown, is_possible)
     if is_possible { possible = grown }
   }
 
-  parsed = read(possible, is_mirrored)
-  arrows = parsed.arrows.map(arrow => Arrow {
-    tail: spot_of(parsed, arrow.tail, is_mirrored),
-    head: spot_of(parsed, arrow.head, is_mirrored),
+  possible
+}
+
+fn any_possible_model(seed: u64) -> Model {
+  possible_model(seed, (_, _) => {})
+}
+
+test "a story is impossible just if no timing keeps to it" (seed: u64, is_mirrored: Bool) {
+  set_time_limit(120s)
+  _ = possible_model(seed, (model, is_possible) => {
+    judged = judge(model, is_mirrored)
+    expect judged.arrows == Set.of(model.arrows)
+    expect judged.verdict.findings.any(finding => finding.is_impossible()) == not is_possible
   })
+}
 
-  expect Set.of(arrows) == Set.of(possible.arrows)
-
+test "each race can happen, and nothing that can happen goes without a number" (
+  seed: u64,
+  is_mirrored: Bool,
+) {
+  set_time_limit(120s)
+  model = any_possible_model(seed)
+  judged = judge(model, is_mirrored)
   var races = Set<Clash>(), unforced = Set<Clash>()
-  for finding in findings.check(parsed).findings {
-    if finding is :race(a, b) { _ = races.add(clash_of(parsed, a, b, is_mirrored)) }
-    if finding is :not_forced(a, b, _) { _ = unforced.add(clash_of(parsed, a, b, is_mirrored)) }
+  for finding in judged.verdict.findings {
+    if finding is :race(a, b) { _ = races.add(judged.clash(a, b)) }
+    if finding is :not_forced(a, b, _) { _ = unforced.add(judged.clash(a, b)) }
   }
 
-  // Each race can really happen, and nothing that can happen goes without a number.
-  clashes = possible.clashes()
-  expect races.difference(clashes).keys() == []
-  expect clashes.difference(races.union(unforced)).keys() == []
+  states = model.states()
+  stuck = model.endings().flat_map(ending => model.stuck(ending))
+  expect races.difference(model.clashes(states, stuck)).keys() == []
+  expect model.clashes(states, stuck: []).difference(races.union(unforced)).keys() == []
+}
+
+test "each use after free can happen as drawn, and one that has to is found" (
+  seed: u64,
+  is_mirrored: Bool,
+) {
+  set_time_limit(120s)
+  model = any_possible_model(seed)
+  judged = judge(model, is_mirrored)
+  reported = judged.verdict.findings.filter_map(finding => {
+    :use_after_free(free, use) = finding else return none
+    (judged.spots[free.step], judged.spots[use.step])
+  })
+
+  timings = model.endings().map(ending => model.stale_uses(ending))
+  possible = timings.flat_map(stale => {
+    stale.map(((free, use)) => (model.moves[free].spot(), model.moves[use].spot()))
+  })
+
+  expect reported.filter(pair => not possible.has(pair)) == []
+  certain = model.positions().filter(at => timings.all(stale => stale.any(((_, use)) => use == at)))
+  expect spots(model, certain).difference(Set.of(reported.map(((_, use)) => use))).keys() == []
+}
+
+test "the threads that are deadlocked or still waiting are those that no timing frees" (
+  seed: u64,
+  is_mirrored: Bool,
+) {
+  set_time_limit(120s)
+  model = any_possible_model(seed)
+  judged = judge(model, is_mirrored)
+  deadlocked = judged.stalled(judged.verdict.findings.flat_map(finding => {
+    if finding is :deadlock(stalls) { stalls } else { [] }
+  }))
+
+  endings = model.endings()
+  for ending in endings { expect deadlocked == spots(model, model.deadlocked(ending)) }
+  stuck = model.positions().filter(at => endings.all(ending => model.stuck(ending).has(at)))
+  expect judged.stalled(judged.verdict.waiting) == spots(model, stuck).difference(deadlocked)
 }

@@ -21,12 +21,14 @@ pub fn stale_uses(
   threads: [Size],
   follows: fn(Size, Size) -> Bool,
 ) -> List<StaleUse> {
-  var freed = Map<Text, Use>(), found = List<StaleUse>()
+  // An object may be freed twice, and a use may be only beside the first of those.
+  var freed = Map<Text, List<Use>>(), found = List<StaleUse>()
   for at, footprint in footprints {
     var used = Map<Text, StaleUse>()
     for access in footprint.accesses {
-      free = freed.get(access.place.block) else continue
-      if access.kind is not :allocate and follows(free.at, at) {
+      frees = freed.get(access.place.block) else continue
+      if access.kind is not :allocate
+          and frees.first_where(free => follows(free.at, at)) is some(free) {
         used[access.place.block] = StaleUse { free, use: Use { at, access } }
       }
     }
@@ -34,8 +36,8 @@ pub fn stale_uses(
     for access in footprint.accesses {
       target = "*{access.name}"
       if access.kind is :free {
-        _ = freed.get_or_insert(target, Use { at, access })
-      } else if freed.get(target) is some(free) and not used.has(target) {
+        freed.get_or_insert(target, []).push(Use { at, access })
+      } else if freed.get(target)?.first() is some(free) and not used.has(target) {
         if renews(access, free, threads[free.at] == threads[at]) { _ = freed.swap_remove(target) }
       }
     }

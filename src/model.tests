@@ -3,8 +3,10 @@
 
 pub type Sync = lock(Text) | unlock(Text) | signal(Text) | wait(Text)
 
+pub type Effect = reads | writes | allocates | frees
+
 // An object is spelled as a path, so `*p.a` is the field `a` of what `p` points to.
-pub data Touch { path: Text, changes: Bool = false }
+pub data Touch { path: Text, effect: Effect }
 
 // Several moves of one thread on one row make one step.
 pub data Move { thread: Size, row: Size, text: Text, sync: Sync? = none, touches: List<Touch> = [] }
@@ -86,14 +88,39 @@ fn Model.can_finish(self, done: State, at: Size) -> Bool {
   }
 }
 
-// Every state that can be reached from these, by moves on this row or above it.
-fn Model.reachable(self, starts: [State], row: Int) -> List<State> {
+// One timing, as far as it has got. Only `p` is ever freed.
+pub data Run {
+  done: State,
+  frees: List<Size> = [],          // the moves that have freed what `p` means now
+  stale: List<(Size, Size)> = [],  // each free, with a move that has used the object since
+}
+
+fn Model.after(self, take run: Run, at: Size) -> Run {
+  move = @moves[at]
+  var next = run
+  next.done[at] = true
+  if move.touches.any(touch => touch.path.starts_with("*p") and touch.effect is not :allocates) {
+    next.stale = (next.stale + next.frees.map(free => (free, at))).sorted()
+  }
+
+  is_freer = next.frees.first() is some(free) and @moves[free].thread == move.thread
+  for touch in move.touches {
+    if touch.effect is :frees { next.frees.push(at) }
+    if touch.effect is :allocates or (is_freer and touch == Touch { path: "p", effect: :writes }) {
+      next.frees.clear()
+    }
+  }
+
+  next
+}
+
+// Every way to carry on from these, by moves on this row or above it.
+fn Model.reachable(self, starts: [Run], row: Int) -> List<Run> {
   var seen = Set.of(starts), untried = copy starts
-  while untried.pop() is some(done) {
+  while untried.pop() is some(run) {
     for at, move in @moves {
-      if move.row > row or not @can_finish(done, at) { continue }
-      var next = done
-      next[at] = true
+      if move.row > row or not @can_finish(run.done, at) { continue }
+      next = @after(run, at)
       if seen.add(next) { untried.push(next) }
     }
   }
@@ -120,15 +147,50 @@ fn Model.may_linger(self, done: State, at: Size) -> Bool {
   }
 }
 
-pub fn Model.is_possible(self) -> Bool {
-  var states: List<State> = [List.filled(@moves.size, false)]
+// The timings that keep to the drawn order, each of which goes on until no thread can move.
+pub fn Model.endings(self) -> List<Run> {
+  var runs: List<Run> = [Run { done: List.filled(@moves.size, false) }]
   for row in 0..@row_count() {
-    states = @reachable(states, row).filter(done => {
-      @positions().all(at => @moves[at].row != row or done[at] or @may_linger(done, at))
+    runs = @reachable(runs, row).filter(run => {
+      @positions().all(at => @moves[at].row != row or run.done[at] or @may_linger(run.done, at))
     })
   }
 
-  not states.is_empty()
+  runs.filter(run => not @positions().any(at => @can_finish(run.done, at)))
+}
+
+// The locks and waits that a timing never gets past.
+pub fn Model.stuck(self, ending: Run) -> List<Size> {
+  @positions().filter(at => @is_next(ending.done, at))
+}
+
+// Each free, with a move that uses the object afterward. One that's stuck is still using it.
+pub fn Model.stale_uses(self, ending: Run) -> List<(Size, Size)> {
+  ending.stale + @stuck(ending).flat_map(at => @after(ending, at).stale)
+}
+
+// The stuck moves that wait for a lock, whose holder waits for another, and so on in a circle.
+pub fn Model.deadlocked(self, ending: Run) -> List<Size> {
+  var circle = @stuck(ending)
+  for _ in 0..thread_count {
+    circle = circle.filter(at => {
+      circle.any(holder => @is_held_up_by(ending, at, holder))
+        and circle.any(waiter => @is_held_up_by(ending, waiter, at))
+    })
+  }
+
+  circle
+}
+
+fn Model.is_held_up_by(self, ending: Run, waiter: Size, holder: Size) -> Bool {
+  @moves[waiter].sync is some(:lock(name)) and @holds(ending.done, name, @moves[holder].thread)
+}
+
+// Every state that some timing reaches, whatever is drawn.
+pub fn Model.states(self) -> List<State> {
+  untouched = Model { ..self, moves: @moves.map(move => Move { ..move, touches: [] }) }
+  start = Run { done: List.filled(@moves.size, false) }
+  untouched.reachable([start], @row_count()).map(run => run.done)
 }
 
 // Two steps, and the variable that they meet through.
@@ -149,7 +211,8 @@ fn Model.conflicts(self, a: Move, b: Move) -> List<Clash> {
   for mine in @shared_touches(a) {
     for theirs in @shared_touches(b) {
       is_same = mine.path.starts_with(theirs.path) or theirs.path.starts_with(mine.path)
-      if is_same and (mine.changes or theirs.changes) and a.thread != b.thread {
+      only_reads = mine.effect is :reads and theirs.effect is :reads
+      if is_same and not only_reads and a.thread != b.thread {
         found.push(clash(a.spot(), b.spot(), mine.path))
       }
     }
@@ -158,11 +221,13 @@ fn Model.conflicts(self, a: Move, b: Move) -> List<Clash> {
   found
 }
 
-// The conflicting accesses that some timing lets happen at the same instant, whatever is drawn.
-pub fn Model.clashes(self) -> Set<Clash> {
+// The conflicting accesses that can happen at the same instant. Those of the `stuck` moves count
+// from when they begin.
+pub fn Model.clashes(self, states: [State], stuck: [Size]) -> Set<Clash> {
   var pairs = Set<(Size, Size)>()
-  for done in @reachable([List.filled(@moves.size, false)], @row_count()) {
-    ready = @positions().filter(at => @can_finish(done, at))
+  for done in states {
+    ready =
+      @positions().filter(at => @can_finish(done, at) or (stuck.has(at) and @is_next(done, at)))
     for a in ready { pairs.extend(ready.map(b => (a, b))) }
   }
 

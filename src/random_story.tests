@@ -1,34 +1,38 @@
 // Makes random models, and draws them as stories.
 import random
-import ./model { Arrow, Model, Move, Spot, Sync, Touch, thread_count }
+import ./model { Arrow, Effect, Model, Move, Spot, Sync, Touch, thread_count }
 
-// Each statement, the objects that it reads, and those that it changes.
-const statements: List<(Text, Text, Text)> = [
-  ("read x", "x *x", ""),
-  ("write x", "", "x *x"),
-  ("x++", "", "x"),
-  ("y = x", "x", "y"),
-  ("check y", "y", ""),
-  ("write y", "", "y *y"),
-  ("if (p)", "p", ""),
-  ("use p", "p *p", ""),
-  ("x = p->a", "p *p.a", "x"),
-  ("p->a = 1", "p", "*p.a"),
-  ("p->a.c++", "p", "*p.a.c"),
-  ("p->b = 1", "p", "*p.b"),
-  ("p = NULL", "", "p"),
-  ("p = kmalloc(8)", "", "p *p"),
-  ("kfree(p)", "p", "*p"),
-  ("free p", "p", "*p"),
+// Each statement, the objects that it reads, what else it does, and to which.
+const statements: List<(Text, Text, Effect, Text)> = [
+  ("read x", "x *x", :writes, ""),
+  ("write x", "", :writes, "x *x"),
+  ("x++", "", :writes, "x"),
+  ("y = x", "x", :writes, "y"),
+  ("check y", "y", :writes, ""),
+  ("write y", "", :writes, "y *y"),
+  ("if (p)", "p", :writes, ""),
+  ("use p", "p *p", :writes, ""),
+  ("x = p->a", "p *p.a", :writes, "x"),
+  ("p->a = 1", "p", :writes, "*p.a"),
+  ("p->a.c++", "p", :writes, "*p.a.c"),
+  ("p->b = 1", "p", :writes, "*p.b"),
+  ("p = NULL", "", :writes, "p"),
+  ("p = kmalloc(8)", "", :allocates, "p *p"),
+  ("kfree(p)", "p", :frees, "*p"),
+  ("free p", "p", :frees, "*p"),
 ]
 
 // What one story is made of. With few statements, its threads often touch the same object.
-pub type Recipe { statements: List<Size>, crowding: Int }
+pub type Recipe { statements: List<Size>, crowding: Int, prefix: Text }
 
+// In half of the stories `p` is freed, and in some it has a lock and a signal inside it.
 pub fn any_recipe(edit rng: random.Rng) -> Recipe {
+  var chosen: List<Size> = List.filled_by(2 + rng.below(4), _ => rng.below(statements.size))
+  if rng.below(2) == 0 { chosen.push(statements.size - 1) }
   Recipe {
-    statements: List.filled_by(2 + rng.below(5), _ => rng.below(statements.size)),
+    statements: chosen,
     crowding: rng.below(4),
+    prefix: if rng.below(3) == 0 { "p->" } else { "" },
   }
 }
 
@@ -41,29 +45,32 @@ pub fn empty_model(edit rng: random.Rng) -> Model {
   Model { owners }
 }
 
+fn touches(paths: Str, effect: Effect) -> List<Touch> {
+  paths.words().map(path => Touch { path, effect })
+}
+
 fn statement(thread: Size, row: Size, choice: Size) -> Move {
-  (text, read, changed) = statements[choice]
-  touches = read.words().map(path => Touch { path })
-    + changed.words().map(path => Touch { path, changes: true })
-  Move { thread, row, text, touches }
+  (text, read, effect, changed) = statements[choice]
+  Move { thread, row, text, touches: touches(read, :reads) + touches(changed, effect) }
 }
 
 fn synchronization(thread: Size, row: Size, sync: Sync) -> Move {
-  text = match sync {
-    :lock(name) => "lock {name}"
-    :unlock(name) => "unlock {name}"
-    :signal(name) => "signal {name}"
-    :wait(name) => "wait {name}"
+  (verb, name) = match sync {
+    :lock(name) => ("lock", name)
+    :unlock(name) => ("unlock", name)
+    :signal(name) => ("signal", name)
+    :wait(name) => ("wait", name)
   }
 
-  Move { thread, row, text, sync }
+  read = if name.strip_prefix("p->") is some(field) { "p *p.{field}" } else { "" }
+  Move { thread, row, text: "{verb} {name}", sync, touches: touches(read, :reads) }
 }
 
 fn condition_wait(thread: Size, row: Size, signal: Str, lock: Str) -> List<Move> {
   [
-    Move { thread, row, text: "cond_wait({signal}, {lock})", sync: :unlock(lock) },
-    Move { thread, row, text: "", sync: :wait(signal) },
-    Move { thread, row, text: "", sync: :lock(lock) },
+    Move { ..synchronization(thread, row, :unlock(lock)), text: "cond_wait({signal}, {lock})" },
+    Move { ..synchronization(thread, row, :wait(signal)), text: "" },
+    Move { ..synchronization(thread, row, :lock(lock)), text: "" },
   ]
 }
 
@@ -74,7 +81,11 @@ fn any_action(
   thread: Size,
   row: Size,
 ) -> List<Move> {
-  (lock, signal) = if rng.below(3) > 0 { ("m", "s") } else { ("n", "t") }
+  (lock, signal): (Text, Text) = if rng.below(3) > 0 {
+    ("m", "s")
+  } else {
+    ("{recipe.prefix}n", "{recipe.prefix}t")
+  }
 
   // Now and then a thread takes a lock that it has, or releases one that it hasn't.
   releases = model.holds(model.moves.map(_ => true), lock, thread) != (rng.below(16) == 0)
