@@ -12,9 +12,11 @@
 6. No input crashes the command.
 7. Adding a marker or a closed comment, on lines of its own between steps, never adds or removes a finding or an arrow.
 8. An action outside a comment is never dropped as part of one.
+9. An order that every timing has isn't called "not forced", unless there are too many timings to try.
 
 ## Other rules
-- Accesses that are ordered only by who took a lock first, or by one of several signals, aren't called a race. They're numbered as "not forced", and give exit code 1.
+- Accesses that are ordered only by who took a lock first, or by one of several signals, aren't called a race. They're numbered as "not forced", and give exit code 1. That includes two that can never overlap, but could come in either order.
+- The search of other timings stops after about a tenth of a second's work, which takes a dozen or so threads that contend for a lock, or hundreds of steps. An order that it hasn't settled is numbered as "not forced", and so is one whose later step no timing reaches.
 - A lock or a wait begins on its line and lasts as long as it has to. So the impossible step is the thread's next action, if that's drawn too early.
 - A story is taken to be complete. Releasing a lock that wasn't taken, or getting past a wait that nothing signals, is impossible.
 - Two accesses under the same lock are protected, even in a story that's impossible.
@@ -33,7 +35,7 @@
 - A `/*` in a string, or after `//`, `#` or `<--`, begins no comment. A `*/` on the same line closes a comment even after a second `/*`.
 - If a story is quoted in a block comment, the last `*/` on a line of its own ends the quote, and closes no comment inside the story.
 - Where text comes before the left arrow and the words lie under different threads' names, as in `use p <-- crash      post() --->`, they're two columns' steps and not a marker. A marker there would hide a step and an arrow.
-- Any other signal of the same name counts as one that could have ended a wait, wherever it's drawn, apart from the waiting thread's own later ones.
+- Any other signal of the same name counts as one that could have ended a wait, wherever it's drawn, unless no timing lets it come in time.
 - An atomic access is treated like any other, and can race.
 - `read p` and `write p` touch both `p` and what it points to. `check p`, `if (p)` and `p = NULL` touch only the pointer.
 - Using a lock or a signal inside an object, as in `spin_lock(&p->lock)`, reads that object. If it's freed while a thread is blocked there, that's a use after free.

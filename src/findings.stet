@@ -6,6 +6,7 @@ import ./races { Footprint, Pair }
 import ./replay { Blocked, Impossible }
 import ./script { Event, EventId, Thread }
 import ./story { Story }
+import ./timings { Timings }
 
 // Every number here is a position in the story's steps.
 pub data Touch { step: Size, access: Access, locks: List<Text> }
@@ -83,17 +84,7 @@ fn Checker.conflicts(self, pair: Pair) -> List<(Touch, Touch)> {
   by_name.values()
 }
 
-fn Checker.handover(self, pair: Pair) -> Handover {
-  link = @orders.links.first_where(link => {
-    not @orders.forced.leads(link.from, link.to)
-      and @orders.drawn.leads(pair.first, link.from)
-      and @orders.drawn.leads(link.to, pair.second)
-  }) else panic("a chain that isn't forced has a link that isn't")
-
-  Handover { from: @step_at(link.from), to: @step_at(link.to), cause: link.cause }
-}
-
-fn Checker.unprotected(self) -> List<Finding> {
+fn Checker.races(self) -> List<Finding> {
   var found = List<Finding>()
   for pair in races.find(@footprints, @orders.drawn) {
     for (first, second) in @conflicts(pair) {
@@ -101,11 +92,35 @@ fn Checker.unprotected(self) -> List<Finding> {
     }
   }
 
+  found
+}
+
+// The forced links settle most of these, and only what they leave open needs a search.
+fn Checker.is_forced(self, edit search: Timings, from: Size, to: Size) -> Bool {
+  @orders.forced.leads(from, to) or search.forces(@orders.events[from], @orders.events[to])
+}
+
+// Returns a link on a chain between the two that some timing undoes, or else one that it might.
+fn Checker.handover(self, edit search: Timings, pair: Pair) -> Handover {
+  var doubtful: Handover? = none
+  for link in @orders.links {
+    is_on_chain =
+      @orders.drawn.leads(pair.first, link.from) and @orders.drawn.leads(link.to, pair.second)
+    if not is_on_chain or @orders.forced.leads(link.from, link.to) { continue }
+    doubtful = Handover { from: @step_at(link.from), to: @step_at(link.to), cause: link.cause }
+    if not @is_forced(edit search, link.from, link.to) { break }
+  }
+
+  doubtful else panic("a chain that isn't forced has a link that isn't")
+}
+
+fn Checker.unforced_orders(self) -> List<Finding> {
+  var found = List<Finding>(), search = Timings(@threads)
   for pair in races.find(@footprints, @orders.forced) {
     if not @orders.drawn.leads(pair.first, pair.second) { continue }
-    for (first, second) in @conflicts(pair) {
-      found.push(:not_forced(first, second, @handover(pair)))
-    }
+    if @is_forced(edit search, pair.first, pair.second) { continue }
+    handover = @handover(edit search, pair)
+    for (first, second) in @conflicts(pair) { found.push(:not_forced(first, second, handover)) }
   }
 
   found
@@ -155,7 +170,8 @@ pub fn check(story: Story) -> Verdict {
 
   // A step with several actions may lead to the same finding more than once.
   var found = Set.of(replayed.impossible.map(impossible => checker.impossible(impossible)))
-  found.extend(checker.unprotected())
+  found.extend(checker.races())
+  found.extend(checker.unforced_orders())
   found.extend(checker.stale_uses(replayed.waiting + replayed.deadlocks.join([])))
   for cycle in replayed.deadlocks {
     _ = found.add(:deadlock(cycle.map(blocked => checker.stall(blocked))))

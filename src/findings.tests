@@ -32,6 +32,11 @@ test "an order that comes only from who got a lock first isn't a race, and isn't
     == ["not forced 1 6"]
 }
 
+test "an order that every timing has isn't numbered, even if no one link forces it" {
+  expect found(["x++", "signal s", "| wait s", "| x++", "| signal t", "| | wait t", "| | signal s"])
+    == []
+}
+
 test "a free conflicts with each use of the object, even of a lock in it" {
   expect found(["| spin_lock(&p->lock)", "| p->n++", "kfree(p)"]) == ["race 1 3", "race 2 3"]
   expect found(["| if (p)", "kfree(p)"]) == []

@@ -81,6 +81,37 @@ test "each race can happen, and nothing that can happen goes without a number" (
   expect model.clashes(states, stuck: []).difference(races.union(unforced)).keys() == []
 }
 
+test "two accesses are numbered just if either could come first" (seed: u64, is_mirrored: Bool) {
+  set_time_limit(120s)
+  model = any_possible_model(seed)
+  judged = judge(model, is_mirrored)
+  reported = Set.of(judged.verdict.findings.filter_map(finding => {
+    if finding is :race(a, b) | :not_forced(a, b, _) { judged.clash(a, b) } else { none }
+  }))
+
+  overtaken = model.overtaken(model.states())
+  unforced = model.unprotected((a, b) => overtaken[a].has(b) and overtaken[b].has(a))
+  expect unforced.difference(reported).keys() == []
+
+  // A move that's stuck in every timing has no order to compare.
+  stuck = model.unprotected((a, b) => overtaken[a].is_empty() or overtaken[b].is_empty())
+  expect reported.difference(unforced.union(stuck)).keys() == []
+}
+
+test "the handover that an unforced order rests on can be undone" (seed: u64, is_mirrored: Bool) {
+  set_time_limit(120s)
+  model = any_possible_model(seed)
+  judged = judge(model, is_mirrored)
+  overtaken = model.overtaken(model.states())
+  for finding in judged.verdict.findings {
+    :not_forced(_, second, handover) = finding else continue
+    if model.step(judged.spots[second.step]).any(at => overtaken[at].is_empty()) { continue }
+    givers = model.step(judged.spots[handover.from])
+    expect model.step(judged.spots[handover.to])
+      .any(at => givers.any(giver => overtaken[at].has(giver)))
+  }
+}
+
 test "each use after free can happen as drawn, and one that has to is found" (
   seed: u64,
   is_mirrored: Bool,

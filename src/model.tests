@@ -233,3 +233,35 @@ pub fn Model.clashes(self, states: [State], stuck: [Size]) -> Set<Clash> {
 
   Set.of(pairs.keys().flat_map(((a, b)) => @conflicts(@moves[a], @moves[b])))
 }
+
+// For each move, the moves that some timing lets it get ahead of. One that never finishes has none.
+pub fn Model.overtaken(self, states: [State]) -> List<Set<Size>> {
+  var found = @moves.map(_ => Set<Size>())
+  for done in states {
+    pending = @positions().filter(at => not done[at])
+    for at in pending.filter(at => @can_finish(done, at)) { found[at].extend(pending) }
+  }
+
+  found
+}
+
+fn Model.holds_during(self, at: Size, lock: Str) -> Bool {
+  [at, at + 1].any(end => @holds(@positions().map(move => move < end), lock, @moves[at].thread))
+}
+
+// The conflicting accesses that hold no lock in common, and whose moves pass a test.
+pub fn Model.unprotected(self, passes: fn(Size, Size) -> Bool) -> Set<Clash> {
+  locks = @moves.filter_map(move => if move.sync is some(:lock(name)) { copy name } else { none })
+  var found = Set<Clash>()
+  for a in @positions() {
+    for b in 0..a {
+      conflicts = @conflicts(@moves[a], @moves[b])
+      if conflicts.is_empty() or not passes(a, b) { continue }
+      if not locks.any(lock => @holds_during(a, lock) and @holds_during(b, lock)) {
+        found.extend(conflicts)
+      }
+    }
+  }
+
+  found
+}

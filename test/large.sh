@@ -37,6 +37,20 @@ awk 'BEGIN {
 expect_verdict 1 'The drawn order is impossible, with no races.'
 [ "$(grep -c '^Impossible' out)" = 50 ]
 
+# The write is forced to come first, as both signals follow it. But twenty threads can take their
+# turns at a lock in too many orders to try, so the search stops, and the order is pointed out.
+awk 'BEGIN {
+  for (i = 0; i < 23; i++) printf "%-20s", "T" i; print ""
+  print "x = 1; signal t"
+  printf "%-20s%-20s%s\n", "signal s", "wait t; signal s", "wait s; r = x"
+  for (i = 3; i < 23; i++) printf "%" i * 20 "s%s\n", "", "lock m; unlock m"
+}' > story
+expect_verdict 1 'The drawn order is possible, with no races and 1 unforced order.'
+
+# With five of those threads, every order is tried.
+cut -c 1-160 story > fewer && mv fewer story
+expect_verdict 0 'The drawn order is possible, with no races.'
+
 # A has a comment of 5,000 lines beside B's markers, and then 5,000 that are never closed. Only the
 # write after the `*/` races with B's read.
 awk 'BEGIN {

@@ -1,0 +1,94 @@
+// Searches the timings that a story's threads allow, whatever order is drawn, for one in which an
+// event gets ahead of another.
+import ./progress { Progress }
+import ./script { EventId, Thread }
+
+// There may be far too many timings to try, so a story gets about a tenth of a second's work.
+const usual_effort = 10_000_000
+
+// How many events each thread has run.
+type Cursors = List<Size>
+
+fn has_run(cursors: [Size], id: EventId) -> Bool { id.index < cursors[id.thread] }
+
+pub type Timings {
+  threads: [Thread],
+  effort_left: Int,
+  reached: List<Cursors> = [],
+  // how far each thread can get at most, while one event is held back
+  limits: Map<EventId, Cursors> = Map(),
+}
+
+pub fn Timings.new(threads: [Thread], effort: Int = usual_effort) -> Timings {
+  Timings { threads, effort_left: effort }
+}
+
+fn Timings.can_move(edit self, state: Progress, thread: Size, held_back: EventId?) -> Bool {
+  @effort_left -= @threads.size
+  state.next(thread) is not none
+    and state.next_id(thread) != held_back
+    and state.obstacle(thread) is none
+}
+
+// Only taking a lock can get in another thread's way, so nothing is lost by running the rest first.
+fn Timings.run_up_to_locks(edit self, edit state: Progress, held_back: EventId?) {
+  loop {
+    for thread in 0..@threads.size {
+      while state.next(thread)?.lock() is none and @can_move(state, thread, held_back) {
+        state.advance(thread)
+      }
+    }
+
+    if replace(edit state.moves, []).is_empty() { return }
+  }
+}
+
+type Outcome = reached | unreachable(limits: Cursors) | gave_up
+
+fn Timings.search(edit self, goal: EventId, held_back: EventId?) -> Outcome {
+  var untried: List<Progress> = [progress.start(@threads)], seen = Set<Cursors>()
+  var limits: Cursors = List.filled(@threads.size, 0)
+  while untried.pop() is some(popped) {
+    if @effort_left <= 0 { return :gave_up }
+    var state = popped
+    @run_up_to_locks(edit state, held_back)
+    if has_run(state.cursors, goal) {
+      // The further the goal's thread goes, the more later questions this timing answers.
+      while @can_move(state, goal.thread, held_back) { state.advance(goal.thread) }
+      @reached.push(state.cursors)
+      return :reached
+    }
+
+    if not seen.add(state.cursors) { continue }
+    for thread, edit limit in limits { limit = max(limit, state.cursors[thread]) }
+
+    // The goal's own thread is added last, and so is tried first.
+    for turn in 1..=@threads.size {
+      thread = (goal.thread + turn) % @threads.size
+      if not @can_move(state, thread, held_back) { continue }
+      var branch = state
+      branch.advance(thread)
+      untried.push(branch)
+    }
+  }
+
+  :unreachable(limits)
+}
+
+fn Timings.might_overtake(edit self, first: EventId, second: EventId) -> Bool {
+  if @limits.get(first) is some(limits) { return has_run(limits, second) }
+  if @reached.any(cursors => has_run(cursors, second) and not has_run(cursors, first)) {
+    return true
+  }
+
+  :unreachable(limits) = @search(second, held_back: first) else return true
+  @limits[first] = limits
+  false
+}
+
+// Whether some timing runs `second`, and each that does has run `first` by then. If the search
+// gives up, the answer is no, so that a doubtful order is still pointed out.
+pub fn Timings.forces(edit self, first: EventId, second: EventId) -> Bool {
+  if @might_overtake(first, second) { return false }
+  @reached.any(cursors => has_run(cursors, second)) or @search(second, held_back: none) is :reached
+}
