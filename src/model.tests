@@ -9,7 +9,18 @@ pub type Effect = reads | writes | allocates | frees
 pub data Touch { path: Text, effect: Effect }
 
 // Several moves of one thread on one row make one step.
-pub data Move { thread: Size, row: Size, text: Text, sync: Sync? = none, touches: List<Touch> = [] }
+pub data Move {
+  thread: Size,
+  row: Size,
+  text: Text,
+  sync: Sync? = none,
+  touches: List<Touch> = [],
+  is_wrapped: Bool = false,  // set if its step runs on into the next row
+}
+
+pub fn Move.last_row(self) -> Size {
+  if @is_wrapped { @row + 1 } else { @row }
+}
 
 // A condition wait is an unlock, and then a wait and a lock that have no text of their own.
 fn Move.is_implied(self) -> Bool { @text.is_empty() }
@@ -33,7 +44,7 @@ pub type State = List<Bool>
 
 pub const thread_count = 3
 
-pub fn Model.row_count(self) -> Size { @moves.map(move => move.row + 1).max() else 0 }
+pub fn Model.row_count(self) -> Size { @moves.map(move => move.last_row() + 1).max() else 0 }
 
 pub fn Model.positions(self) -> List<Size> { List.filled_by(@moves.size, at => Size(at)) }
 
@@ -128,7 +139,18 @@ fn Model.reachable(self, starts: [Run], row: Int) -> List<Run> {
   seen.keys()
 }
 
-// Whether a move may be left unfinished when its own row is over.
+// Whether a step that runs on below a lock's row uses the lock, or has an arrow to it.
+fn Model.awaits_wrapped_step(self, at: Size, lock: Str) -> Bool {
+  row = @moves[at].last_row()
+  @positions().any(other => {
+    move = @moves[other]
+    is_tail = @arrows.any(arrow => @tail(arrow) == other and @head(arrow) == at)
+    move.row <= row < move.last_row()
+      and (is_tail or move.sync == :lock(lock) or move.sync == :unlock(lock))
+  })
+}
+
+// Whether a move may be left unfinished when its step's last row is over.
 fn Model.may_linger(self, done: State, at: Size) -> Bool {
   move = @moves[at]
   if move.is_implied() { return true }
@@ -136,13 +158,13 @@ fn Model.may_linger(self, done: State, at: Size) -> Bool {
   has_rival = @positions().any(other => {
     other != at
       and @moves[other].sync == move.sync
-      and @moves[other].row <= move.row
+      and @moves[other].row <= move.last_row()
       and @can_finish(done, other)
   })
 
   match move.sync {
     some(:wait(_)) => true
-    some(:lock(_)) => has_rival or not @can_finish(done, at)
+    some(:lock(name)) => has_rival or not @can_finish(done, at) or @awaits_wrapped_step(at, name)
     some(:unlock(_) | :signal(_)) | none => false
   }
 }
@@ -152,7 +174,8 @@ pub fn Model.endings(self) -> List<Run> {
   var runs: List<Run> = [Run { done: List.filled(@moves.size, false) }]
   for row in 0..@row_count() {
     runs = @reachable(runs, row).filter(run => {
-      @positions().all(at => @moves[at].row != row or run.done[at] or @may_linger(run.done, at))
+      @positions()
+        .all(at => @moves[at].last_row() != row or run.done[at] or @may_linger(run.done, at))
     })
   }
 

@@ -23,7 +23,7 @@ const statements: List<(Text, Text, Effect, Text)> = [
 ]
 
 // What one story is made of. With few statements, its threads often touch the same object.
-pub type Recipe { statements: List<Size>, crowding: Int, prefix: Text }
+pub type Recipe { statements: List<Size>, crowding: Int, wraps: Bool, prefix: Text }
 
 // In half of the stories `p` is freed, and in some it has a lock and a signal inside it.
 pub fn any_recipe(edit rng: random.Rng) -> Recipe {
@@ -32,6 +32,7 @@ pub fn any_recipe(edit rng: random.Rng) -> Recipe {
   Recipe {
     statements: chosen,
     crowding: rng.below(4),
+    wraps: rng.below(3) == 0,
     prefix: if rng.below(3) == 0 { "p->" } else { "" },
   }
 }
@@ -126,10 +127,23 @@ fn any_arrow(model: Model, edit rng: random.Rng, spot: Spot) -> Arrow? {
 // Adds an action, and perhaps an arrow.
 pub fn grown(model: Model, edit rng: random.Rng, recipe: Recipe) -> Model {
   thread: Size = rng.below(thread_count)
-  height = model.row_count()
-  row = if height == 0 or rng.below(4) >= recipe.crowding { height } else { height - 1 }
+  height = model.moves.map(move => move.row + 1).max() else 0
+  var row = if height == 0 or rng.below(4) >= recipe.crowding { height } else { height - 1 }
+  var is_wrapped = recipe.wraps and rng.below(2) == 0
+  if model.moves.last_where(move => move.thread == thread) is some(last)
+      and last.last_row() >= row {
+    if last.row == row or rng.below(2) == 0 {
+      (row, is_wrapped) = (last.row, last.is_wrapped)
+    } else {
+      row += 1
+    }
+  }
+
   var next = model
-  next.moves.extend(any_action(model, edit rng, recipe, thread, row))
+  for move in any_action(model, edit rng, recipe, thread, row) {
+    next.moves.push(Move { ..move, is_wrapped })
+  }
+
   if rng.below(4) == 0 and any_arrow(model, edit rng, (row, thread)) is some(arrow) {
     next.arrows.push(arrow)
   }
@@ -165,6 +179,15 @@ fn step_text(model: Model, spot: Spot) -> Text {
   texts.filter(text => not text.is_empty()).join("; ")
 }
 
+// A wrapped step ends with a declaration that's cut in two, which adds no action to it.
+fn cell_text(model: Model, row: Size, thread: Size) -> Text {
+  move = model.moves.first_where(
+    move => move.thread == thread and move.row <= row <= move.last_row()
+  ) else return ""
+  if move.row < row { return "sed" }
+  step_text(model, move.spot()) + if move.is_wrapped { "; local unu\\" } else { "" }
+}
+
 pub fn text(model: Model, is_mirrored: Bool) -> Text {
   threads: List<Size> = if is_mirrored { [2, 1, 0] } else { [0, 1, 2] }
   var lines: List<Text> = List.filled(model.row_count() + 2, "")
@@ -172,7 +195,7 @@ pub fn text(model: Model, is_mirrored: Bool) -> Text {
     right = threads.get(at + 1)
     arrows =
       model.arrows.filter(arrow => right is some(other) and gutter(arrow) == min(thread, other))
-    steps = List.filled_by(model.row_count(), row => step_text(model, (row, thread)))
+    steps = List.filled_by(model.row_count(), row => cell_text(model, row, thread))
     width = max(steps.map(step => step.size).max() else 0, 16)
     full_width = width + gutter_text(arrows, 0, thread).size
     lines[0] += "T{thread}".pad_end(full_width)

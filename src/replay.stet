@@ -136,7 +136,16 @@ fn Replay.finish_line(edit self, take start: Progress, line: Size) -> Progress {
   }
 }
 
-// A lock that's free is taken on its own line, unless another thread is trying for it too.
+// Whether a thread's step that runs on below this line takes or releases the lock.
+fn is_still_using(thread: Thread, lock: Str, line: Size) -> Bool {
+  begun = thread.events[..thread.events.partition_point(event => event.first_line <= line)]
+  begun[begun.partition_point(event => event.last_line <= line)..].any(event => {
+    event.action.sync is some(:lock(name) | :unlock(name)) and name == lock
+  })
+}
+
+// A lock that's free is taken on its own line, unless another thread is trying for it too, or a
+// wrapped step may not have let it go ahead yet.
 fn take_uncontested_locks(edit state: Progress, line: Size) {
   for thread in 0..state.threads.size {
     event = state.next(thread) else continue
@@ -145,12 +154,79 @@ fn take_uncontested_locks(edit state: Progress, line: Size) {
       continue
     }
 
+    if event.after.any(tail => state.event(tail).last_line > line) { continue }
     rival = state.first_thread(other => {
-      other != thread and state.can_move(other, line) and state.next(other)?.lock() == lock
+      is_trying = state.can_move(other, line) and state.next(other)?.lock() == lock
+      other != thread and (is_trying or is_still_using(state.threads[other], lock, line))
     })
 
     if rival is none { state.advance(thread) }
   }
+}
+
+// Searches for an order that keeps to all of these lines. A wrapped step may have to take its locks
+// on an earlier line than it's due, which finishing one line at a time would miss.
+fn keep_to_lines(take start: Progress, lines: [Size]) -> Progress? {
+  var untried: List<(Size, Progress)> = [(0, start)], seen = Set<(Size, List<Size>)>()
+  while untried.pop() is some((at, popped)) {
+    line = lines.get(at) else return popped
+    var state = popped
+    run_freely(edit state, line)
+    if not seen.add((at, state.cursors)) { continue }
+    for thread in contenders(state, line) {
+      var branch = state
+      branch.advance(thread)
+      untried.push((at, branch))
+    }
+
+    if state.first_thread(thread => state.is_due(thread, line)) is none {
+      take_uncontested_locks(edit state, line)
+      untried.push((at + 1, state))
+    }
+  }
+
+  none
+}
+
+fn Replay.finish_band(edit self, take start: Progress, lines: [Size]) -> Progress {
+  var state = start, attempt = Replay {}
+  for line in lines {
+    state = attempt.finish_line(state, line)
+    take_uncontested_locks(edit state, line)
+    attempt.order.append(replace(edit state.moves, []))
+  }
+
+  if lines.size > 1
+      and not attempt.impossible.is_empty()
+      and keep_to_lines(start, lines) is some(kept) {
+    state = kept
+    attempt = Replay { order: replace(edit state.moves, []) }
+  }
+
+  @order.append(attempt.order)
+  @impossible.append(attempt.impossible)
+  state
+}
+
+// Groups the lines on which steps begin or end, so that no wrapped step is in two groups.
+fn bands(threads: [Thread]) -> List<List<Size>> {
+  var reach = Map<Size, Size>()
+  for thread in threads {
+    for event in thread.events {
+      for line in [event.first_line, event.last_line] {
+        reach[line] = max(reach.get(line) else 0, event.last_line)
+      }
+    }
+  }
+
+  var found = List<List<Size>>(), end = -1
+  for line in reach.keys().sorted() {
+    if line > end { found.push([]) }
+    found[found.size - 1].push(line)
+    end = max(end, reach[line])
+  }
+
+  found
 }
 
 fn unheld_unlocks(threads: [Thread]) -> List<Impossible> {
@@ -193,18 +269,8 @@ fn Replay.note_blocked_threads(edit self, state: Progress) {
 }
 
 pub fn run(threads: [Thread]) -> Replay {
-  var lines = Set<Size>()
-  for thread in threads {
-    for event in thread.events { lines.extend([event.first_line, event.last_line]) }
-  }
-
   var replay = Replay { impossible: unheld_unlocks(threads) }, state = progress.start(threads)
-  for line in lines.keys().sorted() {
-    state = replay.finish_line(state, line)
-    take_uncontested_locks(edit state, line)
-    replay.order.append(replace(edit state.moves, []))
-  }
-
+  for lines in bands(threads) { state = replay.finish_band(state, lines) }
   replay.note_blocked_threads(state)
 
   // A lock or a wait that never ends still touches the object that it's part of.

@@ -61,6 +61,19 @@ test "a wrapped step may take place on any of its lines" {
   expect impossible_lines(["wait s", "| signal(", "read x | s)"]) == []
 }
 
+test "a wrapped step may have its turn at a lock before it's due" {
+  expect impossible_lines(["lock m; unlock( | lock m; read x", "m)"]) == []
+  expect impossible_lines([
+    "lock m; signal t; wait s; unlock( | lock m; read x | wait t; signal(",
+    "m) | | s)",
+  ]) == []
+}
+
+test "a lock needn't be taken at once while a wrapped step is releasing it" {
+  expect impossible_lines(["lock m", "unlock( | lock m", "m) | | lock m", "| | read x"]) == []
+  expect impossible_lines(["lock m", "unlock(m) | lock m", "| | lock m", "| | read x"]) == [4]
+}
+
 test "a thread that's only held up by an impossible step isn't blamed" {
   expect impossible_lines(["wait s | wait t", "read x | signal s"]).size == 1
 }
