@@ -82,7 +82,7 @@ A word can be written as a call too, as in `free(p)`, and endings such as `_irqs
 
 **Markers.** Words between two arrows on one line that point away from them, as in `<-- preempted -->`, are a remark, however wide it is and whichever style of arrow it uses. It orders nothing, and is printed whole in the column where it begins. If the words hold an action that's understood, as in `<--- signal s --->`, they're a step with two arrows.
 
-**Timing.** The steps on one line may happen in any order, and a wrapped step may happen on any of its lines. A lock or a wait begins on its line, and has to be over before its thread's next action. A free lock is taken at once, unless another thread is trying for it too, or is in the middle of a wrapped step that uses it or has an arrow to it. A signal isn't lost, and reaches every thread that waits for it, but a thread's second wait needs a second signal.
+**Timing.** The steps on one line may happen in any order, and a wrapped step may happen on any of its lines. A lock or a wait begins on its line, and has to be over before its thread's next action. A free lock is taken at once, unless another thread is trying for it too, or is in the middle of a wrapped step that uses the lock or has an arrow to where it's taken. A signal isn't lost, and reaches every thread that waits for it, but a thread's second wait needs a second signal.
 
 ## What's proved and what's tested
 Given each thread's actions, the locks that they hold and the links between threads, these are proved:

@@ -3,6 +3,7 @@ import ./delimiters { Stretch }
 import ./grid { Fragment, Row, cell, cell_at, hard_gap, is_blank }
 import ./header { Header }
 import ./meaning
+import ./wrapping
 
 // Where each column begins, on one row. The first begins at 0.
 pub type Margins = List<Size>
@@ -71,7 +72,7 @@ fn step_starts(rows: [Row], bare: [Row], comments: [List<Stretch>]) -> List<Size
       if header.is_rule(fragment.text) or is_continuation(fragment, above) { continue }
       if comments[y].any(comment => comment.start <= fragment.start < comment.end) { continue }
       is_first = rows[y][..fragment.start].all(before => is_blank(before) or before == "|")
-      if is_first or meaning.has_actions(fragment.text) { _ = starts.add(fragment.start) }
+      if is_first or wrapping.begins_action(fragment.text) { _ = starts.add(fragment.start) }
     }
 
     above = fragments

@@ -26,7 +26,7 @@ pub fn is_remark(code: Str) -> Bool {
   rest.is_blank() or rest.trim().starts_with("//")
 }
 
-fn of_statement(statement: [Text]) -> Meaning {
+pub fn of_statement(statement: [Text]) -> Meaning {
   // These stand for nothing that could be missed.
   if statement.all(token => token is "." | "…" | "else") { return Meaning {} }
   if phrases.parse(statement) is some(action) { return Meaning { actions: [action] } }
@@ -42,7 +42,7 @@ fn of_statement(statement: [Text]) -> Meaning {
 pub fn of(text: Str) -> Meaning {
   var meaning = Meaning {}
   all_tokens = tokens.split(without_labels(text))
-  for statement in all_tokens.split_where(token => token is ";" | "\{" | "}") {
+  for statement in all_tokens.split_where(token => tokens.ends_statement(token)) {
     part = of_statement(statement)
     meaning.actions.extend(part.actions)
     meaning.locals.extend(part.locals)

@@ -139,12 +139,13 @@ fn Model.reachable(self, starts: [Run], row: Int) -> List<Run> {
   seen.keys()
 }
 
-// Whether a step that runs on below a lock's row uses the lock, or has an arrow to it.
-fn Model.awaits_wrapped_step(self, at: Size, lock: Str) -> Bool {
-  row = @moves[at].last_row()
-  @positions().any(other => {
-    move = @moves[other]
-    is_tail = @arrows.any(arrow => @tail(arrow) == other and @head(arrow) == at)
+// Whether a step that runs on below a row uses a lock, or has an arrow to a thread that's after it.
+fn Model.awaits_wrapped_step(self, done: State, row: Size, lock: Str) -> Bool {
+  takers = @positions()
+    .filter(at => @moves[at].sync == :lock(lock) and @moves[at].row <= row and @is_next(done, at))
+  @positions().any(at => {
+    move = @moves[at]
+    is_tail = @arrows.any(arrow => @tail(arrow) == at and takers.has(@head(arrow)))
     move.row <= row < move.last_row()
       and (is_tail or move.sync == :lock(lock) or move.sync == :unlock(lock))
   })
@@ -164,7 +165,8 @@ fn Model.may_linger(self, done: State, at: Size) -> Bool {
 
   match move.sync {
     some(:wait(_)) => true
-    some(:lock(name)) => has_rival or not @can_finish(done, at) or @awaits_wrapped_step(at, name)
+    some(:lock(name)) =>
+      has_rival or not @can_finish(done, at) or @awaits_wrapped_step(done, move.last_row(), name)
     some(:unlock(_) | :signal(_)) | none => false
   }
 }

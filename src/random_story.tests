@@ -102,7 +102,7 @@ fn any_action(
 }
 
 // An arrow runs in the gutter between its two columns, and needs that to itself on its ends' rows.
-fn gutter(arrow: Arrow) -> Size { min(arrow.tail.1, arrow.head.1) }
+pub fn gutter(arrow: Arrow) -> Size { min(arrow.tail.1, arrow.head.1) }
 
 fn rows(arrow: Arrow) -> List<Size> { [arrow.tail.0, arrow.head.0] }
 
@@ -153,7 +153,7 @@ pub fn grown(model: Model, edit rng: random.Rng, recipe: Recipe) -> Model {
 
 // Draws the arrows that pass to the right of one column, on one row. Each bends in its own lane,
 // and they may cross.
-fn gutter_text(arrows: [Arrow], row: Size, left_thread: Size) -> Text {
+pub fn gutter_text(arrows: [Arrow], row: Size, left_thread: Size) -> Text {
   var cells = List.filled(3 * arrows.size + 8, " ")
   for number, arrow in arrows {
     lane = 3 * number + 4
@@ -174,7 +174,7 @@ fn gutter_text(arrows: [Arrow], row: Size, left_thread: Size) -> Text {
 // The line of a model's first row. The names and the declarations are above it.
 pub const first_line = 3
 
-fn step_text(model: Model, spot: Spot) -> Text {
+pub fn step_text(model: Model, spot: Spot) -> Text {
   texts = model.step(spot).map(at => copy model.moves[at].text)
   texts.filter(text => not text.is_empty()).join("; ")
 }

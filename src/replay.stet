@@ -136,16 +136,26 @@ fn Replay.finish_line(edit self, take start: Progress, line: Size) -> Progress {
   }
 }
 
-// Whether a thread's step that runs on below this line takes or releases the lock.
-fn is_still_using(thread: Thread, lock: Str, line: Size) -> Bool {
-  begun = thread.events[..thread.events.partition_point(event => event.first_line <= line)]
-  begun[begun.partition_point(event => event.last_line <= line)..].any(event => {
-    event.action.sync is some(:lock(name) | :unlock(name)) and name == lock
-  })
+// Whether a thread's part in a lock depends on how soon a step that runs on below this line is
+// done. That's its own step that takes or releases the lock, or one with an arrow to where it takes
+// it.
+fn depends_on_wrap(state: Progress, thread: Size, lock: Str, line: Size) -> Bool {
+  events = state.threads[thread].events
+  begun = events[..events.partition_point(event => event.first_line <= line)]
+  unfinished = begun[begun.partition_point(event => event.last_line <= line)..]
+  if unfinished.any(
+    event => event.action.sync is some(:lock(name) | :unlock(name)) and name == lock
+  ) {
+    return true
+  }
+
+  next = begun.get(state.cursors[thread]) else return false
+  next.lock() == lock
+    and next.after.any(tail => state.event(tail).first_line <= line < state.event(tail).last_line)
 }
 
 // A lock that's free is taken on its own line, unless another thread is trying for it too, or a
-// wrapped step may not have let it go ahead yet.
+// wrapped step leaves that open.
 fn take_uncontested_locks(edit state: Progress, line: Size) {
   for thread in 0..state.threads.size {
     event = state.next(thread) else continue
@@ -154,10 +164,9 @@ fn take_uncontested_locks(edit state: Progress, line: Size) {
       continue
     }
 
-    if event.after.any(tail => state.event(tail).last_line > line) { continue }
     rival = state.first_thread(other => {
       is_trying = state.can_move(other, line) and state.next(other)?.lock() == lock
-      other != thread and (is_trying or is_still_using(state.threads[other], lock, line))
+      (other != thread and is_trying) or depends_on_wrap(state, other, lock, line)
     })
 
     if rival is none { state.advance(thread) }
@@ -208,25 +217,19 @@ fn Replay.finish_band(edit self, take start: Progress, lines: [Size]) -> Progres
   state
 }
 
-// Groups the lines on which steps begin or end, so that no wrapped step is in two groups.
+// Groups the lines on which steps end, so that no wrapped step reaches into another group. Nothing
+// is due on any other line, and leaving those out keeps a wrap from deciding who goes first.
 fn bands(threads: [Thread]) -> List<List<Size>> {
-  var reach = Map<Size, Size>()
-  for thread in threads {
-    for event in thread.events {
-      for line in [event.first_line, event.last_line] {
-        reach[line] = max(reach.get(line) else 0, event.last_line)
-      }
-    }
+  spans =
+    threads.flat_map(thread => thread.events.map(event => (event.first_line, event.last_line)))
+  var found = List<Set<Size>>(), end = -1
+  for (first_line, last_line) in spans.sorted() {
+    if first_line > end { found.push(Set()) }
+    _ = found[found.size - 1].add(last_line)
+    end = max(end, last_line)
   }
 
-  var found = List<List<Size>>(), end = -1
-  for line in reach.keys().sorted() {
-    if line > end { found.push([]) }
-    found[found.size - 1].push(line)
-    end = max(end, reach[line])
-  }
-
-  found
+  found.map(lines => lines.keys().sorted())
 }
 
 fn unheld_unlocks(threads: [Thread]) -> List<Impossible> {

@@ -69,9 +69,22 @@ test "a wrapped step may have its turn at a lock before it's due" {
   ]) == []
 }
 
+test "wrapping a line's steps doesn't change which goes first" {
+  orders = [["lock m; unlock m | signal s"][..], ["lock m; unlock( | signal(", "m) | s)"]].map(
+    rows => { run(script.threads_of(story.parse(draw(rows)))).order }
+  )
+
+  expect orders[0] == orders[1]
+}
+
 test "a lock needn't be taken at once while a wrapped step is releasing it" {
   expect impossible_lines(["lock m", "unlock( | lock m", "m) | | lock m", "| | read x"]) == []
   expect impossible_lines(["lock m", "unlock(m) | lock m", "| | lock m", "| | read x"]) == [4]
+}
+
+test "nor while a wrapped step may have let a rival try for it" {
+  expect impossible_lines(["lock m <--- | lock n; x++; read( | lock m", "| y)", "| lock m; x++"])
+    == []
 }
 
 test "a thread that's only held up by an impossible step isn't blamed" {

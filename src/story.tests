@@ -80,6 +80,13 @@ test "wrapped steps are joined in each column" {
     == ["a", "b", "x"]
 }
 
+test "a wrapped step shows where the column of a centered name begins" {
+  expect steps("     A             B\nread x       wait for\n                    s")
+    == ["A2 read x", "B2 wait for s"]
+  start = each("if (", "cond_wait(s,", "read p->", "rea\\")
+  expect parse("     A             B\nread x       {start}\n             m").steps[1].thread == 1
+}
+
 test "an operator isn't a bar between columns" {
   expect steps("A           | B\nx = a | b   | y |= 1") == ["A2 x = a | b", "B2 y |= 1"]
 }

@@ -100,6 +100,8 @@ fn read(text: Str) -> (List<Text>, List<Span>) {
 
 pub fn split(text: Str) -> List<Text> { read(text).0 }
 
+pub fn ends_statement(token: Str) -> Bool { token is ";" | "\{" | "}" }
+
 pub fn comments(text: Str) -> List<Span> { read(text).1 }
 
 // Returns the position of the bracket that closes the one at `open`.

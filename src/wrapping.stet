@@ -2,7 +2,7 @@
 import ./meaning
 import ./phrases
 import ./reference
-import ./tokens { is_name, token_at }
+import ./tokens { ends_statement, is_name, token_at }
 import ./vocabulary
 
 // The text is what's printed, and the code is the same without its remarks. Both keep their line
@@ -35,21 +35,51 @@ fn is_binary_operator(token: Str) -> Bool {
   token is "+" | "&&" | "||" or (token.ends_with("=") and token != "==")
 }
 
-// Whether `below` carries on with a statement in words, as "done" does after "wait for".
-fn completes_phrase(above: [Text], below: [Text], below_text: Str) -> Bool {
-  is_only_name = reference.parse(below, 0)?.end == below.size and vocabulary.verb(below[0]) is none
-  if token_at(below, 0) is "" | "(" or (meaning.has_actions(below_text) and not is_only_name) {
-    return false
-  }
+fn last_statement(text: Str) -> List<Text> {
+  all = tokens.split(meaning.without_labels(text))
+  copy all[(all.find_last_where(token => ends_statement(token)) else -1) + 1..]
+}
 
+// Whether a text holds an action, or is plainly the first line of one, as "wait for" and "kfree("
+// are.
+pub fn begins_action(text: Str) -> Bool {
+  if meaning.has_actions(text) { return true }
+  words = last_statement(text)
+  match words {
+    [.., "("] => true
+    [name, "(", .., ","] => vocabulary.function(name) is not none
+    [name, "->" | "\\"] | [_, name, "->" | "\\"] =>
+      is_name(name) and not text.ends_with(" \\") and is_cut_short(text)
+    else => phrases.is_unfinished(words)
+  }
+}
+
+// Whether the statement `below` carries on with one in words, as "done" does after "wait for".
+fn completes_phrase(above: [Text], below: [Text]) -> Bool {
+  if above.is_empty() or token_at(below, 0) is "" | "(" { return false }
+  is_only_name = reference.parse(below, 0)?.end == below.size and vocabulary.verb(below[0]) is none
+  if not meaning.of_statement(below).actions.is_empty() and not is_only_name { return false }
   joined = above + below
   phrases.parse(joined) is not none or phrases.is_unfinished(joined)
 }
 
-fn continues(above_text: Str, below_text: Str) -> Bool {
+// The code of the first of these lines, with the rest of any name that's cut at its end.
+fn uncut(lines: [Passage]) -> Text {
+  var code = copy lines[0].code
+  for line in lines[1..] {
+    if line.follows_gap or not is_cut_short(code) { break }
+    if not meaning.is_remark(line.code) { add_line(edit code, line.code) }
+  }
+
+  code
+}
+
+// Only the two statements that meet at the line break have a say.
+fn continues(above_text: Str, rest: [Passage]) -> Bool {
   if is_cut_short(above_text) { return true }
-  above = tokens.split(meaning.without_labels(above_text))
-  below = tokens.split(meaning.without_labels(below_text))
+  lower = tokens.split(meaning.without_labels(uncut(rest)))
+  above = last_statement(above_text)
+  below = lower[..(lower.find_where(token => ends_statement(token)) else lower.size)]
   last = token_at(above, above.size - 1)
   first = token_at(below, 0)
   starts_with_field = first is "->" | "." and is_name(token_at(below, 1)) and not below.has("(")
@@ -57,7 +87,7 @@ fn continues(above_text: Str, below_text: Str) -> Bool {
     or is_binary_operator(first)
     or (is_name(last) and starts_with_field)
     or (above.size == 1 and first == "(" and vocabulary.function(last) is not none)
-    or completes_phrase(above, below, below_text)
+    or completes_phrase(above, below)
 }
 
 fn add_line(edit text: Text, below: Str) {
@@ -98,7 +128,7 @@ pub fn join(lines: [Passage]) -> List<Passage> {
     remarks = lines[first_remark..at]
     if edit passages.last() is some(above)
         and not lines[first_remark..=at].any(other => other.follows_gap)
-        and (is_bracketed or continues(above.code, line.code)) {
+        and (is_bracketed or continues(above.code, lines[at..])) {
       above.append(remarks, line)
     } else {
       passages.extend(remarks)

@@ -32,6 +32,16 @@ test "words" {
   expect joined("1. free the / buffer") == "1. free the buffer"
 }
 
+test "a step with several actions may wrap in any of them" {
+  expect joined("x = 1; lock / m; read / y; kfree / (p)") == "x = 1; lock m; read y; kfree (p)"
+  expect joined("lock m; / wait for / s") == "lock m; / wait for s"
+}
+
+test "an object's name may be cut after a line that's only its verb" {
+  expect joined("lock / p-> / m") == "lock p->m"
+  expect joined("lock / p-> / n = 1") == "lock / p->n = 1"
+}
+
 test "separate steps stay apart" {
   column = each(
     "lock / x = 1 / unlock / read x",
