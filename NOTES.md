@@ -2,6 +2,7 @@
 
 ## Open questions
 - **Which column does a comment's line belong to, if it's drawn between two?** It goes where a step would. So a comment that starts far to the right of its column's steps, and has later lines that aren't lined up below its `/*`, may be split between two columns, and is then not closed. That can add findings, against rule 7, but the other choice could drop another thread's action, against rule 8.
+- **Does `write t` in two columns race, if both declare `local t`?** It's reported, because a verb touches both a name and what it points to, and only the name is local. That's a false race if `t` is a plain number, and `t = 1` avoids it. The other choice would miss a race through two local pointers to one object.
 
 ## Rules that must always hold
 1. Two accesses are called a race only if they touch the same object, at least one changes it, and no chain of synchronization orders them.
@@ -42,5 +43,9 @@
 - An unknown function is taken to touch nothing but the fields that are read for its arguments, or what the assignment or the condition around it names.
 - A freed name means a new object once any thread allocates it, or the thread that freed it assigns to it.
 - Tabs stop every 8 positions. Text that runs on into the next column stays in the one where it began.
+- Text in brackets after an action, as in `free p (too early)` or `[1]`, is a remark. If it holds an action of its own, the step is marked `?`, unless it only gives a value, as in `read x (x == 0)`.
+- An assignment whose target isn't a plain name, as in `(*p)++`, is marked `?`. So are `*p++`, and a field with spaces around its arrow after a verb, as in `lock m -> n`.
+- Closing prose begins after a blank line, in the first column, with five or more plain words, and has no action in or below it. A step of the first thread that looks just like that is left out without a `?`.
+- Below centered names, a column is found by its actions and by text that comes first on its line. Other text to the left of those may be read as part of the previous column's step.
 - A column named "Time" may hold any labels.
 - Input is refused if it isn't UTF-8, has no line of thread names, has no action that's understood, or repeats its line of names to start a second story.

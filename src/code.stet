@@ -38,12 +38,17 @@ fn is_prose(tokens: [Text]) -> Bool {
   false
 }
 
+pub fn has_assignment(tokens: [Text]) -> Bool {
+  not is_prose(tokens) and tokens.any(token => is_assignment(token))
+}
+
 type Reader {
   tokens: [Text],
   meaning: Meaning = Meaning { actions: [Action {}] },
-  writes: List<Access> = [],  // These happen last, once their values are known.
-  next_name: Size = 0,        // A call has already dealt with the names before this position.
-  has_effect: Bool = false,   // Mentioning a name isn't enough to make a statement an action.
+  writes: List<Access> = [],   // These happen last, once their values are known.
+  next_name: Size = 0,         // A call has already dealt with the names before this position.
+  operators: List<Size> = [],  // where the assignments to those are
+  has_effect: Bool = false,    // Mentioning a name isn't enough to make a statement an action.
 }
 
 fn Reader.token(self, at: Int) -> Str { token_at(@tokens, at) }
@@ -105,7 +110,7 @@ fn Reader.read_value(edit self, value: Reference) {
 
 fn Reader.read_name(edit self, at: Size) {
   plain = reference.parse(@tokens, at) else panic("a name is a reference")
-  next = @token(plain.end)
+  next = token_at(@tokens, plain.end)
   if next == "(" {
     if @read_call(at, plain.end) { return }
     @meaning.is_complete = false
@@ -123,6 +128,10 @@ fn Reader.read_name(edit self, at: Size) {
     }
 
     @writes.extend(named.access(:write))
+    @operators.push(if is_assignment(next) { plain.end } else { start - 1 })
+
+    // `*p++` changes the pointer in C, but may be meant to change its target.
+    if start < at and next is "++" | "--" { @meaning.is_complete = false }
     @has_effect = true
   } else if @token(start - 1) == "&" and @is_unary(start - 1) {
     @touch(named.pointers)
@@ -141,6 +150,12 @@ fn parse_expression(tokens: [Text]) -> Meaning? {
   }
 
   if not reader.has_effect { return none }
+
+  // The target of an assignment such as `(*p)++` isn't a plain name.
+  if any at, token in tokens { is_assignment(token) and not reader.operators.has(at) } {
+    reader.meaning.is_complete = false
+  }
+
   reader.touch(copy reader.writes)
   reader.meaning.actions.retain(action => action.sync is not none or not action.accesses.is_empty())
   reader.meaning

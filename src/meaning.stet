@@ -39,17 +39,59 @@ pub fn of_statement(statement: [Text]) -> Meaning {
     else Meaning { is_complete: false }
 }
 
+fn statements(text: Str) -> List<List<Text>> {
+  tokens.split(without_labels(text))
+    .split_where(token => tokens.ends_statement(token))
+    .map(statement => copy statement)
+}
+
+pub fn has_actions(text: Str) -> Bool {
+  statements(text).any(statement => not of_statement(statement).actions.is_empty())
+}
+
+fn might_act(statement: [Text]) -> Bool {
+  code.has_assignment(statement) or not of_statement(statement).actions.is_empty()
+}
+
+// Whether a statement ends in brackets that were taken for a remark, but hold an action. In
+// `read x (x == 0)`, they only give the value.
+fn hides_action(statement: [Text], understood: Meaning) -> Bool {
+  open = tokens.opening_bracket(statement) else return false
+  inside = statement[open + 1..statement.size - 1]
+  if open == 0 or not might_act(inside) { return false }
+  gives_value = inside.find_where(token => token is "=" | "==" | "!=") is some(at)
+    and statement[..open].ends_with(inside[..at])
+    and inside.size == at + 2
+  not gives_value and of_statement(statement[..open]) == understood
+}
+
+// Whether text that was skipped as a label, such as [1], holds an action or other brackets.
+fn has_action_in_label(text: Str) -> Bool {
+  tokens.comments(text).any(span => {
+    label = text[span.start..span.end].strip_prefix("[") else return false
+    label.has('[') or statements(label.trim_suffix("]")).any(statement => might_act(statement))
+  })
+}
+
+// In `lock m -> kfree(p)`, what's read as a field may be the next action.
+fn has_doubtful_field(statement: [Text], text: Str) -> Bool {
+  text.contains(" -> ")
+    and phrases.parse(statement) is not none
+    and any at in 1..statement.size { statement[at - 1] == "->" and tokens.is_name(statement[at]) }
+}
+
 pub fn of(text: Str) -> Meaning {
-  var meaning = Meaning {}
-  all_tokens = tokens.split(without_labels(text))
-  for statement in all_tokens.split_where(token => tokens.ends_statement(token)) {
+  var meaning = Meaning { is_complete: not (text.has('[') and has_action_in_label(text)) }
+  for statement in statements(text) {
     part = of_statement(statement)
     meaning.actions.extend(part.actions)
     meaning.locals.extend(part.locals)
-    if not part.is_complete { meaning.is_complete = false }
+    if not part.is_complete
+        or hides_action(statement, part)
+        or has_doubtful_field(statement, text) {
+      meaning.is_complete = false
+    }
   }
 
   meaning
 }
-
-pub fn has_actions(text: Str) -> Bool { not of(text).actions.is_empty() }

@@ -99,6 +99,23 @@ test "declarations" {
   expect summary("local a, b") == "local a, local b"
 }
 
+test "an assignment to something that isn't a plain name is pointed out" {
+  expect summary("(*count)++") == "read count, read *count, ?"
+  expect summary("x = *p++") == "write x, read p, write *p, ?"
+}
+
+test "a remark in brackets is pointed out if it holds an action" {
+  expect summary(each("check x (free p)", "check x [y++]")) == "read x, ?"
+  expect summary(each("check x (x == 0)", "check x (sees y = 0)", "check x [1]", "check x [stale]"))
+    == "read x"
+}
+
+test "an arrow after a value leads to the next action, and one after a name is a field" {
+  expect summary("x = 1 -> kfree(p)") == "read p, free *p, write x"
+  expect summary("p -> n = 1") == "read p, write *p.n"
+  expect summary("lock m -> kfree(p)") == "lock m->kfree, read m, read *m.kfree, ?"
+}
+
 test "prose isn't code" {
   expect summary(each("sees x = 0", "struct is freed", "*** DEADLOCK ***", "if it fails")) == "?"
 }

@@ -74,17 +74,17 @@ fn is_quoted(rows: [Row]) -> Bool {
 
 // How many of the rows below the header to search for comments. That leaves out the `*/` that ends
 // a quote, and any closing prose, which would sway the margins. But a comment can look like prose.
-fn commented_height(rows: [Row], is_quoted: Bool) -> Size {
+fn commented_height(top: Header, rows: [Row], is_quoted: Bool) -> Size {
   quote_end = rows.find_last_where(row => is_quoted and row.join("").trim() == "*/")
   story = rows[..(quote_end else rows.size)]
   last_closer = story.find_last_where(row => row.join("").contains("*/")) else return 0
-  max(last_closer + 1, prose.story_height(story))
+  max(last_closer + 1, prose.story_height(top, story))
 }
 
 // Returns the lines below the header.
 pub fn lift(top: Header, take rows: List<Row>) -> List<Line> {
   below = rows.split_off(top.row + 1)
-  height = commented_height(below, is_quoted(rows))
+  height = commented_height(top, below, is_quoted(rows))
   written = copy below[..height]
   var lines = List<Line>()
   for y, row in take below { lines.push(without_markers(top, top.row + 2 + y, row)) }

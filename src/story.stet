@@ -134,7 +134,7 @@ pub fn parse(text: Str) -> Story {
     line_numbers.push(line.number)
   }
 
-  rows.truncate(prose.story_height(rows))
+  rows.truncate(prose.story_height(top, rows))
   if line_numbers.get(rows.size) is some(end) { lines.retain(line => line.number < end) }
   for y in 0..rows.size {
     if header.at_row(rows, y).texts() == top.texts() {

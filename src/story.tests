@@ -100,6 +100,13 @@ test "prose around the story is left out" {
   expect steps(text) == ["A4 read x"]
 }
 
+test "closing prose doesn't take a step with it" {
+  sentence = "then the worker goes to sleep"
+  ending = each("{" ".repeat(32)}{sentence}", "{sentence}\nwait for\n  s", "{sentence} | x = 1")
+  expect steps("A                               B\nread x\n\n{ending}")[1].contains(sentence)
+  expect steps("A   B\nread x\n\n{sentence}\n____\n$ ./run \\") == ["A2 read x"]
+}
+
 test "a story may be quoted in a mail or a comment" {
   margin = each("> ", "> > ", " * ")
   text = ["A       B", "", "read x", "        *p = 1"].map(line => margin + line).join("\n")

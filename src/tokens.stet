@@ -48,13 +48,13 @@ fn skip_comment(edit scanner: scan.Scanner, follows_space: Bool) -> Bool {
 }
 
 // Skips an arrow that leads on to a result or an inner call, as in `close() -> free(p)`.
-fn skip_arrow(edit scanner: scan.Scanner, follows_call: Bool) -> Bool {
+fn skip_arrow(edit scanner: scan.Scanner, follows_object: Bool) -> Bool {
   rest = scanner.rest
   after_shaft = rest.trim_start_chars(shaft_bytes)
   shaft = rest[..rest.size - after_shaft.size]
   is_arrow = after_shaft.starts_with("→")
     or (after_shaft.starts_with(">") and (shaft.size >= 2 or shaft == "="))
-    or (follows_call and rest.starts_with("-> "))
+    or (not follows_object and rest.starts_with("-> "))
   if is_arrow {
     scanner.skip_while(shaft_bytes)
     _ = scanner.next()
@@ -93,7 +93,9 @@ fn read(text: Str) -> (List<Text>, List<Span>) {
       continue
     }
 
-    is_arrow = follows_space and skip_arrow(edit scanner, follows_call: tokens.last() == ")")
+    last = token_at(tokens, tokens.size - 1)
+    is_arrow =
+      follows_space and skip_arrow(edit scanner, follows_object: is_name(last) or last == "]")
     tokens.push(if is_arrow { "=>" } else { next_token(edit scanner) })
   }
 }
@@ -110,6 +112,19 @@ pub fn closing_bracket(tokens: [Text], open: Size) -> Size? {
   for at in open..tokens.size {
     if tokens[at] is "(" | "[" { depth += 1 }
     if tokens[at] is ")" | "]" { depth -= 1 }
+    if depth == 0 { return at }
+  }
+
+  none
+}
+
+// Returns the position of the bracket that the last token closes, if that's a `)`.
+pub fn opening_bracket(tokens: [Text]) -> Size? {
+  if tokens.last() != ")" { return none }
+  var depth = 0
+  for at in reverse 0..tokens.size {
+    if tokens[at] == ")" { depth += 1 }
+    if tokens[at] == "(" { depth -= 1 }
     if depth == 0 { return at }
   }
 

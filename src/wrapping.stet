@@ -45,13 +45,14 @@ fn last_statement(text: Str) -> List<Text> {
 pub fn begins_action(text: Str) -> Bool {
   if meaning.has_actions(text) { return true }
   words = last_statement(text)
-  match words {
-    [.., "("] => true
-    [name, "(", .., ","] => vocabulary.function(name) is not none
-    [name, "->" | "\\"] | [_, name, "->" | "\\"] =>
-      is_name(name) and not text.ends_with(" \\") and is_cut_short(text)
-    else => phrases.is_unfinished(words)
-  }
+  opens_call = token_at(words, 1) == "(" and brackets_opened(text) > 0
+  is_cut = words.size <= 4
+    and text.bytes.any(byte => byte.is_letter())
+    and is_cut_short(text)
+    and not text.ends_with(" \\")
+  (opens_call and (words[0] == "if" or vocabulary.function(words[0]) is not none))
+    or is_cut
+    or phrases.is_unfinished(words)
 }
 
 // Whether the statement `below` carries on with one in words, as "done" does after "wait for".

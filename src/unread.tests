@@ -1,0 +1,134 @@
+// Rule 5: what isn't understood is marked `?`, and no text is dropped without one.
+import random
+import ./findings
+import ./layout
+import ./meaning
+import ./report
+import ./story
+
+fn pick(edit rng: random.Rng, choices: [Text]) -> Text { choices[rng.below(choices.size)] }
+
+// None of these is in the vocabulary. Each gets a name of its own in place of the N.
+const strangers: List<Text> = [
+  "N",
+  "N()",
+  "N(x, 1);",
+  "(N)",
+  "call N",
+  "N runs here",
+  "then the worker goes to N and sleeps",
+  "lock m and N",
+  "x = N(y)",
+  "read x; N",
+  "N; signal s",
+  "if (N()) x++",
+  "free the old N",
+  "*** N ***",
+]
+
+fn squeezed(texts: [Text]) -> Text { texts.join("").replace(" ", "") }
+
+test "a step that isn't understood is printed with a ?, in its own column" (seed: u64) {
+  var rng = random.new(seed)
+  model = layout.any_model(edit rng)
+  var rows = layout.steps_of(model), threads = Map<Text, Size>()
+  for _ in 0..rng.below(3) { rows.push(["", "", ""]) }
+  for y, edit row in rows {
+    for thread, edit step in row {
+      if not step.is_empty() or rng.below(4) > 0 { continue }
+      stranger = pick(edit rng, strangers)
+
+      // By README.md, a sentence in the first column with no action below it may be closing prose.
+      is_last = model.moves.all(move => move.row < y)
+      if thread == 0 and is_last and stranger.starts_with("then") { continue }
+      name = "odd{threads.size}_name"
+      threads[name] = thread
+      step = stranger.replace("N", name)
+    }
+  }
+
+  // Below centered names, only actions show where the columns begin (see NOTES.md).
+  var style = layout.any_style(edit rng)
+  if style.is_centered {
+    style.indents = false
+    rows.push(["read z", "read z", "read z"])
+  }
+
+  parsed = story.parse(style.text(edit rng, rows, model.arrows))
+  for thread in 0..3 {
+    own = parsed.steps.filter(step => step.thread == thread)
+    expect squeezed(own.map(step => step.text)) == squeezed(rows.map(row => row[thread]))
+  }
+
+  unknown = parsed.steps.filter(step => not step.meaning.is_complete)
+  for name, thread in threads {
+    expect unknown.any(step => step.thread == thread and step.text.contains(name))
+  }
+
+  // The last ? is in the summary.
+  after_marks = report.text(parsed, findings.check(parsed)).split('?').list()[1..]
+  expect after_marks.size == if threads.is_empty() { 0 } else { unknown.size + 1 }
+  for at, step in unknown { expect after_marks[at].trim_start().starts_with(step.text) }
+}
+
+// Each of these changes `w`, or what it points to.
+const changes: List<Text> = [
+  "w++",
+  "--w",
+  "w = 1",
+  "w += x",
+  "write w",
+  "free w",
+  "kfree(w)",
+  "(*w)++",
+  "(*w).a = 1",
+  "++(w)",
+  "*w++ = 0",
+  "((struct item *)w)->a = 0",
+  "x = *w++",
+  "w[0] = 1",
+  "atomic_inc(&w)",
+  "set w to 1",
+]
+
+// Ways to put a change C beside or inside something else, none of which is a comment.
+const settings: List<Text> = [
+  "C",
+  "read x; C",
+  "C; read x",
+  "read x, C",
+  "read x C",
+  "C read x",
+  "read x (C)",
+  "kfree(p) (C)",
+  "x = 1 (C)",
+  "lock m [C]",
+  "[C]",
+  "x = a [C",
+  "if (x) C",
+  "if (C) x++",
+  "else C",
+  "f(C)",
+  "f() -> C",
+  "lock m -> C",
+  "x = 1 -> C",
+  "x++ -> C",
+  "set x to 1 and C",
+  "C (too late)",
+  "1. C",
+  "\{ C }",
+  "spin_lock(&m, C)",
+  "wait_event(s, C)",
+  "x = y ? C : 0",
+  "return C",
+  "local t, C",
+  "int t = C",
+]
+
+test "a change is either seen or marked ?, however it's written" {
+  text = settings[each(0..settings.size)].replace("C", changes[each(0..changes.size)])
+  understood = meaning.of(text)
+  accesses = understood.actions.flat_map(action => action.accesses)
+  is_seen = accesses.any(access => access.kind is not :read and access.name.contains("w"))
+  expect (text, is_seen or not understood.is_complete) == (text, true)
+}
