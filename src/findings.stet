@@ -154,11 +154,8 @@ fn Checker.stale_uses(self, stuck: [Blocked]) -> List<Finding> {
   })
 }
 
-// A lock protects the accesses of the events that take it and release it, too.
 fn footprint(thread: Thread, index: Size) -> Footprint {
-  var locks = List<Text>()
-  for hold in thread.holds[index] + thread.holds[index + 1] { locks.push_unique(hold.lock) }
-  Footprint { accesses: thread.events[index].action.accesses, locks }
+  Footprint { accesses: thread.events[index].action.accesses, locks: thread.locks_during(index) }
 }
 
 pub fn check(story: Story) -> Verdict {

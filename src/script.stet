@@ -18,10 +18,63 @@ pub data Event {
 // A lock, and the index of the event that took it.
 pub data Hold { lock: Text, since: Size }
 
-pub data Thread {
-  events: List<Event> = [],
-  holds: List<List<Hold>> = [[]],          // before each event, and after the last
-  signals: Map<Text, List<Size>> = Map(),  // the events that send each signal
+// How many times a thread has taken a lock without releasing it, before the event at `end`.
+pub spec fn times_held(events: [Event], lock: Str, end: Int) -> Int {
+  claim result >= 0
+  decreases end
+
+  if not (0 < end <= events.size) { return 0 }
+  before = times_held(events, lock, end - 1)
+  match events[end - 1].action.sync {
+    some(:lock(name)) if name == lock => before + 1
+    some(:unlock(name)) if name == lock => max(before - 1, 0)
+    else => before
+  }
+}
+
+spec fn lists_holds(events: [Event], end: Int, held: [Hold]) -> Bool {
+  every lock: Text {
+    held.count(hold => hold.lock == lock) == times_held(events, lock, end)
+  }
+}
+
+pub type Thread {
+  pub readonly events: List<Event>,
+  pub readonly holds: List<List<Hold>>,  // before each event, and after the last
+  signals: Map<Text, List<Size>>,        // the events that send each signal
+}
+  claim @holds.size == @events.size + 1
+  claim every end, held in @holds { lists_holds(@events, end, held) }
+
+fn holds_after(events: [Event], index: Size, before: [Hold]) -> List<Hold> {
+  proved require index < events.size and lists_holds(events, index, before)
+  claim lists_holds(events, index + 1, result)
+
+  var held = copy before
+  match events[index].action.sync {
+    some(:lock(lock)) => held.push(Hold { lock, since: index })
+    some(:unlock(lock)) => if held.find_last_where(hold => hold.lock == lock) is some(at) {
+      _ = held.remove(at)
+    }
+    some(:signal(_) | :wait(_)) | none => {}
+  }
+
+  held
+}
+
+pub fn Thread.new(take events: List<Event>) -> Thread {
+  claim result.events == events
+
+  var holds: List<List<Hold>> = [[]], signals = Map<Text, List<Size>>()
+  for index, event in events {
+    invariant holds.size == index + 1
+    invariant every end, held in holds { lists_holds(events, end, held) }
+
+    holds.push(holds_after(events, index, holds[index]))
+    if event.action.sync is some(:signal(signal)) { signals.get_or_insert(signal, []).push(index) }
+  }
+
+  Thread { events, holds, signals }
 }
 
 pub fn Event.can_block(self) -> Bool { @action.sync is some(:lock(_) | :wait(_)) }
@@ -31,7 +84,31 @@ pub fn Event.lock(self) -> Str? {
 }
 
 pub fn Thread.hold(self, lock: Str, before: Size) -> Hold? {
+  claim (result is not none) == (times_held(@events, lock, before) > 0)
+
   @holds[before].last_where(hold => hold.lock == lock)
+}
+
+// A lock protects the accesses of the events that take it and release it, too.
+pub spec fn holds_during(events: [Event], lock: Str, index: Int) -> Bool {
+  times_held(events, lock, index) > 0 or times_held(events, lock, index + 1) > 0
+}
+
+fn add_locks(edit locks: List<Text>, held: [Hold]) {
+  claim every lock: Text {
+    locks.has(lock) == ((old locks).has(lock) or held.count(hold => hold.lock == lock) > 0)
+  }
+
+  for hold in held { locks.push_unique(hold.lock) }
+}
+
+pub fn Thread.locks_during(self, index: Size) -> List<Text> {
+  claim every lock: Text { result.has(lock) == holds_during(@events, lock, index) }
+
+  var locks = List<Text>()
+  add_locks(edit locks, @holds[index])
+  add_locks(edit locks, @holds[index + 1])
+  locks
 }
 
 // The events that send a signal, in order.
@@ -41,27 +118,6 @@ pub fn Thread.senders(self, signal: Str) -> [Size] {
 
 pub fn Thread.sent_before(self, signal: Str, index: Size) -> Size {
   @senders(signal).partition_point(sender => sender < index)
-}
-
-fn Thread.add(edit self, step_index: Size, step: Step, action: Action) {
-  index = @events.size
-  var holds = copy @holds[index]
-  match action.sync {
-    some(:lock(lock)) => holds.push(Hold { lock, since: index })
-    some(:unlock(lock)) => if holds.find_last_where(hold => hold.lock == lock) is some(at) {
-      _ = holds.remove(at)
-    }
-    some(:signal(signal)) => @signals.get_or_insert(signal, []).push(index)
-    some(:wait(_)) | none => {}
-  }
-
-  @holds.push(holds)
-  @events.push(Event {
-    step: step_index,
-    first_line: step.first_line,
-    last_line: step.last_line,
-    action,
-  })
 }
 
 // A step that isn't understood may be only a remark, such as "(blocks)", so it's no event unless an
@@ -87,11 +143,17 @@ fn tail_offset(actions: [Action]) -> Size {
     else panic("a call has a first action")
 }
 
-fn count_needed_signals(edit threads: List<Thread>) {
-  sent = Set.of(threads.flat_map(thread => thread.signals.keys()))
-  for edit thread in threads {
+fn count_needed_signals(edit scripts: List<List<Event>>) {
+  var sent = Set<Text>()
+  for events in scripts {
+    for event in events {
+      if event.action.sync is some(:signal(signal)) { _ = sent.add(signal) }
+    }
+  }
+
+  for edit events in scripts {
     var waits = Map<Text, Size>()
-    for edit event in thread.events {
+    for edit event in events {
       some(:wait(signal)) = event.action.sync else continue
       waits.get_or_insert(signal, 0) += 1
 
@@ -110,25 +172,30 @@ pub fn threads_of(story: Story) -> List<Thread> {
   tails = Set.of(story.arrows.map(arrow => arrow.tail))
   heads = Set.of(story.arrows.map(arrow => arrow.head))
 
-  var threads = List.filled(story.threads.size, Thread {})
+  var scripts = List.filled(story.threads.size, List<Event>())
   var entries = Map<Size, EventId>(), exits = Map<Size, EventId>()
   for at, step in story.steps {
     actions = actions_of(step, tails.has(at), heads.has(at))
     if actions.is_empty() { continue }
-    first = threads[step.thread].events.size
+    first = scripts[step.thread].size
     entries[at] = EventId { thread: step.thread, index: first + head_offset(actions) }
     exits[at] = EventId { thread: step.thread, index: first + tail_offset(actions) }
     for action in actions {
       accesses = action.accesses.filter(access => not locals.has((step.thread, access.place.block)))
-      threads[step.thread].add(at, step, Action { ..action, accesses })
+      scripts[step.thread].push(Event {
+        step: at,
+        first_line: step.first_line,
+        last_line: step.last_line,
+        action: Action { ..action, accesses },
+      })
     }
   }
 
   for arrow in story.arrows {
     head = entries[arrow.head]
-    threads[head.thread].events[head.index].after.push(exits[arrow.tail])
+    scripts[head.thread][head.index].after.push(exits[arrow.tail])
   }
 
-  count_needed_signals(edit threads)
-  threads
+  count_needed_signals(edit scripts)
+  scripts.map(events => Thread(events))
 }
