@@ -161,7 +161,7 @@ fn footprint(thread: Thread, index: Size) -> Footprint {
 pub fn check(story: Story) -> Verdict {
   threads = script.threads_of(story)
   replayed = replay.run(threads)
-  orders = links.orders(threads, replayed.order)
+  orders = links.orders(threads, links.untangled(threads, replayed.order))
   footprints = orders.events.map(id => footprint(threads[id.thread], id.index))
   checker = Checker { threads, orders, footprints }
 

@@ -1,8 +1,12 @@
 // Finds the synchronization between threads, and which of it would hold under any timing.
-import ./order { Node, Order }
-import ./progress { Progress }
+import ./order { Node, Order, is_chained }
+import ./progress
 import ./replay
-import ./script { EventId, Thread }
+import ./rules {
+  has_all_events, has_arrow, has_events_to, is_order_of, is_ordered, sync_of, synchronizes,
+}
+import ./script { EventId, Thread, times_held }
+import ./vocabulary { Sync }
 
 pub type Cause = arrow | signal(Text) | lock(name: Text, taken: Size)
 
@@ -18,10 +22,16 @@ pub data Orders {
 
 // Moves each impossible event down below the arrow or the signal that it has to follow, so that
 // this chain still orders it. The order of a possible story stays as it is.
-fn untangled(threads: [Thread], order: [EventId]) -> List<EventId> {
+pub fn untangled(threads: [Thread], order: [EventId]) -> List<EventId> {
+  claim has_all_events(threads, result)
+
   rank = positions(order)
   var state = progress.start(threads)
   loop {
+    invariant identical(state.threads, threads) and state.cursors.size == threads.size
+    invariant every t, cursor in state.cursors { cursor <= threads[t].events.size }
+    invariant has_events_to(state.cursors, state.moves)
+
     unfinished =
       List.filled_by(threads.size, thread => thread).filter(t => state.next(t) is not none)
     first = unfinished.first() else return state.moves
@@ -39,74 +49,256 @@ fn positions(order: [EventId]) -> Map<EventId, Size> {
   found
 }
 
-// Walks through the events in order, and links each to those that have run.
-type Linker {
-  state: Progress,
-  position: Map<EventId, Size>,
-  // by lock and thread, when it was last taken and released
-  releases: Map<(Text, Size), (Size, Size)> = Map(),
-  links: List<Link> = [],
+// What an event passes on to other threads: a signal, or a lock that it held.
+spec fn offer(threads: [Thread], id: EventId) -> Sync? {
+  match sync_of(threads, id) {
+    some(:signal(_)) => sync_of(threads, id)
+    some(:unlock(lock)) if times_held(threads[id.thread].events, lock, id.index) > 0 =>
+      sync_of(threads, id)
+    else => none
+  }
 }
 
-fn Linker.link(edit self, from: EventId, to: EventId, cause: Cause, is_forced: Bool) {
-  @links.push(Link { from: @position[from], to: @position[to], cause, is_forced })
+// Walks through the events in order, and links each to those that have run.
+type Linker {
+  threads: [Thread],
+  events: [EventId],
+  position: Map<EventId, Size> = Map(),
+  offers: Map<(Size, Sync), List<Size>> = Map(),  // by thread, where it has made each so far
+}
+
+spec fn Linker.has_seen(self, end: Int) -> Bool {
+  0 <= end <= @events.size
+    and (every id, at in @position { at < end and @events[at] == id })
+    and (every at in 0..end { @position.get(@events[at]) is some(latest) and at <= latest })
+    and (every key, made in @offers {
+      every at in made {
+        at < end and @events[at].thread == key.0 and offer(@threads, @events[at]) == key.1
+      }
+    })
+    and (every at in 0..end {
+      if offer(@threads, @events[at]) is some(sync) {
+        @offers.get((@events[at].thread, sync)) is some(made)
+          and made.last() is some(latest)
+          and at <= latest
+      }
+    })
+}
+
+fn Linker.note(edit self, at: Size) {
+  proved require @has_seen(at)
+  claim @has_seen(at + 1) and identical(@threads, old @threads) and @events == old @events
+
+  id = @events[at]
+  thread = @threads[id.thread]
+  @position[id] = at
+  sync = thread.events[id.index].action.sync else return
+  if sync is :signal(_) or (sync is :unlock(lock) and thread.hold(lock, id.index) is not none) {
+    @offers.get_or_insert((id.thread, sync), []).push(at)
+  }
+}
+
+// Each of these links into `to` stands for synchronization that the story has.
+spec fn are_real(threads: [Thread], events: [EventId], to: Int, links: [Link]) -> Bool {
+  every link in links {
+    link.to == to
+      and link.from < to < events.size
+      and synchronizes(threads, events[link.from], events[to])
+  }
+}
+
+// A link from a later event of the same thread will do for one from `from`.
+spec fn covers(events: [EventId], links: [Link], from: Int) -> Bool {
+  any link in links {
+    0 <= from <= link.from < events.size and events[link.from].thread == events[from].thread
+  }
+}
+
+fn Linker.arrow_links(self, to: Size) -> List<Link> {
+  proved require @has_seen(to)
+  claim are_real(@threads, @events, to, result)
+  claim every from in 0..to {
+    if has_arrow(@threads, @events[from], @events[to]) { covers(@events, result, from) }
+  }
+
+  id = @events[to]
+  var links = List<Link>()
+  for tail in @threads[id.thread].events[id.index].after {
+    // Only an arrow that closes a cycle can still point backward.
+    if @position.get(tail) is some(from) {
+      links.push(Link { from, to, cause: :arrow, is_forced: true })
+    }
+  }
+
+  links
 }
 
 // As drawn, a wait follows every signal before it. But it's forced to follow only the signals that
 // it couldn't do without, even if every other thread sent all of its own first.
-fn Linker.link_wait(edit self, wait: EventId, signal: Str, needed: Size) {
-  threads = @state.threads
-  own = threads[wait.thread]
-  available = threads.sum(thread => thread.senders(signal).size)
+fn Linker.signal_links(self, to: Size, signal: Str, sender: Size, spare: Int) -> List<Link> {
+  proved require @has_seen(to)
+    and to < @events.size
+    and sync_of(@threads, @events[to]) == :wait(signal)
+  claim are_real(@threads, @events, to, result)
+  claim every from in 0..to {
+    if @events[from].thread == sender and offer(@threads, @events[from]) == :signal(signal) {
+      covers(@events, result, from)
+    }
+  }
+
+  sent = @offers.get((sender, :signal(signal))) else return []
+  essential = min(@threads[sender].senders(signal).size - spare, sent.size)
+  var links = List<Link>()
+  if essential > 0 {
+    links.push(Link { from: sent[essential - 1], to, cause: :signal(signal), is_forced: true })
+  }
+
+  if essential < sent.size {
+    links.push(Link { from: sent[sent.size - 1], to, cause: :signal(signal), is_forced: false })
+  }
+
+  links
+}
+
+// How many more signals a wait could get than it needs.
+fn Linker.spare_signals(self, wait: EventId, signal: Str) -> Int {
+  own = @threads[wait.thread]
+  @threads.sum(thread => thread.senders(signal).size)
     - own.senders(signal).size
     + own.sent_before(signal, wait.index)
-  for number, thread in threads {
-    sent = thread.sent_before(signal, @state.cursors[number])
-    if number == wait.thread or sent == 0 { continue }
-    senders = thread.senders(signal)
-    essential = min(needed - (available - senders.size), sent)
-    if essential > 0 {
-      @link(EventId { thread: number, index: senders[essential - 1] }, wait, :signal(signal), true)
-    }
+    - own.events[wait.index].signals_needed
+}
 
-    if essential < sent {
-      @link(EventId { thread: number, index: senders[sent - 1] }, wait, :signal(signal), false)
+fn Linker.lock_links(self, to: Size, lock: Str, holder: Size) -> List<Link> {
+  proved require @has_seen(to)
+    and to < @events.size
+    and sync_of(@threads, @events[to]) == :lock(lock)
+  claim are_real(@threads, @events, to, result)
+  claim every from in 0..to {
+    if @events[from].thread == holder and offer(@threads, @events[from]) == :unlock(lock) {
+      covers(@events, result, from)
+    }
+  }
+
+  from = @offers.get((holder, :unlock(lock)))?.last() else return []
+  hold = @threads[holder].hold(lock, @events[from].index)
+    else panic("only a lock that's held is passed on")
+  taken = @position[EventId { thread: holder, index: hold.since }]
+  [Link { from, to, cause: :lock(lock, taken), is_forced: false }]
+}
+
+spec fn are_all_links(threads: [Thread], events: [EventId], to: Int, links: [Link]) -> Bool {
+  are_real(threads, events, to, links) and every from in 0..to {
+    if to < events.size
+        and events[from].thread != events[to].thread
+        and synchronizes(threads, events[from], events[to]) {
+      covers(events, links, from)
     }
   }
 }
 
-fn Linker.link_lock(edit self, id: EventId, lock: Str) {
-  for thread in 0..@state.threads.size {
-    if thread != id.thread and @releases.get((lock, thread)) is some((taken, released)) {
-      @links.push(Link {
-        from: released,
-        to: @position[id],
-        cause: :lock(lock, taken),
-        is_forced: false,
+fn Linker.links_into(self, to: Size) -> List<Link> {
+  proved require @has_seen(to)
+  claim are_all_links(@threads, @events, to, result)
+
+  id = @events[to]
+  sync = @threads[id.thread].events[id.index].action.sync
+  spare = if sync is some(:wait(signal)) { @spare_signals(id, signal) } else { 0 }
+  var links = @arrow_links(to)
+  for other in 0..@threads.size {
+    invariant are_real(@threads, @events, to, links)
+    invariant every from in 0..to {
+      if has_arrow(@threads, @events[from], id)
+          or (@events[from].thread < other
+            and @events[from].thread != id.thread
+            and synchronizes(@threads, @events[from], id)) {
+        covers(@events, links, from)
+      }
+    }
+
+    if other == id.thread { continue }
+    if sync is some(:wait(signal)) { links.append(@signal_links(to, signal, other, spare)) }
+    if sync is some(:lock(lock)) { links.append(@lock_links(to, lock, other)) }
+  }
+
+  links
+}
+
+// Returns the links into each event.
+fn links_of(threads: [Thread], events: [EventId]) -> List<List<Link>> {
+  claim result.size == events.size
+  claim every to, links in result { are_all_links(threads, events, to, links) }
+
+  var linker = Linker { threads, events }, found = List<List<Link>>()
+  for to in 0..events.size {
+    invariant linker.has_seen(to) and identical(linker.threads, threads) and linker.events == events
+    invariant found.size == to
+      and every at, links in found { are_all_links(threads, events, at, links) }
+
+    found.push(linker.links_into(to))
+    linker.note(to)
+  }
+
+  found
+}
+
+spec fn are_nodes_of(threads: [Thread], events: [EventId], nodes: [Node]) -> Bool {
+  nodes.size == events.size and every to, node in nodes {
+    node.thread == events[to].thread
+      and (every source in node.sources {
+        source < to and synchronizes(threads, events[source], events[to])
       })
+      and every from in 0..to {
+        if events[from].thread != node.thread and synchronizes(threads, events[from], events[to]) {
+          any source in node.sources {
+            from <= source < to and events[source].thread == events[from].thread
+          }
+        }
+      }
+  }
+}
+
+proof fn chains_agree(threads: [Thread], events: [EventId], nodes: [Node], from: Int, to: Int) {
+  require are_nodes_of(threads, events, nodes)
+  claim is_chained(nodes, from, to) == is_ordered(threads, events, from, to)
+  decreases to
+
+  if not (0 <= from < to < nodes.size) { return }
+  prove every last in from..to {
+    is_chained(nodes, from, last) == is_ordered(threads, events, from, last)
+  } by {
+    chains_agree(threads, events, nodes, from, last)
+  }
+
+  prove every last in from..to {
+    every source in last..to {
+      if is_chained(nodes, from, last) and nodes[source].thread == nodes[last].thread {
+        is_chained(nodes, from, source)
+      }
     }
   }
 }
 
-fn Linker.run(edit self, id: EventId) {
-  thread = @state.threads[id.thread]
-  event = thread.events[id.index]
-  for tail in event.after {
-    // Only an arrow that closes a cycle can still point backward.
-    if @position[tail] < @position[id] { @link(tail, id, :arrow, true) }
-  }
+fn drawn_order(threads: [Thread], events: [EventId], links: [List<Link>]) -> Order {
+  proved require links.size == events.size
+  proved require every to, into in links { are_all_links(threads, events, to, into) }
+  claim is_order_of(threads, events, result)
 
-  match event.action.sync {
-    some(:wait(signal)) => @link_wait(id, signal, event.signals_needed)
-    some(:lock(lock)) => @link_lock(id, lock)
-    some(:unlock(lock)) => if thread.hold(lock, id.index) is some(hold) {
-      taken = @position[EventId { thread: id.thread, index: hold.since }]
-      @releases[(lock, id.thread)] = (taken, @position[id])
+  nodes = List.filled_by(events.size, to => Node {
+    thread: events[to].thread,
+    sources: links[to].map(link => link.from),
+  })
+
+  prove are_nodes_of(threads, events, nodes)
+  prove every from in 0..events.size {
+    every to in 0..events.size {
+      is_chained(nodes, from, to) == is_ordered(threads, events, from, to)
     }
-    some(:signal(_)) | none => {}
+  } by {
+    chains_agree(threads, events, nodes, from, to)
   }
 
-  @state.advance(id.thread)
+  Order(nodes)
 }
 
 fn order_by(events: [EventId], links: [Link]) -> Order {
@@ -132,11 +324,13 @@ fn forced_order(events: [EventId], edit links: List<Link>) -> Order {
   }
 }
 
-pub fn orders(threads: [Thread], replayed: [EventId]) -> Orders {
-  events = untangled(threads, replayed)
-  var linker = Linker { state: progress.start(threads), position: positions(events) }
-  for id in events { linker.run(id) }
-  var links = linker.links
+// Takes the events in the order that they run.
+pub fn orders(threads: [Thread], take events: List<EventId>) -> Orders {
+  claim result.events == events and is_order_of(threads, events, result.drawn)
+
+  by_event = links_of(threads, events)
+  drawn = drawn_order(threads, events, by_event)
+  var links = by_event.join([])
   forced = forced_order(events, edit links)
-  Orders { drawn: order_by(events, links), forced, events, links }
+  Orders { drawn, forced, events, links }
 }

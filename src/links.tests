@@ -7,7 +7,7 @@ type Strength = forced | as_drawn | unordered
 fn strength(rows: [Str]) -> Strength {
   parsed = story.parse(draw(rows))
   threads = script.threads_of(parsed)
-  found = orders(threads, replay.run(threads).order)
+  found = orders(threads, untangled(threads, replay.run(threads).order))
   texts = found.events.map(id => copy parsed.steps[threads[id.thread].events[id.index].step].text)
   write = texts.find("write x") else panic("the story has no write")
   read = texts.find("read x") else panic("the story has no read")

@@ -1,4 +1,5 @@
 // How far each thread has got, and what stands in the way of its next event.
+import ./rules { has_events_to }
 import ./script { Event, EventId, Thread }
 
 pub type Obstacle =
@@ -36,6 +37,10 @@ pub fn Progress.next_id(self, thread: Size) -> EventId {
 }
 
 pub fn Progress.advance(edit self, thread: Size) {
+  require @cursors[thread] < @threads[thread].events.size
+  claim @cursors == (old @cursors).with_item_at(thread, (old @cursors)[thread] + 1)
+  claim if has_events_to(old @cursors, old @moves) { has_events_to(@cursors, @moves) }
+
   @moves.push(@next_id(thread))
   @cursors[thread] += 1
 }

@@ -1,0 +1,65 @@
+// The rules in NOTES.md, as the claims state them. Nothing here is run.
+import ./order { Order, is_chained }
+import ./script { EventId, Thread, times_held }
+import ./vocabulary { Sync }
+
+pub spec fn is_event(threads: [Thread], id: EventId) -> Bool {
+  id.thread < threads.size and id.index < threads[id.thread].events.size
+}
+
+// Whether a list has each thread's events up to its cursor, once each and in the thread's order.
+pub spec fn has_events_to(cursors: [Size], events: [EventId]) -> Bool {
+  (every id in events { id.thread < cursors.size and id.index < cursors[id.thread] })
+    and (every thread, cursor in cursors {
+      every index in 0..cursor {
+        any id in events { id.thread == thread and id.index == index }
+      }
+    })
+    and every later, id in events {
+      every earlier in 0..later {
+        if events[earlier].thread == id.thread { events[earlier].index < id.index }
+      }
+    }
+}
+
+pub spec fn has_all_events(threads: [Thread], events: [EventId]) -> Bool {
+  has_events_to(threads.map(thread => thread.events.size), events)
+}
+
+pub spec fn sync_of(threads: [Thread], id: EventId) -> Sync? {
+  if is_event(threads, id) { threads[id.thread].events[id.index].action.sync } else { none }
+}
+
+pub spec fn has_arrow(threads: [Thread], tail: EventId, head: EventId) -> Bool {
+  is_event(threads, head) and threads[head.thread].events[head.index].after.has(tail)
+}
+
+// An arrow, a signal and a wait for it, or the release of a lock that's held and the taking of it.
+// Where the two are on the page has no say.
+pub spec fn synchronizes(threads: [Thread], first: EventId, second: EventId) -> Bool {
+  has_arrow(threads, first, second) or match sync_of(threads, first) {
+    some(:signal(signal)) => sync_of(threads, second) == :wait(signal)
+    some(:unlock(lock)) => sync_of(threads, second) == :lock(lock)
+      and times_held(threads[first.thread].events, lock, first.index) > 0
+    else => false
+  }
+}
+
+// Whether a chain of synchronization leads from one event to another, if they run in this order.
+pub spec fn is_ordered(threads: [Thread], events: [EventId], from: Int, to: Int) -> Bool {
+  decreases to
+
+  if not (0 <= from <= to < events.size) { return false }
+  from == to or any last in from..to {
+    (events[last].thread == events[to].thread or synchronizes(threads, events[last], events[to]))
+      and is_ordered(threads, events, from, last)
+  }
+}
+
+pub spec fn is_order_of(threads: [Thread], events: [EventId], order: Order) -> Bool {
+  order.nodes.size == events.size and every from in 0..events.size {
+    every to in 0..events.size {
+      is_chained(order.nodes, from, to) == is_ordered(threads, events, from, to)
+    }
+  }
+}
