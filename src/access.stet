@@ -26,6 +26,63 @@ pub fn Place.overlaps(self, other: Place) -> Bool {
   @block == other.block and (@fields.starts_with(other.fields) or other.fields.starts_with(@fields))
 }
 
+pub spec fn is_conflict(a: Access, b: Access) -> Bool {
+  is_same_object(a.place, b.place) and not (a.kind is :read and b.kind is :read)
+}
+
 pub fn Access.conflicts_with(self, other: Access) -> Bool {
+  claim result == is_conflict(self, other)
+
   (@kind is not :read or other.kind is not :read) and @place.overlaps(other.place)
+}
+
+pub spec fn changed_name(x: Access, y: Access) -> Str {
+  if x.kind is :read { y.name } else { x.name }
+}
+
+// Returns one conflict for each object that either side changes.
+pub fn conflicts(mine: [Access], theirs: [Access]) -> List<(Access, Access)> {
+  claim every (x, y) in result { mine.has(x) and theirs.has(y) and is_conflict(x, y) }
+  claim every x in mine {
+    every y in theirs {
+      if is_conflict(x, y) {
+        any (a, b) in result { changed_name(a, b) == changed_name(x, y) }
+      }
+    }
+  }
+
+  var by_name = Map<Text, (Access, Access)>()
+  for i, x in mine {
+    invariant every name, (a, b) in by_name {
+      mine.has(a) and theirs.has(b) and is_conflict(a, b) and changed_name(a, b) == name
+    }
+
+    invariant every a in mine[..i] {
+      every b in theirs {
+        if is_conflict(a, b) { by_name.has(changed_name(a, b)) }
+      }
+    }
+
+    for j, y in theirs {
+      invariant every name, (a, b) in by_name {
+        mine.has(a) and theirs.has(b) and is_conflict(a, b) and changed_name(a, b) == name
+      }
+
+      invariant every a in mine[..i] {
+        every b in theirs {
+          if is_conflict(a, b) { by_name.has(changed_name(a, b)) }
+        }
+      }
+
+      invariant every b in theirs[..j] {
+        if is_conflict(x, b) { by_name.has(changed_name(x, b)) }
+      }
+
+      if x.conflicts_with(y) {
+        by_name[if x.kind is :read { y.name } else { x.name }] = (x, y)
+      }
+    }
+  }
+
+  by_name.values()
 }

@@ -1,9 +1,13 @@
 // Checks a story, and says what's wrong with it in terms of its steps.
-import ./access { Access }
+import ./access { Access, changed_name, conflicts, is_conflict }
 import ./lifetimes
 import ./links { Cause, Orders }
 import ./races { Footprint, Pair }
-import ./replay { Blocked, Impossible }
+import ./replay { Blocked, Impossible, Replay }
+import ./rules {
+  accesses_of, are_unprotected, has_all_events, has_no_synchronization, page_protects_nothing,
+  holds, is_event, is_order_of, step_of,
+}
 import ./script { Event, EventId, Thread }
 import ./story { Story }
 import ./timings { Timings }
@@ -43,13 +47,81 @@ pub fn Finding.steps(self) -> List<Size> {
 
 pub fn Finding.is_impossible(self) -> Bool { self is :too_early(_, _) | :not_held(_, _) }
 
+// Whether a touch gives an event's step, one of its accesses, and just the locks that it holds.
+spec fn describes(threads: [Thread], id: EventId, touch: Touch) -> Bool {
+  touch.step == step_of(threads, id)
+    and accesses_of(threads, id).has(touch.access)
+    and every lock: Text { touch.locks.has(lock) == holds(threads, id, lock) }
+}
+
+// Rule 1, for one finding.
+spec fn is_no_false_race(threads: [Thread], events: [EventId], finding: Finding) -> Bool {
+  :race(a, b) = finding else return true
+  is_conflict(a.access, b.access) and any second in 0..events.size {
+    any first in 0..second {
+      are_unprotected(threads, events, first, second)
+        and ((describes(threads, events[first], a) and describes(threads, events[second], b))
+          or (describes(threads, events[first], b) and describes(threads, events[second], a)))
+    }
+  }
+}
+
+spec fn has_race(findings: [Finding], step: Int, other_step: Int, name: Str) -> Bool {
+  any finding in findings {
+    finding is :race(a, b)
+      and ((a.step == step and b.step == other_step) or (b.step == step and a.step == other_step))
+      and (a.access.name == name or b.access.name == name)
+  }
+}
+
+// Whether there's a race for each object that two events conflict over.
+spec fn has_races_of(
+  threads: [Thread],
+  first: EventId,
+  second: EventId,
+  findings: [Finding],
+) -> Bool {
+  every x in accesses_of(threads, first) {
+    every y in accesses_of(threads, second) {
+      if is_conflict(x, y) {
+        has_race(findings, step_of(threads, first), step_of(threads, second), changed_name(x, y))
+      }
+    }
+  }
+}
+
+// Rule 2.
+spec fn misses_no_race(threads: [Thread], events: [EventId], findings: [Finding]) -> Bool {
+  every second in 0..events.size {
+    every first in 0..second {
+      if are_unprotected(threads, events, first, second) {
+        has_races_of(threads, events[first], events[second], findings)
+      }
+    }
+  }
+}
+
+spec fn is_footprint_of(threads: [Thread], id: EventId, footprint: Footprint) -> Bool {
+  is_event(threads, id)
+    and footprint.accesses == accesses_of(threads, id)
+    and every lock: Text { footprint.locks.has(lock) == holds(threads, id, lock) }
+}
+
 type Checker { threads: [Thread], orders: Orders, footprints: List<Footprint> }
+  claim is_order_of(@threads, @orders.events, @orders.drawn)
+  claim @footprints.size == @orders.events.size
+  claim every at, id in @orders.events { is_footprint_of(@threads, id, @footprints[at]) }
 
 fn Checker.event(self, id: EventId) -> read Event { @threads[id.thread].events[id.index] }
 
 fn Checker.step_at(self, position: Size) -> Size { @event(@orders.events[position]).step }
 
 fn Checker.touch(self, position: Size, access: Access) -> Touch {
+  claim result.access == access
+  claim if @footprints[position].accesses.has(access) {
+    describes(@threads, @orders.events[position], result)
+  }
+
   Touch { step: @step_at(position), access, locks: @footprints[position].locks }
 }
 
@@ -64,32 +136,46 @@ fn Checker.stall(self, blocked: Blocked) -> Stall {
 }
 
 fn Checker.impossible(self, found: Impossible) -> Finding {
+  claim result is not :race(_, _)
+
   match found {
     :too_early(id, blocked) => :too_early(@event(id).step, @stall(blocked))
     :not_held(id, lock) => :not_held(@event(id).step, lock)
   }
 }
 
-// Returns one conflict for each object that either event changes.
 fn Checker.conflicts(self, pair: Pair) -> List<(Touch, Touch)> {
-  var by_name = Map<Text, (Touch, Touch)>()
-  for first in @footprints[pair.first].accesses {
-    for second in @footprints[pair.second].accesses {
-      if not first.conflicts_with(second) { continue }
-      changed = if first.kind is :read { second.name } else { first.name }
-      by_name[changed] = (@touch(pair.first, first), @touch(pair.second, second))
-    }
-  }
+  (first, second) = (@footprints[pair.first], @footprints[pair.second])
+  conflicts(first.accesses, second.accesses)
+    .map(((x, y)) => (@touch(pair.first, x), @touch(pair.second, y)))
+}
 
-  by_name.values()
+fn Checker.races_of(self, pair: Pair) -> List<Finding> {
+  proved require are_unprotected(@threads, @orders.events, pair.first, pair.second)
+  claim every finding in result { is_no_false_race(@threads, @orders.events, finding) }
+  claim has_races_of(@threads, @orders.events[pair.first], @orders.events[pair.second], result)
+
+  @conflicts(pair)
+    .map(((a, b)) => if a.step < b.step { Finding.race(a, b) } else { Finding.race(b, a) })
 }
 
 fn Checker.races(self) -> List<Finding> {
+  claim every finding in result { is_no_false_race(@threads, @orders.events, finding) }
+  claim misses_no_race(@threads, @orders.events, result)
+
+  pairs = races.find(@footprints, @orders.drawn)
+  prove every pair in pairs {
+    are_unprotected(@threads, @orders.events, pair.first, pair.second)
+  }
+
   var found = List<Finding>()
-  for pair in races.find(@footprints, @orders.drawn) {
-    for (first, second) in @conflicts(pair) {
-      found.push(if first.step < second.step { :race(first, second) } else { :race(second, first) })
+  for at, pair in pairs {
+    invariant every finding in found { is_no_false_race(@threads, @orders.events, finding) }
+    invariant every done in pairs[..at] {
+      has_races_of(@threads, @orders.events[done.first], @orders.events[done.second], found)
     }
+
+    found.append(@races_of(pair))
   }
 
   found
@@ -115,6 +201,8 @@ fn Checker.handover(self, edit search: Timings, pair: Pair) -> Handover {
 }
 
 fn Checker.unforced_orders(self) -> List<Finding> {
+  claim every finding in result { finding is :not_forced(_, _, _) }
+
   var found = List<Finding>(), search = Timings(@threads)
   for pair in races.find(@footprints, @orders.forced) {
     if not @orders.drawn.leads(pair.first, pair.second) { continue }
@@ -142,6 +230,8 @@ fn Checker.earliest_lines(self, stuck: [Blocked]) -> List<Int> {
 }
 
 fn Checker.stale_uses(self, stuck: [Blocked]) -> List<Finding> {
+  claim every finding in result { finding is :use_after_free(_, _) }
+
   lines = @earliest_lines(stuck)
   threads = @orders.events.map(id => id.thread)
   uses = lifetimes.stale_uses(@footprints, threads, (earlier, later) => {
@@ -154,28 +244,64 @@ fn Checker.stale_uses(self, stuck: [Blocked]) -> List<Finding> {
   })
 }
 
-fn footprint(thread: Thread, index: Size) -> Footprint {
-  Footprint { accesses: thread.events[index].action.accesses, locks: thread.locks_during(index) }
+fn footprint(threads: [Thread], id: EventId) -> Footprint {
+  claim is_footprint_of(threads, id, result)
+
+  thread = threads[id.thread]
+  Footprint {
+    accesses: thread.events[id.index].action.accesses,
+    locks: thread.locks_during(id.index),
+  }
+}
+
+// A step with several actions may lead to the same finding more than once.
+fn arranged(found: [Finding]) -> List<Finding> {
+  claim every finding in result { found.has(finding) }
+  claim every finding in found { result.has(finding) }
+
+  Set.of(found).keys().sorted_by(finding => (not finding.is_impossible(), finding.steps()))
+}
+
+fn Checker.findings(self, replayed: Replay) -> List<Finding> {
+  claim every finding in result { is_no_false_race(@threads, @orders.events, finding) }
+  claim misses_no_race(@threads, @orders.events, result)
+
+  var found = replayed.impossible.map(impossible => @impossible(impossible))
+  found.append(@races())
+  found.append(@unforced_orders())
+  found.append(@stale_uses(replayed.waiting + replayed.deadlocks.join([])))
+  for cycle in replayed.deadlocks { found.push(:deadlock(cycle.map(blocked => @stall(blocked)))) }
+  arranged(found)
 }
 
 pub fn check(story: Story) -> Verdict {
+  spec scripts = script.threads_of(story)
+  spec events = links.untangled(scripts, replay.run(scripts).order)
+  claim has_all_events(scripts, events)
+  claim every finding in result.findings { is_no_false_race(scripts, events, finding) }
+  claim misses_no_race(scripts, events, result.findings)
+
+  // With no arrow, lock or signal, every conflict is a race, wherever it is on the page.
+  claim if has_no_synchronization(scripts) {
+    every first in events {
+      every second in events {
+        if first.thread != second.thread {
+          has_races_of(scripts, first, second, result.findings)
+            or has_races_of(scripts, second, first, result.findings)
+        }
+      }
+    }
+  } by {
+    page_protects_nothing(scripts, events)
+  }
+
   threads = script.threads_of(story)
   replayed = replay.run(threads)
   orders = links.orders(threads, links.untangled(threads, replayed.order))
-  footprints = orders.events.map(id => footprint(threads[id.thread], id.index))
+  footprints = orders.events.map(id => footprint(threads, id))
   checker = Checker { threads, orders, footprints }
-
-  // A step with several actions may lead to the same finding more than once.
-  var found = Set.of(replayed.impossible.map(impossible => checker.impossible(impossible)))
-  found.extend(checker.races())
-  found.extend(checker.unforced_orders())
-  found.extend(checker.stale_uses(replayed.waiting + replayed.deadlocks.join([])))
-  for cycle in replayed.deadlocks {
-    _ = found.add(:deadlock(cycle.map(blocked => checker.stall(blocked))))
-  }
-
   Verdict {
-    findings: found.keys().sorted_by(finding => (not finding.is_impossible(), finding.steps())),
+    findings: checker.findings(replayed),
     waiting: replayed.waiting.map(blocked => checker.stall(blocked)),
   }
 }

@@ -1,5 +1,5 @@
 // The rule for races.
-import ./access { Access, is_same_object }
+import ./access { Access, is_conflict }
 import ./order { Order, is_chained }
 
 // What an event touches, and the locks that its thread holds meanwhile.
@@ -10,13 +10,11 @@ pub data Pair { first: Size, second: Size }
 
 spec fn changes_what_is_shared(a: Footprint, b: Footprint) -> Bool {
   any x in a.accesses {
-    any y in b.accesses {
-      is_same_object(x.place, y.place) and not (x.kind is :read and y.kind is :read)
-    }
+    any y in b.accesses { is_conflict(x, y) }
   }
 }
 
-spec fn is_race(footprints: [Footprint], order: Order, first: Int, second: Int) -> Bool {
+pub spec fn is_race(footprints: [Footprint], order: Order, first: Int, second: Int) -> Bool {
   0 <= first < second < footprints.size
     and changes_what_is_shared(footprints[first], footprints[second])
     and not is_chained(order.nodes, first, second)

@@ -1,6 +1,7 @@
 // The rules in NOTES.md, as the claims state them. Nothing here is run.
+import ./access { Access }
 import ./order { Order, is_chained }
-import ./script { EventId, Thread, times_held }
+import ./script { Event, EventId, Thread, holds_during, times_held }
 import ./vocabulary { Sync }
 
 pub spec fn is_event(threads: [Thread], id: EventId) -> Bool {
@@ -28,6 +29,18 @@ pub spec fn has_all_events(threads: [Thread], events: [EventId]) -> Bool {
 
 pub spec fn sync_of(threads: [Thread], id: EventId) -> Sync? {
   if is_event(threads, id) { threads[id.thread].events[id.index].action.sync } else { none }
+}
+
+pub spec fn accesses_of(threads: [Thread], id: EventId) -> [Access] {
+  if is_event(threads, id) { threads[id.thread].events[id.index].action.accesses } else { [] }
+}
+
+pub spec fn step_of(threads: [Thread], id: EventId) -> Int {
+  if is_event(threads, id) { threads[id.thread].events[id.index].step } else { -1 }
+}
+
+pub spec fn holds(threads: [Thread], id: EventId, lock: Str) -> Bool {
+  is_event(threads, id) and holds_during(threads[id.thread].events, lock, id.index)
 }
 
 pub spec fn has_arrow(threads: [Thread], tail: EventId, head: EventId) -> Bool {
@@ -60,6 +73,58 @@ pub spec fn is_order_of(threads: [Thread], events: [EventId], order: Order) -> B
   order.nodes.size == events.size and every from in 0..events.size {
     every to in 0..events.size {
       is_chained(order.nodes, from, to) == is_ordered(threads, events, from, to)
+    }
+  }
+}
+
+// Two events that have neither a chain between them nor a lock in common.
+pub spec fn are_unprotected(threads: [Thread], events: [EventId], first: Int, second: Int) -> Bool {
+  0 <= first < second < events.size
+    and not is_ordered(threads, events, first, second)
+    and every lock: Text {
+      not (holds(threads, events[first], lock) and holds(threads, events[second], lock))
+    }
+}
+
+pub spec fn has_no_synchronization(threads: [Thread]) -> Bool {
+  every thread in threads {
+    every event in thread.events { event.after.is_empty() and event.action.sync is none }
+  }
+}
+
+proof fn chains_stay_in_thread(threads: [Thread], events: [EventId], from: Int, to: Int) {
+  require has_no_synchronization(threads)
+  claim if is_ordered(threads, events, from, to) { events[from].thread == events[to].thread }
+  decreases to
+
+  if not (0 <= from < to < events.size) { return }
+  prove every last in from..to {
+    if is_ordered(threads, events, from, last) { events[from].thread == events[last].thread }
+  } by {
+    chains_stay_in_thread(threads, events, from, last)
+  }
+}
+
+proof fn holds_nothing(events: [Event], lock: Str, end: Int) {
+  require every event in events { event.action.sync is none }
+  claim times_held(events, lock, end) == 0
+}
+
+pub proof fn page_protects_nothing(threads: [Thread], events: [EventId]) {
+  require has_no_synchronization(threads)
+  claim every second in 0..events.size {
+    every first in 0..second {
+      if events[first].thread != events[second].thread {
+        are_unprotected(threads, events, first, second)
+      }
+    }
+  } by {
+    chains_stay_in_thread(threads, events, first, second)
+    prove every lock: Text { not holds(threads, events[first], lock) } by {
+      if is_event(threads, events[first]) {
+        holds_nothing(threads[events[first].thread].events, lock, events[first].index)
+        holds_nothing(threads[events[first].thread].events, lock, events[first].index + 1)
+      }
     }
   }
 }
