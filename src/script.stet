@@ -1,5 +1,5 @@
 // What each thread does, as a list of events. Nothing here depends on how the threads interleave.
-import ./story { Step, Story }
+import ./story { Arrow, Step, Story }
 import ./vocabulary { Action }
 
 pub data EventId { thread: Size, index: Size }
@@ -143,7 +143,56 @@ fn tail_offset(actions: [Action]) -> Size {
     else panic("a call has a first action")
 }
 
-fn count_needed_signals(edit scripts: List<List<Event>>) {
+// The events of each thread.
+type Scripts = List<List<Event>>
+
+spec fn is_at_step(scripts: [List<Event>], id: EventId, step: Int) -> Bool {
+  id.thread < scripts.size
+    and id.index < scripts[id.thread].size
+    and scripts[id.thread][id.index].step == step
+}
+
+// Whether an event waits only for arrows that are drawn to its step.
+spec fn has_drawn_arrows(scripts: [List<Event>], arrows: [Arrow], event: Event) -> Bool {
+  every tail in event.after {
+    any arrow in arrows {
+      arrow.head == event.step and is_at_step(scripts, tail, arrow.tail)
+    }
+  }
+}
+
+spec fn follows_arrow(scripts: [List<Event>], arrow: Arrow) -> Bool {
+  any events in scripts {
+    any event in events {
+      event.step == arrow.head and any tail in event.after { is_at_step(scripts, tail, arrow.tail) }
+    }
+  }
+}
+
+// Whether the events wait for all of these arrows, and for no others.
+pub spec fn has_just_arrows(scripts: [List<Event>], arrows: [Arrow]) -> Bool {
+  (every arrow in arrows { follows_arrow(scripts, arrow) }) and every events in scripts {
+    every event in events { has_drawn_arrows(scripts, arrows, event) }
+  }
+}
+
+fn count_needed_signals(edit events: List<Event>, sent: Set<Text>) {
+  claim events.size == (old events).size
+  claim every at, event in events {
+    event.step == (old events)[at].step and event.after == (old events)[at].after
+  }
+
+  var waits = Map<Text, Size>()
+  for edit event in events {
+    some(:wait(signal)) = event.action.sync else continue
+    waits.get_or_insert(signal, 0) += 1
+
+    // An arrow stands in for a signal that the story never names.
+    if sent.has(signal) or event.after.is_empty() { event.signals_needed = waits[signal] }
+  }
+}
+
+fn sent_signals(scripts: [List<Event>]) -> Set<Text> {
   var sent = Set<Text>()
   for events in scripts {
     for event in events {
@@ -151,19 +200,36 @@ fn count_needed_signals(edit scripts: List<List<Event>>) {
     }
   }
 
-  for edit events in scripts {
-    var waits = Map<Text, Size>()
-    for edit event in events {
-      some(:wait(signal)) = event.action.sync else continue
-      waits.get_or_insert(signal, 0) += 1
+  sent
+}
 
-      // An arrow stands in for a signal that the story never names.
-      if sent.has(signal) or event.after.is_empty() { event.signals_needed = waits[signal] }
-    }
+// The events at which arrows enter and leave a step.
+data Doors { entry: EventId, exit: EventId }
+
+spec fn are_doors(scripts: [List<Event>], doors: Map<Size, Doors>) -> Bool {
+  every step, own in doors {
+    is_at_step(scripts, own.entry, step) and is_at_step(scripts, own.exit, step)
   }
 }
 
-pub fn threads_of(story: Story) -> List<Thread> {
+fn events_of(at: Size, step: Step, actions: [Action], locals: Set<(Size, Text)>) -> List<Event> {
+  claim result.size == actions.size
+  claim every event in result { event.step == at and event.after.is_empty() }
+
+  actions.map(action => {
+    accesses = action.accesses.filter(access => not locals.has((step.thread, access.place.block)))
+    Event {
+      step: at,
+      first_line: step.first_line,
+      last_line: step.last_line,
+      action: Action { ..action, accesses },
+    }
+  })
+}
+
+fn unlinked_scripts(story: Story) -> (Scripts, Map<Size, Doors>) {
+  claim has_just_arrows(result.0, []) and are_doors(result.0, result.1)
+
   var locals = Set<(Size, Text)>()
   for step in story.steps {
     locals.extend(step.meaning.locals.map(name => (step.thread, name)))
@@ -172,30 +238,69 @@ pub fn threads_of(story: Story) -> List<Thread> {
   tails = Set.of(story.arrows.map(arrow => arrow.tail))
   heads = Set.of(story.arrows.map(arrow => arrow.head))
 
-  var scripts = List.filled(story.threads.size, List<Event>())
-  var entries = Map<Size, EventId>(), exits = Map<Size, EventId>()
+  var scripts = List.filled(story.threads.size, List<Event>()), doors = Map<Size, Doors>()
   for at, step in story.steps {
+    invariant are_doors(scripts, doors)
+    invariant every events in scripts {
+      every event in events { event.after.is_empty() }
+    }
+
     actions = actions_of(step, tails.has(at), heads.has(at))
     if actions.is_empty() { continue }
     first = scripts[step.thread].size
-    entries[at] = EventId { thread: step.thread, index: first + head_offset(actions) }
-    exits[at] = EventId { thread: step.thread, index: first + tail_offset(actions) }
-    for action in actions {
-      accesses = action.accesses.filter(access => not locals.has((step.thread, access.place.block)))
-      scripts[step.thread].push(Event {
-        step: at,
-        first_line: step.first_line,
-        last_line: step.last_line,
-        action: Action { ..action, accesses },
-      })
+    scripts[step.thread].append(events_of(at, step, actions, locals))
+    doors[at] = Doors {
+      entry: EventId { thread: step.thread, index: first + head_offset(actions) },
+      exit: EventId { thread: step.thread, index: first + tail_offset(actions) },
     }
   }
 
-  for arrow in story.arrows {
-    head = entries[arrow.head]
-    scripts[head.thread][head.index].after.push(exits[arrow.tail])
+  (scripts, doors)
+}
+
+spec fn has_same_steps(a: [List<Event>], b: [List<Event>]) -> Bool {
+  a.size == b.size and every thread, events in a {
+    events.size == b[thread].size and every at, event in events { event.step == b[thread][at].step }
+  }
+}
+
+fn add_arrow(edit scripts: Scripts, doors: Map<Size, Doors>, arrows: [Arrow], at: Size) {
+  proved require at < arrows.size
+    and are_doors(scripts, doors)
+    and has_just_arrows(scripts, arrows[..at])
+  claim are_doors(scripts, doors) and has_just_arrows(scripts, arrows[..at + 1])
+
+  arrow = arrows[at]
+  head = doors[arrow.head].entry
+  scripts[head.thread][head.index].after.push(doors[arrow.tail].exit)
+  prove has_same_steps(scripts, old scripts)
+  prove follows_arrow(scripts, arrow)
+  prove every thread, events in scripts {
+    every index, event in events {
+      every tail in (old scripts)[thread][index].after { event.after.has(tail) }
+    }
+  }
+}
+
+pub fn threads_of(story: Story) -> List<Thread> {
+  claim has_just_arrows(result.map(thread => thread.events), story.arrows)
+
+  (unlinked, doors) = unlinked_scripts(story)
+  var scripts = unlinked
+  for at in 0..story.arrows.size {
+    invariant are_doors(scripts, doors) and has_just_arrows(scripts, story.arrows[..at])
+
+    add_arrow(edit scripts, doors, story.arrows, at)
   }
 
-  count_needed_signals(edit scripts)
+  sent = sent_signals(scripts)
+  spec linked = scripts
+  for edit events in scripts { count_needed_signals(edit events, sent) }
+  prove has_same_steps(scripts, linked)
+  prove every thread, events in scripts {
+    every index, event in events { event.after == linked[thread][index].after }
+  }
+
+  prove has_just_arrows(scripts, story.arrows)
   scripts.map(events => Thread(events))
 }
