@@ -107,6 +107,7 @@ test "a pointer may be cleared or reused after a free" {
 test "a story may end in a deadlock" {
   expect found(["lock m", "| lock n", "lock n", "| lock m", "| | lock m", "*** DEADLOCK ***"])
     == ["deadlock 3 4"]
+  expect found(["lock m | lock n | lock o", "lock n | lock o | lock m"]) == ["deadlock 2 2 2"]
   expect found(["lock m", "lock m"]) == ["deadlock 2"]
   expect found(["lock m", "| lock m"]) == []
 }

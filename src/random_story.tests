@@ -23,7 +23,7 @@ const statements: List<(Text, Text, Effect, Text)> = [
 ]
 
 // What one story is made of. With few statements, its threads often touch the same object.
-pub type Recipe { statements: List<Size>, crowding: Int, wraps: Bool, prefix: Text }
+pub type Recipe { statements: List<Size>, crowding: Int, wraps: Bool, hoards: Bool, prefix: Text }
 
 // In half of the stories `p` is freed, and in some it has a lock and a signal inside it.
 pub fn any_recipe(edit rng: random.Rng) -> Recipe {
@@ -33,6 +33,7 @@ pub fn any_recipe(edit rng: random.Rng) -> Recipe {
     statements: chosen,
     crowding: rng.below(4),
     wraps: rng.below(3) == 0,
+    hoards: rng.below(3) == 0,
     prefix: if rng.below(3) == 0 { "p->" } else { "" },
   }
 }
@@ -86,6 +87,16 @@ fn any_action(
     ("m", "s")
   } else {
     ("{recipe.prefix}n", "{recipe.prefix}t")
+  }
+
+  // Threads that grab three locks and seldom let go often end in a deadlock.
+  if recipe.hoards and rng.below(3) == 0 {
+    all = model.moves.map(_ => true)
+    wanted = ["m", "n", "o"].filter(name => not model.holds(all, name, thread))
+    free = wanted.filter(name => not model.holds(all, name))
+    if (rng.choice(free) else rng.choice(wanted)) is some(name) {
+      return [synchronization(thread, row, :lock(name))]
+    }
   }
 
   // Now and then a thread takes a lock that it has, or releases one that it hasn't.

@@ -1,5 +1,6 @@
 import random
 import ./findings
+import ./layout
 
 const headers: List<Text> = [
   "A       B       C", "| A | B |", "A\tB", "  A  |    B  C", "A|B|C", "A   B |",
@@ -20,4 +21,49 @@ test "a jumble of scraps is refused or reported, and can't control the terminal"
   printed = text(parsed, findings.check(parsed))
   expect printed.chars.all(c => c == '\n' or not c.is_unsafe_to_print())
   expect parsed.steps.all(step => printed.contains(step.text))
+}
+
+fn heading(finding: Finding) -> Str {
+  match finding {
+    :too_early(_, _) | :not_held(_, _) => "Impossible:"
+    :race(_, _) => "Race:"
+    :not_forced(_, _, _) => "Not forced:"
+    :use_after_free(_, _) => "Use after free:"
+    :deadlock(_) => "Deadlock:"
+  }
+}
+
+test "each finding is explained, by the numbers that its own steps have in the table" (seed: u64) {
+  var rng = random.new(seed)
+  model = layout.any_model(edit rng)
+  style = layout.any_style(edit rng)
+  parsed = story.parse(style.text(edit rng, layout.steps_of(model), model.arrows))
+  verdict = findings.check(parsed)
+  (table, some(below)) = text(parsed, verdict).cut_text("\n\n") else panic("a report has a summary")
+
+  numbered = Set.of(verdict.findings.flat_map(finding => finding.steps())).keys().sorted()
+  expect table.count("[") == numbered.size
+  for at, number in numbered {
+    step = parsed.steps[number]
+    line =
+      try table.lines().first_where(line => line.trim_start().starts_with("{step.first_line} "))
+    expect (try line.cut_text("[{at + 1}]").1).trim_start().starts_with(step.text)
+  }
+
+  // A deadlock has a line for each of its threads.
+  var explanations = below.lines().filter(line => line.has('['))
+  for finding in verdict.findings {
+    count = if finding is :deadlock(stalls) { stalls.size } else { 1 }
+    own = explanations[..count].join("\n")
+    explanations.remove_range(0, count)
+    expect own.starts_with(heading(finding)) and own.count("[") == finding.steps().size
+    for step in finding.steps() {
+      expect own.contains("[{(try numbered.find(step)) + 1}] CPU{parsed.steps[step].thread} ")
+    }
+  }
+
+  expect explanations == []
+  expect below.contains("order is impossible") == below.contains("Impossible:")
+  races = below.count("Race:")
+  expect below.contains(if races == 0 { "with no races" } else { "with {races} race" })
 }
