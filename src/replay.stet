@@ -173,24 +173,31 @@ fn take_uncontested_locks(edit state: Progress, line: Size) {
   }
 }
 
+// A dozen threads whose wrapped steps take locks side by side have more orders than this.
+const most_detours = 5000
+
 // Searches for an order that keeps to all of these lines. A wrapped step may have to take its locks
 // on an earlier line than it's due, which finishing one line at a time would miss.
 fn keep_to_lines(take start: Progress, lines: [Size]) -> Progress? {
-  var untried: List<(Size, Progress)> = [(0, start)], seen = Set<(Size, List<Size>)>()
-  while untried.pop() is some((at, popped)) {
-    line = lines.get(at) else return popped
+  // Each state to try has its line, and how many of the moves lead up to its own.
+  var untried: List<(Size, Size, Progress)> = [(0, 0, start)], moves = List<EventId>()
+  var seen = Set<(Size, List<Size>)>()
+  while seen.size < lines.size + most_detours and untried.pop() is some((at, shared, popped)) {
     var state = popped
+    moves.truncate(shared)
+    line = lines.get(at) else return Progress { ..state, moves: moves + state.moves }
     run_freely(edit state, line)
+    moves.append(replace(edit state.moves, []))
     if not seen.add((at, state.cursors)) { continue }
     for thread in contenders(state, line) {
       var branch = state
       branch.advance(thread)
-      untried.push((at, branch))
+      untried.push((at, moves.size, branch))
     }
 
     if state.first_thread(thread => state.is_due(thread, line)) is none {
       take_uncontested_locks(edit state, line)
-      untried.push((at + 1, state))
+      untried.push((at + 1, moves.size, state))
     }
   }
 

@@ -37,6 +37,14 @@ awk 'BEGIN {
 expect_verdict 1 'The drawn order is impossible, with no races.'
 [ "$(grep -c '^Impossible' out)" = 50 ]
 
+# Nothing sends the signal, in whichever order 39 wrapped steps take their locks beside that wait.
+awk 'BEGIN {
+  for (i = 0; i < 40; i++) printf "%-20s", "T" i; print ""
+  for (i = 0; i < 40; i++) printf "%-20s", (i ? "lock m" i "; read(" : "read y"); print ""
+  for (i = 0; i < 40; i++) printf "%-20s", (i ? "x)" : "wait s; read y"); print ""
+}' > story
+expect_verdict 1 'The drawn order is impossible, with no races.'
+
 # The write is forced to come first, as both signals follow it. But twenty threads can take their
 # turns at a lock in too many orders to try, so the search stops, and the order is pointed out.
 awk 'BEGIN {
