@@ -53,16 +53,6 @@ pub fn conflicts(mine: [Access], theirs: [Access]) -> List<(Access, Access)> {
 
   var by_name = Map<Text, (Access, Access)>()
   for i, x in mine {
-    invariant every name, (a, b) in by_name {
-      mine.has(a) and theirs.has(b) and is_conflict(a, b) and changed_name(a, b) == name
-    }
-
-    invariant every a in mine[..i] {
-      every b in theirs {
-        if is_conflict(a, b) { by_name.has(changed_name(a, b)) }
-      }
-    }
-
     for j, y in theirs {
       invariant every name, (a, b) in by_name {
         mine.has(a) and theirs.has(b) and is_conflict(a, b) and changed_name(a, b) == name

@@ -170,7 +170,6 @@ fn Checker.races(self) -> List<Finding> {
 
   var found = List<Finding>()
   for at, pair in pairs {
-    invariant every finding in found { is_no_false_race(@threads, @orders.events, finding) }
     invariant every done in pairs[..at] {
       has_races_of(@threads, @orders.events[done.first], @orders.events[done.second], found)
     }

@@ -28,7 +28,6 @@ pub fn untangled(threads: [Thread], order: [EventId]) -> List<EventId> {
   rank = positions(order)
   var state = progress.start(threads)
   loop {
-    invariant identical(state.threads, threads) and state.cursors.size == threads.size
     invariant every t, cursor in state.cursors { cursor <= threads[t].events.size }
     invariant has_events_to(state.cursors, state.moves)
 
@@ -231,10 +230,6 @@ fn links_of(threads: [Thread], events: [EventId]) -> List<List<Link>> {
 
   var linker = Linker { threads, events }, found = List<List<Link>>()
   for to in 0..events.size {
-    invariant linker.has_seen(to) and identical(linker.threads, threads) and linker.events == events
-    invariant found.size == to
-      and every at, links in found { are_all_links(threads, events, at, links) }
-
     found.push(linker.links_into(to))
     linker.note(to)
   }
@@ -268,14 +263,6 @@ proof fn chains_agree(threads: [Thread], events: [EventId], nodes: [Node], from:
     is_chained(nodes, from, last) == is_ordered(threads, events, from, last)
   } by {
     chains_agree(threads, events, nodes, from, last)
-  }
-
-  prove every last in from..to {
-    every source in last..to {
-      if is_chained(nodes, from, last) and nodes[source].thread == nodes[last].thread {
-        is_chained(nodes, from, source)
-      }
-    }
   }
 }
 

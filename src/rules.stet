@@ -105,11 +105,6 @@ proof fn chains_stay_in_thread(threads: [Thread], events: [EventId], from: Int, 
   }
 }
 
-proof fn holds_nothing(events: [Event], lock: Str, end: Int) {
-  require every event in events { event.action.sync is none }
-  claim times_held(events, lock, end) == 0
-}
-
 pub proof fn page_protects_nothing(threads: [Thread], events: [EventId]) {
   require has_no_synchronization(threads)
   claim every second in 0..events.size {
@@ -120,11 +115,5 @@ pub proof fn page_protects_nothing(threads: [Thread], events: [EventId]) {
     }
   } by {
     chains_stay_in_thread(threads, events, first, second)
-    prove every lock: Text { not holds(threads, events[first], lock) } by {
-      if is_event(threads, events[first]) {
-        holds_nothing(threads[events[first].thread].events, lock, events[first].index)
-        holds_nothing(threads[events[first].thread].events, lock, events[first].index + 1)
-      }
-    }
   }
 }

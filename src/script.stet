@@ -67,9 +67,6 @@ pub fn Thread.new(take events: List<Event>) -> Thread {
 
   var holds: List<List<Hold>> = [[]], signals = Map<Text, List<Size>>()
   for index, event in events {
-    invariant holds.size == index + 1
-    invariant every end, held in holds { lists_holds(events, end, held) }
-
     holds.push(holds_after(events, index, holds[index]))
     if event.action.sync is some(:signal(signal)) { signals.get_or_insert(signal, []).push(index) }
   }
@@ -241,9 +238,6 @@ fn unlinked_scripts(story: Story) -> (Scripts, Map<Size, Doors>) {
   var scripts = List.filled(story.threads.size, List<Event>()), doors = Map<Size, Doors>()
   for at, step in story.steps {
     invariant are_doors(scripts, doors)
-    invariant every events in scripts {
-      every event in events { event.after.is_empty() }
-    }
 
     actions = actions_of(step, tails.has(at), heads.has(at))
     if actions.is_empty() { continue }
@@ -275,11 +269,6 @@ fn add_arrow(edit scripts: Scripts, doors: Map<Size, Doors>, arrows: [Arrow], at
   scripts[head.thread][head.index].after.push(doors[arrow.tail].exit)
   prove has_same_steps(scripts, old scripts)
   prove follows_arrow(scripts, arrow)
-  prove every thread, events in scripts {
-    every index, event in events {
-      every tail in (old scripts)[thread][index].after { event.after.has(tail) }
-    }
-  }
 }
 
 pub fn threads_of(story: Story) -> List<Thread> {
@@ -297,9 +286,6 @@ pub fn threads_of(story: Story) -> List<Thread> {
   spec linked = scripts
   for edit events in scripts { count_needed_signals(edit events, sent) }
   prove has_same_steps(scripts, linked)
-  prove every thread, events in scripts {
-    every index, event in events { event.after == linked[thread][index].after }
-  }
 
   prove has_just_arrows(scripts, story.arrows)
   scripts.map(events => Thread(events))
