@@ -52,7 +52,7 @@ The drawn order is impossible, with 1 race.
 |-|-|
 | Impossible | A thread goes on while it's still waiting for a lock, a signal or an arrow, or it releases a lock that it doesn't hold. |
 | Race | Two steps touch the same object, at least one changes it, they hold no lock in common, and no chain of arrows, signals and locks orders them. |
-| Not forced | Like a race, except that a chain does order them as drawn. But it rests on who took a lock first, or on which of several signals ended a wait. If that order is certain, draw an arrow. |
+| Not forced | Like a race, except that a chain does order them as drawn. But it rests on who took a lock first, or on which of several signals ended a wait, and another timing could reverse them. If that order is certain, draw an arrow. |
 | Use after free | An object is used after it was freed, with or without a lock. |
 | Deadlock | The story ends with threads waiting for each other's locks. |
 
@@ -85,9 +85,26 @@ A word can be written as a call too, as in `free(p)`, and endings such as `_irqs
 **Timing.** The steps on one line may happen in any order, and a wrapped step may happen on any of its lines. A lock or a wait begins on its line, and has to be over before its thread's next action. A free lock is taken at once, unless another thread is trying for it too, or is in the middle of a wrapped step that uses the lock or has an arrow to where it's taken. A signal isn't lost, and reaches every thread that waits for it, but a thread's second wait needs a second signal.
 
 ## What's proved and what's tested
-Given each thread's actions, the locks that they hold and the links between threads, these are proved:
-- One action counts as coming before another exactly when a chain of links and of threads' own steps leads from it to the other.
-- So no other thread comes before an action until some link has entered its thread, however low on the page it is.
-- The search for races returns exactly the pairs that touch the same object, change it in at least one, share no lock and have no such chain. It never pairs a thread with itself.
+The proofs start from each thread's actions, the arrows between steps, and the order in which the replay of the story ran those actions. For every run that ends with a verdict, these are proved:
+- Each race that's found is between two actions that touch the same object, where at least one changes it, no chain of arrows, signals and locks leads from one to the other, and they hold no lock in common. It names their own steps, their accesses and exactly the locks that they hold.
+- Every such pair of actions is found, for each object that either changes.
+- In a story with no arrows, locks, signals or waits, every conflict between two threads is a race, wherever it is on the page.
+- The locks that an action holds are those that its thread has taken and not released, and one that the action itself takes or releases.
+- An action waits only for arrows that are drawn to its step, and each of the story's arrows joins an action of its tail to one of its head.
+- The order that the chains follow has every action once, and each thread's in their own order.
 
-The rest is only tested: reading the columns, the words and the arrows, working out the links and the locks, finding impossible steps, uses after free and deadlocks, and turning the pairs into the printed report. On random stories of three threads, the impossible orders and the races are compared with a model that tries every interleaving. Random markers and comments are added to random stories, whose verdicts have to stay the same, and the actions that count among scattered `/*` and `*/` are compared with a model. Jumbled input is tried for crashes, and one story has 15,000 lines.
+The proofs stop there. A chain only runs forward in the replay's order, and choosing that order is only tested, so who took a lock first and which signals came before a wait aren't proved. These are only tested too:
+- reading the columns, the words and the arrows, leaving out locals, and choosing which of a step's actions an arrow joins
+- finding impossible steps, unforced orders, uses after free and deadlocks
+- printing the findings, and the exit code
+
+**Against a model.** Random stories of three threads have fields, frees, locals, condition waits, wrapped steps and arrows between any rows. A model tries every interleaving of each, and the command has to agree on whether the story is possible. For a possible one, it also has to agree on:
+- which pairs are numbered, which are exactly those that share no lock and could come in either order. Each race can really happen, and each handover that's blamed can be undone. A pair is left out of this if one of its steps is stuck in every timing.
+- uses after free. Each that's reported can happen as drawn, and each that has to happen is reported.
+- which threads are deadlocked, and which are still waiting.
+
+The search for other timings is bounded, as is the one through overlapping wrapped steps, and NOTES.md says what's reported beyond those bounds. The model's stories are too small to reach them.
+
+**Reading.** Random stories are retyped with tabs, bars, centered names, indents and wraps, and have to give the same steps, arrows and findings. Where a step is wrapped further than its neighbor, only a possible story's numbered pairs have to stay the same. Unknown steps that are scattered in them have to be printed whole with a `?`, and a write or a free in some 500 spellings has to be seen or marked. Random markers and comments have to leave a verdict the same, and the actions that count among scattered `/*` and `*/` are compared with a model.
+
+The printed numbers are compared with the findings, on random stories. Jumbled input is tried for crashes, and one story has 15,000 lines.
