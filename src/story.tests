@@ -345,3 +345,9 @@ test "an arrow inside a comment orders nothing" {
   expect story.arrows == [] and story.unfollowed_lines == []
   expect story.steps.map(step => step.text) == ["x = 1 /*", arrow, "*/", "r = x", "r = x"]
 }
+
+test "a story may be quoted in line comments, or in a kernel log" {
+  margin = each("// ", "# ", "[   12.345678] ")
+  text = ["reader  writer", "", "read x", "        x = 1"].map(line => margin + line).join("\n")
+  expect touched(text) == ["reader x", "reader x", "writer x"]
+}
