@@ -17,7 +17,21 @@ pub data Style {
   line_end: Text,
 }
 
-const margins: List<Text> = ["", "", "    ", "> ", " * "]
+const margins: List<Text> = [
+  "",
+  "",
+  "",
+  "    ",
+  "> ",
+  " * ",
+  "// ",
+  "    /// ",
+  "//! ",
+  "# ",
+  "> // ",
+  "[   12.345678] ",
+  "[12345.678901][  T123] ",
+]
 
 pub fn any_style(edit rng: random.Rng) -> Style {
   Style {
