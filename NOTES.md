@@ -36,6 +36,7 @@
 - A comment that runs on into the next column may close there, unless a gap sets that column's text off from it, or that column has a comment open.
 - A `/*` in a string, or after `//`, `#` or `<--`, begins no comment. A `*/` on the same line closes a comment even after a second `/*`.
 - If a story is quoted in a block comment, the last `*/` on a line of its own ends the quote, and closes no comment inside the story.
+- A `//` or a `#` is a margin if the line of names starts with it, down to the first line of text that doesn't. But in `// Thread 1    // Thread 2`, the names are comments and there's no margin.
 - Where text comes before the left arrow and the words lie under different threads' names, as in `use p <-- crash      post() --->`, they're two columns' steps and not a marker. A marker there would hide a step and an arrow.
 - Any other signal of the same name counts as one that could have ended a wait, wherever it's drawn, unless no timing lets it come in time.
 - An atomic access is treated like any other, and can race.

@@ -4,6 +4,7 @@ import ./grid { Row }
 import ./header { Header }
 import ./meaning
 import ./prose
+import ./quoting
 import ./remarks { Line }
 import ./vocabulary { Meaning }
 import ./wrapping { Passage }
@@ -44,19 +45,6 @@ fn thread_names(top: Header) -> List<Text> {
   List.filled_by(names.size, at => {
     if names.count(name => name == names[at]) == 1 { names[at] } else { "{names[at]} #{at + 1}" }
   })
-}
-
-// Blanks the margin of a quoted mail or of a block comment.
-fn without_quote_marks(take row: Row) -> Row {
-  for x in 0..row.size {
-    if row[x] == ">" or (row[x] == "*" and grid.is_blank(grid.cell(row, x + 1))) {
-      row[x] = " "
-    } else if not grid.is_blank(row[x]) {
-      break
-    }
-  }
-
-  row
 }
 
 // The lines that aren't asides have given their cells to the separated rows.
@@ -122,7 +110,7 @@ fn step_at(steps: [Step], anchor: Anchor, line_numbers: [Size]) -> Size? {
 }
 
 pub fn parse(text: Str) -> Story {
-  all_rows = text.lines().map(line => without_quote_marks(grid.row_of(line)))
+  all_rows = quoting.unquoted_rows(text)
   top = header.find(all_rows) else fail Unreadable.no_header
   var lines = remarks.lift(top, all_rows)
 

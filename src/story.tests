@@ -351,3 +351,9 @@ test "a story may be quoted in line comments, or in a kernel log" {
   text = ["reader  writer", "", "read x", "        x = 1"].map(line => margin + line).join("\n")
   expect touched(text) == ["reader x", "reader x", "writer x"]
 }
+
+test "a line comment among the steps is no margin" {
+  names = each("A         B", "// A      // B", "// A      B\nif (z)")
+  expect touched("{names}\n// y = 1\nx = 1").filter(name => not name.ends_with("z")).size == 1
+  expect touched("// A      B\n// // y = 1\n// x = 1") == ["A x"]
+}
