@@ -119,3 +119,14 @@ test "an arrow after a value leads to the next action, and one after a name is a
 test "prose isn't code" {
   expect summary(each("sees x = 0", "struct is freed", "*** DEADLOCK ***", "if it fails")) == "?"
 }
+
+test "a pointer that's followed after a call or a cast isn't passed over" {
+  expect summary(each("r = rcu_dereference(p)->x", "r = *READ_ONCE(p)")) == "read p, write r, ?"
+  expect summary("r = (int)*p") == "read int, read p, read *p, write r"
+}
+
+test "what's left over in code is pointed out" {
+  expect summary("state -> DEAD") == "read state, read *state.DEAD, ?"
+  expect summary("if (x) unlock") == "read x, read unlock, ?"
+  expect summary("x = 1 ~~~~~>") == "write x, ?"
+}
