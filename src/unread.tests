@@ -132,3 +132,47 @@ test "a change is either seen or marked ?, however it's written" {
   is_seen = accesses.any(access => access.kind is not :read and access.name.contains("w"))
   expect (text, is_seen or not understood.is_complete) == (text, true)
 }
+
+// Each of these is the pointer `w`.
+const pointers: List<Text> = [
+  "w", "(w)", "READ_ONCE(w)", "rcu_dereference(w)", "((struct item *)w)", "(w + 1)", "(x ? w : 0)",
+]
+
+// Each of these reads what a pointer P points to.
+const dereferences: List<Text> = [
+  "*P", "P->a", "P[0]", "(*P).a", "(int)*P", "(unsigned long)*P", "(s32)*P", "*(int *)P", "2 * *P",
+]
+
+const uses: List<Text> = [
+  "x = D", "if (D)", "if (x) D", "return D", "x += D + 1", "WRITE_ONCE(x, D)",
+]
+
+test "a read through a pointer is either seen or marked ?, however it's written" {
+  read = dereferences[each(0..dereferences.size)].replace("P", pointers[each(0..pointers.size)])
+  text = uses[each(0..uses.size)].replace("D", read)
+  understood = meaning.of(text)
+  accesses = understood.actions.flat_map(action => action.accesses)
+  is_seen = accesses.any(access => access.place.block == "*w")
+  expect (text, is_seen or not understood.is_complete) == (text, true)
+}
+
+const actions: List<Text> = [
+  "x = 1", "x = y", "x++", "x = p->a", "if (x)", "kfree(p)", "spin_lock(&m)", "read x", "lock m",
+]
+
+// Words, and arrows in styles that aren't followed.
+const leftovers: List<Text> = [
+  "sleeps", "unlock", "-> DEAD", "-- stale", "~~~~>", "<~~~~", "- - - >", ".....>", "⇒", "↘", "┄┄▶",
+]
+
+test "a word or an unknown arrow after an action is marked ?" {
+  (action, leftover) = (actions[each(0..actions.size)], leftovers[each(0..leftovers.size)])
+
+  // After a value or a call, an arrow leads to a result.
+  if leftover == "-> DEAD" and action is "x = 1" | "x++" | "if (x)" | "kfree(p)" | "spin_lock(&m)" {
+    return
+  }
+
+  text = "{action} {leftover}"
+  expect (text, meaning.of(text).is_complete) == (text, false)
+}
