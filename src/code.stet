@@ -4,7 +4,7 @@
 // the statement, and tells what happens to each from the tokens on either side of it.
 import ./access { Access }
 import ./reference { Reference }
-import ./tokens { is_name, is_word, token_at }
+import ./tokens { is_name, is_word, opening_bracket, token_at }
 import ./vocabulary { Action, Meaning }
 
 fn is_condition(word: Str) -> Bool {
@@ -97,10 +97,60 @@ fn Reader.read_call(edit self, start: Size, open: Size) -> Bool {
   true
 }
 
+// Whether the token at a position closes a cast, such as `(struct item *)`.
+fn Reader.closes_cast(self, at: Int) -> Bool {
+  if @token(at) != ")" { return false }
+  open = opening_bracket(@tokens[..=at]) else return false
+  inside = @tokens[open + 1..at]
+  stars = inside.find("*") else inside.size
+  (@token(open - 1) == "return" or not is_name(@token(open - 1)))
+    and stars > 0
+    and inside[..stars].all(token => is_name(token))
+    and inside[stars..].all(token => token == "*")
+}
+
+fn Reader.closes_condition(self, at: Int) -> Bool {
+  @token(at) == ")"
+    and opening_bracket(@tokens[..=at]) is some(open)
+    and @token(open - 1) is "if" | "while"
+}
+
 // Whether the operator at a position has no left side, as in `&x` but not in `y & x`.
 fn Reader.is_unary(self, at: Int) -> Bool {
   before = @token(at - 1)
-  is_keyword(before) or not (is_word(before) or before is ")" | "]")
+  is_keyword(before)
+    or not (is_word(before) or before is ")" | "]")
+    or @closes_cast(at - 1)
+    or @closes_condition(at - 1)
+}
+
+// Whether the token at a position follows a pointer that isn't a plain name, as in `f(p)->x` and
+// `*(p + 1)`.
+fn Reader.follows_expression(self, at: Size) -> Bool {
+  next = @token(at + 1)
+  match @token(at) {
+    "->" | "." => @token(at - 1) == ")" and is_name(next)
+    "[" => @token(at - 1) == ")"
+    "*" => @is_unary(at)
+      and (next is "(" | "++" | "--" or (is_name(next) and @token(at + 2) == "("))
+    else => false
+  }
+}
+
+// Whether the statement ends in a word that it has no use for, as `if (x) unlock` does, or in a
+// symbol, as an arrow of an unknown style does. An arrow that's known may lead to the next line.
+fn Reader.has_leftover(self) -> Bool {
+  at = @tokens.find_last_where(token => token is not "." | "…" | "," | ":" | "!" | "?")
+    else return false
+  (before, last) = (@token(at - 1), @token(at))
+  if not is_word(last) {
+    return not (last is ")" | "]" | "++" | "--" | "'" | "->" | "=>" or last.starts_with(`"`))
+  }
+
+  follows_value = before == "]"
+    or (before == ")" and not @closes_cast(at - 1))
+    or (before is "++" | "--" and not @is_unary(at - 1))
+  follows_value and not is_keyword(last)
 }
 
 fn Reader.read_value(edit self, value: Reference) {
@@ -152,9 +202,11 @@ fn parse_expression(tokens: [Text]) -> Meaning? {
   if not reader.has_effect { return none }
 
   // The target of an assignment such as `(*p)++` isn't a plain name.
-  if any at, token in tokens { is_assignment(token) and not reader.operators.has(at) } {
-    reader.meaning.is_complete = false
+  has_unread = any at, token in tokens {
+    (is_assignment(token) and not reader.operators.has(at)) or reader.follows_expression(at)
   }
+
+  if has_unread or reader.has_leftover() { reader.meaning.is_complete = false }
 
   reader.touch(copy reader.writes)
   reader.meaning.actions.retain(action => action.sync is not none or not action.accesses.is_empty())
@@ -193,7 +245,7 @@ pub fn parse(tokens: [Text]) -> Meaning? {
 
 // Reads a statement such as `kfree(p) (too early)`.
 fn parse_without_remark(tokens: [Text]) -> Meaning? {
-  open = try tokens.find_last_where(token => token == "(")
-  if token_at(tokens, tokens.size - 1) != ")" or is_name(token_at(tokens, open - 1)) { return none }
+  open = try opening_bracket(tokens)
+  if is_name(token_at(tokens, open - 1)) { return none }
   parse_expression(tokens[..open])
 }

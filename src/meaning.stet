@@ -73,11 +73,14 @@ fn has_action_in_label(text: Str) -> Bool {
   })
 }
 
-// In `lock m -> kfree(p)`, what's read as a field may be the next action.
-fn has_doubtful_field(statement: [Text], text: Str) -> Bool {
-  text.contains(" -> ")
-    and phrases.parse(statement) is not none
-    and any at in 1..statement.size { statement[at - 1] == "->" and tokens.is_name(statement[at]) }
+// With spaces around it, what's read as a field or a decrement may be a step, a value or a remark
+// of its own, as in `lock m -> kfree(p)`, `state -> DEAD` and `r = x -- stale`.
+fn has_doubtful_operator(statement: [Text], text: Str) -> Bool {
+  any at in 1..statement.size - 1 {
+    statement[at] is "->" | "--"
+      and tokens.is_name(statement[at + 1])
+      and text.contains(statement[at - 1..=at + 1].join(" "))
+  }
 }
 
 pub fn of(text: Str) -> Meaning {
@@ -88,7 +91,7 @@ pub fn of(text: Str) -> Meaning {
     meaning.locals.extend(part.locals)
     if not part.is_complete
         or hides_action(statement, part)
-        or has_doubtful_field(statement, text) {
+        or has_doubtful_operator(statement, text) {
       meaning.is_complete = false
     }
   }

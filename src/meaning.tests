@@ -112,7 +112,7 @@ test "a remark in brackets is pointed out if it holds an action" {
 
 test "an arrow after a value leads to the next action, and one after a name is a field" {
   expect summary("x = 1 -> kfree(p)") == "read p, free *p, write x"
-  expect summary("p -> n = 1") == "read p, write *p.n"
+  expect summary("p -> n = 1") == "read p, write *p.n, ?"
   expect summary("lock m -> kfree(p)") == "lock m->kfree, read m, read *m.kfree, ?"
 }
 
