@@ -111,3 +111,10 @@ test "a story may end in a deadlock" {
   expect found(["lock m", "lock m"]) == ["deadlock 2"]
   expect found(["lock m", "| lock m"]) == []
 }
+
+test "a write is on the side of a lock or a signal that it's written on" {
+  expect found(["lock m", "spin_unlock(&m) -> x = 1", "| lock m; x = 2"]) == ["race 2 3"]
+  expect found(["complete(&s), x = 1", "| wait s", "| r = x"]) == ["race 1 3"]
+  expect found(["| r = x", "| signal s", "if (x++) wait_for_completion(&s)"]) == ["race 1 3"]
+  expect found(["kfree(p) -> p->n = 0"]) == ["freed 1 1"]
+}
