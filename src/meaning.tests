@@ -130,3 +130,39 @@ test "what's left over in code is pointed out" {
   expect summary("if (x) unlock") == "read x, read unlock, ?"
   expect summary("x = 1 ~~~~~>") == "write x, ?"
 }
+
+// What a step does, in the order that it takes effect.
+fn timeline(text: Str) -> List<Text> {
+  var effects = List<Text>()
+  for action in of(text).actions {
+    if action.sync is some(sync) and sync is :lock(_) | :wait(_) { effects.push("{sync}") }
+    frees = action.accesses.filter(access => access.kind is :free)
+    for access in action.accesses.filter(access => access.kind is not :free) + frees {
+      effects.push("{access.kind.name} {access.name}")
+    }
+
+    if action.sync is some(sync) and sync is :unlock(_) | :signal(_) { effects.push("{sync}") }
+  }
+
+  effects
+}
+
+const clauses: List<Text> = [
+  "x = 1",
+  "n++",
+  "r = p->a",
+  "kfree(p)",
+  "p = kmalloc(8)",
+  "spin_lock(&m)",
+  "spin_unlock(&p->m)",
+  "complete(&s)",
+  "r = wait_event(s, c)",
+  "cond_wait(&s, &m)",
+  "r = complete(&s)",
+]
+
+test "two actions happen in the order that they're written, whatever is between them" {
+  (first, second) = (clauses[each(0..clauses.size)], clauses[each(0..clauses.size)])
+  text = each("{first}, {second}", "{first} => {second}", "if ({first}) {second}")
+  expect (text, timeline(text)) == (text, timeline("{first}; {second}"))
+}
