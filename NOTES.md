@@ -39,6 +39,7 @@
 - A `//` or a `#` is a margin if the line of names starts with it, down to the first line of text that doesn't. But in `// Thread 1    // Thread 2`, the names are comments and there's no margin.
 - Where text comes before the left arrow and the words lie under different threads' names, as in `use p <-- crash      post() --->`, they're two columns' steps and not a marker. A marker there would hide a step and an arrow.
 - Any other signal of the same name counts as one that could have ended a wait, wherever it's drawn, unless no timing lets it come in time.
+- The parts of a statement happen in the order that they're written, if a comma, an arrow or the end of a condition is between them. Within a part, assignments come last, so `r = unlock(m)` writes `r` without the lock.
 - An atomic access is treated like any other, and can race.
 - `read p` and `write p` touch both `p` and what it points to. `check p`, `if (p)` and `p = NULL` touch only the pointer.
 - Using a lock or a signal inside an object, as in `spin_lock(&p->lock)`, reads that object. If it's freed while a thread is blocked there, that's a use after free.

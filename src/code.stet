@@ -45,7 +45,7 @@ pub fn has_assignment(tokens: [Text]) -> Bool {
 type Reader {
   tokens: [Text],
   meaning: Meaning = Meaning { actions: [Action {}] },
-  writes: List<Access> = [],   // These happen last, once their values are known.
+  writes: List<Access> = [],   // These happen at the end of their clause.
   next_name: Size = 0,         // A call has already dealt with the names before this position.
   operators: List<Size> = [],  // where the assignments to those are
   has_effect: Bool = false,    // Mentioning a name isn't enough to make a statement an action.
@@ -55,6 +55,19 @@ fn Reader.token(self, at: Int) -> Str { token_at(@tokens, at) }
 
 fn Reader.touch(edit self, accesses: [Access]) {
   @meaning.actions[@meaning.actions.size - 1].accesses.extend(accesses)
+}
+
+// An unlock, a signal or a free takes effect after its action's other accesses, so what follows it
+// needs a new action. What the clause assigns is known only by then.
+fn Reader.end_clause(edit self) {
+  last = @meaning.actions[@meaning.actions.size - 1]
+  if last.sync is some(:unlock(_) | :signal(_))
+      or last.accesses.any(access => access.kind is :free) {
+    @meaning.actions.push(Action {})
+  }
+
+  writes = replace(edit @writes, [])
+  @touch(writes)
 }
 
 fn Reader.perform(edit self, action: Action) {
@@ -192,8 +205,11 @@ fn Reader.read_name(edit self, at: Size) {
 
 fn parse_expression(tokens: [Text]) -> Meaning? {
   if is_prose(tokens) { return none }
-  var reader = Reader { tokens }
+  var reader = Reader { tokens }, depth = 0
   for at, token in tokens {
+    if token is "(" | "[" { depth += 1 }
+    if token is ")" | "]" { depth -= 1 }
+    if depth <= 0 and (token is "," | "=>" or reader.closes_condition(at)) { reader.end_clause() }
     if token is "==" | "!=" or is_condition(token) { reader.has_effect = true }
     if at < reader.next_name or not is_name(token) or is_keyword(token) { continue }
     if token_at(tokens, at - 1) is not "->" | "." { reader.read_name(at) }
@@ -208,7 +224,7 @@ fn parse_expression(tokens: [Text]) -> Meaning? {
 
   if has_unread or reader.has_leftover() { reader.meaning.is_complete = false }
 
-  reader.touch(copy reader.writes)
+  reader.end_clause()
   reader.meaning.actions.retain(action => action.sync is not none or not action.accesses.is_empty())
   reader.meaning
 }

@@ -111,7 +111,7 @@ test "a remark in brackets is pointed out if it holds an action" {
 }
 
 test "an arrow after a value leads to the next action, and one after a name is a field" {
-  expect summary("x = 1 -> kfree(p)") == "read p, free *p, write x"
+  expect summary("x = 1 -> kfree(p)") == "write x, read p, free *p"
   expect summary("p -> n = 1") == "read p, write *p.n, ?"
   expect summary("lock m -> kfree(p)") == "lock m->kfree, read m, read *m.kfree, ?"
 }
@@ -165,4 +165,8 @@ test "two actions happen in the order that they're written, whatever is between 
   (first, second) = (clauses[each(0..clauses.size)], clauses[each(0..clauses.size)])
   text = each("{first}, {second}", "{first} => {second}", "if ({first}) {second}")
   expect (text, timeline(text)) == (text, timeline("{first}; {second}"))
+}
+
+test "a call's result is assigned after it has let go" {
+  expect timeline("r = mutex_unlock(&m)") == timeline("mutex_unlock(&m); r = 0")
 }
