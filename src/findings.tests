@@ -118,3 +118,8 @@ test "a write is on the side of a lock or a signal that it's written on" {
   expect found(["| r = x", "| signal s", "if (x++) wait_for_completion(&s)"]) == ["race 1 3"]
   expect found(["kfree(p) -> p->n = 0"]) == ["freed 1 1"]
 }
+
+test "a name that ends in an underscore doesn't swallow the next step" {
+  expect found(["delete ptr_", "ptr_ = NULL", "| if (ptr_)"]) == ["race 2 3"]
+  expect found(["r = count_", "done = 1", "| count_++"]) == ["race 1 3"]
+}
