@@ -53,3 +53,16 @@ test "separate steps stay apart" {
   expect joined(column) == column
   expect joined("write /  / x") == "write / x"
 }
+
+// Each of these is a whole step, about the name N.
+const whole_steps: List<Text> = [
+  "read N", "delete N", "wait for N", "lock N", "set x = N", "r = N", "r = p->N", "++N", "N++",
+  "N = 0", "N->n = 0", "N.lock()", "if (N)", "return N", "kfree(N);", "x = 1; unlock N",
+]
+
+test "two whole steps stay apart, however their names are spelled" {
+  name = each("a", "a_", "_a", "a__", "A_", "a1", "größe_", "数")
+  (first, second) = (whole_steps[each(0..whole_steps.size)], whole_steps[each(0..whole_steps.size)])
+  column = "{first} / {second}".replace("N", name)
+  expect joined(column) == column
+}
