@@ -20,11 +20,16 @@ fn brackets_opened(text: Str) -> Int {
   words.count(word => word is "(" | "[") - words.count(word => word is ")" | "]")
 }
 
+// Whether the last statement is an action as it stands.
+fn is_whole(text: Str) -> Bool {
+  brackets_opened(text) <= 0 and not meaning.of_statement(last_statement(text)).actions.is_empty()
+}
+
 // A name or a word is cut in two, so there's no space where the lines meet. A comment can't be, or
-// it would swallow the next line.
+// it would swallow the next line. A whole name may end in `_`, as a C++ member's does.
 fn is_cut_short(text: Str) -> Bool {
   looks_cut = text.ends_with("\\")
-    or text.ends_with("_")
+    or (text.ends_with("_") and not is_whole(text))
     or (text.ends_with("->") and not text.ends_with(" ->"))
   if not looks_cut { return false }
   last_line = text.cut_last('\n').1 else text
