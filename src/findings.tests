@@ -123,3 +123,8 @@ test "a name that ends in an underscore doesn't swallow the next step" {
   expect found(["delete ptr_", "ptr_ = NULL", "| if (ptr_)"]) == ["race 2 3"]
   expect found(["r = count_", "done = 1", "| count_++"]) == ["race 1 3"]
 }
+
+test "a step in words touches its index and its value too" {
+  expect found([each("read a[i]", "write a[i++]", "lock a[i]"), "| i++"]) == ["race 1 2"]
+  expect found([each("set X = Y", "write Y to X", "check X == Y"), "| Y = 1"]) == ["race 1 2"]
+}
