@@ -170,3 +170,29 @@ test "two actions happen in the order that they're written, whatever is between 
 test "a call's result is assigned after it has let go" {
   expect timeline("r = mutex_unlock(&m)") == timeline("mutex_unlock(&m); r = 0")
 }
+
+// A step in words about an object O and a value V, and the same step as code.
+const translations: List<(Text, Text)> = [
+  ("read O", "if (O)"),
+  ("check O == V", "O == V"),
+  ("write O", "O = 1"),
+  ("set O = V", "O = V"),
+  ("set O to V", "O = V"),
+  ("store V to O", "O = V"),
+  ("load O = V", "if (O && V)"),
+  ("free the O", "kfree(O)"),
+  ("lock O", "spin_lock(&O)"),
+  ("wait for O", "wait_for_completion(&O)"),
+]
+
+test "a step in words touches all that it does as code, or is marked ?" {
+  object = each("x", "X", "p->a", "a[i]", "a[i + p->n].b", "a[b[i]][j]", "a[n++]", "*a[f(p->n)]")
+  value = each("1", "y", "Y", "R1", "数")
+  (words, code) = translations[each(0..translations.size)]
+  [in_words, as_code] = [words, code].map(text => of(text.replace("V", value).replace("O", object)))
+    else panic("there are two")
+  seen = in_words.actions.flat_map(action => action.accesses)
+  missed =
+    as_code.actions.flat_map(action => action.accesses).filter(access => not seen.has(access))
+  expect not in_words.is_complete or (missed == [] and as_code.is_complete)
+}
