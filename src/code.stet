@@ -203,9 +203,10 @@ fn Reader.read_name(edit self, at: Size) {
   }
 }
 
-fn parse_expression(tokens: [Text]) -> Meaning? {
+// A value, such as an index, is understood even if it only mentions a name.
+fn parse_expression(tokens: [Text], is_value: Bool = false) -> Meaning? {
   if is_prose(tokens) { return none }
-  var reader = Reader { tokens }, depth = 0
+  var reader = Reader { tokens, has_effect: is_value }, depth = 0
   for at, token in tokens {
     if token is "(" | "[" { depth += 1 }
     if token is ")" | "]" { depth -= 1 }
@@ -227,6 +228,13 @@ fn parse_expression(tokens: [Text]) -> Meaning? {
   reader.end_clause()
   reader.meaning.actions.retain(action => action.sync is not none or not action.accesses.is_empty())
   reader.meaning
+}
+
+// What working out a value touches, if that's all understood and it does nothing else.
+pub fn value_accesses(tokens: [Text]) -> List<Access>? {
+  value = try parse_expression(tokens, is_value: true)
+  if not value.is_complete or value.actions.any(action => action.sync is not none) { return none }
+  value.actions.flat_map(action => action.accesses)
 }
 
 // Returns the position of the variable in a declaration such as `struct node *next = …`.

@@ -1,4 +1,6 @@
 // Reads a statement that's written in words, such as "wait for done" or "write 1 to x".
+import ./access { Access }
+import ./code
 import ./reference
 import ./tokens { closing_bracket, is_name, is_word, token_at }
 import ./vocabulary { Action, Verb }
@@ -33,12 +35,19 @@ fn is_constant(tokens: [Text]) -> Bool {
   is_word(word) and is_value and (rest.is_empty() or (rest[0] == "(" and is_remark(rest)))
 }
 
-// Where the object's name starts, after the verb and words such as "for the" or "1 to".
-fn object_start(verb: Verb, tokens: [Text]) -> Size {
-  has_value_first = tokens[0].lower_ascii() is "write" | "writes" | "store" | "stores"
+fn can_put_value_first(word: Str) -> Bool {
+  word.lower_ascii() is "write" | "writes" | "store" | "stores"
+}
+
+fn has_value_first(tokens: [Text]) -> Bool {
+  can_put_value_first(tokens[0])
     and token_at(tokens, 2) is "to" | "into"
     and is_constant(tokens[1..2])
-  var at = if has_value_first { 3 } else { 1 }
+}
+
+// Where the object's name starts, after the verb and words such as "for the" or "1 to".
+fn object_start(verb: Verb, tokens: [Text]) -> Size {
+  var at = if has_value_first(tokens) { 3 } else { 1 }
   while is_filler(verb, token_at(tokens, at)) and is_name(token_at(tokens, at + 1)) { at += 1 }
   at
 }
@@ -60,14 +69,51 @@ fn loose_lock_verb(tokens: [Text]) -> Verb? {
   }
 }
 
+// A value in capitals may be a variable, as in "set X = Y". One that's only a result isn't read.
+fn value_accesses(verb: Verb, tokens: [Text], rest: [Text]) -> List<Access>? {
+  is_operand = token_at(rest, 0) is "=" | "==" or (verb is :write and token_at(rest, 0) != "(")
+  value = if has_value_first(tokens) {
+    tokens[1]
+  } else if is_operand and rest.size > 1 {
+    rest[if rest[1] == "-" { 2 } else { 1 }]
+  } else {
+    return []
+  }
+
+  if value == value.upper_ascii() { code.value_accesses([value]) } else { [] }
+}
+
+// What's touched to work out the indexes in an object's name.
+fn index_accesses(name: [Text]) -> List<Access>? {
+  var accesses = List<Access>(), rest = name
+  while rest.find("[") is some(open) {
+    close = closing_bracket(rest, open) else panic("a name's brackets are closed")
+    accesses.append(try code.value_accesses(rest[open + 1..close]))
+    rest = rest[close + 1..]
+  }
+
+  accesses
+}
+
 pub fn parse(tokens: [Text]) -> Action? {
   verb = try (vocabulary.verb(token_at(tokens, 0)) else loose_lock_verb(tokens))
   if is_unfinished(tokens) { return none }
   if tokens.size == 1 { return vocabulary.unnamed(tokens[0]) }
-  subject = try reference.parse(tokens, object_start(verb, tokens))
-  if is_outcome(subject.name) or not is_remark(tokens[subject.end..]) { return none }
+  start = object_start(verb, tokens)
+  subject = try reference.parse(tokens, start)
+  rest = tokens[subject.end..]
+  if is_outcome(subject.name) or not is_remark(rest) { return none }
+  values = try value_accesses(verb, tokens, rest)
+
+  // In "write r to X", either of the two may be the one that's changed.
+  if can_put_value_first(tokens[0]) and token_at(rest, 0) == "to" and not values.is_empty() {
+    return none
+  }
+
+  indexes = try index_accesses(tokens[start..subject.end])
 
   // Clearing a pointer doesn't touch what it pointed to, which may have been freed.
   stores_null = verb is :write and tokens.any(token => token is "NULL" | "null")
-  (if stores_null { Verb.assign } else { verb }).applied_to(subject)
+  action = (if stores_null { Verb.assign } else { verb }).applied_to(subject)
+  Action { ..action, accesses: indexes + values + action.accesses }
 }
