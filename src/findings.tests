@@ -128,3 +128,7 @@ test "a step in words touches its index and its value too" {
   expect found([each("read a[i]", "write a[i++]", "lock a[i]"), "| i++"]) == ["race 1 2"]
   expect found([each("set X = Y", "write Y to X", "check X == Y"), "| Y = 1"]) == ["race 1 2"]
 }
+
+test "sizeof doesn't use what it measures" {
+  expect found(["kfree(p)", "p = kmalloc(sizeof(*p), GFP_KERNEL)", "p->n = 0"]) == []
+}
