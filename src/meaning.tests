@@ -196,3 +196,9 @@ test "a step in words touches all that it does as code, or is marked ?" {
     as_code.actions.flat_map(action => action.accesses).filter(access => not seen.has(access))
   expect not in_words.is_complete or (missed == [] and as_code.is_complete)
 }
+
+test "a size means no more than a number does" {
+  size = each("(*p)", " *p", "(p->a[i])", " p->a[i]", "(struct p)", "(unsigned long)", "(*f(p))")
+  text = each("p = kmalloc(S)", "n = S * k", "n = k * S + *q", "if (n > S) kfree(q)", "n = S")
+  expect summary(text.replace("S", "sizeof{size}")) == summary(text.replace("S", "8"))
+}
