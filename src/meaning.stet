@@ -1,6 +1,7 @@
 // Works out what the text of a step means.
 import ./code
 import ./phrases
+import ./reference
 import ./tokens
 import ./vocabulary { Meaning }
 
@@ -39,10 +40,27 @@ pub fn of_statement(statement: [Text]) -> Meaning {
     else Meaning { is_complete: false }
 }
 
+// Puts a number in place of each `sizeof`, which doesn't touch what it measures.
+fn without_sizes(statement: [Text]) -> List<Text> {
+  var kept = List<Text>(), at = 0
+  while at < statement.size {
+    end = if statement[at] == "sizeof" { operand_end(statement, at + 1) } else { none }
+    kept.push(if end is none { statement[at] } else { "1" })
+    at = end else at + 1
+  }
+
+  kept
+}
+
+fn operand_end(statement: [Text], start: Size) -> Size? {
+  if tokens.token_at(statement, start) != "(" { return reference.parse(statement, start)?.end }
+  (try tokens.closing_bracket(statement, start)) + 1
+}
+
 fn statements(text: Str) -> List<List<Text>> {
   tokens.split(without_labels(text))
     .split_where(token => tokens.ends_statement(token))
-    .map(statement => copy statement)
+    .map(statement => without_sizes(statement))
 }
 
 pub fn has_actions(text: Str) -> Bool {
