@@ -132,3 +132,9 @@ test "a step in words touches its index and its value too" {
 test "sizeof doesn't use what it measures" {
   expect found(["kfree(p)", "p = kmalloc(sizeof(*p), GFP_KERNEL)", "p->n = 0"]) == []
 }
+
+test "a number or a branch before a step is no part of it" {
+  expect found(["#1 x = 1", "| r = x"]) == ["race 1 2"]
+  expect found(["1) kfree(", "p)", "| use p"]).has("freed 1 3")
+  expect found(["foo()", "└── p->x", "| r = p->x"]) == []
+}

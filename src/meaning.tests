@@ -202,3 +202,8 @@ test "a size means no more than a number does" {
   text = each("p = kmalloc(S)", "n = S * k", "n = k * S + *q", "if (n > S) kfree(q)", "n = S")
   expect summary(text.replace("S", "sizeof{size}")) == summary(text.replace("S", "8"))
 }
+
+test "a remark that's a whole step is pointed out if it holds an action" {
+  expect summary(each("<--- x = 1", "<- signal s", "2. ← kfree(p)")) == "?"
+  expect summary(each("<-- crash", "# x = 1", "// x = 1")) == ""
+}
