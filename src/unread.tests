@@ -116,6 +116,8 @@ const settings: List<Text> = [
   "set x to 1 and C",
   "C (too late)",
   "1. C",
+  "#1 C",
+  "<--- C",
   "\{ C }",
   "spin_lock(&m, C)",
   "wait_event(s, C)",

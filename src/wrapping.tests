@@ -1,5 +1,5 @@
-// Takes a column's lines with a / between them, and returns its steps in the same form.
-fn joined(column: Str) -> Text {
+// Takes a column's lines with a / between them.
+fn passages(column: Str) -> List<Passage> {
   var lines = List<Passage>()
   for at, text in column.split_text(" / ") {
     if text.is_empty() { continue }
@@ -7,7 +7,12 @@ fn joined(column: Str) -> Text {
     lines.push(Passage { first_line: at, last_line: at, text, code: text, follows_gap })
   }
 
-  join(lines).map(passage => passage.text.replace("\n", " ")).join(" / ")
+  lines
+}
+
+// Returns a column's steps in the same form.
+fn joined(column: Str) -> Text {
+  join(passages(column)).map(passage => passage.text.replace("\n", " ")).join(" / ")
 }
 
 test "open brackets" {
@@ -65,4 +70,19 @@ test "two whole steps stay apart, however their names are spelled" {
   (first, second) = (whole_steps[each(0..whole_steps.size)], whole_steps[each(0..whole_steps.size)])
   column = "{first} / {second}".replace("N", name)
   expect joined(column) == column
+}
+
+const labels: List<Text> = [
+  "1.", "2)", "(3)", "t4:", "[5]", "#6", "#7:", "-", "->", "`->", "+--", "--", "`-", "|-", "\\_",
+]
+
+fn meanings(column: Str) -> List<vocabulary.Meaning> {
+  join(passages(column)).map(passage => meaning.of(passage.code))
+}
+
+test "a label leaves a step, and the step above it, as they were" {
+  step =
+    each("x = 1", "p->x", "read x", "spin_lock(&m)", "kfree( / p)", "p-> / x = 1", "wait for / s")
+  above = each("foo()", "lock m;", "y = 1")
+  expect meanings("{above} / {labels[each(0..labels.size)]} {step}") == meanings("{above} / {step}")
 }
