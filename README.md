@@ -59,7 +59,7 @@ The drawn order is impossible, with 1 race.
 A step that isn't fully understood is marked `?`, and only the part that was understood is checked.
 
 ## Writing a story
-**Columns.** A line names two or more threads, and the steps go below it, set off by two or more spaces, tabs or `|`. Prose above and below is skipped, so you can pass a whole commit message. A step may wrap onto the next line after an open bracket, an operator, a `\` or a verb. Comments and step numbers are ignored, and `;` separates actions.
+**Columns.** A line names two or more threads, and the steps go below it, set off by two or more spaces, tabs or `|`. Prose above and below is skipped, so you can pass a whole commit message. A step may wrap onto the next line after an open bracket, an operator, a `\` or a verb. Comments, step numbers and the branches of a call tree are ignored, and `;` separates actions.
 
 **Comments.** A comment runs from `/*` to the next `*/` in the same column, and hides nothing in another column. Its lines are printed, but no action or arrow inside it counts. If no `*/` comes in that column, or another `/*` comes first, it ends with its own line, as one that begins with `//` does. Its text is put in columns as any other is, so a line of it that starts under the next thread belongs to that thread. A whole story may be quoted in a mail, in a block comment, in lines of `//` or `#`, or in a kernel log with its timestamps.
 

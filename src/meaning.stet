@@ -5,11 +5,20 @@ import ./reference
 import ./tokens
 import ./vocabulary { Meaning }
 
-// Whether a word only numbers or indents a step, as "2.", "(3)", "t4:" and "->" do.
+// Whether a word is the branch of a call tree, as "+--" is. Its bar may have been taken out.
+fn is_branch(word: Str) -> Bool {
+  twig = word.trim_start_chars(ascii_set("+`'\\|"))
+  word == "\\_" or (twig.starts_with("-") and twig.trim_chars("-").is_empty())
+}
+
+// Whether a word only numbers or indents a step, as "2.", "(3)", "t4:", "#5" and "->" do.
 fn is_label(word: Str) -> Bool {
-  if word is "-" | "*" or word.trim_start_chars(ascii_set("-=+`'\\|")) is ">" | "→" { return true }
-  number = word.trim_start_chars(ascii_set("(tT")).trim_end_chars(ascii_set(".:)"))
-  number.to_u64() is not none and not word.ends_with(number)
+  if word == "*" or is_branch(word) or word.trim_start_chars(ascii_set("-=+`'\\|")) is ">" | "→" {
+    return true
+  }
+
+  number = word.trim_start_chars(ascii_set("(tT#")).trim_end_chars(ascii_set(".:)"))
+  number.to_u64() is not none and (word.starts_with("#") or not word.ends_with(number))
 }
 
 pub fn without_labels(text: Str) -> Str {
@@ -91,6 +100,15 @@ fn has_action_in_label(text: Str) -> Bool {
   })
 }
 
+// In `<-- x = 1`, there's no step for a remark to be about, so the arrow may only be too short.
+fn has_action_after_arrow(text: Str) -> Bool {
+  step = without_labels(text)
+  (step.starts_with("<") or step.starts_with("←"))
+    and tokens.split(step).is_empty()
+    and statements(step.trim_prefix("←").trim_start_chars(ascii_set("<-=")))
+      .any(statement => might_act(statement))
+}
+
 // With spaces around it, what's read as a field or a decrement may be a step, a value or a remark
 // of its own, as in `lock m -> kfree(p)`, `state -> DEAD` and `r = x -- stale`.
 fn has_doubtful_operator(statement: [Text], text: Str) -> Bool {
@@ -102,7 +120,8 @@ fn has_doubtful_operator(statement: [Text], text: Str) -> Bool {
 }
 
 pub fn of(text: Str) -> Meaning {
-  var meaning = Meaning { is_complete: not (text.has('[') and has_action_in_label(text)) }
+  skips_action = (text.has('[') and has_action_in_label(text)) or has_action_after_arrow(text)
+  var meaning = Meaning { is_complete: not skips_action }
   for statement in statements(text) {
     part = of_statement(statement)
     meaning.actions.extend(part.actions)

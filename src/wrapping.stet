@@ -16,7 +16,7 @@ pub data Passage {
 }
 
 fn brackets_opened(text: Str) -> Int {
-  words = tokens.split(text)
+  words = tokens.split(meaning.without_labels(text))
   words.count(word => word is "(" | "[") - words.count(word => word is ")" | "]")
 }
 
@@ -32,7 +32,7 @@ fn is_cut_short(text: Str) -> Bool {
     or (text.ends_with("_") and not is_whole(text))
     or (text.ends_with("->") and not text.ends_with(" ->"))
   if not looks_cut { return false }
-  last_line = text.cut_last('\n').1 else text
+  last_line = meaning.without_labels(text.cut_last('\n').1 else text)
   tokens.comments(last_line).last()?.end != last_line.size
 }
 
