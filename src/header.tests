@@ -30,3 +30,13 @@ test "the names may be written as comments" {
   expect names("It goes like this:  see\n\n/* CPU0 */  /* CPU1 */\nread x")
     == ["/* CPU0 */", "/* CPU1 */"]
 }
+
+test "a name may begin with a verb" {
+  expect names("Main thread  Signal handler\nx = 1") == ["Main thread", "Signal handler"]
+  expect names("write path  read path\n----  ----") == ["write path", "read path"]
+}
+
+test "a line of calls or a commit's field isn't taken for the header" {
+  expect names("x = 1\nprocess_input()  task_exit()") is none
+  expect names("Author:   Ann Lee\n\nreader  writer\nx = 1") == ["reader", "writer"]
+}
