@@ -40,3 +40,40 @@ test "a line of calls or a commit's field isn't taken for the header" {
   expect names("x = 1\nprocess_input()  task_exit()") is none
   expect names("Author:   Ann Lee\n\nreader  writer\nx = 1") == ["reader", "writer"]
 }
+
+const preambles: List<Text> = [
+  "",
+  "The race is:\n",
+  "commit 1234\nAuthor:     Ann Lee\nDate:   2024-01-01\n\n",
+  "It starts with\n\nx = 0\n\n",
+]
+
+const titles: List<Text> = [
+  "CPU0|CPU1",
+  "reader|writer",
+  "open()|close()",
+  "cpu_up()|cpu_down()",
+  "CPU0(reader)|CPU1(writer)",
+  "Main thread|Signal handler",
+  "write path|read path",
+  "Lock holder|Waiter",
+  "Task 1:|Task 2:",
+  "a name that's far too long to be one|B",
+]
+
+const bodies: List<Text> = [
+  "x = 1",
+  "x = 1\nprocess_input()  task_exit()",
+  "x = 1\n\ncpu_idle()  core_init(a)\nlock m  read x",
+  "x = 1\nlock m  wake thread",
+  "x = 1\n\nlock m  read x\nfoo()  bar()",
+]
+
+test "a story's own line of names is its header, or else it's refused" {
+  (preamble, title) = (preambles[each(0..preambles.size)], titles[each(0..titles.size)])
+  rule = each("", "----  ----\n")
+  body = bodies[each(0..bodies.size)]
+  found = names("{preamble}{title.replace("|", "   ")}\n{rule}{body}")?.join("|")
+  is_plain = (rule != "" or title.contains("CPU")) and not title.contains("too long")
+  expect found == title or (found is none and not is_plain)
+}
