@@ -54,5 +54,6 @@
 - Code that ends in a spare word or symbol, as `if (x) unlock` and `x = 1 ~~~>` do, is marked `?`.
 - Closing prose begins after a blank line, in the first column, with five or more plain words, and has no action in or below it. A step of the first thread that looks just like that is left out without a `?`.
 - Below centered names, a column is found by its actions and by text that comes first on its line. Other text to the left of those may be read as part of the previous column's step.
+- A name has at most five words. Names that read as actions, as "write path" does, need an underline, or a word such as "thread" or "CPU" among them. Below an action in the prose, names need an underline unless each sounds like a thread, which a call doesn't.
 - A column named "Time" may hold any labels.
 - Input is refused if it isn't UTF-8, has no line of thread names, has no action that's understood, or repeats its line of names to start a second story.

@@ -31,16 +31,35 @@ pub fn at_row(rows: [Row], row: Size) -> Header {
   Header { row, names, bars }
 }
 
+fn is_short(text: Str) -> Bool { text.words().count() <= max_name_words }
+
 fn could_name_thread(text: Str) -> Bool {
-  text.words().count() <= max_name_words
-    and not text.ends_with(".")
-    and not meaning.has_actions(text)
+  is_short(text) and not text.ends_with(".") and not meaning.has_actions(text)
+}
+
+// A name such as "Signal handler" or "write path" reads as an action too.
+fn is_plain_title(text: Str) -> Bool {
+  is_short(text) and text.trim_suffix(":").bytes.all(c => c.is_letter() or c.is_digit() or c == ' ')
+}
+
+// A call such as `process_input()` is more likely to be a step.
+fn mentions_thread(text: Str) -> Bool {
+  lower = text.lower_ascii()
+  is_call = lower.find('(') is some(open) and open > 0 and lower[open - 1].is_letter()
+  not is_call and ["cpu", "thread", "task", "process", "core"].any(word => lower.contains(word))
 }
 
 fn sounds_like_thread(text: Str) -> Bool {
-  lower = text.lower_ascii()
-  ["cpu", "thread", "task", "process", "core"].any(word => lower.contains(word))
-    or lower.trim_end_chars(ascii_set("0123456789:")).size == 1
+  mentions_thread(text) or text.trim_end_chars(ascii_set("0123456789:")).size == 1
+}
+
+// Whether a line is a field and its value, as "Author:  Ann Lee" is.
+fn Header.is_field(self) -> Bool {
+  @names.size == 2 and @names[0].text.ends_with(":") and not @names[1].text.ends_with(":")
+}
+
+fn Header.starts_paragraph(self, rows: [Row]) -> Bool {
+  @row == 0 or rows[@row - 1].all(grid.is_blank)
 }
 
 fn Header.is_underlined(self, rows: [Row]) -> Bool {
@@ -50,9 +69,18 @@ fn Header.is_underlined(self, rows: [Row]) -> Bool {
 
 // Whether a line has a comment or a marker on it, and is in the middle of a paragraph.
 fn Header.is_remark(self, rows: [Row]) -> Bool {
-  @row > 0
-    and not rows[@row - 1].all(grid.is_blank)
+  not @starts_paragraph(rows)
     and @names.any(name => ["/*", "<-", "<=", "←"].any(mark => name.text.starts_with(mark)))
+}
+
+// Whether a line names the threads, though it could be read as steps. `is_first` is set if nothing
+// above it looks like a part of a story.
+fn Header.names_with_verbs(self, rows: [Row], is_first: Bool) -> Bool {
+  could_be_names = @names.size >= 2
+    and @names.all(name => could_name_thread(name.text) or is_plain_title(name.text))
+  if not could_be_names { return false }
+  if @is_underlined(rows) { return is_first or @starts_paragraph(rows) }
+  is_first and @names.any(name => mentions_thread(name.text))
 }
 
 // A line that's plainly a header is preferred. Any other is accepted only if it's above every
@@ -61,14 +89,16 @@ pub fn find(rows: [Row]) -> Header? {
   var fallback: Header? = none, has_seen_action = false
   for row in 0..rows.size {
     header = at_row(rows, row)
+    is_first = fallback is none and not has_seen_action
     if header.names.size >= 2 and header.names.all(name => could_name_thread(name.text)) {
       if fallback is not none and header.is_remark(rows) { continue }
       if header.is_underlined(rows) or header.names.all(name => sounds_like_thread(name.text)) {
         return header
       }
 
-      if fallback is none and not has_seen_action { fallback = header }
+      if is_first and not header.is_field() { fallback = header }
     } else if header.names.any(name => meaning.has_actions(name.text)) {
+      if header.names_with_verbs(rows, is_first) { return header }
       if fallback is not none { return fallback }
       has_seen_action = true
     }
