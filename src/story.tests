@@ -357,3 +357,13 @@ test "a line comment among the steps is no margin" {
   expect touched("{names}\n// y = 1\nx = 1").filter(name => not name.ends_with("z")).size == 1
   expect touched("// A      B\n// // y = 1\n// x = 1") == ["A x"]
 }
+
+test "a last step in words isn't dropped as prose" {
+  text = "A                                   B\nread x\n\nfrees the buffer and then returns"
+  expect touched(text) == ["A x", "A x", "?"]
+}
+
+test "the end of a sentence in the closing prose isn't an action" {
+  expect steps("A       B\nread x\n\nFix this by reading the value before we\nrelease it.")
+    == ["A2 read x"]
+}
