@@ -367,3 +367,21 @@ test "the end of a sentence in the closing prose isn't an action" {
   expect steps("A       B\nread x\n\nFix this by reading the value before we\nrelease it.")
     == ["A2 read x"]
 }
+
+const closings: List<Text> = [
+  "Fix this by making the worker take a reference before we release it.",
+  "The timer can fire at any time after that, so only the owner may free it.",
+  "So make sure that the flag is checked before the call to kfree(p).",
+  "It is safe because nobody else has a way to get at dev->buf.",
+]
+
+test "closing prose is left out, wherever its lines are broken" {
+  width = each(40..=72)
+  var lines: List<Text> = [""]
+  for word in closings[each(0..closings.size)].words() {
+    if lines[lines.size - 1].size + word.size > width { lines.push("") }
+    lines[lines.size - 1] += "{word} "
+  }
+
+  expect steps("A               B\nread x\n\n{lines.join("\n")}\n\nFixes: 123") == ["A2 read x"]
+}

@@ -37,10 +37,6 @@ test "a step that isn't understood is printed with a ?, in its own column" (seed
     for thread, edit step in row {
       if not step.is_empty() or rng.below(4) > 0 { continue }
       stranger = pick(edit rng, strangers)
-
-      // By README.md, a sentence in the first column with no action below it may be closing prose.
-      is_last = model.moves.all(move => move.row < y)
-      if thread == 0 and is_last and stranger.starts_with("then") { continue }
       name = "odd{threads.size}_name"
       threads[name] = thread
       step = stranger.replace("N", name)
