@@ -52,7 +52,7 @@
 - A step that's only a remark after an arrow is marked `?` if it holds an action, as `<-- x = 1` does.
 - An assignment whose target isn't a plain name, as in `(*p)++`, is marked `?`. So are `*p++`, a read through anything but a plain name, as in `f(p)->x`, and a `->` or a `--` with spaces around it before a name, as in `state -> DEAD`.
 - Code that ends in a spare word or symbol, as `if (x) unlock` and `x = 1 ~~~>` do, is marked `?`.
-- Closing prose begins after a blank line, in the first column, with five or more plain words, and has no action in or below it. A step of the first thread that looks just like that is left out without a `?`.
+- Closing prose begins after a blank line, in the first column, with five or more plain words. That line runs on below the second thread's name, or its paragraph has a line that ends in a full stop. There's no action in or below it, apart from a sentence's last line, such as "release it."
 - Below centered names, a column is found by its actions and by text that comes first on its line. Other text to the left of those may be read as part of the previous column's step.
 - A name has at most five words. Names that read as actions, as "write path" does, need an underline, or a word such as "thread" or "CPU" among them. Below an action in the prose, names need an underline unless each sounds like a thread, which a call doesn't.
 - A column named "Time" may hold any labels.

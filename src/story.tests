@@ -360,7 +360,7 @@ test "a line comment among the steps is no margin" {
 
 test "a last step in words isn't dropped as prose" {
   text = "A                                   B\nread x\n\nfrees the buffer and then returns"
-  expect touched(text) == ["A x", "A x", "?"]
+  expect touched(text + each("", "\n...")) == ["A x", "A x", "?"]
 }
 
 test "the end of a sentence in the closing prose isn't an action" {
