@@ -86,3 +86,10 @@ test "a label leaves a step, and the step above it, as they were" {
   above = each("foo()", "lock m;", "y = 1")
   expect meanings("{above} / {labels[each(0..labels.size)]} {step}") == meanings("{above} / {step}")
 }
+
+test "a lock that has no name doesn't take one from the next step" {
+  column = each("lock / x++ / unlock / return", "lock / sleep / unlock")
+  expect joined(column) == column
+}
+
+test "an assignment may wrap after a minus" { expect joined("x = y - / z") == "x = y - z" }
