@@ -93,3 +93,16 @@ test "a lock that has no name doesn't take one from the next step" {
 }
 
 test "an assignment may wrap after a minus" { expect joined("x = y - / z") == "x = y - z" }
+
+test "a step of one word may go anywhere among locks that have no names" {
+  var lines: List<Text> = ["lock", "x++", "unlock", "Lock", "unlock"]
+  lines.insert(each(0..=5), each("sleep", "return", "done", "p->x", "schedule()"))
+  column = lines.join(" / ")
+  expect joined(column) == column
+}
+
+test "an assignment may wrap after any of its operators" {
+  operator = each("+", "-", "*", "/", "%", "&", "^", "<<", ">>", "<", ">", "==", "!=", "&&", "||")
+  left = each("y", "1", "f(y)", "a[i]")
+  expect meanings("x = {left}{operator} / z") == meanings("x = {left}{operator} z")
+}
