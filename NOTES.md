@@ -26,7 +26,7 @@
 - A step that isn't understood doesn't show that a blocked thread has gone on, unless an arrow starts or ends at it.
 - A thread that's still blocked when the story ends is mentioned, but isn't numbered unless it's in a deadlock.
 - Locks aren't recursive. Try-locks, reader-writer locks, semaphores, RCU and barriers aren't in the vocabulary.
-- `lock` and `unlock` with no name mean one lock, called "lock".
+- `lock` and `unlock` with no name mean one lock, called "lock". A lone word on the next line is taken for the name, unless another `lock` or `unlock` in that column has none.
 - An arrow into a wait ends it by itself only if the story never sends that signal.
 - An arrow into a condition wait ends at its wait, and one out of it leaves as soon as the lock is let go. An arrow out of any other lock or wait shows that the thread has got past it.
 - A name may be cut after a `_`, as in `spin_` and `lock(&m)`, unless the step is already an action there, as `delete ptr_` is.

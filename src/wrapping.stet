@@ -40,6 +40,20 @@ fn is_binary_operator(token: Str) -> Bool {
   token is "+" | "&&" | "||" or (token.ends_with("=") and token != "==")
 }
 
+// These also turn up in drawings and remarks, so they count only after a value in an assignment.
+fn awaits_operand(statement: [Text]) -> Bool {
+  last = token_at(statement, statement.size - 1)
+  is_shift = last is "<" | ">" and token_at(statement, statement.size - 2) == last
+  value = token_at(statement, statement.size - if is_shift { 3 } else { 2 })
+  last is "-" | "*" | "/" | "%" | "&" | "^" | "<" | ">" | "=="
+    and (tokens.is_word(value) or value is ")" | "]")
+    and statement.any(token => token.ends_with("=") and token != "==")
+}
+
+fn is_unnamed_lock(statement: [Text]) -> Bool {
+  statement is [word] and vocabulary.unnamed(word) is not none
+}
+
 fn last_statement(text: Str) -> List<Text> {
   all = tokens.split(meaning.without_labels(text))
   copy all[(all.find_last_where(token => ends_statement(token)) else -1) + 1..]
@@ -81,7 +95,7 @@ fn uncut(lines: [Passage]) -> Text {
 }
 
 // Only the two statements that meet at the line break have a say.
-fn continues(above_text: Str, rest: [Passage]) -> Bool {
+fn continues(above_text: Str, rest: [Passage], locks_need_names: Bool) -> Bool {
   if is_cut_short(above_text) { return true }
   lower = tokens.split(meaning.without_labels(uncut(rest)))
   above = last_statement(above_text)
@@ -90,10 +104,11 @@ fn continues(above_text: Str, rest: [Passage]) -> Bool {
   first = token_at(below, 0)
   starts_with_field = first is "->" | "." and is_name(token_at(below, 1)) and not below.has("(")
   is_binary_operator(last)
+    or awaits_operand(above)
     or is_binary_operator(first)
     or (is_name(last) and starts_with_field)
     or (above.size == 1 and first == "(" and vocabulary.function(last) is not none)
-    or completes_phrase(above, below)
+    or ((locks_need_names or not is_unnamed_lock(above)) and completes_phrase(above, below))
 }
 
 fn add_line(edit text: Text, below: Str) {
@@ -122,9 +137,9 @@ fn closing_line(lines: [Passage], opened: [Int], start: Size) -> Size {
   start
 }
 
-// Takes the lines of one column. A line that's only a remark has no say in what's joined, and
-// stands alone unless a step is wrapped around it.
-pub fn join(lines: [Passage]) -> List<Passage> {
+// A line that's only a remark has no say in what's joined, and stands alone unless a step is
+// wrapped around it.
+fn join_lines(lines: [Passage], locks_need_names: Bool) -> List<Passage> {
   opened = lines.map(line => brackets_opened(line.code))
   var passages = List<Passage>(), bracketed_to = -1, first_remark = 0
   for at, line in lines {
@@ -134,7 +149,7 @@ pub fn join(lines: [Passage]) -> List<Passage> {
     remarks = lines[first_remark..at]
     if edit passages.last() is some(above)
         and not lines[first_remark..=at].any(other => other.follows_gap)
-        and (is_bracketed or continues(above.code, lines[at..])) {
+        and (is_bracketed or continues(above.code, lines[at..], locks_need_names)) {
       above.append(remarks, line)
     } else {
       passages.extend(remarks)
@@ -145,4 +160,12 @@ pub fn join(lines: [Passage]) -> List<Passage> {
   }
 
   passages + lines[first_remark..]
+}
+
+// Takes the lines of one column. The word below a bare "lock" is its name, unless the column shows
+// elsewhere that its lock has none.
+pub fn join(lines: [Passage]) -> List<Passage> {
+  passages = join_lines(lines, locks_need_names: true)
+  if not passages.any(passage => is_unnamed_lock(last_statement(passage.code))) { return passages }
+  join_lines(lines, locks_need_names: false)
 }
