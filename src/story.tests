@@ -385,3 +385,12 @@ test "closing prose is left out, wherever its lines are broken" {
 
   expect steps("A               B\nread x\n\n{lines.join("\n")}\n\nFixes: 123") == ["A2 read x"]
 }
+
+test "an arrow may have a label of several words, or a double line" {
+  text = each(
+    "A                           B\nwrite x ---- send IPI ----> read x",
+    "A                           B\nread x <---- send IPI ----- write x",
+    "A                           B\nwrite x ══════════════════> read x",
+  )
+  expect links(text) == ["write x > read x"]
+}
