@@ -47,3 +47,29 @@ test "an arrow may be crossed right after it bends" {
 }
 
 test "a loop ends" { expect traced("+--+--> b\n|  |\n+--+").size == 1 }
+
+test "a label of any length leaves an arrow's ends where they are" {
+  label = each("IPI", "send IPI", "is woken by irq 7", "唤醒 it")
+  shaft = "-".repeat(each(2, 3, 9))
+  line = "{shaft} {label} {shaft}"
+  plain = "-".repeat(grid.row_of(line).size)
+  template = each("a L> b", "a <L b", "a --+\n    +L> b")
+  expect traced(template.replace("L", line)) == traced(template.replace("L", plain))
+}
+
+test "an action isn't a label" { expect traced("a --- free p ---> b") == ["0:13 > 0:16"] }
+
+// Each has a level and an upright stroke, and then the four corners.
+const pens: List<Text> = ["─│┐└┌┘", "━┃┓┗┏┛", "─│╮╰╭╯", "═║╗╚╔╝"]
+
+test "each kind of box-drawing line makes the same arrows" {
+  pen = pens[each(0..pens.size)].char_list()
+  plain = each("a ----> b", "a --1\n    |\n    2--> b", "    3-- b\n    |\na <-4")
+  var drawn = copy plain, corners = copy plain
+  for at, mark in ["-", "|", "1", "2", "3", "4"] {
+    drawn = drawn.replace(mark, "{pen[at]}")
+    if at >= 2 { corners = corners.replace(mark, "+") }
+  }
+
+  expect traced(drawn) == traced(corners) and traced(drawn).size == 1
+}
