@@ -30,6 +30,7 @@
 - An arrow into a wait ends it by itself only if the story never sends that signal.
 - An arrow into a condition wait ends at its wait, and one out of it leaves as soon as the lock is let go. An arrow out of any other lock or wait shows that the thread has got past it.
 - A name may be cut after a `_`, as in `spin_` and `lock(&m)`, unless the step is already an action there, as `delete ptr_` is.
+- An arrow's label is plain words. Several words that make an action, as in `--- free p --->`, aren't a label, and the arrow starts beside them.
 - An arrow with two heads, or with no step at one end, orders nothing and is listed as not followed.
 - A line that holds only markers and closed comments is read as if it weren't there, so it doesn't cut a wrapped step or a bent arrow. A step that's wrapped around it is printed with it.
 - A marker is never the end of an arrow. An arrow passes over a line that's only a comment, even one that begins with `//`, unless its end is drawn on that line.

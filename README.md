@@ -78,7 +78,7 @@ A word can be written as a call too, as in `free(p)`, and endings such as `_irqs
 
 **Objects** are the same if they're spelled the same, and `free p` covers `p->x`. Every name is shared, unless its column declares it by `local tmp` or `int tmp = …`.
 
-**Arrows** say that one step is forced to come before another. Draw one from a column into another, as `--->` or `<---`. It may bend at a `+`, slope by `\` or `/`, or use box-drawing characters. An end with no step beside it means the last step above the tail, or the first below the head. It may have a label, as in `--- IPI --->`. An arrow that's followed by text in its own column, as in `<-- crash`, is a remark. But a lone arrow with nothing after it, as in `x = 1 -->`, leads to the next column, however short it is.
+**Arrows** say that one step is forced to come before another. Draw one from a column into another, as `--->` or `<---`. It may bend at a `+`, slope by `\` or `/`, or use box-drawing characters. An end with no step beside it means the last step above the tail, or the first below the head. It may have a label, as in `--- send IPI --->`. An arrow that's followed by text in its own column, as in `<-- crash`, is a remark. But a lone arrow with nothing after it, as in `x = 1 -->`, leads to the next column, however short it is.
 
 **Markers.** Words between two arrows on one line that point away from them, as in `<-- preempted -->`, are a remark, however wide it is and whichever style of arrow it uses. It orders nothing, and is printed whole in the column where it begins. If the words hold an action that's understood, as in `<--- signal s --->`, they're a step with two arrows.
 

@@ -14,8 +14,9 @@ const tab_width = 8
 
 table plain_char(c: Char) -> Char? {
   '─' or '━' or '—' => '-'
-  '│' or '┃'        => '|'
+  '│' or '┃' or '║' => '|'
   '┌' or '┐' or '└' or '┘' or '├' or '┤' or '┬' or '┴' or '┼' or '╭' or '╮' or '╰' or '╯' => '+'
+  '┏' or '┓' or '┗' or '┛' or '╔' or '╗' or '╚' or '╝' => '+'
   '▶' or '►' or '⟶' => '→'
   '◀' or '◄' or '⟵' => '←'
   '\u{a0}'          => ' '

@@ -1,5 +1,6 @@
 // Follows the arrows that are drawn on a grid, from each head back to its tail.
 import ./grid { Row, cell_at, is_background, is_blank }
+import ./meaning
 import ./tokens { is_word }
 
 pub data Point { y: Int, x: Int }
@@ -37,7 +38,10 @@ fn Direction.is_drawn_by(self, cell: Str) -> Bool { cell == @stroke or (@dy == 0
 
 type Canvas { rows: [Row] }
 
-fn Canvas.at(self, point: Point) -> Str { cell_at(@rows, point.y, point.x) }
+fn Canvas.at(self, point: Point) -> Str {
+  cell = cell_at(@rows, point.y, point.x)
+  if cell == "═" { "-" } else { cell }
+}
 
 fn Canvas.beside(self, point: Point) -> [Str; 2] {
   [@at(point.moved(:left)), @at(point.moved(:right))]
@@ -68,23 +72,28 @@ fn Canvas.connects(self, from: Point, heading: Direction, turn: Direction) -> Bo
   turn.is_drawn_by(@at(to)) or is_crossing or @is_corner(to) or @is_slope(to)
 }
 
-// Returns the width of a word that's set into the line, as in `--IPI-->` or `-- IPI -->`.
+// Returns the width of the words that are set into the line, as in `--IPI-->` or `-- send IPI -->`.
 fn Canvas.label_width(self, from: Point, heading: Direction) -> Int? {
   if heading.dy != 0 or @at(from) != "-" { return none }
-  padding = if @at(from.moved(heading)) == " " { 1 } else { 0 }
-  var width = padding
-  while is_word(@at(from.moved(heading, width + 1))) { width += 1 }
-  if width == padding or (padding == 1 and @at(from.moved(heading, width + 1)) != " ") {
-    return none
+  is_padded = @at(from.moved(heading)) == " "
+  var cells = List<Text>()
+  loop {
+    cell = @at(from.moved(heading, cells.size + 1))
+    is_space = is_padded and cell == " " and cells.last() != " "
+    if not (is_space or is_word(cell) or cell == "") { break }
+    cells.push(cell)
   }
 
-  width += padding
+  label = (if heading is :left { cells.reversed() } else { cells }).join("")
+  if label.is_blank() or (is_padded and cells.last() != " ") { return none }
+  if label.trim().has(' ') and meaning.has_actions(label) { return none }
 
-  // In `<-- b -->`, b is a step with two arrows.
+  // In `<-- b -->`, b is a step with two arrows. In `n-- if last -->`, n is counted down.
   var dashes = 0
-  while @at(from.moved(heading, width + dashes + 1)) == "-" { dashes += 1 }
-  ends_in_head = @at(from.moved(heading, width + dashes + 1)) is "<" | ">"
-  if dashes >= 2 and not (padding == 1 and ends_in_head) { width } else { none }
+  while @at(from.moved(heading, cells.size + dashes + 1)) == "-" { dashes += 1 }
+  beyond = @at(from.moved(heading, cells.size + dashes + 1))
+  is_step = is_padded and (beyond is "<" | ">" or (dashes == 2 and is_word(beyond)))
+  if dashes >= 2 and not is_step { cells.size } else { none }
 }
 
 // Going straight across comes first. A line that's going up or down turns at its first corner,

@@ -57,7 +57,9 @@ test "a label of any length leaves an arrow's ends where they are" {
   expect traced(template.replace("L", line)) == traced(template.replace("L", plain))
 }
 
-test "an action isn't a label" { expect traced("a --- free p ---> b") == ["0:13 > 0:16"] }
+test "an action isn't a label" {
+  expect traced(each("a --- free p ---> b", "n-- if empty ---> b")) == ["0:13 > 0:16"]
+}
 
 // Each has a level and an upright stroke, and then the four corners.
 const pens: List<Text> = ["─│┐└┌┘", "━┃┓┗┏┛", "─│╮╰╭╯", "═║╗╚╔╝"]
