@@ -5,7 +5,7 @@ set -eu
 # Checks the story in the file `story`, and compares its exit code and its last line.
 expect_verdict() {
   code=0
-  "$PROGRAM" story > out || code=$?
+  timeout 60 "$PROGRAM" story > out || code=$?
   if [ "$code" != "$1" ] || [ "$(tail -n 1 out)" != "$2" ]; then
     echo "expected $1 and '$2', but got $code and '$(tail -n 1 out)'"
     exit 1
@@ -70,3 +70,14 @@ awk 'BEGIN {
   print "/* so */"
 }' > story
 expect_verdict 1 'The drawn order is possible, with 1 race.'
+
+# Twenty philosophers reach for their forks on one line, and then wait for a signal that never comes.
+awk 'BEGIN {
+  for (i = 0; i < 20; i++) printf "%-60s", "T" i; print ""
+  for (i = 0; i < 20; i++) {
+    left = "m" i; right = "m" (i + 1) % 20
+    printf "%-60s", "lock " left "; lock " right "; wait s; unlock " left "; unlock " right
+  }
+  print ""
+}' > story
+expect_verdict 1 'The drawn order is impossible, with no races.'
