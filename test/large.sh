@@ -71,13 +71,16 @@ awk 'BEGIN {
 }' > story
 expect_verdict 1 'The drawn order is possible, with 1 race.'
 
-# Twenty philosophers reach for their forks on one line, and then wait for a signal that never comes.
-awk 'BEGIN {
-  for (i = 0; i < 20; i++) printf "%-60s", "T" i; print ""
-  for (i = 0; i < 20; i++) {
-    left = "m" i; right = "m" (i + 1) % 20
-    printf "%-60s", "lock " left "; lock " right "; wait s; unlock " left "; unlock " right
-  }
-  print ""
-}' > story
-expect_verdict 1 'The drawn order is impossible, with no races.'
+# Twenty threads each take two locks on one line, and then wait for a signal that never comes. The
+# second lock is a neighbor's, as for the dining philosophers, or one that's further off.
+for distance in 1 2 7 10; do
+  awk -v distance=$distance 'BEGIN {
+    for (i = 0; i < 20; i++) printf "%-60s", "T" i; print ""
+    for (i = 0; i < 20; i++) {
+      left = "m" i; right = "m" (i + distance) % 20
+      printf "%-60s", "lock " left "; lock " right "; wait s; unlock " left "; unlock " right
+    }
+    print ""
+  }' > story
+  expect_verdict 1 'The drawn order is impossible, with no races.'
+done
