@@ -19,7 +19,7 @@
 - Accesses that are ordered only by who took a lock first, or by one of several signals, aren't called a race. They're numbered as "not forced", and give exit code 1. That includes two that can never overlap, but could come in either order.
 - The search of other timings stops after about a tenth of a second's work, which takes a dozen or so threads that contend for a lock, or hundreds of steps. An order that it hasn't settled is numbered as "not forced", and so is one whose later step no timing reaches.
 - A lock or a wait begins on its line and lasts as long as it has to. So the impossible step is the thread's next action, if that's drawn too early.
-- Where a dozen or more threads take locks inside wrapped steps that overlap, only some of their orders are tried before the story is called impossible.
+- Where ten or so threads contend for locks on one line, or inside wrapped steps that overlap, only some of their orders are tried before the story is called impossible.
 - A story is taken to be complete. Releasing a lock that wasn't taken, or getting past a wait that nothing signals, is impossible.
 - Two accesses under the same lock are protected, even in a story that's impossible.
 - An impossible step is then treated as if it had happened, so later steps aren't blamed for it. The arrow or signal that it was waiting for still orders it.

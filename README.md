@@ -103,7 +103,7 @@ The proofs stop there. A chain only runs forward in the replay's order, and choo
 - uses after free. Each that's reported can happen as drawn, and each that has to happen is reported.
 - which threads are deadlocked, and which are still waiting.
 
-The search for other timings is bounded, as is the one through overlapping wrapped steps, and NOTES.md says what's reported beyond those bounds. The model's stories are too small to reach them.
+The search for other timings is bounded, as is the one through the steps of a line or of overlapping wraps, and NOTES.md says what's reported beyond those bounds. The model's stories are too small to reach them.
 
 **Reading.** Random stories are retyped with tabs, bars, centered names, indents and wraps, and have to give the same steps, arrows and findings. Where a step is wrapped further than its neighbor, only a possible story's numbered pairs have to stay the same. Unknown steps that are scattered in them have to be printed whole with a `?`, and a write or a free in some 500 spellings has to be seen or marked. Random markers and comments have to leave a verdict the same, and the actions that count among scattered `/*` and `*/` are compared with a model.
 

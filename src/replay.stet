@@ -89,25 +89,29 @@ fn contenders(state: Progress, line: Size) -> List<Size> {
   found.sorted_by(thread => state.is_due(thread, line))
 }
 
-// Searches for an order of the line's events that leaves no thread behind. If there's none, it
-// returns the attempt that got furthest.
+// Ten or so threads that take locks side by side may have more orders than this.
+const most_detours = 5000
+
+// Searches for an order of the line's events that leaves no thread behind. If it finds none, it
+// returns the attempt that got furthest, which has no move left.
 fn best_attempt(take start: Progress, line: Size) -> Progress {
-  var best = start, untried: List<Progress> = [start], seen = Set<List<Size>>()
-  while untried.pop() is some(popped) {
+  var best: Progress? = none, untried: List<Progress> = [start], seen = Set<List<Size>>()
+  while (best is none or seen.size < most_detours) and untried.pop() is some(popped) {
     var state = popped
     run_freely(edit state, line)
     if state.first_thread(thread => state.is_due(thread, line)) is none { return state }
     if not seen.add(state.cursors) { continue }
-    for thread in contenders(state, line) {
+    movers = contenders(state, line)
+    for thread in movers {
       var branch = state
       branch.advance(thread)
       untried.push(branch)
     }
 
-    if state.moves.size > best.moves.size { best = state }
+    if movers.is_empty() and state.moves.size > (best?.moves.size else -1) { best = state }
   }
 
-  best
+  best else panic("every attempt comes to an end")
 }
 
 // Follows who waits for whom, to the thread at the root of the trouble or to one on a cycle.
@@ -172,9 +176,6 @@ fn take_uncontested_locks(edit state: Progress, line: Size) {
     if rival is none { state.advance(thread) }
   }
 }
-
-// A dozen threads whose wrapped steps take locks side by side have more orders than this.
-const most_detours = 5000
 
 // Searches for an order that keeps to all of these lines. A wrapped step may have to take its locks
 // on an earlier line than it's due, which finishing one line at a time would miss.
