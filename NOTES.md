@@ -51,7 +51,7 @@
 - Tabs stop every 8 positions. Text that runs on into the next column stays in the one where it began.
 - Text in brackets after an action, as in `free p (too early)` or `[1]`, is a remark. If it holds an action of its own, the step is marked `?`, unless it only gives a value, as in `read x (x == 0)`.
 - A step that's only a remark after an arrow is marked `?` if it holds an action, as `<-- x = 1` does.
-- An assignment whose target isn't a plain name, as in `(*p)++`, is marked `?`. So are `*p++`, a read through anything but a plain name, as in `f(p)->x`, and a `->` or a `--` with spaces around it before a name, as in `state -> DEAD`.
+- An assignment whose target isn't a plain name, as in `(*p)++`, is marked `?`. So are `*p++`, a read through anything but a plain name, as in `f(p)->x`, and a field or a decrement with spaces around its `->` or `--`, as in `state -> DEAD`.
 - Code that ends in a spare word or symbol, as `if (x) unlock` and `x = 1 ~~~>` do, is marked `?`.
 - Closing prose begins after a blank line, in the first column, with five or more plain words. That line runs on below the second thread's name, or its paragraph has a line that ends in a full stop. There's no action in or below it, apart from a sentence's last line, such as "release it."
 - Below centered names, a column is found by its actions and by text that comes first on its line. Other text to the left of those may be read as part of the previous column's step.

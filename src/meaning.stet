@@ -109,13 +109,14 @@ fn has_action_after_arrow(text: Str) -> Bool {
       .any(statement => might_act(statement))
 }
 
-// With spaces around it, what's read as a field or a decrement may be a step, a value or a remark
-// of its own, as in `lock m -> kfree(p)`, `state -> DEAD` and `r = x -- stale`.
+// With spaces around it, what's read as a field or a decrement may lead to another step, a value or
+// a remark, as in `lock m -> kfree(p)`, `state -> DEAD` and `r = x -- stale`.
 fn has_doubtful_operator(statement: [Text], text: Str) -> Bool {
-  any at in 1..statement.size - 1 {
+  any at in 1..statement.size {
+    next = tokens.token_at(statement, at + 1)
     statement[at] is "->" | "--"
-      and tokens.is_name(statement[at + 1])
-      and text.contains(statement[at - 1..=at + 1].join(" "))
+      and (tokens.is_name(next) or (next == "" and statement[at] == "--"))
+      and text.contains("{statement[at - 1]} {statement[at]} {next}".trim_end())
   }
 }
 

@@ -207,3 +207,8 @@ test "a remark that's a whole step is pointed out if it holds an action" {
   expect summary(each("<--- x = 1", "<- signal s", "2. ← kfree(p)")) == "?"
   expect summary(each("<-- crash", "# x = 1", "// x = 1")) == ""
 }
+
+test "a word between dashes isn't passed as a decrement" {
+  expect not of(each("-- preempted --", "preempted --", "r = x --")).is_complete
+  expect summary(each("x--", "-- x--", "--x")) == "write x"
+}
