@@ -138,3 +138,5 @@ test "a number or a branch before a step is no part of it" {
   expect found(["1) kfree(", "p)", "| use p"]).has("freed 1 3")
   expect found(["foo()", "└── p->x", "| r = p->x"]) == []
 }
+
+test "a character in quotes isn't a name" { expect found(["c = 'x'", "| x = 1"]) == [] }
