@@ -212,3 +212,9 @@ test "a word between dashes isn't passed as a decrement" {
   expect not of(each("-- preempted --", "preempted --", "r = x --")).is_complete
   expect summary(each("x--", "-- x--", "--x")) == "write x"
 }
+
+test "a character means no more than a number does" {
+  character = each("x", "_", "数", ";", "(", "\"", "=", " ", "#", "\\n", "\\'", "\\\\")
+  text = each("c = C", "if (c == C) kfree(p)", "c = C; x++", "a[0] = C + n")
+  expect summary(text.replace("C", "'{character}'")) == summary(text.replace("C", "8"))
+}
