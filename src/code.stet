@@ -157,7 +157,7 @@ fn Reader.has_leftover(self) -> Bool {
     else return false
   (before, last) = (@token(at - 1), @token(at))
   if not is_word(last) {
-    return not (last is ")" | "]" | "++" | "--" | "'" | "->" | "=>" or last.starts_with(`"`))
+    return not (last is ")" | "]" | "++" | "--" | "->" | "=>" or last[0] is '"' | '\'')
   }
 
   follows_value = before == "]"

@@ -63,8 +63,19 @@ fn skip_arrow(edit scanner: scan.Scanner, follows_object: Bool) -> Bool {
   is_arrow
 }
 
+// Skips a literal such as 'x' or '\n'. Any other quote may be an apostrophe.
+fn skip_character(edit scanner: scan.Scanner) -> Bool {
+  var ahead = scanner
+  if not ahead.eat("'") { return false }
+  _ = ahead.eat("\\")
+  if ahead.next() is none or not ahead.eat("'") { return false }
+  scanner = ahead
+  true
+}
+
 fn next_token(edit scanner: scan.Scanner) -> Text {
   start = scanner.offset()
+  if skip_character(edit scanner) { return scanner.text_since(start) }
   if scanner.eat("\"") {
     _ = scanner.eat_until('"')
     _ = scanner.eat("\"")
