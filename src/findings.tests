@@ -140,3 +140,7 @@ test "a number or a branch before a step is no part of it" {
 }
 
 test "a character in quotes isn't a name" { expect found(["c = 'x'", "| x = 1"]) == [] }
+
+test "a lock's method is called through its pointer" {
+  expect found(["kfree(p)", "p->lock()"]) == ["freed 1 2"]
+}
