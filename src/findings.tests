@@ -144,3 +144,10 @@ test "a character in quotes isn't a name" { expect found(["c = 'x'", "| x = 1"])
 test "a lock's method is called through its pointer" {
   expect found(["kfree(p)", "p->lock()"]) == ["freed 1 2"]
 }
+
+test "any method of a freed object is a use after free" {
+  method =
+    each("lock", "unlock", "signal", "wait", "release", "read", "check", "clear", "destroy", "run")
+  object = each("p", "p->q", "p->a[1]")
+  expect found(["kfree({object})", "{object}->{method}()"]).has("freed 1 2")
+}
