@@ -45,7 +45,7 @@
 - An atomic access is treated like any other, and can race.
 - `read p` and `write p` touch both `p` and what it points to. `check p`, `if (p)` and `p = NULL` touch only the pointer.
 - A step in words reads its indexes, and a value in capitals that it stores or compares, as in `set X = Y`. `write r to X` could change either, and is marked `?`.
-- Using a lock or a signal inside an object, as in `spin_lock(&p->lock)`, reads that object. If it's freed while a thread is blocked there, that's a use after free.
+- Using a lock or a signal inside an object, as in `spin_lock(&p->lock)` or `p->lock()`, reads that object. If it's freed while a thread is blocked there, that's a use after free.
 - An unknown function is taken to touch nothing but the fields that are read for its arguments, or what the assignment or the condition around it names.
 - A freed name means a new object once any thread allocates it, or the thread that freed it assigns to it.
 - Tabs stop every 8 positions. Text that runs on into the next column stays in the one where it began.

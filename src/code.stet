@@ -94,7 +94,13 @@ fn Reader.read_call(edit self, start: Size, open: Size) -> Bool {
   if start < open - 1 {
     // In a method's call, such as `m.lock()`, the object comes first.
     if has_arguments { return false }
-    @perform(verb.applied_to(reference.parse(@tokens[..open - 2], start) else return false))
+    var action = verb.applied_to(reference.parse(@tokens[..open - 2], start) else return false)
+    if @token(open - 2) == "->" {
+      method = reference.parse(@tokens, start) else panic("a method is a field of its object")
+      action.accesses = method.access(:read) + action.accesses
+    }
+
+    @perform(action)
   } else if not has_arguments {
     @perform(vocabulary.unnamed(name) else return false)
   } else {
