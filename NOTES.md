@@ -2,7 +2,13 @@
 
 ## Open questions
 - **Which column does a comment's line belong to, if it's drawn between two?** It goes where a step would. So a comment that starts far to the right of its column's steps, and has later lines that aren't lined up below its `/*`, may be split between two columns, and is then not closed. That can add findings, against rule 7, but the other choice could drop another thread's action, against rule 8.
-- **Does `write t` in two columns race, if both declare `local t`?** It's reported, because a verb touches both a name and what it points to, and only the name is local. That's a false race if `t` is a plain number, and `t = 1` avoids it. The other choice would miss a race through two local pointers to one object.
+- **Does `write t` in two columns race, if both declare `local t`?** It's reported, because a verb touches both a name and what it points to, and only the name is local. That's a false race if `t` is a plain number, and `t = 1` avoids it. The other choice would miss a race through two local pointers to one object. In the same way, two threads that each run `struct buf *p = kmalloc(n)` are taken to share that memory, and get false races and uses after free.
+- **Should a lock protect the pointer that leads to it?** It does, so `spin_lock(&dev->lock)` doesn't race with `dev = NULL` under that lock, though it reads `dev` before it has the lock. The other choice would number every story in which an object's own lock guards its pointer.
+- **Should try-locks and "wait for lock" be understood?** `mutex_trylock(&m)` is marked `?`, so the unlock after it is called impossible. "wait for lock" waits for a signal of that name, so the thread's next action is called impossible. Either would need a guess at whether the thread got the lock.
+- **Whose is the `x++` in `lock(m); x++`, if it starts exactly where the next column does?** It goes to that column, which is right for two steps that are one space apart, but can hide a race if one step ran on.
+- **Should the lines that are taken for closing prose be listed?** They aren't. So a last step of the first thread, after a blank line, is dropped without a `?` if it's a sentence that has a full stop or overflows its column. That's against rule 5, but a list would be printed for every commit message.
+- **Where does a story end, if code or another story follows it?** Only closing prose ends it. A patch below a commit message, or a second story with other names, is read as more steps, and may add findings. Stopping sooner could drop real steps.
+- **Should a search that reaches its bound say so?** It doesn't, so with ten or more contending threads, "impossible" or "not forced" may only mean that no order was found in time.
 
 ## Rules that must always hold
 1. Two accesses are called a race only if they touch the same object, at least one changes it, and no chain of synchronization orders them.

@@ -93,8 +93,9 @@ The proofs start from each thread's actions, the arrows between steps, and the o
 - An action waits only for arrows that are drawn to its step, and each of the story's arrows joins an action of its tail to one of its head.
 - The order that the chains follow has every action once, and each thread's in their own order.
 
-The proofs stop there. A chain only runs forward in the replay's order, and choosing that order is only tested, so who took a lock first and which signals came before a wait aren't proved. These are only tested too:
-- reading the columns, the words and the arrows, leaving out locals, and choosing which of a step's actions an arrow joins
+The proofs stop there. A chain only runs forward in the replay's order, and choosing that order is only tested. So it isn't proved who took a lock first, which signals came before a wait, or that an arrow's tail ran before its head. These are only tested too:
+- reading the columns, the words and the arrows, and so what each action touches
+- giving each step's actions to its thread, leaving out locals, and choosing which of a step's actions an arrow joins
 - finding impossible steps, unforced orders, uses after free and deadlocks
 - printing the findings, and the exit code
 
@@ -105,6 +106,6 @@ The proofs stop there. A chain only runs forward in the replay's order, and choo
 
 The search for other timings is bounded, as is the one through the steps of a line or of overlapping wraps, and NOTES.md says what's reported beyond those bounds. The model's stories are too small to reach them.
 
-**Reading.** Random stories are retyped with tabs, bars, centered names, indents and wraps, and have to give the same steps, arrows and findings. Where a step is wrapped further than its neighbor, only a possible story's numbered pairs have to stay the same. Unknown steps that are scattered in them have to be printed whole with a `?`, and a write or a free in some 500 spellings has to be seen or marked. Random markers and comments have to leave a verdict the same, and the actions that count among scattered `/*` and `*/` are compared with a model.
+**Reading.** Random stories are retyped with tabs, bars, centered names, margins, indents and wraps, and have to give the same steps, arrows and findings. Where a step is wrapped further than its neighbor, only a possible story's numbered pairs have to stay the same. Unknown steps that are scattered in them have to be printed whole with a `?`, and a write, a free or a read through a pointer, in some 900 spellings, has to be seen or marked. A step in words has to touch all that it would as code. Random markers and comments have to leave a verdict the same, and the actions that count among scattered `/*` and `*/` are compared with a model.
 
 The printed numbers are compared with the findings, on random stories. Jumbled input is tried for crashes, and one story has 15,000 lines.
