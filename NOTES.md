@@ -35,6 +35,7 @@
 - `lock` and `unlock` with no name mean one lock, called "lock". A lone word on the next line is taken for the name, unless another `lock` or `unlock` in that column has none.
 - An arrow into a wait ends it by itself only if the story never sends that signal.
 - An arrow into a condition wait ends at its wait, and one out of it leaves as soon as the lock is let go. An arrow out of any other lock or wait shows that the thread has got past it.
+- Outside brackets, a step wraps after `-`, `*` or a comparison only if it's an assignment. A `|` at the end of a line is a bar, and not an operator.
 - A name may be cut after a `_`, as in `spin_` and `lock(&m)`, unless the step is already an action there, as `delete ptr_` is.
 - An arrow's label is plain words. Several words that make an action, as in `--- free p --->`, aren't a label, and the arrow starts beside them.
 - An arrow with two heads, or with no step at one end, orders nothing and is listed as not followed.
