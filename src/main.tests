@@ -371,3 +371,32 @@ test "a comment that isn't closed ends with its line" with scenarios {
     expect run_command("", input) == CommandResult { exit_code: 1, stdout }
   })
 }
+
+test "a last step that's taken for prose is said to be skipped" with scenarios {
+  input = """
+    CPU0                CPU1
+    reset()
+    x = 1
+                        if (x)
+
+    the thread then goes to sleep.
+    """
+  stdout = """
+    line      CPU0          CPU1
+              ----          ----
+       2  ?   reset()
+       3  [1] x = 1
+       4                [2] if (x)
+
+    Race: [1] CPU0 writes x, and [2] CPU1 reads x.
+      Nothing orders them. CPU0 holds no lock, and CPU1 holds no lock.
+
+    The drawn order is possible, with 1 race.
+    That leaves out what wasn't understood in 1 step, marked ?.
+    The text from line 6 on was skipped.
+
+    """
+  with_tool(() => {
+    expect run_command("", input) == CommandResult { exit_code: 1, stdout }
+  })
+}
