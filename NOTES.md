@@ -6,7 +6,6 @@
 - **Should a lock protect the pointer that leads to it?** It does, so `spin_lock(&dev->lock)` doesn't race with `dev = NULL` under that lock, though it reads `dev` before it has the lock. The other choice would number every story in which an object's own lock guards its pointer.
 - **Should try-locks and "wait for lock" be understood?** `mutex_trylock(&m)` is marked `?`, so the unlock after it is called impossible. "wait for lock" waits for a signal of that name, so the thread's next action is called impossible. Either would need a guess at whether the thread got the lock.
 - **Whose is the `x++` in `lock(m); x++`, if it starts exactly where the next column does?** It goes to that column, which is right for two steps that are one space apart, but can hide a race if one step ran on.
-- **Should the lines that are taken for closing prose be listed?** They aren't. So a last step of the first thread, after a blank line, is dropped without a `?` if it's a sentence that has a full stop or overflows its column. That's against rule 5, but a list would be printed for every commit message.
 - **Where does a story end, if code or another story follows it?** Only closing prose ends it. A patch below a commit message, or a second story with other names, is read as more steps, and may add findings. Stopping sooner could drop real steps.
 - **Should a search that reaches its bound say so?** It doesn't, so with ten or more contending threads, "impossible" or "not forced" may only mean that no order was found in time.
 
@@ -20,6 +19,7 @@
 7. Adding a marker or a closed comment, on lines of its own between steps, never adds or removes a finding or an arrow.
 8. An action outside a comment is never dropped as part of one.
 9. An order that every timing has isn't called "not forced", unless there are too many timings to try.
+10. Nothing below the end of a story changes its findings, and no words there are skipped without the user being told.
 
 ## Other rules
 - Accesses that are ordered only by who took a lock first, or by one of several signals, aren't called a race. They're numbered as "not forced", and give exit code 1. That includes two that can never overlap, but could come in either order.

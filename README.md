@@ -56,7 +56,7 @@ The drawn order is impossible, with 1 race.
 | Use after free | An object is used after it was freed, with or without a lock. |
 | Deadlock | The story ends with threads waiting for each other's locks. |
 
-A step that isn't fully understood is marked `?`, and only the part that was understood is checked.
+A step that isn't fully understood is marked `?`, and only the part that was understood is checked. If text below the story was skipped, the report says from which line on, and that doesn't change the exit code.
 
 ## Writing a story
 **Columns.** A line names two or more threads, and the steps go below it, set off by two or more spaces, tabs or `|`. Prose above and below is skipped, so you can pass a whole commit message. A step may wrap onto the next line after an open bracket, an operator, a `\` or a verb. Comments, step numbers and the branches of a call tree are ignored, and `;` separates actions.

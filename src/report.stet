@@ -155,6 +155,8 @@ fn Report.summary(self) -> List<Text> {
     )
   }
 
+  if @story.skipped_from is some(line) { lines.push("The text from line {line} on was skipped.") }
+
   lines
 }
 

@@ -27,6 +27,7 @@ pub data Story {
   steps: List<Step>,  // in reading order
   arrows: List<Arrow>,
   unfollowed_lines: List<Size>,  // where an arrow has two heads, or no step at one of its ends
+  skipped_from: Size?,           // the first line below the story that has a letter or a digit
 }
 
 pub type Unreadable = no_header | second_header(line: Size) | no_actions
@@ -123,7 +124,8 @@ pub fn parse(text: Str) -> Story {
   }
 
   rows.truncate(prose.story_height(top, rows))
-  if line_numbers.get(rows.size) is some(end) { lines.retain(line => line.number < end) }
+  prose_line = line_numbers.get(rows.size)
+  if prose_line is some(end) { lines.retain(line => line.number < end) }
   for y in 0..rows.size {
     if header.at_row(rows, y).texts() == top.texts() {
       fail Unreadable.second_header(line_numbers[y])
@@ -139,7 +141,14 @@ pub fn parse(text: Str) -> Story {
 
   if steps.all(step => step.meaning.actions.is_empty()) { fail Unreadable.no_actions }
 
-  var story = Story { threads: thread_names(top), steps, arrows: [], unfollowed_lines: [] }
+  var story = Story {
+    threads: thread_names(top),
+    steps,
+    arrows: [],
+    unfollowed_lines: [],
+    skipped_from: prose_line,
+  }
+
   for crossing in separated.crossings {
     ends =
       (step_at(steps, crossing.tail, line_numbers), step_at(steps, crossing.head, line_numbers))
