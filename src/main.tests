@@ -400,3 +400,83 @@ test "a last step that's taken for prose is said to be skipped" with scenarios {
     expect run_command("", input) == CommandResult { exit_code: 1, stdout }
   })
 }
+
+test "a patch below a story isn't read as its steps" with scenarios {
+  input = """
+    foo: take the lock in foo_close()
+
+    With the lock held, the two paths can't overlap:
+
+      CPU0                        CPU1
+      ----                        ----
+      mutex_lock(&m);
+      x = 1;
+      mutex_unlock(&m);
+                                  mutex_lock(&m);
+                                  if (x)
+                                  mutex_unlock(&m);
+
+    Fix this by taking the lock in both of the paths.
+
+    Fixes: 123456789abc ("foo: add the teardown")
+    ---
+     drivers/foo/foo.c | 2 ++
+
+    diff --git a/drivers/foo/foo.c b/drivers/foo/foo.c
+    --- a/drivers/foo/foo.c
+    +++ b/drivers/foo/foo.c
+    @@ -10,3 +10,5 @@ static void foo_close(struct foo *foo)
+    +\tmutex_lock(&m);
+     \tx = 1;
+    +\tmutex_unlock(&m);
+     \tx = 0;
+    """
+  stdout = """
+    line  CPU0                CPU1
+          ----                ----
+       7  mutex_lock(&m);
+       8  x = 1;
+       9  mutex_unlock(&m);
+      10                      mutex_lock(&m);
+      11                      if (x)
+      12                      mutex_unlock(&m);
+
+    The drawn order is possible, with no races.
+    The text from line 14 on was skipped.
+
+    """
+  with_tool(() => { expect run_command("", input) == CommandResult { stdout } })
+}
+
+test "code below a story's comment isn't read as its steps" with scenarios {
+  input = """
+    /*
+     * CPU0                CPU1
+     * lock(m);
+     * x = 1;
+     * unlock(m);
+     *                     lock(m);
+     *                     if (x)
+     *                     unlock(m);
+     */
+    static void reset(void)
+    \{
+    \tx = 0; /* nobody else is running */
+    }
+    """
+  stdout = """
+    line  CPU0         CPU1
+          ----         ----
+       3  lock(m);
+       4  x = 1;
+       5  unlock(m);
+       6               lock(m);
+       7               if (x)
+       8               unlock(m);
+
+    The drawn order is possible, with no races.
+    The text from line 10 on was skipped.
+
+    """
+  with_tool(() => { expect run_command("", input) == CommandResult { stdout } })
+}
