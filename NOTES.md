@@ -1,12 +1,12 @@
 # Notes
 
 ## Open questions
+- **Does `Fixes:` end a story from inside a comment between its steps?** Not if the comment is closed, its `/*` starts a line, and `Fixes:` is indented from that, since rule 7 says that such a comment changes nothing. The same goes for the other lines that end a story. One that isn't indented does end it, because by rule 10 a `*/` in the diff mustn't close a comment that the story left open.
 - **Which column does a comment's line belong to, if it's drawn between two?** It goes where a step would. So a comment that starts far to the right of its column's steps, and has later lines that aren't lined up below its `/*`, may be split between two columns, and is then not closed. That can add findings, against rule 7, but the other choice could drop another thread's action, against rule 8.
 - **Does `write t` in two columns race, if both declare `local t`?** It's reported, because a verb touches both a name and what it points to, and only the name is local. That's a false race if `t` is a plain number, and `t = 1` avoids it. The other choice would miss a race through two local pointers to one object. In the same way, two threads that each run `struct buf *p = kmalloc(n)` are taken to share that memory, and get false races and uses after free.
 - **Should a lock protect the pointer that leads to it?** It does, so `spin_lock(&dev->lock)` doesn't race with `dev = NULL` under that lock, though it reads `dev` before it has the lock. The other choice would number every story in which an object's own lock guards its pointer.
 - **Should try-locks and "wait for lock" be understood?** `mutex_trylock(&m)` is marked `?`, so the unlock after it is called impossible. "wait for lock" waits for a signal of that name, so the thread's next action is called impossible. Either would need a guess at whether the thread got the lock.
 - **Whose is the `x++` in `lock(m); x++`, if it starts exactly where the next column does?** It goes to that column, which is right for two steps that are one space apart, but can hide a race if one step ran on.
-- **Where does a story end, if code or another story follows it?** Only closing prose ends it. A patch below a commit message, or a second story with other names, is read as more steps, and may add findings. Stopping sooner could drop real steps.
 - **Should a search that reaches its bound say so?** It doesn't, so with ten or more contending threads, "impossible" or "not forced" may only mean that no order was found in time.
 
 ## Rules that must always hold
@@ -44,7 +44,8 @@
 - An arrow is inside a comment if it starts there. One that leaves another column's step, or only passes through, still counts, and so does one after `//` or in a comment that isn't closed.
 - A comment that runs on into the next column may close there, unless a gap sets that column's text off from it, or that column has a comment open.
 - A `/*` in a string, or after `//`, `#` or `<--`, begins no comment. A `*/` on the same line closes a comment even after a second `/*`.
-- If a story is quoted in a block comment, the last `*/` on a line of its own ends the quote, and closes no comment inside the story.
+- A block comment that quotes a story ends at the first `*/` that closes no comment inside the story, or that's lined up below the quote's `/*` and to the left of the story. So after a comment that's left open, the quote's `*/` has to start its line.
+- A comment that holds the names, and no words below them, doesn't end the story.
 - A `//` or a `#` is a margin if the line of names starts with it, down to the first line of text that doesn't. But in `// Thread 1    // Thread 2`, the names are comments and there's no margin.
 - Where text comes before the left arrow and the words lie under different threads' names, as in `use p <-- crash      post() --->`, they're two columns' steps and not a marker. A marker there would hide a step and an arrow.
 - Any other signal of the same name counts as one that could have ended a wait, wherever it's drawn, unless no timing lets it come in time.

@@ -61,6 +61,8 @@ A step that isn't fully understood is marked `?`, and only the part that was und
 ## Writing a story
 **Columns.** A line names two or more threads, and the steps go below it, set off by two or more spaces, tabs or `|`. Prose above and below is skipped, so you can pass a whole commit message. A step may wrap onto the next line after an open bracket, an operator, a `\` or a verb. Comments, step numbers and the branches of a call tree are ignored, and `;` separates actions.
 
+**The end.** A story ends above the first line below its names that begins with `Fixes:`, `Signed-off-by:`, `diff --git` or `@@ -`, after any margin or indent, so you can pass a whole patch. One that's quoted in a comment, steps and all, ends with that comment.
+
 **Comments.** A comment runs from `/*` to the next `*/` in the same column, and hides nothing in another column. Its lines are printed, but no action or arrow inside it counts. If no `*/` comes in that column, or another `/*` comes first, it ends with its own line, as one that begins with `//` does. Its text is put in columns as any other is, so a line of it that starts under the next thread belongs to that thread. A whole story may be quoted in a mail, in a block comment, in lines of `//` or `#`, or in a kernel log with its timestamps.
 
 | Action | In words | As code |
@@ -106,6 +108,6 @@ The proofs stop there. A chain only runs forward in the replay's order, and choo
 
 The search for other timings is bounded, as is the one through the steps of a line or of overlapping wraps, and NOTES.md says what's reported beyond those bounds. The model's stories are too small to reach them.
 
-**Reading.** Random stories are retyped with tabs, bars, centered names, margins, indents and wraps, and have to give the same steps, arrows and findings. Where a step is wrapped further than its neighbor, only a possible story's numbered pairs have to stay the same. Unknown steps that are scattered in them have to be printed whole with a `?`, and a write, a free or a read through a pointer, in some 900 spellings, has to be seen or marked. A step in words has to touch all that it would as code. Random markers and comments have to leave a verdict the same, and the actions that count among scattered `/*` and `*/` are compared with a model.
+**Reading.** Random stories are retyped with tabs, bars, centered names, margins, indents and wraps, and have to give the same steps, arrows and findings. Where a step is wrapped further than its neighbor, only a possible story's numbered pairs have to stay the same. Unknown steps that are scattered in them have to be printed whole with a `?`, and a write, a free or a read through a pointer, in some 900 spellings, has to be seen or marked. A step in words has to touch all that it would as code. Random markers and comments have to leave a verdict the same, and the actions that count among scattered `/*` and `*/` are compared with a model. Random code and diffs below a story's end have to leave its report the same, and any words there have to be printed or said to be skipped.
 
 The printed numbers are compared with the findings, on random stories. Jumbled input is tried for crashes, and one story has 15,000 lines.

@@ -160,6 +160,10 @@ test "a comment that has only the names doesn't end the story" {
   expect steps("{names}\nx = 1\n/* a\n*/").last_items(3) == ["x = 1", "/* a", "*/"]
 }
 
+test "a /* in the prose quotes nothing" {
+  expect steps("It's in /*.c\n\nA   B\nx = 1\n/* a\n*/\ny = 1") == ["x = 1", "/* a", "*/", "y = 1"]
+}
+
 test "a trailer above the names, or in a comment between steps, ends nothing" {
   trailer = trailers[each(0..trailers.size)]
   expect steps("{trailer}\n\nA   B\nx = 1") == ["x = 1"]

@@ -1,6 +1,7 @@
 // Finds the line that names the threads, which may have prose above it.
 import ./grid { Fragment, Row }
 import ./meaning
+import ./wrapping
 
 pub data Header {
   row: Size,
@@ -83,6 +84,12 @@ fn Header.names_with_verbs(self, rows: [Row], is_first: Bool) -> Bool {
   is_first and @names.any(name => mentions_thread(name.text))
 }
 
+// Whether a text has an action that shows only once the story's wraps and arrows have been read.
+fn hints_at_action(text: Str) -> Bool {
+  parts = text.replace("<--", "-->")
+  parts.split_text("-->").any(part => wrapping.begins_action(part.trim_chars(ascii_set("- "))))
+}
+
 // A line that's plainly a header is preferred. Any other is accepted only if it's above every
 // action, since what's above the header isn't checked.
 pub fn find(rows: [Row]) -> Header? {
@@ -101,6 +108,10 @@ pub fn find(rows: [Row]) -> Header? {
       if header.names_with_verbs(rows, is_first) { return header }
       if fallback is not none { return fallback }
       has_seen_action = true
+    }
+
+    if fallback is some(first) and first.row < row and header.texts().any(hints_at_action) {
+      return first
     }
   }
 

@@ -52,21 +52,26 @@ fn uncommented(take row: Row) -> Row {
   row
 }
 
+pub data Unquoted {
+  rows: List<Row>,
+  margin_end: Size? = none,  // the first row of text below a margin of `//` or `#`
+}
+
 // A `//` or a `#` is a margin only if the line of names has it too. Otherwise it begins a comment
 // in the first column.
-fn without_comment_margin(take rows: List<Row>) -> List<Row> {
-  if not rows.any(row => is_commented(row)) { return rows }
+fn without_comment_margin(take rows: List<Row>) -> Unquoted {
+  if not rows.any(row => is_commented(row)) { return Unquoted { rows } }
   bare = rows.map(row => uncommented(row))
-  top = header.find(bare) else return rows
+  top = header.find(bare) else return Unquoted { rows }
 
   // In `// Thread 1    // Thread 2`, each name is a comment of its own.
   labels_columns = starts_with_mark(top.names[1].text) and not starts_with_mark(top.names[0].text)
-  if labels_columns or not is_commented(rows[top.row]) { return rows }
+  if labels_columns or not is_commented(rows[top.row]) { return Unquoted { rows } }
   height = rows[top.row..].find_where(row => not is_commented(row) and not row.all(is_blank))
-  end = top.row + (height else rows.size - top.row)
-  bare[..end] + rows[end..]
+  end = top.row + (height else return Unquoted { rows: bare })
+  Unquoted { rows: bare[..end] + rows[end..], margin_end: end }
 }
 
-pub fn unquoted_rows(text: Str) -> List<Row> {
+pub fn unquote(text: Str) -> Unquoted {
   without_comment_margin(text.lines().map(line => without_quote_marks(grid.row_of(line))))
 }

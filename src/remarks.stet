@@ -61,30 +61,17 @@ fn Line.has_only_remarks(self, top: Header) -> Bool {
   columns.is_empty(top, rest)
 }
 
-// Whether the rows down to the header leave a block comment open, which then quotes the story.
-fn is_quoted(rows: [Row]) -> Bool {
-  var is_open = false
-  for row in rows {
-    text = row.join("")
-    is_open = (is_open or text.trim_start().starts_with("/*")) and not text.contains("*/")
-  }
-
-  is_open
-}
-
-// How many of the rows below the header to search for comments. That leaves out the `*/` that ends
-// a quote, and any closing prose, which would sway the margins. But a comment can look like prose.
-fn commented_height(top: Header, rows: [Row], is_quoted: Bool) -> Size {
-  quote_end = rows.find_last_where(row => is_quoted and row.join("").trim() == "*/")
-  story = rows[..(quote_end else rows.size)]
-  last_closer = story.find_last_where(row => row.join("").contains("*/")) else return 0
-  max(last_closer + 1, prose.story_height(top, story))
+// How many of the rows below the header to search for comments. That leaves out any closing prose,
+// which would sway the margins. But a comment can look like prose.
+fn commented_height(top: Header, rows: [Row]) -> Size {
+  last_closer = rows.find_last_where(row => row.join("").contains("*/")) else return 0
+  max(last_closer + 1, prose.story_height(top, rows))
 }
 
 // Returns the lines below the header.
 pub fn lift(top: Header, take rows: List<Row>) -> List<Line> {
   below = rows.split_off(top.row + 1)
-  height = commented_height(top, below, is_quoted(rows))
+  height = commented_height(top, below)
   written = copy below[..height]
   var lines = List<Line>()
   for y, row in take below { lines.push(without_markers(top, top.row + 2 + y, row)) }

@@ -1,5 +1,6 @@
 // Turns the text of a story into its threads and their steps.
 import ./arrows { Anchor, Separated }
+import ./ending
 import ./grid { Row }
 import ./header { Header }
 import ./meaning
@@ -111,9 +112,10 @@ fn step_at(steps: [Step], anchor: Anchor, line_numbers: [Size]) -> Size? {
 }
 
 pub fn parse(text: Str) -> Story {
-  all_rows = quoting.unquoted_rows(text)
-  top = header.find(all_rows) else fail Unreadable.no_header
-  var lines = remarks.lift(top, all_rows)
+  var page = quoting.unquote(text)
+  top = header.find(page.rows) else fail Unreadable.no_header
+  cut_line = ending.cut(top, edit page.rows, page.margin_end)
+  var lines = remarks.lift(top, take page.rows)
 
   // The story is laid out as if its asides weren't there, so that they can't change how it's read.
   var rows = List<Row>(), line_numbers = List<Size>()
@@ -146,7 +148,7 @@ pub fn parse(text: Str) -> Story {
     steps,
     arrows: [],
     unfollowed_lines: [],
-    skipped_from: prose_line,
+    skipped_from: prose_line else cut_line,
   }
 
   for crossing in separated.crossings {

@@ -313,7 +313,7 @@ test "a story in a block comment is read, and the end of the quote closes nothin
      * z = 1
      */
     """
-  expect touched(text) == ["A x", "A y", "A z", "?"]
+  expect touched(text) == ["A x", "A y", "A z"]
 }
 
 test "a comment isn't closing prose, or a second header" {
