@@ -480,3 +480,23 @@ test "code below a story's comment isn't read as its steps" with scenarios {
     """
   with_tool(() => { expect run_command("", input) == CommandResult { stdout } })
 }
+
+test "a second story with other names is refused" with scenarios {
+  input = """
+    CPU0                        CPU1
+    ----                        ----
+    x = 1;
+                                if (x)
+
+    After the patch, the two paths look like this:
+
+    Task A                      Task B
+    ------                      ------
+    lock m; x = 1; unlock m
+                                lock m; if (x); unlock m
+    """
+  stderr = "thread-stories: another story starts on line 8, so give them one at a time\n"
+  with_tool(() => {
+    expect run_command("", input) == CommandResult { exit_code: 2, stderr }
+  })
+}
