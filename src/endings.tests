@@ -2,6 +2,7 @@
 import random
 import ./findings
 import ./layout
+import ./meaning
 import ./report
 import ./story
 
@@ -176,4 +177,50 @@ test "a story is still the first one if its only actions are wrapped, or beside 
   alone = "reader       writer\n{step}"
   expect printed("{alone}\nFixes: 123\nCPU0  CPU1\nx = 1")
     == printed(alone) + notice(alone.lines().size + 1)
+}
+
+const titles: List<Text> = [
+  "Task A|Task B",
+  "CPU1|CPU0|CPU2",
+  "reader|writer",
+  "open()|close()",
+  "Main thread|Signal handler",
+  "write path|read path",
+]
+
+test "a second underlined line of names is refused, whatever the names are" {
+  first = each("CPU0     CPU1\n----     ----", "left     right") + "\nx = 1\n         r = x\n"
+  between = each("", "\n", "After the patch:\n", "\nAfter the patch, the two look like this.\n\n")
+  names = titles[each(0..titles.size)].split('|').list()
+  (divider, rule) = each(("     ", "-"), ("\t\t", "="), (" | ", "-"))
+
+  // Right below a step, these are steps too.
+  if between == "" and names.any(name => meaning.has_actions(name)) { return }
+  above = first + between
+  underline = names.map(name => rule.repeat(name.size)).join(divider)
+  expect story.parse("{above}{names.join(divider)}\n{underline}\nlock m") fails :second_header(
+    above.count("\n") + 1
+  )
+}
+
+test "a second story may have one long underline, or a box" {
+  second = each(
+    "reader    writer\n----------------",
+    "+--------+--------+\n| reader | writer |\n+--------+--------+",
+  )
+  expect story.parse("A    B\nx = 1\n\n{second}\nlock m") fails :second_header(_)
+}
+
+test "steps above a rule, and a table in the closing prose, start no second story" {
+  text = each(
+    "A         B\nx = 1\nfoo()     bar()\n----------------\nr = x",
+    "A         B\nx = 1\nlock m    read x\n------    ------\nr = x",
+    "A         B\nx = 1\n\nsleeps    wakes\n---",
+    "A         B\nx = 1\n\nsleeps    wakes\n  :         :\nr = x",
+    "| A | B |\n|---|---|\n| x = 1 | |\n|---|---|\n| sleeps | wakes |\n|---|---|",
+    "| A      | B     |\n| x = 1  |       |\n| sleeps | wakes |\n+--------+-------+",
+    "A         B\n(reader)  (writer)\n--------  --------\nx = 1",
+    "A         B\nx = 1\n\nThe fix costs us very little time.\n\nBefore    After\n------    -----\n10        11",
+  )
+  expect story.parse(text).threads == ["A", "B"]
 }
