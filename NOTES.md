@@ -65,4 +65,5 @@
 - Below centered names, a column is found by its actions and by text that comes first on its line. Other text to the left of those may be read as part of the previous column's step.
 - A name has at most five words. Names that read as actions, as "write path" does, need an underline, or a word such as "thread" or "CPU" among them. Below an action in the prose, names need an underline unless each sounds like a thread, which a call doesn't.
 - A column named "Time" may hold any labels.
-- Input is refused if it isn't UTF-8, has no line of thread names, has no action that's understood, or repeats its line of names to start a second story.
+- Input is refused if it isn't UTF-8, has no line of thread names, has no action that's understood, or starts a second story, by repeating its line of names or with another underlined one below an action.
+- Steps may be above a rule too. So unless each of a second line's names sounds like a thread, its underline has to reach the last name. If it follows neither a blank line nor a colon, it also can't hold an action or be between two rules, and calls or names between bars need an underline each.

@@ -43,11 +43,15 @@ fn is_plain_title(text: Str) -> Bool {
   is_short(text) and text.trim_suffix(":").bytes.all(c => c.is_letter() or c.is_digit() or c == ' ')
 }
 
+fn is_call(text: Str) -> Bool {
+  text.find('(') is some(open) and open > 0 and text[open - 1].is_letter()
+}
+
 // A call such as `process_input()` is more likely to be a step.
 fn mentions_thread(text: Str) -> Bool {
   lower = text.lower_ascii()
-  is_call = lower.find('(') is some(open) and open > 0 and lower[open - 1].is_letter()
-  not is_call and ["cpu", "thread", "task", "process", "core"].any(word => lower.contains(word))
+  not is_call(text)
+    and ["cpu", "thread", "task", "process", "core"].any(word => lower.contains(word))
 }
 
 fn sounds_like_thread(text: Str) -> Bool {
@@ -74,14 +78,43 @@ fn Header.is_remark(self, rows: [Row]) -> Bool {
     and @names.any(name => ["/*", "<-", "<=", "←"].any(mark => name.text.starts_with(mark)))
 }
 
+fn Header.could_be_names(self) -> Bool {
+  @names.size >= 2 and @names.all(name => could_name_thread(name.text) or is_plain_title(name.text))
+}
+
 // Whether a line names the threads, though it could be read as steps. `is_first` is set if nothing
 // above it looks like a part of a story.
 fn Header.names_with_verbs(self, rows: [Row], is_first: Bool) -> Bool {
-  could_be_names = @names.size >= 2
-    and @names.all(name => could_name_thread(name.text) or is_plain_title(name.text))
-  if not could_be_names { return false }
+  if not @could_be_names() { return false }
   if @is_underlined(rows) { return is_first or @starts_paragraph(rows) }
   is_first and @names.any(name => mentions_thread(name.text))
+}
+
+fn is_stroke(text: Str) -> Bool { text.chars.any(c => c is '-' | '=' | '_' | '~' | '═') }
+
+fn is_border(row: Row) -> Bool { is_rule(row.join("")) and row.any(cell => is_stroke(cell)) }
+
+// Whether a line below some steps is underlined as names are. Steps may be above a rule too, in a
+// table or where a story has several parts, so a line that isn't set apart has to look more like
+// one.
+pub fn Header.starts_another_story(self, rows: [Row]) -> Bool {
+  rule = rows.get(@row + 1) else return false
+  if @names.size < 2 or not is_border(rule) or not @could_be_names() { return false }
+  if @texts().any(meaning.is_remark) { return false }
+  if @texts().all(sounds_like_thread) { return true }
+
+  underlines_each = rule.join("").words().filter(is_stroke).size == @names.size
+  if not underlines_each
+      and rule[min(@names[@names.size - 1].start, rule.size)..].all(grid.is_blank) {
+    return false
+  }
+
+  is_boxed = is_border(rows[@row - 1])
+  above = (rows.get(@row - if is_boxed { 2 } else { 1 }) else return false).join("")
+  if above.is_blank() or above.trim_end().ends_with(":") { return true }
+  not is_boxed
+    and not @texts().any(meaning.has_actions)
+    and (underlines_each or (@bars.is_empty() and not @texts().any(is_call)))
 }
 
 // Whether a text has an action that shows only once the story's wraps and arrows have been read.

@@ -128,11 +128,6 @@ pub fn parse(text: Str) -> Story {
   rows.truncate(prose.story_height(top, rows))
   prose_line = line_numbers.get(rows.size)
   if prose_line is some(end) { lines.retain(line => line.number < end) }
-  for y in 0..rows.size {
-    if header.at_row(rows, y).texts() == top.texts() {
-      fail Unreadable.second_header(line_numbers[y])
-    }
-  }
 
   separated = arrows.separate(top, rows)
   var steps = read_steps(top, lines, separated)
@@ -141,7 +136,16 @@ pub fn parse(text: Str) -> Story {
     if is_clock and step.meaning.actions.is_empty() { step.meaning = Meaning {} }
   }
 
-  if steps.all(step => step.meaning.actions.is_empty()) { fail Unreadable.no_actions }
+  first_action = steps.first_where(step => not step.meaning.actions.is_empty())?.first_line
+  for y, line in line_numbers[..rows.size] {
+    names = header.at_row(rows, y)
+    is_below_action = first_action is some(first) and first < line
+    if names.texts() == top.texts() or (is_below_action and names.starts_another_story(rows)) {
+      fail Unreadable.second_header(line)
+    }
+  }
+
+  if first_action is none { fail Unreadable.no_actions }
 
   var story = Story {
     threads: thread_names(top),
