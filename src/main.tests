@@ -500,3 +500,67 @@ test "a second story with other names is refused" with scenarios {
     expect run_command("", input) == CommandResult { exit_code: 2, stderr }
   })
 }
+
+test "threads that wait for each other's locks are deadlocked" with scenarios {
+  input = """
+    CPU0                CPU1
+    lock a
+                        lock b
+    wait for b
+                        lock a
+                        wait for lock a
+    """
+  stdout = """
+    line      CPU0             CPU1
+              ----             ----
+       2      lock a
+       3                       lock b
+       4  [1] wait for b
+       5                   [2] lock a
+       6                       wait for lock a
+
+    Deadlock: [1] CPU0 waits for lock b, which CPU1 has held since line 3.
+    Deadlock: [2] CPU1 waits for lock a, which CPU0 has held since line 2.
+
+    The drawn order is possible, with no races and 1 deadlock.
+
+    """
+  with_tool(() => {
+    expect run_command("", input) == CommandResult { exit_code: 1, stdout }
+  })
+}
+
+test "a thread that waits for a lock goes on once it's released" with scenarios {
+  input = """
+    A            B                C
+    lock m
+                 lock m
+                 wait for lock
+                                  waits for m
+    x = 1
+    unlock m
+                 x = 2
+                 unlock m
+                                  read x
+                                  unlock m
+    """
+  stdout = """
+    line  A            B               C
+          -            -               -
+       2  lock m
+       3               lock m
+       4             ? wait for lock
+       5                               waits for m
+       6  x = 1
+       7  unlock m
+       8               x = 2
+       9               unlock m
+      10                               read x
+      11                               unlock m
+
+    The drawn order is possible, with no races.
+    That leaves out what wasn't understood in 1 step, marked ?.
+
+    """
+  with_tool(() => { expect run_command("", input) == CommandResult { stdout } })
+}
