@@ -5,7 +5,6 @@
 - **Which column does a comment's line belong to, if it's drawn between two?** It goes where a step would. So a comment that starts far to the right of its column's steps, and has later lines that aren't lined up below its `/*`, may be split between two columns, and is then not closed. That can add findings, against rule 7, but the other choice could drop another thread's action, against rule 8.
 - **Does `write t` in two columns race, if both declare `local t`?** It's reported, because a verb touches both a name and what it points to, and only the name is local. That's a false race if `t` is a plain number, and `t = 1` avoids it. The other choice would miss a race through two local pointers to one object. In the same way, two threads that each run `struct buf *p = kmalloc(n)` are taken to share that memory, and get false races and uses after free.
 - **Should a lock protect the pointer that leads to it?** It does, so `spin_lock(&dev->lock)` doesn't race with `dev = NULL` under that lock, though it reads `dev` before it has the lock. The other choice would number every story in which an object's own lock guards its pointer.
-- **Should try-locks and "wait for lock" be understood?** `mutex_trylock(&m)` is marked `?`, so the unlock after it is called impossible. "wait for lock" waits for a signal of that name, so the thread's next action is called impossible. Either would need a guess at whether the thread got the lock.
 - **Whose is the `x++` in `lock(m); x++`, if it starts exactly where the next column does?** It goes to that column, which is right for two steps that are one space apart, but can hide a race if one step ran on.
 - **Should a search that reaches its bound say so?** It doesn't, so with ten or more contending threads, "impossible" or "not forced" may only mean that no order was found in time.
 
@@ -20,6 +19,7 @@
 8. An action outside a comment is never dropped as part of one.
 9. An order that every timing has isn't called "not forced", unless there are too many timings to try.
 10. Nothing below the end of a story changes its findings, and no words there are skipped without the user being told.
+11. A story gets the same findings whether a thread takes a lock by `lock m` or by `wait for lock m`.
 
 ## Other rules
 - Accesses that are ordered only by who took a lock first, or by one of several signals, aren't called a race. They're numbered as "not forced", and give exit code 1. That includes two that can never overlap, but could come in either order.
@@ -32,7 +32,9 @@
 - A step that isn't understood doesn't show that a blocked thread has gone on, unless an arrow starts or ends at it.
 - A thread that's still blocked when the story ends is mentioned, but isn't numbered unless it's in a deadlock.
 - Locks aren't recursive. Try-locks, reader-writer locks, semaphores, RCU and barriers aren't in the vocabulary.
-- `lock` and `unlock` with no name mean one lock, called "lock". A lone word on the next line is taken for the name, unless another `lock` or `unlock` in that column has none.
+- `lock` and `unlock` with no name mean one lock, called "lock". A lone word on the next line is taken for the name, unless another `lock` or `unlock` in that column has none. The same goes for a word below a bare `wait for lock`, which takes the lock with no name if the story ever takes or releases that.
+- `wait for lock m` and `wait for m` are two forms, so next to each other they take the lock once, at `wait for lock m`. Two waits of one form take it twice, as two of `lock m` do.
+- A wait that's only a remark still waits for an arrow that points to it, even from further down. An arrow out of it shows that the thread has gone on.
 - An arrow into a wait ends it by itself only if the story never sends that signal.
 - An arrow into a condition wait ends at its wait, and one out of it leaves as soon as the lock is let go. An arrow out of any other lock or wait shows that the thread has got past it.
 - Outside brackets, a step wraps after `-`, `*` or a comparison only if it's an assignment. A `|` at the end of a line is a bar, and not an operator.

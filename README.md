@@ -71,12 +71,14 @@ A step that isn't fully understood is marked `?`, and only the part that was und
 | Write | `write x`, `store`, `set`, `clear`, `update`, `modify`, `increment`, `decrement`, `initialize` | `x = 1`, `x++`, `x += 2`, `WRITE_ONCE`, `atomic_set`, `atomic_inc` |
 | Allocate | `alloc p`, `allocate` | `p = kmalloc(n)`, or any function whose name ends in `alloc` |
 | Free | `free p`, `delete`, `destroy` | `kfree`, `kvfree`, `vfree` |
-| Lock | `lock m`, `acquire`, `take lock m` | `spin_lock`, `mutex_lock`, `pthread_mutex_lock`, `m.lock()` |
+| Lock | `lock m`, `acquire`, `take lock m`, `wait for lock m` | `spin_lock`, `mutex_lock`, `pthread_mutex_lock`, `m.lock()` |
 | Unlock | `unlock m`, `release`, `drop lock m` | `spin_unlock`, `mutex_unlock`, `pthread_mutex_unlock` |
 | Signal | `signal s`, `notify`, `wake`, `complete` | `wake_up`, `complete_all`, `pthread_cond_signal` |
 | Wait | `wait s`, `wait for s`, `await` | `wait_event`, `wait_for_completion`, `pthread_cond_wait(&c, &m)` |
 
 A word can be written as a call too, as in `free(p)`, and endings such as `_irqsave` are accepted.
+
+**Waiting for a lock.** Any wait for `m` in words takes the lock, if the story locks `m` and never signals it. If the thread's action just before or after takes that lock in another form, such as `lock m`, the wait is only a remark. A bare `wait for lock` is marked `?`, unless a lock or a signal is called "lock". Try-locks aren't understood.
 
 **Objects** are the same if they're spelled the same, and `free p` covers `p->x`. Every name is shared, unless its column declares it by `local tmp` or `int tmp = …`.
 
@@ -108,6 +110,6 @@ The proofs stop there. A chain only runs forward in the replay's order, and choo
 
 The search for other timings is bounded, as is the one through the steps of a line or of overlapping wraps, and NOTES.md says what's reported beyond those bounds. The model's stories are too small to reach them.
 
-**Reading.** Random stories are retyped with tabs, bars, centered names, margins, indents and wraps, and have to give the same steps, arrows and findings. Where a step is wrapped further than its neighbor, only a possible story's numbered pairs have to stay the same. Unknown steps that are scattered in them have to be printed whole with a `?`, and a write, a free or a read through a pointer, in some 900 spellings, has to be seen or marked. A step in words has to touch all that it would as code. Random markers and comments have to leave a verdict the same, and the actions that count among scattered `/*` and `*/` are compared with a model. Random code and diffs below a story's end have to leave its report the same, and any words there have to be printed or said to be skipped.
+**Reading.** Random stories are retyped with tabs, bars, centered names, margins, indents and wraps, and have to give the same steps, arrows and findings. Where a step is wrapped further than its neighbor, only a possible story's numbered pairs have to stay the same. Unknown steps that are scattered in them have to be printed whole with a `?`, and a write, a free or a read through a pointer, in some 900 spellings, has to be seen or marked. A step in words has to touch all that it would as code, and locks that are reworded as waits have to leave a verdict the same. Random markers and comments have to leave a verdict the same, and the actions that count among scattered `/*` and `*/` are compared with a model. Random code and diffs below a story's end have to leave its report the same, and any words there have to be printed or said to be skipped.
 
 The printed numbers are compared with the findings, on random stories. Jumbled input is tried for crashes, and one story has 15,000 lines.

@@ -3,7 +3,7 @@ import ./access { Access }
 import ./code
 import ./reference
 import ./tokens { closing_bracket, is_name, is_word, token_at }
-import ./vocabulary { Action, Verb }
+import ./vocabulary { Action, Form, Verb }
 
 fn is_filler(verb: Verb, word: Str) -> Bool {
   word is "the" | "for" | "on" | "up" | "to" | "from"
@@ -95,10 +95,19 @@ fn index_accesses(name: [Text]) -> List<Access>? {
   accesses
 }
 
+// Reads "wait for lock m" as "lock m".
+fn wait_for_lock(tokens: [Text]) -> Action? {
+  at = try tokens[1..].find_where(word => not is_filler(:wait, word))
+  [noun, _, ..] = tokens[at + 1..] else return none
+  if noun.lower_ascii() is not "lock" | "mutex" { return none }
+  Action { ..(try parse(["lock"] + tokens[at + 2..])), form: :wait_for_lock }
+}
+
 pub fn parse(tokens: [Text]) -> Action? {
   verb = try (vocabulary.verb(token_at(tokens, 0)) else loose_lock_verb(tokens))
   if is_unfinished(tokens) { return none }
   if tokens.size == 1 { return vocabulary.unnamed(tokens[0]) }
+  if verb is :wait and wait_for_lock(tokens) is some(action) { return action }
   start = object_start(verb, tokens)
   subject = try reference.parse(tokens, start)
   rest = tokens[subject.end..]
@@ -115,5 +124,6 @@ pub fn parse(tokens: [Text]) -> Action? {
   // Clearing a pointer doesn't touch what it pointed to, which may have been freed.
   stores_null = verb is :write and tokens.any(token => token is "NULL" | "null")
   action = (if stores_null { Verb.assign } else { verb }).applied_to(subject)
-  Action { ..action, accesses: indexes + values + action.accesses }
+  form: Form = if verb is :wait { :wait_for_name } else { :direct }
+  Action { ..action, accesses: indexes + values + action.accesses, form }
 }

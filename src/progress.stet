@@ -95,13 +95,17 @@ pub fn Progress.obstacle(self, thread: Size) -> Obstacle? {
 }
 
 // The first event that shows the thread running again: its next one, or if that can block, the one
-// after that call.
+// after that call. A wait that's only a remark shows nothing.
 pub fn Progress.sign_of_life(self, thread: Size) -> EventId? {
   events = @threads[thread].events
   var index = @cursors[thread]
-  if (try @next(thread)).can_block() {
+  while index < events.size and events[index].action.form is :remark { index += 1 }
+  if (try events.get(index)).can_block() {
     index += 1
-    while index < events.size and events[index].action.continues_call { index += 1 }
+    while events.get(index) is some(event)
+        and (event.action.continues_call or event.action.form is :remark) {
+      index += 1
+    }
   }
 
   if index < events.size { EventId { thread, index } } else { none }

@@ -118,9 +118,14 @@ pub fn Thread.sent_before(self, signal: Str, index: Size) -> Size {
 }
 
 // A step that isn't understood may be only a remark, such as "(blocks)", so it's no event unless an
-// arrow needs one. An arrow that leaves a lock or a wait shows that the thread has got past it.
+// arrow needs one. Nor is a wait that's known to be a remark. An arrow that leaves a lock or a wait
+// shows that the thread has got past it.
 fn actions_of(step: Step, is_tail: Bool, is_head: Bool) -> List<Action> {
-  actions = step.meaning.actions
+  actions = step.meaning.actions.filter(action => action.form is not :remark)
+  if actions.is_empty() and is_head and not is_tail and step.meaning.actions.first() is some(wait) {
+    return [wait]
+  }
+
   needs_one_more = match actions.last() {
     none => is_tail or is_head
     some(last) => is_tail and last.sync is some(:lock(_) | :wait(_)) and not last.continues_call

@@ -8,6 +8,7 @@ import ./prose
 import ./quoting
 import ./remarks { Line }
 import ./vocabulary { Meaning }
+import ./waits
 import ./wrapping { Passage }
 
 // Lines are those of the input, and count from 1.
@@ -131,6 +132,7 @@ pub fn parse(text: Str) -> Story {
 
   separated = arrows.separate(top, rows)
   var steps = read_steps(top, lines, separated)
+  waits.resolve(edit steps)
   for edit step in steps {
     is_clock = top.names[step.thread].text.equals_no_case_ascii("time")
     if is_clock and step.meaning.actions.is_empty() { step.meaning = Meaning {} }

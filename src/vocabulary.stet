@@ -4,12 +4,20 @@ import ./reference { Reference }
 
 pub type Sync = lock(Text) | unlock(Text) | signal(Text) | wait(Text)
 
+// How an action is written, from the plainest way of taking a lock to the vaguest.
+pub type Form =
+  | direct
+  | wait_for_lock  // "wait for lock m"
+  | wait_for_name  // "wait for m", which may be a lock or a signal
+  | remark         // a wait for a lock that the action beside it takes
+
 // One thing that a thread does. Its accesses come after a lock or a wait has ended, and before an
 // unlock or a signal.
 pub data Action {
   accesses: List<Access> = [],
   sync: Sync? = none,
   continues_call: Bool = false,  // set if the action before it is part of the same call
+  form: Form = :direct,
 }
 
 // `inspect` and `assign` read and write only the named place, and never what it points to.

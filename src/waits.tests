@@ -96,6 +96,16 @@ test "an arrow into such a wait doesn't show that the thread has gone on, and on
   expect findings.check(left).findings.any(finding => finding.is_impossible())
 }
 
+test "an arrow enters a step at its lock, and not at the wait before that" {
+  [waited, locked] = ["await m; lock m", "lock m"].map(step => {
+    findings.check(
+      story.parse("A            B\nlock m\n          +> {step}\n          |  x = 1\ny = 1 ----+")
+    )
+  }) else panic("there are two")
+
+  expect waited == locked
+}
+
 fn syncs(column: Str) -> Text {
   steps = story.parse("A      B\nx = 1\n" + column.replace(" / ", "\n")).steps[1..]
   steps

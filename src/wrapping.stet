@@ -54,6 +54,10 @@ fn is_unnamed_lock(statement: [Text]) -> Bool {
   statement is [word] and vocabulary.unnamed(word) is not none
 }
 
+fn is_bare_wait(statement: [Text]) -> Bool {
+  statement.last() == "lock" and phrases.parse(statement)?.sync == :wait("lock")
+}
+
 fn last_statement(text: Str) -> List<Text> {
   all = tokens.split(meaning.without_labels(text))
   copy all[(all.find_last_where(token => ends_statement(token)) else -1) + 1..]
@@ -108,7 +112,8 @@ fn continues(above_text: Str, rest: [Passage], locks_need_names: Bool) -> Bool {
     or is_binary_operator(first)
     or (is_name(last) and starts_with_field)
     or (above.size == 1 and first == "(" and vocabulary.function(last) is not none)
-    or ((locks_need_names or not is_unnamed_lock(above)) and completes_phrase(above, below))
+    or ((locks_need_names or not (is_unnamed_lock(above) or is_bare_wait(above)))
+      and completes_phrase(above, below))
 }
 
 fn add_line(edit text: Text, below: Str) {
