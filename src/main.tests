@@ -564,3 +564,45 @@ test "a thread that waits for a lock goes on once it's released" with scenarios 
     """
   with_tool(() => { expect run_command("", input) == CommandResult { stdout } })
 }
+
+test "two private allocations are two objects" with scenarios {
+  input = """
+    CPU0                              CPU1
+    struct buf *p = kmalloc(n);
+                                      struct buf *p = kmalloc(n);
+    p->len = 1;
+                                      p->len = 2;
+    kfree(p);
+                                      p->len = 3;
+    struct job *j = kmalloc(n);
+                                      struct job *j = dev->job;
+    kfree(j);
+                                      j->done = 1;
+    """
+  stdout = """
+    line      CPU0                              CPU1
+              ----                              ----
+       2      struct buf *p = kmalloc(n);
+       3                                        struct buf *p = kmalloc(n);
+       4      p->len = 1;
+       5                                        p->len = 2;
+       6      kfree(p);
+       7                                        p->len = 3;
+       8  [1] struct job *j = kmalloc(n);
+       9                                        struct job *j = dev->job;
+      10  [2] kfree(j);
+      11                                    [3] j->done = 1;
+
+    Race: [1] CPU0 allocates j, and [3] CPU1 writes j->done.
+      Nothing orders them. CPU0 holds no lock, and CPU1 holds no lock.
+    Race: [2] CPU0 frees j, and [3] CPU1 writes j->done.
+      Nothing orders them. CPU0 holds no lock, and CPU1 holds no lock.
+    Use after free: [2] CPU0 frees j, and then [3] CPU1 writes j->done.
+
+    The drawn order is possible, with 2 races and 1 use after free.
+
+    """
+  with_tool(() => {
+    expect run_command("", input) == CommandResult { exit_code: 1, stdout }
+  })
+}
