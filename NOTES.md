@@ -3,7 +3,6 @@
 ## Open questions
 - **Does `Fixes:` end a story from inside a comment between its steps?** Not if the comment is closed, its `/*` starts a line, and `Fixes:` is indented from that, since rule 7 says that such a comment changes nothing. The same goes for the other lines that end a story. One that isn't indented does end it, because by rule 10 a `*/` in the diff mustn't close a comment that the story left open.
 - **Which column does a comment's line belong to, if it's drawn between two?** It goes where a step would. So a comment that starts far to the right of its column's steps, and has later lines that aren't lined up below its `/*`, may be split between two columns, and is then not closed. That can add findings, against rule 7, but the other choice could drop another thread's action, against rule 8.
-- **Does `write t` in two columns race, if both declare `local t`?** It's reported, because a verb touches both a name and what it points to, and only the name is local. That's a false race if `t` is a plain number, and `t = 1` avoids it. The other choice would miss a race through two local pointers to one object. In the same way, two threads that each run `struct buf *p = kmalloc(n)` are taken to share that memory, and get false races and uses after free.
 - **Should a lock protect the pointer that leads to it?** It does, so `spin_lock(&dev->lock)` doesn't race with `dev = NULL` under that lock, though it reads `dev` before it has the lock. The other choice would number every story in which an object's own lock guards its pointer.
 - **Whose is the `x++` in `lock(m); x++`, if it starts exactly where the next column does?** It goes to that column, which is right for two steps that are one space apart, but can hide a race if one step ran on.
 - **Should a search that reaches its bound say so?** It doesn't, so with ten or more contending threads, "impossible" or "not forced" may only mean that no order was found in time.
@@ -20,6 +19,7 @@
 9. An order that every timing has isn't called "not forced", unless there are too many timings to try.
 10. Nothing below the end of a story changes its findings, and no words there are skipped without the user being told.
 11. A story gets the same findings whether a thread takes a lock by `lock m` or by `wait for lock m`.
+12. Memory that two threads might share is never taken for private.
 
 ## Other rules
 - Accesses that are ordered only by who took a lock first, or by one of several signals, aren't called a race. They're numbered as "not forced", and give exit code 1. That includes two that can never overlap, but could come in either order.
@@ -58,6 +58,8 @@
 - Using a lock or a signal inside an object, as in `spin_lock(&p->lock)` or `p->lock()`, reads that object. If it's freed while a thread is blocked there, that's a use after free.
 - An unknown function is taken to touch nothing but the fields that are read for its arguments, or what the assignment or the condition around it names.
 - A freed name means a new object once any thread allocates it, or the thread that freed it assigns to it.
+- A pointer may have been given another value by `&p`, `write p`, a `realloc` of other memory, a `swap` or `for_each` macro, or a `?` step that does more than follow, pass or compare it. So its memory is then shared. `null`, `nullptr` and `0` count as NULL, which it may also hold before it's allocated.
+- Only the object itself is private, and not what its fields point to. A lock or a signal in it is that thread's own too, so it protects nothing from another, unless the story assigns to that field or follows it as a pointer.
 - Tabs stop every 8 positions. Text that runs on into the next column stays in the one where it began.
 - Text in brackets after an action, as in `free p (too early)` or `[1]`, is a remark. If it holds an action of its own, the step is marked `?`, unless it only gives a value, as in `read x (x == 0)`.
 - A step that's only a remark after an arrow is marked `?` if it holds an action, as `<-- x = 1` does.

@@ -80,7 +80,7 @@ A word can be written as a call too, as in `free(p)`, and endings such as `_irqs
 
 **Waiting for a lock.** Any wait for `m` in words takes the lock, if the story locks `m` and never signals it. If the thread's action just before or after takes that lock in another form, such as `lock m`, the wait is only a remark. A bare `wait for lock` is marked `?`, unless a lock or a signal is called "lock". Try-locks aren't understood.
 
-**Objects** are the same if they're spelled the same, and `free p` covers `p->x`. Every name is shared, unless its column declares it by `local tmp` or `int tmp = …`.
+**Objects** are the same if they're spelled the same, and `free p` covers `p->x`. Every name is shared, unless its column declares it by `local tmp` or `int tmp = …`. `write t` races even where both columns declare `local t`, since a verb also touches what a name points to. If every column that uses `p` declares it, allocates into it before any other use, and gives it no other value but NULL, each has its own object, and only a use after its own free is reported.
 
 **Arrows** say that one step is forced to come before another. Draw one from a column into another, as `--->` or `<---`. It may bend at a `+`, slope by `\` or `/`, or use box-drawing characters. An end with no step beside it means the last step above the tail, or the first below the head. It may have a label, as in `--- send IPI --->`. An arrow that's followed by text in its own column, as in `<-- crash`, is a remark. But a lone arrow with nothing after it, as in `x = 1 -->`, leads to the next column, however short it is.
 
@@ -99,7 +99,7 @@ The proofs start from each thread's actions, the arrows between steps, and the o
 
 The proofs stop there. A chain only runs forward in the replay's order, and choosing that order is only tested. So it isn't proved who took a lock first, which signals came before a wait, or that an arrow's tail ran before its head. These are only tested too:
 - reading the columns, the words and the arrows, and so what each action touches
-- giving each step's actions to its thread, leaving out locals, and choosing which of a step's actions an arrow joins
+- giving each step's actions to its thread, leaving out locals, deciding which memory is private and what a wait is for, and choosing which of a step's actions an arrow joins
 - finding impossible steps, unforced orders, uses after free and deadlocks
 - printing the findings, and the exit code
 
@@ -110,6 +110,6 @@ The proofs stop there. A chain only runs forward in the replay's order, and choo
 
 The search for other timings is bounded, as is the one through the steps of a line or of overlapping wraps, and NOTES.md says what's reported beyond those bounds. The model's stories are too small to reach them.
 
-**Reading.** Random stories are retyped with tabs, bars, centered names, margins, indents and wraps, and have to give the same steps, arrows and findings. Where a step is wrapped further than its neighbor, only a possible story's numbered pairs have to stay the same. Unknown steps that are scattered in them have to be printed whole with a `?`, and a write, a free or a read through a pointer, in some 900 spellings, has to be seen or marked. A step in words has to touch all that it would as code, and locks that are reworded as waits have to leave a verdict the same. Random markers and comments have to leave a verdict the same, and the actions that count among scattered `/*` and `*/` are compared with a model. Random code and diffs below a story's end have to leave its report the same, and any words there have to be printed or said to be skipped.
+**Reading.** Random stories are retyped with tabs, bars, centered names, margins, indents and wraps, and have to give the same steps, arrows and findings. Where a step is wrapped further than its neighbor, only a possible story's numbered pairs have to stay the same. Private memory has to get the findings that it would under a name of its own. Unknown steps that are scattered in them have to be printed whole with a `?`, and a write, a free or a read through a pointer, in some 900 spellings, has to be seen or marked. A step in words has to touch all that it would as code, and locks that are reworded as waits have to leave a verdict the same. Random markers and comments have to leave a verdict the same, and the actions that count among scattered `/*` and `*/` are compared with a model. Random code and diffs below a story's end have to leave its report the same, and any words there have to be printed or said to be skipped.
 
 The printed numbers are compared with the findings, on random stories. Jumbled input is tried for crashes, and one story has 15,000 lines.

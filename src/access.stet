@@ -11,6 +11,12 @@ pub table Kind | verb: Str {
 // fields lead to a part of it, so `p->a.b` is the block `*p` with the fields `a` and `b`.
 pub data Place { block: Text, fields: List<Text> = [] }
 
+// Tells one thread's own block, lock or signal from others that are spelled the same. No step's
+// text has a tab in it.
+pub fn owned(name: Str, thread: Size) -> Text { "{name}\t{thread}" }
+
+pub fn spelled(name: Str) -> Str { name.cut('\t').0 }
+
 // The name is the object as the story spells it.
 pub data Access { kind: Kind, place: Place, name: Text }
 

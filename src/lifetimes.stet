@@ -1,5 +1,5 @@
 // Finds the uses of memory that's already been freed. A lock doesn't make one of these safe.
-import ./access { Access }
+import ./access { Access, spelled }
 import ./races { Footprint }
 
 // An access, and the position of its event.
@@ -12,6 +12,12 @@ pub data StaleUse { free: Use, use: Use }
 fn renews(access: Access, free: Use, is_same_thread: Bool) -> Bool {
   access.name == free.access.name
     and (access.kind is :allocate or (access.kind is :write and is_same_thread))
+}
+
+// The block that an access's name points to.
+fn target_block(access: Access) -> Text {
+  block = "*{access.name}"
+  if spelled(access.place.block) == block { access.place.block } else { block }
 }
 
 // Takes the events in the order that they run. `follows` says whether the story really puts one
@@ -34,7 +40,7 @@ pub fn stale_uses(
     }
 
     for access in footprint.accesses {
-      target = "*{access.name}"
+      target = target_block(access)
       if access.kind is :free {
         freed.get_or_insert(target, []).push(Use { at, access })
       } else if freed.get(target)?.first() is some(free) and not used.has(target) {

@@ -66,7 +66,7 @@ fn operand_end(statement: [Text], start: Size) -> Size? {
   (try tokens.closing_bracket(statement, start)) + 1
 }
 
-fn statements(text: Str) -> List<List<Text>> {
+pub fn statements(text: Str) -> List<List<Text>> {
   tokens.split(without_labels(text))
     .split_where(token => tokens.ends_statement(token))
     .map(statement => without_sizes(statement))
@@ -82,7 +82,7 @@ fn might_act(statement: [Text]) -> Bool {
 
 // Whether a statement ends in brackets that were taken for a remark, but hold an action. In
 // `read x (x == 0)`, they only give the value.
-fn hides_action(statement: [Text], understood: Meaning) -> Bool {
+pub fn hides_action(statement: [Text], understood: Meaning) -> Bool {
   open = tokens.opening_bracket(statement) else return false
   inside = statement[open + 1..statement.size - 1]
   if open == 0 or not might_act(inside) { return false }
@@ -120,9 +120,13 @@ fn has_doubtful_operator(statement: [Text], text: Str) -> Bool {
   }
 }
 
+// Whether a step has an action that's in none of its statements.
+pub fn skips_action(text: Str) -> Bool {
+  (text.has('[') and has_action_in_label(text)) or has_action_after_arrow(text)
+}
+
 pub fn of(text: Str) -> Meaning {
-  skips_action = (text.has('[') and has_action_in_label(text)) or has_action_after_arrow(text)
-  var meaning = Meaning { is_complete: not skips_action }
+  var meaning = Meaning { is_complete: not skips_action(text) }
   for statement in statements(text) {
     part = of_statement(statement)
     meaning.actions.extend(part.actions)

@@ -1,5 +1,6 @@
 // Prints a story with its faulty steps numbered, and then explains them.
 import unicode
+import ./access { spelled }
 import ./findings { Finding, Handover, Stall, Touch, Verdict }
 import ./story { Step, Story }
 
@@ -78,9 +79,11 @@ fn Report.actor(self, step: Size) -> Text { "[{@numbers[step]}] {@thread(step)}"
 
 fn Report.awaited(self, stall: Stall) -> Text {
   match stall.blocker {
-    :held(lock, taken) => "lock {lock}, which {@thread(taken)} has held since line {@line(taken)}"
-    :unsignaled(signal, some(next)) => "signal {signal}, which comes from {@place(next)}"
-    :unsignaled(signal, none) => "signal {signal}, and no other thread has one left to send"
+    :held(lock, taken) =>
+      "lock {spelled(lock)}, which {@thread(taken)} has held since line {@line(taken)}"
+    :unsignaled(signal, some(next)) => "signal {spelled(signal)}, which comes from {@place(next)}"
+    :unsignaled(signal, none) =>
+      "signal {spelled(signal)}, and no other thread has one left to send"
     :arrow(tail) => "the arrow from {@place(tail)}"
   }
 }
@@ -90,15 +93,22 @@ fn Report.touch(self, touch: Touch) -> Text {
 }
 
 fn Report.locks(self, touch: Touch) -> Text {
-  held = if touch.locks.is_empty() { "no lock" } else { touch.locks.join(" and ") }
+  held = if touch.locks.is_empty() {
+    "no lock"
+  } else {
+    touch.locks.map(lock => spelled(lock)).join(" and ")
+  }
+
   "{@thread(touch.step)} holds {held}"
 }
 
 fn Report.handover(self, handover: Handover) -> Text {
   (from, to) = (@place(handover.from), @place(handover.to))
   match handover.cause {
-    :lock(lock, _) => "lock {lock} passing from {from} to {to}, and either might take it first"
-    :signal(signal) => "signal {signal} from {from} reaching {to}, and it isn't the only one sent"
+    :lock(lock, _) =>
+      "lock {spelled(lock)} passing from {from} to {to}, and either might take it first"
+    :signal(signal) =>
+      "signal {spelled(signal)} from {from} reaching {to}, and it isn't the only one sent"
     :arrow => panic("an arrow is always forced")
   }
 }
@@ -110,7 +120,7 @@ fn Report.explanation(self, finding: Finding) -> List<Text> {
       "  On line {@line(stall.step)} it has to wait for {@awaited(stall)}.",
     ]
     :not_held(step, lock) => [
-      "Impossible: {@actor(step)} releases lock {lock}, which it doesn't hold.",
+      "Impossible: {@actor(step)} releases lock {spelled(lock)}, which it doesn't hold.",
     ]
     :race(first, second) => [
       "Race: {@touch(first)}, and {@touch(second)}.",

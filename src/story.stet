@@ -4,6 +4,7 @@ import ./ending
 import ./grid { Row }
 import ./header { Header }
 import ./meaning
+import ./ownership
 import ./prose
 import ./quoting
 import ./remarks { Line }
@@ -132,6 +133,7 @@ pub fn parse(text: Str) -> Story {
 
   separated = arrows.separate(top, rows)
   var steps = read_steps(top, lines, separated)
+  ownership.separate(edit steps)
   waits.resolve(edit steps)
   for edit step in steps {
     is_clock = top.names[step.thread].text.equals_no_case_ascii("time")

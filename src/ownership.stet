@@ -1,0 +1,88 @@
+// Gives each thread its own object, where all that use a pointer allocate into their own.
+import ./access { Access, Place, owned }
+import ./meaning
+import ./pointers
+import ./story { Step }
+import ./vocabulary { Action }
+
+// Returns the pointers whose memory is private to each of several threads.
+fn private_pointers(steps: [Step]) -> Set<Text> {
+  var declarers = Map<Text, Set<Size>>()
+  for step in steps {
+    for name in step.meaning.locals { _ = declarers.get_or_insert(name, Set()).add(step.thread) }
+  }
+
+  declarers.retain((_, threads) => threads.size > 1)
+  if declarers.is_empty() { return Set() }
+
+  var shared = Set<Text>(), has_allocated = Map<(Text, Size), Bool>()
+  for step in steps {
+    if meaning.skips_action(step.code) {
+      shared.extend(declarers.keys().filter(name => step.code.contains(name)))
+    }
+
+    for statement in meaning.statements(step.code) {
+      for name in pointers.variables(statement) {
+        threads = declarers.get(name) else continue
+        for use in pointers.uses(statement, name) {
+          edit is_own = has_allocated.get_or_insert((name, step.thread), false)
+          if use is :allocates { is_own = true }
+          is_safe = use is :clears or (is_own and use is not :replaces)
+          if not is_safe or not threads.has(step.thread) { _ = shared.add(name) }
+        }
+      }
+    }
+  }
+
+  for (name, _), is_own in has_allocated {
+    if not is_own { _ = shared.add(name) }
+  }
+
+  Set.of(declarers.keys()).difference(shared)
+}
+
+type Memory {
+  pointers: Set<Text>,
+  written: Set<Place> = Set(),  // the parts of it that are assigned to
+  blocks: Set<Text> = Set(),    // every block that the story touches
+}
+
+fn Memory.has(self, place: Place) -> Bool {
+  place.block.strip_prefix("*") is some(pointer) and @pointers.has(pointer)
+}
+
+// Whether an action's lock or signal is in private memory. A field that's assigned to or followed
+// may only point to one that's shared.
+fn Memory.has_subject(self, accesses: [Access], name: Str) -> Bool {
+  if @pointers.has(name) { return true }
+  subject = accesses.first_where(access => access.name == name) else return false
+  @has(subject.place)
+    and not @blocks.has("*{name}")
+    and not @written.any(place => place.overlaps(subject.place))
+}
+
+fn Memory.rename(self, edit action: Action, thread: Size) {
+  if edit action.sync is some(:lock(name) | :unlock(name) | :signal(name) | :wait(name))
+      and @has_subject(action.accesses, name) {
+    name = owned(name, thread)
+  }
+
+  for edit access in action.accesses {
+    if @has(access.place) { access.place.block = owned(access.place.block, thread) }
+  }
+}
+
+pub fn separate(edit steps: List<Step>) {
+  var memory = Memory { pointers: private_pointers(steps) }
+  if memory.pointers.is_empty() { return }
+  for step in steps {
+    for access in step.meaning.actions.flat_map(action => action.accesses) {
+      _ = memory.blocks.add(access.place.block)
+      if access.kind is :write and memory.has(access.place) { _ = memory.written.add(access.place) }
+    }
+  }
+
+  for edit step in steps {
+    for edit action in step.meaning.actions { memory.rename(edit action, step.thread) }
+  }
+}

@@ -1,0 +1,102 @@
+// Tells what a statement does to a pointer. Where there's any doubt, it may give it another value.
+import ./access { Access }
+import ./meaning
+import ./tokens { closing_bracket, is_name, token_at }
+import ./vocabulary
+
+// One that reallocates needs the pointer's old value.
+pub type Use = reads | clears | allocates | reallocates | replaces
+
+// The changes are those that the statement is known to make to the pointer itself.
+type Statement { tokens: [Text], changes: [Access], is_complete: Bool }
+
+fn Statement.token(self, at: Int) -> Str { token_at(@tokens, at) }
+
+// Whether a value stops here, though a remark or another action may follow.
+fn Statement.ends_value(self, at: Int) -> Bool {
+  @token(at) is "" | "," | ")" | "(" | "=>" or (@token(at) == "." and at == @tokens.size - 1)
+}
+
+fn is_null(token: Str) -> Bool { token is "NULL" | "null" | "nullptr" | "0" }
+
+// What it is to give the pointer `name` the value that starts at a position.
+fn Statement.assignment(self, name: Str, at: Size) -> Use {
+  first = @token(at)
+  if is_null(first) and @ends_value(at + 1) { return :clears }
+  if first == "new" {
+    return if is_name(@token(at + 1)) { :allocates } else { :replaces }
+  }
+
+  if not vocabulary.is_allocator(first) or @token(at + 1) != "(" { return :replaces }
+  close = closing_bracket(@tokens, at + 1) else return :replaces
+
+  // A realloc may return the memory that it's given.
+  is_fresh = not first.ends_with("realloc") or (@token(at + 2) == name and @token(at + 3) == ",")
+  if not is_fresh or not @ends_value(close + 1) { return :replaces }
+  if variables(@tokens[at..close]).has(name) { :reallocates } else { :allocates }
+}
+
+// Whether a name is only an argument or an operand, which an unknown step can't change. Macros can.
+fn Statement.only_passes(self, at: Size) -> Bool {
+  (before, after) = (@token(at - 1), @token(at + 1))
+  is_bracketed = before == "(" and after == ")"
+  before is "(" | ")" | "," | "=" | "!" | "&&" | "||" | "==" | "!="
+    and after is "" | ")" | "," | "&&" | "||" | "==" | "!="
+    and (not is_bracketed or (is_name(@token(at - 2)) and @token(at + 2) != "="))
+    and not @tokens.any(
+      token => ["for_each", "swap"].any(word => token.lower_ascii().contains(word))
+    )
+}
+
+// The token before a position, apart from any of one kind.
+fn Statement.token_before(self, at: Size, skipping: Str) -> Str {
+  @token(@tokens[..at].find_last_where(token => token != skipping) else -1)
+}
+
+fn Statement.use_at(self, at: Size) -> Use {
+  (before, name, after) = (@token(at - 1), @token(at), @token(at + 1))
+  if after is "->" | "[" { return :reads }
+  if before == "*" and not (after == "=" and is_name(@token_before(at, skipping: "*"))) {
+    return :reads
+  }
+
+  if @changes.any(change => change.kind is :allocate) { return :allocates }
+  if @token_before(at, skipping: "(") == "&" { return :replaces }
+
+  is_stored_to = after == "," and vocabulary.function(@token(at - 2)) is some(:assign | :write)
+  if after is "=" | "to" or is_stored_to { return @assignment(name, at + 2) }
+  if before is "to" | "into" and is_null(@token(at - 2)) { return :clears }
+  if @is_complete or @only_passes(at) { :reads } else { :replaces }
+}
+
+fn is_variable(tokens: [Text], at: Size) -> Bool {
+  is_name(tokens[at]) and token_at(tokens, at - 1) is not "->" | "."
+}
+
+// The names in a statement, apart from those of fields.
+pub fn variables(tokens: [Text]) -> Set<Text> {
+  var names = Set<Text>()
+  for at, token in tokens {
+    if is_variable(tokens, at) { _ = names.add(token) }
+  }
+
+  names
+}
+
+// Returns a use for each time that the statement names the pointer.
+pub fn uses(tokens: [Text], name: Str) -> List<Use> {
+  understood = meaning.of_statement(tokens)
+  if understood.actions.is_empty() and understood.locals.has(name) { return [] }
+  is_complete = understood.is_complete and not meaning.hides_action(tokens, understood)
+  changes = understood.actions
+    .flat_map(action => action.accesses)
+    .filter(access => access.place.block == name and access.kind is not :read)
+  statement = Statement { tokens, changes, is_complete }
+  var found = List<Use>()
+  for at, token in tokens {
+    if token == name and is_variable(tokens, at) { found.push(statement.use_at(at)) }
+  }
+
+  is_explained = found.count(use => use is :clears | :allocates | :reallocates) == changes.size
+  if is_explained { found } else { [:replaces] }
+}
