@@ -606,3 +606,25 @@ test "two private allocations are two objects" with scenarios {
     expect run_command("", input) == CommandResult { exit_code: 1, stdout }
   })
 }
+
+test "a search that gives up says so" with scenarios {
+  set_time_limit(120s)
+  var lines: List<Text> = [
+    List.filled_by(23, thread => "T{thread}".pad_end(20)).join(""),
+    "x = 1; signal t",
+    "signal s            wait t; signal s    wait s; r = x",
+  ]
+  for thread in 3..23 { lines.push(" ".repeat(20 * thread) + "lock m; unlock m") }
+  ending = """
+    Not forced: [1] T0 writes x before [2] T2 reads x.
+      That rests on signal s from T0 on line 3 reaching T2 on line 3, and it isn't the only one sent.
+
+    The drawn order is possible, with no races and 1 unforced order.
+    There were too many orders to try, so a numbered step may be sound.
+
+    """
+  with_tool(() => {
+    result = run_command("", input: lines.join("\n"))
+    expect result.exit_code == 1 and result.stdout.ends_with(ending)
+  })
+}
