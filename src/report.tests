@@ -62,7 +62,7 @@ test "each finding is explained, by the numbers that its own steps have in the t
     }
   }
 
-  expect explanations == []
+  expect explanations == [] and not below.contains("too many orders")
   expect below.contains("order is impossible") == below.contains("Impossible:")
   races = below.count("Race:")
   expect below.contains(if races == 0 { "with no races" } else { "with {races} race" })
