@@ -56,7 +56,7 @@ The drawn order is impossible, with 1 race.
 | Use after free | An object is used after it was freed, with or without a lock. |
 | Deadlock | The story ends with threads waiting for each other's locks. |
 
-A step that isn't fully understood is marked `?`, and only the part that was understood is checked. If text below the story was skipped, the report says from which line on, and that doesn't change the exit code.
+A step that isn't fully understood is marked `?`, and only the part that was understood is checked. If text below the story was skipped, the report says from which line on, and if a step is numbered because there were too many orders to try, it ends by saying so. Neither changes the exit code.
 
 ## Writing a story
 **Columns.** A line names two or more threads, and the steps go below it, set off by two or more spaces, tabs or `|`. Prose above and below is skipped, so you can pass a whole commit message. A step may wrap onto the next line after an open bracket, an operator, a `\` or a verb. Comments, step numbers and the branches of a call tree are ignored, and `;` separates actions.
@@ -108,7 +108,7 @@ The proofs stop there. A chain only runs forward in the replay's order, and choo
 - uses after free. Each that's reported can happen as drawn, and each that has to happen is reported.
 - which threads are deadlocked, and which are still waiting.
 
-The search for other timings is bounded, as is the one through the steps of a line or of overlapping wraps, and NOTES.md says what's reported beyond those bounds. The model's stories are too small to reach them.
+The search for other timings is bounded, as is the one through the steps of a line or of overlapping wraps, and NOTES.md says what's reported beyond those bounds. The model's stories are too small to reach them. Sound stories that are large enough to reach each have to get the warning.
 
 **Reading.** Random stories are retyped with tabs, bars, centered names, margins, indents and wraps, and have to give the same steps, arrows and findings. Where a step is wrapped further than its neighbor, only a possible story's numbered pairs have to stay the same. Private memory has to get the findings that it would under a name of its own. Unknown steps that are scattered in them have to be printed whole with a `?`, and a write, a free or a read through a pointer, in some 900 spellings, has to be seen or marked. A step in words has to touch all that it would as code, and locks that are reworded as waits have to leave a verdict the same. Random markers and comments have to leave a verdict the same, and the actions that count among scattered `/*` and `*/` are compared with a model. Random code and diffs below a story's end have to leave its report the same, and any words there have to be printed or said to be skipped.
 

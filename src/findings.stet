@@ -10,7 +10,7 @@ import ./rules {
 }
 import ./script { Event, EventId, Thread }
 import ./story { Story }
-import ./timings { Timings }
+import ./timings { Answer, Timings }
 
 // Every number here is a position in the story's steps.
 pub data Touch { step: Size, access: Access, locks: List<Text> }
@@ -33,7 +33,11 @@ pub type Finding =
   | use_after_free(free: Touch, use: Touch)
   | deadlock(List<Stall>)
 
-pub data Verdict { findings: List<Finding>, waiting: List<Stall> }
+pub data Verdict {
+  findings: List<Finding>,
+  waiting: List<Stall>,
+  gave_up: Bool = false,  // set if a step is numbered because a search reached its bound
+}
 
 // The steps that get a number.
 pub fn Finding.steps(self) -> List<Size> {
@@ -181,8 +185,9 @@ fn Checker.races(self) -> List<Finding> {
 }
 
 // The forced links settle most of these, and only what they leave open needs a search.
-fn Checker.is_forced(self, edit search: Timings, from: Size, to: Size) -> Bool {
-  @orders.forced.leads(from, to) or search.forces(@orders.events[from], @orders.events[to])
+fn Checker.judge(self, edit search: Timings, from: Size, to: Size) -> Answer {
+  if @orders.forced.leads(from, to) { return :forced }
+  search.judge(@orders.events[from], @orders.events[to])
 }
 
 // Returns a link on a chain between the two that some timing undoes, or else one that it might.
@@ -193,24 +198,27 @@ fn Checker.handover(self, edit search: Timings, pair: Pair) -> Handover {
       @orders.drawn.leads(pair.first, link.from) and @orders.drawn.leads(link.to, pair.second)
     if not is_on_chain or @orders.forced.leads(link.from, link.to) { continue }
     doubtful = Handover { from: @step_at(link.from), to: @step_at(link.to), cause: link.cause }
-    if not @is_forced(edit search, link.from, link.to) { break }
+    if @judge(edit search, link.from, link.to) is not :forced { break }
   }
 
   doubtful else panic("a chain that isn't forced has a link that isn't")
 }
 
-fn Checker.unforced_orders(self) -> List<Finding> {
-  claim every finding in result { finding is :not_forced(_, _, _) }
+// An order that the search gave up on is pointed out too. Also returns whether there's one.
+fn Checker.unforced_orders(self) -> (List<Finding>, Bool) {
+  claim every finding in result.0 { finding is :not_forced(_, _, _) }
 
-  var found = List<Finding>(), search = Timings(@threads)
+  var found = List<Finding>(), search = Timings(@threads), gave_up = false
   for pair in races.find(@footprints, @orders.forced) {
     if not @orders.drawn.leads(pair.first, pair.second) { continue }
-    if @is_forced(edit search, pair.first, pair.second) { continue }
+    answer = @judge(edit search, pair.first, pair.second)
+    if answer is :forced { continue }
+    if answer is :gave_up { gave_up = true }
     handover = @handover(edit search, pair)
     for (first, second) in @conflicts(pair) { found.push(:not_forced(first, second, handover)) }
   }
 
-  found
+  (found, gave_up)
 }
 
 // The first line on which each event can be over. A lock or a wait lasts until what it waits for,
@@ -261,16 +269,21 @@ fn arranged(found: [Finding]) -> List<Finding> {
   Set.of(found).keys().sorted_by(finding => (not finding.is_impossible(), finding.steps()))
 }
 
-fn Checker.findings(self, replayed: Replay) -> List<Finding> {
-  claim every finding in result { is_no_false_race(@threads, @orders.events, finding) }
-  claim misses_no_race(@threads, @orders.events, result)
+fn Checker.verdict(self, replayed: Replay) -> Verdict {
+  claim every finding in result.findings { is_no_false_race(@threads, @orders.events, finding) }
+  claim misses_no_race(@threads, @orders.events, result.findings)
 
+  (unforced, gave_up) = @unforced_orders()
   var found = replayed.impossible.map(impossible => @impossible(impossible))
   found.append(@races())
-  found.append(@unforced_orders())
+  found.append(unforced)
   found.append(@stale_uses(replayed.waiting + replayed.deadlocks.join([])))
   for cycle in replayed.deadlocks { found.push(:deadlock(cycle.map(blocked => @stall(blocked)))) }
-  arranged(found)
+  Verdict {
+    findings: arranged(found),
+    waiting: replayed.waiting.map(blocked => @stall(blocked)),
+    gave_up: gave_up or replayed.gave_up,
+  }
 }
 
 pub fn check(story: Story) -> Verdict {
@@ -298,9 +311,5 @@ pub fn check(story: Story) -> Verdict {
   replayed = replay.run(threads)
   orders = links.orders(threads, links.untangled(threads, replayed.order))
   footprints = orders.events.map(id => footprint(threads, id))
-  checker = Checker { threads, orders, footprints }
-  Verdict {
-    findings: checker.findings(replayed),
-    waiting: replayed.waiting.map(blocked => checker.stall(blocked)),
-  }
+  Checker { threads, orders, footprints }.verdict(replayed)
 }

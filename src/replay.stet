@@ -17,6 +17,7 @@ pub data Replay {
   // In each, a thread waits for a lock that the next one holds.
   deadlocks: List<List<Blocked>> = [],
   waiting: List<Blocked> = [],  // the other threads that are blocked when the story ends
+  gave_up: Bool = false,        // set if a step is called impossible with some orders still untried
 }
 
 // Whether another thread both takes and releases the lock on this line. One that keeps the lock
@@ -93,13 +94,13 @@ fn contenders(state: Progress, line: Size) -> List<Size> {
 const most_detours = 5000
 
 // Searches for an order of the line's events that leaves no thread behind. If it finds none, it
-// returns the attempt that got furthest, which has no move left.
-fn best_attempt(take start: Progress, line: Size) -> Progress {
+// returns the attempt that got furthest, which has no move left, and whether it gave up.
+fn best_attempt(take start: Progress, line: Size) -> (Progress, Bool) {
   var best: Progress? = none, untried: List<Progress> = [start], seen = Set<List<Size>>()
   while (best is none or seen.size < most_detours) and untried.pop() is some(popped) {
     var state = popped
     run_freely(edit state, line)
-    if state.first_thread(thread => state.is_due(thread, line)) is none { return state }
+    if state.first_thread(thread => state.is_due(thread, line)) is none { return (state, false) }
     if not seen.add(state.cursors) { continue }
     movers = contenders(state, line)
     for thread in movers {
@@ -111,7 +112,7 @@ fn best_attempt(take start: Progress, line: Size) -> Progress {
     if movers.is_empty() and state.moves.size > (best?.moves.size else -1) { best = state }
   }
 
-  best else panic("every attempt comes to an end")
+  (best else panic("every attempt comes to an end"), not untried.is_empty())
 }
 
 // Follows who waits for whom, to the thread at the root of the trouble or to one on a cycle.
@@ -130,7 +131,9 @@ pub fn root_cause(first: Size, stuck_on: fn(Size) -> Obstacle?) -> Size {
 fn Replay.finish_line(edit self, take start: Progress, line: Size) -> Progress {
   var state = start
   loop {
-    state = best_attempt(state, line)
+    (attempt, gave_up) = best_attempt(state, line)
+    state = attempt
+    if gave_up { @gave_up = true }
     first = state.first_thread(thread => state.is_due(thread, line)) else return state
     thread = root_cause(first, t => if state.is_due(t, line) { state.obstacle(t) } else { none })
     obstacle = state.obstacle(thread) else panic("the furthest attempt has no move left")
@@ -177,16 +180,18 @@ fn take_uncontested_locks(edit state: Progress, line: Size) {
   }
 }
 
+type Outcome = kept(Progress) | impossible | gave_up
+
 // Searches for an order that keeps to all of these lines. A wrapped step may have to take its locks
 // on an earlier line than it's due, which finishing one line at a time would miss.
-fn keep_to_lines(take start: Progress, lines: [Size]) -> Progress? {
+fn keep_to_lines(take start: Progress, lines: [Size]) -> Outcome {
   // Each state to try has its line, and how many of the moves lead up to its own.
   var untried: List<(Size, Size, Progress)> = [(0, 0, start)], moves = List<EventId>()
   var seen = Set<(Size, List<Size>)>()
   while seen.size < lines.size + most_detours and untried.pop() is some((at, shared, popped)) {
     var state = popped
     moves.truncate(shared)
-    line = lines.get(at) else return Progress { ..state, moves: moves + state.moves }
+    line = lines.get(at) else return :kept(Progress { ..state, moves: moves + state.moves })
     run_freely(edit state, line)
     moves.append(replace(edit state.moves, []))
     if not seen.add((at, state.cursors)) { continue }
@@ -202,7 +207,7 @@ fn keep_to_lines(take start: Progress, lines: [Size]) -> Progress? {
     }
   }
 
-  none
+  if untried.is_empty() { :impossible } else { :gave_up }
 }
 
 fn Replay.finish_band(edit self, take start: Progress, lines: [Size]) -> Progress {
@@ -213,13 +218,18 @@ fn Replay.finish_band(edit self, take start: Progress, lines: [Size]) -> Progres
     attempt.order.append(replace(edit state.moves, []))
   }
 
-  if lines.size > 1
-      and not attempt.impossible.is_empty()
-      and keep_to_lines(start, lines) is some(kept) {
-    state = kept
-    attempt = Replay { order: replace(edit state.moves, []) }
+  if lines.size > 1 and not attempt.impossible.is_empty() {
+    match keep_to_lines(start, lines) {
+      :kept(kept) => {
+        state = kept
+        attempt = Replay { order: replace(edit state.moves, []) }
+      }
+      :impossible => {}
+      :gave_up => attempt.gave_up = true
+    }
   }
 
+  if attempt.gave_up { @gave_up = true }
   @order.append(attempt.order)
   @impossible.append(attempt.impossible)
   state

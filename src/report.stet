@@ -166,6 +166,9 @@ fn Report.summary(self) -> List<Text> {
   }
 
   if @story.skipped_from is some(line) { lines.push("The text from line {line} on was skipped.") }
+  if @verdict.gave_up {
+    lines.push("There were too many orders to try, so a numbered step may be sound.")
+  }
 
   lines
 }

@@ -75,20 +75,27 @@ fn Timings.search(edit self, goal: EventId, held_back: EventId?) -> Outcome {
   :unreachable(limits)
 }
 
-fn Timings.might_overtake(edit self, first: EventId, second: EventId) -> Bool {
-  if @limits.get(first) is some(limits) { return has_run(limits, second) }
-  if @reached.any(cursors => has_run(cursors, second) and not has_run(cursors, first)) {
-    return true
+// An order is forced if some timing runs its second event, and each that does has run the first by
+// then.
+pub type Answer = forced | not_forced | gave_up
+
+pub fn Timings.judge(edit self, first: EventId, second: EventId) -> Answer {
+  if @limits.get(first) is some(limits) {
+    if has_run(limits, second) { return :not_forced }
+  } else if @reached.any(cursors => has_run(cursors, second) and not has_run(cursors, first)) {
+    return :not_forced
+  } else {
+    match @search(second, held_back: first) {
+      :reached => return :not_forced
+      :unreachable(limits) => @limits[first] = limits
+      :gave_up => return :gave_up
+    }
   }
 
-  :unreachable(limits) = @search(second, held_back: first) else return true
-  @limits[first] = limits
-  false
-}
-
-// Whether some timing runs `second`, and each that does has run `first` by then. If the search
-// gives up, the answer is no, so that a doubtful order is still pointed out.
-pub fn Timings.forces(edit self, first: EventId, second: EventId) -> Bool {
-  if @might_overtake(first, second) { return false }
-  @reached.any(cursors => has_run(cursors, second)) or @search(second, held_back: none) is :reached
+  if @reached.any(cursors => has_run(cursors, second)) { return :forced }
+  match @search(second, held_back: none) {
+    :reached => :forced
+    :unreachable(_) => :not_forced
+    :gave_up => :gave_up
+  }
 }

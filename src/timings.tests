@@ -14,7 +14,7 @@ fn is_forced(rows: [Str], effort: Int = usual_effort) -> Bool {
   }) else panic("there are two")
 
   var search = Timings(threads, effort)
-  search.forces(write, read)
+  search.judge(write, read) is :forced
 }
 
 const relay: List<Text> = [

@@ -2,15 +2,20 @@
 # Runs stories that are far larger than anyone would type through the built program, $PROGRAM.
 set -eu
 
-# Checks the story in the file `story`, and compares its exit code and its last line.
+# Checks the story in the file `story`, and compares its exit code and its verdict, with any lines
+# after that.
 expect_verdict() {
   code=0
   timeout 60 "$PROGRAM" story > out || code=$?
-  if [ "$code" != "$1" ] || [ "$(tail -n 1 out)" != "$2" ]; then
-    echo "expected $1 and '$2', but got $code and '$(tail -n 1 out)'"
+  verdict=$(sed -n '/^The drawn order/,$p' out)
+  if [ "$code" != "$1" ] || [ "$verdict" != "$2" ]; then
+    echo "expected $1 and '$2', but got $code and '$verdict'"
     exit 1
   fi
 }
+
+gave_up='
+There were too many orders to try, so a numbered step may be sound.'
 
 # Three threads take turns under a lock for 15,000 lines, and then A forgets it. Only B has had
 # a turn since A's last, and the 3,332 other turns of B and C come first just by who got the lock.
@@ -43,7 +48,7 @@ awk 'BEGIN {
   for (i = 0; i < 40; i++) printf "%-20s", (i ? "lock m" i "; read(" : "read y"); print ""
   for (i = 0; i < 40; i++) printf "%-20s", (i ? "x)" : "wait s; read y"); print ""
 }' > story
-expect_verdict 1 'The drawn order is impossible, with no races.'
+expect_verdict 1 "The drawn order is impossible, with no races.$gave_up"
 
 # The write is forced to come first, as both signals follow it. But twenty threads can take their
 # turns at a lock in too many orders to try, so the search stops, and the order is pointed out.
@@ -53,7 +58,7 @@ awk 'BEGIN {
   printf "%-20s%-20s%s\n", "signal s", "wait t; signal s", "wait s; r = x"
   for (i = 3; i < 23; i++) printf "%" i * 20 "s%s\n", "", "lock m; unlock m"
 }' > story
-expect_verdict 1 'The drawn order is possible, with no races and 1 unforced order.'
+expect_verdict 1 "The drawn order is possible, with no races and 1 unforced order.$gave_up"
 
 # With five of those threads, every order is tried.
 cut -c 1-160 story > fewer && mv fewer story
@@ -82,5 +87,5 @@ for distance in 1 2 7 10; do
     }
     print ""
   }' > story
-  expect_verdict 1 'The drawn order is impossible, with no races.'
+  expect_verdict 1 "The drawn order is impossible, with no races.$gave_up"
 done
