@@ -89,3 +89,18 @@ for distance in 1 2 7 10; do
   }' > story
   expect_verdict 1 "The drawn order is impossible, with no races.$gave_up"
 done
+
+# Two threads each allocate 1,500 private objects, and wait for a lock to count each one. The diff
+# of 100,000 lines below them would race with both.
+awk 'BEGIN {
+  printf "%-40s%s\n", "A", "B"
+  for (i = 0; i < 3000; i++) {
+    indent = sprintf("%" (i % 2 * 40 + 1) "s", ""); p = "p" int(i / 2)
+    print indent "void *" p " = kmalloc(8)\n" indent "wait for lock m\n" indent "wait for m"
+    print indent p "->n = count++\n" indent "unlock m; kfree(" p ")"
+  }
+  print "diff --git a/foo.c b/foo.c"
+  for (i = 0; i < 50000; i++) print "\tcount++; /* why\n\t */"
+}' > story
+expect_verdict 0 'The drawn order is possible, with no races.
+The text from line 15002 on was skipped.'
