@@ -2,9 +2,6 @@
 
 ## Open questions
 - **Does `Fixes:` end a story from inside a comment between its steps?** Not if the comment is closed, its `/*` starts a line, and `Fixes:` is indented from that, since rule 7 says that such a comment changes nothing. The same goes for the other lines that end a story. One that isn't indented does end it, because by rule 10 a `*/` in the diff mustn't close a comment that the story left open.
-- **Which column does a comment's line belong to, if it's drawn between two?** It goes where a step would. So a comment that starts far to the right of its column's steps, and has later lines that aren't lined up below its `/*`, may be split between two columns, and is then not closed. That can add findings, against rule 7, but the other choice could drop another thread's action, against rule 8.
-- **Should a lock protect the pointer that leads to it?** It does, so `spin_lock(&dev->lock)` doesn't race with `dev = NULL` under that lock, though it reads `dev` before it has the lock. The other choice would number every story in which an object's own lock guards its pointer.
-- **Whose is the `x++` in `lock(m); x++`, if it starts exactly where the next column does?** It goes to that column, which is right for two steps that are one space apart, but can hide a race if one step ran on.
 
 ## Rules that must always hold
 1. Two accesses are called a race only if they touch the same object, at least one changes it, and no chain of synchronization orders them.
@@ -13,7 +10,7 @@
 4. A story is called impossible if, and only if, its threads couldn't run in the drawn order. The limit is a story with too many orders to try, which may be called impossible though it isn't, and whose report then says so.
 5. A step or an arrow that isn't understood is pointed out, and never silently passed as safe.
 6. No input crashes the command.
-7. Adding a marker or a closed comment, on lines of its own between steps, never adds or removes a finding or an arrow.
+7. Adding a marker or a closed comment, on lines of its own between steps, never adds or removes a finding or an arrow. The limits are a comment that's drawn between two columns, which may be split and so left open, and one with a line that ends the story.
 8. An action outside a comment is never dropped as part of one.
 9. An order that every timing has isn't called "not forced", unless there are too many timings to try.
 10. Nothing below the end of a story changes its findings, and no words there are skipped without the user being told.

@@ -59,11 +59,11 @@ The drawn order is impossible, with 1 race.
 A step that isn't fully understood is marked `?`, and only the part that was understood is checked. If text below the story was skipped, the report says from which line on, and if a step is numbered because there were too many orders to try, it ends by saying so. Neither changes the exit code.
 
 ## Writing a story
-**Columns.** A line names two or more threads, and the steps go below it, set off by two or more spaces, tabs or `|`. Prose above and below is skipped, so you can pass a whole commit message. A step may wrap onto the next line after an open bracket, an operator, a `\` or a verb. Comments, step numbers and the branches of a call tree are ignored, and `;` separates actions.
+**Columns.** A line names two or more threads, and the steps go below it, set off by two or more spaces, tabs or `|`. Prose above and below is skipped, so you can pass a whole commit message. A step may wrap onto the next line after an open bracket, an operator, a `\` or a verb. Comments, step numbers and the branches of a call tree are ignored, and `;` separates actions. Text that starts exactly at a column's margin belongs to that column.
 
-**The end.** A story ends above the first line below its names that begins with `Fixes:`, `Signed-off-by:`, `diff --git` or `@@ -`, after any margin or indent, so you can pass a whole patch. One that's quoted in a comment, steps and all, ends with that comment.
+**The end.** A story ends above the first line below its names that begins with `Fixes:`, `Signed-off-by:`, `diff --git` or `@@ -`, after any margin or indent, so you can pass a whole patch. One that's quoted in a comment, steps and all, ends with that comment. A second underlined line of names starts another story, and is refused.
 
-**Comments.** A comment runs from `/*` to the next `*/` in the same column, and hides nothing in another column. Its lines are printed, but no action or arrow inside it counts. If no `*/` comes in that column, or another `/*` comes first, it ends with its own line, as one that begins with `//` does. Its text is put in columns as any other is, so a line of it that starts under the next thread belongs to that thread. A whole story may be quoted in a mail, in a block comment, in lines of `//` or `#`, or in a kernel log with its timestamps.
+**Comments.** A comment runs from `/*` to the next `*/` in the same column, and hides nothing in another column. Its lines are printed, but no action or arrow inside it counts. If no `*/` comes in that column, or another `/*` comes first, it ends with its own line, as one that begins with `//` does. Its text is put in columns as any other is, so a line of it that starts under the next thread belongs to that thread, and a comment that's drawn between two columns may be split. A whole story may be quoted in a mail, in a block comment, in lines of `//` or `#`, or in a kernel log with its timestamps.
 
 | Action | In words | As code |
 |-|-|-|
@@ -80,7 +80,7 @@ A word can be written as a call too, as in `free(p)`, and endings such as `_irqs
 
 **Waiting for a lock.** Any wait for `m` in words takes the lock, if the story locks `m` and never signals it. If the thread's action just before or after takes that lock in another form, such as `lock m`, the wait is only a remark. A bare `wait for lock` is marked `?`, unless a lock or a signal is called "lock". Try-locks aren't understood.
 
-**Objects** are the same if they're spelled the same, and `free p` covers `p->x`. Every name is shared, unless its column declares it by `local tmp` or `int tmp = …`. `write t` races even where both columns declare `local t`, since a verb also touches what a name points to. If every column that uses `p` declares it, allocates into it before any other use, and gives it no other value but NULL, each has its own object, and only a use after its own free is reported.
+**Objects** are the same if they're spelled the same, and `free p` covers `p->x`. A lock protects the pointer that leads to it, so `spin_lock(&dev->lock)` doesn't race with `dev = NULL` under that lock. Every name is shared, unless its column declares it by `local tmp` or `int tmp = …`. `write t` races even where both columns declare `local t`, since a verb also touches what a name points to. If every column that uses `p` declares it, allocates into it before any other use, and gives it no other value but NULL, each has its own object, and only a use after its own free is reported.
 
 **Arrows** say that one step is forced to come before another. Draw one from a column into another, as `--->` or `<---`. It may bend at a `+`, slope by `\` or `/`, or use box-drawing characters. An end with no step beside it means the last step above the tail, or the first below the head. It may have a label, as in `--- send IPI --->`. An arrow that's followed by text in its own column, as in `<-- crash`, is a remark. But a lone arrow with nothing after it, as in `x = 1 -->`, leads to the next column, however short it is.
 
