@@ -129,6 +129,7 @@ const quotes: List<(Text, Text, Text)> = [
   ("/* The race is:\n", "    ", "\n*/"),
   ("", "// ", "\n\nstatic void reset(void)"),
   ("", "  # ", "\n  x = 0"),
+  ("", "/// ", "\n# define x 1"),
 ]
 
 test "nothing after the comment that quotes a story changes its report" (seed: u64) {
@@ -148,6 +149,12 @@ test "a quote may end on the line of a step, or of code" {
   expect steps("/*\n * A   B\n * x = 1 /* a */ */ y = 1") == ["x = 1 /* a */", notice(3)]
   expect steps("/*\n * A   B\n * x = 1\n */\n\n}\n_\n数") == ["x = 1", notice(8)]
   expect steps("/*\n * A   B\n * x = 1\n */\n}\n0") == ["x = 1", notice(6)]
+}
+
+test "a comment that's left open doesn't take the end of the quote from a step's line" {
+  code = each("y = 1", "y = 1\n/*\n * why\n */\ny = 2")
+  expect steps("/*\n * A        B\n * /* a\n *          x = 1 */\n{code}")
+    == ["/* a", "x = 1", notice(5)]
 }
 
 test "a quote with no margin is told from the comments in it and below it" {
