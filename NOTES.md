@@ -42,7 +42,7 @@
 - An arrow is inside a comment if it starts there. One that leaves another column's step, or only passes through, still counts, and so does one after `//` or in a comment that isn't closed.
 - A comment that runs on into the next column may close there, unless a gap sets that column's text off from it, or that column has a comment open.
 - A `/*` in a string, or after `//`, `#` or `<--`, begins no comment. A `*/` on the same line closes a comment even after a second `/*`.
-- A block comment that quotes a story ends at the first `*/` that closes no comment inside the story, or that's lined up below the quote's `/*` and to the left of the story. So after a comment that's left open, the quote's `*/` has to start its line.
+- A block comment that quotes a story ends at the first `*/` that closes no comment inside the story, or that's lined up below the quote's `/*` and to the left of the story. After a comment that's left open, the quote's `*/` has to start its line, or have code on the next that's further left than the story.
 - A comment that holds the names, and no words below them, doesn't end the story.
 - A `//` or a `#` is a margin if the line of names starts with it, down to the first line of text that doesn't. But in `// Thread 1    // Thread 2`, the names are comments and there's no margin.
 - Where text comes before the left arrow and the words lie under different threads' names, as in `use p <-- crash      post() --->`, they're two columns' steps and not a marker. A marker there would hide a step and an arrow.

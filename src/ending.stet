@@ -55,26 +55,31 @@ fn quote_indent(rows: [Row]) -> Size? {
 
 // A quote ends at a `*/` that closes no comment inside it, or that's lined up below its `/*` and to
 // the left of the story. If there's none, a comment inside it was left open, and has taken its
-// `*/`.
+// `*/`. That's then one that's lined up, or that has such text on the next line.
 fn quote_end(rows: [Row], quote_indent: Size) -> Point? {
-  var depth = 0, story_indent = Int.max_value(), lined_up = List<(Int, Point)>()
+  var depth = 0, story_indent = Int.max_value()
+  var candidates = List<(Int, Point)>(), above: (Int, Point)? = none
   for y, row in rows {
     start = indent(row) else continue
+    is_lined_up = start <= quote_indent + 1
+    is_outside = is_lined_up and start < story_indent
+    if above.take() is some(closer) and is_outside { candidates.push(closer) }
     var x = start
     while delimiters.next(row, x, row.size) is some(delimiter) {
+      is_first = x == start
       x = delimiter.x + 2
       depth += if delimiter.opens { 1 } else { -1 }
       if delimiter.opens { continue }
       end = Point { y, x: (row[..delimiter.x].find_last_where(cell => cell != "*") else -1) + 1 }
-      is_lined_up = end.x == start and start <= quote_indent + 1
-      if depth < 0 or (is_lined_up and start < story_indent) { return end }
-      if is_lined_up { lined_up.push((depth, end)) }
+      if depth < 0 or (end.x == start and is_outside) { return end }
+      if end.x == start and is_lined_up { candidates.push((depth, end)) }
+      if is_first { above = (depth, end) }
     }
 
     story_indent = min(story_indent, start)
   }
 
-  lined_up.min_by(((left_open, _)) => left_open)?.1
+  candidates.min_by(((left_open, _)) => left_open)?.1
 }
 
 // Where the comment that quotes a story ends, if it has steps in it as well as the names.

@@ -41,6 +41,8 @@ fn starts_with_mark(text: Str) -> Bool {
 
 fn is_commented(row: Row) -> Bool { starts_with_mark(row.join("")) }
 
+fn first_cell(row: Row) -> Text? { row.first_where(cell => not is_blank(cell)) }
+
 fn uncommented(take row: Row) -> Row {
   if not is_commented(row) { return row }
   var x = row.find_where(cell => not is_blank(cell)) else panic("a mark isn't blank")
@@ -67,7 +69,11 @@ fn without_comment_margin(take rows: List<Row>) -> Unquoted {
   // In `// Thread 1    // Thread 2`, each name is a comment of its own.
   labels_columns = starts_with_mark(top.names[1].text) and not starts_with_mark(top.names[0].text)
   if labels_columns or not is_commented(rows[top.row]) { return Unquoted { rows } }
-  height = rows[top.row..].find_where(row => not is_commented(row) and not row.all(is_blank))
+  mark = first_cell(rows[top.row])
+  height = rows[top.row..].find_where(row => {
+    first_cell(row) is some(first) and (first != mark or not is_commented(row))
+  })
+
   end = top.row + (height else return Unquoted { rows: bare })
   Unquoted { rows: bare[..end] + rows[end..], margin_end: end }
 }
