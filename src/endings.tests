@@ -114,6 +114,7 @@ const trailers: List<Text> = [
 ]
 
 test "nothing from a trailer or a diff on changes a story's report" (seed: u64) {
+  set_time_limit(120s)
   var rng = random.new(seed)
   margin = pick(edit rng, ["", "", "    ", "> ", " * ", "// ", "# ", "[   12.345678] "])
   alone = any_story(edit rng, margin)
@@ -133,6 +134,7 @@ const quotes: List<(Text, Text, Text)> = [
 ]
 
 test "nothing after the comment that quotes a story changes its report" (seed: u64) {
+  set_time_limit(120s)
   var rng = random.new(seed)
   (start, margin, end) = quotes[rng.below(quotes.size)]
   expect_ended(edit rng, start + any_story(edit rng, margin), end)
