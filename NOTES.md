@@ -1,11 +1,12 @@
 # Notes
 
 ## Open questions
-- **Does `Fixes:` end a story from inside a comment between its steps?** Not if the comment is closed, its `/*` starts a line, and `Fixes:` is indented from that, since rule 7 says that such a comment changes nothing. The same goes for the other lines that end a story. One that isn't indented does end it, because by rule 10 a `*/` in the diff mustn't close a comment that the story left open.
+- **Which of two writers is named, where an impossible step has left both holding a lock?** The ticket asks for the earliest, and also for today's report where a story has none of its forms. So if no reader and no try is involved, it's still the latest hold in the leftmost column.
+- **Whose is a `succeeds` or a `fails` that follows two tries in one step?** Only the nearer one's, so `trylock a; trylock b fails` says nothing of `a`.
 
 ## Rules that must always hold
 1. Two accesses are called a race only if they touch the same object, at least one changes it, and no chain of synchronization orders them.
-2. No such pair is missed, unless both hold the same lock.
+2. No such pair is missed, unless both hold the same lock, and at least one holds it for writing.
 3. Being lower on the page never by itself orders the steps of two threads.
 4. A story is called impossible if, and only if, its threads couldn't run in the drawn order. The limit is a story with too many orders to try, which may be called impossible though it isn't, and whose report then says so.
 5. A step or an arrow that isn't understood is pointed out, and never silently passed as safe.
@@ -16,6 +17,9 @@
 10. Nothing below the end of a story changes its findings, and no words there are skipped without the user being told.
 11. A story gets the same findings whether a thread takes a lock by `lock m` or by `wait for lock m`.
 12. Memory that two threads might share is never taken for private.
+13. Two threads that hold a lock only for reading are never protected by it, nor ordered by it unless a writer comes between.
+14. A try that isn't known to have succeeded protects nothing, and no try is ever reported as waiting.
+15. A story with no reader-writer lock, try-lock or lockdep form gets the report that it got before those were understood.
 
 ## Other rules
 - Accesses that are ordered only by who took a lock first, or by one of several signals, aren't called a race. They're numbered as "not forced", and give exit code 1. That includes two that can never overlap, but could come in either order.
@@ -23,11 +27,21 @@
 - A lock or a wait begins on its line and lasts as long as it has to. So the impossible step is the thread's next action, if that's drawn too early.
 - Where ten or so threads contend for locks on one line, or inside wrapped steps that overlap, only some of their orders are tried before the story is called impossible.
 - A story is taken to be complete. Releasing a lock that wasn't taken, or getting past a wait that nothing signals, is impossible.
-- Two accesses under the same lock are protected, even in a story that's impossible.
+- Two accesses under the same lock are protected if one holds it for writing, even in a story that's impossible.
 - An impossible step is then treated as if it had happened, so later steps aren't blamed for it. The arrow or signal that it was waiting for still orders it.
 - A step that isn't understood doesn't show that a blocked thread has gone on, unless an arrow starts or ends at it.
 - A thread that's still blocked when the story ends is mentioned, but isn't numbered unless it's in a deadlock.
-- Locks aren't recursive. Try-locks, reader-writer locks, semaphores, RCU and barriers aren't in the vocabulary.
+- A lock is recursive only for reading. Counting semaphores, RCU and barriers aren't in the vocabulary.
+- A reader takes a lock at once, unless a writer holds it or is waiting for it. Other readers don't hold it up.
+- A writer "still waits at the end" only if somebody holds its lock then. If the lock is free, neither it nor a reader that asked after it is mentioned.
+- A writer may wait for several readers, so circles of waiting threads may overlap. Those that do are one deadlock.
+- A thread that holds a lock both ways, after an impossible step, gives up the kind that its release names. A plain unlock gives up the write.
+- A wait in words takes a lock for writing, unless it says `for reading`. Beside a reader's own taking of that lock it's a remark, unless it says `for writing`.
+- A try's `succeeds` or `fails` may be in a remark, as in `(fails)`, `[fails]` or `<-- fails`, but not in a marker or after `#`. A variable or a field of that name, as in `fails++`, isn't the word.
+- A try that's marked `?` still shows that its thread has gone on, and reads the object that its lock is in. Any try is an action on its lock, so of two in a row, only the second is settled by a release.
+- A try still has to come after an arrow that points to it, as any step does.
+- A lockdep name has no spaces in it, so `lock(a - b)` is marked `?`.
+- A `Fixes:`, or another line that ends a story, doesn't end it from inside a closed comment whose `/*` starts a line, if it's indented from that.
 - `lock` and `unlock` with no name mean one lock, called "lock". A lone word on the next line is taken for the name, unless another `lock` or `unlock` in that column has none. The same goes for a word below a bare `wait for lock`, which takes the lock with no name if the story ever takes or releases that.
 - `wait for lock m` and `wait for m` are two forms, so next to each other they take the lock once, at `wait for lock m`. Two waits of one form take it twice, as two of `lock m` do.
 - A wait that's only a remark still waits for an arrow that points to it, even from further down. An arrow out of it shows that the thread has gone on.
