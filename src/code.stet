@@ -61,7 +61,7 @@ fn Reader.touch(edit self, accesses: [Access]) {
 // needs a new action. What the clause assigns is known only by then.
 fn Reader.end_clause(edit self) {
   last = @meaning.actions[@meaning.actions.size - 1]
-  if last.sync is some(:unlock(_) | :signal(_))
+  if last.sync is some(:unlock(_, _) | :signal(_))
       or last.accesses.any(access => access.kind is :free) {
     @meaning.actions.push(Action {})
   }

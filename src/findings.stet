@@ -11,12 +11,13 @@ import ./rules {
 import ./script { Event, EventId, Thread }
 import ./story { Story }
 import ./timings { Answer, Timings }
+import ./vocabulary { Lock }
 
 // Every number here is a position in the story's steps.
-pub data Touch { step: Size, access: Access, locks: List<Text> }
+pub data Touch { step: Size, access: Access, locks: List<Lock> }
 
 pub type Blocker =
-  | held(lock: Text, taken: Size)
+  | held(lock: Lock, taken: Size)
   | unsignaled(signal: Text, next: Size?)
   | arrow(tail: Size)
 
@@ -55,7 +56,7 @@ pub fn Finding.is_impossible(self) -> Bool { self is :too_early(_, _) | :not_hel
 spec fn describes(threads: [Thread], id: EventId, touch: Touch) -> Bool {
   touch.step == step_of(threads, id)
     and accesses_of(threads, id).has(touch.access)
-    and every lock: Text { touch.locks.has(lock) == holds(threads, id, lock) }
+    and every lock: Lock { touch.locks.has(lock) == holds(threads, id, lock) }
 }
 
 // Rule 1, for one finding.
@@ -108,7 +109,7 @@ spec fn misses_no_race(threads: [Thread], events: [EventId], findings: [Finding]
 spec fn is_footprint_of(threads: [Thread], id: EventId, footprint: Footprint) -> Bool {
   is_event(threads, id)
     and footprint.accesses == accesses_of(threads, id)
-    and every lock: Text { footprint.locks.has(lock) == holds(threads, id, lock) }
+    and every lock: Lock { footprint.locks.has(lock) == holds(threads, id, lock) }
 }
 
 type Checker { threads: [Thread], orders: Orders, footprints: List<Footprint> }

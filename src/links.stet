@@ -3,10 +3,11 @@ import ./order { Node, Order, is_chained }
 import ./progress
 import ./replay
 import ./rules {
-  has_all_events, has_arrow, has_events_to, is_order_of, is_ordered, sync_of, synchronizes,
+  gives_up, has_all_events, has_arrow, has_events_to, is_order_of, is_ordered, sync_of,
+  synchronizes,
 }
-import ./script { EventId, Thread, times_held }
-import ./vocabulary { Sync }
+import ./script { EventId, Thread }
+import ./vocabulary { Lock, Sync }
 
 pub type Cause = arrow | signal(Text) | lock(name: Text, taken: Size)
 
@@ -48,12 +49,14 @@ fn positions(order: [EventId]) -> Map<EventId, Size> {
   found
 }
 
-// What an event passes on to other threads: a signal, or a lock that it held.
+// What an event passes on to other threads: a signal, or a lock in the mode that it held it.
 spec fn offer(threads: [Thread], id: EventId) -> Sync? {
   match sync_of(threads, id) {
     some(:signal(_)) => sync_of(threads, id)
-    some(:unlock(lock)) if times_held(threads[id.thread].events, lock, id.index) > 0 =>
-      sync_of(threads, id)
+    some(:unlock(name, _)) if gives_up(threads, id, Lock { name, mode: :writing }) =>
+      :unlock(name, :writing)
+    some(:unlock(name, _)) if gives_up(threads, id, Lock { name, mode: :reading }) =>
+      :unlock(name, :reading)
     else => none
   }
 }
@@ -92,8 +95,10 @@ fn Linker.note(edit self, at: Size) {
   thread = @threads[id.thread]
   @position[id] = at
   sync = thread.events[id.index].action.sync else return
-  if sync is :signal(_) or (sync is :unlock(lock) and thread.hold(lock, id.index) is not none) {
+  if sync is :signal(_) {
     @offers.get_or_insert((id.thread, sync), []).push(at)
+  } else if thread.released(id.index) is some(hold) {
+    @offers.get_or_insert((id.thread, :unlock(hold.lock.name, hold.lock.mode)), []).push(at)
   }
 }
 
@@ -168,22 +173,29 @@ fn Linker.spare_signals(self, wait: EventId, signal: Str) -> Int {
     - own.events[wait.index].signals_needed
 }
 
-fn Linker.lock_links(self, to: Size, lock: Str, holder: Size) -> List<Link> {
+// One reader hands nothing to another.
+fn Linker.lock_links(self, to: Size, lock: Lock, holder: Size) -> List<Link> {
   proved require @has_seen(to)
     and to < @events.size
     and sync_of(@threads, @events[to]) == :lock(lock)
   claim are_real(@threads, @events, to, result)
   claim every from in 0..to {
-    if @events[from].thread == holder and offer(@threads, @events[from]) == :unlock(lock) {
+    if @events[from].thread == holder
+        and offer(@threads, @events[from]) is some(:unlock(name, mode))
+        and name == lock.name
+        and (mode == :writing or lock.mode is :writing) {
       covers(@events, result, from)
     }
   }
 
-  from = @offers.get((holder, :unlock(lock)))?.last() else return []
-  hold = @threads[holder].hold(lock, @events[from].index)
+  as_writer = @offers.get((holder, :unlock(lock.name, :writing)))?.last()
+  as_reader = @offers.get((holder, :unlock(lock.name, :reading)))?.last()
+  is_from_reader = lock.mode is :writing and (as_reader else -1) > (as_writer else -1)
+  from = (if is_from_reader { as_reader } else { as_writer }) else return []
+  hold = @threads[holder].released(@events[from].index)
     else panic("only a lock that's held is passed on")
   taken = @position[EventId { thread: holder, index: hold.since }]
-  [Link { from, to, cause: :lock(lock, taken), is_forced: false }]
+  [Link { from, to, cause: :lock(lock.name, taken), is_forced: false }]
 }
 
 spec fn are_all_links(threads: [Thread], events: [EventId], to: Int, links: [Link]) -> Bool {

@@ -628,3 +628,104 @@ test "a search that gives up says so" with scenarios {
     expect result.exit_code == 1 and result.stdout.ends_with(ending)
   })
 }
+
+test "readers share a lock, and a writer waits for them all" with scenarios {
+  input = """
+    CPU0                            CPU1                            CPU2
+    ----                            ----                            ----
+    down_read(&inode->i_rwsem);
+                                    down_read(&inode->i_rwsem);
+                                                                    down_write(&inode->i_rwsem);
+    a = inode->i_size;
+                                    b = inode->i_size;
+    up_read(&inode->i_rwsem);
+                                    up_read(&inode->i_rwsem);
+                                                                    inode->i_size = 0;
+                                                                    up_write(&inode->i_rwsem);
+    """
+  stdout = """
+    line  CPU0                          CPU1                          CPU2
+          ----                          ----                          ----
+       3  down_read(&inode->i_rwsem);
+       4                                down_read(&inode->i_rwsem);
+       5                                                              down_write(&inode->i_rwsem);
+       6  a = inode->i_size;
+       7                                b = inode->i_size;
+       8  up_read(&inode->i_rwsem);
+       9                                up_read(&inode->i_rwsem);
+      10                                                              inode->i_size = 0;
+      11                                                              up_write(&inode->i_rwsem);
+
+    The drawn order is possible, with no races.
+
+    """
+  with_tool(() => { expect run_command("", input) == CommandResult { stdout } })
+}
+
+test "two readers aren't protected from each other" with scenarios {
+  input = """
+    CPU0                                CPU1
+    ----                                ----
+    read_lock(&tbl_lock);
+    hits++;
+    read_unlock(&tbl_lock);
+                                        read_lock_bh(&tbl_lock);
+                                        hits++;
+                                        read_unlock_bh(&tbl_lock);
+    """
+  stdout = """
+    line      CPU0                          CPU1
+              ----                          ----
+       3      read_lock(&tbl_lock);
+       4  [1] hits++;
+       5      read_unlock(&tbl_lock);
+       6                                    read_lock_bh(&tbl_lock);
+       7                                [2] hits++;
+       8                                    read_unlock_bh(&tbl_lock);
+
+    Race: [1] CPU0 writes hits, and [2] CPU1 writes hits.
+      Nothing orders them. CPU0 holds tbl_lock for reading, and CPU1 holds tbl_lock for reading.
+
+    The drawn order is possible, with 1 race.
+
+    """
+  with_tool(() => {
+    expect run_command("", input) == CommandResult { exit_code: 1, stdout }
+  })
+}
+
+test "a handover from a reader to a writer isn't forced" with scenarios {
+  input = """
+    CPU0                                CPU1
+    ----                                ----
+    old = data;
+    pthread_rwlock_rdlock(&rw);
+    if (open)
+    pthread_rwlock_unlock(&rw);
+                                        pthread_rwlock_wrlock(&rw);
+                                        open = 0;
+                                        pthread_rwlock_unlock(&rw);
+                                        data = 0;
+    """
+  stdout = """
+    line      CPU0                              CPU1
+              ----                              ----
+       3  [1] old = data;
+       4      pthread_rwlock_rdlock(&rw);
+       5      if (open)
+       6      pthread_rwlock_unlock(&rw);
+       7                                        pthread_rwlock_wrlock(&rw);
+       8                                        open = 0;
+       9                                        pthread_rwlock_unlock(&rw);
+      10                                    [2] data = 0;
+
+    Not forced: [1] CPU0 reads data before [2] CPU1 writes data.
+      That rests on lock rw passing from CPU0 on line 6 to CPU1 on line 7, and either might take it first.
+
+    The drawn order is possible, with no races and 1 unforced order.
+
+    """
+  with_tool(() => {
+    expect run_command("", input) == CommandResult { exit_code: 1, stdout }
+  })
+}

@@ -5,8 +5,9 @@ fn summary(text: Str) -> Text {
   for action in meaning.actions {
     if action.sync is some(sync) {
       parts.push(match sync {
-        :lock(name) => "lock {name}"
-        :unlock(name) => "unlock {name}"
+        :lock(lock) => if lock.mode is :reading { "rlock {lock.name}" } else { "lock {lock.name}" }
+        :unlock(name, none) => "unlock {name}"
+        :unlock(name, some(mode)) => "unlock {name} for {mode.name}"
         :signal(name) => "signal {name}"
         :wait(name) => "wait {name}"
       })
@@ -141,7 +142,7 @@ fn timeline(text: Str) -> List<Text> {
       effects.push("{access.kind.name} {access.name}")
     }
 
-    if action.sync is some(sync) and sync is :unlock(_) | :signal(_) { effects.push("{sync}") }
+    if action.sync is some(sync) and sync is :unlock(_, _) | :signal(_) { effects.push("{sync}") }
   }
 
   effects
@@ -217,4 +218,30 @@ test "a character means no more than a number does" {
   character = each("x", "_", "数", ";", "(", "\"", "=", " ", "#", "\\n", "\\'", "\\\\")
   text = each("c = C", "if (c == C) kfree(p)", "c = C; x++", "a[0] = C + n")
   expect summary(text.replace("C", "'{character}'")) == summary(text.replace("C", "8"))
+}
+
+test "reader-writer locks" {
+  expect summary(
+    each(
+      "read_lock(&m)",
+      "raw_read_lock_irq(&m)",
+      "down_read_killable(&m)",
+      "pthread_rwlock_rdlock(&m)",
+      "rlock(m)",
+      "m.lock_shared()",
+    )
+  ) == "rlock m"
+  expect summary(each("write_lock_bh(&m)", "down_write(&m)", "pthread_rwlock_wrlock(&m)"))
+    == "lock m"
+  expect summary(each("read_unlock(&m)", "up_read(&m)", "m.unlock_shared()"))
+    == "unlock m for reading"
+  expect summary(each("write_unlock_irq(&m)", "up_write(&m)")) == "unlock m for writing"
+  expect summary("pthread_rwlock_unlock(&m)") == "unlock m"
+  expect summary("down_read(); up_read()") == "rlock lock, unlock lock for reading"
+}
+
+test "RCU and counting semaphores are unknown" {
+  expect summary(
+    each("rcu_read_lock()", "srcu_read_lock(&s)", "down(&s)", "up(&s)", "down_trylock(&s)")
+  ) == "?"
 }

@@ -3,7 +3,7 @@ import ./access { Access, Place, owned }
 import ./meaning
 import ./pointers
 import ./story { Step }
-import ./vocabulary { Action }
+import ./vocabulary { Action, Lock }
 
 // Returns the pointers whose memory is private to each of several threads.
 fn private_pointers(steps: [Step]) -> Set<Text> {
@@ -62,7 +62,8 @@ fn Memory.has_subject(self, accesses: [Access], name: Str) -> Bool {
 }
 
 fn Memory.rename(self, edit action: Action, thread: Size) {
-  if edit action.sync is some(:lock(name) | :unlock(name) | :signal(name) | :wait(name))
+  if edit action.sync
+        is some(:lock(Lock { name, .. }) | :unlock(name, _) | :signal(name) | :wait(name))
       and @has_subject(action.accesses, name) {
     name = owned(name, thread)
   }

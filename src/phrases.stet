@@ -7,7 +7,7 @@ import ./vocabulary { Action, Form, Verb }
 
 fn is_filler(verb: Verb, word: Str) -> Bool {
   word is "the" | "for" | "on" | "up" | "to" | "from"
-    or (verb is :lock | :unlock and word is "lock" | "mutex")
+    or (verb is :lock(_) | :unlock(_) and word is "lock" | "mutex")
 }
 
 // In "lock held" or "wait returns", the second word tells what happened, and names nothing.
@@ -63,8 +63,8 @@ pub fn is_unfinished(tokens: [Text]) -> Bool {
 fn loose_lock_verb(tokens: [Text]) -> Verb? {
   if not tokens.any(word => word is "lock" | "mutex") { return none }
   match tokens[0].lower_ascii() {
-    "take" | "takes" => :lock
-    "drop" | "drops" => :unlock
+    "take" | "takes" => :lock(:writing)
+    "drop" | "drops" => :unlock(none)
     else => none
   }
 }

@@ -1,9 +1,10 @@
 // How far each thread has got, and what stands in the way of its next event.
 import ./rules { has_events_to }
 import ./script { Event, EventId, Thread }
+import ./vocabulary { Lock }
 
 pub type Obstacle =
-  | held(lock: Text, taken: EventId)
+  | held(lock: Lock, taken: EventId)
   | unsignaled(signal: Text, next: EventId?)  // `next` is the first signal that's still to come.
   | arrow(tail: EventId)
 
@@ -53,14 +54,28 @@ pub fn Progress.first_thread(self, passes: fn(Size) -> Bool) -> Size? {
   none
 }
 
-fn Progress.holder(self, lock: Str) -> EventId? {
+// The holds that keep a thread from the lock that it takes next, earliest first.
+pub fn Progress.holds_in_way(self, waiter: Size) -> List<Obstacle> {
+  wanted = @next(waiter)?.lock() else return []
+  var found = List<(Lock, EventId)>()
   for number, thread in @threads {
-    if thread.hold(lock, @cursors[number]) is some(hold) {
-      return EventId { thread: number, index: hold.since }
+    for hold in thread.holds[@cursors[number]] {
+      if hold.lock.excludes(wanted) {
+        found.push((hold.lock, EventId { thread: number, index: hold.since }))
+      }
     }
   }
 
-  none
+  // Several writers hold a lock only after an impossible step. Rule 15 says which of them counts.
+  if found.first() is some((_, first))
+      and wanted.mode is :writing
+      and found.all(((lock, _)) => lock.mode is :writing) {
+    found = found.filter(((_, taken)) => taken.thread == first.thread).last_items(1)
+  }
+
+  found
+    .sorted_by(((_, taken)) => @event(taken).step)
+    .map(((lock, taken)) => Obstacle.held(lock, taken))
 }
 
 fn Progress.missing_signal(self, waiter: Size, signal: Str, needed: Size) -> Obstacle? {
@@ -89,9 +104,16 @@ pub fn Progress.missing_cause(self, thread: Size) -> Obstacle? {
 }
 
 pub fn Progress.obstacle(self, thread: Size) -> Obstacle? {
-  if @missing_cause(thread) is some(cause) { return cause }
-  lock = try (try @next(thread)).lock()
-  :held(lock, try @holder(lock))
+  @missing_cause(thread) else @holds_in_way(thread).first()
+}
+
+// Whether there's an obstacle. The searches ask this often, and needn't know which.
+pub fn Progress.is_blocked(self, thread: Size) -> Bool {
+  if @missing_cause(thread) is not none { return true }
+  wanted = @next(thread)?.lock() else return false
+  any number, other in @threads {
+    other.holds[@cursors[number]].any(hold => hold.lock.excludes(wanted))
+  }
 }
 
 // The first event that shows the thread running again: its next one, or if that can block, the one
@@ -117,5 +139,5 @@ pub fn Progress.is_due(self, thread: Size, line: Size) -> Bool {
 }
 
 pub fn Progress.can_move(self, thread: Size, line: Size) -> Bool {
-  @next(thread) is some(event) and event.first_line <= line and @obstacle(thread) is none
+  @next(thread) is some(event) and event.first_line <= line and not @is_blocked(thread)
 }

@@ -1,9 +1,10 @@
 // The rule for races.
 import ./access { Access, is_conflict }
 import ./order { Order, is_chained }
+import ./vocabulary { Lock }
 
 // What an event touches, and the locks that its thread holds meanwhile.
-pub data Footprint { accesses: List<Access>, locks: List<Text> = [] }
+pub data Footprint { accesses: List<Access>, locks: List<Lock> = [] }
 
 // Two events, by their positions in an Order.
 pub data Pair { first: Size, second: Size }
@@ -19,7 +20,9 @@ pub spec fn is_race(footprints: [Footprint], order: Order, first: Int, second: I
     and changes_what_is_shared(footprints[first], footprints[second])
     and not is_chained(order.nodes, first, second)
     and not is_chained(order.nodes, second, first)
-    and every lock in footprints[first].locks { not footprints[second].locks.has(lock) }
+    and every mine in footprints[first].locks {
+      every theirs in footprints[second].locks { not mine.excludes(theirs) }
+    }
 }
 
 fn Footprint.conflicts_with(self, other: Footprint) -> Bool {
@@ -28,8 +31,8 @@ fn Footprint.conflicts_with(self, other: Footprint) -> Bool {
   @accesses.any(mine => other.accesses.any(theirs => mine.conflicts_with(theirs)))
 }
 
-fn Footprint.shares_lock_with(self, other: Footprint) -> Bool {
-  @locks.any(lock => other.locks.has(lock))
+fn Footprint.locks_out(self, other: Footprint) -> Bool {
+  @locks.any(mine => other.locks.any(theirs => mine.excludes(theirs)))
 }
 
 // Returns the pairs of events that conflict, with neither a chain nor a lock to protect them.
@@ -65,9 +68,7 @@ fn races_with(footprints: [Footprint], order: Order, second: Size) -> List<Pair>
   for first in 0..second {
     if order.leads(first, second) { continue }
     if not footprints[first].conflicts_with(footprints[second]) { continue }
-    if not footprints[first].shares_lock_with(footprints[second]) {
-      races.push(Pair { first, second })
-    }
+    if not footprints[first].locks_out(footprints[second]) { races.push(Pair { first, second }) }
   }
 
   races

@@ -2,7 +2,10 @@ import ./access { Kind, Place }
 import ./order { Node }
 
 fn touch(kind: Kind, block: Str, fields: List<Text> = [], locks: List<Text> = []) -> Footprint {
-  Footprint { accesses: [Access { kind, place: Place { block, fields }, name: block }], locks }
+  Footprint {
+    accesses: [Access { kind, place: Place { block, fields }, name: block }],
+    locks: locks.map(name => Lock { name, mode: :writing }),
+  }
 }
 
 // Whether two events of different threads race.

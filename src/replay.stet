@@ -4,6 +4,7 @@
 // late as it can, since the drawing doesn't show when it stopped waiting.
 import ./progress { Obstacle, Progress }
 import ./script { EventId, Thread }
+import ./vocabulary { Lock }
 
 pub data Blocked { event: EventId, obstacle: Obstacle }
 
@@ -22,14 +23,14 @@ pub data Replay {
 
 // Whether another thread both takes and releases the lock on this line. One that keeps the lock
 // has to be the last to take it, so there's no need to try letting it go first.
-fn is_wanted(state: Progress, lock: Str, asker: Size, line: Size) -> Bool {
+fn is_wanted(state: Progress, lock: Lock, asker: Size, line: Size) -> Bool {
   for number, thread in state.threads {
     if number == asker { continue }
     var takes = false
     for event in thread.events[state.cursors[number]..] {
       if event.first_line > line { break }
-      if event.lock() == lock { takes = true }
-      if takes and event.action.sync is some(:unlock(released)) and released == lock { return true }
+      if event.lock() is some(theirs) and theirs.excludes(lock) { takes = true }
+      if takes and event.action.sync is some(:unlock(name, _)) and name == lock.name { return true }
     }
   }
 
@@ -151,13 +152,13 @@ fn depends_on_wrap(state: Progress, thread: Size, lock: Str, line: Size) -> Bool
   begun = events[..events.partition_point(event => event.first_line <= line)]
   unfinished = begun[begun.partition_point(event => event.last_line <= line)..]
   if unfinished.any(
-    event => event.action.sync is some(:lock(name) | :unlock(name)) and name == lock
+    event => event.action.sync is some(:lock(Lock { name, .. }) | :unlock(name, _)) and name == lock
   ) {
     return true
   }
 
   next = begun.get(state.cursors[thread]) else return false
-  next.lock() == lock
+  next.lock()?.name == lock
     and next.after.any(tail => state.event(tail).first_line <= line < state.event(tail).last_line)
 }
 
@@ -172,8 +173,10 @@ fn take_uncontested_locks(edit state: Progress, line: Size) {
     }
 
     rival = state.first_thread(other => {
-      is_trying = state.can_move(other, line) and state.next(other)?.lock() == lock
-      (other != thread and is_trying) or depends_on_wrap(state, other, lock, line)
+      is_trying = state.can_move(other, line)
+        and state.next(other)?.lock() is some(theirs)
+        and theirs.excludes(lock)
+      (other != thread and is_trying) or depends_on_wrap(state, other, lock.name, line)
     })
 
     if rival is none { state.advance(thread) }
@@ -254,7 +257,7 @@ fn unheld_unlocks(threads: [Thread]) -> List<Impossible> {
   var found = List<Impossible>()
   for number, thread in threads {
     for index, event in thread.events {
-      if event.action.sync is some(:unlock(lock)) and thread.hold(lock, index) is none {
+      if event.action.sync is some(:unlock(lock, _)) and thread.released(index) is none {
         found.push(:not_held(EventId { thread: number, index }, lock))
       }
     }

@@ -3,6 +3,7 @@ import unicode
 import ./access { spelled }
 import ./findings { Finding, Handover, Stall, Touch, Verdict }
 import ./story { Step, Story }
+import ./vocabulary { Lock }
 
 // The numbers are those of the faulty steps, in reading order.
 type Report { story: read Story, verdict: read Verdict, numbers: Map<Size, Int> }
@@ -77,10 +78,14 @@ fn Report.place(self, step: Size) -> Text { "{@thread(step)} on line {@line(step
 
 fn Report.actor(self, step: Size) -> Text { "[{@numbers[step]}] {@thread(step)}" }
 
+// A hold is a writer's unless it's said not to be.
+fn purpose(lock: Lock) -> Str {
+  if lock.mode is :reading { " for reading" } else { "" }
+}
+
 fn Report.awaited(self, stall: Stall) -> Text {
   match stall.blocker {
-    :held(lock, taken) =>
-      "lock {spelled(lock)}, which {@thread(taken)} has held since line {@line(taken)}"
+    :held(lock, taken) => "lock {spelled(lock.name)}, which {@thread(taken)} has held{purpose(lock)} since line {@line(taken)}"
     :unsignaled(signal, some(next)) => "signal {spelled(signal)}, which comes from {@place(next)}"
     :unsignaled(signal, none) =>
       "signal {spelled(signal)}, and no other thread has one left to send"
@@ -96,7 +101,7 @@ fn Report.locks(self, touch: Touch) -> Text {
   held = if touch.locks.is_empty() {
     "no lock"
   } else {
-    touch.locks.map(lock => spelled(lock)).join(" and ")
+    touch.locks.map(lock => spelled(lock.name) + purpose(lock)).join(" and ")
   }
 
   "{@thread(touch.step)} holds {held}"

@@ -1,8 +1,8 @@
 // The rules in NOTES.md, as the claims state them. Nothing here is run.
 import ./access { Access }
 import ./order { Order, is_chained }
-import ./script { Event, EventId, Thread, holds_during, times_held }
-import ./vocabulary { Sync }
+import ./script { Event, EventId, Thread, holds_during, releases }
+import ./vocabulary { Lock, Sync }
 
 pub spec fn is_event(threads: [Thread], id: EventId) -> Bool {
   id.thread < threads.size and id.index < threads[id.thread].events.size
@@ -39,7 +39,7 @@ pub spec fn step_of(threads: [Thread], id: EventId) -> Int {
   if is_event(threads, id) { threads[id.thread].events[id.index].step } else { -1 }
 }
 
-pub spec fn holds(threads: [Thread], id: EventId, lock: Str) -> Bool {
+pub spec fn holds(threads: [Thread], id: EventId, lock: Lock) -> Bool {
   is_event(threads, id) and holds_during(threads[id.thread].events, lock, id.index)
 }
 
@@ -47,13 +47,19 @@ pub spec fn has_arrow(threads: [Thread], tail: EventId, head: EventId) -> Bool {
   is_event(threads, head) and threads[head.thread].events[head.index].after.has(tail)
 }
 
-// An arrow, a signal and a wait for it, or the release of a lock that's held and the taking of it.
-// Where the two are on the page has no say.
+pub spec fn gives_up(threads: [Thread], id: EventId, lock: Lock) -> Bool {
+  is_event(threads, id) and releases(threads[id.thread].events, lock, id.index)
+}
+
+// An arrow, a signal and a wait for it, or the release of a lock that's held and the taking of it,
+// unless both are readers. Where the two are on the page has no say.
 pub spec fn synchronizes(threads: [Thread], first: EventId, second: EventId) -> Bool {
   has_arrow(threads, first, second) or match sync_of(threads, first) {
     some(:signal(signal)) => sync_of(threads, second) == :wait(signal)
-    some(:unlock(lock)) => sync_of(threads, second) == :lock(lock)
-      and times_held(threads[first.thread].events, lock, first.index) > 0
+    some(:unlock(name, _)) => sync_of(threads, second) is some(:lock(taken))
+      and taken.name == name
+      and (gives_up(threads, first, Lock { name, mode: :writing })
+        or (taken.mode is :writing and gives_up(threads, first, Lock { name, mode: :reading })))
     else => false
   }
 }
@@ -77,12 +83,18 @@ pub spec fn is_order_of(threads: [Thread], events: [EventId], order: Order) -> B
   }
 }
 
-// Two events that have neither a chain between them nor a lock in common.
+// Two events that have neither a chain between them nor a lock that both hold, one for writing.
 pub spec fn are_unprotected(threads: [Thread], events: [EventId], first: Int, second: Int) -> Bool {
   0 <= first < second < events.size
     and not is_ordered(threads, events, first, second)
-    and every lock: Text {
-      not (holds(threads, events[first], lock) and holds(threads, events[second], lock))
+    and every mine: Lock {
+      every theirs: Lock {
+        if holds(threads, events[first], mine)
+            and holds(threads, events[second], theirs)
+            and mine.name == theirs.name {
+          mine.mode is :reading and theirs.mode is :reading
+        }
+      }
     }
 }
 

@@ -1,6 +1,6 @@
 // What each thread does, as a list of events. Nothing here depends on how the threads interleave.
 import ./story { Arrow, Step, Story }
-import ./vocabulary { Action }
+import ./vocabulary { Action, Lock, Mode }
 
 pub data EventId { thread: Size, index: Size }
 
@@ -16,24 +16,32 @@ pub data Event {
 }
 
 // A lock, and the index of the event that took it.
-pub data Hold { lock: Text, since: Size }
+pub data Hold { lock: Lock, since: Size }
 
-// How many times a thread has taken a lock without releasing it, before the event at `end`.
-pub spec fn times_held(events: [Event], lock: Str, end: Int) -> Int {
+// How many times a thread has taken a lock in one mode without releasing it, before the event at
+// `end`. The wrong kind of release still releases, if the thread has no hold of the right kind.
+pub spec fn times_held(events: [Event], lock: Lock, end: Int) -> Int {
   claim result >= 0
   decreases end
 
   if not (0 < end <= events.size) { return 0 }
   before = times_held(events, lock, end - 1)
   match events[end - 1].action.sync {
-    some(:lock(name)) if name == lock => before + 1
-    some(:unlock(name)) if name == lock => max(before - 1, 0)
+    some(:lock(taken)) if taken == lock => before + 1
+    some(:unlock(name, kind)) if name == lock.name => {
+      meant = Lock { name, mode: kind else :writing }
+      if meant == lock or times_held(events, meant, end - 1) == 0 {
+        max(before - 1, 0)
+      } else {
+        before
+      }
+    }
     else => before
   }
 }
 
 spec fn lists_holds(events: [Event], end: Int, held: [Hold]) -> Bool {
-  every lock: Text {
+  every lock: Lock {
     held.count(hold => hold.lock == lock) == times_held(events, lock, end)
   }
 }
@@ -46,6 +54,12 @@ pub type Thread {
   claim @holds.size == @events.size + 1
   claim every end, held in @holds { lists_holds(@events, end, held) }
 
+// Which of a thread's holds an unlock gives up.
+fn released_at(held: [Hold], name: Str, kind: Mode?) -> Size? {
+  held.find_last_where(hold => hold.lock.name == name and hold.lock.mode == (kind else :writing))
+    else held.find_last_where(hold => hold.lock.name == name)
+}
+
 fn holds_after(events: [Event], index: Size, before: [Hold]) -> List<Hold> {
   proved require index < events.size and lists_holds(events, index, before)
   claim lists_holds(events, index + 1, result)
@@ -53,7 +67,7 @@ fn holds_after(events: [Event], index: Size, before: [Hold]) -> List<Hold> {
   var held = copy before
   match events[index].action.sync {
     some(:lock(lock)) => held.push(Hold { lock, since: index })
-    some(:unlock(lock)) => if held.find_last_where(hold => hold.lock == lock) is some(at) {
+    some(:unlock(name, kind)) => if released_at(held, name, kind) is some(at) {
       _ = held.remove(at)
     }
     some(:signal(_) | :wait(_)) | none => {}
@@ -76,33 +90,39 @@ pub fn Thread.new(take events: List<Event>) -> Thread {
 
 pub fn Event.can_block(self) -> Bool { @action.sync is some(:lock(_) | :wait(_)) }
 
-pub fn Event.lock(self) -> Str? {
-  if @action.sync is some(:lock(name)) { name } else { none }
+pub fn Event.lock(self) -> read Lock? {
+  if @action.sync is some(:lock(lock)) { lock } else { none }
 }
 
-pub fn Thread.hold(self, lock: Str, before: Size) -> Hold? {
-  claim (result is not none) == (times_held(@events, lock, before) > 0)
+pub spec fn releases(events: [Event], lock: Lock, index: Int) -> Bool {
+  times_held(events, lock, index + 1) < times_held(events, lock, index)
+}
 
-  @holds[before].last_where(hold => hold.lock == lock)
+// The hold that an event gives up.
+pub fn Thread.released(self, index: Size) -> Hold? {
+  claim every lock: Lock { (result?.lock == lock) == releases(@events, lock, index) }
+
+  some(:unlock(name, kind)) = @events[index].action.sync else return none
+  @holds[index][try released_at(@holds[index], name, kind)]
 }
 
 // A lock protects the accesses of the events that take it and release it, too.
-pub spec fn holds_during(events: [Event], lock: Str, index: Int) -> Bool {
+pub spec fn holds_during(events: [Event], lock: Lock, index: Int) -> Bool {
   times_held(events, lock, index) > 0 or times_held(events, lock, index + 1) > 0
 }
 
-fn add_locks(edit locks: List<Text>, held: [Hold]) {
-  claim every lock: Text {
+fn add_locks(edit locks: List<Lock>, held: [Hold]) {
+  claim every lock: Lock {
     locks.has(lock) == ((old locks).has(lock) or held.count(hold => hold.lock == lock) > 0)
   }
 
   for hold in held { locks.push_unique(hold.lock) }
 }
 
-pub fn Thread.locks_during(self, index: Size) -> List<Text> {
-  claim every lock: Text { result.has(lock) == holds_during(@events, lock, index) }
+pub fn Thread.locks_during(self, index: Size) -> List<Lock> {
+  claim every lock: Lock { result.has(lock) == holds_during(@events, lock, index) }
 
-  var locks = List<Text>()
+  var locks = List<Lock>()
   add_locks(edit locks, @holds[index])
   add_locks(edit locks, @holds[index + 1])
   locks

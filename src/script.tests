@@ -4,7 +4,7 @@ fn threads(text: Str) -> List<Thread> { threads_of(story.parse(text)) }
 
 test "a thread holds a lock from taking it until it lets go" {
   holds = threads("A  B\nlock m\nlock n\nunlock m")[0].holds
-  expect holds.map(held => held.map(hold => hold.lock).join(" ")) == ["", "m", "m n", "n"]
+  expect holds.map(held => held.map(hold => hold.lock.name).join(" ")) == ["", "m", "m n", "n"]
 }
 
 test "a local variable is its thread's own, but not what it points to" {
@@ -23,7 +23,8 @@ test "a lock is in the way until it's released, and a wait until it's signaled" 
   var state = progress.start(all)
   expect state.obstacle(1) is none
   state.advance(0)
-  expect state.obstacle(1) == :held("m", EventId { thread: 0, index: 0 })
+  expect state.obstacle(1)
+    == :held(Lock { name: "m", mode: :writing }, EventId { thread: 0, index: 0 })
   state.advance(0)
   expect state.obstacle(1) is none
   expect state.obstacle(2) == :unsignaled("s", EventId { thread: 0, index: 2 })

@@ -27,7 +27,7 @@ fn Timings.can_move(edit self, state: Progress, thread: Size, held_back: EventId
   @effort_left -= @threads.size
   state.next(thread) is not none
     and state.next_id(thread) != held_back
-    and state.obstacle(thread) is none
+    and not state.is_blocked(thread)
 }
 
 // Only taking a lock can get in another thread's way, so nothing is lost by running the rest first.

@@ -2,7 +2,18 @@
 import ./access { Access }
 import ./reference { Reference }
 
-pub type Sync = lock(Text) | unlock(Text) | signal(Text) | wait(Text)
+pub type Mode = reading | writing
+
+// A lock, as one thread takes or holds it.
+pub data Lock { name: Text, mode: Mode }
+
+// Whether two threads can't hold these at once.
+pub fn Lock.excludes(self, other: Lock) -> Bool {
+  @name == other.name and (@mode is :writing or other.mode is :writing)
+}
+
+// An unlock with no mode releases either kind.
+pub type Sync = lock(Lock) | unlock(Text, Mode?) | signal(Text) | wait(Text)
 
 // How an action is written, from the plainest way of taking a lock to the vaguest.
 pub type Form =
@@ -21,7 +32,17 @@ pub data Action {
 }
 
 // `inspect` and `assign` read and write only the named place, and never what it points to.
-pub type Verb = read | inspect | write | assign | allocate | free | lock | unlock | signal | wait
+pub type Verb =
+  | read
+  | inspect
+  | write
+  | assign
+  | allocate
+  | free
+  | lock(Mode)
+  | unlock(Mode?)
+  | signal
+  | wait
 
 table plain_verb(word: Str) -> Verb? {
   "read" or "load" or "use" or "access" or "dereference" => :read
@@ -30,8 +51,9 @@ table plain_verb(word: Str) -> Verb? {
   "increment" or "decrement" or "initialize"   => :write
   "alloc" or "allocate"                        => :allocate
   "free" or "delete" or "destroy"              => :free
-  "lock" or "acquire"                          => :lock
-  "unlock" or "release"                        => :unlock
+  "lock" or "acquire"                          => :lock(:writing)
+  "rlock"                                      => :lock(:reading)
+  "unlock" or "release"                        => :unlock(none)
   "signal" or "notify" or "wake" or "complete" => :signal
   "wait" or "await"                            => :wait
   else                                         => none
@@ -47,13 +69,17 @@ pub fn verb(word: Str) -> Verb? {
 table plain_function(name: Str) -> Verb? {
   "read_once" or "atomic_read" or "atomic_load" or "rcu_dereference" => :inspect
   "write_once" or "atomic_set" or "atomic_store" or "rcu_assign_pointer" => :assign
-  "atomic_inc" or "atomic_dec"    => :assign
+  "atomic_inc" or "atomic_dec" => :assign
   "kfree" or "kvfree" or "vfree" or "kfree_skb" => :free
-  "spin_lock" or "mutex_lock"     => :lock
-  "spin_unlock" or "mutex_unlock" => :unlock
+  "spin_lock" or "mutex_lock"  => :lock(:writing)
+  "write_lock" or "down_write" or "rwlock_wrlock" => :lock(:writing)
+  "read_lock" or "down_read" or "rwlock_rdlock" or "lock_shared" => :lock(:reading)
+  "spin_unlock" or "mutex_unlock" or "rwlock_unlock" => :unlock(none)
+  "write_unlock" or "up_write" => :unlock(:writing)
+  "read_unlock" or "up_read" or "unlock_shared" => :unlock(:reading)
   "wake_up" or "wake_up_all" or "complete_all" or "cond_signal" or "cond_broadcast" => :signal
   "wait_event" or "wait_for_completion" or "cond_wait" => :wait
-  else                            => none
+  else                         => none
 }
 
 // These don't change what a function does here. Each is removed once, in this order.
@@ -84,8 +110,8 @@ pub fn Verb.applied_to(self, subject: Reference) -> Action {
     :write => Action { accesses: subject.access_both(:write) }
     :allocate => Action { accesses: subject.access_both(:allocate) }
     :free => Action { accesses: subject.access_target(:free) }
-    :lock => synchronize(:lock(subject.name), subject)
-    :unlock => synchronize(:unlock(subject.name), subject)
+    :lock(mode) => synchronize(:lock(Lock { name: subject.name, mode }), subject)
+    :unlock(mode) => synchronize(:unlock(subject.name, mode), subject)
     :signal => synchronize(:signal(subject.name), subject)
     :wait => synchronize(:wait(subject.name), subject)
   }
@@ -93,10 +119,10 @@ pub fn Verb.applied_to(self, subject: Reference) -> Action {
 
 // A story with just one lock needn't name it. But `release()` may be any function.
 pub fn unnamed(word: Str) -> Action? {
-  if not word.lower_ascii().contains("lock") { return none }
+  if verb(word) is not none and not word.lower_ascii().contains("lock") { return none }
   match function(word) else verb(word) {
-    some(:lock) => Action { sync: :lock("lock") }
-    some(:unlock) => Action { sync: :unlock("lock") }
+    some(:lock(mode)) => Action { sync: :lock(Lock { name: "lock", mode }) }
+    some(:unlock(mode)) => Action { sync: :unlock("lock", mode) }
     else => none
   }
 }
@@ -104,9 +130,9 @@ pub fn unnamed(word: Str) -> Action? {
 // A wait on a condition variable gives up its lock, and takes it back afterward.
 pub fn condition_wait(condition: Reference, lock: Reference) -> List<Action> {
   [
-    Verb.unlock.applied_to(lock),
+    Verb.unlock(none).applied_to(lock),
     Action { ..Verb.wait.applied_to(condition), continues_call: true },
-    Action { ..Verb.lock.applied_to(lock), continues_call: true },
+    Action { ..Verb.lock(:writing).applied_to(lock), continues_call: true },
   ]
 }
 

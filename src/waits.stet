@@ -1,24 +1,30 @@
 // Decides what each wait in words is for, which depends on the rest of the story.
 import ./story { Step }
-import ./vocabulary { Action, Form, Sync }
+import ./vocabulary { Action, Form, Lock }
 
 // A wait is for a lock if the story has one of that name, and no such signal.
 fn find_locks(edit steps: List<Step>) {
-  var syncs = Set<Sync>()
+  var locks = Set<Text>(), signals = Set<Text>()
   for step in steps {
-    syncs.extend(step.meaning.actions.filter_map(action => action.sync))
+    for action in step.meaning.actions {
+      match action.sync {
+        some(:lock(lock)) => _ = locks.add(lock.name)
+        // A bare "wait for lock" may be all that takes the lock with no name.
+        some(:unlock("lock", _)) => _ = locks.add("lock")
+        some(:signal(name)) => _ = signals.add(name)
+        else => {}
+      }
+    }
   }
 
-  // A bare "wait for lock" may be all that takes the lock with no name.
-  if syncs.has(:unlock("lock")) { _ = syncs.add(:lock("lock")) }
   for edit step in steps {
     for edit action in step.meaning.actions {
       if action.form is not :wait_for_name { continue }
       some(:wait(name)) = action.sync else panic("it's written as a wait")
-      if syncs.has(:signal(name)) {
+      if signals.has(name) {
         action.form = :direct  // It's an ordinary wait for a signal.
-      } else if syncs.has(:lock(name)) {
-        action.sync = :lock(name)
+      } else if locks.has(name) {
+        action.sync = :lock(Lock { name, mode: :writing })
       }
     }
 
@@ -33,21 +39,22 @@ fn is_bare(action: Action) -> Bool {
 }
 
 // An action, and where to find it.
-data Entry { step: Size, index: Size, sync: Sync?, form: Form }
+data Entry { step: Size, index: Size, lock: Lock?, form: Form }
 
 // Of a thread's actions in a row that take one lock, only those in the plainest form count.
 fn find_remarks(edit steps: List<Step>) {
   var by_thread = Map<Size, List<Entry>>()
   for at, step in steps {
     for index, action in step.meaning.actions {
-      entry = Entry { step: at, index, sync: action.sync, form: action.form }
+      lock: Lock? = if action.sync is some(:lock(taken)) { taken } else { none }
+      entry = Entry { step: at, index, lock, form: action.form }
       by_thread.get_or_insert(step.thread, []).push(entry)
     }
   }
 
   for _, entries in by_thread {
-    for run in entries.chunks_by(entry => entry.sync) {
-      if run[0].sync is not some(:lock(_)) { continue }
+    for run in entries.chunks_by(entry => entry.lock?.name) {
+      if run[0].lock is none { continue }
       plainest = run.map(entry => Int(entry.form)).min()
       for entry in run.filter(entry => Int(entry.form) != plainest) {
         steps[entry.step].meaning.actions[entry.index] = Action { form: :remark }

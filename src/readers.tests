@@ -1,0 +1,63 @@
+// Rule 13, and what else sets a lock's readers apart from its writers.
+import ./drawing { explained }
+
+const safe = "The drawn order is possible, with no races."
+
+test "a lock protects two accesses only if one of them holds it for writing" {
+  (first, second) = (each("rlock", "lock"), each("rlock", "lock"))
+  found = explained(["{first}(m); x++; unlock m", "| {second}(m); x++; unlock m"])
+  expect found.contains("Race:") == (first == "rlock" and second == "rlock")
+  expect found.contains("Race:") or found == safe
+}
+
+test "a handover needs a writer at one end" {
+  (first, second) = (each("rlock", "lock"), each("rlock", "lock"))
+  found = explained(["x++; {first}(m); unlock m", "| {second}(m); unlock m; x++"])
+  expect found.starts_with(
+    if first == "rlock" and second == "rlock" { "Race:" } else { "Not forced:" }
+  )
+}
+
+test "a writer that comes between two readers orders them, as drawn" {
+  expect explained(["rlock(m); x++; unlock m", "| | lock m; unlock m", "| rlock(m); x++; unlock m"])
+    .starts_with("Not forced:")
+}
+
+test "a reader follows a thread's last turn as a writer, and not its later one as a reader" {
+  turns = "x++; lock m; unlock m; y++; rlock(m); unlock m"
+  expect explained([turns, "| rlock(m); unlock m; x++"]).starts_with("Not forced:")
+  expect explained([turns, "| rlock(m); unlock m; y++"]).starts_with("Race:")
+}
+
+test "a reader waits for a writer, and a writer for every reader" {
+  expect explained(["lock m", "| rlock(m)"])
+    .starts_with("Still waiting: B on line 3, for lock m, which A has held since line 2.")
+  expect explained(["| rlock(m)", "rlock(m)", "| | lock m"])
+    .contains("which B has held for reading since line 2.")
+  expect explained(["| rlock(m)", "rlock(m)", "| | lock m", "| unlock m"])
+    .contains("which A has held for reading since line 3.")
+  expect explained(["rlock(m) | rlock(m)", "| | lock m; x++"]).starts_with("Impossible:")
+}
+
+test "a lock that's read twice needs two releases" {
+  twice = ["rlock(m)", "rlock(m)", "unlock m"]
+  expect explained(twice[..] + ["| lock m; x++"]).contains("held for reading since line 2.")
+  expect explained(twice[..] + ["unlock m", "| lock m; x++"]) == safe
+}
+
+test "a thread waits even for itself, unless it only reads" {
+  expect explained(["rlock(m)", "lock m"])
+    .starts_with("Deadlock: [1] A waits for lock m, which A has held for reading since line 2.")
+  expect explained(["lock m", "rlock(m)"])
+    .starts_with("Deadlock: [1] A waits for lock m, which A has held since line 2.")
+}
+
+test "a wait beside a reader's lock is only a remark" {
+  expect explained(["rlock(m)", "| rlock(m)", each("| wait for m", "| wait for lock m"), "| x++"])
+    == safe
+}
+
+test "of two writers that both hold a lock, the leftmost is named" {
+  expect explained(["| lock m", "lock m; x++", "| | lock m"])
+    .contains("Still waiting: C on line 4, for lock m, which A has held since line 3.")
+}
