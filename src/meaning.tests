@@ -245,3 +245,24 @@ test "RCU and counting semaphores are unknown" {
     each("rcu_read_lock()", "srcu_read_lock(&s)", "down(&s)", "up(&s)", "down_trylock(&s)")
   ) == "?"
 }
+
+test "words may say what a lock is taken for" {
+  expect summary(
+    each(
+      "lock m for reading",
+      "takes the lock m for reading (again)",
+      "wait for lock m for reading",
+    )
+  ) == "rlock m"
+  expect summary("lock m for writing") == "lock m"
+  expect summary("lock for reading") == "rlock lock"
+  expect summary(
+    each(
+      "read x for reading",
+      "lock m for reading x",
+      "lock m for now",
+      "lock m for reading for writing",
+    )
+  ) == "?"
+  expect summary("wait for reading") == "wait reading"
+}

@@ -3,7 +3,7 @@ import ./access { Access }
 import ./code
 import ./reference
 import ./tokens { closing_bracket, is_name, is_word, token_at }
-import ./vocabulary { Action, Form, Verb }
+import ./vocabulary { Action, Form, Mode, Verb }
 
 fn is_filler(verb: Verb, word: Str) -> Bool {
   word is "the" | "for" | "on" | "up" | "to" | "from"
@@ -95,6 +95,27 @@ fn index_accesses(name: [Text]) -> List<Access>? {
   accesses
 }
 
+// Takes "for reading" or "for writing" out of a statement, if only a remark follows.
+fn without_mode(tokens: [Text]) -> (List<Text>, Mode)? {
+  for at in 1..tokens.size {
+    if tokens[at] != "for" { continue }
+    mode = Mode.from_name(token_at(tokens, at + 1)) else continue
+    return if is_remark(tokens[at + 2..]) { (tokens[..at] + tokens[at + 2..], mode) } else { none }
+  }
+
+  none
+}
+
+// Reads "lock m for reading".
+fn lock_in_mode(tokens: [Text]) -> Action? {
+  (plain, mode) = try without_mode(tokens)
+  var action = try parse(plain)
+  some(:lock(lock)) = edit action.sync else return none
+  lock.mode = mode
+  if action.form is :wait_for_lock { action.form = :wait_in_mode }
+  action
+}
+
 // Reads "wait for lock m" as "lock m".
 fn wait_for_lock(tokens: [Text]) -> Action? {
   at = try tokens[1..].find_where(word => not is_filler(:wait, word))
@@ -107,6 +128,7 @@ pub fn parse(tokens: [Text]) -> Action? {
   verb = try (vocabulary.verb(token_at(tokens, 0)) else loose_lock_verb(tokens))
   if is_unfinished(tokens) { return none }
   if tokens.size == 1 { return vocabulary.unnamed(tokens[0]) }
+  if lock_in_mode(tokens) is some(action) { return action }
   if verb is :wait and wait_for_lock(tokens) is some(action) { return action }
   start = object_start(verb, tokens)
   subject = try reference.parse(tokens, start)

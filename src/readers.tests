@@ -57,6 +57,11 @@ test "a wait beside a reader's lock is only a remark" {
     == safe
 }
 
+test "a wait that asks for the other mode isn't" {
+  expect explained(["rlock(m)", "wait for lock m for reading", "unlock m", "| lock m; x++"]) == safe
+  expect explained(["rlock(m)", "wait for lock m for writing"]).starts_with("Deadlock:")
+}
+
 test "of two writers that both hold a lock, the leftmost is named" {
   expect explained(["| lock m", "lock m; x++", "| | lock m"])
     .contains("Still waiting: C on line 4, for lock m, which A has held since line 3.")

@@ -18,6 +18,7 @@ pub type Sync = lock(Lock) | unlock(Text, Mode?) | signal(Text) | wait(Text)
 // How an action is written, from the plainest way of taking a lock to the vaguest.
 pub type Form =
   | direct
+  | wait_in_mode   // "wait for lock m for reading"
   | wait_for_lock  // "wait for lock m"
   | wait_for_name  // "wait for m", which may be a lock or a signal
   | remark         // a wait for a lock that the action beside it takes

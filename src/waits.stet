@@ -41,7 +41,8 @@ fn is_bare(action: Action) -> Bool {
 // An action, and where to find it.
 data Entry { step: Size, index: Size, lock: Lock?, form: Form }
 
-// Of a thread's actions in a row that take one lock, only those in the plainest form count.
+// Of a thread's actions in a row that take one lock, only those in the plainest form count. But
+// a wait that asks for the lock in another mode is no remark on them.
 fn find_remarks(edit steps: List<Step>) {
   var by_thread = Map<Size, List<Entry>>()
   for at, step in steps {
@@ -56,7 +57,9 @@ fn find_remarks(edit steps: List<Step>) {
     for run in entries.chunks_by(entry => entry.lock?.name) {
       if run[0].lock is none { continue }
       plainest = run.map(entry => Int(entry.form)).min()
+      taken = Set.of(run.filter(entry => Int(entry.form) == plainest).map(entry => entry.lock))
       for entry in run.filter(entry => Int(entry.form) != plainest) {
+        if entry.form is :wait_in_mode and not taken.has(entry.lock) { continue }
         steps[entry.step].meaning.actions[entry.index] = Action { form: :remark }
       }
     }
