@@ -29,6 +29,7 @@ pub data Handover { from: Size, to: Size, cause: Cause }
 pub type Finding =
   | too_early(step: Size, stall: Stall)
   | not_held(step: Size, lock: Text)
+  | wrong_release(step: Size, held: Lock)
   | race(first: Touch, second: Touch)
   | not_forced(first: Touch, second: Touch, handover: Handover)
   | use_after_free(free: Touch, use: Touch)
@@ -43,14 +44,16 @@ pub data Verdict {
 // The steps that get a number.
 pub fn Finding.steps(self) -> List<Size> {
   match self {
-    :too_early(step, _) | :not_held(step, _) => [step]
+    :too_early(step, _) | :not_held(step, _) | :wrong_release(step, _) => [step]
     :race(first, second) | :not_forced(first, second, _) => [first.step, second.step]
     :use_after_free(free, use) => [free.step, use.step]
     :deadlock(stalls) => stalls.map(stall => stall.step)
   }
 }
 
-pub fn Finding.is_impossible(self) -> Bool { self is :too_early(_, _) | :not_held(_, _) }
+pub fn Finding.is_impossible(self) -> Bool {
+  self is :too_early(_, _) | :not_held(_, _) | :wrong_release(_, _)
+}
 
 // Whether a touch gives an event's step, one of its accesses, and just the locks that it holds.
 spec fn describes(threads: [Thread], id: EventId, touch: Touch) -> Bool {
@@ -146,6 +149,7 @@ fn Checker.impossible(self, found: Impossible) -> Finding {
   match found {
     :too_early(id, blocked) => :too_early(@event(id).step, @stall(blocked))
     :not_held(id, lock) => :not_held(@event(id).step, lock)
+    :wrong_release(id, held) => :wrong_release(@event(id).step, held)
   }
 }
 

@@ -729,3 +729,41 @@ test "a handover from a reader to a writer isn't forced" with scenarios {
     expect run_command("", input) == CommandResult { exit_code: 1, stdout }
   })
 }
+
+test "a writer can't go on before its readers, and a release has to be of the right kind"
+    with scenarios {
+  input = """
+    CPU0                    CPU1                    CPU2
+    ----                    ----                    ----
+    lock m for reading
+                            down_read(&m);
+                                                    lock m for writing
+    unlock m
+                                                    x = 1;
+                            read x
+                            up_write(&m);
+                                                    unlock m
+    """
+  stdout = """
+    line  CPU0                     CPU1                 CPU2
+          ----                     ----                 ----
+       3  lock m for reading
+       4                           down_read(&m);
+       5                                                lock m for writing
+       6  unlock m
+       7                                            [1] x = 1;
+       8                           read x
+       9                       [2] up_write(&m);
+      10                                                unlock m
+
+    Impossible: [1] CPU2 can't go on yet.
+      On line 5 it has to wait for lock m, which CPU1 has held for reading since line 4.
+    Impossible: [2] CPU1 releases lock m, which it holds for reading.
+
+    The drawn order is impossible, with no races.
+
+    """
+  with_tool(() => {
+    expect run_command("", input) == CommandResult { exit_code: 1, stdout }
+  })
+}

@@ -66,3 +66,18 @@ test "of two writers that both hold a lock, the leftmost is named" {
   expect explained(["| lock m", "lock m; x++", "| | lock m"])
     .contains("Still waiting: C on line 4, for lock m, which A has held since line 3.")
 }
+
+test "the wrong kind of release is impossible, and still releases" {
+  (steps, mode) =
+    each(("down_read(&m); up_write(&m)", "reading"), ("lock m; up_read(&m)", "writing"))
+  expect explained([steps, "| lock m; x++"]) == """
+    Impossible: [1] A releases lock m, which it holds for {mode}.
+
+    The drawn order is impossible, with no races.
+    """
+}
+
+test "a thread that has gone on to hold a lock both ways may release either first" {
+  releases = each("up_read(&m); up_write(&m)", "up_write(&m); up_read(&m)", "unlock m; up_read(&m)")
+  expect explained(["rlock(m); lock m; x++", releases, "| lock m; y++"]).count("Impossible:") == 1
+}

@@ -11,6 +11,7 @@ pub data Blocked { event: EventId, obstacle: Obstacle }
 pub type Impossible =
   | too_early(event: EventId, blocked: Blocked)  // Its thread is still blocked.
   | not_held(event: EventId, lock: Text)
+  | wrong_release(event: EventId, held: Lock)
 
 pub data Replay {
   order: List<EventId> = [],  // every event, once
@@ -253,12 +254,17 @@ fn bands(threads: [Thread]) -> List<List<Size>> {
   found.map(lines => lines.keys().sorted())
 }
 
-fn unheld_unlocks(threads: [Thread]) -> List<Impossible> {
+fn faulty_unlocks(threads: [Thread]) -> List<Impossible> {
   var found = List<Impossible>()
   for number, thread in threads {
     for index, event in thread.events {
-      if event.action.sync is some(:unlock(lock, _)) and thread.released(index) is none {
-        found.push(:not_held(EventId { thread: number, index }, lock))
+      some(:unlock(name, kind)) = event.action.sync else continue
+      id = EventId { thread: number, index }
+      match thread.released(index) {
+        none => found.push(:not_held(id, name))
+        some(hold) => if kind is some(mode) and mode != hold.lock.mode {
+          found.push(:wrong_release(id, hold.lock))
+        }
       }
     }
   }
@@ -293,7 +299,7 @@ fn Replay.note_blocked_threads(edit self, state: Progress) {
 }
 
 pub fn run(threads: [Thread]) -> Replay {
-  var replay = Replay { impossible: unheld_unlocks(threads) }, state = progress.start(threads)
+  var replay = Replay { impossible: faulty_unlocks(threads) }, state = progress.start(threads)
   for lines in bands(threads) { state = replay.finish_band(state, lines) }
   replay.note_blocked_threads(state)
 

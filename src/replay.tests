@@ -7,7 +7,7 @@ fn impossible_lines(rows: [Str]) -> List<Int> {
   run(threads).impossible.map(found => {
     id = match found {
       :too_early(event, _) => event
-      :not_held(event, _) => event
+      :not_held(event, _) | :wrong_release(event, _) => event
     }
 
     threads[id.thread].events[id.index].first_line - 1

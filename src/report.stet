@@ -127,6 +127,9 @@ fn Report.explanation(self, finding: Finding) -> List<Text> {
     :not_held(step, lock) => [
       "Impossible: {@actor(step)} releases lock {spelled(lock)}, which it doesn't hold.",
     ]
+    :wrong_release(step, held) => [
+      "Impossible: {@actor(step)} releases lock {spelled(held.name)}, which it holds for {held.mode.name}.",
+    ]
     :race(first, second) => [
       "Race: {@touch(first)}, and {@touch(second)}.",
       "  Nothing orders them. {@locks(first)}, and {@locks(second)}.",
