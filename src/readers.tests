@@ -81,3 +81,23 @@ test "a thread that has gone on to hold a lock both ways may release either firs
   releases = each("up_read(&m); up_write(&m)", "up_write(&m); up_read(&m)", "unlock m; up_read(&m)")
   expect explained(["rlock(m); lock m; x++", releases, "| lock m; y++"]).count("Impossible:") == 1
 }
+
+test "a deadlock names the earliest reader that's part of it" {
+  expect explained(["rlock(m)", "| rlock(m)", "| | lock n; lock m", "| lock n"]) == """
+    Deadlock: [2] B waits for lock n, which C has held since line 4.
+    Deadlock: [1] C waits for lock m, which B has held for reading since line 3.
+
+    The drawn order is possible, with no races and 1 deadlock.
+    """
+}
+
+test "circles that overlap are one deadlock" {
+  expect explained(["| | rlock(m)", "| rlock(m)", "lock n; lock m", "| lock n | lock n"]) == """
+    Deadlock: [1] A waits for lock m, which C has held for reading since line 2.
+    Deadlock: [3] C waits for lock n, which A has held since line 4.
+    Deadlock: [2] B waits for lock n, which A has held since line 4.
+
+    The drawn order is possible, with no races and 1 deadlock.
+    """
+  expect explained(["rlock(m) | rlock(m)", "lock m | lock m"]).ends_with("and 1 deadlock.")
+}

@@ -16,7 +16,7 @@ pub type Impossible =
 pub data Replay {
   order: List<EventId> = [],  // every event, once
   impossible: List<Impossible> = [],
-  // In each, a thread waits for a lock that the next one holds.
+  // In each, every thread waits for all the others, directly or not.
   deadlocks: List<List<Blocked>> = [],
   waiting: List<Blocked> = [],  // the other threads that are blocked when the story ends
   gave_up: Bool = false,        // set if a step is called impossible with some orders still untried
@@ -272,28 +272,36 @@ fn faulty_unlocks(threads: [Thread]) -> List<Impossible> {
   found
 }
 
-// Returns the cycle of threads that wait for each other's locks, if this thread is on one.
-fn deadlock_from(state: Progress, first: Size) -> List<Blocked>? {
-  var cycle = List<Blocked>(), thread = first
-  while cycle.size < state.threads.size {
-    obstacle = try state.obstacle(thread)
-    :held(_, taken) = obstacle else return none
-    cycle.push(Blocked { event: state.next_id(thread), obstacle })
-    thread = taken.thread
-    if thread == first { return cycle }
+// The threads that one waits for, directly or through others. Each is followed as far as it leads
+// before the next, so a circle is listed in its order.
+fn awaited_from(awaited: [List<Size>], first: Size) -> Set<Size> {
+  var found = Set<Size>(), untried = awaited[first].reversed()
+  while untried.pop() is some(thread) {
+    if found.add(thread) { untried.append(awaited[thread].reversed()) }
   }
 
-  none
+  found
 }
 
+// A writer may wait for several readers, so circles may overlap. Those that do are one deadlock.
 fn Replay.note_blocked_threads(edit self, state: Progress) {
+  obstacles = List.filled_by(state.threads.size, thread => {
+    if state.missing_cause(thread) is none { state.holds_in_way(thread) } else { [] }
+  })
+
+  awaited = obstacles.map(own => own.filter_map(obstacle => obstacle.awaited()))
+  reach = List.filled_by(awaited.size, thread => awaited_from(awaited, thread))
   for thread in 0..state.threads.size {
-    obstacle = state.obstacle(thread) else continue
-    if deadlock_from(state, thread) is some(cycle) {
-      // Each of its threads finds the same cycle.
-      if cycle.all(blocked => blocked.event.thread >= thread) { @deadlocks.push(cycle) }
-    } else {
+    circle = reach[thread].keys().filter(other => reach[other].has(thread))
+    if circle.is_empty() {
+      obstacle = obstacles[thread].first() else state.missing_cause(thread) else continue
       @waiting.push(Blocked { event: state.next_id(thread), obstacle })
+    } else if circle.min() == thread {
+      // Each of its threads finds the same deadlock.
+      @deadlocks.push(([thread] + circle.filter(other => other != thread)).map(member => {
+        at = awaited[member].find_where(other => circle.has(other)) else panic("it's on a circle")
+        Blocked { event: state.next_id(member), obstacle: obstacles[member][at] }
+      }))
     }
   }
 }
