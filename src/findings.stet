@@ -18,6 +18,7 @@ pub data Touch { step: Size, access: Access, locks: List<Lock> }
 
 pub type Blocker =
   | held(lock: Lock, taken: Size)
+  | behind(lock: Text, writer: Size)
   | unsignaled(signal: Text, next: Size?)
   | arrow(tail: Size)
 
@@ -136,6 +137,7 @@ fn Checker.touch(self, position: Size, access: Access) -> Touch {
 fn Checker.stall(self, blocked: Blocked) -> Stall {
   blocker: Blocker = match blocked.obstacle {
     :held(lock, taken) => :held(lock, @event(taken).step)
+    :behind(lock, writer) => :behind(lock, @event(writer).step)
     :unsignaled(signal, next) => :unsignaled(signal, next.map(id => @event(id).step))
     :arrow(tail) => :arrow(@event(tail).step)
   }

@@ -767,3 +767,29 @@ test "a writer can't go on before its readers, and a release has to be of the ri
     expect run_command("", input) == CommandResult { exit_code: 1, stdout }
   })
 }
+
+test "a reader that waits behind a writer can close a deadlock" with scenarios {
+  input = """
+    CPU0                                CPU1
+    ----                                ----
+    down_read(&mm->mmap_lock);
+                                        down_write(&mm->mmap_lock);
+    down_read(&mm->mmap_lock);
+    """
+  stdout = """
+    line      CPU0                             CPU1
+              ----                             ----
+       3      down_read(&mm->mmap_lock);
+       4                                   [1] down_write(&mm->mmap_lock);
+       5  [2] down_read(&mm->mmap_lock);
+
+    Deadlock: [2] CPU0 waits for lock mm->mmap_lock, which CPU1 has waited for since line 4.
+    Deadlock: [1] CPU1 waits for lock mm->mmap_lock, which CPU0 has held for reading since line 3.
+
+    The drawn order is possible, with no races and 1 deadlock.
+
+    """
+  with_tool(() => {
+    expect run_command("", input) == CommandResult { exit_code: 1, stdout }
+  })
+}

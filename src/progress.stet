@@ -5,17 +5,20 @@ import ./vocabulary { Lock }
 
 pub type Obstacle =
   | held(lock: Lock, taken: EventId)
+  | behind(lock: Text, writer: EventId)       // a reader's, once the story has ended
   | unsignaled(signal: Text, next: EventId?)  // `next` is the first signal that's still to come.
   | arrow(tail: EventId)
 
-// The thread that has to move before the obstacle can clear.
-pub fn Obstacle.awaited(self) -> Size? {
+// The other thread's event that an obstacle is about.
+pub fn Obstacle.source(self) -> EventId? {
   match self {
-    :held(_, taken) => taken.thread
-    :unsignaled(_, next) => next?.thread
-    :arrow(tail) => tail.thread
+    :held(_, id) | :behind(_, id) | :arrow(id) => id
+    :unsignaled(_, next) => next
   }
 }
+
+// The thread that has to move before the obstacle can clear.
+pub fn Obstacle.awaited(self) -> Size? { @source()?.thread }
 
 pub data Progress {
   threads: [Thread],
@@ -54,9 +57,9 @@ pub fn Progress.first_thread(self, passes: fn(Size) -> Bool) -> Size? {
   none
 }
 
-// The holds that keep a thread from the lock that it takes next, earliest first.
+// The holds that keep a thread from the lock that it wants, earliest first.
 pub fn Progress.holds_in_way(self, waiter: Size) -> List<Obstacle> {
-  wanted = @next(waiter)?.lock() else return []
+  wanted = @wanted(waiter) else return []
   var found = List<(Lock, EventId)>()
   for number, thread in @threads {
     for hold in thread.holds[@cursors[number]] {
@@ -101,6 +104,12 @@ pub fn Progress.missing_cause(self, thread: Size) -> Obstacle? {
 
   some(:wait(signal)) = event.action.sync else return none
   @missing_signal(thread, signal, event.signals_needed)
+}
+
+// The lock that a thread takes next, unless it has an arrow to wait for first.
+pub fn Progress.wanted(self, thread: Size) -> read Lock? {
+  if @missing_cause(thread) is not none { return none }
+  @next(thread)?.lock()
 }
 
 pub fn Progress.obstacle(self, thread: Size) -> Obstacle? {

@@ -101,3 +101,36 @@ test "circles that overlap are one deadlock" {
     """
   expect explained(["rlock(m) | rlock(m)", "lock m | lock m"]).ends_with("and 1 deadlock.")
 }
+
+test "a reader may pass a waiting writer, or wait behind it" {
+  start = ["rlock(m)", "| lock m", "| | rlock(m)"]
+  expect explained(start[..] + ["| | read x; unlock m", "unlock m", "| x++"]) == safe
+  expect explained(start[..] + ["unlock m", "| x++; unlock m", "| | read x"]) == safe
+}
+
+test "a reader whose last action is to ask waits behind a writer that still waits" {
+  expect explained(["rlock(m)", "| lock m", "| | rlock(m)"]) == """
+    Still waiting: B on line 3, for lock m, which A has held for reading since line 2.
+    Still waiting: C on line 4, for lock m, which B has waited for since line 3.
+
+    The drawn order is possible, with no races.
+    """
+}
+
+test "it doesn't if it goes on, if the writer asked no earlier, or if the writer needn't wait" {
+  rows = each(
+    ["| lock m", "rlock(m)", "read x"],
+    ["rlock(m) | lock m"],
+    ["rlock(m)", "| lock m"],
+    ["| lock m", "| | rlock(m)", "unlock m"],
+    ["| lock n; lock n", "rlock(m)"],
+  )
+  expect not explained(["rlock(m)"][..] + rows).contains("waited for")
+}
+
+test "of a writer that holds a lock and one that waits, the earlier is named" {
+  expect explained(["lock m", "| lock m", "| | rlock(m)"])
+    .contains("C on line 4, for lock m, which A has held since line 2.")
+  expect explained(["lock m", "| lock m", "unlock m; lock m; x++", "| | rlock(m)"])
+    .contains("C on line 5, for lock m, which B has waited for since line 3.")
+}

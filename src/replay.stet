@@ -164,7 +164,7 @@ fn depends_on_wrap(state: Progress, thread: Size, lock: Str, line: Size) -> Bool
 }
 
 // A lock that's free is taken on its own line, unless another thread is trying for it too, or a
-// wrapped step leaves that open.
+// wrapped step leaves that open. So a reader may pass a waiting writer, but needn't.
 fn take_uncontested_locks(edit state: Progress, line: Size) {
   for thread in 0..state.threads.size {
     event = state.next(thread) else continue
@@ -174,9 +174,9 @@ fn take_uncontested_locks(edit state: Progress, line: Size) {
     }
 
     rival = state.first_thread(other => {
-      is_trying = state.can_move(other, line)
-        and state.next(other)?.lock() is some(theirs)
+      is_trying = state.wanted(other) is some(theirs)
         and theirs.excludes(lock)
+        and state.event(state.next_id(other)).first_line <= line
       (other != thread and is_trying) or depends_on_wrap(state, other, lock.name, line)
     })
 
@@ -272,6 +272,35 @@ fn faulty_unlocks(threads: [Thread]) -> List<Impossible> {
   found
 }
 
+// What keeps each thread from its lock when the story ends, earliest first. By then, asking for it
+// is the thread's last action, so a reader waits behind the writers that asked on an earlier line.
+fn lock_obstacles(state: Progress) -> List<List<Obstacle>> {
+  var obstacles = List.filled_by(state.threads.size, thread => state.holds_in_way(thread))
+  var writers = List<EventId>()
+  for thread, own in obstacles {
+    if not own.is_empty() and state.wanted(thread)?.mode == :writing {
+      writers.push(state.next_id(thread))
+    }
+  }
+
+  for thread, edit own in obstacles {
+    some(Lock { name, mode: :reading }) = state.wanted(thread) else continue
+    for writer in writers {
+      asked = state.event(writer)
+      if asked.lock()?.name == name
+          and asked.first_line < state.event(state.next_id(thread)).first_line {
+        own.push(:behind(name, writer))
+      }
+    }
+
+    own.sort_by(
+      obstacle => obstacle.source().map(id => state.event(id).step) else panic("a lock has a taker")
+    )
+  }
+
+  obstacles
+}
+
 // The threads that one waits for, directly or through others. Each is followed as far as it leads
 // before the next, so a circle is listed in its order.
 fn awaited_from(awaited: [List<Size>], first: Size) -> Set<Size> {
@@ -285,10 +314,7 @@ fn awaited_from(awaited: [List<Size>], first: Size) -> Set<Size> {
 
 // A writer may wait for several readers, so circles may overlap. Those that do are one deadlock.
 fn Replay.note_blocked_threads(edit self, state: Progress) {
-  obstacles = List.filled_by(state.threads.size, thread => {
-    if state.missing_cause(thread) is none { state.holds_in_way(thread) } else { [] }
-  })
-
+  obstacles = lock_obstacles(state)
   awaited = obstacles.map(own => own.filter_map(obstacle => obstacle.awaited()))
   reach = List.filled_by(awaited.size, thread => awaited_from(awaited, thread))
   for thread in 0..state.threads.size {

@@ -86,6 +86,8 @@ fn purpose(lock: Lock) -> Str {
 fn Report.awaited(self, stall: Stall) -> Text {
   match stall.blocker {
     :held(lock, taken) => "lock {spelled(lock.name)}, which {@thread(taken)} has held{purpose(lock)} since line {@line(taken)}"
+    :behind(lock, writer) =>
+      "lock {spelled(lock)}, which {@thread(writer)} has waited for since line {@line(writer)}"
     :unsignaled(signal, some(next)) => "signal {spelled(signal)}, which comes from {@place(next)}"
     :unsignaled(signal, none) =>
       "signal {spelled(signal)}, and no other thread has one left to send"
