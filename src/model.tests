@@ -3,6 +3,8 @@
 
 pub type Sync = lock(Text) | unlock(Text) | signal(Text) | wait(Text)
 
+pub type Way = to_read | to_write
+
 pub type Effect = reads | writes | allocates | frees
 
 // An object is spelled as a path, so `*p.a` is the field `a` of what `p` points to.
@@ -14,6 +16,7 @@ pub data Move {
   row: Size,
   text: Text,
   sync: Sync? = none,
+  way: Way? = none,  // for a lock, or an unlock that releases only one kind
   touches: List<Touch> = [],
   is_wrapped: Bool = false,  // set if its step runs on into the next row
 }
@@ -77,6 +80,24 @@ pub fn Model.holds(self, done: State, lock: Str, thread: Size? = none) -> Bool {
   @count_done(done, :lock(lock), thread) > @count_done(done, :unlock(lock), thread)
 }
 
+// How a thread holds a lock, if it does. No timing lets it hold one both ways.
+pub fn Model.way_held(self, done: State, lock: Str, thread: Size) -> Way? {
+  if not @holds(done, lock, thread) { return none }
+  var way: Way? = none
+  for at, move in @moves {
+    if done[at] and move.thread == thread and move.sync == :lock(lock) { way = move.way }
+  }
+
+  way
+}
+
+// Whether a thread holds the lock that a move takes, and they aren't both readers.
+fn Model.keeps_out(self, done: State, thread: Size, move: Move) -> Bool {
+  move.sync is some(:lock(name))
+    and @way_held(done, name, thread) is some(way)
+    and (way is :to_write or move.way == :to_write)
+}
+
 // Whether a move is the next of its thread.
 fn Model.is_next(self, done: State, at: Size) -> Bool {
   if done[at] { return false }
@@ -84,17 +105,24 @@ fn Model.is_next(self, done: State, at: Size) -> Bool {
   done[previous]
 }
 
+fn Model.arrows_into(self, at: Size) -> List<Arrow> {
+  @arrows.filter(arrow => arrow.head == @moves[at].spot() and @head(arrow) == at)
+}
+
+fn Model.has_begun(self, done: State, at: Size) -> Bool {
+  @is_next(done, at) and @arrows_into(at).all(arrow => done[@tail(arrow)])
+}
+
 fn Model.can_finish(self, done: State, at: Size) -> Bool {
-  if not @is_next(done, at) { return false }
+  if not @has_begun(done, at) { return false }
   move = @moves[at]
-  arrows = @arrows.filter(arrow => arrow.head == move.spot() and @head(arrow) == at)
-  if not arrows.all(arrow => done[@tail(arrow)]) { return false }
   match move.sync {
-    some(:lock(name)) => not @holds(done, name)
-    some(:unlock(name)) => @holds(done, name, move.thread)
+    some(:lock(_)) => every thread in 0..thread_count { not @keeps_out(done, thread, move) }
+    some(:unlock(name)) =>
+      @way_held(done, name, move.thread) is some(way) and (move.way is none or move.way == way)
     some(:wait(name)) => @count_done(done, :signal(name))
         > @count_done(done, :wait(name), move.thread)
-      or (not arrows.is_empty() and @moves.all(other => other.sync != :signal(name)))
+      or (not @arrows_into(at).is_empty() and @moves.all(other => other.sync != :signal(name)))
     some(:signal(_)) | none => true
   }
 }
@@ -160,7 +188,8 @@ fn Model.may_linger(self, done: State, at: Size) -> Bool {
     other != at
       and @moves[other].sync == move.sync
       and @moves[other].row <= move.last_row()
-      and @can_finish(done, other)
+      and @has_begun(done, other)
+      and (move.way == :to_write or @moves[other].way == :to_write)
   })
 
   match move.sync {
@@ -169,6 +198,23 @@ fn Model.may_linger(self, done: State, at: Size) -> Bool {
       has_rival or not @can_finish(done, at) or @awaits_wrapped_step(done, move.last_row(), name)
     some(:unlock(_) | :signal(_)) | none => false
   }
+}
+
+// Whether one move asks to read a lock that the other began waiting to write on an earlier row.
+fn Model.is_behind(self, reader: Size, writer: Size) -> Bool {
+  (mine, theirs) = (@moves[reader], @moves[writer])
+  mine.sync is some(:lock(_))
+    and mine.sync == theirs.sync
+    and mine.way == :to_read
+    and theirs.way == :to_write
+    and theirs.row < mine.row
+}
+
+// The readers that never get their lock, as they're behind a writer that no timing lets in.
+fn Model.queued(self, runs: [Run]) -> List<Size> {
+  pending = @positions().filter(at => runs.any(run => @has_begun(run.done, at)))
+  hopeless = pending.filter(at => runs.all(run => not run.done[at]))
+  pending.filter(reader => hopeless.any(writer => @is_behind(reader, writer)))
 }
 
 // The timings that keep to the drawn order, each of which goes on until no thread can move.
@@ -181,7 +227,9 @@ pub fn Model.endings(self) -> List<Run> {
     })
   }
 
-  runs.filter(run => not @positions().any(at => @can_finish(run.done, at)))
+  queued = @queued(runs)
+  runs.filter(run => @positions()
+    .all(at => if queued.has(at) { not run.done[at] } else { not @can_finish(run.done, at) }))
 }
 
 // The locks and waits that a timing never gets past.
@@ -196,19 +244,20 @@ pub fn Model.stale_uses(self, ending: Run) -> List<(Size, Size)> {
 
 // The stuck moves that wait for a lock, whose holder waits for another, and so on in a circle.
 pub fn Model.deadlocked(self, ending: Run) -> List<Size> {
-  var circle = @stuck(ending)
-  for _ in 0..thread_count {
-    circle = circle.filter(at => {
-      circle.any(holder => @is_held_up_by(ending, at, holder))
-        and circle.any(waiter => @is_held_up_by(ending, waiter, at))
-    })
-  }
+  stuck = @stuck(ending)
+  stuck.filter(first => {
+    var waiters: List<Size> = [first]
+    for _ in 0..thread_count {
+      waiters = stuck.filter(at => waiters.any(waiter => @is_held_up_by(ending, waiter, at)))
+      if waiters.has(first) { return true }
+    }
 
-  circle
+    false
+  })
 }
 
 fn Model.is_held_up_by(self, ending: Run, waiter: Size, holder: Size) -> Bool {
-  @moves[waiter].sync is some(:lock(name)) and @holds(ending.done, name, @moves[holder].thread)
+  @keeps_out(ending.done, @moves[holder].thread, @moves[waiter]) or @is_behind(waiter, holder)
 }
 
 // Every state that some timing reaches, whatever is drawn.
@@ -270,11 +319,18 @@ pub fn Model.overtaken(self, states: [State]) -> List<Set<Size>> {
   found
 }
 
-fn Model.holds_during(self, at: Size, lock: Str) -> Bool {
-  [at, at + 1].any(end => @holds(@positions().map(move => move < end), lock, @moves[at].thread))
+fn Model.way_during(self, at: Size, lock: Str) -> Way? {
+  [at, at + 1]
+    .filter_map(end => @way_held(@positions().map(move => move < end), lock, @moves[at].thread))
+    .first()
 }
 
-// The conflicting accesses that hold no lock in common, and whose moves pass a test.
+fn Model.protects(self, lock: Str, a: Size, b: Size) -> Bool {
+  (@way_during(a, lock), @way_during(b, lock)) is (some(:to_write), some(_))
+    | (some(_), some(:to_write))
+}
+
+// The conflicting accesses that no lock protects, and whose moves pass a test.
 pub fn Model.unprotected(self, passes: fn(Size, Size) -> Bool) -> Set<Clash> {
   locks = @moves.filter_map(move => if move.sync is some(:lock(name)) { copy name } else { none })
   var found = Set<Clash>()
@@ -282,9 +338,7 @@ pub fn Model.unprotected(self, passes: fn(Size, Size) -> Bool) -> Set<Clash> {
     for b in 0..a {
       conflicts = @conflicts(@moves[a], @moves[b])
       if conflicts.is_empty() or not passes(a, b) { continue }
-      if not locks.any(lock => @holds_during(a, lock) and @holds_during(b, lock)) {
-        found.extend(conflicts)
-      }
+      if not locks.any(lock => @protects(lock, a, b)) { found.extend(conflicts) }
     }
   }
 

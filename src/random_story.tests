@@ -1,6 +1,6 @@
 // Makes random models, and draws them as stories.
 import random
-import ./model { Arrow, Effect, Model, Move, Spot, Sync, Touch, thread_count }
+import ./model { Arrow, Effect, Model, Move, Spot, Sync, Touch, Way, thread_count }
 
 // Each statement, the objects that it reads, what else it does, and to which.
 const statements: List<(Text, Text, Effect, Text)> = [
@@ -23,7 +23,14 @@ const statements: List<(Text, Text, Effect, Text)> = [
 ]
 
 // What one story is made of. With few statements, its threads often touch the same object.
-pub type Recipe { statements: List<Size>, crowding: Int, wraps: Bool, hoards: Bool, prefix: Text }
+pub type Recipe {
+  statements: List<Size>,
+  crowding: Int,
+  wraps: Bool,
+  hoards: Bool,
+  has_readers: Bool,
+  prefix: Text,
+}
 
 // In half of the stories `p` is freed, and in some it has a lock and a signal inside it.
 pub fn any_recipe(edit rng: random.Rng) -> Recipe {
@@ -34,6 +41,7 @@ pub fn any_recipe(edit rng: random.Rng) -> Recipe {
     crowding: rng.below(4),
     wraps: rng.below(3) == 0,
     hoards: rng.below(3) == 0,
+    has_readers: rng.below(2) == 0,
     prefix: if rng.below(3) == 0 { "p->" } else { "" },
   }
 }
@@ -65,7 +73,29 @@ fn synchronization(thread: Size, row: Size, sync: Sync) -> Move {
   }
 
   read = if name.strip_prefix("p->") is some(field) { "p *p.{field}" } else { "" }
-  Move { thread, row, text: "{verb} {name}", sync, touches: touches(read, :reads) }
+  way: Way? = if sync is :lock(_) { :to_write } else { none }
+  Move { thread, row, text: "{verb} {name}", sync, way, touches: touches(read, :reads) }
+}
+
+fn any_lock(edit rng: random.Rng, recipe: Recipe, thread: Size, row: Size, name: Str) -> Move {
+  plain = synchronization(thread, row, :lock(name))
+  if not recipe.has_readers { return plain }
+  match rng.below(6) {
+    0 | 1 => Move { ..plain, text: "lock {name} for reading", way: :to_read }
+    2 | 3 => Move { ..plain, text: "down_read(&{name})", way: :to_read }
+    4 => Move { ..plain, text: "write_lock(&{name})" }
+    else => plain
+  }
+}
+
+// Now and then it's of the wrong kind.
+fn any_unlock(edit rng: random.Rng, plain: Move, name: Str, held: Way?) -> Move {
+  if rng.below(2) == 0 { return plain }
+  if (held == :to_read) != (rng.below(16) == 0) {
+    Move { ..plain, text: "read_unlock(&{name})", way: :to_read }
+  } else {
+    Move { ..plain, text: "write_unlock(&{name})", way: :to_write }
+  }
 }
 
 fn condition_wait(thread: Size, row: Size, signal: Str, lock: Str) -> List<Move> {
@@ -95,21 +125,33 @@ fn any_action(
     wanted = ["m", "n", "o"].filter(name => not model.holds(all, name, thread))
     free = wanted.filter(name => not model.holds(all, name))
     if (rng.choice(free) else rng.choice(wanted)) is some(name) {
-      return [synchronization(thread, row, :lock(name))]
+      return [any_lock(edit rng, recipe, thread, row, name)]
     }
   }
 
   // Now and then a thread takes a lock that it has, or releases one that it hasn't.
-  releases = model.holds(model.moves.map(_ => true), lock, thread) != (rng.below(16) == 0)
+  held = model.way_held(model.moves.map(_ => true), lock, thread)
+  releases = (held is not none) != (rng.below(if held == :to_read { 4 } else { 16 }) == 0)
   sync: Sync = match rng.below(9) {
     0..=2 => return [statement(thread, row, recipe.statements[rng.below(recipe.statements.size)])]
     3 | 4 => :signal(signal)
     5 => :wait(signal)
     6 if releases => return condition_wait(thread, row, signal, lock)
-    else => if releases { :unlock(lock) } else { :lock(lock) }
+    else => if releases {
+      :unlock(lock)
+    } else {
+      return [any_lock(edit rng, recipe, thread, row, lock)]
+    }
   }
 
-  [synchronization(thread, row, sync)]
+  plain = synchronization(thread, row, sync)
+  [
+    if recipe.has_readers and sync is :unlock(_) {
+      any_unlock(edit rng, plain, lock, held)
+    } else {
+      plain
+    },
+  ]
 }
 
 // An arrow runs in the gutter between its two columns, and needs that to itself on its ends' rows.

@@ -30,6 +30,8 @@ fn reworded(edit rng: random.Rng, drawn: Model) -> Model {
     wait = "{pick(edit rng, lock_waits + plain_waits)} {name}"
     is_named = not named.add(name)
     move.text = match rng.below(5) {
+      0 | 1 if move.way == :to_read => "{move.text}; {wait}"
+      _ if move.way == :to_read => "{pick(edit rng, lock_waits)} {name} for reading"
       0 => "lock {name}; {wait}"
       1 => "{wait}; spin_lock(&{name})"
       2 => "{pick(edit rng, lock_waits)} {name}; {pick(edit rng, plain_waits)} {name}"
