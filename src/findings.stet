@@ -29,6 +29,7 @@ pub data Handover { from: Size, to: Size, cause: Cause }
 
 pub type Finding =
   | too_early(step: Size, stall: Stall)
+  | cannot_take(Stall)
   | not_held(step: Size, lock: Text)
   | wrong_release(step: Size, held: Lock)
   | race(first: Touch, second: Touch)
@@ -46,6 +47,7 @@ pub data Verdict {
 pub fn Finding.steps(self) -> List<Size> {
   match self {
     :too_early(step, _) | :not_held(step, _) | :wrong_release(step, _) => [step]
+    :cannot_take(stall) => [stall.step]
     :race(first, second) | :not_forced(first, second, _) => [first.step, second.step]
     :use_after_free(free, use) => [free.step, use.step]
     :deadlock(stalls) => stalls.map(stall => stall.step)
@@ -53,7 +55,7 @@ pub fn Finding.steps(self) -> List<Size> {
 }
 
 pub fn Finding.is_impossible(self) -> Bool {
-  self is :too_early(_, _) | :not_held(_, _) | :wrong_release(_, _)
+  self is :too_early(_, _) | :cannot_take(_) | :not_held(_, _) | :wrong_release(_, _)
 }
 
 // Whether a touch gives an event's step, one of its accesses, and just the locks that it holds.
@@ -150,6 +152,7 @@ fn Checker.impossible(self, found: Impossible) -> Finding {
 
   match found {
     :too_early(id, blocked) => :too_early(@event(id).step, @stall(blocked))
+    :cannot_take(blocked) => :cannot_take(@stall(blocked))
     :not_held(id, lock) => :not_held(@event(id).step, lock)
     :wrong_release(id, held) => :wrong_release(@event(id).step, held)
   }

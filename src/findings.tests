@@ -5,7 +5,7 @@ fn found(rows: [Str]) -> List<Text> {
   parsed = story.parse(draw(rows))
   check(parsed).findings.map(finding => {
     kind = match finding {
-      :too_early(_, _) | :not_held(_, _) | :wrong_release(_, _) => "impossible"
+      :too_early(_, _) | :cannot_take(_) | :not_held(_, _) | :wrong_release(_, _) => "impossible"
       :race(_, _) => "race"
       :not_forced(_, _, _) => "not forced"
       :use_after_free(_, _) => "freed"

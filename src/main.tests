@@ -793,3 +793,40 @@ test "a reader that waits behind a writer can close a deadlock" with scenarios {
     expect run_command("", input) == CommandResult { exit_code: 1, stdout }
   })
 }
+
+test "a try is impossible if it would have had to wait, and unknown if no release follows"
+    with scenarios {
+  input = """
+    CPU0                                CPU1
+    ----                                ----
+    spin_lock(&m);
+                                        ok = spin_trylock(&m);
+    spin_unlock(&m);
+                                        x = 1;
+                                        spin_unlock(&m);
+    if (spin_trylock(&m))
+        r = x;
+    """
+  stdout = """
+    line      CPU0                        CPU1
+              ----                        ----
+       3      spin_lock(&m);
+       4                              [1] ok = spin_trylock(&m);
+       5      spin_unlock(&m);
+       6                              [2] x = 1;
+       7                                  spin_unlock(&m);
+       8  ?   if (spin_trylock(&m))
+       9  [3] r = x;
+
+    Impossible: [1] CPU1 can't take lock m, which CPU0 has held since line 3.
+    Race: [2] CPU1 writes x, and [3] CPU0 reads x.
+      Nothing orders them. CPU1 holds m, and CPU0 holds no lock.
+
+    The drawn order is impossible, with 1 race.
+    That leaves out what wasn't understood in 1 step, marked ?.
+
+    """
+  with_tool(() => {
+    expect run_command("", input) == CommandResult { exit_code: 1, stdout }
+  })
+}

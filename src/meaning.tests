@@ -6,6 +6,7 @@ fn summary(text: Str) -> Text {
     if action.sync is some(sync) {
       parts.push(match sync {
         :lock(lock) => if lock.mode is :reading { "rlock {lock.name}" } else { "lock {lock.name}" }
+        :attempt(lock) => "try {lock.name} for {lock.mode.name}"
         :unlock(name, none) => "unlock {name}"
         :unlock(name, some(mode)) => "unlock {name} for {mode.name}"
         :signal(name) => "signal {name}"
@@ -265,4 +266,19 @@ test "words may say what a lock is taken for" {
     )
   ) == "?"
   expect summary("wait for reading") == "wait reading"
+}
+
+test "try-locks" {
+  expect summary(
+    each(
+      "trylock m",
+      "m.try_lock()",
+      "raw_spin_trylock_bh(&m)",
+      "pthread_mutex_trylock(&m)",
+      "write_trylock(&m)",
+      "down_write_trylock(&m)",
+    )
+  ) == "try m for writing"
+  expect summary(each("read_trylock(&m)", "down_read_trylock(&m)", "trylock m for reading"))
+    == "try m for reading"
 }

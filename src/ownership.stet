@@ -62,9 +62,13 @@ fn Memory.has_subject(self, accesses: [Access], name: Str) -> Bool {
 }
 
 fn Memory.rename(self, edit action: Action, thread: Size) {
-  if edit action.sync
-        is some(:lock(Lock { name, .. }) | :unlock(name, _) | :signal(name) | :wait(name))
-      and @has_subject(action.accesses, name) {
+  if edit action.sync is some(
+    :lock(Lock { name, .. })
+      | :attempt(Lock { name, .. })
+      | :unlock(name, _)
+      | :signal(name)
+      | :wait(name)
+  ) and @has_subject(action.accesses, name) {
     name = owned(name, thread)
   }
 

@@ -7,7 +7,7 @@ import ./vocabulary { Action, Form, Mode, Verb }
 
 fn is_filler(verb: Verb, word: Str) -> Bool {
   word is "the" | "for" | "on" | "up" | "to" | "from"
-    or (verb is :lock(_) | :unlock(_) and word is "lock" | "mutex")
+    or (verb is :lock(_) | :try_lock(_) | :unlock(_) and word is "lock" | "mutex")
 }
 
 // In "lock held" or "wait returns", the second word tells what happened, and names nothing.
@@ -110,7 +110,7 @@ fn without_mode(tokens: [Text]) -> (List<Text>, Mode)? {
 fn lock_in_mode(tokens: [Text]) -> Action? {
   (plain, mode) = try without_mode(tokens)
   var action = try parse(plain)
-  some(:lock(lock)) = edit action.sync else return none
+  some(:lock(lock) | :attempt(lock)) = edit action.sync else return none
   lock.mode = mode
   if action.form is :wait_for_lock { action.form = :wait_in_mode }
   action

@@ -57,6 +57,10 @@ pub fn Progress.first_thread(self, passes: fn(Size) -> Bool) -> Size? {
   none
 }
 
+fn Progress.is_plain_lock(self, id: EventId) -> Bool {
+  @event(id).lock()?.mode == :writing and not @event(id).action.is_try
+}
+
 // The holds that keep a thread from the lock that it wants, earliest first.
 pub fn Progress.holds_in_way(self, waiter: Size) -> List<Obstacle> {
   wanted = @wanted(waiter) else return []
@@ -71,8 +75,8 @@ pub fn Progress.holds_in_way(self, waiter: Size) -> List<Obstacle> {
 
   // Several writers hold a lock only after an impossible step. Rule 15 says which of them counts.
   if found.first() is some((_, first))
-      and wanted.mode is :writing
-      and found.all(((lock, _)) => lock.mode is :writing) {
+      and @is_plain_lock(@next_id(waiter))
+      and found.all(((_, taken)) => @is_plain_lock(taken)) {
     found = found.filter(((_, taken)) => taken.thread == first.thread).last_items(1)
   }
 

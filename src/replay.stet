@@ -10,6 +10,7 @@ pub data Blocked { event: EventId, obstacle: Obstacle }
 
 pub type Impossible =
   | too_early(event: EventId, blocked: Blocked)  // Its thread is still blocked.
+  | cannot_take(Blocked)                         // a try that would have had to wait
   | not_held(event: EventId, lock: Text)
   | wrong_release(event: EventId, held: Lock)
 
@@ -63,8 +64,8 @@ fn free_move(state: Progress, line: Size) -> (Size, Size)? {
   for thread in 0..state.threads.size {
     event = state.next(thread) else continue
     if not state.can_move(thread, line) { continue }
-    if not event.can_block() { return (thread, 1) }
     if event.lock() is none {
+      if not event.can_block() { return (thread, 1) }
       waiter = waiter else thread
     } else if harmless_run(state, thread, line) is some(count) {
       return (thread, count)
@@ -140,7 +141,9 @@ fn Replay.finish_line(edit self, take start: Progress, line: Size) -> Progress {
     thread = root_cause(first, t => if state.is_due(t, line) { state.obstacle(t) } else { none })
     obstacle = state.obstacle(thread) else panic("the furthest attempt has no move left")
     event = state.sign_of_life(thread) else panic("a thread that's due has more to do")
-    @impossible.push(:too_early(event, Blocked { event: state.next_id(thread), obstacle }))
+    blocked = Blocked { event: state.next_id(thread), obstacle }
+    is_refused = obstacle is :held(_, _) and state.event(blocked.event).action.is_try
+    @impossible.push(if is_refused { :cannot_take(blocked) } else { :too_early(event, blocked) })
     state.advance(thread)
   }
 }

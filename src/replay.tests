@@ -7,6 +7,7 @@ fn impossible_lines(rows: [Str]) -> List<Int> {
   run(threads).impossible.map(found => {
     id = match found {
       :too_early(event, _) => event
+      :cannot_take(blocked) => blocked.event
       :not_held(event, _) | :wrong_release(event, _) => event
     }
 

@@ -126,6 +126,7 @@ fn Report.explanation(self, finding: Finding) -> List<Text> {
       "Impossible: {@actor(step)} can't go on yet.",
       "  On line {@line(stall.step)} it has to wait for {@awaited(stall)}.",
     ]
+    :cannot_take(stall) => ["Impossible: {@actor(stall.step)} can't take {@awaited(stall)}."]
     :not_held(step, lock) => [
       "Impossible: {@actor(step)} releases lock {spelled(lock)}, which it doesn't hold.",
     ]

@@ -25,7 +25,7 @@ test "a jumble of scraps is refused or reported, and can't control the terminal"
 
 fn heading(finding: Finding) -> Str {
   match finding {
-    :too_early(_, _) | :not_held(_, _) | :wrong_release(_, _) => "Impossible:"
+    :too_early(_, _) | :cannot_take(_) | :not_held(_, _) | :wrong_release(_, _) => "Impossible:"
     :race(_, _) => "Race:"
     :not_forced(_, _, _) => "Not forced:"
     :use_after_free(_, _) => "Use after free:"

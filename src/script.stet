@@ -70,7 +70,7 @@ fn holds_after(events: [Event], index: Size, before: [Hold]) -> List<Hold> {
     some(:unlock(name, kind)) => if released_at(held, name, kind) is some(at) {
       _ = held.remove(at)
     }
-    some(:signal(_) | :wait(_)) | none => {}
+    some(:attempt(_) | :signal(_) | :wait(_)) | none => {}
   }
 
   held
@@ -88,7 +88,9 @@ pub fn Thread.new(take events: List<Event>) -> Thread {
   Thread { events, holds, signals }
 }
 
-pub fn Event.can_block(self) -> Bool { @action.sync is some(:lock(_) | :wait(_)) }
+pub fn Event.can_block(self) -> Bool {
+  @action.sync is some(:lock(_) | :wait(_)) and not @action.is_try
+}
 
 pub fn Event.lock(self) -> read Lock? {
   if @action.sync is some(:lock(lock)) { lock } else { none }

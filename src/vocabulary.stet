@@ -12,8 +12,21 @@ pub fn Lock.excludes(self, other: Lock) -> Bool {
   @name == other.name and (@mode is :writing or other.mode is :writing)
 }
 
-// An unlock with no mode releases either kind.
-pub type Sync = lock(Lock) | unlock(Text, Mode?) | signal(Text) | wait(Text)
+pub type Sync =
+  | lock(Lock)
+  | attempt(Lock)        // a try that isn't known to have succeeded, and so takes nothing
+  | unlock(Text, Mode?)  // With no mode, it releases either kind.
+  | signal(Text)
+  | wait(Text)
+
+// The lock that's taken, tried or released.
+pub fn Sync.lock_name(self) -> Str? {
+  match self {
+    :lock(lock) | :attempt(lock) => lock.name
+    :unlock(name, _) => name
+    :signal(_) | :wait(_) => none
+  }
+}
 
 // How an action is written, from the plainest way of taking a lock to the vaguest.
 pub type Form =
@@ -30,6 +43,7 @@ pub data Action {
   sync: Sync? = none,
   continues_call: Bool = false,  // set if the action before it is part of the same call
   form: Form = :direct,
+  is_try: Bool = false,  // set if it takes its lock by a try, which never waits
 }
 
 // `inspect` and `assign` read and write only the named place, and never what it points to.
@@ -41,6 +55,7 @@ pub type Verb =
   | allocate
   | free
   | lock(Mode)
+  | try_lock(Mode)
   | unlock(Mode?)
   | signal
   | wait
@@ -54,6 +69,7 @@ table plain_verb(word: Str) -> Verb? {
   "free" or "delete" or "destroy"              => :free
   "lock" or "acquire"                          => :lock(:writing)
   "rlock"                                      => :lock(:reading)
+  "trylock"                                    => :try_lock(:writing)
   "unlock" or "release"                        => :unlock(none)
   "signal" or "notify" or "wake" or "complete" => :signal
   "wait" or "await"                            => :wait
@@ -70,17 +86,20 @@ pub fn verb(word: Str) -> Verb? {
 table plain_function(name: Str) -> Verb? {
   "read_once" or "atomic_read" or "atomic_load" or "rcu_dereference" => :inspect
   "write_once" or "atomic_set" or "atomic_store" or "rcu_assign_pointer" => :assign
-  "atomic_inc" or "atomic_dec" => :assign
+  "atomic_inc" or "atomic_dec"            => :assign
   "kfree" or "kvfree" or "vfree" or "kfree_skb" => :free
-  "spin_lock" or "mutex_lock"  => :lock(:writing)
+  "spin_lock" or "mutex_lock"             => :lock(:writing)
   "write_lock" or "down_write" or "rwlock_wrlock" => :lock(:writing)
   "read_lock" or "down_read" or "rwlock_rdlock" or "lock_shared" => :lock(:reading)
+  "try_lock" or "spin_trylock" or "mutex_trylock" => :try_lock(:writing)
+  "write_trylock" or "down_write_trylock" => :try_lock(:writing)
+  "read_trylock" or "down_read_trylock"   => :try_lock(:reading)
   "spin_unlock" or "mutex_unlock" or "rwlock_unlock" => :unlock(none)
-  "write_unlock" or "up_write" => :unlock(:writing)
+  "write_unlock" or "up_write"            => :unlock(:writing)
   "read_unlock" or "up_read" or "unlock_shared" => :unlock(:reading)
   "wake_up" or "wake_up_all" or "complete_all" or "cond_signal" or "cond_broadcast" => :signal
   "wait_event" or "wait_for_completion" or "cond_wait" => :wait
-  else                         => none
+  else                                    => none
 }
 
 // These don't change what a function does here. Each is removed once, in this order.
@@ -112,6 +131,7 @@ pub fn Verb.applied_to(self, subject: Reference) -> Action {
     :allocate => Action { accesses: subject.access_both(:allocate) }
     :free => Action { accesses: subject.access_target(:free) }
     :lock(mode) => synchronize(:lock(Lock { name: subject.name, mode }), subject)
+    :try_lock(mode) => synchronize(:attempt(Lock { name: subject.name, mode }), subject)
     :unlock(mode) => synchronize(:unlock(subject.name, mode), subject)
     :signal => synchronize(:signal(subject.name), subject)
     :wait => synchronize(:wait(subject.name), subject)
@@ -123,6 +143,7 @@ pub fn unnamed(word: Str) -> Action? {
   if verb(word) is not none and not word.lower_ascii().contains("lock") { return none }
   match function(word) else verb(word) {
     some(:lock(mode)) => Action { sync: :lock(Lock { name: "lock", mode }) }
+    some(:try_lock(mode)) => Action { sync: :attempt(Lock { name: "lock", mode }) }
     some(:unlock(mode)) => Action { sync: :unlock("lock", mode) }
     else => none
   }

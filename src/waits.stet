@@ -1,5 +1,6 @@
 // Decides what each wait in words is for, which depends on the rest of the story.
 import ./story { Step }
+import ./tries
 import ./vocabulary { Action, Form, Lock }
 
 // A wait is for a lock if the story has one of that name, and no such signal.
@@ -8,7 +9,7 @@ fn find_locks(edit steps: List<Step>) {
   for step in steps {
     for action in step.meaning.actions {
       match action.sync {
-        some(:lock(lock)) => _ = locks.add(lock.name)
+        some(:lock(lock) | :attempt(lock)) => _ = locks.add(lock.name)
         // A bare "wait for lock" may be all that takes the lock with no name.
         some(:unlock("lock", _)) => _ = locks.add("lock")
         some(:signal(name)) => _ = signals.add(name)
@@ -68,5 +69,8 @@ fn find_remarks(edit steps: List<Step>) {
 
 pub fn resolve(edit steps: List<Step>) {
   find_locks(edit steps)
+
+  // A wait may be a thread's next action on a lock that it has tried, or a remark on that try.
+  tries.resolve(edit steps)
   find_remarks(edit steps)
 }
