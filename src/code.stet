@@ -4,7 +4,7 @@
 // the statement, and tells what happens to each from the tokens on either side of it.
 import ./access { Access }
 import ./reference { Reference }
-import ./tokens { is_name, is_word, opening_bracket, token_at }
+import ./tokens { closing_bracket, is_name, is_word, opening_bracket, token_at }
 import ./vocabulary { Action, Meaning }
 
 fn is_condition(word: Str) -> Bool {
@@ -265,12 +265,31 @@ fn parse_locals(tokens: [Text]) -> Meaning? {
   Meaning { locals }
 }
 
-pub fn parse(tokens: [Text]) -> Meaning? {
+// Puts brackets around the name in `if (trylock m)` or `ok = trylock m`.
+fn with_tries_as_calls(tokens: [Text]) -> List<Text> {
+  var code = copy tokens
+  for at in reverse 1..tokens.size {
+    if (is_condition(tokens[at - 1]) or tokens[at - 1] is "(" | "!" | "=" | "&&" | "||")
+        and vocabulary.verb(tokens[at]) is some(:try_lock(_))
+        and reference.parse(code, at + 1) is some(lock) {
+      code.insert(lock.end, ")")
+      code.insert(at + 1, "(")
+    }
+  }
+
+  code
+}
+
+pub fn parse(statement: [Text]) -> Meaning? {
+  tokens = with_tries_as_calls(statement)
   if declared_name(tokens) is some(at) {
     return Meaning { ..(try parse_expression(tokens[at..])), locals: [tokens[at]] }
   }
 
-  parse_locals(tokens) else parse_expression(tokens) else parse_without_remark(tokens)
+  parse_locals(tokens)
+    else parse_expression(tokens)
+    else parse_without_remark(tokens)
+    else parse_tried_condition(tokens)
 }
 
 // Reads a statement such as `kfree(p) (too early)`.
@@ -278,4 +297,16 @@ fn parse_without_remark(tokens: [Text]) -> Meaning? {
   open = try opening_bracket(tokens)
   if is_name(token_at(tokens, open - 1)) { return none }
   parse_expression(tokens[..open])
+}
+
+// In `if (!mutex_trylock(&m)) goto out`, the try counts even though the rest isn't understood.
+fn parse_tried_condition(tokens: [Text]) -> Meaning? {
+  at = if token_at(tokens, 0) == "else" { 1 } else { 0 }
+  if token_at(tokens, at) is not "if" | "while" or token_at(tokens, at + 1) != "(" { return none }
+  condition = try parse_expression(tokens[..=(try closing_bracket(tokens, at + 1))])
+  if not condition.actions.any(action => action.is_try or action.sync is some(:attempt(_))) {
+    return none
+  }
+
+  Meaning { ..condition, is_complete: false }
 }

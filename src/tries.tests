@@ -23,13 +23,18 @@ test "a try succeeded if a release comes next, whatever is done with its value" 
     "ok = T",
     "int busy = !T",
     "if (x && T == 0) return",
-  ).replace("T", each("mutex_trylock(&m)", "m.try_lock()"))
+  ).replace("T", each("mutex_trylock(&m)", "m.try_lock()", "trylock m"))
   expect outcome("{step} / x++ / unlock n / {each("unlock m", "up_read(&m)", "cond_wait(c, m)")}")
     == "takes"
   expect outcome("{step} / x++") == "nothing?"
 }
 
-test "and not if its thread's next action on that lock is any other" {
+test "a try in a condition counts, even if what it guards isn't understood" {
+  expect outcome("{each("if", "else if")} (!mutex_trylock(&m)) goto out; / unlock m") == "takes?"
+  expect outcome("if (x) goto out; / unlock m") == "unread"
+}
+
+test "a try is unknown if its thread's next action on that lock is any other" {
   expect outcome("trylock m / {each("lock m", "trylock m", "wait for m")} / unlock m") == "nothing?"
   expect outcome("trylock m / {each("| unlock m", "unlock n", "// unlock m")}") == "nothing?"
 }
