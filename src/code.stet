@@ -270,7 +270,7 @@ fn with_tries_as_calls(tokens: [Text]) -> List<Text> {
   var code = copy tokens
   for at in reverse 1..tokens.size {
     if (is_condition(tokens[at - 1]) or tokens[at - 1] is "(" | "!" | "=" | "&&" | "||")
-        and vocabulary.verb(tokens[at]) is some(:try_lock(_))
+        and vocabulary.verb(tokens[at]) is some(:try_lock(_, _))
         and reference.parse(code, at + 1) is some(lock) {
       code.insert(lock.end, ")")
       code.insert(at + 1, "(")
@@ -304,9 +304,7 @@ fn parse_tried_condition(tokens: [Text]) -> Meaning? {
   at = if token_at(tokens, 0) == "else" { 1 } else { 0 }
   if token_at(tokens, at) is not "if" | "while" or token_at(tokens, at + 1) != "(" { return none }
   condition = try parse_expression(tokens[..=(try closing_bracket(tokens, at + 1))])
-  if not condition.actions.any(action => action.is_try or action.sync is some(:attempt(_))) {
-    return none
-  }
+  if not condition.actions.any(action => action.is_try()) { return none }
 
   Meaning { ..condition, is_complete: false }
 }

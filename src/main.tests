@@ -830,3 +830,41 @@ test "a try is impossible if it would have had to wait, and unknown if no releas
     expect run_command("", input) == CommandResult { exit_code: 1, stdout }
   })
 }
+
+test "a try that fails protects nothing, and one that's released has succeeded" with scenarios {
+  input = """
+    CPU0                                CPU1
+    ----                                ----
+    mutex_lock(&m);
+    count++;
+                                        mutex_trylock(&m) fails
+                                        if (count)
+    mutex_unlock(&m);
+                                        if (mutex_trylock(&m)) \{
+                                            count--;
+                                            mutex_unlock(&m);
+                                        }
+    """
+  stdout = """
+    line      CPU0                    CPU1
+              ----                    ----
+       3      mutex_lock(&m);
+       4  [1] count++;
+       5                              mutex_trylock(&m) fails
+       6                          [2] if (count)
+       7      mutex_unlock(&m);
+       8                              if (mutex_trylock(&m)) \{
+       9                              count--;
+      10                              mutex_unlock(&m);
+      11                              }
+
+    Race: [1] CPU0 writes count, and [2] CPU1 reads count.
+      Nothing orders them. CPU0 holds m, and CPU1 holds no lock.
+
+    The drawn order is possible, with 1 race.
+
+    """
+  with_tool(() => {
+    expect run_command("", input) == CommandResult { exit_code: 1, stdout }
+  })
+}

@@ -1,5 +1,6 @@
 // Works out what the text of a step means.
 import ./code
+import ./outcomes
 import ./phrases
 import ./reference
 import ./tokens
@@ -67,7 +68,8 @@ fn operand_end(statement: [Text], start: Size) -> Size? {
 }
 
 pub fn statements(text: Str) -> List<List<Text>> {
-  tokens.split(without_labels(text))
+  step = without_labels(text)
+  outcomes.attached(step, tokens.read(step))
     .split_where(token => tokens.ends_statement(token))
     .map(statement => without_sizes(statement))
 }

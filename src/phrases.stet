@@ -7,7 +7,7 @@ import ./vocabulary { Action, Form, Mode, Verb }
 
 fn is_filler(verb: Verb, word: Str) -> Bool {
   word is "the" | "for" | "on" | "up" | "to" | "from"
-    or (verb is :lock(_) | :try_lock(_) | :unlock(_) and word is "lock" | "mutex")
+    or (verb is :lock(_) | :try_lock(_, _) | :unlock(_) and word is "lock" | "mutex")
 }
 
 // In "lock held" or "wait returns", the second word tells what happened, and names nothing.

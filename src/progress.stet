@@ -58,7 +58,7 @@ pub fn Progress.first_thread(self, passes: fn(Size) -> Bool) -> Size? {
 }
 
 fn Progress.is_plain_lock(self, id: EventId) -> Bool {
-  @event(id).lock()?.mode == :writing and not @event(id).action.is_try
+  @event(id).lock()?.mode == :writing and not @event(id).action.is_try()
 }
 
 // The holds that keep a thread from the lock that it wants, earliest first.

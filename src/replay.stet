@@ -142,7 +142,7 @@ fn Replay.finish_line(edit self, take start: Progress, line: Size) -> Progress {
     obstacle = state.obstacle(thread) else panic("the furthest attempt has no move left")
     event = state.sign_of_life(thread) else panic("a thread that's due has more to do")
     blocked = Blocked { event: state.next_id(thread), obstacle }
-    is_refused = obstacle is :held(_, _) and state.event(blocked.event).action.is_try
+    is_refused = obstacle is :held(_, _) and state.event(blocked.event).action.is_try()
     @impossible.push(if is_refused { :cannot_take(blocked) } else { :too_early(event, blocked) })
     state.advance(thread)
   }

@@ -89,7 +89,7 @@ pub fn Thread.new(take events: List<Event>) -> Thread {
 }
 
 pub fn Event.can_block(self) -> Bool {
-  @action.sync is some(:lock(_) | :wait(_)) and not @action.is_try
+  @action.sync is some(:lock(_) | :wait(_)) and not @action.is_try()
 }
 
 pub fn Event.lock(self) -> read Lock? {

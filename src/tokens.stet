@@ -93,11 +93,20 @@ fn next_token(edit scanner: scan.Scanner) -> Text {
 // A comment's place in a text, in bytes.
 pub data Span { start: Size, end: Size }
 
-fn read(text: Str) -> (List<Text>, List<Span>) {
-  var scanner = scan.new(text), tokens = List<Text>(), comments = List<Span>()
+pub data Lexed {
+  tokens: List<Text>,
+  starts: List<Size>,  // where each token is in the text, in bytes
+  comments: List<Span>,
+}
+
+pub fn read(text: Str) -> Lexed {
+  var scanner = scan.new(text)
+  var tokens = List<Text>()
+  var starts = List<Size>()
+  var comments = List<Span>()
   loop {
     follows_space = not scanner.eat_while(spaces).is_empty() or scanner.offset() == 0
-    if scanner.is_at_end() { return (tokens, comments) }
+    if scanner.is_at_end() { return Lexed { tokens, starts, comments } }
     start = scanner.offset()
     if skip_comment(edit scanner, follows_space) {
       comments.push(Span { start, end: scanner.offset() })
@@ -108,14 +117,20 @@ fn read(text: Str) -> (List<Text>, List<Span>) {
     is_arrow =
       follows_space and skip_arrow(edit scanner, follows_object: is_name(last) or last == "]")
     tokens.push(if is_arrow { "=>" } else { next_token(edit scanner) })
+    starts.push(start)
   }
 }
 
-pub fn split(text: Str) -> List<Text> { read(text).0 }
+// Whether there's a token at a position, with no space between it and the one before.
+pub fn Lexed.is_attached(self, at: Int) -> Bool {
+  0 < at < @tokens.size and @starts[at - 1] + @tokens[at - 1].size == @starts[at]
+}
+
+pub fn split(text: Str) -> List<Text> { read(text).tokens }
 
 pub fn ends_statement(token: Str) -> Bool { token is ";" | "\{" | "}" }
 
-pub fn comments(text: Str) -> List<Span> { read(text).1 }
+pub fn comments(text: Str) -> List<Span> { read(text).comments }
 
 // Returns the position of the bracket that closes the one at `open`.
 pub fn closing_bracket(tokens: [Text], open: Size) -> Size? {

@@ -7,10 +7,8 @@ const safe = "The drawn order is possible, with no races."
 // What A's first try comes to, where its steps are given, with a ? if that step is marked.
 fn outcome(steps: Str) -> Text {
   step = story.parse(draw(steps.split_text(" / "))).steps[0]
-  action = step.meaning.actions.first_where(
-    action => action.is_try or action.sync is some(:attempt(_))
-  ) else return "unread"
-  (if action.is_try { "takes" } else { "nothing" })
+  action = step.meaning.actions.first_where(action => action.is_try()) else return "unread"
+  (if action.sync is some(:lock(_)) { "takes" } else { "nothing" })
     + if step.meaning.is_complete { "" } else { "?" }
 }
 
@@ -39,6 +37,64 @@ test "a try is unknown if its thread's next action on that lock is any other" {
   expect outcome("trylock m / {each("| unlock m", "unlock n", "// unlock m")}") == "nothing?"
 }
 
+test "a word in the step says what happened, whatever comes next" {
+  attempt = each("trylock m", "spin_trylock(&p->m)", "if (!m.try_lock())", "ok = read_trylock(&m);")
+  wording = each(
+    " W",
+    " W.",
+    " (W)",
+    " (W, as A has it)",
+    " W (too soon)",
+    ", W",
+    ": W",
+    " -> W",
+    " --> W",
+    " ... W",
+    " [W]",
+    " <-- it W",
+    " /* so */ W",
+    " W; x++",
+    " W -> x++",
+  )
+  below = each("x++", "unlock m; unlock p->m")
+  step = attempt + wording
+  expect (step, outcome("{step.replace("W", "succeeds")} / {below}")) == (step, "takes")
+  expect (step, outcome("{step.replace("W", "Fails")} / {below}")) == (step, "nothing")
+}
+
+test "it does so in a wrapped step too, and before words that aren't understood" {
+  expect outcome(each("trylock / m succeeds", "spin_trylock( / &m) succeeds", "trylock succeeds"))
+    == "takes"
+  expect outcome("{each("trylock m", "spin_trylock(&m)")} succeeds at long last") == "takes?"
+}
+
+test "it doesn't in a comment, before the try, in another step or as a name in code" {
+  step = each(
+    "T // fails",
+    "T /* fails */",
+    "T # fails",
+    "x++ (fails); T",
+    "T / fails",
+    "T; fails++",
+    "T; p->fails = 1",
+    "T; n = fails",
+    "T; if (fails)",
+    "T; s = \"fails\"",
+  ).replace("T", each("trylock m", "spin_trylock(&m)"))
+  expect (step, outcome("{step} / unlock m")) == (step, "takes")
+}
+
+test "a word is about the nearest try" {
+  expect outcome("trylock a; trylock b fails") == "nothing?"
+  expect outcome("trylock a succeeds; trylock b fails") == "takes"
+}
+
+test "a try that fails is always possible, and orders nothing" {
+  expect explained([each("", "lock m"), "trylock m fails", "| trylock m fails"]) == safe
+  expect explained(["x++; lock m; unlock m", "| trylock m fails; x++"]).starts_with("Race:")
+  expect explained(["kfree(p)", "trylock p->m fails"]).starts_with("Use after free:")
+}
+
 test "a try that isn't known to have succeeded protects nothing and orders nothing" {
   expect explained(["lock m; x++; unlock m", "| trylock m; x++"])
     .contains("Nothing orders them. A holds m, and B holds no lock.")
@@ -58,7 +114,8 @@ test "a try never waits" {
   )
   expect explained(["rlock(m)", "| lock m", "| | read_trylock(m)", "| | unlock m"]).ends_with(safe)
   expect explained(["lock m", "unlock m | trylock m", "| unlock m"]) == safe
-  expect not explained(["lock m", "| trylock m"]).contains("wait")
+  expect not explained(["lock m", each("| trylock m", "| trylock m succeeds", "| trylock m fails")])
+    .contains("wait")
 }
 
 test "any try shows that its thread has gone on" {

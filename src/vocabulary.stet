@@ -36,6 +36,8 @@ pub type Form =
   | wait_for_name  // "wait for m", which may be a lock or a signal
   | remark         // a wait for a lock that the action beside it takes
 
+pub type Outcome = succeeds | fails
+
 // One thing that a thread does. Its accesses come after a lock or a wait has ended, and before an
 // unlock or a signal.
 pub data Action {
@@ -43,8 +45,10 @@ pub data Action {
   sync: Sync? = none,
   continues_call: Bool = false,  // set if the action before it is part of the same call
   form: Form = :direct,
-  is_try: Bool = false,  // set if it takes its lock by a try, which never waits
+  outcome: Outcome? = none,  // for a try, once it's known
 }
+
+pub fn Action.is_try(self) -> Bool { @outcome is not none or @sync is some(:attempt(_)) }
 
 // `inspect` and `assign` read and write only the named place, and never what it points to.
 pub type Verb =
@@ -55,7 +59,7 @@ pub type Verb =
   | allocate
   | free
   | lock(Mode)
-  | try_lock(Mode)
+  | try_lock(Mode, Outcome?)
   | unlock(Mode?)
   | signal
   | wait
@@ -69,15 +73,22 @@ table plain_verb(word: Str) -> Verb? {
   "free" or "delete" or "destroy"              => :free
   "lock" or "acquire"                          => :lock(:writing)
   "rlock"                                      => :lock(:reading)
-  "trylock"                                    => :try_lock(:writing)
+  "trylock"                                    => :try_lock(:writing, none)
   "unlock" or "release"                        => :unlock(none)
   "signal" or "notify" or "wake" or "complete" => :signal
   "wait" or "await"                            => :wait
   else                                         => none
 }
 
+// The module `outcomes` puts what became of a try after its name, as in "trylock fails".
+fn with_outcome(verb: Verb?, word: Str) -> Verb? {
+  some(:try_lock(mode, _)) = verb else return none
+  :try_lock(mode, Outcome.from_name(word))
+}
+
 // Accepts any case, and the third person, as in "Reads" or "modifies".
 pub fn verb(word: Str) -> Verb? {
+  if word.cut(' ') is (name, some(outcome)) { return with_outcome(verb(name), outcome) }
   lower = word.lower_ascii()
   if lower.strip_suffix("ies") is some(stem) { return plain_verb("{stem}y") }
   plain_verb(lower) else plain_verb(lower.trim_suffix("s")) else plain_verb(lower.trim_suffix("es"))
@@ -91,9 +102,9 @@ table plain_function(name: Str) -> Verb? {
   "spin_lock" or "mutex_lock"             => :lock(:writing)
   "write_lock" or "down_write" or "rwlock_wrlock" => :lock(:writing)
   "read_lock" or "down_read" or "rwlock_rdlock" or "lock_shared" => :lock(:reading)
-  "try_lock" or "spin_trylock" or "mutex_trylock" => :try_lock(:writing)
-  "write_trylock" or "down_write_trylock" => :try_lock(:writing)
-  "read_trylock" or "down_read_trylock"   => :try_lock(:reading)
+  "try_lock" or "spin_trylock" or "mutex_trylock" => :try_lock(:writing, none)
+  "write_trylock" or "down_write_trylock" => :try_lock(:writing, none)
+  "read_trylock" or "down_read_trylock"   => :try_lock(:reading, none)
   "spin_unlock" or "mutex_unlock" or "rwlock_unlock" => :unlock(none)
   "write_unlock" or "up_write"            => :unlock(:writing)
   "read_unlock" or "up_read" or "unlock_shared" => :unlock(:reading)
@@ -109,6 +120,7 @@ const variant_suffixes: List<Text> = [
 
 // The verb for a call, which may be one of the usual C functions or any of the words.
 pub fn function(name: Str) -> Verb? {
+  if name.cut(' ') is (called, some(outcome)) { return with_outcome(function(called), outcome) }
   lower = name.lower_ascii()
   var stem = lower.trim_prefix("raw_").trim_prefix("pthread_")
   for suffix in variant_suffixes { stem = stem.trim_suffix(suffix) }
@@ -122,6 +134,10 @@ fn synchronize(sync: Sync, subject: Reference) -> Action {
   Action { accesses: if subject.is_behind_pointer() { subject.access(:read) } else { [] }, sync }
 }
 
+fn tried(name: Str, mode: Mode, outcome: Outcome?) -> Sync {
+  if outcome == :succeeds { :lock(Lock { name, mode }) } else { :attempt(Lock { name, mode }) }
+}
+
 pub fn Verb.applied_to(self, subject: Reference) -> Action {
   match self {
     :read => Action { accesses: subject.access_both(:read) }
@@ -131,7 +147,10 @@ pub fn Verb.applied_to(self, subject: Reference) -> Action {
     :allocate => Action { accesses: subject.access_both(:allocate) }
     :free => Action { accesses: subject.access_target(:free) }
     :lock(mode) => synchronize(:lock(Lock { name: subject.name, mode }), subject)
-    :try_lock(mode) => synchronize(:attempt(Lock { name: subject.name, mode }), subject)
+    :try_lock(mode, outcome) => Action {
+      ..synchronize(tried(subject.name, mode, outcome), subject),
+      outcome,
+    }
     :unlock(mode) => synchronize(:unlock(subject.name, mode), subject)
     :signal => synchronize(:signal(subject.name), subject)
     :wait => synchronize(:wait(subject.name), subject)
@@ -143,7 +162,7 @@ pub fn unnamed(word: Str) -> Action? {
   if verb(word) is not none and not word.lower_ascii().contains("lock") { return none }
   match function(word) else verb(word) {
     some(:lock(mode)) => Action { sync: :lock(Lock { name: "lock", mode }) }
-    some(:try_lock(mode)) => Action { sync: :attempt(Lock { name: "lock", mode }) }
+    some(:try_lock(mode, outcome)) => Action { sync: tried("lock", mode, outcome), outcome }
     some(:unlock(mode)) => Action { sync: :unlock("lock", mode) }
     else => none
   }

@@ -83,7 +83,12 @@ fn completes_phrase(above: [Text], below: [Text]) -> Bool {
   if above.is_empty() or token_at(below, 0) is "" | "(" { return false }
   is_only_name = reference.parse(below, 0)?.end == below.size and vocabulary.verb(below[0]) is none
   if not meaning.of_statement(below).actions.is_empty() and not is_only_name { return false }
-  joined = above + below
+
+  // A try's outcome may follow the name.
+  is_try = vocabulary.verb(above[0]) is some(:try_lock(_, _))
+  end = below.find_where(word => is_try and word is "succeeds" | "fails") else below.size
+  if end == 0 { return false }
+  joined = above + below[..end]
   phrases.parse(joined) is not none or phrases.is_unfinished(joined)
 }
 
