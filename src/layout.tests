@@ -46,7 +46,7 @@ pub fn any_style(edit rng: random.Rng) -> Style {
 }
 
 const verbs: List<Text> = [
-  "read", "write", "check", "use", "free", "lock", "unlock", "signal", "wait",
+  "read", "write", "check", "use", "free", "lock", "trylock", "unlock", "signal", "wait",
 ]
 
 // Cuts a step where README.md allows: after an open bracket, an operator or a verb, or with a `\`.

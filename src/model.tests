@@ -16,7 +16,8 @@ pub data Move {
   row: Size,
   text: Text,
   sync: Sync? = none,
-  way: Way? = none,  // for a lock, or an unlock that releases only one kind
+  way: Way? = none,      // for a lock, or an unlock that releases only one kind
+  is_try: Bool = false,  // for a lock. A try that fails has no sync at all.
   touches: List<Touch> = [],
   is_wrapped: Bool = false,  // set if its step runs on into the next row
 }
@@ -183,6 +184,7 @@ fn Model.awaits_wrapped_step(self, done: State, row: Size, lock: Str) -> Bool {
 fn Model.may_linger(self, done: State, at: Size) -> Bool {
   move = @moves[at]
   if move.is_implied() { return true }
+  if move.is_try { return false }
   if not @is_next(done, at) or @arrows.any(arrow => @tail(arrow) == at) { return false }
   has_rival = @positions().any(other => {
     other != at

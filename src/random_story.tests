@@ -29,6 +29,7 @@ pub type Recipe {
   wraps: Bool,
   hoards: Bool,
   has_readers: Bool,
+  has_tries: Bool,
   prefix: Text,
 }
 
@@ -42,6 +43,7 @@ pub fn any_recipe(edit rng: random.Rng) -> Recipe {
     wraps: rng.below(3) == 0,
     hoards: rng.below(3) == 0,
     has_readers: rng.below(2) == 0,
+    has_tries: rng.below(3) == 0,
     prefix: if rng.below(3) == 0 { "p->" } else { "" },
   }
 }
@@ -79,6 +81,20 @@ fn synchronization(thread: Size, row: Size, sync: Sync) -> Move {
 
 fn any_lock(edit rng: random.Rng, recipe: Recipe, thread: Size, row: Size, name: Str) -> Move {
   plain = synchronization(thread, row, :lock(name))
+  if recipe.has_tries and rng.below(2) == 0 {
+    (way, text): (Way, Text) = if recipe.has_readers and rng.below(2) == 0 {
+      (:to_read, "if (!read_trylock(&{name}))")
+    } else {
+      (:to_write, "trylock {name}")
+    }
+
+    if rng.below(3) == 0 {
+      return Move { ..plain, text: "{text} fails", sync: none, way: none }
+    }
+
+    return Move { ..plain, text: "{text} succeeds", way, is_try: true }
+  }
+
   if not recipe.has_readers { return plain }
   match rng.below(6) {
     0 | 1 => Move { ..plain, text: "lock {name} for reading", way: :to_read }

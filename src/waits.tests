@@ -26,7 +26,7 @@ fn reworded(edit rng: random.Rng, drawn: Model) -> Model {
   var changed = drawn, named = Set<Text>()
   for at, edit move in changed.moves {
     some(:lock(name)) = move.sync else continue
-    if move.text.is_empty() or is_doubled(drawn, at) { continue }
+    if move.text.is_empty() or move.is_try or is_doubled(drawn, at) { continue }
     wait = "{pick(edit rng, lock_waits + plain_waits)} {name}"
     is_named = not named.add(name)
     move.text = match rng.below(5) {
