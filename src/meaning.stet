@@ -1,5 +1,6 @@
 // Works out what the text of a step means.
 import ./code
+import ./lockdep
 import ./outcomes
 import ./phrases
 import ./reference
@@ -69,7 +70,7 @@ fn operand_end(statement: [Text], start: Size) -> Size? {
 
 pub fn statements(text: Str) -> List<List<Text>> {
   step = without_labels(text)
-  outcomes.attached(step, tokens.read(step))
+  outcomes.attached(step, lockdep.read(step))
     .split_where(token => tokens.ends_statement(token))
     .map(statement => without_sizes(statement))
 }

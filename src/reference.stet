@@ -35,6 +35,12 @@ fn Reference.extend(edit self, tokens: [Text]) -> Bool {
   true
 }
 
+// Only the module `lockdep` makes a token such as `#8` or `/1`. It names a lock, but no other
+// place.
+fn is_lockdep_ending(token: Str) -> Bool {
+  token.size > 1 and token[0] is '#' | '/' and token[1].is_digit()
+}
+
 // Returns the reference that starts at a position, after any `&`.
 pub fn parse(tokens: [Text], start: Size) -> Reference? {
   first_star = if token_at(tokens, start) == "&" { start + 1 } else { start }
@@ -48,6 +54,11 @@ pub fn parse(tokens: [Text], start: Size) -> Reference? {
   for _ in first_star..at {
     reference.follow()
     reference.name = "*{reference.name}"
+  }
+
+  while is_lockdep_ending(token_at(tokens, reference.end)) {
+    reference.name += tokens[reference.end]
+    reference.end += 1
   }
 
   reference

@@ -1,4 +1,5 @@
 // Joins an action that's wrapped over several lines of its column.
+import ./lockdep
 import ./meaning
 import ./phrases
 import ./reference
@@ -106,7 +107,7 @@ fn uncut(lines: [Passage]) -> Text {
 // Only the two statements that meet at the line break have a say.
 fn continues(above_text: Str, rest: [Passage], locks_need_names: Bool) -> Bool {
   if is_cut_short(above_text) { return true }
-  lower = tokens.split(meaning.without_labels(uncut(rest)))
+  lower = lockdep.read(meaning.without_labels(uncut(rest))).tokens
   above = last_statement(above_text)
   below = lower[..(lower.find_where(token => ends_statement(token)) else lower.size)]
   last = token_at(above, above.size - 1)
