@@ -1,5 +1,6 @@
 import ./drawing { explained }
 import ./meaning
+import ./story
 
 // The locks that a step takes, tries or releases, with a ? if part of it wasn't understood.
 fn names(text: Str) -> Text {
@@ -48,4 +49,10 @@ test "such a lock is still in its object" {
 
 test "such a call isn't the name of a bare lock above it" {
   expect explained(["lock", "lock(a-b)", "| lock(a-b)"]).starts_with("Still waiting:")
+}
+
+test "an arrow passes over lockdep's banner, as over any remark" {
+  parsed =
+    story.parse("A            B\nx = 1 ------>\n             *** DEADLOCK ***\n             r = x")
+  expect parsed.arrows.map(arrow => parsed.steps[arrow.head].text) == ["r = x"]
 }

@@ -868,3 +868,36 @@ test "a try that fails protects nothing, and one that's released has succeeded" 
     expect run_command("", input) == CommandResult { exit_code: 1, stdout }
   })
 }
+
+test "a deadlock may be pasted from lockdep" with scenarios {
+  input = """
+     Possible unsafe locking scenario:
+
+           CPU0                    CPU1
+           ----                    ----
+      rlock(&sb->s_type->i_mutex_key#8);
+                                   lock(sk_lock-AF_INET);
+                                   lock(&sb->s_type->i_mutex_key#8);
+      lock(sk_lock-AF_INET);
+
+     *** DEADLOCK ***
+    """
+  stdout = """
+    line      CPU0                                     CPU1
+              ----                                     ----
+       5      rlock(&sb->s_type->i_mutex_key#8);
+       6                                               lock(sk_lock-AF_INET);
+       7                                           [1] lock(&sb->s_type->i_mutex_key#8);
+       8  [2] lock(sk_lock-AF_INET);
+      10      *** DEADLOCK ***
+
+    Deadlock: [2] CPU0 waits for lock sk_lock-AF_INET, which CPU1 has held since line 6.
+    Deadlock: [1] CPU1 waits for lock sb->s_type->i_mutex_key#8, which CPU0 has held for reading since line 5.
+
+    The drawn order is possible, with no races and 1 deadlock.
+
+    """
+  with_tool(() => {
+    expect run_command("", input) == CommandResult { exit_code: 1, stdout }
+  })
+}

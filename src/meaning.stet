@@ -32,15 +32,19 @@ pub fn without_labels(text: Str) -> Str {
 // What stands for a closed comment, or for one line of it, in a step's code.
 pub const empty_comment = "/**/"
 
+// Lockdep prints this below a story.
+const banner = "*** DEADLOCK ***"
+
 // Whether a line holds no step, once its markers have been taken out and its comments emptied.
 pub fn is_remark(code: Str) -> Bool {
-  rest = without_labels(code).replace(empty_comment, "")
+  rest = without_labels(code).replace(empty_comment, "").trim().trim_prefix(banner)
   rest.is_blank() or rest.trim().starts_with("//")
 }
 
 pub fn of_statement(statement: [Text]) -> Meaning {
   // These stand for nothing that could be missed.
   if statement.all(token => token is "." | "…" | "else") { return Meaning {} }
+  if statement[0] == "*" and statement == tokens.split(banner) { return Meaning {} }
   if phrases.parse(statement) is some(action) { return Meaning { actions: [action] } }
 
   // In "write x = y + 1", the verb only says what the code does.

@@ -45,7 +45,7 @@ test "locks and signals" {
 test "labels and comments are left out" {
   expect summary(each("1. lock m", "(2) lock m", "t3: lock m", "-> lock m", "[4] lock m // why"))
     == "lock m"
-  expect summary(each("...", "// just a comment", "}")) == ""
+  expect summary(each("...", "// just a comment", "}", "*** DEADLOCK ***")) == ""
 }
 
 test "what's only partly in the vocabulary isn't understood" {
@@ -119,7 +119,7 @@ test "an arrow after a value leads to the next action, and one after a name is a
 }
 
 test "prose isn't code" {
-  expect summary(each("sees x = 0", "struct is freed", "*** DEADLOCK ***", "if it fails")) == "?"
+  expect summary(each("sees x = 0", "struct is freed", "*** CRASH ***", "if it fails")) == "?"
 }
 
 test "a pointer that's followed after a call or a cast isn't passed over" {
