@@ -303,7 +303,8 @@ pub fn check(story: Story) -> Verdict {
   claim every finding in result.findings { is_no_false_race(scripts, events, finding) }
   claim misses_no_race(scripts, events, result.findings)
 
-  // With no arrow, lock or signal, every conflict is a race, wherever it is on the page.
+  // With no arrow, signal or writer's lock, every conflict is a race, wherever it is on the page.
+  // So readers never protect or order each other, and nor does a try that may have failed.
   claim if has_no_synchronization(scripts) {
     every first in events {
       every second in events {

@@ -1,7 +1,7 @@
 // The rules in NOTES.md, as the claims state them. Nothing here is run.
 import ./access { Access }
 import ./order { Order, is_chained }
-import ./script { Event, EventId, Thread, holds_during, releases }
+import ./script { Event, EventId, Thread, holds_during, releases, times_held }
 import ./vocabulary { Lock, Sync }
 
 pub spec fn is_event(threads: [Thread], id: EventId) -> Bool {
@@ -98,9 +98,34 @@ pub spec fn are_unprotected(threads: [Thread], events: [EventId], first: Int, se
     }
 }
 
+// Whether a story has no arrow or signal, and nobody takes a lock for writing. It may have readers,
+// releases, waits, and tries that aren't known to have succeeded.
 pub spec fn has_no_synchronization(threads: [Thread]) -> Bool {
   every thread in threads {
-    every event in thread.events { event.after.is_empty() and event.action.sync is none }
+    every event in thread.events {
+      event.after.is_empty()
+        and event.action.sync is not some(:signal(_) | :lock(Lock { mode: :writing, .. }))
+    }
+  }
+}
+
+proof fn nobody_writes(threads: [Thread], thread: Int, lock: Lock, end: Int) {
+  require has_no_synchronization(threads) and 0 <= thread < threads.size
+  claim if lock.mode is :writing { times_held(threads[thread].events, lock, end) == 0 }
+  decreases end
+
+  if end > 0 { nobody_writes(threads, thread, lock, end - 1) }
+}
+
+proof fn only_reads(threads: [Thread], id: EventId) {
+  require has_no_synchronization(threads)
+  claim every lock: Lock {
+    if holds(threads, id, lock) or gives_up(threads, id, lock) { lock.mode is :reading }
+  } by {
+    if is_event(threads, id) {
+      nobody_writes(threads, id.thread, lock, id.index)
+      nobody_writes(threads, id.thread, lock, id.index + 1)
+    }
   }
 }
 
@@ -115,6 +140,10 @@ proof fn chains_stay_in_thread(threads: [Thread], events: [EventId], from: Int, 
   } by {
     chains_stay_in_thread(threads, events, from, last)
   }
+
+  prove every last in from..to { not synchronizes(threads, events[last], events[to]) } by {
+    only_reads(threads, events[last])
+  }
 }
 
 pub proof fn page_protects_nothing(threads: [Thread], events: [EventId]) {
@@ -127,5 +156,7 @@ pub proof fn page_protects_nothing(threads: [Thread], events: [EventId]) {
     }
   } by {
     chains_stay_in_thread(threads, events, first, second)
+    only_reads(threads, events[first])
+    only_reads(threads, events[second])
   }
 }
