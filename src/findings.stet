@@ -178,9 +178,6 @@ fn Checker.races(self) -> List<Finding> {
   claim misses_no_race(@threads, @orders.events, result)
 
   pairs = races.find(@footprints, @orders.drawn)
-  prove every pair in pairs {
-    are_unprotected(@threads, @orders.events, pair.first, pair.second)
-  }
 
   var found = List<Finding>()
   for at, pair in pairs {

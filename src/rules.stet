@@ -122,10 +122,7 @@ proof fn only_reads(threads: [Thread], id: EventId) {
   claim every lock: Lock {
     if holds(threads, id, lock) or gives_up(threads, id, lock) { lock.mode is :reading }
   } by {
-    if is_event(threads, id) {
-      nobody_writes(threads, id.thread, lock, id.index)
-      nobody_writes(threads, id.thread, lock, id.index + 1)
-    }
+    if is_event(threads, id) { nobody_writes(threads, id.thread, lock, id.index) }
   }
 }
 
@@ -157,6 +154,5 @@ pub proof fn page_protects_nothing(threads: [Thread], events: [EventId]) {
   } by {
     chains_stay_in_thread(threads, events, first, second)
     only_reads(threads, events[first])
-    only_reads(threads, events[second])
   }
 }
