@@ -289,7 +289,7 @@ pub fn parse(statement: [Text]) -> Meaning? {
   parse_locals(tokens)
     else parse_expression(tokens)
     else parse_without_remark(tokens)
-    else parse_tried_condition(tokens)
+    else parse_leading_try(tokens)
 }
 
 // Reads a statement such as `kfree(p) (too early)`.
@@ -299,12 +299,21 @@ fn parse_without_remark(tokens: [Text]) -> Meaning? {
   parse_expression(tokens[..open])
 }
 
-// In `if (!mutex_trylock(&m)) goto out`, the try counts even though the rest isn't understood.
-fn parse_tried_condition(tokens: [Text]) -> Meaning? {
+fn condition_end(tokens: [Text]) -> Size? {
   at = if token_at(tokens, 0) == "else" { 1 } else { 0 }
   if token_at(tokens, at) is not "if" | "while" or token_at(tokens, at + 1) != "(" { return none }
-  condition = try parse_expression(tokens[..=(try closing_bracket(tokens, at + 1))])
-  if not condition.actions.any(action => action.is_try()) { return none }
+  closing_bracket(tokens, at + 1)
+}
 
-  Meaning { ..condition, is_complete: false }
+// In `if (!mutex_trylock(&m)) goto out` and `mutex_trylock(&m) this time succeeds`, the try counts
+// even though the rest isn't understood.
+fn parse_leading_try(tokens: [Text]) -> Meaning? {
+  is_stated = tokens.any(token => vocabulary.function(token) is some(:try_lock(_, some(_))))
+  end = try (condition_end(tokens) else if is_stated { tokens.find_last(")") } else { none })
+  leading = try parse_expression(tokens[..=end])
+  if leading.actions.any(action => action.is_try()) {
+    Meaning { ..leading, is_complete: false }
+  } else {
+    none
+  }
 }

@@ -66,6 +66,7 @@ test "it does so in a wrapped step too, and before words that aren't understood"
   expect outcome(each("trylock / m succeeds", "spin_trylock( / &m) succeeds", "trylock succeeds"))
     == "takes"
   expect outcome("{each("trylock m", "spin_trylock(&m)")} succeeds at long last") == "takes?"
+  expect outcome("spin_trylock(&m) this time succeeds") == "takes?"
 }
 
 test "it doesn't in a comment, before the try, in another step or as a name in code" {
