@@ -104,3 +104,27 @@ awk 'BEGIN {
 }' > story
 expect_verdict 0 'The drawn order is possible, with no races.
 The text from line 15002 on was skipped.'
+
+# Two readers and a writer take turns for 15,000 lines, the writer by a try. Then A writes as a
+# reader. That races with B's last read, and follows its 1,666 others just by the writer's turns.
+awk 'BEGIN {
+  printf "%-40s%-40s%s\n", "A", "B", "C"
+  for (i = 0; i < 5000; i++) {
+    indent = sprintf("%" (i % 3 * 40 + 1) "s", "")
+    if (i % 3 < 2) print indent "down_read(&p->sem-a#8)\n" indent "r" i " = x\n" indent "up_read(&p->sem-a#8)"
+    else print indent "down_write_trylock(&p->sem-a#8) succeeds\n" indent "x++\n" indent "up_write(&p->sem-a#8)"
+  }
+  print "rlock(&p->sem-a#8); x++"
+}' > story
+expect_verdict 1 'The drawn order is possible, with 1 race and 1,666 unforced orders.'
+
+# A hundred readers take one lock on the same line, and a hundred writers wait for them. Then each
+# reader asks again, behind every writer.
+awk 'BEGIN {
+  for (i = 0; i < 200; i++) printf "%-20s", "T" i; print ""
+  for (i = 0; i < 100; i++) printf "%-20s", "rlock(m); read x"; print ""
+  for (i = 0; i < 200; i++) printf "%-20s", (i < 100 ? "" : "lock(m)"); print ""
+  for (i = 0; i < 100; i++) printf "%-20s", "rlock(m)"; print ""
+}' > story
+expect_verdict 1 'The drawn order is possible, with no races and 1 deadlock.'
+[ "$(grep -c '^Deadlock' out)" = 200 ]
