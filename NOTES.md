@@ -36,13 +36,14 @@
 - A writer "still waits at the end" only if somebody holds its lock then. If the lock is free, neither it nor a reader that asked after it is mentioned.
 - A writer may wait for several readers, so circles of waiting threads may overlap. Those that do are one deadlock.
 - A thread that holds a lock both ways, after an impossible step, gives up the kind that its release names. A plain unlock gives up the write.
-- A wait in words takes a lock for writing, unless it says `for reading`. Beside a reader's own taking of that lock it's a remark, unless it says `for writing`.
+- A wait in words takes a lock for writing, unless it's `wait for lock m for reading`. Beside a reader's own taking of that lock it's a remark, unless it says `for writing`.
 - A try's `succeeds` or `fails` may be in a remark, as in `(fails)`, `[fails]` or `<-- fails`, but not in a marker or after `#`. A variable or a field of that name, as in `fails++`, isn't the word.
 - A try that's marked `?` still shows that its thread has gone on, and reads the object that its lock is in. Any try is an action on its lock, so of two in a row, only the second is settled by a release.
+- A try in a call counts even if words that aren't understood follow it, so long as it's in a condition or its outcome is given, as in `if (!mutex_trylock(&m)) goto out`. The step is marked `?`.
 - A try still has to come after an arrow that points to it, as any step does.
 - A lockdep name has no spaces in it, so `lock(a - b)` is marked `?`.
 - A `Fixes:`, or another line that ends a story, doesn't end it from inside a closed comment whose `/*` starts a line, if it's indented from that.
-- `lock` and `unlock` with no name mean one lock, called "lock". A lone word on the next line is taken for the name, unless another `lock` or `unlock` in that column has none. The same goes for a word below a bare `wait for lock`, which takes the lock with no name if the story ever takes or releases that.
+- `lock` and `unlock` with no name mean one lock, called "lock". A lone word on the next line is taken for the name, unless another `lock` or `unlock` in that column has none. The same goes for a word below a bare `wait for lock`, which takes the lock with no name if the story ever takes, tries or releases that.
 - `wait for lock m` and `wait for m` are two forms, so next to each other they take the lock once, at `wait for lock m`. Two waits of one form take it twice, as two of `lock m` do.
 - A wait that's only a remark still waits for an arrow that points to it, even from further down. An arrow out of it shows that the thread has gone on.
 - An arrow into a wait ends it by itself only if the story never sends that signal.

@@ -50,8 +50,8 @@ The drawn order is impossible, with 1 race.
 ## What it reports
 | Finding | Meaning |
 |-|-|
-| Impossible | A thread goes on while it's still waiting for a lock, a signal or an arrow, or it releases a lock that it doesn't hold. |
-| Race | Two steps touch the same object, at least one changes it, they hold no lock in common, and no chain of arrows, signals and locks orders them. |
+| Impossible | A thread goes on while it's still waiting for a lock, a signal or an arrow, or it releases a lock that it doesn't hold, or by the wrong kind of release. Or a try succeeds where it would have had to wait. |
+| Race | Two steps touch the same object, at least one changes it, no lock protects them, and no chain of arrows, signals and locks orders them. |
 | Not forced | Like a race, except that a chain does order them as drawn. But it rests on who took a lock first, or on which of several signals ended a wait, and another timing could reverse them. If that order is certain, draw an arrow. |
 | Use after free | An object is used after it was freed, with or without a lock. |
 | Deadlock | The story ends with threads waiting for each other's locks. |
@@ -72,13 +72,25 @@ A step that isn't fully understood is marked `?`, and only the part that was und
 | Allocate | `alloc p`, `allocate` | `p = kmalloc(n)`, or any function whose name ends in `alloc` |
 | Free | `free p`, `delete`, `destroy` | `kfree`, `kvfree`, `vfree` |
 | Lock | `lock m`, `acquire`, `take lock m`, `wait for lock m` | `spin_lock`, `mutex_lock`, `pthread_mutex_lock`, `m.lock()` |
-| Unlock | `unlock m`, `release`, `drop lock m` | `spin_unlock`, `mutex_unlock`, `pthread_mutex_unlock` |
+| Lock for writing | `lock m for writing`, or any lock above | `write_lock`, `down_write`, `pthread_rwlock_wrlock` |
+| Lock for reading | `lock m for reading`, `rlock m` | `read_lock`, `down_read`, `pthread_rwlock_rdlock`, `m.lock_shared()` |
+| Try for writing | `trylock m` | `spin_trylock`, `mutex_trylock`, `write_trylock`, `down_write_trylock`, `m.try_lock()` |
+| Try for reading | `trylock m for reading` | `read_trylock`, `down_read_trylock` |
+| Unlock either kind | `unlock m`, `release`, `drop lock m` | `spin_unlock`, `mutex_unlock`, `pthread_mutex_unlock`, `pthread_rwlock_unlock` |
+| Unlock a write | | `write_unlock`, `up_write` |
+| Unlock a read | | `read_unlock`, `up_read`, `m.unlock_shared()` |
 | Signal | `signal s`, `notify`, `wake`, `complete` | `wake_up`, `complete_all`, `pthread_cond_signal` |
 | Wait | `wait s`, `wait for s`, `await` | `wait_event`, `wait_for_completion`, `pthread_cond_wait(&c, &m)` |
 
 A word can be written as a call too, as in `free(p)`, and endings such as `_irqsave` are accepted.
 
-**Waiting for a lock.** Any wait for `m` in words takes the lock, if the story locks `m` and never signals it. If the thread's action just before or after takes that lock in another form, such as `lock m`, the wait is only a remark. A bare `wait for lock` is marked `?`, unless a lock or a signal is called "lock". Try-locks aren't understood.
+**Waiting for a lock.** Any wait for `m` in words takes the lock, if the story locks or tries `m` and never signals it. If the thread's action just before or after takes that lock in another form, such as `lock m`, the wait is only a remark. A bare `wait for lock` is marked `?`, unless a lock or a signal is called "lock".
+
+**Readers and writers.** Any number of readers may hold a lock together, and a thread that takes it for reading twice needs two releases. A reader waits for a writer that holds the lock, and a writer waits for every holder, even itself. A lock protects two accesses only if both hold it, and at least one for writing. One reader hands nothing to another. A reader may pass a waiting writer, or wait behind it. But it does wait if asking is its last action, and the writer began waiting on an earlier line and still waits at the end. Of several threads in the way, the report names the earliest, or in a deadlock the earliest that's part of it. RCU and counting semaphores aren't understood.
+
+**Try-locks** may stand alone, or in a condition or an assignment. Return values differ among libraries, so a `!` or a comparison settles nothing. If `succeeds` or `fails` follows the try in its step, outside a comment, that's what happened. Otherwise it succeeded if its thread's next action on that lock is a release. Any other try is marked `?` and takes nothing, so what it guards may be reported as a race until you add `succeeds`. A try never waits. One that succeeds counts as taking the lock, and one that fails is always possible and orders nothing.
+
+**Lockdep.** In a call that takes or releases a lock, the name may have hyphens between letters, and may end in `#8`, `/1` or both, as in `lock(sk_lock-AF_INET)`. So `m#8` and `m#9` are two locks. `*** DEADLOCK ***` is a remark.
 
 **Objects** are the same if they're spelled the same, and `free p` covers `p->x`. A lock protects the pointer that leads to it, so `spin_lock(&dev->lock)` doesn't race with `dev = NULL` under that lock. Every name is shared, unless its column declares it by `local tmp` or `int tmp = …`. `write t` races even where both columns declare `local t`, since a verb also touches what a name points to. If every column that uses `p` declares it, allocates into it before any other use, and gives it no other value but NULL, each has its own object, and only a use after its own free is reported.
 
@@ -86,25 +98,25 @@ A word can be written as a call too, as in `free(p)`, and endings such as `_irqs
 
 **Markers.** Words between two arrows on one line that point away from them, as in `<-- preempted -->`, are a remark, however wide it is and whichever style of arrow it uses. It orders nothing, and is printed whole in the column where it begins. If the words hold an action that's understood, as in `<--- signal s --->`, they're a step with two arrows.
 
-**Timing.** The steps on one line may happen in any order, and a wrapped step may happen on any of its lines. A lock or a wait begins on its line, and has to be over before its thread's next action. A free lock is taken at once, unless another thread is trying for it too, or is in the middle of a wrapped step that uses the lock or has an arrow to where it's taken. A signal isn't lost, and reaches every thread that waits for it, but a thread's second wait needs a second signal.
+**Timing.** The steps on one line may happen in any order, and a wrapped step may happen on any of its lines. A lock or a wait begins on its line, and has to be over before its thread's next action. A free lock is taken at once, unless another thread is trying for it too and they aren't both readers, or another is in the middle of a wrapped step that uses the lock or has an arrow to where it's taken. A signal isn't lost, and reaches every thread that waits for it, but a thread's second wait needs a second signal.
 
 ## What's proved and what's tested
 The proofs start from each thread's actions, the arrows between steps, and the order in which the replay of the story ran those actions. For every run that ends with a verdict, these are proved:
-- Each race that's found is between two actions that touch the same object, where at least one changes it, no chain of arrows, signals and locks leads from one to the other, and they hold no lock in common. It names their own steps, their accesses and exactly the locks that they hold.
+- Each race that's found is between two actions that touch the same object, where at least one changes it, no chain of arrows, signals and locks leads from one to the other, and any lock that they both hold is held only for reading. A chain passes through a lock only from a release to a taking, where at least one of the two is a writer's. The race names their own steps, their accesses and exactly the locks that they hold, each for reading or for writing.
 - Every such pair of actions is found, for each object that either changes.
-- In a story with no arrows, locks, signals or waits, every conflict between two threads is a race, wherever it is on the page.
-- The locks that an action holds are those that its thread has taken and not released, and one that the action itself takes or releases.
+- In a story with no arrows or signals, where no lock is taken for writing, every conflict between two threads is a race, wherever it is on the page. So readers alone protect and order nothing.
+- The locks that an action holds are those that its thread has taken and not released, and one that the action itself takes or releases. A try that wasn't found to have succeeded takes nothing.
 - An action waits only for arrows that are drawn to its step, and each of the story's arrows joins an action of its tail to one of its head.
 - The order that the chains follow has every action once, and each thread's in their own order.
 
 The proofs stop there. A chain only runs forward in the replay's order, and choosing that order is only tested. So it isn't proved who took a lock first, which signals came before a wait, or that an arrow's tail ran before its head. These are only tested too:
 - reading the columns, the words and the arrows, and so what each action touches
-- giving each step's actions to its thread, leaving out locals, deciding which memory is private and what a wait is for, and choosing which of a step's actions an arrow joins
-- finding impossible steps, unforced orders, uses after free and deadlocks
+- giving each step's actions to its thread, leaving out locals, deciding which memory is private, what a wait is for and whether a try succeeded, and choosing which of a step's actions an arrow joins
+- finding impossible steps, unforced orders, uses after free and deadlocks, and that no try is left waiting
 - printing the findings, and the exit code
 
-**Against a model.** Random stories of three threads have fields, frees, locals, condition waits, wrapped steps and arrows between any rows. A model tries every interleaving of each, and the command has to agree on whether the story is possible. For a possible one, it also has to agree on:
-- which pairs are numbered, which are exactly those that share no lock and could come in either order. Each race can really happen, and each handover that's blamed can be undone. A pair is left out of this if one of its steps is stuck in every timing.
+**Against a model.** Random stories of three threads have fields, frees, locals, readers, tries that say their outcome, condition waits, wrapped steps and arrows between any rows. A model tries every interleaving of each, and the command has to agree on whether the story is possible. For a possible one, it also has to agree on:
+- which pairs are numbered, which are exactly those that no lock protects and that could come in either order. Each race can really happen, and each handover that's blamed can be undone. A pair is left out of this if one of its steps is stuck in every timing.
 - uses after free. Each that's reported can happen as drawn, and each that has to happen is reported.
 - which threads are deadlocked, and which are still waiting.
 
