@@ -1,6 +1,6 @@
 // Finds the `succeeds` or `fails` that follows a try in its step, and moves it into the try's own
 // token. So `spin_trylock(&m) fails` is read as a call of "spin_trylock fails".
-import ./tokens { Lexed, is_name, is_word, token_at }
+import ./tokens { Lexed, is_name, token_at }
 import ./vocabulary { Outcome }
 
 // Whether a word is a variable or a field, as in `fails++` and `n = p->fails`.
@@ -33,17 +33,20 @@ fn in_remark(text: Str, step: Lexed, from: Size, to: Size) -> Outcome? {
   none
 }
 
-fn is_connective(token: Str) -> Bool {
-  token is "," | ":" | "." | "…" | "!" | "-" | "--" | "->" | "=>"
+// A `--` is a dash only with spaces around it, and otherwise a decrement.
+fn is_connective(step: Lexed, at: Int) -> Bool {
+  token = token_at(step.tokens, at)
+  token is "," | ":" | "." | "…" | "!" | "-" | "->" | "=>"
+    or (token == "--" and not step.is_attached(at) and not step.is_attached(at + 1))
 }
 
 // Takes out the word at a position, and whatever leads to it or on from it. Outside brackets, it
-// ends its statement, unless a remark follows.
-fn remove_word(edit words: List<Text>, at: Size) {
+// ends its statement, unless a remark follows. `words` has the step's tokens, up to the next try.
+fn remove_word(edit words: List<Text>, step: Lexed, at: Size) {
   depth = words[..at].count(word => word == "(") - words[..at].count(word => word == ")")
   var start = at, end = at + 1
-  while is_connective(token_at(words, start - 1)) { start -= 1 }
-  while depth <= 0 and is_connective(token_at(words, end)) { end += 1 }
+  while is_connective(step, start - 1) { start -= 1 }
+  while depth <= 0 and is_connective(step, end) { end += 1 }
   words.remove_range(start, end)
   open = if depth > 0 { start - 1 } else { start }
   if token_at(words, open) != "(" {
@@ -68,7 +71,7 @@ pub fn attached(text: Str, take step: Lexed) -> List<Text> {
       words[at] += " {outcome.name}"
     } else if word_at is some(found) {
       words[at] += " {step.tokens[found].lower_ascii()}"
-      remove_word(edit words, found)
+      remove_word(edit words, step, found)
     }
 
     (word_at, next_try) = (none, step.starts[at])

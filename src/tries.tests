@@ -49,6 +49,7 @@ test "a word in the step says what happened, whatever comes next" {
     ": W",
     " -> W",
     " --> W",
+    " -- W",
     " ... W",
     " [W]",
     " <-- it W",
@@ -83,6 +84,12 @@ test "it doesn't in a comment, before the try, in another step or as a name in c
     "T; s = \"fails\"",
   ).replace("T", each("trylock m", "spin_trylock(&m)"))
   expect (step, outcome("{step} / unlock m")) == (step, "takes")
+}
+
+test "a change beside the word isn't lost with it" {
+  change = each("x-- W", "W --x", "W, x++", "x = 1 (W)", "W; fails++; x += 1", "(W) x = 1")
+  step = "if (spin_trylock(&m)) " + change.replace("W", each("succeeds", "fails"))
+  expect (step, explained([step, "| r = x"]).contains("A writes x")) == (step, true)
 }
 
 test "a word is about the nearest try" {
