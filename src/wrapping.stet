@@ -64,13 +64,24 @@ fn last_statement(text: Str) -> List<Text> {
   copy all[(all.find_last_where(token => ends_statement(token)) else -1) + 1..]
 }
 
+// Whether a lock or a try in words is cut by a `\` in what follows its name, as in "lock m for
+// rea\".
+fn is_cut_after_lock(words: [Text]) -> Bool {
+  whole = words.strip_suffix(["\\"]) else return false
+  any at in max(whole.size - 2, 1)..whole.size {
+    rest = whole[at..].join(" ")
+    ["for reading", "for writing", "succeeds", "fails"].any(ending => ending.starts_with(rest))
+      and phrases.parse(whole[..at])?.sync is some(:lock(_) | :attempt(_))
+  }
+}
+
 // Whether a text holds an action, or is plainly the first line of one, as "wait for" and "kfree("
 // are.
 pub fn begins_action(text: Str) -> Bool {
   if meaning.has_actions(text) { return true }
   words = last_statement(text)
   opens_call = token_at(words, 1) == "(" and brackets_opened(text) > 0
-  is_cut = words.size <= 4
+  is_cut = (words.size <= 4 or is_cut_after_lock(words))
     and text.bytes.any(byte => byte.is_letter())
     and is_cut_short(text)
     and not text.ends_with(" \\")

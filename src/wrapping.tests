@@ -1,3 +1,5 @@
+import ./story
+
 // Takes a column's lines with a / between them.
 fn passages(column: Str) -> List<Passage> {
   var lines = List<Passage>()
@@ -105,4 +107,14 @@ test "an assignment may wrap after any of its operators" {
   operator = each("+", "-", "*", "/", "%", "&", "^", "<<", ">>", "<", ">", "==", "!=", "&&", "||")
   left = each("y", "1", "f(y)", "a[i]")
   expect meanings("x = {left}{operator} / z") == meanings("x = {left}{operator} z")
+}
+
+test "below centered names, a lock that's cut after its name shows where its column begins" {
+  (above, below) =
+    each(("lock m for read", "ing"), ("lock p->m f", "or writing"), ("trylock p->m succ", "eeds"))
+  parsed = story.parse(
+    "     CPU0                CPU1\nx = 1               {above}\\\n                           {below}"
+  )
+  expect parsed.steps.map(step => (step.thread, step.text[..]))
+    == [(0, "x = 1"), (1, "{above}{below}")]
 }
