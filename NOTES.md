@@ -1,8 +1,7 @@
 # Notes
 
 ## Open questions
-- **Which of two writers is named, where an impossible step has left both holding a lock?** The ticket asks for the earliest, and also for today's report where a story has none of its forms. So if no reader and no try is involved, it's still the latest hold in the leftmost column.
-- **Whose is a `succeeds` or a `fails` that follows two tries in one step?** Only the nearer one's, so `trylock a; trylock b fails` says nothing of `a`.
+- **Should a copy be checked against an object that only another timing would give it?** Say that CPU0 replaces `dev->buf` under a lock and then frees the old one, and CPU1 later copies `dev->buf` under that lock and uses it outside. As drawn they touch two objects, so by rule 1 it's no race, though it would be if CPU1 took the lock first. It's numbered only if a chain orders the two uses, as "not forced".
 
 ## Rules that must always hold
 1. Two accesses are called a race only if they touch the same object, at least one changes it, and no chain of synchronization orders them.
@@ -19,7 +18,8 @@
 12. Memory that two threads might share is never taken for private.
 13. Two threads that hold a lock only for reading are never protected by it, nor ordered by it unless a writer comes between.
 14. A try that isn't known to have succeeded protects nothing, and no try is ever reported as waiting.
-15. A story with no reader-writer lock, try-lock or lockdep form gets the report that it got before those were understood.
+15. An object that's used after it was freed is reported, whether the use or the free goes through a copy or not.
+16. A story with no copy gets the report that it got before copies were followed.
 
 ## Other rules
 - Accesses that are ordered only by who took a lock first, or by one of several signals, aren't called a race. They're numbered as "not forced", and give exit code 1. That includes two that can never overlap, but could come in either order.
@@ -36,6 +36,8 @@
 - A writer "still waits at the end" only if somebody holds its lock then. If the lock is free, neither it nor a reader that asked after it is mentioned.
 - A writer may wait for several readers, so circles of waiting threads may overlap. Those that do are one deadlock.
 - A thread that holds a lock both ways, after an impossible step, gives up the kind that its release names. A plain unlock gives up the write.
+- Where an impossible step has left two writers holding a lock, and no reader or try is involved, the report names the latest hold in the leftmost column.
+- A `succeeds` or a `fails` that follows two tries in one step is only about the nearer one, so `trylock a; trylock b fails` says nothing of `a`.
 - A wait in words takes a lock for writing, unless it's `wait for lock m for reading`. Beside a reader's own taking of that lock it's a remark, unless it says `for writing`.
 - A try's `succeeds` or `fails` may be in a remark, as in `(fails)`, `[fails]` or `<-- fails`, but not in a marker or after `#`. A variable or a field of that name, as in `fails++`, isn't the word.
 - A try that's marked `?` still shows that its thread has gone on, and reads the object that its lock is in. Any try is an action on its lock, so of two in a row, only the second is settled by a release.
@@ -68,7 +70,12 @@
 - A step in words reads its indexes, and a value in capitals that it stores or compares, as in `set X = Y`. `write r to X` could change either, and is marked `?`.
 - Using a lock or a signal inside an object, as in `spin_lock(&p->lock)` or `p->lock()`, reads that object. If it's freed while a thread is blocked there, that's a use after free.
 - An unknown function is taken to touch nothing but the fields that are read for its arguments, or what the assignment or the condition around it names.
-- A freed name means a new object once any thread allocates it, or the thread that freed it assigns to it.
+- A freed name means a new object once any thread allocates it, or the thread that freed it assigns to it. A copy that was made before then still points to the freed one.
+- A copy keeps its object when its source, or a pointer on the way to that, is given another value. So after `old = dev->buf; dev->buf = NULL`, the two names are apart. For a race, a chain has to put that assignment after the copy and before the other access, and for an unforced order, that chain has to be forced.
+- Another thread's assignment to a plain name doesn't part it from a copy, unless it allocates, since it may only be fetching the same pointer. Nor does putting a copy back, as in `p = dev->buf; dev->buf = NULL; dev->buf = p`.
+- A verb that touches both a name and its target, as `write p` does, goes through a copy and doesn't end it. Nor does `&p`, or a step that isn't understood. Any name may be copied, so after `r = x`, `use r` touches what `x` points to.
+- A lock or a signal that's reached through a copy is the one in that object. The report spells it as the thread in question did.
+- If there are several ways to link two steps, the report gives the copies that lead furthest back, apart from any that both steps went through.
 - A pointer may have been given another value by `&p`, `write p`, a `realloc` of other memory, a `swap` or `for_each` macro, or a `?` step that does more than follow, pass or compare it. So its memory is then shared. `null`, `nullptr` and `0` count as NULL, which it may also hold before it's allocated.
 - Only the object itself is private, and not what its fields point to. A lock or a signal in it is that thread's own too, so it protects nothing from another, unless the story assigns to that field or follows it as a pointer.
 - Tabs stop every 8 positions. Text that runs on into the next column stays in the one where it began.
