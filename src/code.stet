@@ -5,7 +5,7 @@
 import ./access { Access }
 import ./reference { Reference }
 import ./tokens { closing_bracket, is_name, is_word, opening_bracket, token_at }
-import ./vocabulary { Action, Meaning }
+import ./vocabulary { Action, Assignment, Meaning }
 
 fn is_condition(word: Str) -> Bool {
   word is "if" | "while" | "return" | "assert" | "BUG_ON" | "WARN_ON"
@@ -26,6 +26,8 @@ fn is_assignment(token: Str) -> Bool {
   token is "++" | "--" or (token.ends_with("=") and token is not "==" | "!=" | "<=" | ">=")
 }
 
+fn is_punctuation(token: Str) -> Bool { token is "." | "…" | "," | ":" | "!" | "?" }
+
 // Two words in a row are a sign of a sentence, and a star at the end is a sign of *emphasis*.
 fn is_prose(tokens: [Text]) -> Bool {
   if token_at(tokens, tokens.size - 1) == "*" { return true }
@@ -42,13 +44,44 @@ pub fn has_assignment(tokens: [Text]) -> Bool {
   not is_prose(tokens) and tokens.any(token => is_assignment(token))
 }
 
+// Whether a value stops at a position. In `p = q (old)`, the brackets may be a call's.
+fn ends_value(tokens: [Text], at: Size) -> Bool {
+  token_at(tokens, at) is "," | ")" | "=>"
+    or (token_at(tokens, at) == "(" and tokens[at - 1] == ")")
+    or tokens[at..].all(token => is_punctuation(token))
+}
+
+// A bare `new` or `malloc` stands for an allocation.
+fn is_copyable(name: Str) -> Bool {
+  not is_keyword(name)
+    and name is not "null" | "nullptr" | "true" | "false"
+    and not (vocabulary.is_allocator(name) and not name.contains("->") and not name.has('.'))
+}
+
+// Returns the name or the field that's all of the value at a position, alone or in `READ_ONCE`.
+fn copied_name(tokens: [Text], start: Size) -> Text? {
+  is_call =
+    token_at(tokens, start).equals_no_case_ascii("READ_ONCE") and token_at(tokens, start + 1) == "("
+  at = if is_call { start + 2 } else { start }
+  if not is_name(token_at(tokens, at)) { return none }
+  source = reference.parse(tokens, at) else panic("a name is a reference")
+  if source.name.ends_with("]") or not is_copyable(source.name) { return none }
+  if is_call and token_at(tokens, source.end) != ")" { return none }
+  if ends_value(tokens, if is_call { source.end + 1 } else { source.end }) {
+    source.name
+  } else {
+    none
+  }
+}
+
 type Reader {
   tokens: [Text],
   meaning: Meaning = Meaning { actions: [Action {}] },
-  writes: List<Access> = [],   // These happen at the end of their clause.
-  next_name: Size = 0,         // A call has already dealt with the names before this position.
+  writes: List<Access> = [],  // These happen at the end of their clause.
+  assignments: List<Assignment> = [],  // by their positions in `writes`
+  next_name: Size = 0,  // A call has already dealt with the names before this position.
   operators: List<Size> = [],  // where the assignments to those are
-  has_effect: Bool = false,    // Mentioning a name isn't enough to make a statement an action.
+  has_effect: Bool = false,  // Mentioning a name isn't enough to make a statement an action.
 }
 
 fn Reader.token(self, at: Int) -> Str { token_at(@tokens, at) }
@@ -66,8 +99,12 @@ fn Reader.end_clause(edit self) {
     @meaning.actions.push(Action {})
   }
 
-  writes = replace(edit @writes, [])
-  @touch(writes)
+  edit action = @meaning.actions[@meaning.actions.size - 1]
+  for assignment in replace(edit @assignments, []) {
+    action.assignments.push(Assignment { ..assignment, at: action.accesses.size + assignment.at })
+  }
+
+  action.accesses.append(replace(edit @writes, []))
 }
 
 fn Reader.perform(edit self, action: Action) {
@@ -159,8 +196,7 @@ fn Reader.follows_expression(self, at: Size) -> Bool {
 // Whether the statement ends in a word that it has no use for, as `if (x) unlock` does, or in a
 // symbol, as an arrow of an unknown style does. An arrow that's known may lead to the next line.
 fn Reader.has_leftover(self) -> Bool {
-  at = @tokens.find_last_where(token => token is not "." | "…" | "," | ":" | "!" | "?")
-    else return false
+  at = @tokens.find_last_where(token => not is_punctuation(token)) else return false
   (before, last) = (@token(at - 1), @token(at))
   if not is_word(last) {
     return not (last is ")" | "]" | "++" | "--" | "->" | "=>" or last[0] is '"' | '\'')
@@ -192,11 +228,17 @@ fn Reader.read_name(edit self, at: Size) {
   if not is_assignment(next) and not @is_unary(start) { start = min(start + 1, at) }
   named = reference.parse(@tokens, start) else panic("stars and a name are a reference")
   if is_assignment(next) or @token(start - 1) is "++" | "--" {
-    if next == "=" and vocabulary.is_allocator(@token(plain.end + 1)) {
+    is_plain = next == "=" and named.name == @token(at)
+    source = if is_plain { copied_name(@tokens, plain.end + 1) } else { none }
+    if next == "=" and source is none and vocabulary.is_allocator(@token(plain.end + 1)) {
       @writes.extend(named.access_target(:allocate))
     }
 
     @writes.extend(named.access(:write))
+    if source is some(name) {
+      @assignments.push(Assignment { at: @writes.size - 1, source: name })
+    }
+
     @operators.push(if is_assignment(next) { plain.end } else { start - 1 })
 
     // `*p++` changes the pointer in C, but may be meant to change its target.

@@ -282,3 +282,58 @@ test "try-locks" {
   expect summary(each("read_trylock(&m)", "down_read_trylock(&m)", "trylock m for reading"))
     == "try m for reading"
 }
+
+// Each copy in a step, as "p from q".
+fn copied(text: Str) -> List<Text> {
+  of(text).actions.flat_map(action => action.assignments.map(assignment => {
+    "{action.accesses[assignment.at].name} from {assignment.source}"
+  }))
+}
+
+test "a copy's whole value is a name or a field" {
+  source = each("q", "Q", "dev->buf", "dev.buf", "devs[i]->a.b", "new->next", "dev->last_alloc")
+  value = each("@", "READ_ONCE(@)").replace("@", source)
+  text = each(
+    "p = @",
+    "struct buf *p = @;",
+    "set p = @, n++",
+    "if (x) p = @",
+    "if ((p = @) != NULL)",
+    "lock(m), p = @.",
+    "r = unlock(m), p = @ => 0x10",
+    "p = @ // old",
+  ).replace("@", value)
+  expect (text, copied(text)) == (text, ["p from {source}"])
+}
+
+test "a copy isn't hidden by a remark, or taken for an allocation" {
+  expect copied("p = READ_ONCE(q) (still the old one)") == ["p from q"]
+  expect summary("p = alloc->buf") == "read alloc, read *alloc.buf, write p"
+}
+
+test "other calls, arithmetic, casts, addresses and constants aren't copies" {
+  text = each(
+    "p = get(q)",
+    "p = rcu_dereference(q)",
+    "p = q->get()",
+    "p = q + 1",
+    "p = READ_ONCE(q) + 1",
+    "p = READ_ONCE(q + 1)",
+    "p = READ_ONCE(q)->next",
+    "p = q ? q : r",
+    "p += q",
+    "p = (struct buf *)q",
+    "p = &q",
+    "p = &q->a",
+    "p = *q",
+    "p = q[1]",
+    "p = NULL",
+    "p = nullptr",
+    "p = true",
+    "p = 0",
+    "p = new",
+    "*p = q",
+    "WRITE_ONCE(p, q)",
+  )
+  expect (text, copied(text)) == (text, [])
+}

@@ -38,10 +38,14 @@ pub type Form =
 
 pub type Outcome = succeeds | fails
 
+// The write at a position in an action's accesses, whose whole value is the name or field `source`.
+pub data Assignment { at: Size, source: Text }
+
 // One thing that a thread does. Its accesses come after a lock or a wait has ended, and before an
 // unlock or a signal.
 pub data Action {
   accesses: List<Access> = [],
+  assignments: List<Assignment> = [],
   sync: Sync? = none,
   continues_call: Bool = false,  // set if the action before it is part of the same call
   form: Form = :direct,
