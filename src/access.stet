@@ -26,20 +26,28 @@ pub spec fn is_same_object(a: Place, b: Place) -> Bool {
     and every depth in 0..min(a.fields.size, b.fields.size) { a.fields[depth] == b.fields[depth] }
 }
 
+// Whether one of the two would contain the other, if they were in the same block.
+pub fn Place.has_fields_of(self, other: Place) -> Bool {
+  @fields.starts_with(other.fields) or other.fields.starts_with(@fields)
+}
+
 pub fn Place.overlaps(self, other: Place) -> Bool {
   claim result == is_same_object(self, other)
 
-  @block == other.block and (@fields.starts_with(other.fields) or other.fields.starts_with(@fields))
+  @block == other.block and @has_fields_of(other)
 }
 
-pub spec fn is_conflict(a: Access, b: Access) -> Bool {
-  is_same_object(a.place, b.place) and not (a.kind is :read and b.kind is :read)
+// The aliases are the pairs of accesses that touch the same object by different names.
+pub spec fn is_conflict(a: Access, b: Access, aliases: [(Access, Access)]) -> Bool {
+  (is_same_object(a.place, b.place) or aliases.has((a, b)))
+    and not (a.kind is :read and b.kind is :read)
 }
 
-pub fn Access.conflicts_with(self, other: Access) -> Bool {
-  claim result == is_conflict(self, other)
+pub fn Access.conflicts_with(self, other: Access, aliases: [(Access, Access)]) -> Bool {
+  claim result == is_conflict(self, other, aliases)
 
-  (@kind is not :read or other.kind is not :read) and @place.overlaps(other.place)
+  (@kind is not :read or other.kind is not :read)
+    and (@place.overlaps(other.place) or aliases.any(((a, b)) => a == self and b == other))
 }
 
 pub spec fn changed_name(x: Access, y: Access) -> Str {
@@ -47,11 +55,15 @@ pub spec fn changed_name(x: Access, y: Access) -> Str {
 }
 
 // Returns one conflict for each object that either side changes.
-pub fn conflicts(mine: [Access], theirs: [Access]) -> List<(Access, Access)> {
-  claim every (x, y) in result { mine.has(x) and theirs.has(y) and is_conflict(x, y) }
+pub fn conflicts(
+  mine: [Access],
+  theirs: [Access],
+  aliases: [(Access, Access)],
+) -> List<(Access, Access)> {
+  claim every (x, y) in result { mine.has(x) and theirs.has(y) and is_conflict(x, y, aliases) }
   claim every x in mine {
     every y in theirs {
-      if is_conflict(x, y) {
+      if is_conflict(x, y, aliases) {
         any (a, b) in result { changed_name(a, b) == changed_name(x, y) }
       }
     }
@@ -61,20 +73,20 @@ pub fn conflicts(mine: [Access], theirs: [Access]) -> List<(Access, Access)> {
   for i, x in mine {
     for j, y in theirs {
       invariant every name, (a, b) in by_name {
-        mine.has(a) and theirs.has(b) and is_conflict(a, b) and changed_name(a, b) == name
+        mine.has(a) and theirs.has(b) and is_conflict(a, b, aliases) and changed_name(a, b) == name
       }
 
       invariant every a in mine[..i] {
         every b in theirs {
-          if is_conflict(a, b) { by_name.has(changed_name(a, b)) }
+          if is_conflict(a, b, aliases) { by_name.has(changed_name(a, b)) }
         }
       }
 
       invariant every b in theirs[..j] {
-        if is_conflict(x, b) { by_name.has(changed_name(x, b)) }
+        if is_conflict(x, b, aliases) { by_name.has(changed_name(x, b)) }
       }
 
-      if x.conflicts_with(y) {
+      if x.conflicts_with(y, aliases) {
         by_name[if x.kind is :read { y.name } else { x.name }] = (x, y)
       }
     }

@@ -1,7 +1,9 @@
 // Checks a story, and says what's wrong with it in terms of its steps.
 import ./access { Access, changed_name, conflicts, is_conflict }
+import ./copies { Copy }
 import ./lifetimes
 import ./links { Cause, Orders }
+import ./objects { Objects }
 import ./races { Footprint, Pair }
 import ./replay { Blocked, Impossible, Replay }
 import ./rules {
@@ -14,7 +16,12 @@ import ./timings { Answer, Timings }
 import ./vocabulary { Lock }
 
 // Every number here is a position in the story's steps.
-pub data Touch { step: Size, access: Access, locks: List<Lock> }
+pub data Touch {
+  step: Size,
+  access: Access,
+  locks: List<Lock>,
+  copies: List<Copy>,  // those that link it to its finding's other access
+}
 
 pub type Blocker =
   | held(lock: Lock, taken: Size)
@@ -65,14 +72,33 @@ spec fn describes(threads: [Thread], id: EventId, touch: Touch) -> Bool {
     and every lock: Lock { touch.locks.has(lock) == holds(threads, id, lock) }
 }
 
+// Whether two touches are conflicting accesses of the events at two positions.
+spec fn describes_conflict(
+  threads: [Thread],
+  events: [EventId],
+  objects: Objects,
+  pair: Pair,
+  a: Touch,
+  b: Touch,
+) -> Bool {
+  is_conflict(a.access, b.access, objects.aliases(pair.first, pair.second))
+    and describes(threads, events[pair.first], a)
+    and describes(threads, events[pair.second], b)
+}
+
 // Rule 1, for one finding.
-spec fn is_no_false_race(threads: [Thread], events: [EventId], finding: Finding) -> Bool {
+spec fn is_no_false_race(
+  threads: [Thread],
+  events: [EventId],
+  objects: Objects,
+  finding: Finding,
+) -> Bool {
   :race(a, b) = finding else return true
-  is_conflict(a.access, b.access) and any second in 0..events.size {
+  any second in 0..events.size {
     any first in 0..second {
       are_unprotected(threads, events, first, second)
-        and ((describes(threads, events[first], a) and describes(threads, events[second], b))
-          or (describes(threads, events[first], b) and describes(threads, events[second], a)))
+        and (describes_conflict(threads, events, objects, Pair { first, second }, a, b)
+          or describes_conflict(threads, events, objects, Pair { first, second }, b, a))
     }
   }
 }
@@ -88,13 +114,15 @@ spec fn has_race(findings: [Finding], step: Int, other_step: Int, name: Str) -> 
 // Whether there's a race for each object that two events conflict over.
 spec fn has_races_of(
   threads: [Thread],
-  first: EventId,
-  second: EventId,
+  events: [EventId],
+  objects: Objects,
+  pair: Pair,
   findings: [Finding],
 ) -> Bool {
+  (first, second) = (events[pair.first], events[pair.second])
   every x in accesses_of(threads, first) {
     every y in accesses_of(threads, second) {
-      if is_conflict(x, y) {
+      if is_conflict(x, y, objects.aliases(pair.first, pair.second)) {
         has_race(findings, step_of(threads, first), step_of(threads, second), changed_name(x, y))
       }
     }
@@ -102,11 +130,16 @@ spec fn has_races_of(
 }
 
 // Rule 2.
-spec fn misses_no_race(threads: [Thread], events: [EventId], findings: [Finding]) -> Bool {
+spec fn misses_no_race(
+  threads: [Thread],
+  events: [EventId],
+  objects: Objects,
+  findings: [Finding],
+) -> Bool {
   every second in 0..events.size {
     every first in 0..second {
       if are_unprotected(threads, events, first, second) {
-        has_races_of(threads, events[first], events[second], findings)
+        has_races_of(threads, events, objects, Pair { first, second }, findings)
       }
     }
   }
@@ -118,7 +151,7 @@ spec fn is_footprint_of(threads: [Thread], id: EventId, footprint: Footprint) ->
     and every lock: Lock { footprint.locks.has(lock) == holds(threads, id, lock) }
 }
 
-type Checker { threads: [Thread], orders: Orders, footprints: List<Footprint> }
+type Checker { threads: [Thread], orders: Orders, footprints: List<Footprint>, objects: Objects }
   claim is_order_of(@threads, @orders.events, @orders.drawn)
   claim @footprints.size == @orders.events.size
   claim every at, id in @orders.events { is_footprint_of(@threads, id, @footprints[at]) }
@@ -127,13 +160,13 @@ fn Checker.event(self, id: EventId) -> read Event { @threads[id.thread].events[i
 
 fn Checker.step_at(self, position: Size) -> Size { @event(@orders.events[position]).step }
 
-fn Checker.touch(self, position: Size, access: Access) -> Touch {
+fn Checker.touch(self, position: Size, access: Access, copies: [Copy]) -> Touch {
   claim result.access == access
   claim if @footprints[position].accesses.has(access) {
     describes(@threads, @orders.events[position], result)
   }
 
-  Touch { step: @step_at(position), access, locks: @footprints[position].locks }
+  Touch { step: @step_at(position), access, locks: @footprints[position].locks, copies }
 }
 
 fn Checker.stall(self, blocked: Blocked) -> Stall {
@@ -160,29 +193,38 @@ fn Checker.impossible(self, found: Impossible) -> Finding {
 
 fn Checker.conflicts(self, pair: Pair) -> List<(Touch, Touch)> {
   (first, second) = (@footprints[pair.first], @footprints[pair.second])
-  conflicts(first.accesses, second.accesses)
-    .map(((x, y)) => (@touch(pair.first, x), @touch(pair.second, y)))
+  conflicts(first.accesses, second.accesses, @objects.aliases(pair.first, pair.second))
+    .map(((x, y)) => {
+      copies = @objects.copies(pair.first, x, pair.second, y)
+      (@touch(pair.first, x, copies), @touch(pair.second, y, copies))
+    })
 }
 
 fn Checker.races_of(self, pair: Pair) -> List<Finding> {
   proved require are_unprotected(@threads, @orders.events, pair.first, pair.second)
-  claim every finding in result { is_no_false_race(@threads, @orders.events, finding) }
-  claim has_races_of(@threads, @orders.events[pair.first], @orders.events[pair.second], result)
+  claim every finding in result {
+    is_no_false_race(@threads, @orders.events, @objects, finding)
+  }
+
+  claim has_races_of(@threads, @orders.events, @objects, pair, result)
 
   @conflicts(pair)
     .map(((a, b)) => if a.step < b.step { Finding.race(a, b) } else { Finding.race(b, a) })
 }
 
 fn Checker.races(self) -> List<Finding> {
-  claim every finding in result { is_no_false_race(@threads, @orders.events, finding) }
-  claim misses_no_race(@threads, @orders.events, result)
+  claim every finding in result {
+    is_no_false_race(@threads, @orders.events, @objects, finding)
+  }
 
-  pairs = races.find(@footprints, @orders.drawn)
+  claim misses_no_race(@threads, @orders.events, @objects, result)
+
+  pairs = races.find(@footprints, @objects, @orders.drawn)
 
   var found = List<Finding>()
   for at, pair in pairs {
     invariant every done in pairs[..at] {
-      has_races_of(@threads, @orders.events[done.first], @orders.events[done.second], found)
+      has_races_of(@threads, @orders.events, @objects, done, found)
     }
 
     found.append(@races_of(pair))
@@ -216,7 +258,7 @@ fn Checker.unforced_orders(self) -> (List<Finding>, Bool) {
   claim every finding in result.0 { finding is :not_forced(_, _, _) }
 
   var found = List<Finding>(), search = Timings(@threads), gave_up = false
-  for pair in races.find(@footprints, @orders.forced) {
+  for pair in races.find(@footprints, @objects, @orders.forced) {
     if not @orders.drawn.leads(pair.first, pair.second) { continue }
     answer = @judge(edit search, pair.first, pair.second)
     if answer is :forced { continue }
@@ -253,8 +295,8 @@ fn Checker.stale_uses(self, stuck: [Blocked]) -> List<Finding> {
   })
 
   uses.map(stale => {
-    free = @touch(stale.free.at, stale.free.access)
-    Finding.use_after_free(free, @touch(stale.use.at, stale.use.access))
+    free = @touch(stale.free.at, stale.free.access, [])
+    Finding.use_after_free(free, @touch(stale.use.at, stale.use.access, []))
   })
 }
 
@@ -277,8 +319,11 @@ fn arranged(found: [Finding]) -> List<Finding> {
 }
 
 fn Checker.verdict(self, replayed: Replay) -> Verdict {
-  claim every finding in result.findings { is_no_false_race(@threads, @orders.events, finding) }
-  claim misses_no_race(@threads, @orders.events, result.findings)
+  claim every finding in result.findings {
+    is_no_false_race(@threads, @orders.events, @objects, finding)
+  }
+
+  claim misses_no_race(@threads, @orders.events, @objects, result.findings)
 
   (unforced, gave_up) = @unforced_orders()
   var found = replayed.impossible.map(impossible => @impossible(impossible))
@@ -296,18 +341,18 @@ fn Checker.verdict(self, replayed: Replay) -> Verdict {
 pub fn check(story: Story) -> Verdict {
   spec scripts = script.threads_of(story)
   spec events = links.untangled(scripts, replay.run(scripts).order)
+  spec known = Objects(objects.trace_of(story, scripts, events))
   claim has_all_events(scripts, events)
-  claim every finding in result.findings { is_no_false_race(scripts, events, finding) }
-  claim misses_no_race(scripts, events, result.findings)
+  claim every finding in result.findings { is_no_false_race(scripts, events, known, finding) }
+  claim misses_no_race(scripts, events, known, result.findings)
 
   // With no arrow, signal or writer's lock, every conflict is a race, wherever it is on the page.
   // So readers never protect or order each other, and nor does a try that may have failed.
   claim if has_no_synchronization(scripts) {
-    every first in events {
-      every second in events {
-        if first.thread != second.thread {
-          has_races_of(scripts, first, second, result.findings)
-            or has_races_of(scripts, second, first, result.findings)
+    every second in 0..events.size {
+      every first in 0..second {
+        if events[first].thread != events[second].thread {
+          has_races_of(scripts, events, known, Pair { first, second }, result.findings)
         }
       }
     }
@@ -319,5 +364,6 @@ pub fn check(story: Story) -> Verdict {
   replayed = replay.run(threads)
   orders = links.orders(threads, links.untangled(threads, replayed.order))
   footprints = orders.events.map(id => footprint(threads, id))
-  Checker { threads, orders, footprints }.verdict(replayed)
+  trace = objects.trace_of(story, threads, orders.events)
+  Checker { threads, orders, footprints, objects: Objects(trace) }.verdict(replayed)
 }

@@ -1,7 +1,7 @@
 // Compares the checker with the model, on random stories.
 import random
 import ./findings { Stall, Touch, Verdict }
-import ./model { Arrow, Clash, Model, Spot, clash }
+import ./model { Arrow, Clash, Model, Spot, by_copy, clash }
 import ./random_story
 import ./story
 
@@ -23,7 +23,7 @@ fn judge(model: Model, is_mirrored: Bool) -> Judged {
 }
 
 fn Judged.clash(self, a: Touch, b: Touch) -> Clash {
-  clash(@spots[a.step], @spots[b.step], a.access.name)
+  clash(@spots[a.step], @spots[b.step], if a.copies.is_empty() { a.access.name } else { by_copy })
 }
 
 fn Judged.stalled(self, stalls: [Stall]) -> Set<Spot> {

@@ -901,3 +901,153 @@ test "a deadlock may be pasted from lockdep" with scenarios {
     expect run_command("", input) == CommandResult { exit_code: 1, stdout }
   })
 }
+
+test "a free through a copy races with a use of its source" with scenarios {
+  input = """
+    CPU0                            CPU1
+    ----                            ----
+    struct buf *b = dev->buf;
+                                    dev->buf->len = 0;
+    kfree(b);
+    """
+  stdout = """
+    line      CPU0                            CPU1
+              ----                            ----
+       3      struct buf *b = dev->buf;
+       4                                  [1] dev->buf->len = 0;
+       5  [2] kfree(b);
+
+    Race: [1] CPU1 writes dev->buf->len, and [2] CPU0 frees b.
+      Nothing orders them. CPU1 holds no lock, and CPU0 holds no lock.
+      CPU0 copied b from dev->buf on line 3.
+
+    The drawn order is possible, with 1 race.
+
+    """
+  with_tool(() => {
+    expect run_command("", input) == CommandResult { exit_code: 1, stdout }
+  })
+}
+
+test "two threads' copies of one pointer lead to the same fields" with scenarios {
+  input = """
+    CPU0                            CPU1
+    ----                            ----
+                                    q = dev->buf
+    p = READ_ONCE(dev->buf)
+    p->head = 1
+                                    q->tail = 2
+    p->len++
+                                    if (q->len)
+    """
+  stdout = """
+    line      CPU0                          CPU1
+              ----                          ----
+       3                                    q = dev->buf
+       4      p = READ_ONCE(dev->buf)
+       5      p->head = 1
+       6                                    q->tail = 2
+       7  [1] p->len++
+       8                                [2] if (q->len)
+
+    Race: [1] CPU0 writes p->len, and [2] CPU1 reads q->len.
+      Nothing orders them. CPU0 holds no lock, and CPU1 holds no lock.
+      CPU1 copied q from dev->buf on line 3.
+      CPU0 copied p from dev->buf on line 4.
+
+    The drawn order is possible, with 1 race.
+
+    """
+  with_tool(() => {
+    expect run_command("", input) == CommandResult { exit_code: 1, stdout }
+  })
+}
+
+test "an order through a copy may be unforced" with scenarios {
+  input = """
+    CPU0                            CPU1
+    ----                            ----
+    p = dev->buf
+    p->len = 1
+    lock m
+    unlock m
+                                    lock m
+                                    unlock m
+                                    if (dev->buf->len)
+    """
+  stdout = """
+    line      CPU0               CPU1
+              ----               ----
+       3      p = dev->buf
+       4  [1] p->len = 1
+       5      lock m
+       6      unlock m
+       7                         lock m
+       8                         unlock m
+       9                     [2] if (dev->buf->len)
+
+    Not forced: [1] CPU0 writes p->len before [2] CPU1 reads dev->buf->len.
+      That rests on lock m passing from CPU0 on line 6 to CPU1 on line 7, and either might take it first.
+      CPU0 copied p from dev->buf on line 3.
+
+    The drawn order is possible, with no races and 1 unforced order.
+
+    """
+  with_tool(() => {
+    expect run_command("", input) == CommandResult { exit_code: 1, stdout }
+  })
+}
+
+test "a lock protects what's done through a copy" with scenarios {
+  input = """
+    CPU0                            CPU1
+    ----                            ----
+    mutex_lock(&m)
+    p = dev->buf
+    p->len = 0
+    mutex_unlock(&m)
+                                    mutex_lock(&m)
+                                    dev->buf->len++
+                                    mutex_unlock(&m)
+    """
+  stdout = """
+    line  CPU0               CPU1
+          ----               ----
+       3  mutex_lock(&m)
+       4  p = dev->buf
+       5  p->len = 0
+       6  mutex_unlock(&m)
+       7                     mutex_lock(&m)
+       8                     dev->buf->len++
+       9                     mutex_unlock(&m)
+
+    The drawn order is possible, with no races.
+
+    """
+  with_tool(() => { expect run_command("", input) == CommandResult { stdout } })
+}
+
+test "a copy holds only from its step until the name's next value" with scenarios {
+  input = """
+    CPU0                            CPU1
+    ----                            ----
+    p->len = 1
+    p = dev->buf
+    p = dev->spare
+                                    kfree(dev->buf)
+    p->len = 0
+    """
+  stdout = """
+    line  CPU0             CPU1
+          ----             ----
+       3  p->len = 1
+       4  p = dev->buf
+       5  p = dev->spare
+       6                   kfree(dev->buf)
+       7  p->len = 0
+
+    The drawn order is possible, with no races.
+
+    """
+  with_tool(() => { expect run_command("", input) == CommandResult { stdout } })
+}

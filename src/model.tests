@@ -19,6 +19,7 @@ pub data Move {
   way: Way? = none,      // for a lock, or an unlock that releases only one kind
   is_try: Bool = false,  // for a lock. A try that fails has no sync at all.
   touches: List<Touch> = [],
+  copied: Text? = none,      // for a copy, the path of the object that its source points to
   is_wrapped: Bool = false,  // set if its step runs on into the next row
 }
 
@@ -269,7 +270,9 @@ pub fn Model.states(self) -> List<State> {
   untouched.reachable([start], @row_count()).map(run => run.done)
 }
 
-// Two steps, and the variable that they meet through.
+// Two steps, and the variable that they meet through, which is this if they use different ones.
+pub const by_copy = "~"
+
 pub type Clash = (Spot, Spot, Text)
 
 // Every variable's name is one letter.
@@ -281,15 +284,36 @@ fn Model.shared_touches(self, move: Move) -> List<Touch> {
   move.touches.filter(touch => not (touch.path == "y" and @owners.has(move.thread)))
 }
 
+// `write p` may leave the pointer as it is.
+fn Move.assigns(self, path: Str) -> Bool {
+  @touches.has(Touch { path, effect: :allocates })
+    or (@touches.any(touch => touch.effect is not :reads and touch.path == path)
+      and @touches.all(touch => touch.path != "*{path}"))
+}
+
+// Every path by which a move's thread knows an object. Only `x` and `y` are ever copies.
+fn Model.known_as(self, at: Size, path: Str) -> List<Text> {
+  if path is not "*x" | "*y" { return [path] }
+  last = @moves[..at].find_last_where(
+    move => move.thread == @moves[at].thread and move.assigns(path[1..])
+  ) else return [path]
+  copied = @moves[last].copied else return [path]
+  [copy path] + @known_as(last, copied)
+}
+
 // The objects that two moves both touch, and that at least one of them changes.
-fn Model.conflicts(self, a: Move, b: Move) -> List<Clash> {
+fn Model.conflicts(self, first: Size, second: Size) -> List<Clash> {
+  (a, b) = (@moves[first], @moves[second])
   var found = List<Clash>()
   for mine in @shared_touches(a) {
     for theirs in @shared_touches(b) {
       is_same = mine.path.starts_with(theirs.path) or theirs.path.starts_with(mine.path)
       only_reads = mine.effect is :reads and theirs.effect is :reads
-      if is_same and not only_reads and a.thread != b.thread {
+      if only_reads or a.thread == b.thread { continue }
+      if is_same {
         found.push(clash(a.spot(), b.spot(), mine.path))
+      } else if @known_as(first, mine.path).any(path => @known_as(second, theirs.path).has(path)) {
+        found.push(clash(a.spot(), b.spot(), by_copy))
       }
     }
   }
@@ -307,7 +331,7 @@ pub fn Model.clashes(self, states: [State], stuck: [Size]) -> Set<Clash> {
     for a in ready { pairs.extend(ready.map(b => (a, b))) }
   }
 
-  Set.of(pairs.keys().flat_map(((a, b)) => @conflicts(@moves[a], @moves[b])))
+  Set.of(pairs.keys().flat_map(((a, b)) => @conflicts(a, b)))
 }
 
 // For each move, the moves that some timing lets it get ahead of. One that never finishes has none.
@@ -338,7 +362,7 @@ pub fn Model.unprotected(self, passes: fn(Size, Size) -> Bool) -> Set<Clash> {
   var found = Set<Clash>()
   for a in @positions() {
     for b in 0..a {
-      conflicts = @conflicts(@moves[a], @moves[b])
+      conflicts = @conflicts(a, b)
       if conflicts.is_empty() or not passes(a, b) { continue }
       if not locks.any(lock => @protects(lock, a, b)) { found.extend(conflicts) }
     }

@@ -1,5 +1,6 @@
 // The rule for races.
 import ./access { Access, is_conflict }
+import ./objects { Objects }
 import ./order { Order, is_chained }
 import ./vocabulary { Lock }
 
@@ -9,15 +10,25 @@ pub data Footprint { accesses: List<Access>, locks: List<Lock> = [] }
 // Two events, by their positions in an Order.
 pub data Pair { first: Size, second: Size }
 
-spec fn changes_what_is_shared(a: Footprint, b: Footprint) -> Bool {
+spec fn changes_what_is_shared(a: Footprint, b: Footprint, aliases: [(Access, Access)]) -> Bool {
   any x in a.accesses {
-    any y in b.accesses { is_conflict(x, y) }
+    any y in b.accesses { is_conflict(x, y, aliases) }
   }
 }
 
-pub spec fn is_race(footprints: [Footprint], order: Order, first: Int, second: Int) -> Bool {
+pub spec fn is_race(
+  footprints: [Footprint],
+  objects: Objects,
+  order: Order,
+  first: Int,
+  second: Int,
+) -> Bool {
   0 <= first < second < footprints.size
-    and changes_what_is_shared(footprints[first], footprints[second])
+    and changes_what_is_shared(
+      footprints[first],
+      footprints[second],
+      objects.aliases(first, second),
+    )
     and not is_chained(order.nodes, first, second)
     and not is_chained(order.nodes, second, first)
     and every mine in footprints[first].locks {
@@ -25,10 +36,10 @@ pub spec fn is_race(footprints: [Footprint], order: Order, first: Int, second: I
     }
 }
 
-fn Footprint.conflicts_with(self, other: Footprint) -> Bool {
-  claim result == changes_what_is_shared(self, other)
+fn Footprint.conflicts_with(self, other: Footprint, aliases: [(Access, Access)]) -> Bool {
+  claim result == changes_what_is_shared(self, other, aliases)
 
-  @accesses.any(mine => other.accesses.any(theirs => mine.conflicts_with(theirs)))
+  @accesses.any(mine => other.accesses.any(theirs => mine.conflicts_with(theirs, aliases)))
 }
 
 fn Footprint.locks_out(self, other: Footprint) -> Bool {
@@ -36,12 +47,12 @@ fn Footprint.locks_out(self, other: Footprint) -> Bool {
 }
 
 // Returns the pairs of events that conflict, with neither a chain nor a lock to protect them.
-pub fn find(footprints: [Footprint], order: Order) -> List<Pair> {
+pub fn find(footprints: [Footprint], objects: Objects, order: Order) -> List<Pair> {
   require footprints.size == order.nodes.size
-  claim every pair in result { is_race(footprints, order, pair.first, pair.second) }
+  claim every pair in result { is_race(footprints, objects, order, pair.first, pair.second) }
   claim every second in 0..footprints.size {
     every first in 0..second {
-      if is_race(footprints, order, first, second) { result.has(Pair { first, second }) }
+      if is_race(footprints, objects, order, first, second) { result.has(Pair { first, second }) }
     }
   }
 
@@ -51,23 +62,24 @@ pub fn find(footprints: [Footprint], order: Order) -> List<Pair> {
   }
 
   var races = List<Pair>()
-  for at in 0..footprints.size { races.append(races_with(footprints, order, at)) }
+  for at in 0..footprints.size { races.append(races_with(footprints, objects, order, at)) }
 
   races
 }
 
 // Returns the races between one event and those before it.
-fn races_with(footprints: [Footprint], order: Order, second: Size) -> List<Pair> {
+fn races_with(footprints: [Footprint], objects: Objects, order: Order, second: Size) -> List<Pair> {
   require second < footprints.size == order.nodes.size
-  claim every pair in result { is_race(footprints, order, pair.first, pair.second) }
+  claim every pair in result { is_race(footprints, objects, order, pair.first, pair.second) }
   claim every first in 0..second {
-    if is_race(footprints, order, first, second) { result.has(Pair { first, second }) }
+    if is_race(footprints, objects, order, first, second) { result.has(Pair { first, second }) }
   }
 
   var races = List<Pair>()
   for first in 0..second {
     if order.leads(first, second) { continue }
-    if not footprints[first].conflicts_with(footprints[second]) { continue }
+    aliases = objects.aliases(first, second)
+    if not footprints[first].conflicts_with(footprints[second], aliases) { continue }
     if not footprints[first].locks_out(footprints[second]) { races.push(Pair { first, second }) }
   }
 

@@ -63,7 +63,13 @@ fn touches(paths: Str, effect: Effect) -> List<Touch> {
 
 fn statement(thread: Size, row: Size, choice: Size) -> Move {
   (text, read, effect, changed) = statements[choice]
-  Move { thread, row, text, touches: touches(read, :reads) + touches(changed, effect) }
+  copied: Text? = match text {
+    "y = x" => "*x"
+    "x = p->a" => "**p.a"
+    else => none
+  }
+
+  Move { thread, row, text, touches: touches(read, :reads) + touches(changed, effect), copied }
 }
 
 fn synchronization(thread: Size, row: Size, sync: Sync) -> Move {

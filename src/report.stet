@@ -1,6 +1,7 @@
 // Prints a story with its faulty steps numbered, and then explains them.
 import unicode
 import ./access { spelled }
+import ./copies { Copy }
 import ./findings { Finding, Handover, Stall, Touch, Verdict }
 import ./story { Step, Story }
 import ./vocabulary { Lock }
@@ -120,6 +121,13 @@ fn Report.handover(self, handover: Handover) -> Text {
   }
 }
 
+// Steps are in reading order, and a step's fetches are in the order that they're written.
+fn Report.copies(self, copies: [Copy]) -> List<Text> {
+  copies.sorted_by(made => (made.step, made.fetch)).map(made => {
+    "  {@thread(made.step)} copied {made.name} from {made.source} on line {@line(made.step)}."
+  })
+}
+
 fn Report.explanation(self, finding: Finding) -> List<Text> {
   match finding {
     :too_early(step, stall) => [
@@ -136,11 +144,11 @@ fn Report.explanation(self, finding: Finding) -> List<Text> {
     :race(first, second) => [
       "Race: {@touch(first)}, and {@touch(second)}.",
       "  Nothing orders them. {@locks(first)}, and {@locks(second)}.",
-    ]
+    ] + @copies(first.copies)
     :not_forced(first, second, handover) => [
       "Not forced: {@touch(first)} before {@touch(second)}.",
       "  That rests on {@handover(handover)}.",
-    ]
+    ] + @copies(first.copies)
     :use_after_free(free, use) => ["Use after free: {@touch(free)}, and then {@touch(use)}."]
     :deadlock(stalls) =>
       stalls.map(stall => "Deadlock: {@actor(stall.step)} waits for {@awaited(stall)}.")

@@ -1,0 +1,72 @@
+import ./drawing { explained }
+
+// The report's lines that begin a finding or name a copy. The first row is on line 2.
+fn found(rows: [Str]) -> List<Text> {
+  explained(rows)
+    .lines()
+    .filter(line => line.has('[') or line.contains(" copied "))
+    .map(line => copy line.trim())
+}
+
+// Whether A's last step and B's `dev->buf->len = 0` are found to meet.
+fn meets(steps: Str) -> Bool {
+  rows = steps.split_text(" / ").map(step => step[..]) + ["| dev->buf->len = 0"]
+  found(rows).any(line => line.contains("B writes dev->buf->len"))
+}
+
+test "what's done through a copy is done to its object" {
+  step = each("p->len = 1", "r = p->len", "kfree(p)", "use p", "*p = 0", "if (p->len.a)")
+  expect (step, meets("p = dev->buf / {step}")) == (step, true)
+  expect meets(each("d = dev / d->buf->len++", "d = dev / p = d->buf / q = p / kfree(q)"))
+  expect meets("local p / p = dev->buf, p->len = 1")
+}
+
+test "other fields, the pointer itself and what the object points to are apart" {
+  step = each("p->size = 1", "if (p)", "p = NULL", "p = kmalloc(8)", "alloc p", "p.len = 1")
+  expect (step, meets("p = dev->buf / {step}")) == (step, false)
+  expect found(["p = dev->buf", "p->next->len = 0", "| dev->buf->len = 0"]) == []
+}
+
+test "a copy lasts until its own thread gives the name another value" {
+  ending =
+    each("p = get()", "p++", "p = q", "set p to NULL", "alloc p", "WRITE_ONCE(p, q)", "p = p->a")
+  expect (ending, meets("p = dev->buf / {ending} / p->len = 1")) == (ending, false)
+  other = each("| | p = get()", "p = p", "write p", "get(&p)", "*p = 1", "q->p = 1")
+  rows = ["p = dev->buf", other, "p->len = 1", "| dev->buf->len = 0"]
+  expect (other, explained(rows).contains("A writes p->len, and [")) == (other, true)
+  expect meets("p = dev->buf / q = p / p = NULL / q->len = 1")
+}
+
+test "a copy is only its own thread's" { expect not meets("| | p = dev->buf / p->len = 1") }
+
+test "going through a copy doesn't read its source again" {
+  expect found(["p = dev->buf; signal s", "| wait s; dev->buf = NULL", "p->len = 0"]) == []
+}
+
+test "names that are spelled the same still match, and need no copy" {
+  source = each("dev->buf", "dev->spare")
+  expect found(["int *p = dev->buf | int *p = {source}", "p->len = 0 | kfree(p)"])
+    == ["Race: [1] A writes p->len, and [2] B frees p."]
+}
+
+test "a copy of a copy also matches the name in between" {
+  expect found(["local p; p = dev->buf", "q = p", "q->len = 0 | kfree(p)"])
+    == ["Race: [1] A writes q->len, and [2] B frees p.", "A copied q from p on line 3."]
+}
+
+test "copies are listed by line, then by column, then as they're written" {
+  expect found(["| b = dev", "z = dev; a = z->buf | c = b->buf; other = dev", "a->n++ | c->n++"])
+    == [
+      "Race: [1] A writes a->n, and [2] B writes c->n.",
+      "B copied b from dev on line 2.",
+      "A copied z from dev on line 3.",
+      "A copied a from z->buf on line 3.",
+      "B copied c from b->buf on line 3.",
+    ]
+}
+
+test "a copy of private memory is private, but not what its fields point to" {
+  own = "void *p = kmalloc(8) | void *p = kmalloc(8)"
+  expect found([own, "a = p | b = p", "a->n++ | b->n++; p->n++"]) == []
+  expect found([own, "a = p->dev", "a->n++ | p->dev->n++"]).has("A copied a from p->dev on line 3.")
+}
