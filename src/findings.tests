@@ -98,6 +98,11 @@ test "a thread uses a lock or a signal for as long as it's blocked on it" {
   expect found(["wait p->s", "| | signal p->s", "| kfree(p)"]) == ["race 1 3", "race 2 3"]
 }
 
+test "a lock that's still awaited races with a free, even if it could only be taken after that" {
+  expect found(["kfree(p)", "| lock p->m; signal s", "| | wait s", "signal s", "| | lock p->m"])
+    .has("race 1 5")
+}
+
 test "a pointer may be cleared or reused after a free" {
   expect found(["kfree(p)", "p = NULL", "if (p)"]) == []
   expect found(["kfree(p)", each("p = kmalloc(8)", "alloc p", "p = q"), "p->n = 0"]) == []

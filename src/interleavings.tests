@@ -95,7 +95,12 @@ test "two accesses are numbered just if either could come first" (seed: u64, is_
 
   // A move that's stuck in every timing has no order to compare.
   stuck = model.unprotected((a, b) => overtaken[a].is_empty() or overtaken[b].is_empty())
-  expect reported.difference(unforced.union(stuck)).keys() == []
+
+  // One that's stuck as drawn is using its lock or its signal from when it begins.
+  blocked = model.endings().flat_map(ending => model.stuck(ending))
+  states = model.states()
+  while_blocked = model.clashes(states, blocked).difference(model.clashes(states, stuck: []))
+  expect reported.difference(unforced.union(stuck).union(while_blocked)).keys() == []
 }
 
 test "the handover that an unforced order rests on can be undone" (seed: u64, is_mirrored: Bool) {
