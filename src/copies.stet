@@ -22,11 +22,23 @@ pub data Fetch {
 // An access to what a pointer points to.
 pub data Reach { access: Access, fetch: Size }
 
+// A variable or a field is given another value. Its label and parent are like a fetch's.
+pub data Change {
+  turn: Size,
+  thread: Size,
+  label: Text,
+  parent: Size?,
+  next_fetch: Size,  // the first that comes after it
+  is_allocation: Bool,
+}
+
 pub data Trace {
   fetches: List<Fetch> = [],
+  changes: List<Change> = [],
   copies: List<Copy> = [],
   reaches: List<List<Reach>> = [],  // for each turn
-  private: Set<Text> = Set(),       // the variables that point to each thread's own memory
+  locals: Set<(Size, Text)> = Set(),
+  private: Set<Text> = Set(),  // the variables that point to each thread's own memory
 }
 
 // Splits a pointer's name where it follows another pointer.
@@ -72,9 +84,10 @@ type Tracer {
   thread: Size = 0,
 }
 
-fn Tracer.fetch(edit self, pointer: Str) -> Size {
+// Fetches each pointer on a path, and returns the last.
+fn Tracer.walk(edit self, path: [Str]) -> Size? {
   var last: Size? = none, has_copy = false
-  for label in labels(pointer) {
+  for label in path {
     copied = if last is none { @held.get((@thread, copy label)) } else { none }
     if copied is not none { has_copy = true }
     @trace.fetches.push(Fetch {
@@ -89,31 +102,52 @@ fn Tracer.fetch(edit self, pointer: Str) -> Size {
     last = @trace.fetches.size - 1
   }
 
-  last else panic("a name has a label")
+  last
 }
 
-fn Tracer.assign(edit self, name: Str, source: Str?) {
-  if source is some(copied) {
-    fetch = @fetch(copied)
-    @held[(@thread, copy name)] = @trace.copies.size
-    @trace.copies.push(Copy { step: @step, fetch, name, source: copied })
-  } else {
-    _ = @held.swap_remove((@thread, copy name))
-  }
+fn Tracer.fetch(edit self, pointer: Str) -> Size {
+  @walk(labels(pointer)) else panic("a name has a label")
+}
+
+fn Tracer.change(edit self, name: Str, is_allocation: Bool) {
+  path = labels(name)
+  parent = @walk(path[..path.size - 1])
+  @trace.changes.push(Change {
+    turn: @trace.reaches.size,
+    thread: @thread,
+    label: path[path.size - 1],
+    parent,
+    next_fetch: @trace.fetches.size,
+    is_allocation,
+  })
+
+  _ = @held.swap_remove((@thread, copy name))
+}
+
+fn Tracer.make_copy(edit self, name: Str, source: Str) {
+  fetch = @fetch(source)
+  @change(name, is_allocation: false)
+  @held[(@thread, copy name)] = @trace.copies.size
+  @trace.copies.push(Copy { step: @step, fetch, name, source })
 }
 
 fn Tracer.run(edit self, action: Action) {
-  var reaches = List<Reach>()
+  var reaches = List<Reach>(), allocated = Set<Text>()
   for at, access in action.accesses {
-    if is_assignment(action.accesses, at) {
-      @assign(
-        access.name,
-        action.assignments.first_where(assignment => assignment.at == at)?.source,
-      )
+    if action.assignments.first_where(assignment => assignment.at == at) is some(assignment) {
+      @make_copy(access.name, assignment.source)
+    } else if is_assignment(action.accesses, at) and not allocated.swap_remove(access.name) {
+      @change(access.name, is_allocation: false)
     }
 
     pointer = pointer_of(access) else continue
-    if access.kind is :allocate and pointer == access.name { @assign(pointer, none) }
+
+    // In `p = kmalloc(n)`, the write that comes next is part of the same change.
+    if access.kind is :allocate and pointer == access.name {
+      @change(pointer, is_allocation: true)
+      _ = allocated.add(pointer)
+    }
+
     if access.place.block != "*{pointer}" { _ = @trace.private.add(pointer) }
     reaches.push(Reach { access, fetch: @fetch(pointer) })
   }
@@ -128,12 +162,23 @@ pub fn has_any(steps: [Step]) -> Bool {
 // Each thread's turns have to be in their own order.
 pub fn traced(steps: [Step], turns: [Turn]) -> Trace {
   var tracer = Tracer {}
+  for step in steps {
+    tracer.trace.locals.extend(step.meaning.locals.map(name => (step.thread, name)))
+  }
+
   for turn in turns {
     (tracer.step, tracer.thread) = (turn.step, steps[turn.step].thread)
     tracer.run(turn.action)
   }
 
   tracer.trace
+}
+
+// Whether a change is to what a thread means by that name, and not to a local of either thread.
+pub fn Trace.is_seen_by(self, change: Change, thread: Size) -> Bool {
+  variable = change.label.cut('.').0
+  change.thread == thread
+    or not (@locals.has((thread, copy variable)) or @locals.has((change.thread, copy variable)))
 }
 
 // The fetch that a variable was copied from.

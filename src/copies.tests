@@ -70,3 +70,69 @@ test "a copy of private memory is private, but not what its fields point to" {
   expect found([own, "a = p | b = p", "a->n++ | b->n++; p->n++"]) == []
   expect found([own, "a = p->dev", "a->n++ | p->dev->n++"]).has("A copied a from p->dev on line 3.")
 }
+
+fn has_race_with_free(rows: [Str]) -> Bool {
+  found(rows).any(line => line.starts_with("Race:") and line.contains("frees"))
+}
+
+test "a copy keeps the old object when its source is replaced" {
+  change = each("dev->buf = NULL", "dev->buf = kmalloc(8)", "dev = next", "d = dev; d->buf = b")
+  expect not has_race_with_free([
+    "p = dev->buf",
+    "{change}; signal s",
+    "kfree(p) | wait s; dev->buf->len = 0",
+  ])
+  expect has_race_with_free([
+    "| q = dev->buf; signal t",
+    "wait t; p = dev->buf",
+    change,
+    "kfree(p) | q->len = 0",
+  ])
+}
+
+test "being lower on the page than the replacement doesn't make it another object" {
+  expect has_race_with_free(["p = dev->buf", "dev->buf = NULL", "kfree(p)", "| dev->buf->len = 0"])
+  expect has_race_with_free(["p = dev->buf", "| dev->buf = b", "| kfree(dev->buf) ", "p->len = 0"])
+}
+
+test "an object that's taken out under a lock may be freed outside it" {
+  expect found([
+    "lock m; p = dev->buf; dev->buf = NULL",
+    "unlock m; kfree(p)",
+    "| lock m",
+    each("| dev->buf->len++; unlock m", "| q = dev->buf; dev->buf = 0; unlock m; kfree(q)"),
+  ]) == []
+}
+
+test "a copy of a new object races with its allocation, and one of the old object doesn't" {
+  expect found(["dev->buf = kmalloc(8)", "| p = dev->buf", "| p->len = 0"])
+    .has("Race: [1] A allocates dev->buf, and [3] B writes p->len.")
+  expect found(["p = dev->buf; signal s", "p->len = 0 | wait s; dev->buf = kmalloc(8)"]) == []
+}
+
+test "a copy that misses a free only by who took a lock first is pointed out" {
+  expect found([
+    "lock m; kfree(dev->buf)",
+    "dev->buf = NULL; unlock m",
+    "| lock m; p = dev->buf; unlock m",
+    "| p->len = 0",
+  ])
+    == [
+      "Not forced: [1] A frees dev->buf before [2] B writes p->len.",
+      "B copied p from dev->buf on line 4.",
+    ]
+}
+
+test "another thread's own variable, or another object's field, replaces nothing" {
+  change = each("dev = get()", "struct dev *dev = arg", "other->buf = NULL", "write dev->buf")
+  expect has_race_with_free([
+    "p = dev->buf; signal s",
+    "| wait s; {change}",
+    "p->len = 0 | kfree(dev->buf)",
+  ])
+  expect has_race_with_free([
+    "local dev; p = dev->buf",
+    "dev = NULL; signal s",
+    "p->len = 0 | wait s; kfree(dev->buf)",
+  ])
+}

@@ -1,6 +1,6 @@
 // Checks a story, and says what's wrong with it in terms of its steps.
 import ./access { Access, changed_name, conflicts, is_conflict }
-import ./copies { Copy }
+import ./copies { Copy, Trace }
 import ./lifetimes
 import ./links { Cause, Orders }
 import ./objects { Objects }
@@ -191,11 +191,11 @@ fn Checker.impossible(self, found: Impossible) -> Finding {
   }
 }
 
-fn Checker.conflicts(self, pair: Pair) -> List<(Touch, Touch)> {
+fn Checker.conflicts(self, objects: Objects, pair: Pair) -> List<(Touch, Touch)> {
   (first, second) = (@footprints[pair.first], @footprints[pair.second])
-  conflicts(first.accesses, second.accesses, @objects.aliases(pair.first, pair.second))
+  conflicts(first.accesses, second.accesses, objects.aliases(pair.first, pair.second))
     .map(((x, y)) => {
-      copies = @objects.copies(pair.first, x, pair.second, y)
+      copies = objects.copies(pair.first, x, pair.second, y)
       (@touch(pair.first, x, copies), @touch(pair.second, y, copies))
     })
 }
@@ -208,7 +208,7 @@ fn Checker.races_of(self, pair: Pair) -> List<Finding> {
 
   claim has_races_of(@threads, @orders.events, @objects, pair, result)
 
-  @conflicts(pair)
+  @conflicts(@objects, pair)
     .map(((a, b)) => if a.step < b.step { Finding.race(a, b) } else { Finding.race(b, a) })
 }
 
@@ -253,18 +253,21 @@ fn Checker.handover(self, edit search: Timings, pair: Pair) -> Handover {
   doubtful else panic("a chain that isn't forced has a link that isn't")
 }
 
-// An order that the search gave up on is pointed out too. Also returns whether there's one.
-fn Checker.unforced_orders(self) -> (List<Finding>, Bool) {
+// An order that the search gave up on is pointed out too. Also returns whether there's one. The
+// objects are those of any timing, in which a copy may be made before its source is replaced.
+fn Checker.unforced_orders(self, objects: Objects) -> (List<Finding>, Bool) {
   claim every finding in result.0 { finding is :not_forced(_, _, _) }
 
   var found = List<Finding>(), search = Timings(@threads), gave_up = false
-  for pair in races.find(@footprints, @objects, @orders.forced) {
+  for pair in races.find(@footprints, objects, @orders.forced) {
     if not @orders.drawn.leads(pair.first, pair.second) { continue }
     answer = @judge(edit search, pair.first, pair.second)
     if answer is :forced { continue }
     if answer is :gave_up { gave_up = true }
     handover = @handover(edit search, pair)
-    for (first, second) in @conflicts(pair) { found.push(:not_forced(first, second, handover)) }
+    for (first, second) in @conflicts(objects, pair) {
+      found.push(:not_forced(first, second, handover))
+    }
   }
 
   (found, gave_up)
@@ -318,14 +321,14 @@ fn arranged(found: [Finding]) -> List<Finding> {
   Set.of(found).keys().sorted_by(finding => (not finding.is_impossible(), finding.steps()))
 }
 
-fn Checker.verdict(self, replayed: Replay) -> Verdict {
+fn Checker.verdict(self, replayed: Replay, trace: Trace) -> Verdict {
   claim every finding in result.findings {
     is_no_false_race(@threads, @orders.events, @objects, finding)
   }
 
   claim misses_no_race(@threads, @orders.events, @objects, result.findings)
 
-  (unforced, gave_up) = @unforced_orders()
+  (unforced, gave_up) = @unforced_orders(Objects(trace, @orders.forced))
   var found = replayed.impossible.map(impossible => @impossible(impossible))
   found.append(@races())
   found.append(unforced)
@@ -341,7 +344,8 @@ fn Checker.verdict(self, replayed: Replay) -> Verdict {
 pub fn check(story: Story) -> Verdict {
   spec scripts = script.threads_of(story)
   spec events = links.untangled(scripts, replay.run(scripts).order)
-  spec known = Objects(objects.trace_of(story, scripts, events))
+  spec known =
+    Objects(objects.trace_of(story, scripts, events), links.orders(scripts, events).drawn)
   claim has_all_events(scripts, events)
   claim every finding in result.findings { is_no_false_race(scripts, events, known, finding) }
   claim misses_no_race(scripts, events, known, result.findings)
@@ -365,5 +369,7 @@ pub fn check(story: Story) -> Verdict {
   orders = links.orders(threads, links.untangled(threads, replayed.order))
   footprints = orders.events.map(id => footprint(threads, id))
   trace = objects.trace_of(story, threads, orders.events)
-  Checker { threads, orders, footprints, objects: Objects(trace) }.verdict(replayed)
+  Checker { threads, orders, footprints, objects: Objects(trace, orders.drawn) }.verdict(
+    replayed, trace,
+  )
 }

@@ -34,6 +34,11 @@ fn spots(model: Model, moves: [Size]) -> Set<Spot> {
   Set.of(moves.map(at => model.moves[at].spot()))
 }
 
+// The model doesn't know which object a copy has once its source is replaced.
+fn certain(model: Model, clashes: Set<Clash>) -> Set<Clash> {
+  Set.of(clashes.keys().filter(found => found.2 != by_copy or not model.replaces_source()))
+}
+
 // An impossible action is shown to `inspect` and then dropped, so that the story can grow long.
 fn possible_model(seed: u64, inspect: fn(Model, Bool)) -> Model {
   var rng = random.new(seed)
@@ -78,7 +83,8 @@ test "each race can happen, and nothing that can happen goes without a number" (
   states = model.states()
   stuck = model.endings().flat_map(ending => model.stuck(ending))
   expect races.difference(model.clashes(states, stuck)).keys() == []
-  expect model.clashes(states, stuck: []).difference(races.union(unforced)).keys() == []
+  expect certain(model, model.clashes(states, stuck: [])).difference(races.union(unforced)).keys()
+    == []
 }
 
 test "two accesses are numbered just if either could come first" (seed: u64, is_mirrored: Bool) {
@@ -91,7 +97,7 @@ test "two accesses are numbered just if either could come first" (seed: u64, is_
 
   overtaken = model.overtaken(model.states())
   unforced = model.unprotected((a, b) => overtaken[a].has(b) and overtaken[b].has(a))
-  expect unforced.difference(reported).keys() == []
+  expect certain(model, unforced).difference(reported).keys() == []
 
   // A move that's stuck in every timing has no order to compare.
   stuck = model.unprotected((a, b) => overtaken[a].is_empty() or overtaken[b].is_empty())

@@ -301,6 +301,15 @@ fn Model.known_as(self, at: Size, path: Str) -> List<Text> {
   [copy path] + @known_as(last, copied)
 }
 
+// Whether a story assigns to a pointer that it copies, or to one on the way to that.
+pub fn Model.replaces_source(self) -> Bool {
+  @moves.any(
+    move => move.copied is not none and move.touches.any(source => {
+      source.effect is :reads and @moves.any(other => other.assigns(source.path))
+    })
+  )
+}
+
 // The objects that two moves both touch, and that at least one of them changes.
 fn Model.conflicts(self, first: Size, second: Size) -> List<Clash> {
   (a, b) = (@moves[first], @moves[second])

@@ -1,14 +1,74 @@
 // Tells when copies make two names lead to the same object.
 import ./access { Access }
-import ./copies { Copy, Reach, Trace, Turn }
+import ./copies { Change, Copy, Reach, Trace, Turn }
+import ./order { Order }
 import ./script { EventId, Thread }
 import ./story { Story }
 import ./vocabulary { Action }
 
-// It's empty if nothing is done through a copy.
-pub type Objects { trace: Trace }
+pub type Objects {
+  trace: Trace,   // It's empty if nothing is done through a copy.
+  order: Order?,  // which turns come before which. With none, they run as they're listed.
 
-pub fn Objects.new(take trace: Trace) -> Objects { Objects { trace } }
+  // For each fetch, the first change of each series that replaces the pointer which it got.
+  replacements: List<List<Size>>,
+}
+
+// One thread's changes to one label, which either all allocate or all don't.
+type Series = (Text, Size, Bool)
+
+// The fetches that a series hasn't replaced yet, and how many of its label's it has looked at.
+data Backlog { open: List<Size> = [], seen: Size = 0 }
+
+pub fn Objects.new(trace: Trace, order: Order?) -> Objects {
+  var objects = Objects { trace, order, replacements: trace.fetches.map(_ => List<Size>()) }
+  var by_label = Map<Text, List<Size>>(), backlogs = Map<Series, Backlog>()
+  for at, fetch in trace.fetches { by_label.get_or_insert(fetch.label, []).push(at) }
+  for at, change in trace.changes {
+    fetches = by_label.get(change.label) else continue
+    series = (change.label, change.thread, change.is_allocation)
+    edit backlog = backlogs.get_or_insert(series, Backlog {})
+    end = fetches.partition_point(fetch => fetch < change.next_fetch)
+    backlog.open.extend(fetches[backlog.seen..end])
+    backlog.seen = end
+    for fetch in replace(edit backlog.open, []) {
+      if objects.replaces(change, fetch) {
+        objects.replacements[fetch].push(at)
+      } else {
+        backlog.open.push(fetch)
+      }
+    }
+  }
+
+  objects
+}
+
+fn Objects.leads(self, first: Size, second: Size) -> Bool {
+  if @order is some(chains) { chains.leads(first, second) } else { first <= second }
+}
+
+// Takes an earlier fetch with the change's label. Another thread's assignment to a plain name may
+// only be fetching its own copy of the same pointer.
+fn Objects.replaces(self, change: Change, at: Size) -> Bool {
+  fetch = @trace.fetches[at]
+  if not @leads(fetch.turn, change.turn) { return false }
+  if (fetch.parent, change.parent) is (some(mine), some(theirs)) {
+    return @meeting(mine, theirs) is not none
+  }
+
+  change.thread == fetch.thread or change.is_allocation or change.label.has('.')
+}
+
+// Whether a pointer is replaced between two fetches of it.
+fn Objects.are_parted(self, a: Size, b: Size) -> Bool {
+  later = @trace.fetches[max(a, b)]
+  @replacements[min(a, b)].any(at => {
+    change = @trace.changes[at]
+    change.next_fetch <= max(a, b)
+      and @leads(change.turn, later.turn)
+      and @trace.is_seen_by(change, later.thread)
+  })
+}
 
 // A script leaves out the accesses to locals, so this goes back to the steps for its actions.
 pub fn trace_of(story: Story, threads: [Thread], events: [EventId]) -> Trace {
@@ -35,6 +95,7 @@ fn Objects.is_same_variable(self, a: Size, b: Size, is_for_field: Bool) -> Bool 
   mine.parent is none
     and mine.label == theirs.label
     and (mine.thread == theirs.thread or is_for_field or not @trace.private.has(mine.label))
+    and not @are_parted(a, b)
 }
 
 // If two fetches give the same pointer, returns the fetches of one variable that they both go back
@@ -55,7 +116,7 @@ fn Objects.meeting(self, a: Size, b: Size) -> (Size, Size)? {
 
     // Neither is a copy now, so they can only be one field of the same object.
     (x, y) = (@trace.fetches[mine], @trace.fetches[theirs])
-    if x.label != y.label { return found }
+    if x.label != y.label or @are_parted(mine, theirs) { return found }
     (some(my_parent), some(their_parent)) = (x.parent, y.parent) else return found
     (mine, others, is_for_field) = (my_parent, their_parent, true)
   }

@@ -12,7 +12,7 @@ fn touch(kind: Kind, block: Str, fields: List<Text> = [], locks: List<Text> = []
 // Whether two events of different threads race.
 fn do_race(first: Footprint, second: Footprint, sources: List<Size> = []) -> Bool {
   order = Order([Node { thread: 0, sources: [] }, Node { thread: 1, sources }])
-  not find([first, second], Objects(Trace {}), order).is_empty()
+  not find([first, second], Objects(Trace {}, none), order).is_empty()
 }
 
 test "one of the two has to change the object" {

@@ -33,10 +33,17 @@ pub type Recipe {
   prefix: Text,
 }
 
-// In half of the stories `p` is freed, and in some it has a lock and a signal inside it.
+// In half of the stories `p` is freed, and in some it has a lock and a signal inside it. Some use
+// a copy of `x`.
 pub fn any_recipe(edit rng: random.Rng) -> Recipe {
   var chosen: List<Size> = List.filled_by(2 + rng.below(4), _ => rng.below(statements.size))
   if rng.below(2) == 0 { chosen.push(statements.size - 1) }
+  if rng.below(4) == 0 {
+    chosen.extend(
+      ["y = x", "write y", "read x"].filter_map(text => statements.find_where(row => row.0 == text))
+    )
+  }
+
   Recipe {
     statements: chosen,
     crowding: rng.below(4),
