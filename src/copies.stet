@@ -30,6 +30,7 @@ pub data Change {
   parent: Size?,
   next_fetch: Size,  // the first that comes after it
   is_allocation: Bool,
+  has_copy: Bool,  // set if it makes a copy, or goes through one
 }
 
 pub data Trace {
@@ -109,7 +110,7 @@ fn Tracer.fetch(edit self, pointer: Str) -> Size {
   @walk(labels(pointer)) else panic("a name has a label")
 }
 
-fn Tracer.change(edit self, name: Str, is_allocation: Bool) {
+fn Tracer.change(edit self, name: Str, is_allocation: Bool = false, is_copy: Bool = false) {
   path = labels(name)
   parent = @walk(path[..path.size - 1])
   @trace.changes.push(Change {
@@ -119,6 +120,7 @@ fn Tracer.change(edit self, name: Str, is_allocation: Bool) {
     parent,
     next_fetch: @trace.fetches.size,
     is_allocation,
+    has_copy: is_copy or (parent is some(object) and @trace.fetches[object].has_copy),
   })
 
   _ = @held.swap_remove((@thread, copy name))
@@ -126,7 +128,7 @@ fn Tracer.change(edit self, name: Str, is_allocation: Bool) {
 
 fn Tracer.make_copy(edit self, name: Str, source: Str) {
   fetch = @fetch(source)
-  @change(name, is_allocation: false)
+  @change(name, is_copy: true)
   @held[(@thread, copy name)] = @trace.copies.size
   @trace.copies.push(Copy { step: @step, fetch, name, source })
 }
@@ -137,7 +139,7 @@ fn Tracer.run(edit self, action: Action) {
     if action.assignments.first_where(assignment => assignment.at == at) is some(assignment) {
       @make_copy(access.name, assignment.source)
     } else if is_assignment(action.accesses, at) and not allocated.swap_remove(access.name) {
-      @change(access.name, is_allocation: false)
+      @change(access.name)
     }
 
     pointer = pointer_of(access) else continue

@@ -136,3 +136,65 @@ test "another thread's own variable, or another object's field, replaces nothing
     "p->len = 0 | wait s; kfree(dev->buf)",
   ])
 }
+
+// The uses after free where steps run one after another. One that begins with | is B's.
+fn stale(steps: Str) -> List<Text> {
+  explained(steps.split_text(" / ").map(step => step[..])).lines().filter_map(line => {
+    (try line.strip_prefix("Use after free: ")).words().filter(word => word[0] != '[').join(" ")
+  })
+}
+
+test "a copy of what was freed stays stale, whatever its source is given" {
+  renewal = each("dev->buf = NULL", "dev->buf = kmalloc(8)", "alloc dev->buf", "dev = next")
+  expect stale("p = dev->buf / | kfree(dev->buf) / | {renewal} / p->len = 0")
+    == ["B frees dev->buf, and then A writes p->len."]
+  expect stale("p = dev->buf / | q = dev->buf / | {renewal} / | kfree(q) / kfree(p)")
+    == ["B frees q, and then A frees p."]
+  expect stale("kfree(dev->buf) / | p = dev->buf / {renewal} / | use p")
+    == ["A frees dev->buf, and then B reads p."]
+}
+
+test "the source of a freed copy stays stale, whatever the copy is given" {
+  renewal = each("p = NULL", "p = kmalloc(8)", "p = q")
+  expect stale("p = dev->buf / kfree(p) / {renewal} / | dev->buf->len++")
+    == ["A frees p, and then B writes dev->buf->len."]
+  expect stale("q = p / kfree(p) / p = NULL / p = q / p->n++")
+    == ["A frees p, and then A writes p->n."]
+}
+
+test "a new object isn't stale" {
+  steps = each(
+    "kfree(dev->buf) / dev->buf = kmalloc(8) / | p = dev->buf / | p->len = 0",
+    "p = dev->buf / dev->buf = kmalloc(8) / kfree(p) / | dev->buf->len = 0",
+    "p = dev->buf / | dev->buf = b / kfree(p) / | dev->buf->len = 0",
+    "p = dev->buf / kfree(p) / dev->buf = b / | dev->buf->len = 0",
+    "p = dev->buf / | dev->buf = b / | kfree(dev->buf) / p->len = 0",
+    "kfree(dev->buf) / | d = dev / | d->buf = kmalloc(8) / dev->buf->len = 0",
+    "d = dev / kfree(d->buf) / | dev->buf = kmalloc(8) / d->buf->len = 0",
+    "void *p = dev->buf / kfree(p) / p = get() / p->len = 0",
+    "local p / kfree(p) / p = dev->buf / p->len = 0",
+    "local p, n / p = head / n = p->next / kfree(p) / p = n / n = p->next / kfree(p) / use n",
+    "q = p / kfree(q) / | void *p = kmalloc(8) / | p->len = 0",
+  )
+  expect (steps, stale(steps)) == (steps, [])
+}
+
+test "after a free, another thread's assignment renews no name, with a copy or without" {
+  free = each("kfree(dev->buf)", "p = dev->buf; kfree(p)")
+  use = each("dev->buf->len = 0", "q = dev->buf; q->len = 0")
+  expect stale("{free} / | dev->buf = cached / | {use}").size == 1
+}
+
+test "a copy is followed through a pointer that's freed, and past one" {
+  expect stale("d = dev / kfree(dev) / d->buf->len = 0")
+    == ["A frees dev, and then A reads d->buf."]
+  expect stale("p = dev->buf / kfree(dev) / p->len = 0") == []
+  expect stale("p = dev->buf / kfree(dev->buf) / q = p / if (q)") == []
+}
+
+test "a copy that both steps went through doesn't link them" {
+  expect found(["p = dev->buf", "q = p", "kfree(p)", "q->len = 0"]) == [
+    "Use after free: [1] A frees p, and then [2] A writes q->len.",
+    "A copied q from p on line 3.",
+  ]
+}

@@ -288,18 +288,18 @@ fn Checker.earliest_lines(self, stuck: [Blocked]) -> List<Int> {
   lines
 }
 
-fn Checker.stale_uses(self, stuck: [Blocked]) -> List<Finding> {
+fn Checker.stale_uses(self, objects: Objects, stuck: [Blocked]) -> List<Finding> {
   claim every finding in result { finding is :use_after_free(_, _) }
 
   lines = @earliest_lines(stuck)
   threads = @orders.events.map(id => id.thread)
-  uses = lifetimes.stale_uses(@footprints, threads, (earlier, later) => {
+  uses = lifetimes.stale_uses(@footprints, threads, objects, (earlier, later) => {
     @orders.drawn.leads(earlier, later) or @event(@orders.events[earlier]).last_line < lines[later]
   })
 
   uses.map(stale => {
-    free = @touch(stale.free.at, stale.free.access, [])
-    Finding.use_after_free(free, @touch(stale.use.at, stale.use.access, []))
+    free = @touch(stale.free.at, stale.free.access, stale.copies)
+    Finding.use_after_free(free, @touch(stale.use.at, stale.use.access, stale.copies))
   })
 }
 
@@ -332,7 +332,9 @@ fn Checker.verdict(self, replayed: Replay, trace: Trace) -> Verdict {
   var found = replayed.impossible.map(impossible => @impossible(impossible))
   found.append(@races())
   found.append(unforced)
-  found.append(@stale_uses(replayed.waiting + replayed.deadlocks.join([])))
+  found.append(
+    @stale_uses(Objects(trace, order: none), replayed.waiting + replayed.deadlocks.join([]))
+  )
   for cycle in replayed.deadlocks { found.push(:deadlock(cycle.map(blocked => @stall(blocked)))) }
   Verdict {
     findings: arranged(found),

@@ -1,11 +1,13 @@
 // Finds the uses of memory that's already been freed. A lock doesn't make one of these safe.
 import ./access { Access, spelled }
+import ./copies { Copy, Reach }
+import ./objects { Objects }
 import ./races { Footprint }
 
 // An access, and the position of its event.
 pub data Use { at: Size, access: Access }
 
-pub data StaleUse { free: Use, use: Use }
+pub data StaleUse { free: Use, use: Use, copies: List<Copy> = [] }
 
 // Whether a name means a new object after this access. Another thread's assignment may only be
 // fetching its own copy of the old pointer, so only the thread that freed it is trusted.
@@ -20,23 +22,78 @@ fn target_block(access: Access) -> Text {
   if spelled(access.place.block) == block { access.place.block } else { block }
 }
 
+// Takes a free and a use that are spelled the same.
+fn is_renewed_by_copy(objects: Objects, free: Use, use: Use) -> Bool {
+  freed =
+    objects.reaches(free.at).first_where(reach => reach.access == free.access) else return false
+  objects.reaches(use.at)
+    .all(reach => reach.access != use.access or objects.is_renewed(freed, reach))
+}
+
+fn stale_by_name(
+  objects: Objects,
+  freed: Map<Text, List<Use>>,
+  use: Use,
+  follows: fn(Size, Size) -> Bool,
+) -> StaleUse? {
+  frees = try freed.get(use.access.place.block)
+  first = try frees.first_where(
+    free => follows(free.at, use.at) and not is_renewed_by_copy(objects, free, use)
+  )
+  StaleUse { free: first, use }
+}
+
+// Returns the first of the frees whose object a copy leads an access to.
+fn stale_by_copy(
+  objects: Objects,
+  frees: [(Size, Reach)],
+  use: Use,
+  follows: fn(Size, Size) -> Bool,
+) -> StaleUse? {
+  for reach in objects.reaches(use.at).filter(reach => reach.access == use.access) {
+    for (at, free) in frees {
+      if not follows(at, use.at) { continue }
+      copies = objects.copies_to_freed(free, reach)
+      if copies.is_empty() { continue }
+      is_same_name = free.access.place.block == use.access.place.block
+      return StaleUse {
+        free: Use { at, access: free.access },
+        use,
+        copies: if is_same_name { [] } else { copies },
+      }
+    }
+  }
+
+  none
+}
+
 // Takes the events in the order that they run. `follows` says whether the story really puts one
 // after another, and doesn't only have them side by side.
 pub fn stale_uses(
   footprints: [Footprint],
   threads: [Size],
+  objects: Objects,
   follows: fn(Size, Size) -> Bool,
 ) -> List<StaleUse> {
   // An object may be freed twice, and a use may be only beside the first of those.
   var freed = Map<Text, List<Use>>(), found = List<StaleUse>()
+  var all_frees = List<(Size, Reach)>()  // These stay, since a copy outlasts its source's renewal.
   for at, footprint in footprints {
     var used = Map<Text, StaleUse>()
     for access in footprint.accesses {
-      frees = freed.get(access.place.block) else continue
-      if access.kind is not :allocate
-          and frees.first_where(free => follows(free.at, at)) is some(free) {
-        used[access.place.block] = StaleUse { free, use: Use { at, access } }
+      if access.kind is :allocate { continue }
+      use = Use { at, access }
+      candidates = [
+        stale_by_name(objects, freed, use, follows),
+        stale_by_copy(objects, all_frees, use, follows),
+      ]
+      if candidates.filter_map(stale => stale).min_by(stale => stale.free.at) is some(first) {
+        used[access.place.block] = first
       }
+    }
+
+    for reach in objects.reaches(at) {
+      if reach.access.kind is :free { all_frees.push((at, reach)) }
     }
 
     for access in footprint.accesses {

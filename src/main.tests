@@ -1051,3 +1051,75 @@ test "a copy holds only from its step until the name's next value" with scenario
     """
   with_tool(() => { expect run_command("", input) == CommandResult { stdout } })
 }
+
+test "a copy outlasts the lock that it was made under, and the free of its source" with scenarios {
+  input = """
+    CPU0                            CPU1
+    ----                            ----
+    spin_lock(&dev->lock)
+    p = dev->buf
+    spin_unlock(&dev->lock)
+                                    spin_lock(&dev->lock)
+                                    kfree(dev->buf)
+                                    dev->buf = NULL
+                                    spin_unlock(&dev->lock)
+    p->len = 0
+    """
+  stdout = """
+    line      CPU0                          CPU1
+              ----                          ----
+       3      spin_lock(&dev->lock)
+       4      p = dev->buf
+       5      spin_unlock(&dev->lock)
+       6                                    spin_lock(&dev->lock)
+       7                                [1] kfree(dev->buf)
+       8                                    dev->buf = NULL
+       9                                    spin_unlock(&dev->lock)
+      10  [2] p->len = 0
+
+    Race: [1] CPU1 frees dev->buf, and [2] CPU0 writes p->len.
+      Nothing orders them. CPU1 holds dev->lock, and CPU0 holds no lock.
+      CPU0 copied p from dev->buf on line 4.
+    Use after free: [1] CPU1 frees dev->buf, and then [2] CPU0 writes p->len.
+      CPU0 copied p from dev->buf on line 4.
+
+    The drawn order is possible, with 1 race and 1 use after free.
+
+    """
+  with_tool(() => {
+    expect run_command("", input) == CommandResult { exit_code: 1, stdout }
+  })
+}
+
+test "a copy of a copy is used after a free" with scenarios {
+  input = """
+    CPU0                            CPU1
+    ----                            ----
+    p = dev->buf
+    q = p
+                                    kfree(dev->buf)
+                                    complete(&done)
+    wait_for_completion(&done)
+    q->len = 0
+    """
+  stdout = """
+    line      CPU0                             CPU1
+              ----                             ----
+       3      p = dev->buf
+       4      q = p
+       5                                   [1] kfree(dev->buf)
+       6                                       complete(&done)
+       7      wait_for_completion(&done)
+       8  [2] q->len = 0
+
+    Use after free: [1] CPU1 frees dev->buf, and then [2] CPU0 writes q->len.
+      CPU0 copied p from dev->buf on line 3.
+      CPU0 copied q from p on line 4.
+
+    The drawn order is possible, with no races and 1 use after free.
+
+    """
+  with_tool(() => {
+    expect run_command("", input) == CommandResult { exit_code: 1, stdout }
+  })
+}

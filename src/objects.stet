@@ -14,8 +14,8 @@ pub type Objects {
   replacements: List<List<Size>>,
 }
 
-// One thread's changes to one label, which either all allocate or all don't.
-type Series = (Text, Size, Bool)
+// Changes that differ only in when they happen, and in which object their field is in.
+data Series { label: Text, thread: Size, is_allocation: Bool, has_copy: Bool }
 
 // The fetches that a series hasn't replaced yet, and how many of its label's it has looked at.
 data Backlog { open: List<Size> = [], seen: Size = 0 }
@@ -26,7 +26,13 @@ pub fn Objects.new(trace: Trace, order: Order?) -> Objects {
   for at, fetch in trace.fetches { by_label.get_or_insert(fetch.label, []).push(at) }
   for at, change in trace.changes {
     fetches = by_label.get(change.label) else continue
-    series = (change.label, change.thread, change.is_allocation)
+    series = Series {
+      label: change.label,
+      thread: change.thread,
+      is_allocation: change.is_allocation,
+      has_copy: change.has_copy,
+    }
+
     edit backlog = backlogs.get_or_insert(series, Backlog {})
     end = fetches.partition_point(fetch => fetch < change.next_fetch)
     backlog.open.extend(fetches[backlog.seen..end])
@@ -53,20 +59,21 @@ fn Objects.replaces(self, change: Change, at: Size) -> Bool {
   fetch = @trace.fetches[at]
   if not @leads(fetch.turn, change.turn) { return false }
   if (fetch.parent, change.parent) is (some(mine), some(theirs)) {
-    return @meeting(mine, theirs) is not none
+    return @meeting(mine, theirs, _ => true) is not none
   }
 
   change.thread == fetch.thread or change.is_allocation or change.label.has('.')
 }
 
-// Whether a pointer is replaced between two fetches of it.
-fn Objects.are_parted(self, a: Size, b: Size) -> Bool {
+// Whether a pointer is replaced between two fetches of it, by a change that counts.
+fn Objects.are_parted(self, a: Size, b: Size, counts: fn(Change) -> Bool) -> Bool {
   later = @trace.fetches[max(a, b)]
   @replacements[min(a, b)].any(at => {
     change = @trace.changes[at]
     change.next_fetch <= max(a, b)
       and @leads(change.turn, later.turn)
       and @trace.is_seen_by(change, later.thread)
+      and counts(change)
   })
 }
 
@@ -95,17 +102,19 @@ fn Objects.is_same_variable(self, a: Size, b: Size, is_for_field: Bool) -> Bool 
   mine.parent is none
     and mine.label == theirs.label
     and (mine.thread == theirs.thread or is_for_field or not @trace.private.has(mine.label))
-    and not @are_parted(a, b)
 }
 
 // If two fetches give the same pointer, returns the fetches of one variable that they both go back
 // to. Where there's a choice, those are the furthest back.
-fn Objects.meeting(self, a: Size, b: Size) -> (Size, Size)? {
+fn Objects.meeting(self, a: Size, b: Size, counts: fn(Change) -> Bool) -> (Size, Size)? {
   var found: (Size, Size)? = none, mine = a, others = b, is_for_field = false
   loop {
     var theirs = others
     loop {
-      if @is_same_variable(mine, theirs, is_for_field) { found = (mine, theirs) }
+      if @is_same_variable(mine, theirs, is_for_field) and not @are_parted(mine, theirs, counts) {
+        found = (mine, theirs)
+      }
+
       theirs = @trace.source(theirs) else break
     }
 
@@ -116,13 +125,13 @@ fn Objects.meeting(self, a: Size, b: Size) -> (Size, Size)? {
 
     // Neither is a copy now, so they can only be one field of the same object.
     (x, y) = (@trace.fetches[mine], @trace.fetches[theirs])
-    if x.label != y.label or @are_parted(mine, theirs) { return found }
+    if x.label != y.label or @are_parted(mine, theirs, counts) { return found }
     (some(my_parent), some(their_parent)) = (x.parent, y.parent) else return found
     (mine, others, is_for_field) = (my_parent, their_parent, true)
   }
 }
 
-fn Objects.reaches(self, turn: Size) -> [Reach] {
+pub fn Objects.reaches(self, turn: Size) -> [Reach] {
   if @trace.reaches.is_empty() { [] } else { @trace.reaches[turn] }
 }
 
@@ -132,7 +141,7 @@ fn Objects.are_linked(self, x: Reach, y: Reach) -> Bool {
   (@has_copy(x) or @has_copy(y))
     and x.access.place.block != y.access.place.block
     and x.access.place.has_fields_of(y.access.place)
-    and @meeting(x.fetch, y.fetch) is not none
+    and @meeting(x.fetch, y.fetch, _ => true) is not none
 }
 
 // The accesses of two turns that touch the same object by different names.
@@ -147,9 +156,10 @@ pub fn Objects.aliases(self, first: Size, second: Size) -> List<(Access, Access)
   found
 }
 
-// A copy that both went through doesn't link them.
-fn Objects.copies_linking(self, a: Size, b: Size) -> List<Copy> {
-  origins = @meeting(a, b) else panic("they give the same pointer")
+// The copies by which two fetches give the same pointer, if they do. One that both went through
+// doesn't link them.
+fn Objects.copies_linking(self, a: Size, b: Size, counts: fn(Change) -> Bool) -> List<Copy> {
+  origins = @meeting(a, b, counts) else return []
   mine = Set.of(@trace.copies_between(a, origins.0))
   theirs = Set.of(@trace.copies_between(b, origins.1))
   mine.difference(theirs).union(theirs.difference(mine)).map(at => @trace.copies[at])
@@ -160,10 +170,32 @@ pub fn Objects.copies(self, first: Size, a: Access, second: Size, b: Access) -> 
   for x in @reaches(first) {
     for y in @reaches(second) {
       if x.access == a and y.access == b and @are_linked(x, y) {
-        return @copies_linking(x.fetch, y.fetch)
+        return @copies_linking(x.fetch, y.fetch, _ => true)
       }
     }
   }
 
   []
+}
+
+// Once an object is freed, only an allocation or the thread that freed it can replace it.
+fn Objects.is_trusted(self, change: Change, free: Reach) -> Bool {
+  change.next_fetch <= free.fetch
+    or change.is_allocation
+    or change.thread == @trace.fetches[free.fetch].thread
+}
+
+// The copies by which a later access touches what was freed. It's empty if none make it do so.
+pub fn Objects.copies_to_freed(self, free: Reach, use: Reach) -> List<Copy> {
+  if not @has_copy(free) and not @has_copy(use) { return [] }
+  @copies_linking(free.fetch, use.fetch, change => @is_trusted(change, free))
+}
+
+// Whether copies show that a freed name means another object by the time of a later access.
+pub fn Objects.is_renewed(self, free: Reach, use: Reach) -> Bool {
+  freed = @trace.fetches[free.fetch]
+  @meeting(free.fetch, use.fetch, change => {
+    @is_trusted(change, free)
+      and (change.has_copy or (freed.has_copy and change.label == freed.label))
+  }) is none
 }

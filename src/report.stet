@@ -149,7 +149,8 @@ fn Report.explanation(self, finding: Finding) -> List<Text> {
       "Not forced: {@touch(first)} before {@touch(second)}.",
       "  That rests on {@handover(handover)}.",
     ] + @copies(first.copies)
-    :use_after_free(free, use) => ["Use after free: {@touch(free)}, and then {@touch(use)}."]
+    :use_after_free(free, use) =>
+      ["Use after free: {@touch(free)}, and then {@touch(use)}."] + @copies(free.copies)
     :deadlock(stalls) =>
       stalls.map(stall => "Deadlock: {@actor(stall.step)} waits for {@awaited(stall)}.")
   }
