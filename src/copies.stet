@@ -38,6 +38,7 @@ pub data Trace {
   changes: List<Change> = [],
   copies: List<Copy> = [],
   reaches: List<List<Reach>> = [],  // for each turn
+  subjects: List<Size?> = [],       // for each turn, the fetch of its lock or signal
   locals: Set<(Size, Text)> = Set(),
   private: Set<Text> = Set(),  // the variables that point to each thread's own memory
 }
@@ -134,6 +135,14 @@ fn Tracer.make_copy(edit self, name: Str, source: Str) {
 }
 
 fn Tracer.run(edit self, action: Action) {
+  subject: Size? = if action.sync is some(sync) {
+    @fetch(action.spelling else spelled(sync.name()))
+  } else {
+    none
+  }
+
+  @trace.subjects.push(subject)
+
   var reaches = List<Reach>(), allocated = Set<Text>()
   for at, access in action.accesses {
     if action.assignments.first_where(assignment => assignment.at == at) is some(assignment) {
@@ -174,6 +183,10 @@ pub fn traced(steps: [Step], turns: [Turn]) -> Trace {
   }
 
   tracer.trace
+}
+
+pub fn Trace.is_subject_copied(self, turn: Size) -> Bool {
+  @subjects[turn] is some(subject) and @fetches[subject].has_copy
 }
 
 // Whether a change is to what a thread means by that name, and not to a local of either thread.

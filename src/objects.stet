@@ -7,7 +7,7 @@ import ./story { Story }
 import ./vocabulary { Action }
 
 pub type Objects {
-  trace: Trace,   // It's empty if nothing is done through a copy.
+  pub readonly trace: Trace,  // It's empty if nothing is done through a copy.
   order: Order?,  // which turns come before which. With none, they run as they're listed.
 
   // For each fetch, the first change of each series that replaces the pointer which it got.
@@ -96,22 +96,30 @@ pub fn trace_of(story: Story, threads: [Thread], events: [EventId]) -> Trace {
   if is_used { trace } else { Trace {} }
 }
 
-// A private object is only its own thread's, but what its fields point to may be shared.
-fn Objects.is_same_variable(self, a: Size, b: Size, is_for_field: Bool) -> Bool {
+fn Objects.is_same_variable(self, a: Size, b: Size, is_inside: Bool) -> Bool {
   (mine, theirs) = (@trace.fetches[a], @trace.fetches[b])
   mine.parent is none
     and mine.label == theirs.label
-    and (mine.thread == theirs.thread or is_for_field or not @trace.private.has(mine.label))
+    and (mine.thread == theirs.thread or not (is_inside and @trace.private.has(mine.label)))
 }
 
 // If two fetches give the same pointer, returns the fetches of one variable that they both go back
-// to. Where there's a choice, those are the furthest back.
-fn Objects.meeting(self, a: Size, b: Size, counts: fn(Change) -> Bool) -> (Size, Size)? {
-  var found: (Size, Size)? = none, mine = a, others = b, is_for_field = false
+// to. Where there's a choice, those are the furthest back. A private object is only its own
+// thread's, but what its fields point to may be shared. `own_labels` is 1 where the last label
+// means the field itself, as a lock's does.
+fn Objects.meeting(
+  self,
+  a: Size,
+  b: Size,
+  counts: fn(Change) -> Bool,
+  own_labels: Size = 0,
+) -> (Size, Size)? {
+  var found: (Size, Size)? = none, mine = a, others = b, depth = 0
   loop {
     var theirs = others
     loop {
-      if @is_same_variable(mine, theirs, is_for_field) and not @are_parted(mine, theirs, counts) {
+      if @is_same_variable(mine, theirs, is_inside: depth <= own_labels)
+          and not @are_parted(mine, theirs, counts) {
         found = (mine, theirs)
       }
 
@@ -127,7 +135,7 @@ fn Objects.meeting(self, a: Size, b: Size, counts: fn(Change) -> Bool) -> (Size,
     (x, y) = (@trace.fetches[mine], @trace.fetches[theirs])
     if x.label != y.label or @are_parted(mine, theirs, counts) { return found }
     (some(my_parent), some(their_parent)) = (x.parent, y.parent) else return found
-    (mine, others, is_for_field) = (my_parent, their_parent, true)
+    (mine, others, depth) = (my_parent, their_parent, depth + 1)
   }
 }
 
@@ -198,4 +206,15 @@ pub fn Objects.is_renewed(self, free: Reach, use: Reach) -> Bool {
     @is_trusted(change, free)
       and (change.has_copy or (freed.has_copy and change.label == freed.label))
   }) is none
+}
+
+// Takes two turns that use a lock or a signal. A field's value has no say in which one it is,
+// unless that value was copied.
+pub fn Objects.have_same_subject(self, first: Size, second: Size) -> Bool {
+  (some(a), some(b)) =
+    (@trace.subjects[first], @trace.subjects[second]) else panic("they have subjects")
+  (mine, theirs) = (@trace.fetches[a], @trace.fetches[b])
+  is_one_field = mine.parent is not none and mine.label == theirs.label
+  @meeting(a, b, change => not (is_one_field and change.label == mine.label), own_labels: 1)
+    is not none
 }

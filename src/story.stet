@@ -8,6 +8,7 @@ import ./ownership
 import ./prose
 import ./quoting
 import ./remarks { Line }
+import ./subjects
 import ./vocabulary { Meaning }
 import ./waits
 import ./wrapping { Passage }
@@ -134,6 +135,7 @@ pub fn parse(text: Str) -> Story {
   separated = arrows.separate(top, rows)
   var steps = read_steps(top, lines, separated)
   ownership.separate(edit steps)
+  subjects.unify(edit steps)
   waits.resolve(edit steps)
   for edit step in steps {
     is_clock = top.names[step.thread].text.equals_no_case_ascii("time")

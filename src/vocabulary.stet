@@ -28,6 +28,23 @@ pub fn Sync.lock_name(self) -> Str? {
   }
 }
 
+pub fn Sync.name(self) -> Str {
+  match self {
+    :lock(lock) | :attempt(lock) => lock.name
+    :unlock(name, _) | :signal(name) | :wait(name) => name
+  }
+}
+
+pub fn Sync.renamed(self, name: Str) -> Sync {
+  match self {
+    :lock(lock) => :lock(Lock { ..lock, name })
+    :attempt(lock) => :attempt(Lock { ..lock, name })
+    :unlock(_, mode) => :unlock(name, mode)
+    :signal(_) => :signal(name)
+    :wait(_) => :wait(name)
+  }
+}
+
 // How an action is written, from the plainest way of taking a lock to the vaguest.
 pub type Form =
   | direct
@@ -47,6 +64,7 @@ pub data Action {
   accesses: List<Access> = [],
   assignments: List<Assignment> = [],
   sync: Sync? = none,
+  spelling: Text? = none,        // of its lock or signal, if a copy has given that another name
   continues_call: Bool = false,  // set if the action before it is part of the same call
   form: Form = :direct,
   outcome: Outcome? = none,  // for a try, once it's known

@@ -1,0 +1,80 @@
+import ./drawing { explained }
+
+const sound = "The drawn order is possible, with no races."
+
+test "a lock that's taken through a copy is its object's" {
+  (take_it, release) = each(
+    ("lock p->m", "unlock p->m"),
+    ("spin_lock(&p->m)", "spin_unlock(&dev->buf->m)"),
+    ("lock dev->buf->m", "unlock p->m"),
+    ("trylock p->m", "unlock dev->buf->m"),
+    ("wait for p->m", "unlock p->m"),
+    ("l = p->m; lock l", "unlock l"),
+    ("lock p->m", "q = p; p = NULL; unlock q->m"),
+  )
+  expect explained([
+    "p = dev->buf; {take_it}",
+    "dev->buf->len++; {release}",
+    "| lock dev->buf->m; dev->buf->len++",
+    "| unlock dev->buf->m",
+  ]) == sound
+}
+
+test "so is a signal, even if its field is assigned to" {
+  expect explained([
+    "p = dev->buf; p->len = 1; complete(&p->done)",
+    "| wait dev->buf->done; use dev->buf->len",
+  ]) == sound
+  expect explained(["d = dev; signal d->ready", "| wait dev->ready; x = 1"]) == sound
+  expect explained(["d = dev; wait d->ready", "| dev->ready = 1; signal dev->ready", "x = 1"])
+    == sound
+}
+
+test "a lock that's spelled the same still matches, whichever thread comes first" {
+  turns = [
+    "lock p->m; x++; unlock p->m",
+    "| local p; p = a; lock p->m; x++; unlock p->m",
+    "| | lock a->m; x++; unlock a->m",
+  ]
+  first = each(0..3)
+  order = each([0, 1, 2], [0, 2, 1])
+  expect explained(order.map(at => turns[(first + at) % 3])) == sound
+  expect explained(["p = a; lock p->m", "p = b; unlock p->m", "| lock a->m; x++"]) == sound
+}
+
+test "one name may lead to two locks in turn" {
+  rows = ["p = a; lock p->m; x++; unlock p->m", "p = b; lock p->m; y++; unlock p->m"]
+  expect explained(rows + ["| lock a->m; lock b->m; x++; y++"]) == sound
+  expect explained(rows + ["| lock b->m; x++"]).starts_with("Not forced: [1] A writes x")
+  expect explained([
+    "p = d->buf; lock d->buf->m; unlock p->m",
+    "d->buf = b; lock p->m; lock d->buf->m; x++",
+  ]) == sound
+  expect explained(["p = head; lock p->m; q = p", "p = p->next; lock p->m; unlock q->m"]) == sound
+}
+
+test "two locks that a thread holds at once don't become one through a shared spelling" {
+  expect explained([
+    "int *p = a; lock p->m; unlock p->m",
+    "| int *p = b; lock p->m; unlock p->m",
+    "| | lock a->m; lock b->m; x++",
+  ]) == sound
+}
+
+test "a lock in private memory stays private through a copy" {
+  expect explained([
+    "void *p = kmalloc(8) | void *p = kmalloc(8)",
+    "a = p; lock a->m; x++; unlock p->m",
+    "| b = p; lock b->m; x++; unlock b->m",
+  ]).contains("A holds p->m, and B holds b->m.")
+}
+
+test "the report spells a lock as each thread did" {
+  expect explained(["d = dev; lock d->m", "x++; unlock d->m", "| | x++", "| lock dev->m", "| x++"])
+      .lines()
+      .filter(line => line.contains("holds"))
+    == [
+      "  Nothing orders them. A holds d->m, and C holds no lock.",
+      "  Nothing orders them. C holds no lock, and B holds dev->m.",
+    ]
+}
