@@ -29,7 +29,8 @@ pub type Blocker =
   | unsignaled(signal: Text, next: Size?)
   | arrow(tail: Size)
 
-pub data Stall { step: Size, blocker: Blocker }
+// The copies link its lock or its signal to the other step's, if they're spelled differently.
+pub data Stall { step: Size, blocker: Blocker, copies: List<Copy> }
 
 // A link between two threads that a different timing would undo.
 pub data Handover { from: Size, to: Size, cause: Cause }
@@ -58,6 +59,16 @@ pub fn Finding.steps(self) -> List<Size> {
     :race(first, second) | :not_forced(first, second, _) => [first.step, second.step]
     :use_after_free(free, use) => [free.step, use.step]
     :deadlock(stalls) => stalls.map(stall => stall.step)
+  }
+}
+
+// The copies that link its steps.
+pub fn Finding.copies(self) -> List<Copy> {
+  match self {
+    :too_early(_, stall) | :cannot_take(stall) => stall.copies
+    :not_held(_, _) | :wrong_release(_, _) => []
+    :race(first, _) | :not_forced(first, _, _) | :use_after_free(first, _) => first.copies
+    :deadlock(stalls) => Set.of(stalls.flat_map(stall => stall.copies)).keys()
   }
 }
 
@@ -169,6 +180,17 @@ fn Checker.touch(self, position: Size, access: Access, copies: [Copy]) -> Touch 
   Touch { step: @step_at(position), access, locks: @footprints[position].locks, copies }
 }
 
+fn Checker.position(self, id: EventId) -> Size {
+  @orders.events.find(id) else panic("the order has every event")
+}
+
+fn Checker.copies_to_obstacle(self, blocked: Blocked) -> List<Copy> {
+  (:held(_, other) | :behind(_, other) | :unsignaled(_, some(other))) =
+    blocked.obstacle else return []
+  if @event(blocked.event).action.spelling == @event(other).action.spelling { return [] }
+  @objects.subject_copies(@position(blocked.event), @position(other))
+}
+
 fn Checker.stall(self, blocked: Blocked) -> Stall {
   blocker: Blocker = match blocked.obstacle {
     :held(lock, taken) => :held(lock, @event(taken).step)
@@ -177,7 +199,7 @@ fn Checker.stall(self, blocked: Blocked) -> Stall {
     :arrow(tail) => :arrow(@event(tail).step)
   }
 
-  Stall { step: @event(blocked.event).step, blocker }
+  Stall { step: @event(blocked.event).step, blocker, copies: @copies_to_obstacle(blocked) }
 }
 
 fn Checker.impossible(self, found: Impossible) -> Finding {

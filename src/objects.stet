@@ -93,6 +93,7 @@ pub fn trace_of(story: Story, threads: [Thread], events: [EventId]) -> Trace {
 
   trace = copies.traced(story.steps, turns)
   is_used = trace.reaches.any(own => own.any(reach => trace.fetches[reach.fetch].has_copy))
+    or any turn in 0..turns.size { trace.is_subject_copied(turn) }
   if is_used { trace } else { Trace {} }
 }
 
@@ -164,10 +165,10 @@ pub fn Objects.aliases(self, first: Size, second: Size) -> List<(Access, Access)
   found
 }
 
-// The copies by which two fetches give the same pointer, if they do. One that both went through
-// doesn't link them.
-fn Objects.copies_linking(self, a: Size, b: Size, counts: fn(Change) -> Bool) -> List<Copy> {
-  origins = @meeting(a, b, counts) else return []
+// The copies that lead from two fetches to their meeting, if they have one. A copy that both went
+// through doesn't link them.
+fn Objects.copies_linking(self, a: Size, b: Size, meeting: (Size, Size)?) -> List<Copy> {
+  origins = meeting else return []
   mine = Set.of(@trace.copies_between(a, origins.0))
   theirs = Set.of(@trace.copies_between(b, origins.1))
   mine.difference(theirs).union(theirs.difference(mine)).map(at => @trace.copies[at])
@@ -178,7 +179,7 @@ pub fn Objects.copies(self, first: Size, a: Access, second: Size, b: Access) -> 
   for x in @reaches(first) {
     for y in @reaches(second) {
       if x.access == a and y.access == b and @are_linked(x, y) {
-        return @copies_linking(x.fetch, y.fetch, _ => true)
+        return @copies_linking(x.fetch, y.fetch, @meeting(x.fetch, y.fetch, _ => true))
       }
     }
   }
@@ -196,7 +197,8 @@ fn Objects.is_trusted(self, change: Change, free: Reach) -> Bool {
 // The copies by which a later access touches what was freed. It's empty if none make it do so.
 pub fn Objects.copies_to_freed(self, free: Reach, use: Reach) -> List<Copy> {
   if not @has_copy(free) and not @has_copy(use) { return [] }
-  @copies_linking(free.fetch, use.fetch, change => @is_trusted(change, free))
+  meeting = @meeting(free.fetch, use.fetch, change => @is_trusted(change, free))
+  @copies_linking(free.fetch, use.fetch, meeting)
 }
 
 // Whether copies show that a freed name means another object by the time of a later access.
@@ -208,13 +210,29 @@ pub fn Objects.is_renewed(self, free: Reach, use: Reach) -> Bool {
   }) is none
 }
 
-// Takes two turns that use a lock or a signal. A field's value has no say in which one it is,
-// unless that value was copied.
-pub fn Objects.have_same_subject(self, first: Size, second: Size) -> Bool {
+// Takes two turns that use a lock or a signal.
+fn Objects.subjects(self, first: Size, second: Size) -> (Size, Size) {
   (some(a), some(b)) =
     (@trace.subjects[first], @trace.subjects[second]) else panic("they have subjects")
+  (a, b)
+}
+
+// A field's value has no say in which lock or signal it is, unless that value was copied.
+fn Objects.subject_meeting(self, a: Size, b: Size) -> (Size, Size)? {
   (mine, theirs) = (@trace.fetches[a], @trace.fetches[b])
   is_one_field = mine.parent is not none and mine.label == theirs.label
   @meeting(a, b, change => not (is_one_field and change.label == mine.label), own_labels: 1)
-    is not none
+}
+
+pub fn Objects.have_same_subject(self, first: Size, second: Size) -> Bool {
+  (a, b) = @subjects(first, second)
+  @subject_meeting(a, b) is not none
+}
+
+// The copies by which two turns use the same lock or signal.
+pub fn Objects.subject_copies(self, first: Size, second: Size) -> List<Copy> {
+  // The only copy may have been in a wait that turned out to be a remark.
+  if @trace.subjects.is_empty() { return [] }
+  (a, b) = @subjects(first, second)
+  @copies_linking(a, b, @subject_meeting(a, b))
 }

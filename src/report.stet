@@ -154,13 +154,12 @@ fn Report.explanation(self, finding: Finding) -> List<Text> {
     :race(first, second) => [
       "Race: {@touch(first)}, and {@touch(second)}.",
       "  Nothing orders them. {@locks(first)}, and {@locks(second)}.",
-    ] + @copies(first.copies)
+    ]
     :not_forced(first, second, handover) => [
       "Not forced: {@touch(first)} before {@touch(second)}.",
       "  That rests on {@handover(handover)}.",
-    ] + @copies(first.copies)
-    :use_after_free(free, use) =>
-      ["Use after free: {@touch(free)}, and then {@touch(use)}."] + @copies(free.copies)
+    ]
+    :use_after_free(free, use) => ["Use after free: {@touch(free)}, and then {@touch(use)}."]
     :deadlock(stalls) =>
       stalls.map(stall => "Deadlock: {@actor(stall.step)} waits for {@awaited(stall)}.")
   }
@@ -213,7 +212,9 @@ pub fn text(story: Story, verdict: Verdict) -> Text {
   sections = [
     report.drawing(),
     report.arrows(),
-    verdict.findings.flat_map(finding => report.explanation(finding)),
+    verdict.findings.flat_map(
+      finding => report.explanation(finding) + report.copies(finding.copies())
+    ),
     verdict.waiting.map(
       stall => "Still waiting: {report.place(stall.step)}, for {report.awaited(stall)}."
     ),

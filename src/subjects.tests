@@ -78,3 +78,29 @@ test "the report spells a lock as each thread did" {
       "  Nothing orders them. C holds no lock, and B holds dev->m.",
     ]
 }
+
+test "a step that's held up under another name is linked to its obstacle" {
+  expect explained(["lock dev->m", "| d = dev; lock d->m", "| x++"]) == """
+    Impossible: [1] B can't go on yet.
+      On line 3 it has to wait for lock d->m, which A has held since line 2.
+      B copied d from dev on line 3.
+
+    The drawn order is impossible, with no races.
+    """
+  expect explained(["l = a; lock l", "| lock b", "lock b", "| lock a"]) == """
+    Deadlock: [1] A waits for lock b, which B has held since line 3.
+    Deadlock: [2] B waits for lock a, which A has held since line 2.
+      A copied l from a on line 2.
+
+    The drawn order is possible, with no races and 1 deadlock.
+    """
+  expect explained(["wait dev->s", "x++", "| d = dev; signal d->s"])
+    .contains("comes from B on line 4.\n  B copied d from dev on line 4.")
+  expect not explained(["int *d = dev; lock d->m", "| int *d = dev; lock d->m; x++"])
+    .contains("copied")
+}
+
+test "a wait that's only a remark may be all that links two names" {
+  expect explained(["lock p->m", "| p = a; wait for p->m; lock a->m; x++"])
+    .contains("has to wait for lock a->m, which A has held since line 2.")
+}
