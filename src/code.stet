@@ -285,14 +285,43 @@ pub fn value_accesses(tokens: [Text]) -> List<Access>? {
   value.actions.flat_map(action => action.accesses)
 }
 
+// Whether a statement starts with `const`, or as `Node *next` does. "Then *p" is only a sentence.
+fn starts_with_other_type(before_name: [Text]) -> Bool {
+  [first, ..] = before_name else return false
+  word = first.lower_ascii()
+  is_plain_word = is_keyword(word) or word == "then" or vocabulary.verb(word) is not none
+  first == "const"
+    or (first[0] is 'A'..='Z' and not is_plain_word and token_at(before_name, 1) == "*")
+}
+
 // Returns the position of the variable in a declaration such as `struct node *next = …`.
 fn declared_name(tokens: [Text]) -> Size? {
   equals = try tokens.find("=")
   is_declaration = equals >= 2
-    and is_type(tokens[0])
+    and (is_type(tokens[0])
+      or (starts_with_other_type(tokens[..equals - 1])
+        and copied_name(tokens, equals + 1) is not none))
     and is_name(tokens[equals - 1])
     and tokens[..equals].all(token => is_name(token) or token == "*")
   if is_declaration { equals - 1 } else { none }
+}
+
+// Reads a declaration from its first variable on. In `a = x, *b = y`, the star is part of a copy's
+// type.
+fn parse_declaration(tokens: [Text]) -> Meaning? {
+  var code = copy tokens, locals: List<Text> = [tokens[0]]
+  for at in reverse 0..tokens.size {
+    if tokens[at] == ","
+        and token_at(tokens, at + 1) == "*"
+        and is_name(token_at(tokens, at + 2))
+        and token_at(tokens, at + 3) == "="
+        and copied_name(tokens, at + 4) is not none {
+      _ = code.remove(at + 1)
+      locals.push(tokens[at + 2])
+    }
+  }
+
+  Meaning { ..(try parse_expression(code)), locals }
 }
 
 // Reads `local a, b`.
@@ -324,9 +353,7 @@ fn with_tries_as_calls(tokens: [Text]) -> List<Text> {
 
 pub fn parse(statement: [Text]) -> Meaning? {
   tokens = with_tries_as_calls(statement)
-  if declared_name(tokens) is some(at) {
-    return Meaning { ..(try parse_expression(tokens[at..])), locals: [tokens[at]] }
-  }
+  if declared_name(tokens) is some(at) { return parse_declaration(tokens[at..]) }
 
   parse_locals(tokens)
     else parse_expression(tokens)

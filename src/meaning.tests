@@ -337,3 +337,10 @@ test "other calls, arithmetic, casts, addresses and constants aren't copies" {
   )
   expect (text, copied(text)) == (text, [])
 }
+
+test "a copy may be declared in other ways" {
+  text = each("const struct buf *p = q", "const auto p = q", "Node *p = q", "Node **p = q")
+  expect (text, summary(text), copied(text)) == (text, "read q, write p, local p", ["p from q"])
+  expect copied("struct buf *a = x, *b = y->b") == ["a from x", "b from y->b"]
+  expect summary(each("Then *p = q", "Write *p = q", "now *p = q")).ends_with("write *p")
+}
