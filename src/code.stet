@@ -228,15 +228,15 @@ fn Reader.read_name(edit self, at: Size) {
   if not is_assignment(next) and not @is_unary(start) { start = min(start + 1, at) }
   named = reference.parse(@tokens, start) else panic("stars and a name are a reference")
   if is_assignment(next) or @token(start - 1) is "++" | "--" {
-    is_plain = next == "=" and named.name == @token(at)
-    source = if is_plain { copied_name(@tokens, plain.end + 1) } else { none }
-    if next == "=" and source is none and vocabulary.is_allocator(@token(plain.end + 1)) {
+    source = if next == "=" { copied_name(@tokens, plain.end + 1) } else { none }
+    is_copy = source is not none and named.name == @token(at)
+    if next == "=" and not is_copy and vocabulary.is_allocator(@token(plain.end + 1)) {
       @writes.extend(named.access_target(:allocate))
     }
 
     @writes.extend(named.access(:write))
     if source is some(name) {
-      @assignments.push(Assignment { at: @writes.size - 1, source: name })
+      @assignments.push(Assignment { at: @writes.size - 1, source: name, is_copy })
     }
 
     @operators.push(if is_assignment(next) { plain.end } else { start - 1 })

@@ -1,7 +1,7 @@
 // Traces where each pointer that a thread follows came from. None of this depends on other threads.
 import ./access { Access, spelled }
 import ./story { Step }
-import ./vocabulary { Action }
+import ./vocabulary { Action, Assignment }
 
 // An action, and the position of its step.
 pub data Turn { step: Size, action: Action }
@@ -134,6 +134,45 @@ fn Tracer.make_copy(edit self, name: Str, source: Str) {
   @trace.copies.push(Copy { step: @step, fetch, name, source })
 }
 
+// The fetch of a field that a variable holds a copy of, however many copies are between.
+fn Tracer.fetch_of(self, field: Str, variable: Str) -> Size? {
+  var made = try @held.get((@thread, copy variable))
+  while @trace.copies[made].source != field {
+    made = try @trace.fetches[@trace.copies[made].fetch].copied
+  }
+
+  @trace.copies[made].fetch
+}
+
+// Storing a copy where it came from undoes its thread's changes since, such as clearing it. If
+// the thread has used the value in between, they have to stay, and this returns false.
+fn Tracer.put_back(edit self, origin: Size) -> Bool {
+  Fetch { thread, label, .. } = copy @trace.fetches[origin]
+  start = @trace.changes.partition_point(change => change.next_fetch <= origin)
+  first = @trace.changes[start..].first_where(
+    change => change.thread == thread and change.label == label
+  ) else return true
+  if @trace.fetches[first.next_fetch..].any(
+    fetch => fetch.thread == thread and fetch.label == label
+  ) {
+    return false
+  }
+
+  var later = @trace.changes.split_off(start)
+  later.retain(change => change.thread != thread or change.label != label)
+  @trace.changes.append(later)
+  true
+}
+
+fn Tracer.assign(edit self, name: Str, value: Assignment?) {
+  if value is some(Assignment { source, is_copy, .. }) {
+    if is_copy { return @make_copy(name, source) }
+    if @fetch_of(name, source) is some(origin) and @put_back(origin) { return }
+  }
+
+  @change(name)
+}
+
 fn Tracer.run(edit self, action: Action) {
   subject: Size? = if action.sync is some(sync) {
     @fetch(action.spelling else spelled(sync.name()))
@@ -145,18 +184,17 @@ fn Tracer.run(edit self, action: Action) {
 
   var reaches = List<Reach>(), allocated = Set<Text>()
   for at, access in action.accesses {
-    if action.assignments.first_where(assignment => assignment.at == at) is some(assignment) {
-      @make_copy(access.name, assignment.source)
-    } else if is_assignment(action.accesses, at) and not allocated.swap_remove(access.name) {
-      @change(access.name)
+    if is_assignment(action.accesses, at) and not allocated.swap_remove(access.name) {
+      @assign(access.name, action.assignments.first_where(assignment => assignment.at == at))
     }
 
     pointer = pointer_of(access) else continue
 
-    // In `p = kmalloc(n)`, the write that comes next is part of the same change.
     if access.kind is :allocate and pointer == access.name {
       @change(pointer, is_allocation: true)
-      _ = allocated.add(pointer)
+
+      // `p = kmalloc(n)` has a write still to come, which is part of the same change.
+      if action.accesses[at - 1].kind is not :allocate { _ = allocated.add(pointer) }
     }
 
     if access.place.block != "*{pointer}" { _ = @trace.private.add(pointer) }
@@ -167,7 +205,11 @@ fn Tracer.run(edit self, action: Action) {
 }
 
 pub fn has_any(steps: [Step]) -> Bool {
-  steps.any(step => step.meaning.actions.any(action => not action.assignments.is_empty()))
+  steps.any(
+    step => step.meaning.actions.any(
+      action => action.assignments.any(assignment => assignment.is_copy)
+    )
+  )
 }
 
 // Each thread's turns have to be in their own order.

@@ -18,7 +18,7 @@ test "what's done through a copy is done to its object" {
   step = each("p->len = 1", "r = p->len", "kfree(p)", "use p", "*p = 0", "if (p->len.a)")
   expect (step, meets("p = dev->buf / {step}")) == (step, true)
   expect meets(each("d = dev / d->buf->len++", "d = dev / p = d->buf / q = p / kfree(q)"))
-  expect meets("local p / p = dev->buf, p->len = 1")
+  expect meets(each("local p / p = dev->buf, p->len = 1", "alloc(p), p = dev->buf, p->len = 1"))
 }
 
 test "other fields, the pointer itself and what the object points to are apart" {
@@ -197,4 +197,14 @@ test "a copy that both steps went through doesn't link them" {
     "Use after free: [1] A frees p, and then [2] A writes q->len.",
     "A copied q from p on line 3.",
   ]
+}
+
+test "putting a copy back replaces nothing" {
+  steps = each("dev->buf = p", "dev->buf = NULL / q = p / dev->buf = q")
+  expect stale("p = dev->buf / {steps} / | kfree(dev->buf) / p->len = 0").size == 1
+  expect stale("p = dev->buf / dev->buf = get() / kfree(dev->buf) / dev->buf = p / use p") == []
+}
+
+test "an assignment to a field isn't followed" {
+  expect stale("dev->buf = p / | kfree(dev->buf) / p->len = 0") == []
 }

@@ -285,9 +285,12 @@ test "try-locks" {
 
 // Each copy in a step, as "p from q".
 fn copied(text: Str) -> List<Text> {
-  of(text).actions.flat_map(action => action.assignments.map(assignment => {
-    "{action.accesses[assignment.at].name} from {assignment.source}"
-  }))
+  of(text).actions
+    .flat_map(
+      action => action.assignments.filter(assignment => assignment.is_copy).map(assignment => {
+        "{action.accesses[assignment.at].name} from {assignment.source}"
+      })
+    )
 }
 
 test "a copy's whole value is a name or a field" {
@@ -333,6 +336,8 @@ test "other calls, arithmetic, casts, addresses and constants aren't copies" {
     "p = 0",
     "p = new",
     "*p = q",
+    "p->a = q",
+    "p.a = q",
     "WRITE_ONCE(p, q)",
   )
   expect (text, copied(text)) == (text, [])

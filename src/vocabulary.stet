@@ -56,7 +56,8 @@ pub type Form =
 pub type Outcome = succeeds | fails
 
 // The write at a position in an action's accesses, whose whole value is the name or field `source`.
-pub data Assignment { at: Size, source: Text }
+// It's a copy if it's to a plain name.
+pub data Assignment { at: Size, source: Text, is_copy: Bool }
 
 // One thing that a thread does. Its accesses come after a lock or a wait has ended, and before an
 // unlock or a signal.
