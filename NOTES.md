@@ -2,6 +2,7 @@
 
 ## Open questions
 - **Should a copy be checked against an object that only another timing would give it?** Say that CPU0 replaces `dev->buf` under a lock and then frees the old one, and CPU1 later copies `dev->buf` under that lock and uses it outside. As drawn they touch two objects, so by rule 1 it's no race, though it would be if CPU1 took the lock first. It's numbered only if a chain orders the two uses, as "not forced".
+- **Should an assignment renew a declared variable that was freed?** `local p; kfree(p); p = get(); p->x` is called a use after free, though it isn't one without the `local`. That looks like a mistake, but rule 16 keeps it. It doesn't happen if `p` held a copy, or is given one.
 
 ## Rules that must always hold
 1. Two accesses are called a race only if they touch the same object, at least one changes it, and no chain of synchronization orders them.

@@ -172,6 +172,8 @@ test "a new object isn't stale" {
     "kfree(dev->buf) / | d = dev / | d->buf = kmalloc(8) / dev->buf->len = 0",
     "d = dev / kfree(d->buf) / | dev->buf = kmalloc(8) / d->buf->len = 0",
     "void *p = dev->buf / kfree(p) / p = get() / p->len = 0",
+    "local p / p = q / kfree(p) / q = kmalloc(8) / p = q / p->len = 0",
+    "local p / kfree(p) / p = q / p = get() / p->len = 0",
     "local p / kfree(p) / p = dev->buf / p->len = 0",
     "local p, n / p = head / n = p->next / kfree(p) / p = n / n = p->next / kfree(p) / use n",
     "q = p / kfree(q) / | void *p = kmalloc(8) / | p->len = 0",
@@ -207,4 +209,12 @@ test "putting a copy back replaces nothing" {
 
 test "an assignment to a field isn't followed" {
   expect stale("dev->buf = p / | kfree(dev->buf) / p->len = 0") == []
+}
+
+test "a race through copies is reported once for a pair of steps" {
+  expect found([
+    "a = p | b = p",
+    "wait s; free a | use b; signal t; wait u; use b",
+    "| | signal s; signal u",
+  ]).count(line => line.starts_with("Race:")) == 1
 }

@@ -7,7 +7,7 @@ import ./story { Story }
 import ./vocabulary { Action }
 
 pub type Objects {
-  pub readonly trace: Trace,  // It's empty if nothing is done through a copy.
+  pub readonly trace: Trace,  // It's empty if no copy can matter.
   order: Order?,  // which turns come before which. With none, they run as they're listed.
 
   // For each fetch, the first change of each series that replaces the pointer which it got.
@@ -92,8 +92,11 @@ pub fn trace_of(story: Story, threads: [Thread], events: [EventId]) -> Trace {
   }
 
   trace = copies.traced(story.steps, turns)
-  is_used = trace.reaches.any(own => own.any(reach => trace.fetches[reach.fetch].has_copy))
-    or any turn in 0..turns.size { trace.is_subject_copied(turn) }
+
+  // A copy that nothing goes through may still renew a freed name.
+  is_used = trace.reaches.any(
+    own => own.any(reach => trace.fetches[reach.fetch].has_copy or reach.access.kind is :free)
+  ) or any turn in 0..turns.size { trace.is_subject_copied(turn) }
   if is_used { trace } else { Trace {} }
 }
 
@@ -171,7 +174,13 @@ fn Objects.copies_linking(self, a: Size, b: Size, meeting: (Size, Size)?) -> Lis
   origins = meeting else return []
   mine = Set.of(@trace.copies_between(a, origins.0))
   theirs = Set.of(@trace.copies_between(b, origins.1))
-  mine.difference(theirs).union(theirs.difference(mine)).map(at => @trace.copies[at])
+
+  // They're sorted so that a finding is the same whichever of its steps ran first.
+  mine.difference(theirs)
+    .union(theirs.difference(mine))
+    .keys()
+    .sorted()
+    .map(at => @trace.copies[at])
 }
 
 // The copies by which two turns' accesses touch the same object, if their names differ.
@@ -201,13 +210,21 @@ pub fn Objects.copies_to_freed(self, free: Reach, use: Reach) -> List<Copy> {
   @copies_linking(free.fetch, use.fetch, meeting)
 }
 
-// Whether copies show that a freed name means another object by the time of a later access.
+// Takes a free and a later access that are spelled the same. Returns whether copies show that the
+// name, or a pointer on the way to it, has been given another value in between.
 pub fn Objects.is_renewed(self, free: Reach, use: Reach) -> Bool {
   freed = @trace.fetches[free.fetch]
-  @meeting(free.fetch, use.fetch, change => {
-    @is_trusted(change, free)
-      and (change.has_copy or (freed.has_copy and change.label == freed.label))
-  }) is none
+  var mine = free.fetch, theirs = use.fetch
+  loop {
+    is_parted = @are_parted(mine, theirs, change => {
+      @is_trusted(change, free)
+        and (change.has_copy or (freed.has_copy and change.label == freed.label))
+    })
+
+    if is_parted { return true }
+    mine = @trace.fetches[mine].parent else return false
+    theirs = @trace.fetches[theirs].parent else panic("they're spelled the same")
+  }
 }
 
 // Takes two turns that use a lock or a signal.

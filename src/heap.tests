@@ -1,0 +1,184 @@
+// Rule 15. Random stories are run on a real heap, which shares no code with the checker.
+import random
+import ./drawing { draw }
+import ./findings { Finding }
+import ./layout
+import ./model { Arrow }
+import ./report
+import ./story
+
+// A variable, or a field of the object with some number.
+type Cell = (Text, Size?)
+
+// Threads take turns by signals, so there's only one timing. Rows count from 0.
+type Machine {
+  rows: List<Text> = [],
+  thread: Size = 0,
+  declarers: Set<Size> = Set(),
+  cells: Map<Cell, Size> = Map(),
+  frees: List<List<(Size, Size)>> = [],  // for each object, the rows and threads that freed it
+  stale: Set<(Size, Size)> = Set(),      // an object's first free, and a row that uses it later
+}
+
+fn Machine.add_row(edit self, thread: Size, text: Str) { @rows.push("| ".repeat(thread) + text) }
+
+fn Machine.switch_to(edit self, thread: Size) {
+  if thread == @thread { return }
+  signal = "s{@rows.size}"
+  @add_row(@thread, "signal {signal}")
+  @add_row(thread, "wait {signal}")
+  @thread = thread
+}
+
+fn Machine.new_object(edit self) -> Size {
+  @frees.push([])
+  @frees.size - 1
+}
+
+fn Machine.touch(edit self, object: Size) {
+  if @frees[object].first() is some((row, _)) { _ = @stale.add((row, @rows.size)) }
+}
+
+fn Machine.cell(edit self, name: Str) -> Cell {
+  (pointer, some(field)) = name.cut_text("->") else return (name, none)
+  object = @load(pointer)
+  @touch(object)
+  (field, object)
+}
+
+// Until it's assigned to, each pointer has an object of its own.
+fn Machine.load(edit self, name: Str) -> Size {
+  cell = @cell(name)
+  if not @cells.has(cell) { @cells[cell] = @new_object() }
+  @cells[cell]
+}
+
+// Each thread has its own variables, so that only `d` is matched by its spelling.
+fn any_variable(edit rng: random.Rng, thread: Size) -> Text { "{["a", "b"][rng.below(2)]}{thread}" }
+
+fn any_pointer(edit rng: random.Rng, thread: Size) -> Text {
+  if rng.below(3) == 0 { "d->{["f", "g"][rng.below(2)]}" } else { any_variable(edit rng, thread) }
+}
+
+fn Machine.step(edit self, edit rng: random.Rng) {
+  pointer = any_pointer(edit rng, @thread)
+  place = if rng.below(4) == 0 { "{any_variable(edit rng, @thread)}->next" } else { pointer }
+  text = match rng.below(8) {
+    0..=3 => {
+      name = any_variable(edit rng, @thread)
+      @cells[(name, none)] = @load(place)
+      "{name} = {place}"
+    }
+    4 => {
+      // After a free, only its own thread is trusted to assign. And with no copy involved, a
+      // declared variable is renewed only by an allocation, as NOTES.md says.
+      is_trusted =
+        @frees[@load(place)].all(((_, thread)) => thread == @thread and not @declarers.has(thread))
+      cell = @cell(place)
+      @cells[cell] = @new_object()
+      "{place} = {if is_trusted and rng.below(2) == 0 { "get()" } else { "kmalloc(8)" }}"
+    }
+    5 => {
+      object = @load(pointer)
+      @touch(object)
+      @frees[object].push((@rows.size, @thread))
+      "kfree({pointer})"
+    }
+    else => {
+      @touch(@load(pointer))
+      "{pointer}->len++"
+    }
+  }
+
+  @add_row(@thread, text)
+}
+
+fn any_machine(edit rng: random.Rng) -> Machine {
+  var machine = Machine {}
+  machine.add_row(0, "if (d)")
+  for thread in 0..3 {
+    machine.switch_to(thread)
+    if rng.below(2) == 0 {
+      machine.add_row(thread, "local a{thread}, b{thread}")
+      _ = machine.declarers.add(thread)
+    }
+  }
+
+  for _ in 0..rng.below(40) {
+    if rng.below(3) == 0 { machine.switch_to(rng.below(3)) }
+    machine.step(edit rng)
+  }
+
+  machine
+}
+
+// The rows of the findings of one kind. The story is printed, for `stet test -v` to show.
+fn Machine.found(self, is_wanted: fn(Finding) -> Bool) -> Set<(Size, Size)> {
+  text = draw(@rows.map(row => row[..]))
+  for line in text.lines() { Console.print(line.trim_end()) }
+  parsed = story.parse(text)
+  Set.of(findings.check(parsed).findings.filter(is_wanted).map(finding => {
+    rows = finding.steps().map(step => Size(parsed.steps[step].first_line - 2))
+    (rows[0], rows[1])
+  }))
+}
+
+test "the uses after free are just those that happen on a heap" (seed: u64) {
+  var rng = random.new(seed)
+  machine = any_machine(edit rng)
+  expect machine.found(_ => true) == machine.stale
+}
+
+test "writes that nothing orders race just if a heap has them in one object" (seed: u64) {
+  var rng = random.new(seed)
+  var machine = any_machine(edit rng), writes = List<(Size, Size)>()
+  machine.add_row(machine.thread, "signal go")
+  for thread in 0..3 {
+    pointer = any_pointer(edit rng, thread)
+    writes.push((machine.rows.size, machine.load(pointer)))
+    machine.add_row(
+      thread,
+      "{if thread == machine.thread { "" } else { "wait go; " }}{pointer}->len++",
+    )
+  }
+
+  var expected = Set<(Size, Size)>()
+  for (first, mine) in writes {
+    for (second, theirs) in writes {
+      if first < second and mine == theirs { _ = expected.add((first, second)) }
+    }
+  }
+
+  expect machine.found(finding => finding is :race(_, _) | :not_forced(_, _, _)) == expected
+}
+
+// What's printed below the table, apart from the copies.
+fn explanations(text: Str) -> Text {
+  for line in text.lines() { Console.print(line.trim_end()) }
+  parsed = story.parse(text)
+  below =
+    report.text(parsed, findings.check(parsed)).cut_text("\n\n").1 else panic("there's a summary")
+  below.lines().filter(line => not line.contains(" copied ")).join("\n")
+}
+
+test "a story gets the same findings when its threads go through copies" (seed: u64) {
+  var rng = random.new(seed)
+  drawn = layout.any_model(edit rng)
+  style = layout.Style { ..layout.any_style(edit rng), wraps: false }
+  names = List.filled_by(3, thread => if rng.below(4) == 0 { "p" } else { "p_{thread}" })
+
+  // Nothing may assign to `p`, as that would only be assigning to the copy.
+  steps = layout.steps_of(drawn).map(row => row.map(step => step.replace("p = ", "z = ")))
+  opening = List.filled_by(3, thread => "struct buf *p_{thread} = READ_ONCE(p)")
+  renamed = steps.map(row => List.filled_by(3, thread => row[thread].replace("p", names[thread])))
+  arrows = drawn.arrows.map(arrow => {
+    Arrow { tail: (arrow.tail.0 + 1, arrow.tail.1), head: (arrow.head.0 + 1, arrow.head.1) }
+  })
+
+  [expected, actual] = [steps, renamed].map(rows => {
+    var typing = random.new(seed)
+    explanations(style.text(edit typing, [opening] + rows, arrows))
+  }) else panic("there are two")
+
+  expect actual.replace("p_0", "p").replace("p_1", "p").replace("p_2", "p") == expected
+}
