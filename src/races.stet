@@ -78,9 +78,11 @@ fn races_with(footprints: [Footprint], objects: Objects, order: Order, second: S
   var races = List<Pair>()
   for first in 0..second {
     if order.leads(first, second) { continue }
-    aliases = objects.aliases(first, second)
-    if not footprints[first].conflicts_with(footprints[second], aliases) { continue }
-    if not footprints[first].locks_out(footprints[second]) { races.push(Pair { first, second }) }
+    (mine, theirs) = (footprints[first], footprints[second])
+    if mine.accesses.is_empty() or theirs.accesses.is_empty() or mine.locks_out(theirs) { continue }
+    if mine.conflicts_with(theirs, objects.aliases(first, second)) {
+      races.push(Pair { first, second })
+    }
   }
 
   races

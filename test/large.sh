@@ -128,3 +128,25 @@ awk 'BEGIN {
 }' > story
 expect_verdict 1 'The drawn order is possible, with no races and 1 deadlock.'
 [ "$(grep -c '^Deadlock' out)" = 200 ]
+
+# Three threads take turns for 15,000 lines. Each replaces a buffer under the lock, and frees the
+# old one through a copy. Only the last line uses a copy that's been freed.
+awk 'BEGIN {
+  printf "%-40s%-40s%s\n", "A", "B", "C"
+  for (i = 0; i < 3000; i++) {
+    indent = sprintf("%" (i % 3 * 40 + 1) "s", ""); p = "p" i % 3; d = "d" i % 3
+    print indent d " = dev; lock " d "->m\n" indent p " = " d "->buf"
+    print indent "dev->buf = kmalloc(8)\n" indent "kfree(" p ")\n" indent "unlock dev->m"
+  }
+  print "lock dev->m; p0->len = 0"
+}' > story
+expect_verdict 1 'The drawn order is possible, with no races and 1 use after free.'
+
+# A chain of 15,000 copies links one use to a free, and each of its two findings lists them all.
+awk 'BEGIN {
+  printf "%-40s%s\np0 = dev->buf\n", "A", "B"
+  for (i = 1; i < 15000; i++) print "p" i " = p" i - 1
+  printf "%-40s%s\np14999->len = 0\n", "", "kfree(dev->buf)"
+}' > story
+expect_verdict 1 'The drawn order is possible, with 1 race and 1 use after free.'
+[ "$(grep -c '^  A copied' out)" = 30000 ]
