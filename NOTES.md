@@ -73,9 +73,10 @@
 - An unknown function is taken to touch nothing but the fields that are read for its arguments, or what the assignment or the condition around it names.
 - A freed name means a new object once any thread allocates it, or the thread that freed it assigns to it. A copy that was made before then still points to the freed one.
 - A copy keeps its object when its source, or a pointer on the way to that, is given another value. So after `old = dev->buf; dev->buf = NULL`, the two names are apart. For a race, a chain has to put that assignment after the copy and before the other access, and for an unforced order, that chain has to be forced.
-- Another thread's assignment to a plain name doesn't part it from a copy, unless it allocates, since it may only be fetching the same pointer. Nor does putting a copy back, as in `p = dev->buf; dev->buf = NULL; dev->buf = p`.
+- Another thread's assignment to a plain name doesn't part it from a copy, unless it allocates, since it may only be fetching the same pointer. Nor does putting a copy back, as in `p = dev->buf; dev->buf = NULL; dev->buf = p`, unless the thread has followed the field's other value in between.
 - A verb that touches both a name and its target, as `write p` does, goes through a copy and doesn't end it. Nor does `&p`, or a step that isn't understood. Any name may be copied, so after `r = x`, `use r` touches what `x` points to.
-- A lock or a signal that's reached through a copy is the one in that object. The report spells it as the thread in question did.
+- A copy's declaration may also start with `const`, or with a capitalized type and a star, as `Node *n = head` does. After an unknown word in lower case, as in `node *n = head`, it's still read as a write to `*n`. `NULL`, `null`, `nullptr`, `true`, `false` and a bare `new` or `malloc` aren't copied.
+- A lock or a signal that's reached through a copy is the one in that object, going by the order on the page. The report spells it as the thread in question did, and an impossible step or a deadlock lists its copies too. Two locks that a thread holds at once stay two, even if other threads' copies give them one spelling.
 - If there are several ways to link two steps, the report gives the copies that lead furthest back, apart from any that both steps went through.
 - A pointer may have been given another value by `&p`, `write p`, a `realloc` of other memory, a `swap` or `for_each` macro, or a `?` step that does more than follow, pass or compare it. So its memory is then shared. `null`, `nullptr` and `0` count as NULL, which it may also hold before it's allocated.
 - Only the object itself is private, and not what its fields point to. A lock or a signal in it is that thread's own too, so it protects nothing from another, unless the story assigns to that field or follows it as a pointer.

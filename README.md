@@ -92,7 +92,11 @@ A word can be written as a call too, as in `free(p)`, and endings such as `_irqs
 
 **Lockdep.** In a call that takes or releases a lock, the name may have hyphens between letters, and may end in `#8`, `/1` or both, as in `lock(sk_lock-AF_INET)`. So `m#8` and `m#9` are two locks. `*** DEADLOCK ***` is a remark.
 
-**Objects** are the same if they're spelled the same, and `free p` covers `p->x`. A lock protects the pointer that leads to it, so `spin_lock(&dev->lock)` doesn't race with `dev = NULL` under that lock. Every name is shared, unless its column declares it by `local tmp` or `int tmp = …`. `write t` races even where both columns declare `local t`, since a verb also touches what a name points to. If every column that uses `p` declares it, allocates into it before any other use, and gives it no other value but NULL, each has its own object, and only a use after its own free is reported.
+**Objects** are the same if they're spelled the same or a copy links them, and `free p` covers `p->x`. A lock protects the pointer that leads to it, so `spin_lock(&dev->lock)` doesn't race with `dev = NULL` under that lock. Every name is shared, unless its column declares it by `local tmp` or `int tmp = …`. `write t` races even where both columns declare `local t`, since a verb also touches what a name points to. If every column that uses `p` declares it, allocates into it before any other use, and gives it no other value but NULL, each has its own object, and only a use after its own free is reported.
+
+**Copies.** An assignment to a plain name is a copy if its whole value is a name or a field, alone or in `READ_ONCE`, as in `q = p`, `struct buf *b = dev->buf` and `p = READ_ONCE(dev->buf)`. From that step on, in that thread, the name points to the object that it copied, until the thread gives it another value. What's done through it, such as `p->len = 0`, `kfree(p)` or `spin_lock(&p->lock)`, is done to that object, even if `dev->buf` has since been replaced, and doesn't read `dev->buf` again. A copy of a copy is followed too. Where a finding's steps reach the object by different names, it ends with a line for each copy that links them, such as `CPU0 copied p from dev->buf on line 4.`
+
+Other calls, arithmetic, casts, `&` and assignments to a field aren't followed, and nor are `p = *q`, `p = a[i]`, `p = (q)` or the `p` in `p = q = r`. So `dev->buf = p` doesn't make those two one object, and gets no `?`. Retype such a story with one name to have it checked.
 
 **Arrows** say that one step is forced to come before another. Draw one from a column into another, as `--->` or `<---`. It may bend at a `+`, slope by `\` or `/`, or use box-drawing characters. An end with no step beside it means the last step above the tail, or the first below the head. It may have a label, as in `--- send IPI --->`. An arrow that's followed by text in its own column, as in `<-- crash`, is a remark. But a lone arrow with nothing after it, as in `x = 1 -->`, leads to the next column, however short it is.
 
@@ -101,7 +105,7 @@ A word can be written as a call too, as in `free(p)`, and endings such as `_irqs
 **Timing.** The steps on one line may happen in any order, and a wrapped step may happen on any of its lines. A lock or a wait begins on its line, and has to be over before its thread's next action. A free lock is taken at once, unless another thread is trying for it too and they aren't both readers, or another is in the middle of a wrapped step that uses the lock or has an arrow to where it's taken. A signal isn't lost, and reaches every thread that waits for it, but a thread's second wait needs a second signal.
 
 ## What's proved and what's tested
-The proofs start from each thread's actions, the arrows between steps, and the order in which the replay of the story ran those actions. For every run that ends with a verdict, these are proved:
+The proofs start from each thread's actions, the arrows between steps, the order in which the replay of the story ran those actions, and which accesses were found to be linked by copies. For every run that ends with a verdict, these are proved:
 - Each race that's found is between two actions that touch the same object, where at least one changes it, no chain of arrows, signals and locks leads from one to the other, and any lock that they both hold is held only for reading. A chain passes through a lock only from a release to a taking, where at least one of the two is a writer's. The race names their own steps, their accesses and exactly the locks that they hold, each for reading or for writing.
 - Every such pair of actions is found, for each object that either changes.
 - In a story with no arrows or signals, where no lock is taken for writing, every conflict between two threads is a race, wherever it is on the page. So readers alone protect and order nothing.
@@ -111,17 +115,20 @@ The proofs start from each thread's actions, the arrows between steps, and the o
 
 The proofs stop there. A chain only runs forward in the replay's order, and choosing that order is only tested. So it isn't proved who took a lock first, which signals came before a wait, or that an arrow's tail ran before its head. These are only tested too:
 - reading the columns, the words and the arrows, and so what each action touches
+- following copies, and so which different names are one object, lock or signal, and which copies are listed
 - giving each step's actions to its thread, leaving out locals, deciding which memory is private, what a wait is for and whether a try succeeded, and choosing which of a step's actions an arrow joins
 - finding impossible steps, unforced orders, uses after free and deadlocks, and that no try is left waiting
 - printing the findings, and the exit code
 
 **Against a model.** Random stories of three threads have fields, frees, locals, readers, tries that say their outcome, condition waits, wrapped steps and arrows between any rows. A model tries every interleaving of each, and the command has to agree on whether the story is possible. For a possible one, it also has to agree on:
-- which pairs are numbered, which are exactly those that no lock protects and that could come in either order. Each race can really happen, and each handover that's blamed can be undone. A pair is left out of this if one of its steps is stuck in every timing.
+- which pairs are numbered, which are exactly those that no lock protects and that could come in either order. Each race can really happen, and each handover that's blamed can be undone. A pair is left out of this if one of its steps is stuck in every timing. One may also be numbered if a step that's stuck as drawn could be waiting during the other, or go without a number if only a copy links it and the story replaces a copy's source.
 - uses after free. Each that's reported can happen as drawn, and each that has to happen is reported.
 - which threads are deadlocked, and which are still waiting.
 
 The search for other timings is bounded, as is the one through the steps of a line or of overlapping wraps, and NOTES.md says what's reported beyond those bounds. The model's stories are too small to reach them. Sound stories that are large enough to reach each have to get the warning.
 
+**Copies, against a heap.** Random stories copy, replace, free and use pointers, with signals that leave only one timing, and are run on a simulated heap. The uses after free have to be exactly the heap's, and unordered writes at the end have to race just if they're to one object. The model's random stories also have to get the same findings when their threads reach `p`, and the locks and signals in it, through copies.
+
 **Reading.** Random stories are retyped with tabs, bars, centered names, margins, indents and wraps, and have to give the same steps, arrows and findings. Where a step is wrapped further than its neighbor, only a possible story's numbered pairs have to stay the same. Private memory has to get the findings that it would under a name of its own. Unknown steps that are scattered in them have to be printed whole with a `?`, and a write, a free or a read through a pointer, in some 900 spellings, has to be seen or marked. A step in words has to touch all that it would as code, and locks that are reworded as waits have to leave a verdict the same. Random markers and comments have to leave a verdict the same, and the actions that count among scattered `/*` and `*/` are compared with a model. Random code and diffs below a story's end have to leave its report the same, and any words there have to be printed or said to be skipped.
 
-The printed numbers are compared with the findings, on random stories. Jumbled input is tried for crashes, and one story has 15,000 lines.
+The printed numbers are compared with the findings, on random stories. Jumbled input is tried for crashes, and several stories have 15,000 lines.

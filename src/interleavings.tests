@@ -34,7 +34,8 @@ fn spots(model: Model, moves: [Size]) -> Set<Spot> {
   Set.of(moves.map(at => model.moves[at].spot()))
 }
 
-// The model doesn't know which object a copy has once its source is replaced.
+// The model doesn't know which object a copy has once its source is replaced. The one in
+// heap.tests does.
 fn certain(model: Model, clashes: Set<Clash>) -> Set<Clash> {
   Set.of(clashes.keys().filter(found => found.2 != by_copy or not model.replaces_source()))
 }
