@@ -105,12 +105,13 @@ Other calls, arithmetic, casts, `&` and assignments to a field aren't followed, 
 **Timing.** The steps on one line may happen in any order, and a wrapped step may happen on any of its lines. A lock or a wait begins on its line, and has to be over before its thread's next action. A free lock is taken at once, unless another thread is trying for it too and they aren't both readers, or another is in the middle of a wrapped step that uses the lock or has an arrow to where it's taken. A signal isn't lost, and reaches every thread that waits for it, but a thread's second wait needs a second signal.
 
 ## What's proved and what's tested
-The proofs start from each thread's actions, the arrows between steps, the order in which the replay of the story ran those actions, and which accesses were found to be linked by copies. For every run that ends with a verdict, these are proved:
-- Each race that's found is between two actions that touch the same object, where at least one changes it, no chain of arrows, signals and locks leads from one to the other, and any lock that they both hold is held only for reading. A chain passes through a lock only from a release to a taking, where at least one of the two is a writer's. The race names their own steps, their accesses and exactly the locks that they hold, each for reading or for writing.
-- Every such pair of actions is found, for each object that either changes.
+The proofs are about races, and begin once the story has been read and replayed. They take as given what each thread does, which names are one object, lock or signal, which steps the arrows join, and the order in which the replay ran the actions. A mistake in any of those can still hide a race or report a false one. Given those, these are proved for every run that ends with a verdict:
+- No race is false. Its two actions touch the same object, at least one changes it, no chain of arrows, signals and locks leads from one to the other, and any lock that they both hold is held only for reading. A chain passes through a lock only from a release to a taking, and not from one reader to another.
+- No race is missed. Every such pair of actions is found, for each object that either changes.
+- A race names the right steps and accesses, and exactly the locks that each holds, for reading or for writing.
 - In a story with no arrows or signals, where no lock is taken for writing, every conflict between two threads is a race, wherever it is on the page. So readers alone protect and order nothing.
 - The locks that an action holds are those that its thread has taken and not released, and one that the action itself takes or releases. A try that wasn't found to have succeeded takes nothing.
-- An action waits only for arrows that are drawn to its step, and each of the story's arrows joins an action of its tail to one of its head.
+- An action waits only for arrows that are drawn to its step, and each arrow joins an action in the step that it leaves to one in the step that it points to.
 - The order that the chains follow has every action once, and each thread's in their own order.
 
 The proofs stop there. A chain only runs forward in the replay's order, and choosing that order is only tested. So it isn't proved who took a lock first, which signals came before a wait, or that an arrow's tail ran before its head. These are only tested too:
