@@ -1123,3 +1123,58 @@ test "a copy of a copy is used after a free" with scenarios {
     expect run_command("", input) == CommandResult { exit_code: 1, stdout }
   })
 }
+
+test "a completion that's been freed can't be signaled" with scenarios {
+  input = """
+    CPU0                            CPU1
+    kfree(req->done)
+                                    complete(req->done)
+    """
+  stdout = """
+    line      CPU0                   CPU1
+              ----                   ----
+       2  [1] kfree(req->done)
+       3                         [2] complete(req->done)
+
+    Race: [1] CPU0 frees req->done, and [2] CPU1 reads req->done.
+      Nothing orders them. CPU0 holds no lock, and CPU1 holds no lock.
+    Use after free: [1] CPU0 frees req->done, and then [2] CPU1 reads req->done.
+
+    The drawn order is possible, with 1 race and 1 use after free.
+
+    """
+  with_tool(() => {
+    expect run_command("", input) == CommandResult { exit_code: 1, stdout }
+  })
+}
+
+test "an atomic uses what was freed, and doesn't renew it" with scenarios {
+  input = """
+    CPU0                            CPU1
+                                    complete(done)
+    wait_for_completion(done)
+    kfree(done)
+    kfree(p)
+    atomic_inc(p)
+    p->x = 1
+    """
+  stdout = """
+    line      CPU0                        CPU1
+              ----                        ----
+       2                                  complete(done)
+       3      wait_for_completion(done)
+       4      kfree(done)
+       5  [1] kfree(p)
+       6  [2] atomic_inc(p)
+       7  [3] p->x = 1
+
+    Use after free: [1] CPU0 frees p, and then [2] CPU0 writes p.
+    Use after free: [1] CPU0 frees p, and then [3] CPU0 writes p->x.
+
+    The drawn order is possible, with no races and 2 uses after free.
+
+    """
+  with_tool(() => {
+    expect run_command("", input) == CommandResult { exit_code: 1, stdout }
+  })
+}
