@@ -3,7 +3,8 @@ import random
 import ./drawing { draw }
 import ./findings { Finding }
 import ./layout
-import ./model { Arrow }
+import ./model { Arrow, Model }
+import ./random_story
 import ./report
 import ./story
 
@@ -60,6 +61,22 @@ fn any_pointer(edit rng: random.Rng, thread: Size) -> Text {
   if rng.below(3) == 0 { "d->{["f", "g"][rng.below(2)]}" } else { any_variable(edit rng, thread) }
 }
 
+// Ways to use the object that P points to. None of them waits for another thread.
+const uses: List<Text> = [
+  "P->len++",
+  "r = atomic_read(P) + 1",
+  "mutex_lock(P); mutex_unlock(P)",
+  "trylock P fails",
+  "complete(P)",
+]
+
+// On an object that's never freed, an atomic that writes is taken to write the name.
+const uses_of_freed: List<Text> = uses + ["atomic_inc(P)", "atomic_set(P, 0)"]
+
+fn any_use(edit rng: random.Rng, choices: [Text], pointer: Str) -> Text {
+  choices[rng.below(choices.size)].replace("P", pointer)
+}
+
 fn Machine.step(edit self, edit rng: random.Rng) {
   pointer = any_pointer(edit rng, @thread)
   place = if rng.below(4) == 0 { "{any_variable(edit rng, @thread)}->next" } else { pointer }
@@ -80,13 +97,19 @@ fn Machine.step(edit self, edit rng: random.Rng) {
     }
     5 => {
       object = @load(pointer)
+      if rng.below(3) == 0 {
+        @touch(object)
+        @add_row(@thread, any_use(edit rng, uses_of_freed, pointer))
+      }
+
       @touch(object)
       @frees[object].push((@rows.size, @thread))
       "kfree({pointer})"
     }
     else => {
-      @touch(@load(pointer))
-      "{pointer}->len++"
+      object = @load(pointer)
+      @touch(object)
+      any_use(edit rng, if @frees[object].is_empty() { uses } else { uses_of_freed }, pointer)
     }
   }
 
@@ -181,4 +204,39 @@ test "a story gets the same findings when its threads go through copies" (seed: 
   }) else panic("there are two")
 
   expect actual.replace("p_0", "p").replace("p_1", "p").replace("p_2", "p") == expected
+}
+
+// The findings of a model whose lock `m`, or else whose signal `s`, has another name.
+fn found_with(drawn: Model, is_lock: Bool, name: Str) -> Set<(Text, List<Size>)> {
+  mentions: List<Text> = if is_lock { [" m", "&m"] } else { ["signal s", "wait s", "(s"] }
+  var renamed = drawn
+  for edit move in renamed.moves {
+    for mention in mentions {
+      move.text = move.text.replace(mention, mention[..mention.size - 1] + name)
+    }
+  }
+
+  text = random_story.text(renamed, is_mirrored: false)
+  for line in text.lines() { Console.print(line.trim_end()) }
+  Set.of(findings.check(story.parse(text)).findings.map(finding => {
+    kind = match finding {
+      :race(_, _) => "race"
+      :not_forced(_, _, _) => "not forced"
+      :use_after_free(_, _) => "freed"
+      else => "stalled"
+    }
+
+    (copy kind, finding.steps())
+  }))
+}
+
+test "a lock or a signal `p` reads what `*p` does if it's freed, and otherwise nothing" (
+  seed: u64,
+  is_lock: Bool,
+) {
+  var rng = random.new(seed)
+  drawn = layout.any_model(edit rng)
+  is_freed = drawn.moves.any(move => move.touches.any(touch => touch.effect is :frees))
+  expect found_with(drawn, is_lock, "p")
+    == found_with(drawn, is_lock, if is_freed { "*p" } else { "other" })
 }
