@@ -19,7 +19,7 @@
 12. Memory that two threads might share is never taken for private.
 13. Two threads that hold a lock only for reading are never protected by it, nor ordered by it unless a writer comes between.
 14. A try that isn't known to have succeeded protects nothing, and no try is ever reported as waiting.
-15. An object that's used after it was freed is reported, whether the use or the free goes through a copy or not.
+15. An object that's used after it was freed is reported, even as a lock, a signal or an atomic, and whether the use or the free goes through a copy or not.
 16. A story with no copy gets the report that it got before copies were followed.
 
 ## Other rules
@@ -67,6 +67,7 @@
 - Any other signal of the same name counts as one that could have ended a wait, wherever it's drawn, unless no timing lets it come in time.
 - The parts of a statement happen in the order that they're written, if a comma, an arrow or the end of a condition is between them. Within a part, assignments come last, so `r = unlock(m)` writes `r` without the lock.
 - An atomic access is treated like any other, and can race.
+- A freed lock or signal is the same with a `&` or without, and using it reads the pointer and all of its object. But `atomic_store(&p, q)` assigns to `p`, and so does `atomic_store(p, q)` if the story never frees what `p` points to.
 - `read p` and `write p` touch both `p` and what it points to. `check p`, `if (p)` and `p = NULL` touch only the pointer.
 - A step in words reads its indexes, and a value in capitals that it stores or compares, as in `set X = Y`. `write r to X` could change either, and is marked `?`.
 - Using a lock or a signal inside an object, as in `spin_lock(&p->lock)` or `p->lock()`, reads that object. If it's freed while a thread is blocked there, that's a use after free.

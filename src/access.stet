@@ -18,7 +18,12 @@ pub fn owned(name: Str, thread: Size) -> Text { "{name}\t{thread}" }
 pub fn spelled(name: Str) -> Str { name.cut('\t').0 }
 
 // The name is the object as the story spells it.
-pub data Access { kind: Kind, place: Place, name: Text }
+pub data Access {
+  kind: Kind,
+  place: Place,
+  name: Text,
+  is_operand: Bool = false,  // set for an atomic's with no `&`, until `operands` has settled it
+}
 
 // Two places are the same object if one of them contains the other.
 pub spec fn is_same_object(a: Place, b: Place) -> Bool {

@@ -140,6 +140,7 @@ fn Reader.read_call(edit self, start: Size, open: Size) -> Bool {
     @perform(action)
   } else if not has_arguments {
     @perform(vocabulary.unnamed(name) else return false)
+    return true
   } else {
     subject = @argument(open + 1) else return false
     if name.ends_with("cond_wait") and @token(subject.end) == "," {
@@ -148,6 +149,11 @@ fn Reader.read_call(edit self, start: Size, open: Size) -> Bool {
     } else {
       @perform(verb.applied_to(subject))
     }
+  }
+
+  if vocabulary.is_atomic(name) and @token(open + 1) != "&" {
+    edit accesses = @meaning.actions[@meaning.actions.size - 1].accesses
+    accesses[accesses.size - 1].is_operand = true
   }
 
   true

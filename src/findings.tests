@@ -156,3 +156,37 @@ test "any method of a freed object is a use after free" {
   object = each("p", "p->q", "p->a[1]")
   expect found(["kfree({object})", "{object}->{method}()"]).has("freed 1 2")
 }
+
+test "a freed lock, signal or atomic is used, however that's written" {
+  use = each(
+    "pthread_mutex_lock(m)",
+    "spin_lock(&m)",
+    "wait for lock m",
+    "m.lock()",
+    "trylock m fails",
+    "unlock m",
+    "wake_up(m)",
+    "wait for m",
+    "cond_wait(m, l)",
+    "atomic_read(m)",
+    "atomic_store(m, q)",
+    "read a[atomic_load(m)]",
+  )
+  expect (use, found(["free(m)", "| {use}"]).has("freed 1 2")) == (use, true)
+}
+
+test "a completion may be freed once it's been waited for" {
+  expect found(["| complete(done)", "wait_for_completion(done)", "kfree(done); done = NULL"]) == []
+}
+
+test "an atomic on a freed object leaves its pointer alone, unless it's given its address" {
+  expect found(["atomic_inc(p) | if (p)", "kfree(p)"]) == []
+  expect found(["kfree(p)", "if (atomic_load(&p))", "atomic_store(&p, q)", "p->n = 0"]) == []
+  expect found(["kfree(p)", "WRITE_ONCE(p, q)", "p->n = 0"]) == []
+}
+
+test "a free of another object changes nothing for a lock, a signal or an atomic" {
+  start = each("r = 0", "kfree(p)", "t = p; kfree(t); t = n")
+  expect found([start, "atomic_inc(n) | if (n)"]) == ["race 2 2"]
+  expect found(["{start}; signal s", "signal n | wait s; n = 1; n->a = 1"]) == []
+}

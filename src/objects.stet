@@ -156,6 +156,11 @@ fn Objects.are_linked(self, x: Reach, y: Reach) -> Bool {
     and @meeting(x.fetch, y.fetch, _ => true) is not none
 }
 
+// Whether copies would lead two accesses to one object, if no pointer were replaced in between.
+pub fn Objects.are_ever_linked(self, x: Reach, y: Reach) -> Bool {
+  (@has_copy(x) or @has_copy(y)) and @meeting(x.fetch, y.fetch, _ => false) is not none
+}
+
 // The accesses of two turns that touch the same object by different names.
 pub fn Objects.aliases(self, first: Size, second: Size) -> List<(Access, Access)> {
   var found = List<(Access, Access)>()

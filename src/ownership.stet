@@ -6,7 +6,7 @@ import ./story { Step }
 import ./vocabulary { Action, Lock }
 
 // Returns the pointers whose memory is private to each of several threads.
-fn private_pointers(steps: [Step]) -> Set<Text> {
+fn private_pointers(steps: [Step], freed_operands: Set<Text>) -> Set<Text> {
   var declarers = Map<Text, Set<Size>>()
   for step in steps {
     for name in step.meaning.locals { _ = declarers.get_or_insert(name, Set()).add(step.thread) }
@@ -24,7 +24,7 @@ fn private_pointers(steps: [Step]) -> Set<Text> {
     for statement in meaning.statements(step.code) {
       for name in pointers.variables(statement) {
         threads = declarers.get(name) else continue
-        for use in pointers.uses(statement, name) {
+        for use in pointers.uses(statement, name, is_freed: freed_operands.has(name)) {
           edit is_own = has_allocated.get_or_insert((name, step.thread), false)
           if use is :allocates { is_own = true }
           is_safe = use is :clears or (is_own and use is not :replaces)
@@ -77,8 +77,8 @@ fn Memory.rename(self, edit action: Action, thread: Size) {
   }
 }
 
-pub fn separate(edit steps: List<Step>) {
-  var memory = Memory { pointers: private_pointers(steps) }
+pub fn separate(edit steps: List<Step>, freed_operands: Set<Text>) {
+  var memory = Memory { pointers: private_pointers(steps, freed_operands) }
   if memory.pointers.is_empty() { return }
   for step in steps {
     for access in step.meaning.actions.flat_map(action => action.accesses) {

@@ -67,6 +67,8 @@ test "a pointer that's given another value, or may be, is shared" {
     "set p to q",
     "write p (was NULL)",
     "WRITE_ONCE(p, q)",
+    "atomic_store(p, q)",
+    "atomic_store(&p, q); kfree(p)",
     "ACCESS_ONCE(p) = q",
     "get(&p)",
     "q = &p",
@@ -125,6 +127,7 @@ test "using a pointer, clearing it or allocating again leaves it private" {
     "if (!(p = malloc(n)))",
     "p = realloc(p, n)",
     "x = 1 // p = q",
+    "atomic_inc(p); atomic_set(p, 1); kfree(p)",
   )
   expect (step, is_shared("{own} / {step}")) == (step, false)
   expect not is_shared(own, third: each("local p", "q->p = 1", "/* p */", own))

@@ -8,7 +8,7 @@ import ./vocabulary
 pub type Use = reads | clears | allocates | reallocates | replaces
 
 // The changes are those that the statement is known to make to the pointer itself.
-type Statement { tokens: [Text], changes: [Access], is_complete: Bool }
+type Statement { tokens: [Text], changes: [Access], is_complete: Bool, is_freed: Bool }
 
 fn Statement.token(self, at: Int) -> Str { token_at(@tokens, at) }
 
@@ -63,7 +63,9 @@ fn Statement.use_at(self, at: Size) -> Use {
   if @changes.any(change => change.kind is :allocate) { return :allocates }
   if @token_before(at, skipping: "(") == "&" { return :replaces }
 
-  is_stored_to = after == "," and vocabulary.function(@token(at - 2)) is some(:assign | :write)
+  is_stored_to = after == ","
+    and vocabulary.function(@token(at - 2)) is some(:assign | :write)
+    and not (@is_freed and vocabulary.is_atomic(@token(at - 2)))
   if after is "=" | "to" or is_stored_to { return @assignment(name, at + 2) }
   if before is "to" | "into" and is_null(@token(at - 2)) { return :clears }
   if @is_complete or @only_passes(at) { :reads } else { :replaces }
@@ -83,15 +85,17 @@ pub fn variables(tokens: [Text]) -> Set<Text> {
   names
 }
 
-// Returns a use for each time that the statement names the pointer.
-pub fn uses(tokens: [Text], name: Str) -> List<Use> {
+// Returns a use for each time that the statement names the pointer. If its object is freed, an
+// atomic changes that, and not the pointer.
+pub fn uses(tokens: [Text], name: Str, is_freed: Bool) -> List<Use> {
   understood = meaning.of_statement(tokens)
   if understood.actions.is_empty() and understood.locals.has(name) { return [] }
   is_complete = understood.is_complete and not meaning.hides_action(tokens, understood)
   changes = understood.actions
     .flat_map(action => action.accesses)
     .filter(access => access.place.block == name and access.kind is not :read)
-  statement = Statement { tokens, changes, is_complete }
+    .filter(access => not (is_freed and access.is_operand))
+  statement = Statement { tokens, changes, is_complete, is_freed }
   var found = List<Use>()
   for at, token in tokens {
     if token == name and is_variable(tokens, at) { found.push(statement.use_at(at)) }

@@ -4,6 +4,7 @@ import ./ending
 import ./grid { Row }
 import ./header { Header }
 import ./meaning
+import ./operands
 import ./ownership
 import ./prose
 import ./quoting
@@ -134,7 +135,8 @@ pub fn parse(text: Str) -> Story {
 
   separated = arrows.separate(top, rows)
   var steps = read_steps(top, lines, separated)
-  ownership.separate(edit steps)
+  freed_operands = operands.resolve(edit steps)
+  ownership.separate(edit steps, freed_operands)
   subjects.unify(edit steps)
   waits.resolve(edit steps)
   for edit step in steps {

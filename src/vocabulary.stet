@@ -150,6 +150,9 @@ pub fn function(name: Str) -> Verb? {
   plain_function(stem) else plain_verb(lower)
 }
 
+// Takes a function that's in the vocabulary.
+pub fn is_atomic(name: Str) -> Bool { name.lower_ascii().contains("atomic_") }
+
 pub fn is_allocator(name: Str) -> Bool { name.ends_with("alloc") or name is "allocate" | "new" }
 
 // A lock or a signal that's part of an object can't be used without touching that object.
