@@ -1178,3 +1178,46 @@ test "an atomic uses what was freed, and doesn't renew it" with scenarios {
     expect run_command("", input) == CommandResult { exit_code: 1, stdout }
   })
 }
+
+test "two locks stay two when each thread reaches its own by one name" with scenarios {
+  input = """
+    CPU0                            CPU1
+    struct queue *q = a
+    lock q->m
+    unlock q->m
+                                    struct queue *q = b
+                                    lock q->m
+                                    unlock q->m
+    lock a->m
+    total++
+    unlock a->m
+                                    lock b->m
+                                    total++
+                                    unlock b->m
+    """
+  stdout = """
+    line      CPU0                      CPU1
+              ----                      ----
+       2      struct queue *q = a
+       3      lock q->m
+       4      unlock q->m
+       5                                struct queue *q = b
+       6                                lock q->m
+       7                                unlock q->m
+       8      lock a->m
+       9  [1] total++
+      10      unlock a->m
+      11                                lock b->m
+      12                            [2] total++
+      13                                unlock b->m
+
+    Race: [1] CPU0 writes total, and [2] CPU1 writes total.
+      Nothing orders them. CPU0 holds a->m, and CPU1 holds b->m.
+
+    The drawn order is possible, with 1 race.
+
+    """
+  with_tool(() => {
+    expect run_command("", input) == CommandResult { exit_code: 1, stdout }
+  })
+}

@@ -104,3 +104,13 @@ test "a wait that's only a remark may be all that links two names" {
   expect explained(["lock p->m", "| p = a; wait for p->m; lock a->m; x++"])
     .contains("has to wait for lock a->m, which A has held since line 2.")
 }
+
+test "two locks that are reached by one name may be held at the same time" {
+  expect explained([
+    "int *q = a; lock q->m; unlock q->m",
+    "| int *q = b; lock q->m; unlock q->m",
+    "lock a->m",
+    "| lock b->m; unlock b->m",
+    "unlock a->m",
+  ]) == sound
+}
