@@ -1,4 +1,7 @@
-import ./drawing { explained }
+import random
+import ./drawing { draw, explained }
+import ./findings
+import ./story
 
 const sound = "The drawn order is possible, with no races."
 
@@ -113,4 +116,81 @@ test "two locks that are reached by one name may be held at the same time" {
     "| lock b->m; unlock b->m",
     "unlock a->m",
   ]) == sound
+}
+
+// A thread's turn under the lock of `object`, which it reaches through `names`, one after another.
+data Visit { thread: Size, object: Text, names: List<Text> }
+
+fn any_visit(edit rng: random.Rng, object: Str) -> Visit {
+  names: List<Text> = match rng.below(5) {
+    0 => []
+    1 => ["r"]
+    2 => ["q", "r"]
+    else => ["q"]
+  }
+
+  Visit { thread: rng.below(3), object, names }
+}
+
+// The lock is written by its object's name, or else by the last copy's.
+fn Visit.steps(self, through_copies: Bool) -> List<Text> {
+  var opening = "", name = @object
+  for variable in @names {
+    opening += "int *{variable} = {name}; "
+    name = variable
+  }
+
+  lock = "{if through_copies { name } else { @object }}->m"
+  ["{opening}lock {lock}", "total++", "unlock {lock}"]
+}
+
+// The steps of each finding, where the threads' visits are shuffled together.
+fn found(visits: [Visit], through_copies: Bool, seed: u64) -> List<List<Size>> {
+  var rng = random.new(seed), rows = List<Text>()
+  var columns = List.filled_by(3, thread => {
+    own = visits.filter(visit => visit.thread == thread)
+    own.flat_map(visit => visit.steps(through_copies)).reversed()
+  })
+
+  while columns.any(column => not column.is_empty()) {
+    thread = rng.below(3)
+    for _ in 0..3 * rng.below(2) + rng.below(2) {
+      if columns[thread].pop() is some(step) { rows.push("| ".repeat(thread) + step) }
+    }
+  }
+
+  text = draw(rows.map(row => row[..]))
+  for line in text.lines() { Console.print(line.trim_end()) }
+  findings.check(story.parse(text)).findings.map(finding => finding.steps())
+}
+
+test "where each lock is taken by its own name too, a copy leads to just that lock" (seed: u64) {
+  var rng = random.new(seed)
+  objects: List<Text> = ["a", "b", "dev->c"]
+  var visits = objects.map(object => Visit { thread: rng.below(3), object, names: [] })
+  for _ in 0..rng.below(8) {
+    visits.push(any_visit(edit rng, objects[rng.below(objects.size)]))
+  }
+
+  rng.shuffle(edit visits)
+  expect found(visits, through_copies: true, seed) == found(visits, through_copies: false, seed)
+}
+
+test "where at most one lock is taken by its own name, one spelling is one lock" (seed: u64) {
+  var rng = random.new(seed)
+  objects: List<Text> = ["a", "b", "dev->c"]
+  var visits = List<Visit>()
+  for thread in 0..3 {
+    visits.push(Visit { thread, object: objects[rng.below(objects.size)], names: ["q"] })
+    if rng.below(2) == 0 { visits[thread].names.push("r{rng.below(2)}") }
+  }
+
+  named = visits[rng.below(3)].object
+  if rng.below(2) == 0 {
+    visits.push(Visit { thread: rng.below(3), object: named, names: [] })
+  }
+
+  rng.shuffle(edit visits)
+  same = visits.map(visit => Visit { ..visit, object: "a" })
+  expect found(visits, through_copies: true, seed) == found(same, through_copies: false, seed)
 }
