@@ -21,6 +21,7 @@
 14. A try that isn't known to have succeeded protects nothing, and no try is ever reported as waiting.
 15. An object that's used after it was freed is reported, even as a lock, a signal or an atomic, and whether the use or the free goes through a copy or not.
 16. A story with no copy gets the report that it got before copies were followed.
+17. Holding two different locks protects nothing.
 
 ## Other rules
 - Accesses that are ordered only by who took a lock first, or by one of several signals, aren't called a race. They're numbered as "not forced", and give exit code 1. That includes two that can never overlap, but could come in either order.
@@ -78,6 +79,7 @@
 - A verb that touches both a name and its target, as `write p` does, goes through a copy and doesn't end it. Nor does `&p`, or a step that isn't understood. Any name may be copied, so after `r = x`, `use r` touches what `x` points to.
 - A copy's declaration may also start with `const`, or with a capitalized type and a star, as `Node *n = head` does. After an unknown word in lower case, as in `node *n = head`, it's still read as a write to `*n`. `NULL`, `null`, `nullptr`, `true`, `false` and a bare `new` or `malloc` aren't copied.
 - A lock or a signal that's reached through a copy is the one in that object, going by the order on the page. The report spells it as the thread in question did, and an impossible step or a deadlock lists its copies too. Two locks that a thread holds at once stay two, even if other threads' copies give them one spelling.
+- Signals are told apart by their other names as locks are. Where `q->m` leads to two locks, a third thread's `q->m` is neither, unless it copied one of them.
 - If there are several ways to link two steps, the report gives the copies that lead furthest back, apart from any that both steps went through.
 - A pointer may have been given another value by `&p`, `write p`, a `realloc` of other memory, a `swap` or `for_each` macro, or a `?` step that does more than follow, pass or compare it. So its memory is then shared. `null`, `nullptr` and `0` count as NULL, which it may also hold before it's allocated.
 - Only the object itself is private, and not what its fields point to. A lock or a signal in it is that thread's own too, so it protects nothing from another, unless the story assigns to that field or follows it as a pointer.

@@ -251,6 +251,14 @@ pub fn Objects.have_same_subject(self, first: Size, second: Size) -> Bool {
   @subject_meeting(a, b) is not none
 }
 
+// Whether two turns' locks or signals go back to one origin. Those that don't may still be the
+// same, by way of a variable that both threads spell alike.
+pub fn Objects.have_same_origin(self, first: Size, second: Size) -> Bool {
+  (a, b) = @subjects(first, second)
+  (mine, theirs) = @subject_meeting(a, b) else return false
+  @trace.source(mine) is none and @trace.source(theirs) is none
+}
+
 // The copies by which two turns use the same lock or signal.
 pub fn Objects.subject_copies(self, first: Size, second: Size) -> List<Copy> {
   // The only copy may have been in a wait that turned out to be a remark.

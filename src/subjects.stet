@@ -32,10 +32,20 @@ fn Grouping.are_same(self, a: Size, b: Size) -> Bool {
   @objects.have_same_subject(@mentions[a].turn, @mentions[b].turn)
 }
 
-// Joins a release to its hold, and any other mention to the last that's spelled the same, unless
-// that name has been pointed elsewhere since. Returns those others.
+fn Grouping.have_same_origin(self, a: Size, b: Size) -> Bool {
+  @objects.have_same_origin(@mentions[a].turn, @mentions[b].turn)
+}
+
+fn Grouping.is_copied(self, mention: Size) -> Bool {
+  @objects.trace.is_subject_copied(@mentions[mention].turn)
+}
+
+fn Grouping.name(self, mention: Size) -> Str { @mentions[mention].sync.name() }
+
+// Joins a release to its hold, and any other mention to the last that's spelled the same, if they
+// have one origin. Returns those others.
 fn Grouping.join_by_name(edit self) -> List<Size> {
-  var latest = Map<Text, Size>(), holds = Map<Size, List<Size>>(), others = List<Size>()
+  var latest = Map<(Text, Bool), Size>(), holds = Map<Size, List<Size>>(), others = List<Size>()
   for at in 0..@mentions.size {
     mention = copy @mentions[at]
     name = mention.sync.name()
@@ -56,16 +66,16 @@ fn Grouping.join_by_name(edit self) -> List<Size> {
       held.push(at)
     }
 
-    if latest.get(name) is some(last) and @are_same(last, at) { @join(last, at) }
-    latest[name] = at
+    key = (copy name, @is_copied(at))
+    if latest.get(key) is some(last) and @have_same_origin(last, at) { @join(last, at) }
+    latest[key] = at
     others.push(at)
   }
 
   others
 }
 
-// Where two threads' `p` are copies of `a` and of `b`, each `p->m` is both `a->m` and `b->m`. That
-// mustn't make a thread that takes those two wait for itself.
+// Joining two groups mustn't make a thread that holds both of their locks wait for itself.
 fn Grouping.are_nested(self, a: Size, b: Size) -> Bool {
   groups = [@group(a), @group(b)]
   @nested.any(((outer, inner)) => {
@@ -73,11 +83,60 @@ fn Grouping.are_nested(self, a: Size, b: Size) -> Bool {
   })
 }
 
-fn Grouping.join_by_copies(edit self, mentions: [Size]) {
+// Joins the mentions that have one origin. Returns those that only a variable's spelling links to
+// some other, as it does two threads' `q->m` after `q = a` and `q = b`.
+fn Grouping.join_by_origin(edit self, mentions: [Size]) -> List<Size> {
+  var is_alike = @mentions.map(_ => false)
   for a in mentions {
-    if not @objects.trace.is_subject_copied(@mentions[a].turn) { continue }
+    if not @is_copied(a) { continue }
     for b in mentions {
-      if @group(a) != @group(b) and @are_same(a, b) and not @are_nested(a, b) { @join(a, b) }
+      if @group(a) == @group(b) or not @are_same(a, b) { continue }
+      if not @have_same_origin(a, b) {
+        (is_alike[a], is_alike[b]) = (true, true)
+      } else if not @are_nested(a, b) {
+        @join(a, b)
+      }
+    }
+  }
+
+  mentions.filter(at => is_alike[at])
+}
+
+// Whether one group's mentions have a name that doesn't lead to another group's lock.
+fn Grouping.has_own_name(self, mine: [Size], theirs: [Size]) -> Bool {
+  var shared = Set.of(theirs.map(at => copy @name(at)))
+  for a in mine {
+    if not shared.has(@name(a)) and theirs.any(b => @are_same(a, b)) { _ = shared.add(@name(a)) }
+  }
+
+  mine.any(at => not shared.has(@name(at)))
+}
+
+// Whether a group and those that are spelled like it hold two locks, each with a name of its own.
+fn Grouping.has_two_locks(self, mine: [Size], others: [List<Size>]) -> Bool {
+  named = others.filter(other => @has_own_name(other, mine))
+  any at, a in named {
+    @has_own_name(mine, a) or named[..at].any(b => @has_own_name(a, b) and @has_own_name(b, a))
+  }
+}
+
+// One spelling is one lock, unless the story tells those that it leads to apart by other names.
+fn Grouping.join_by_spelling(edit self, mentions: [Size], alike: [Size]) {
+  for _, own in alike.group_by(at => @group(at)) {
+    group = @group(own[0])
+    var others = Set<Size>()
+    for b in alike {
+      other = @group(b)
+      if other != group and not others.has(other) and own.any(a => @are_same(a, b)) {
+        _ = others.add(other)
+      }
+    }
+
+    if others.is_empty() { continue }
+    members = mentions.group_by(at => @group(at))
+    if @has_two_locks(members[group], others.keys().map(other => members[other])) { continue }
+    for other in others {
+      if not @are_nested(group, other) { @join(group, other) }
     }
   }
 }
@@ -99,7 +158,8 @@ pub fn unify(edit steps: List<Step>) {
   if not mentions.any(mention => trace.is_subject_copied(mention.turn)) { return }
   leaders = List.filled_by(mentions.size, at => Size(at))
   var grouping = Grouping { objects: Objects(trace, order: none), mentions, leaders }
-  grouping.join_by_copies(grouping.join_by_name())
+  unmatched = grouping.join_by_name()
+  grouping.join_by_spelling(unmatched, alike: grouping.join_by_origin(unmatched))
 
   // A group with one spelling keeps it, and so matches any other with the same.
   var mixed = Set<Size>()

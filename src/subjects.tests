@@ -194,3 +194,39 @@ test "where at most one lock is taken by its own name, one spelling is one lock"
   same = visits.map(visit => Visit { ..visit, object: "a" })
   expect found(visits, through_copies: true, seed) == found(same, through_copies: false, seed)
 }
+
+// Whether A's and B's writes race, under `a->m` and `b->m`, once each has locked its `q->m`.
+fn are_two_locks(first: Str, second: Str, third: Str = "") -> Bool {
+  explained([
+    "{first}; lock q->m; unlock q->m",
+    "| {second}; lock q->m; unlock q->m",
+    "| | {third}",
+    "lock a->m; x++; unlock a->m",
+    "| lock b->m; x++; unlock b->m",
+  ]).contains("Race: [1] A writes x")
+}
+
+test "two names are two locks, unless a copy makes them one object" {
+  expect are_two_locks("int *a = d->rx, *q = a", "int *b = d->tx, *q = b")
+  expect not are_two_locks("int *q = a", "int *b = a, *q = b")
+  expect not are_two_locks("int *a = d->rx, *q = a", "int *b = d->rx, *q = b")
+  expect not are_two_locks("int *q = a", "int *q = b", "b = a; lock b->m; unlock b->m")
+}
+
+test "a spelling that leads to two locks doesn't give either to a third thread" {
+  (opening, lock) = (each("int *q = c", "local q"), each("a->m", "b->m"))
+  expect explained([
+    "int *q = a; lock q->m; unlock q->m; lock a->m; unlock a->m",
+    "| int *q = b; lock q->m; unlock q->m; lock b->m; unlock b->m",
+    "| | {opening}; lock q->m; x++",
+    "lock {lock}; x++",
+  ]).starts_with("Race: [1] C writes x")
+}
+
+test "two signals that threads reach by one name stay two as well" {
+  expect explained([
+    "int *q = a; x = 1; signal q->s; signal a->s",
+    "| int *q = b; wait q->s; r = x",
+    "| | signal b->s",
+  ]).contains("A writes x")
+}
