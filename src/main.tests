@@ -1221,3 +1221,31 @@ test "two locks stay two when each thread reaches its own by one name" with scen
     expect run_command("", input) == CommandResult { exit_code: 1, stdout }
   })
 }
+
+test "a copy that's declared as a double is followed" with scenarios {
+  input = """
+    CPU0                            CPU1
+    double *p = dev->buf;
+                                    kfree(dev->buf);
+    p[0] = 1;
+    """
+  stdout = """
+    line      CPU0                        CPU1
+              ----                        ----
+       2      double *p = dev->buf;
+       3                              [1] kfree(dev->buf);
+       4  [2] p[0] = 1;
+
+    Race: [1] CPU1 frees dev->buf, and [2] CPU0 writes p[0].
+      Nothing orders them. CPU1 holds no lock, and CPU0 holds no lock.
+      CPU0 copied p from dev->buf on line 2.
+    Use after free: [1] CPU1 frees dev->buf, and then [2] CPU0 writes p[0].
+      CPU0 copied p from dev->buf on line 2.
+
+    The drawn order is possible, with 1 race and 1 use after free.
+
+    """
+  with_tool(() => {
+    expect run_command("", input) == CommandResult { exit_code: 1, stdout }
+  })
+}
