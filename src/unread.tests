@@ -1,5 +1,6 @@
 // Rule 5: what isn't understood is marked `?`, and no text is dropped without one.
 import random
+import ./drawing
 import ./findings
 import ./layout
 import ./meaning
@@ -173,4 +174,51 @@ test "a word or an unknown arrow after an action is marked ?" {
 
   text = "{action} {leftover}"
   expect (text, meaning.of(text).is_complete) == (text, false)
+}
+
+// Types that have to be understood, and others that only have to be pointed out.
+const known_types: List<Text> = [
+  "int", "double", "float", "short", "long double", "signed char", "unsigned short", "s8", "s16",
+  "s32", "s64", "u32", "__u8", "__s64", "__le16", "__le32", "__be64", "size_t", "struct buf",
+  "const float", "Buf", "std::Buf", "std::string", "::net::io::Buf", "const std::Buf",
+]
+
+const other_types: List<Text> = [
+  "node", "ulong", "_Bool", "__sum16", "union buf", "static int", "std::vector<int>", "List<Buf>",
+]
+
+// Ways to declare `p` with the type T as a copy of `dev->buf`.
+const declarations: List<Text> = [
+  "T *p = dev->buf",
+  "T* p = READ_ONCE(dev->buf);",
+  "T **p = dev->buf",
+  "T *q, *p = dev->buf;",
+  "T *q, **r, **p = dev->buf",
+  "T *q = NULL, *p = dev->buf",
+  "T *q = r, **p = dev->buf",
+  "T *p = dev->buf, *q",
+]
+
+const other_declarations: List<Text> = [
+  "T *q[4], *p = dev->buf",
+  "if (T *p = dev->buf)",
+  "lock(m), T *p = dev->buf",
+]
+
+// What's printed where `p` is used after `dev->buf` is freed.
+fn after_declaring(step: Str) -> Text {
+  drawing.explained([step, "| kfree(dev->buf); kfree(q); kfree(r)", "p[0] = 1"])
+}
+
+test "a copy gets the same findings, whichever known type it's declared with" {
+  type_name = known_types[each(0..known_types.size)]
+  step = declarations[each(0..declarations.size)].replace("T", type_name)
+  expect (step, after_declaring(step)) == (step, after_declaring("int *p = dev->buf"))
+}
+
+test "a declared copy is either followed or marked ?, however it's written" {
+  (types, forms) = (known_types + other_types, declarations + other_declarations)
+  step = forms[each(0..forms.size)].replace("T", types[each(0..types.size)])
+  printed = after_declaring(step)
+  expect (step, printed.contains("copied p from") or printed.contains("marked ?")) == (step, true)
 }
