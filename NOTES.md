@@ -77,7 +77,7 @@
 - A copy keeps its object when its source, or a pointer on the way to that, is given another value. So after `old = dev->buf; dev->buf = NULL`, the two names are apart. For a race, a chain has to put that assignment after the copy and before the other access, and for an unforced order, that chain has to be forced.
 - Another thread's assignment to a plain name doesn't part it from a copy, unless it allocates, since it may only be fetching the same pointer. Nor does putting a copy back, as in `p = dev->buf; dev->buf = NULL; dev->buf = p`, unless the thread has followed the field's other value in between.
 - A verb that touches both a name and its target, as `write p` does, goes through a copy and doesn't end it. Nor does `&p`, or a step that isn't understood. Any name may be copied, so after `r = x`, `use r` touches what `x` points to.
-- A copy's declaration may also start with `const`, or with a capitalized type and a star, as `Node *n = head` does. After an unknown word in lower case, as in `node *n = head`, it's still read as a write to `*n`. `NULL`, `null`, `nullptr`, `true`, `false` and a bare `new` or `malloc` aren't copied.
+- A declaration that starts with `const`, or with a capitalized type and a star, counts only if it makes a copy, so `Node *n = NULL` is read as a write to `*n`. So is `node *n = head`, though that's marked `?`. After a declaration's first value, a variable is declared only if it has a star, and is a copy or has no value. `NULL`, `null`, `nullptr`, `true`, `false` and a bare `new` or `malloc` aren't copied.
 - A lock or a signal that's reached through a copy is the one in that object, going by the order on the page. The report spells it as the thread in question did, and an impossible step or a deadlock lists its copies too. Two locks that a thread holds at once stay two, even if other threads' copies give them one spelling.
 - Signals are told apart by their other names as locks are. Where `q->m` leads to two locks, a third thread's `q->m` is neither, unless it copied one of them.
 - If there are several ways to link two steps, the report gives the copies that lead furthest back, apart from any that both steps went through.

@@ -98,6 +98,8 @@ A word can be written as a call too, as in `free(p)`, and endings such as `_irqs
 
 **Copies.** An assignment to a plain name is a copy if its whole value is a name or a field, alone or in `READ_ONCE`, as in `q = p`, `struct buf *b = dev->buf` and `p = READ_ONCE(dev->buf)`. From that step on, in that thread, the name points to the object that it copied, until the thread gives it another value. What's done through it, such as `p->len = 0`, `kfree(p)` or `spin_lock(&p->lock)`, is done to that object, even if `dev->buf` has since been replaced, and doesn't read `dev->buf` again. A copy of a copy is followed too. Where a finding's steps reach the object by different names, it ends with a line for each copy that links them, such as `CPU0 copied p from dev->buf on line 4.`
 
+A copy may be declared with one of C's own types, a `struct`, a kernel integer such as `s32` or `__le32`, a name that ends in `_t`, or a pointer to a type such as `Buf` or `std::Buf`. Other variables may be declared with it, as in `struct buf *q, *p = dev->buf`. Where an unknown word in lower case or a template might be its type, as in `node *p = dev->buf`, the step is marked `?` and the copy isn't followed. Write `struct node *p` to have it checked.
+
 Say that one thread copies `q` from `a`, and another from `b`. If the story takes both `a->m` and `b->m` by those names, and no copy makes `a` and `b` one object, they're two locks, and each thread's `q->m` is the one that it copied. Otherwise one spelling stays one lock, so a race under the two `q->m` is missed. Either way, the two threads' `q->n` are one object, since they're spelled the same. Give each thread's copy its own name to keep them apart.
 
 Other calls, arithmetic, casts, `&` and assignments to a field aren't followed, and nor are `p = *q`, `p = a[i]`, `p = (q)` or the `p` in `p = q = r`. So `dev->buf = p` doesn't make those two one object, and gets no `?`. Retype such a story with one name to have it checked.
@@ -134,6 +136,6 @@ The search for other timings is bounded, as is the one through the steps of a li
 
 **Copies, against a heap.** Random stories copy, replace, free and use pointers, as locks, signals and atomics too, with signals that leave only one timing, and are run on a simulated heap. The uses after free have to be exactly the heap's, and unordered writes at the end have to race just if they're to one object. The model's random stories also have to get the same findings when their threads reach `p`, and the locks and signals in it, through copies. Stories that reach three locks through copies of the same names have to get the findings of three locks if each is also taken by its own name, and of one if at most one is. A lock or a signal that's called `p` has to get the findings of `*p` if `p` is freed, and otherwise those of any other name.
 
-**Reading.** Random stories are retyped with tabs, bars, centered names, margins, indents and wraps, and have to give the same steps, arrows and findings. Where a step is wrapped further than its neighbor, only a possible story's numbered pairs have to stay the same. Private memory has to get the findings that it would under a name of its own. Unknown steps that are scattered in them have to be printed whole with a `?`, and a write, a free or a read through a pointer, in some 900 spellings, has to be seen or marked. A step in words has to touch all that it would as code, and locks that are reworded as waits have to leave a verdict the same. Random markers and comments have to leave a verdict the same, and the actions that count among scattered `/*` and `*/` are compared with a model. Random code and diffs below a story's end have to leave its report the same, and any words there have to be printed or said to be skipped.
+**Reading.** Random stories are retyped with tabs, bars, centered names, margins, indents and wraps, and have to give the same steps, arrows and findings. Where a step is wrapped further than its neighbor, only a possible story's numbered pairs have to stay the same. Private memory has to get the findings that it would under a name of its own. Unknown steps that are scattered in them have to be printed whole with a `?`, and a write, a free or a read through a pointer, in some 900 spellings, has to be seen or marked. So does a copy, in some 350 declarations. A step in words has to touch all that it would as code, and locks that are reworded as waits have to leave a verdict the same. Random markers and comments have to leave a verdict the same, and the actions that count among scattered `/*` and `*/` are compared with a model. Random code and diffs below a story's end have to leave its report the same, and any words there have to be printed or said to be skipped.
 
 The printed numbers are compared with the findings, on random stories. Jumbled input is tried for crashes, and several stories have 15,000 lines.

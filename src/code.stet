@@ -4,7 +4,7 @@
 // the statement, and tells what happens to each from the tokens on either side of it.
 import ./access { Access }
 import ./reference { Reference }
-import ./tokens { closing_bracket, is_name, is_word, opening_bracket, token_at }
+import ./tokens { closing_bracket, comma_parts, is_name, is_word, opening_bracket, token_at }
 import ./vocabulary { Action, Assignment, Meaning }
 
 fn is_condition(word: Str) -> Bool {
@@ -18,9 +18,17 @@ fn is_keyword(word: Str) -> Bool {
 
 fn is_type(word: Str) -> Bool {
   word is "int" | "long" | "bool" | "char" | "void" | "unsigned" | "struct" | "auto" | "local"
-    or word is "u8" | "u16" | "u32" | "u64"
+    or word is "short" | "signed" | "float" | "double"
+    or is_sized_integer(word.trim_prefix("__"))
     or word.ends_with("_t")
 }
+
+// The kernel's types, such as `u8`, `s32` and `le16`.
+fn is_sized_integer(word: Str) -> Bool {
+  ["u", "s", "le", "be"].any(kind => word.strip_prefix(kind) is some("8" | "16" | "32" | "64"))
+}
+
+fn is_capitalized(word: Str) -> Bool { word[0] is 'A'..='Z' }
 
 fn is_assignment(token: Str) -> Bool {
   token is "++" | "--" or (token.ends_with("=") and token is not "==" | "!=" | "<=" | ">=")
@@ -214,6 +222,29 @@ fn Reader.has_leftover(self) -> Bool {
   follows_value and not is_keyword(last)
 }
 
+// Whether the star at a position follows what might be a type. A capitalized word may only begin a
+// sentence, so that takes a copy too.
+fn Reader.follows_type(self, star: Size, is_copy: Bool) -> Bool {
+  word = @tokens[..star].last_where(token => token != "*") else return false
+  lower = word.lower_ascii()
+  word == ">"
+    or (is_name(word)
+      and (is_copy or not is_capitalized(word))
+      and not (is_keyword(lower) or lower == "then" or vocabulary.verb(lower) is some(:write)))
+}
+
+// Whether what's read as a write to `*p` may declare `p`, as in `node *p = q` and
+// `node *n, *p = q`.
+fn Reader.might_declare(self, star: Size) -> Bool {
+  if @token(star) != "*" or not is_name(@token(star + 1)) or @token(star + 2) != "=" {
+    return false
+  }
+
+  is_copy = copied_name(@tokens, star + 3) is not none
+  first = @tokens.find_where(token => token is "*" | "(" | "[" | "=") else panic("there's a star")
+  @follows_type(star, is_copy) or (@tokens[first] == "*" and @follows_type(first, is_copy))
+}
+
 fn Reader.read_value(edit self, value: Reference) {
   @touch(value.access(:read))
   if value.is_behind_pointer() { @has_effect = true }
@@ -274,7 +305,9 @@ fn parse_expression(tokens: [Text], is_value: Bool = false) -> Meaning? {
 
   // The target of an assignment such as `(*p)++` isn't a plain name.
   has_unread = any at, token in tokens {
-    (is_assignment(token) and not reader.operators.has(at)) or reader.follows_expression(at)
+    (is_assignment(token) and not reader.operators.has(at))
+      or reader.follows_expression(at)
+      or reader.might_declare(at)
   }
 
   if has_unread or reader.has_leftover() { reader.meaning.is_complete = false }
@@ -297,37 +330,76 @@ fn starts_with_other_type(before_name: [Text]) -> Bool {
   word = first.lower_ascii()
   is_plain_word = is_keyword(word) or word == "then" or vocabulary.verb(word) is not none
   first == "const"
-    or (first[0] is 'A'..='Z' and not is_plain_word and token_at(before_name, 1) == "*")
+    or (is_capitalized(first) and not is_plain_word and token_at(before_name, 1) == "*")
 }
 
-// Returns the position of the variable in a declaration such as `struct node *next = …`.
+// Returns what follows the scopes of a pointer's type, so `Buf *p` for `std::Buf *p`.
+fn after_scopes(declared: [Text]) -> [Text]? {
+  colon = try declared.find_last(":")
+  scopes = declared[..colon].strip_prefix(["const"]) else declared[..colon]
+  is_scoped = scopes.last() == ":"
+    and scopes.all(token => is_name(token) or token == ":")
+    and not is_prose(scopes)
+    and token_at(declared, colon + 2) == "*"
+  if is_scoped { declared[colon + 1..] } else { none }
+}
+
+fn without_stars(part: [Text]) -> [Text] {
+  part[part.find_where(token => token != "*") else part.size..]
+}
+
+fn is_lone_name(part: [Text]) -> Bool { part is [name] and is_name(name) }
+
+fn makes_copy(part: [Text]) -> Bool {
+  is_name(token_at(part, 0)) and token_at(part, 1) == "=" and copied_name(part, 2) is not none
+}
+
+// Takes a declaration from its first variable on, as in `a = NULL, *b = y`.
+fn declares_copy(tokens: [Text]) -> Bool {
+  makes_copy(tokens)
+    or comma_parts(tokens).any(part => token_at(part, 0) == "*" and makes_copy(without_stars(part)))
+}
+
+// "double check x = 1" is a sentence.
+fn starts_with_type(before_name: [Text]) -> Bool {
+  if before_name[0] is not "short" | "signed" | "double" { return is_type(before_name[0]) }
+  before_name.all(token => is_type(token) or token is "*" | "const")
+}
+
+// Returns the position of the first variable in a declaration such as `struct node *next = …`.
+// Others may come before the one with a value, if that has a star. "long wait, x = 1" is a
+// sentence.
 fn declared_name(tokens: [Text]) -> Size? {
-  equals = try tokens.find("=")
-  is_declaration = equals >= 2
-    and (is_type(tokens[0])
-      or (starts_with_other_type(tokens[..equals - 1])
-        and copied_name(tokens, equals + 1) is not none))
-    and is_name(tokens[equals - 1])
-    and tokens[..equals].all(token => is_name(token) or token == "*")
-  if is_declaration { equals - 1 } else { none }
+  parts = comma_parts(tokens[..try tokens.find("=")])
+  (first, others) = (parts[0], parts[1..])
+  unscoped = after_scopes(first)
+  is_declaration = first.size >= 2
+    and (starts_with_type(first[..first.size - 1])
+      or unscoped is not none
+      or (starts_with_other_type(first[..first.size - 1])
+        and declares_copy(tokens[first.size - 1..])))
+    and is_name(first[first.size - 1])
+    and (unscoped else first).all(token => is_name(token) or token == "*")
+    and others.all(part => is_lone_name(without_stars(part)))
+    and (others.is_empty() or others[others.size - 1][0] == "*")
+  if is_declaration { first.size - 1 } else { none }
 }
 
-// Reads a declaration from its first variable on. In `a = x, *b = y`, the star is part of a copy's
-// type.
+// Reads a declaration from its first variable on. After the first value, `*b = 1` may be another
+// action, so a star is part of a type only before a copy or a lone name.
 fn parse_declaration(tokens: [Text]) -> Meaning? {
-  var code = copy tokens, locals: List<Text> = [tokens[0]]
-  for at in reverse 0..tokens.size {
-    if tokens[at] == ","
-        and token_at(tokens, at + 1) == "*"
-        and is_name(token_at(tokens, at + 2))
-        and token_at(tokens, at + 3) == "="
-        and copied_name(tokens, at + 4) is not none {
-      _ = code.remove(at + 1)
-      locals.push(tokens[at + 2])
+  var code = List<List<Text>>(), locals = List<Text>()
+  for part in comma_parts(tokens) {
+    bare = without_stars(part)
+    if code.is_empty() or (bare.size < part.size and (makes_copy(bare) or is_lone_name(bare))) {
+      locals.push(bare[0])
+      if not is_lone_name(bare) { code.push(bare) }
+    } else {
+      code.push(part)
     }
   }
 
-  Meaning { ..(try parse_expression(code)), locals }
+  Meaning { ..(try parse_expression(code.join([","]))), locals }
 }
 
 // Reads `local a, b`.

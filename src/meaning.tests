@@ -347,5 +347,19 @@ test "a copy may be declared in other ways" {
   text = each("const struct buf *p = q", "const auto p = q", "Node *p = q", "Node **p = q")
   expect (text, summary(text), copied(text)) == (text, "read q, write p, local p", ["p from q"])
   expect copied("struct buf *a = x, *b = y->b") == ["a from x", "b from y->b"]
-  expect summary(each("Then *p = q", "Write *p = q", "now *p = q")).ends_with("write *p")
+  expect summary(each("Then *p = q", "Write *p = q", "else *p = q")).ends_with("write *p")
+}
+
+test "a declaration may have several variables" {
+  expect summary("struct buf *q, *p = x") == "read x, write p, local q, local p"
+  expect summary("int *p = x, *q") == "read x, write p, local p, local q"
+  expect summary("int t = x, *q = 1") == "read x, write t, read q, write *q, local t"
+  expect summary(each("long wait, x = 1", "double free, p = NULL", "Foo::run x = 1")) == "?"
+  expect summary("double check x = 1") == "?"
+  expect summary("Now *p = 0, r = x").contains("write *p")
+}
+
+test "a word that might be a type is pointed out" {
+  expect summary(each("node *p = q", "now *p = q", "node *p = NULL")).ends_with("write *p, ?")
+  expect summary(each("if (a * b) *p = q", "x = a * b, *p = q")).ends_with("write *p")
 }

@@ -18,6 +18,8 @@ const openings: List<Text> = [
   "local p; alloc p",
   "void *p = NULL; p = malloc(8)",
   "auto p = new Buf()",
+  "double *w, *p = malloc(8)",
+  "std::Buf *p, *w = NULL; alloc p",
 ]
 
 test "private memory gets the findings that it would under a name of its own" (seed: u64) {

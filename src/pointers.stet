@@ -53,12 +53,16 @@ fn Statement.token_before(self, at: Size, skipping: Str) -> Str {
   @token(@tokens[..at].find_last_where(token => token != skipping) else -1)
 }
 
+// Whether the stars before an assignment's target are part of its type, as in `int *q, *p = r`.
+fn Statement.is_declared(self, at: Size) -> Bool {
+  before = @token_before(at, skipping: "*")
+  @token(at + 1) == "=" and (is_name(before) or (before == "," and not @changes.is_empty()))
+}
+
 fn Statement.use_at(self, at: Size) -> Use {
   (before, name, after) = (@token(at - 1), @token(at), @token(at + 1))
   if after is "->" | "[" { return :reads }
-  if before == "*" and not (after == "=" and is_name(@token_before(at, skipping: "*"))) {
-    return :reads
-  }
+  if before == "*" and not @is_declared(at) { return :reads }
 
   if @changes.any(change => change.kind is :allocate) { return :allocates }
   if @token_before(at, skipping: "(") == "&" { return :replaces }
@@ -89,12 +93,14 @@ pub fn variables(tokens: [Text]) -> Set<Text> {
 // atomic changes that, and not the pointer.
 pub fn uses(tokens: [Text], name: Str, is_freed: Bool) -> List<Use> {
   understood = meaning.of_statement(tokens)
-  if understood.actions.is_empty() and understood.locals.has(name) { return [] }
   is_complete = understood.is_complete and not meaning.hides_action(tokens, understood)
   changes = understood.actions
     .flat_map(action => action.accesses)
     .filter(access => access.place.block == name and access.kind is not :read)
     .filter(access => not (is_freed and access.is_operand))
+  is_only_declared =
+    understood.locals.has(name) and changes.is_empty() and tokens.count(token => token == name) == 1
+  if is_only_declared { return [] }
   statement = Statement { tokens, changes, is_complete, is_freed }
   var found = List<Use>()
   for at, token in tokens {

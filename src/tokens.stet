@@ -157,6 +157,24 @@ pub fn opening_bracket(tokens: [Text]) -> Size? {
   none
 }
 
+// Splits at each comma that's outside brackets.
+pub fn comma_parts(tokens: [Text]) -> List<[Text]> {
+  var parts = List<[Text]>(), start = 0, depth = 0
+  for at, token in tokens {
+    if token is "(" | "[" { depth += 1 }
+    if token is ")" | "]" { depth -= 1 }
+    if depth == 0 and token == "," {
+      parts.push(tokens[start..at])
+      start = at + 1
+    }
+  }
+
+  parts.push(tokens[start..])
+  parts
+}
+
+expect comma_parts(split("a, f(b, c),")).map(part => part.join("")) == ["a", "f(b,c)", ""]
+
 expect split("p->n += a[i] /* why */ [1] // more") == ["p", "->", "n", "+=", "a", "[", "i", "]"]
 expect split(`log("x = 1") # größe`) == ["log", "(", `"x = 1"`, ")"]
 expect split("a /* not closed\nb */") == ["a", "b", "*", "/"]
