@@ -1249,3 +1249,31 @@ test "a copy that's declared as a double is followed" with scenarios {
     expect run_command("", input) == CommandResult { exit_code: 1, stdout }
   })
 }
+
+test "a copied number doesn't race with its source" with scenarios {
+  input = """
+    CPU0                            CPU1
+    lock m
+    tmp = count
+    unlock m
+    use tmp
+                                    lock m
+                                    increment count
+                                    unlock m
+    """
+  stdout = """
+    line  CPU0          CPU1
+          ----          ----
+       2  lock m
+       3  tmp = count
+       4  unlock m
+       5  use tmp
+       6                lock m
+       7                increment count
+       8                unlock m
+
+    The drawn order is possible, with no races.
+
+    """
+  with_tool(() => { expect run_command("", input) == CommandResult { stdout } })
+}
