@@ -218,3 +218,73 @@ test "a race through copies is reported once for a pair of steps" {
     "| | signal s; signal u",
   ]).count(line => line.starts_with("Race:")) == 1
 }
+
+// Whether A's copy of a copy meets its source, where C has one more step, above or below.
+fn is_linked(step: Str, is_above: Bool) -> Bool {
+  rows = ["d = dev; s = d->n; t = s; signal go", "use t | wait go; write dev->n"]
+  extra = "| | local s, t, u; {step}"
+  found(if is_above { [extra[..]] + rows } else { rows + [extra[..]] }).any(
+    line => line.starts_with("Race:") and line.contains("A reads t") and line.contains("B writes")
+  )
+}
+
+// Each of these is linked to the others by copies, if C makes the one of `u`.
+const linked_names: List<Text> = ["t", "s", "d->n", "dev->n", "u"]
+
+test "a verb goes through a copy if any linked name is shown to be a pointer" {
+  shown = each(
+    "kfree(N)",
+    "free N",
+    "N = kmalloc(8)",
+    "alloc N",
+    "lock N; unlock N",
+    "trylock N fails",
+    "complete(N)",
+    "r = N->len",
+    "r = N[i]",
+    "r = *N",
+    "r = &N->list",
+    "if (!*N) goto out",
+    "now N->len is stale",
+  )
+  step = "u = dev->n; " + shown.replace("N", linked_names[each(0..linked_names.size)])
+  expect (step, is_linked(step, is_above: each(false, true))) == (step, true)
+}
+
+test "so it does if one is declared with a star" {
+  step = each(
+    "int *u = dev->n",
+    "int *t = get()",
+    "struct buf *t",
+    "struct buf *v, *t",
+    "Buf *s",
+    "std::Buf *s",
+    "worker(struct buf *t)",
+  )
+  expect (step, is_linked(step, is_above: each(false, true))) == (step, true)
+}
+
+test "any other copy is a number, and links nothing" {
+  step = each(
+    "r = N + 1",
+    "r = k * N",
+    "N++",
+    "use N",
+    "check N",
+    "r = N.len",
+    "r = a[N]",
+    "r = &N",
+    "print(N, k * N)",
+    "atomic_inc(N)",
+    "wait for N",
+    "so *N* is stale",
+    "int *v = get(N)",
+    "int *v = 0, w = N",
+    "kfree(dev); kfree(other->n); other->t = v->len",
+  ).replace("N", linked_names[each(0..linked_names.size)])
+  expect (step, is_linked("u = dev->n; {step}", is_above: each(false, true))) == (step, false)
+}
+
+test "two variables that are given one constant stay two" {
+  expect found(["state = READY; set state | mode = READY; read mode"]) == []
+}

@@ -20,6 +20,7 @@ pub data Move {
   is_try: Bool = false,  // for a lock. A try that fails has no sync at all.
   touches: List<Touch> = [],
   copied: Text? = none,      // for a copy, the path of the object that its source points to
+  follows_x: Bool = false,   // set if it shows that `x` is a pointer
   is_wrapped: Bool = false,  // set if its step runs on into the next row
 }
 
@@ -291,9 +292,10 @@ fn Move.assigns(self, path: Str) -> Bool {
       and @touches.all(touch => touch.path != "*{path}"))
 }
 
-// Every path by which a move's thread knows an object. Only `x` and `y` are ever copies.
+// Every path by which a move's thread knows an object. Only `x` and `y` are ever copies. Each
+// copy is to or from `x`, so all of them are numbers unless that's shown to be a pointer.
 fn Model.known_as(self, at: Size, path: Str) -> List<Text> {
-  if path is not "*x" | "*y" { return [path] }
+  if path is not "*x" | "*y" or not @moves.any(move => move.follows_x) { return [path] }
   last = @moves[..at].find_last_where(
     move => move.thread == @moves[at].thread and move.assigns(path[1..])
   ) else return [path]

@@ -6,6 +6,7 @@ import ./model { Arrow, Effect, Model, Move, Spot, Sync, Touch, Way, thread_coun
 const statements: List<(Text, Text, Effect, Text)> = [
   ("read x", "x *x", :writes, ""),
   ("write x", "", :writes, "x *x"),
+  ("if (*x)", "x *x", :writes, ""),
   ("x++", "", :writes, "x"),
   ("y = x", "x", :writes, "y"),
   ("check y", "y", :writes, ""),
@@ -34,13 +35,16 @@ pub type Recipe {
 }
 
 // In half of the stories `p` is freed, and in some it has a lock and a signal inside it. Some use
-// a copy of `x`.
+// a copy of `x`, as a number or as a pointer.
 pub fn any_recipe(edit rng: random.Rng) -> Recipe {
   var chosen: List<Size> = List.filled_by(2 + rng.below(4), _ => rng.below(statements.size))
   if rng.below(2) == 0 { chosen.push(statements.size - 1) }
-  if rng.below(4) == 0 {
+  if rng.below(3) == 0 {
+    read = ["read x", "if (*x)"][rng.below(2)]
     chosen.extend(
-      ["y = x", "write y", "read x"].filter_map(text => statements.find_where(row => row.0 == text))
+      ["y = x", "y = x", "write y", "write y", read].filter_map(
+        text => statements.find_where(row => row.0 == text)
+      )
     )
   }
 
@@ -76,7 +80,8 @@ fn statement(thread: Size, row: Size, choice: Size) -> Move {
     else => none
   }
 
-  Move { thread, row, text, touches: touches(read, :reads) + touches(changed, effect), copied }
+  all = touches(read, :reads) + touches(changed, effect)
+  Move { thread, row, text, touches: all, copied, follows_x: text == "if (*x)" }
 }
 
 fn synchronization(thread: Size, row: Size, sync: Sync) -> Move {
