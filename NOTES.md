@@ -22,6 +22,7 @@
 15. An object that's used after it was freed is reported, even as a lock, a signal or an atomic, and whether the use or the free goes through a copy or not.
 16. A story with no copy gets the report that it got before copies were followed.
 17. Holding two different locks protects nothing.
+18. A copied number never races with its source.
 
 ## Other rules
 - Accesses that are ordered only by who took a lock first, or by one of several signals, aren't called a race. They're numbered as "not forced", and give exit code 1. That includes two that can never overlap, but could come in either order.
@@ -76,7 +77,8 @@
 - A freed name means a new object once any thread allocates it, or the thread that freed it assigns to it. A copy that was made before then still points to the freed one.
 - A copy keeps its object when its source, or a pointer on the way to that, is given another value. So after `old = dev->buf; dev->buf = NULL`, the two names are apart. For a race, a chain has to put that assignment after the copy and before the other access, and for an unforced order, that chain has to be forced.
 - Another thread's assignment to a plain name doesn't part it from a copy, unless it allocates, since it may only be fetching the same pointer. Nor does putting a copy back, as in `p = dev->buf; dev->buf = NULL; dev->buf = p`, unless the thread has followed the field's other value in between.
-- A verb that touches both a name and its target, as `write p` does, goes through a copy and doesn't end it. Nor does `&p`, or a step that isn't understood. Any name may be copied, so after `r = x`, `use r` touches what `x` points to.
+- A verb that touches both a name and its target, as `write p` does, goes through a copy and doesn't end it. Nor does `&p`, or a step that isn't understood.
+- What shows that a name is a pointer may be in any column, even one with its own variable of that name, or in a step that's marked `?`. A try or a release counts as locking it. A wait, an atomic, `&p`, `p.x` and `p = NULL` show nothing.
 - A declaration that starts with `const`, or with a capitalized type and a star, counts only if it makes a copy, so `Node *n = NULL` is read as a write to `*n`. So is `node *n = head`, though that's marked `?`. After a declaration's first value, a variable is declared only if it has a star, and is a copy or has no value. `NULL`, `null`, `nullptr`, `true`, `false` and a bare `new` or `malloc` aren't copied.
 - A lock or a signal that's reached through a copy is the one in that object, going by the order on the page. The report spells it as the thread in question did, and an impossible step or a deadlock lists its copies too. Two locks that a thread holds at once stay two, even if other threads' copies give them one spelling.
 - Signals are told apart by their other names as locks are. Where `q->m` leads to two locks, a third thread's `q->m` is neither, unless it copied one of them.

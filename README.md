@@ -98,6 +98,8 @@ A word can be written as a call too, as in `free(p)`, and endings such as `_irqs
 
 **Copies.** An assignment to a plain name is a copy if its whole value is a name or a field, alone or in `READ_ONCE`, as in `q = p`, `struct buf *b = dev->buf` and `p = READ_ONCE(dev->buf)`. From that step on, in that thread, the name points to the object that it copied, until the thread gives it another value. What's done through it, such as `p->len = 0`, `kfree(p)` or `spin_lock(&p->lock)`, is done to that object, even if `dev->buf` has since been replaced, and doesn't read `dev->buf` again. A copy of a copy is followed too. Where a finding's steps reach the object by different names, it ends with a line for each copy that links them, such as `CPU0 copied p from dev->buf on line 4.`
 
+A verb such as `use p` goes through a copy only if the story shows that it's a pointer. It does if one of the names that copies link to it is anywhere freed, allocated, declared with a star, locked, signaled, or followed to a field, an index or a target. Otherwise the copy is a number and links nothing, so after `tmp = count`, `use tmp` doesn't race with `increment count`. A pointer that only verbs use is taken for a number too, so declare it with a star. And since this goes by names, a number is taken for a pointer if its variable holds one elsewhere in the story.
+
 A copy may be declared with one of C's own types, a `struct`, a kernel integer such as `s32` or `__le32`, a name that ends in `_t`, or a pointer to a type such as `Buf` or `std::Buf`. Other variables may be declared with it, as in `struct buf *q, *p = dev->buf`. Where an unknown word in lower case or a template might be its type, as in `node *p = dev->buf`, the step is marked `?` and the copy isn't followed. Write `struct node *p` to have it checked.
 
 Say that one thread copies `q` from `a`, and another from `b`. If the story takes both `a->m` and `b->m` by those names, and no copy makes `a` and `b` one object, they're two locks, and each thread's `q->m` is the one that it copied. Otherwise one spelling stays one lock, so a race under the two `q->m` is missed. Either way, the two threads' `q->n` are one object, since they're spelled the same. Give each thread's copy its own name to keep them apart.
@@ -122,12 +124,12 @@ The proofs are about races, and begin once the story has been read and replayed.
 
 The proofs stop there. A chain only runs forward in the replay's order, and choosing that order is only tested. So it isn't proved who took a lock first, which signals came before a wait, or that an arrow's tail ran before its head. These are only tested too:
 - reading the columns, the words and the arrows, and so what each action touches
-- following copies, and so which different names are one object, lock or signal, and which copies are listed
+- following copies, and telling numbers from pointers, and so which different names are one object, lock or signal, and which copies are listed
 - giving each step's actions to its thread, leaving out locals, deciding which memory is private, what a wait is for and whether a try succeeded, and choosing which of a step's actions an arrow joins
 - finding impossible steps, unforced orders, uses after free and deadlocks, and that no try is left waiting
 - printing the findings, and the exit code
 
-**Against a model.** Random stories of three threads have fields, frees, locals, readers, tries that say their outcome, condition waits, wrapped steps and arrows between any rows. A model tries every interleaving of each, and the command has to agree on whether the story is possible. For a possible one, it also has to agree on:
+**Against a model.** Random stories of three threads have fields, frees, locals, copies of numbers and of pointers, readers, tries that say their outcome, condition waits, wrapped steps and arrows between any rows. A model tries every interleaving of each, and the command has to agree on whether the story is possible. For a possible one, it also has to agree on:
 - which pairs are numbered, which are exactly those that no lock protects and that could come in either order. Each race can really happen, and each handover that's blamed can be undone. A pair is left out of this if one of its steps is stuck in every timing. One may also be numbered if a step that's stuck as drawn could be waiting during the other, or go without a number if only a copy links it and the story replaces a copy's source.
 - uses after free. Each that's reported can happen as drawn, and each that has to happen is reported.
 - which threads are deadlocked, and which are still waiting.

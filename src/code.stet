@@ -16,7 +16,7 @@ fn is_keyword(word: Str) -> Bool {
     or word is "else" | "struct" | "sizeof" | "new" | "likely" | "unlikely" | "NULL"
 }
 
-fn is_type(word: Str) -> Bool {
+pub fn is_type(word: Str) -> Bool {
   word is "int" | "long" | "bool" | "char" | "void" | "unsigned" | "struct" | "auto" | "local"
     or word is "short" | "signed" | "float" | "double"
     or is_sized_integer(word.trim_prefix("__"))

@@ -44,7 +44,7 @@ pub data Trace {
 }
 
 // Splits a pointer's name where it follows another pointer.
-fn labels(name: Str) -> List<Str> {
+pub fn labels(name: Str) -> List<Str> {
   path = name.trim_start_chars("*")
   var found = List<Str>(), start = 0, depth = 0
   for at, byte in path.bytes {
@@ -65,7 +65,7 @@ fn labels(name: Str) -> List<Str> {
 expect labels("*a.b->c[p->n].d->e") == ["a.b", "->c", "[p->n].d", "->e", "*"]
 
 // The pointer that an access goes through last.
-fn pointer_of(access: Access) -> Str? { spelled(access.place.block).strip_prefix("*") }
+pub fn pointer_of(access: Access) -> Str? { spelled(access.place.block).strip_prefix("*") }
 
 // Whether the access at a position stores a value. A verb that also touches the target, as in
 // `write p`, may leave the pointer as it is.

@@ -1,7 +1,9 @@
 // Tells what a statement does to a pointer. Where there's any doubt, it may give it another value.
 import ./access { Access }
+import ./code
 import ./meaning
-import ./tokens { closing_bracket, is_name, token_at }
+import ./reference
+import ./tokens { closing_bracket, is_name, is_word, token_at }
 import ./vocabulary
 
 // One that reallocates needs the pointer's old value.
@@ -84,6 +86,32 @@ pub fn variables(tokens: [Text]) -> Set<Text> {
   var names = Set<Text>()
   for at, token in tokens {
     if is_variable(tokens, at) { _ = names.add(token) }
+  }
+
+  names
+}
+
+// Whether the name at a position has a star that follows or declares it, and doesn't multiply it
+// or *stress* it.
+fn is_starred(tokens: [Text], at: Size) -> Bool {
+  next = token_at(tokens, at + 1)
+  if token_at(tokens, at - 1) != "*" or next == "*" { return false }
+  last = tokens[..at].find_last_where(token => token != "*") else return true
+  (before, word) = (token_at(tokens, last - 1), tokens[last])
+  if not is_word(word) { return word is not ")" | "]" | "++" | "--" }
+  before is "struct" | "union" | "const"
+    or (code.is_type(word) and (before is "" | "(" | "," or is_name(before)))
+    or (is_name(word) and next is "" | "," and (last == 0 or tokens[..last].ends_with([":", ":"])))
+}
+
+// The names that a statement follows or declares with a star, whether it's understood or not.
+pub fn spelled_out(tokens: [Text]) -> List<Text> {
+  var names = List<Text>()
+  for at in 0..tokens.size {
+    if not is_variable(tokens, at) { continue }
+    named = reference.parse(tokens, at) else panic("a name is a reference")
+    names.extend(named.pointers.map(pointer => pointer.name))
+    if is_starred(tokens, at) { names.push(named.name) }
   }
 
   names

@@ -4,6 +4,7 @@ import ./ending
 import ./grid { Row }
 import ./header { Header }
 import ./meaning
+import ./numbers
 import ./operands
 import ./ownership
 import ./prose
@@ -135,6 +136,7 @@ pub fn parse(text: Str) -> Story {
 
   separated = arrows.separate(top, rows)
   var steps = read_steps(top, lines, separated)
+  numbers.unlink(edit steps)
   freed_operands = operands.resolve(edit steps)
   ownership.separate(edit steps, freed_operands)
   subjects.unify(edit steps)
