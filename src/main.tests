@@ -1277,3 +1277,48 @@ test "a copied number doesn't race with its source" with scenarios {
     """
   with_tool(() => { expect run_command("", input) == CommandResult { stdout } })
 }
+
+test "a word with too many arguments is marked ?" with scenarios {
+  input = """
+    CPU0                            CPU1
+    kfree(buf)
+                                    write(fd, buf, n)
+    """
+  stdout = """
+    line  CPU0           CPU1
+          ----           ----
+       2  kfree(buf)
+       3               ? write(fd, buf, n)
+
+    The drawn order is possible, with no races.
+    That leaves out what wasn't understood in 1 step, marked ?.
+
+    """
+  with_tool(() => { expect run_command("", input) == CommandResult { stdout } })
+}
+
+test "a wait that's given a lock lets go of it" with scenarios {
+  input = """
+    CPU0                            CPU1
+    lock(m)
+    wait(cv, m)
+                                    lock(m)
+                                    signal(cv)
+                                    unlock(m)
+    unlock(m)
+    """
+  stdout = """
+    line  CPU0          CPU1
+          ----          ----
+       2  lock(m)
+       3  wait(cv, m)
+       4                lock(m)
+       5                signal(cv)
+       6                unlock(m)
+       7  unlock(m)
+
+    The drawn order is possible, with no races.
+
+    """
+  with_tool(() => { expect run_command("", input) == CommandResult { stdout } })
+}
