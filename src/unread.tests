@@ -222,3 +222,36 @@ test "a declared copy is either followed or marked ?, however it's written" {
   printed = after_declaring(step)
   expect (step, printed.contains("copied p from") or printed.contains("marked ?")) == (step, true)
 }
+
+// The words in README.md's table, and how many arguments each takes as a call.
+const words: List<(Text, Size)> = [
+  ("read load use access dereference check test", 1),
+  ("write store set clear update modify increment decrement initialize", 2),
+  ("free delete destroy lock acquire rlock trylock unlock release", 1),
+  ("signal notify wake complete wait await", 1),
+]
+
+const arguments: List<Text> = ["a", "&p->b", "c[READ_ONCE(i)]", "1"]
+
+test "a word's call is marked ? just if it has more arguments than the word takes" {
+  (row, limit) = words[each(0..words.size)]
+  choices = row.words().list()
+  word = choices[each(0..choices.size)]
+  count = each(1..=arguments.size)
+  call = "{each(word, word.upper_ascii())}({arguments[..count].join(", ")})"
+  text = each("C", "r = C", "if (C) x++", "x++, C, y++", "C (late)").replace("C", call)
+  expect (text, meaning.of(text).is_complete) == (text, count <= limit)
+}
+
+test "methods, allocations and C's functions are understood with all of their arguments" {
+  text = each(
+    "spin_lock_irqsave(&l, flags)",
+    "wait_event(q, a, b)",
+    "kfree(p, n)",
+    "p = alloc(a, b)",
+    "allocate(p, 8)",
+    "write(x, a[i, j])",
+    "m.lock()",
+  )
+  expect (text, meaning.of(text).is_complete) == (text, true)
+}

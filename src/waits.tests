@@ -132,3 +132,39 @@ test "a wait for no lock in particular is marked ?, unless something is called \
   expect syncs("lock / {bare} / sleep / unlock") == syncs("lock / // a / sleep / unlock")
   expect syncs("signal lock / {bare}") == syncs("signal lock / wait(lock)")
 }
+
+test "a wait that's given a lock of the story's is a condition wait" (seed: u64) {
+  var rng = random.new(seed)
+  drawn = layout.any_model(edit rng)
+  style = layout.Style { ..layout.any_style(edit rng), wraps: false }
+
+  // The last step takes both locks, in case no other does.
+  rows = layout.steps_of(drawn) + [["lock m; lock n; lock p->n", "", ""]]
+  shortened = rows.map(row => row.map(step => step.replace("cond_wait", "wait")))
+  [expected, actual] = [rows, shortened].map(steps => {
+    var typing = random.new(seed)
+    story.parse(style.text(edit typing, steps, drawn.arrows))
+  }) else panic("there are two")
+
+  expect actual.steps.map(step => step.meaning) == expected.steps.map(step => step.meaning)
+}
+
+test "the lock of a condition wait may be taken in any way" {
+  (taking, lock) = each(
+    ("pthread_mutex_lock(&m)", "&m"),
+    ("wait for lock m", "m"),
+    ("trylock m", "m"),
+    ("lock dev->m; d = dev", "d->m"),
+    ("lock(sk_lock-AF_INET#8)", "sk_lock-AF_INET#8"),
+  )
+  step =
+    each("W(cv, L)", "while (!done) W(cv, L)", "r = W(&cv, L) // wait(a, b)").replace("L", lock)
+  expect syncs("{taking} / {step.replace("W(", each("wait(", "await("))}")
+    == syncs("{taking} / {step.replace("W(", "cond_wait(")}")
+}
+
+test "any other wait with more arguments keeps the lock, and is marked ?" {
+  step = each("wait(cv, n)", "wait(cv, m, 10)", "wait(cv, m == 1)", "wait(cv, 5)")
+  expect syncs("lock m / {step}") == syncs("lock m / wait(cv); foo()")
+  expect syncs("lock m / {each("cv.wait(cv, m)", "waits(cv, m)")}") == syncs("lock m / foo()")
+}
