@@ -50,6 +50,7 @@
 - A `Fixes:`, or another line that ends a story, doesn't end it from inside a closed comment whose `/*` starts a line, if it's indented from that.
 - `lock` and `unlock` with no name mean one lock, called "lock". A lone word on the next line is taken for the name, unless another `lock` or `unlock` in that column has none. The same goes for a word below a bare `wait for lock`, which takes the lock with no name if the story ever takes, tries or releases that.
 - `wait for lock m` and `wait for m` are two forms, so next to each other they take the lock once, at `wait for lock m`. Two waits of one form take it twice, as two of `lock m` do.
+- `await(cv, m)` is the same as `wait(cv, m)`. A try counts as taking `m`, and so does taking it by a name that copies link to it.
 - A wait that's only a remark still waits for an arrow that points to it, even from further down. An arrow out of it shows that the thread has gone on.
 - An arrow into a wait ends it by itself only if the story never sends that signal.
 - An arrow into a condition wait ends at its wait, and one out of it leaves as soon as the lock is let go. An arrow out of any other lock or wait shows that the thread has got past it.

@@ -82,7 +82,7 @@ A step that isn't fully understood is marked `?`, and only the part that was und
 | Signal | `signal s`, `notify`, `wake`, `complete` | `wake_up`, `complete_all`, `pthread_cond_signal` |
 | Wait | `wait s`, `wait for s`, `await` | `wait_event`, `wait_for_completion`, `pthread_cond_wait(&c, &m)` |
 
-A word can be written as a call too, as in `free(p)`, and endings such as `_irqsave` are accepted.
+Endings such as `_irqsave` are accepted. A word can be written as a call too, with one argument, as in `free(p)`, or two if it's a write, as in `write(x, 1)`. With more, the step is marked `?`, the word applies only to the first, and the others are only read. So `write(fd, buf, n)` doesn't touch what `buf` points to, and nor does `write(fd, buf)`, which gets no `?`. But `wait(cv, m)` means `cond_wait(cv, m)` if the story takes `m` as a lock. Allocations and functions such as `spin_lock_irqsave(&l, flags)` may have any number of arguments.
 
 **Waiting for a lock.** Any wait for `m` in words takes the lock, if the story locks or tries `m` and never signals it. If the thread's action just before or after takes that lock in another form, such as `lock m`, the wait is only a remark. A bare `wait for lock` is marked `?`, unless a lock or a signal is called "lock".
 
@@ -138,6 +138,6 @@ The search for other timings is bounded, as is the one through the steps of a li
 
 **Copies, against a heap.** Random stories copy, replace, free and use pointers, as locks, signals and atomics too, with signals that leave only one timing, and are run on a simulated heap. The uses after free have to be exactly the heap's, and unordered writes at the end have to race just if they're to one object. The model's random stories also have to get the same findings when their threads reach `p`, and the locks and signals in it, through copies. Stories that reach three locks through copies of the same names have to get the findings of three locks if each is also taken by its own name, and of one if at most one is. A lock or a signal that's called `p` has to get the findings of `*p` if `p` is freed, and otherwise those of any other name.
 
-**Reading.** Random stories are retyped with tabs, bars, centered names, margins, indents and wraps, and have to give the same steps, arrows and findings. Where a step is wrapped further than its neighbor, only a possible story's numbered pairs have to stay the same. Private memory has to get the findings that it would under a name of its own. Unknown steps that are scattered in them have to be printed whole with a `?`, and a write, a free or a read through a pointer, in some 900 spellings, has to be seen or marked. So does a copy, in some 350 declarations. A step in words has to touch all that it would as code, and locks that are reworded as waits have to leave a verdict the same. Random markers and comments have to leave a verdict the same, and the actions that count among scattered `/*` and `*/` are compared with a model. Random code and diffs below a story's end have to leave its report the same, and any words there have to be printed or said to be skipped.
+**Reading.** Random stories are retyped with tabs, bars, centered names, margins, indents and wraps, and have to give the same steps, arrows and findings. Where a step is wrapped further than its neighbor, only a possible story's numbered pairs have to stay the same. Private memory has to get the findings that it would under a name of its own. Unknown steps that are scattered in them have to be printed whole with a `?`, and a write, a free or a read through a pointer, in some 900 spellings, has to be seen or marked. So does a copy, in some 350 declarations. A step in words has to touch all that it would as code, each word's call has to be marked just if it has too many arguments, and locks and condition waits that are reworded as waits have to leave a verdict the same. Random markers and comments have to leave a verdict the same, and the actions that count among scattered `/*` and `*/` are compared with a model. Random code and diffs below a story's end have to leave its report the same, and any words there have to be printed or said to be skipped.
 
 The printed numbers are compared with the findings, on random stories. Jumbled input is tried for crashes, and several stories have 15,000 lines.

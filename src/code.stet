@@ -4,7 +4,9 @@
 // the statement, and tells what happens to each from the tokens on either side of it.
 import ./access { Access }
 import ./reference { Reference }
-import ./tokens { closing_bracket, comma_parts, is_name, is_word, opening_bracket, token_at }
+import ./tokens {
+  arguments, closing_bracket, comma_parts, is_name, is_word, opening_bracket, token_at,
+}
 import ./vocabulary { Action, Assignment, Meaning }
 
 fn is_condition(word: Str) -> Bool {
@@ -156,6 +158,10 @@ fn Reader.read_call(edit self, start: Size, open: Size) -> Bool {
       for action in vocabulary.condition_wait(subject, lock) { @perform(action) }
     } else {
       @perform(verb.applied_to(subject))
+    }
+
+    if vocabulary.max_arguments(name) is some(limit) and arguments(@tokens, open).size > limit {
+      @meaning.is_complete = false
     }
   }
 

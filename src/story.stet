@@ -21,7 +21,7 @@ pub data Step {
   first_line: Size,
   last_line: Size,
   text: Text,
-  code: Text,  // the text without its markers, and with its closed comments emptied
+  code: Text,  // the text without its markers, with closed comments emptied and waits spelled out
   meaning: Meaning,
 }
 
@@ -136,6 +136,7 @@ pub fn parse(text: Str) -> Story {
 
   separated = arrows.separate(top, rows)
   var steps = read_steps(top, lines, separated)
+  waits.find_condition_waits(edit steps)
   numbers.unlink(edit steps)
   freed_operands = operands.resolve(edit steps)
   ownership.separate(edit steps, freed_operands)

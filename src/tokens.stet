@@ -173,6 +173,11 @@ pub fn comma_parts(tokens: [Text]) -> List<[Text]> {
   parts
 }
 
+// The arguments of the call whose bracket is at `open`, which needn't be closed.
+pub fn arguments(tokens: [Text], open: Size) -> List<[Text]> {
+  comma_parts(tokens[open + 1..closing_bracket(tokens, open) else tokens.size])
+}
+
 expect comma_parts(split("a, f(b, c),")).map(part => part.join("")) == ["a", "f(b,c)", ""]
 
 expect split("p->n += a[i] /* why */ [1] // more") == ["p", "->", "n", "+=", "a", "[", "i", "]"]

@@ -150,6 +150,19 @@ pub fn function(name: Str) -> Verb? {
   plain_function(stem) else plain_verb(lower)
 }
 
+// The verb for a call of one of the words, and not of a C function.
+pub fn called_word(name: Str) -> Verb? { plain_verb(name.cut(' ').0.lower_ascii()) }
+
+// How many arguments a call is understood with. There's no limit for an allocation or a C function,
+// whose later arguments are sizes, flags or conditions.
+pub fn max_arguments(name: Str) -> Size? {
+  match try called_word(name) {
+    :allocate => none
+    :write => 2
+    else => 1
+  }
+}
+
 // Takes a function that's in the vocabulary.
 pub fn is_atomic(name: Str) -> Bool { name.lower_ascii().contains("atomic_") }
 

@@ -1,7 +1,50 @@
 // Decides what each wait in words is for, which depends on the rest of the story.
+import ./families { Families }
+import ./meaning
 import ./story { Step }
+import ./tokens { arguments, closing_bracket, token_at }
 import ./tries
 import ./vocabulary { Action, Form, Lock }
+
+// Puts `cond_wait` in place of the word in each `wait(cv, m)` whose `m` is a lock.
+fn with_condition_waits(code: Str, is_lock: fn(Str) -> Bool) -> Text {
+  step = meaning.without_labels(code)
+  lexed = tokens.read(step)
+  var reworded = copy step
+  for at, token in reverse lexed.tokens {
+    is_call = vocabulary.called_word(token) is some(:wait)
+      and token_at(lexed.tokens, at - 1) is not "." | "->"
+      and token_at(lexed.tokens, at + 1) == "("
+    if not is_call or arguments(lexed.tokens, at + 1).size != 2 { continue }
+    close = closing_bracket(lexed.tokens, at + 1) else continue
+    (start, open) = (lexed.starts[at], lexed.starts[at + 1])
+    call = meaning.of("cond_wait{step[open..=lexed.starts[close]]}")
+    if call.actions.first()?.sync is some(:unlock(lock, _)) and is_lock(lock) {
+      reworded = "{reworded[..start]}cond_wait{reworded[open..]}"
+    }
+  }
+
+  code[..code.size - step.size] + reworded
+}
+
+// `wait(cv, m)` is a condition wait if the story takes `m` as a lock, by any name that copies link
+// to it. Until then, it's a call with too many arguments.
+pub fn find_condition_waits(edit steps: List<Step>) {
+  var linked = Families(steps), locks = Set<Size>()
+  for step in steps {
+    for action in step.meaning.actions {
+      if action.sync is some(:lock(lock) | :attempt(lock)) {
+        _ = locks.add(linked.family(lock.name))
+      }
+    }
+  }
+
+  for edit step in steps {
+    if step.meaning.is_complete { continue }
+    code = with_condition_waits(step.code, name => locks.has(linked.family(name)))
+    if code != step.code { (step.meaning, step.code) = (meaning.of(code), code) }
+  }
+}
 
 // A wait is for a lock if the story has one of that name, and no such signal.
 fn find_locks(edit steps: List<Step>) {

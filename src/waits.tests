@@ -158,7 +158,7 @@ test "the lock of a condition wait may be taken in any way" {
     ("lock(sk_lock-AF_INET#8)", "sk_lock-AF_INET#8"),
   )
   step =
-    each("W(cv, L)", "while (!done) W(cv, L)", "r = W(&cv, L) // wait(a, b)").replace("L", lock)
+    each("1. W(cv, L)", "while (!done) W(cv, L)", "r = W(&cv, L) // wait(a, b)").replace("L", lock)
   expect syncs("{taking} / {step.replace("W(", each("wait(", "await("))}")
     == syncs("{taking} / {step.replace("W(", "cond_wait(")}")
 }
