@@ -1322,3 +1322,26 @@ test "a wait that's given a lock lets go of it" with scenarios {
     """
   with_tool(() => { expect run_command("", input) == CommandResult { stdout } })
 }
+
+test "an assignment renews a declared variable that was freed" with scenarios {
+  input = """
+    CPU0                            CPU1
+    void *p = kmalloc(8)
+    kfree(p)
+    p = get()
+    p->x = 1
+    """
+  stdout = """
+    line    CPU0                   CPU1
+            ----                   ----
+       2    void *p = kmalloc(8)
+       3    kfree(p)
+       4  ? p = get()
+       5    p->x = 1
+
+    The drawn order is possible, with no races.
+    That leaves out what wasn't understood in 1 step, marked ?.
+
+    """
+  with_tool(() => { expect run_command("", input) == CommandResult { stdout } })
+}
