@@ -190,3 +190,27 @@ test "a free of another object changes nothing for a lock, a signal or an atomic
   expect found([start, "atomic_inc(n) | if (n)"]) == ["race 2 2"]
   expect found(["{start}; signal s", "signal n | wait s; n = 1; n->a = 1"]) == []
 }
+
+const pointer_steps: List<Text> = [
+  "kfree(p)",
+  "p->n = 0",
+  "p = get()",
+  "p = NULL",
+  "p = kmalloc(8)",
+  "p = next(p->n)",
+  "p = get(), kfree(p)",
+  "write p",
+  "atomic_inc(p)",
+]
+
+test "one thread's uses after free are the same whether it declares its pointer or not" {
+  steps = List.filled_by(3, _ => pointer_steps[each(0..pointer_steps.size)][..])
+  rows = ["p = kmalloc(8); kfree(p)"][..] + steps + ["use p"]
+  opening = each("local p", "local p | local p; p = kmalloc(8)")
+  expect (steps, found([opening] + rows)) == (steps, found(["r = 0"][..] + rows))
+}
+
+test "renewing a declared variable leaves another thread's pointer stale" {
+  renewal = each("p = NULL", "p = get()", "p = get(); write p")
+  expect found(["local p; kfree(p)", "{renewal}; signal s", "| wait s; p->n = 0"]) == ["freed 1 3"]
+}

@@ -15,7 +15,6 @@ type Cell = (Text, Size?)
 type Machine {
   rows: List<Text> = [],
   thread: Size = 0,
-  declarers: Set<Size> = Set(),
   cells: Map<Cell, Size> = Map(),
   frees: List<List<(Size, Size)>> = [],  // for each object, the rows and threads that freed it
   stale: Set<(Size, Size)> = Set(),      // an object's first free, and a row that uses it later
@@ -87,10 +86,8 @@ fn Machine.step(edit self, edit rng: random.Rng) {
       "{name} = {place}"
     }
     4 => {
-      // After a free, only its own thread is trusted to assign. And with no copy involved, a
-      // declared variable is renewed only by an allocation, as NOTES.md says.
-      is_trusted =
-        @frees[@load(place)].all(((_, thread)) => thread == @thread and not @declarers.has(thread))
+      // After a free, only its own thread is trusted to assign.
+      is_trusted = @frees[@load(place)].all(((_, thread)) => thread == @thread)
       cell = @cell(place)
       @cells[cell] = @new_object()
       "{place} = {if is_trusted and rng.below(2) == 0 { "get()" } else { "kmalloc(8)" }}"
@@ -121,10 +118,7 @@ fn any_machine(edit rng: random.Rng) -> Machine {
   machine.add_row(0, "if (d)")
   for thread in 0..3 {
     machine.switch_to(thread)
-    if rng.below(2) == 0 {
-      machine.add_row(thread, "local a{thread}, b{thread}")
-      _ = machine.declarers.add(thread)
-    }
+    if rng.below(2) == 0 { machine.add_row(thread, "local a{thread}, b{thread}") }
   }
 
   for _ in 0..rng.below(40) {
