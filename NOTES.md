@@ -1,8 +1,7 @@
 # Notes
 
 ## Open questions
-- **Should a copy be checked against an object that only another timing would give it?** Say that CPU0 replaces `dev->buf` under a lock and then frees the old one, and CPU1 later copies `dev->buf` under that lock and uses it outside. As drawn they touch two objects, so by rule 1 it's no race, though it would be if CPU1 took the lock first. It's numbered only if a chain orders the two uses, as "not forced".
-- **Should an assignment renew a declared variable that was freed?** `local p; kfree(p); p = get(); p->x` is called a use after free, though it isn't one without the `local`. That looks like a mistake, but rule 16 keeps it. It doesn't happen if `p` held a copy, or is given one.
+- **Should renewing a declared variable renew another thread's name too?** Say that CPU0 does `local p; kfree(p); p = NULL`, and CPU1 then writes `p->x`. An assignment renews a name whether it's declared or not, but CPU1's `p` is another variable and hasn't changed. So by rule 15, that's still a use after free.
 
 ## Rules that must always hold
 1. Two accesses are called a race only if they touch the same object, at least one changes it, and no chain of synchronization orders them.
@@ -20,9 +19,8 @@
 13. Two threads that hold a lock only for reading are never protected by it, nor ordered by it unless a writer comes between.
 14. A try that isn't known to have succeeded protects nothing, and no try is ever reported as waiting.
 15. An object that's used after it was freed is reported, even as a lock, a signal or an atomic, and whether the use or the free goes through a copy or not.
-16. A story with no copy gets the report that it got before copies were followed.
-17. Holding two different locks protects nothing.
-18. A copied number never races with its source.
+16. Holding two different locks protects nothing.
+17. A copied number never races with its source.
 
 ## Other rules
 - Accesses that are ordered only by who took a lock first, or by one of several signals, aren't called a race. They're numbered as "not forced", and give exit code 1. That includes two that can never overlap, but could come in either order.
@@ -75,7 +73,7 @@
 - A step in words reads its indexes, and a value in capitals that it stores or compares, as in `set X = Y`. `write r to X` could change either, and is marked `?`.
 - Using a lock or a signal inside an object, as in `spin_lock(&p->lock)` or `p->lock()`, reads that object. If it's freed while a thread is blocked there, that's a use after free.
 - An unknown function is taken to touch nothing but the fields that are read for its arguments, or what the assignment or the condition around it names.
-- A freed name means a new object once any thread allocates it, or the thread that freed it assigns to it. A copy that was made before then still points to the freed one.
+- A freed name means a new object once any thread allocates it, or the thread that freed it assigns to it. If that thread declares it, the assignment renews it for that thread alone. A copy that was made before then still points to the freed one.
 - A copy keeps its object when its source, or a pointer on the way to that, is given another value. So after `old = dev->buf; dev->buf = NULL`, the two names are apart. For a race, a chain has to put that assignment after the copy and before the other access, and for an unforced order, that chain has to be forced.
 - Another thread's assignment to a plain name doesn't part it from a copy, unless it allocates, since it may only be fetching the same pointer. Nor does putting a copy back, as in `p = dev->buf; dev->buf = NULL; dev->buf = p`, unless the thread has followed the field's other value in between.
 - A verb that touches both a name and its target, as `write p` does, goes through a copy and doesn't end it. Nor does `&p`, or a step that isn't understood.

@@ -92,7 +92,7 @@ Endings such as `_irqsave` are accepted. A word can be written as a call too, wi
 
 **Lockdep.** In a call that takes or releases a lock, the name may have hyphens between letters, and may end in `#8`, `/1` or both, as in `lock(sk_lock-AF_INET)`. So `m#8` and `m#9` are two locks. `*** DEADLOCK ***` is a remark.
 
-**Objects** are the same if they're spelled the same or a copy links them, and `free p` covers `p->x`. A lock protects the pointer that leads to it, so `spin_lock(&dev->lock)` doesn't race with `dev = NULL` under that lock. Every name is shared, unless its column declares it by `local tmp` or `int tmp = …`. `write t` races even where both columns declare `local t`, since a verb also touches what a name points to. If every column that uses `p` declares it, allocates into it before any other use, and gives it no other value but NULL, each has its own object, and only a use after its own free is reported.
+**Objects** are the same if they're spelled the same or a copy links them, and `free p` covers `p->x`. An allocation renews a freed name, and so does an assignment by the thread that freed it, whether it's declared or not. A lock protects the pointer that leads to it, so `spin_lock(&dev->lock)` doesn't race with `dev = NULL` under that lock. Every name is shared, unless its column declares it by `local tmp` or `int tmp = …`. `write t` races even where both columns declare `local t`, since a verb also touches what a name points to. If every column that uses `p` declares it, allocates into it before any other use, and gives it no other value but NULL, each has its own object, and only a use after its own free is reported.
 
 **Freed locks, signals and atomics.** Locking, trying, unlocking, signaling or waiting on an object that the story frees anywhere reads it, as `complete(req->done)` does in a story with `kfree(req->done)`. An atomic such as `atomic_inc(p)` reads or writes such an object, and doesn't renew it.
 
@@ -101,6 +101,8 @@ Endings such as `_irqsave` are accepted. A word can be written as a call too, wi
 A verb such as `use p` goes through a copy only if the story shows that it's a pointer. It does if one of the names that copies link to it is anywhere freed, allocated, declared with a star, locked, signaled, or followed to a field, an index or a target. Otherwise the copy is a number and links nothing, so after `tmp = count`, `use tmp` doesn't race with `increment count`. A pointer that only verbs use is taken for a number too, so declare it with a star. And since this goes by names, a number is taken for a pointer if its variable holds one elsewhere in the story.
 
 A copy may be declared with one of C's own types, a `struct`, a kernel integer such as `s32` or `__le32`, a name that ends in `_t`, or a pointer to a type such as `Buf` or `std::Buf`. Other variables may be declared with it, as in `struct buf *q, *p = dev->buf`. Where an unknown word in lower case or a template might be its type, as in `node *p = dev->buf`, the step is marked `?` and the copy isn't followed. Write `struct node *p` to have it checked.
+
+A copy is checked against the object that it gets as drawn, and not one that only another timing would give it. Say that CPU0 replaces `dev->buf` under a lock and then frees the old one, and CPU1 later copies `dev->buf` under that lock and uses it outside. That's no race, though it would be if CPU1 took the lock first, so draw that order too.
 
 Say that one thread copies `q` from `a`, and another from `b`. If the story takes both `a->m` and `b->m` by those names, and no copy makes `a` and `b` one object, they're two locks, and each thread's `q->m` is the one that it copied. Otherwise one spelling stays one lock, so a race under the two `q->m` is missed. Either way, the two threads' `q->n` are one object, since they're spelled the same. Give each thread's copy its own name to keep them apart.
 

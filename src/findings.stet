@@ -315,7 +315,8 @@ fn Checker.stale_uses(self, objects: Objects, stuck: [Blocked]) -> List<Finding>
 
   lines = @earliest_lines(stuck)
   threads = @orders.events.map(id => id.thread)
-  uses = lifetimes.stale_uses(@footprints, threads, objects, (earlier, later) => {
+  local_writes = @orders.events.map(id => copy @event(id).local_writes)
+  uses = lifetimes.stale_uses(@footprints, threads, local_writes, objects, (earlier, later) => {
     @orders.drawn.leads(earlier, later) or @event(@orders.events[earlier]).last_line < lines[later]
   })
 

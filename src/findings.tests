@@ -206,8 +206,12 @@ const pointer_steps: List<Text> = [
 test "one thread's uses after free are the same whether it declares its pointer or not" {
   steps = List.filled_by(3, _ => pointer_steps[each(0..pointer_steps.size)][..])
   rows = ["p = kmalloc(8); kfree(p)"][..] + steps + ["use p"]
-  opening = each("local p", "local p | local p; p = kmalloc(8)")
-  expect (steps, found([opening] + rows)) == (steps, found(["r = 0"][..] + rows))
+  expect (steps, found(["local p"][..] + rows)) == (steps, found(["r = 0"][..] + rows))
+}
+
+test "a pointer to private memory is renewed too" {
+  own = "void *p = kmalloc(8) | void *p = kmalloc(8)"
+  expect found([own, "kfree(p) | kfree(p)", "p = NULL", "use p | use p"]) == ["freed 2 4"]
 }
 
 test "renewing a declared variable leaves another thread's pointer stale" {

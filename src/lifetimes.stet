@@ -1,5 +1,5 @@
 // Finds the uses of memory that's already been freed. A lock doesn't make one of these safe.
-import ./access { Access, spelled }
+import ./access { Access, owned, spelled }
 import ./copies { Copy, Reach }
 import ./objects { Objects }
 import ./races { Footprint }
@@ -12,8 +12,22 @@ pub data StaleUse { free: Use, use: Use, copies: List<Copy> = [] }
 // Whether a name means a new object after this access. Another thread's assignment may only be
 // fetching its own copy of the old pointer, so only the thread that freed it is trusted.
 fn renews(access: Access, free: Use, is_same_thread: Bool) -> Bool {
+  is_assignment = access.kind is :write and access.place.block != free.access.place.block
   access.name == free.access.name
-    and (access.kind is :allocate or (access.kind is :write and is_same_thread))
+    and (access.kind is :allocate or (is_assignment and is_same_thread))
+}
+
+// The frees of each block. An object may be freed twice, and a use may be only beside the first.
+type Frees {
+  by_block: Map<Text, List<Use>> = Map(),
+  renewed_at: Map<(Size, Text), Size> = Map(),  // when a thread last renewed its local for a block
+}
+
+// Renewing a local does nothing for other threads, whose pointers still lead to the freed object.
+fn Frees.seen_by(self, thread: Size, block: Str) -> [Use] {
+  frees = @by_block.get(block) else return []
+  start = @renewed_at.get((thread, copy block)) else return frees
+  frees[frees.partition_point(free => free.at < start)..]
 }
 
 // The block that an access's name points to.
@@ -32,11 +46,10 @@ fn is_renewed_by_copy(objects: Objects, free: Use, use: Use) -> Bool {
 
 fn stale_by_name(
   objects: Objects,
-  freed: Map<Text, List<Use>>,
+  frees: [Use],
   use: Use,
   follows: fn(Size, Size) -> Bool,
 ) -> StaleUse? {
-  frees = try freed.get(use.access.place.block)
   first = try frees.first_where(
     free => follows(free.at, use.at) and not is_renewed_by_copy(objects, free, use)
   )
@@ -72,11 +85,11 @@ fn stale_by_copy(
 pub fn stale_uses(
   footprints: [Footprint],
   threads: [Size],
+  local_writes: [List<Text>],
   objects: Objects,
   follows: fn(Size, Size) -> Bool,
 ) -> List<StaleUse> {
-  // An object may be freed twice, and a use may be only beside the first of those.
-  var freed = Map<Text, List<Use>>(), found = List<StaleUse>()
+  var freed = Frees {}, found = List<StaleUse>()
   var all_frees = List<(Size, Reach)>()  // These stay, since a copy outlasts its source's renewal.
   for at, footprint in footprints {
     var used = Map<Text, StaleUse>()
@@ -84,7 +97,7 @@ pub fn stale_uses(
       if access.kind is :allocate { continue }
       use = Use { at, access }
       candidates = [
-        stale_by_name(objects, freed, use, follows),
+        stale_by_name(objects, freed.seen_by(threads[at], access.place.block), use, follows),
         stale_by_copy(objects, all_frees, use, follows),
       ]
       if candidates.filter_map(stale => stale).min_by(stale => stale.free.at) is some(first) {
@@ -96,12 +109,21 @@ pub fn stale_uses(
       if reach.access.kind is :free { all_frees.push((at, reach)) }
     }
 
+    for name in local_writes[at] {
+      for target in ["*{name}", owned("*{name}", threads[at])] {
+        freer = threads[freed.seen_by(threads[at], target).first()?.at else continue]
+        if freer == threads[at] and not used.has(target) { freed.renewed_at[(freer, target)] = at }
+      }
+    }
+
     for access in footprint.accesses {
       target = target_block(access)
       if access.kind is :free {
-        freed.get_or_insert(target, []).push(Use { at, access })
-      } else if freed.get(target)?.first() is some(free) and not used.has(target) {
-        if renews(access, free, threads[free.at] == threads[at]) { _ = freed.swap_remove(target) }
+        freed.by_block.get_or_insert(target, []).push(Use { at, access })
+      } else if freed.by_block.get(target)?.first() is some(free) and not used.has(target) {
+        if renews(access, free, threads[free.at] == threads[at]) {
+          _ = freed.by_block.swap_remove(target)
+        }
       }
     }
 

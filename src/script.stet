@@ -11,8 +11,9 @@ pub data Event {
   first_line: Size,
   last_line: Size,
   action: Action,
-  after: List<EventId> = [],  // the tails of the arrows that point to it
-  signals_needed: Size = 0,   // A thread's second wait for a name needs a second signal.
+  local_writes: List<Text> = [],  // the locals that it assigns to, which its action leaves out
+  after: List<EventId> = [],      // the tails of the arrows that point to it
+  signals_needed: Size = 0,       // A thread's second wait for a name needs a second signal.
 }
 
 // A lock, and the index of the event that took it.
@@ -242,11 +243,15 @@ fn events_of(at: Size, step: Step, actions: [Action], locals: Set<(Size, Text)>)
 
   actions.map(action => {
     accesses = action.accesses.filter(access => not locals.has((step.thread, access.place.block)))
+    local_writes = action.accesses
+      .filter(access => access.kind is :write and locals.has((step.thread, access.place.block)))
+      .map(access => copy access.name)
     Event {
       step: at,
       first_line: step.first_line,
       last_line: step.last_line,
       action: Action { ..action, accesses },
+      local_writes,
     }
   })
 }
