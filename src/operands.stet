@@ -1,7 +1,8 @@
 // Decides what a lock, a signal or an atomic touches. In `complete(done)` and `atomic_inc(n)`, the
 // name may be the thing itself. It's known to be a pointer if the story frees its object.
 import ./access { Access, Place }
-import ./copies { Reach, Trace, Turn }
+import ./copies { Reach, Turn }
+import ./families { Families }
 import ./objects { Objects }
 import ./reference
 import ./story { Step }
@@ -33,8 +34,28 @@ fn followed(action: Action, is_pointer: fn(Str) -> Bool) -> Action {
   Action { ..action, accesses, assignments }
 }
 
-// What a story frees. The objects' turns are its actions, in the order on the page.
-type Freed { names: Set<Text> = Set(), objects: Objects, frees: List<Reach> = [] }
+fn operands(action: Action) -> List<Text> {
+  var names = action.accesses.filter(access => access.is_operand).map(access => copy access.name)
+  if action.sync is some(sync) { names.push(sync.name()) }
+  names
+}
+
+// The operands that aren't freed by name, but that copies somewhere link to a name that is.
+fn relatives(steps: [Step], freed: Set<Text>) -> Set<Text> {
+  var linked = Families(steps), freed_families = Set<Size>(), found = Set<Text>()
+  for name in freed { _ = freed_families.add(linked.family(name)) }
+  for step in steps {
+    for name in step.meaning.actions.flat_map(action => operands(action)) {
+      if not freed.has(name) and freed_families.has(linked.family(name)) { _ = found.add(name) }
+    }
+  }
+
+  found
+}
+
+// What a story frees. A variable may be reused, so only a trace tells whether a relative leads to
+// a freed object. Its turns are the story's actions, in the order on the page.
+type Freed { names: Set<Text>, relatives: Set<Text>, objects: Objects, frees: List<Reach> }
 
 fn Freed.new(steps: [Step]) -> Freed {
   var names = Set<Text>(), turns = List<Turn>()
@@ -44,24 +65,24 @@ fn Freed.new(steps: [Step]) -> Freed {
     }
   }
 
-  if names.is_empty() or not copies.has_any(steps) {
-    return Freed { names, objects: Objects(Trace {}, order: none) }
-  }
-
-  // Any operand may turn out to be a pointer, so all of them are traced.
-  for at, step in steps {
-    for action in step.meaning.actions {
-      turns.push(Turn { step: at, action: followed(action, _ => true) })
+  related = relatives(steps, names)
+  if not related.is_empty() {
+    for at, step in steps {
+      for action in step.meaning.actions {
+        traced = followed(action, name => names.has(name) or related.has(name))
+        turns.push(Turn { step: at, action: traced })
+      }
     }
   }
 
   trace = copies.traced(steps, turns)
   frees = trace.reaches.flat_map(own => own.filter(reach => reach.access.kind is :free))
-  Freed { names, objects: Objects(trace, order: none), frees }
+  Freed { names, relatives: related, objects: Objects(trace, order: none), frees }
 }
 
 fn Freed.has(self, turn: Size, name: Str) -> Bool {
-  @names.has(name) or @objects.reaches(turn).any(reach => {
+  if not @relatives.has(name) { return @names.has(name) }
+  @objects.reaches(turn).any(reach => {
     reach.access.place.block == "*{name}"
       and @frees.any(free => @objects.are_ever_linked(free, reach))
   })

@@ -12,7 +12,8 @@ const scraps: Text =
     + "//¦/*¦*/¦\"¦x¦p¦1¦数¦\u{301}¦\u{1b}¦if ¦int ¦local ¦to ¦write ¦read x¦lock m¦unlock m¦lock¦"
     + "wait s¦signal s¦kfree(p)¦cond_wait(s, m)¦cond_wait(¦malloc(¦"
     + "rlock(m)¦up_read(m)¦trylock m¦trylock¦ for reading¦ fails¦ succeeds¦"
-    + "p = x¦x = p->m¦x->m = p¦p->m¦READ_ONCE(¦Node *"
+    + "p = x¦x = p->m¦x->m = p¦p->m¦READ_ONCE(¦Node *¦"
+    + "double *¦node *¦std::¦:¦, *¦atomic_inc(p)¦atomic_set(¦lock p¦wait(s, m)¦wait(¦free("
 
 test "a jumble of scraps is refused or reported, and can't control the terminal" (seed: u64) {
   var rng = random.new(seed)

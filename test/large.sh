@@ -150,3 +150,29 @@ awk 'BEGIN {
 }' > story
 expect_verdict 1 'The drawn order is possible, with 1 race and 1 use after free.'
 [ "$(grep -c '^  A copied' out)" = 30000 ]
+
+# Two threads each reach a lock of their own by the name q, 2,000 times in all, and free neither.
+# The story names both locks, so the only race is between the writes that it ends with.
+awk 'BEGIN {
+  printf "%-40s%s\n", "A", "B"
+  for (i = 0; i < 2000; i++) {
+    indent = sprintf("%" (i % 2 * 40 + 1) "s", ""); own = (i % 2 ? "b" : "a")
+    print indent "double *r, *q = " own "\n" indent "lock(q->m)\n" indent "n" i % 2 " = count"
+    print indent "unlock(q->m)\n" indent "use n" i % 2 "\n" indent "lock " own "->m\n" indent "unlock " own "->m"
+  }
+  printf "%-40s%s\n", "lock a->m; total++", "lock b->m; total++"
+}' > story
+expect_verdict 1 'The drawn order is possible, with 1 race.'
+
+# A waits for 1,500 requests, frees each through a copy, and renews that. Only the last line uses
+# one that's been freed.
+awk 'BEGIN {
+  printf "%-40s%s\nlock(m)\n", "A", "B"
+  for (i = 0; i < 1500; i++) {
+    print "void *p = r" i "\natomic_inc(p)\nwait(p, m)"
+    printf "%-40s%s\n%-40s%s\n%-40s%s\n", "", "lock(m)", "", "signal(r" i ")", "", "unlock(m)"
+    print "kfree(p)\np = NULL\nif (p) p->n = 0"
+  }
+  print "atomic_inc(r0)"
+}' > story
+expect_verdict 1 'The drawn order is possible, with no races and 1 use after free.'
