@@ -100,7 +100,7 @@ Endings such as `_irqsave` are accepted. A word can be written as a call too, wi
 
 A verb such as `use p` goes through a copy only if the story shows that it's a pointer. It does if one of the names that copies link to it is anywhere freed, allocated, declared with a star, locked, signaled, or followed to a field, an index or a target. Otherwise the copy is a number and links nothing, so after `tmp = count`, `use tmp` doesn't race with `increment count`. A pointer that only verbs use is taken for a number too, so declare it with a star. And since this goes by names, a number is taken for a pointer if its variable holds one elsewhere in the story.
 
-A copy may be declared with one of C's own types, a `struct`, a kernel integer such as `s32` or `__le32`, a name that ends in `_t`, or a pointer to a type such as `Buf` or `std::Buf`. Other variables may be declared with it, as in `struct buf *q, *p = dev->buf`. Where an unknown word in lower case or a template might be its type, as in `node *p = dev->buf`, the step is marked `?` and the copy isn't followed. Write `struct node *p` to have it checked.
+A copy may be declared with a basic type such as `int` or `double`, a `struct`, a kernel integer such as `s32` or `__le32`, a name that ends in `_t`, or a pointer to a type such as `Buf` or `std::Buf`. Other variables may be declared with it, as in `struct buf *q, *p = dev->buf`. Where an unknown word in lower case or a template might be its type, as in `node *p = dev->buf`, the step is marked `?` and the copy isn't followed. Write `struct node *p` to have it checked.
 
 A copy is checked against the object that it gets as drawn, and not one that only another timing would give it. Say that CPU0 replaces `dev->buf` under a lock and then frees the old one, and CPU1 later copies `dev->buf` under that lock and uses it outside. That's no race, though it would be if CPU1 took the lock first, so draw that order too.
 
