@@ -1,26 +1,21 @@
 # Notes
 
-## Open questions
-- **Should renewing a declared variable renew another thread's name too?** Say that CPU0 does `local p; kfree(p); p = NULL`, and CPU1 then writes `p->x`. An assignment renews a name whether it's declared or not, but CPU1's `p` is another variable and hasn't changed. So by rule 15, that's still a use after free.
-
 ## Rules that must always hold
-1. Two accesses are called a race only if they touch the same object, at least one changes it, and no chain of synchronization orders them.
-2. No such pair is missed, unless both hold the same lock, and at least one holds it for writing.
-3. Being lower on the page never by itself orders the steps of two threads.
+Comments in src/ cite these by number.
+
+1. Two accesses are called a race only if they touch the same object, at least one changes it, and no chain of synchronization orders them. A copied number is never the same object as its source.
+2. No such pair is missed, unless both hold the same lock, and at least one holds it for writing. So nothing is protected by two different locks, by a lock that both hold only for reading, or by a try that isn't known to have succeeded.
+3. Being lower on the page never by itself orders the steps of two threads. Nor does a lock that both hold only for reading, unless a writer comes between.
 4. A story is called impossible if, and only if, its threads couldn't run in the drawn order. The limit is a story with too many orders to try, which may be called impossible though it isn't, and whose report then says so.
 5. A step or an arrow that isn't understood is pointed out, and never silently passed as safe.
 6. No input crashes the command.
-7. Adding a marker or a closed comment, on lines of its own between steps, never adds or removes a finding or an arrow. The limits are a comment that's drawn between two columns, which may be split and so left open, and one with a line that ends the story.
-8. An action outside a comment is never dropped as part of one.
+7. An action outside a comment is never dropped as part of one, and adding a marker or a closed comment, on lines of its own between steps, never adds or removes a finding or an arrow. The limits on adding one are a comment that's drawn between two columns, which may be split and so left open, and one with a line that ends the story.
+8. No try is ever reported as waiting.
 9. An order that every timing has isn't called "not forced", unless there are too many timings to try.
 10. Nothing below the end of a story changes its findings, and no words there are skipped without the user being told.
 11. A story gets the same findings whether a thread takes a lock by `lock m` or by `wait for lock m`.
 12. Memory that two threads might share is never taken for private.
-13. Two threads that hold a lock only for reading are never protected by it, nor ordered by it unless a writer comes between.
-14. A try that isn't known to have succeeded protects nothing, and no try is ever reported as waiting.
-15. An object that's used after it was freed is reported, even as a lock, a signal or an atomic, and whether the use or the free goes through a copy or not.
-16. Holding two different locks protects nothing.
-17. A copied number never races with its source.
+13. An object that's used after it was freed is reported, even as a lock, a signal or an atomic, and whether the use or the free goes through a copy or not.
 
 ## Other rules
 - Accesses that are ordered only by who took a lock first, or by one of several signals, aren't called a race. They're numbered as "not forced", and give exit code 1. That includes two that can never overlap, but could come in either order.
@@ -73,7 +68,7 @@
 - A step in words reads its indexes, and a value in capitals that it stores or compares, as in `set X = Y`. `write r to X` could change either, and is marked `?`.
 - Using a lock or a signal inside an object, as in `spin_lock(&p->lock)` or `p->lock()`, reads that object. If it's freed while a thread is blocked there, that's a use after free.
 - An unknown function is taken to touch nothing but the fields that are read for its arguments, or what the assignment or the condition around it names.
-- A freed name means a new object once any thread allocates it, or the thread that freed it assigns to it. If that thread declares it, the assignment renews it for that thread alone. A copy that was made before then still points to the freed one.
+- A freed name means a new object once any thread allocates it, or the thread that freed it assigns to it. If that thread declares it, the assignment renews it for that thread alone, so after CPU0's `local p; kfree(p); p = NULL`, CPU1's `p->x` is still a use after free. A copy that was made before then still points to the freed one.
 - A copy keeps its object when its source, or a pointer on the way to that, is given another value. So after `old = dev->buf; dev->buf = NULL`, the two names are apart. For a race, a chain has to put that assignment after the copy and before the other access, and for an unforced order, that chain has to be forced.
 - Another thread's assignment to a plain name doesn't part it from a copy, unless it allocates, since it may only be fetching the same pointer. Nor does putting a copy back, as in `p = dev->buf; dev->buf = NULL; dev->buf = p`, unless the thread has followed the field's other value in between.
 - A verb that touches both a name and its target, as `write p` does, goes through a copy and doesn't end it. Nor does `&p`, or a step that isn't understood.

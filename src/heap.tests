@@ -1,4 +1,4 @@
-// Rule 15. Random stories are run on a real heap, which shares no code with the checker.
+// Rule 13. Random stories are run on a real heap, which shares no code with the checker.
 import random
 import ./drawing { draw }
 import ./findings { Finding }

@@ -73,7 +73,8 @@ pub fn Progress.holds_in_way(self, waiter: Size) -> List<Obstacle> {
     }
   }
 
-  // Several writers hold a lock only after an impossible step. Rule 15 says which of them counts.
+  // Several writers hold a lock only after an impossible step. If no reader or try is involved,
+  // the one that counts is the latest hold in the leftmost column.
   if found.first() is some((_, first))
       and @is_plain_lock(@next_id(waiter))
       and found.all(((_, taken)) => @is_plain_lock(taken)) {

@@ -1,4 +1,4 @@
-// Rule 13, and what else sets a lock's readers apart from its writers.
+// Rules 2 and 3 for readers, and what else sets a lock's readers apart from its writers.
 import ./drawing { explained }
 
 const safe = "The drawn order is possible, with no races."

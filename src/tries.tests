@@ -1,4 +1,4 @@
-// Rule 14, and how a try's outcome is decided.
+// Rules 2 and 8 for tries, and how a try's outcome is decided.
 import ./drawing { draw, explained }
 import ./story
 
