@@ -1,16 +1,13 @@
 // A sound story is only numbered if a search gave up, and the report says so just then.
-import ./findings
-import ./report
-import ./story
+import ./drawing { printed }
 
 const warning = "There were too many orders to try, so a numbered step may be sound.\n"
 
 // Takes each thread's steps, which start on one line.
-fn printed(columns: [List<Text>], below: Str = "") -> Text {
+fn report_of(columns: [List<Text>], below: Str = "") -> Text {
   names = List.filled_by(columns.size, thread => "T{thread}".pad_end(64)).join("")
   rows = List.filled_by(2, y => columns.map(steps => (steps.get(y) else "").pad_end(64)).join(""))
-  parsed = story.parse("{names}\n{rows.join("\n")}\n{below}")
-  report.text(parsed, findings.check(parsed))
+  printed("{names}\n{rows.join("\n")}\n{below}")
 }
 
 // Both signals follow the write.
@@ -38,7 +35,7 @@ fn early_turn(bystanders: Size) -> List<List<Text>> {
 test "a sound story is passed, until it's so large that the report warns of its numbers" {
   set_time_limit(120s)
   size: Size = each(0, 1, 3, 20)
-  output = printed(match each("relay", "standoff", "early turn") {
+  output = report_of(match each("relay", "standoff", "early turn") {
     "relay" => relay(size)
     "standoff" => standoff(size)
     else => early_turn(size)
@@ -49,7 +46,7 @@ test "a sound story is passed, until it's so large that the report warns of its 
 }
 
 test "the warning comes last" {
-  expect printed(relay(20), below: "foo()\nFixes: 123")
+  expect report_of(relay(20), below: "foo()\nFixes: 123")
     .ends_with("marked ?.\nThe text from line 5 on was skipped.\n{warning}")
 }
 
@@ -60,6 +57,6 @@ test "a fault that's certain gets no warning, however many threads there are" {
     [["wait s; x = 1"]],
     [["x = 1; lock n; unlock n"], ["", "lock n; unlock n; r = x"]],
   )
-  output = printed(fault + List.filled_by(20, _ => ["lock m; unlock m"]))
+  output = report_of(fault + List.filled_by(20, _ => ["lock m; unlock m"]))
   expect output.has('[') and not output.contains(warning)
 }

@@ -1,7 +1,7 @@
 import ./drawing { explained }
 
 // The report's lines that begin a finding or name a copy. The first row is on line 2.
-fn found(rows: [Str]) -> List<Text> {
+fn finding_lines(rows: [Str]) -> List<Text> {
   explained(rows)
     .lines()
     .filter(line => line.has('[') or line.contains(" copied "))
@@ -11,7 +11,7 @@ fn found(rows: [Str]) -> List<Text> {
 // Whether A's last step and B's `dev->buf->len = 0` are found to meet.
 fn meets(steps: Str) -> Bool {
   rows = steps.split_text(" / ").map(step => step[..]) + ["| dev->buf->len = 0"]
-  found(rows).any(line => line.contains("B writes dev->buf->len"))
+  finding_lines(rows).any(line => line.contains("B writes dev->buf->len"))
 }
 
 test "what's done through a copy is done to its object" {
@@ -24,7 +24,7 @@ test "what's done through a copy is done to its object" {
 test "other fields, the pointer itself and what the object points to are apart" {
   step = each("p->size = 1", "if (p)", "p = NULL", "p = kmalloc(8)", "alloc p", "p.len = 1")
   expect (step, meets("p = dev->buf / {step}")) == (step, false)
-  expect found(["p = dev->buf", "p->next->len = 0", "| dev->buf->len = 0"]) == []
+  expect finding_lines(["p = dev->buf", "p->next->len = 0", "| dev->buf->len = 0"]) == []
 }
 
 test "a copy lasts until its own thread gives the name another value" {
@@ -40,22 +40,26 @@ test "a copy lasts until its own thread gives the name another value" {
 test "a copy is only its own thread's" { expect not meets("| | p = dev->buf / p->len = 1") }
 
 test "going through a copy doesn't read its source again" {
-  expect found(["p = dev->buf; signal s", "| wait s; dev->buf = NULL", "p->len = 0"]) == []
+  expect finding_lines(["p = dev->buf; signal s", "| wait s; dev->buf = NULL", "p->len = 0"]) == []
 }
 
 test "names that are spelled the same still match, and need no copy" {
   source = each("dev->buf", "dev->spare")
-  expect found(["int *p = dev->buf | int *p = {source}", "p->len = 0 | kfree(p)"])
+  expect finding_lines(["int *p = dev->buf | int *p = {source}", "p->len = 0 | kfree(p)"])
     == ["Race: [1] A writes p->len, and [2] B frees p."]
 }
 
 test "a copy of a copy also matches the name in between" {
-  expect found(["local p; p = dev->buf", "q = p", "q->len = 0 | kfree(p)"])
+  expect finding_lines(["local p; p = dev->buf", "q = p", "q->len = 0 | kfree(p)"])
     == ["Race: [1] A writes q->len, and [2] B frees p.", "A copied q from p on line 3."]
 }
 
 test "copies are listed by line, then by column, then as they're written" {
-  expect found(["| b = dev", "z = dev; a = z->buf | c = b->buf; other = dev", "a->n++ | c->n++"])
+  expect finding_lines([
+    "| b = dev",
+    "z = dev; a = z->buf | c = b->buf; other = dev",
+    "a->n++ | c->n++",
+  ])
     == [
       "Race: [1] A writes a->n, and [2] B writes c->n.",
       "B copied b from dev on line 2.",
@@ -67,12 +71,13 @@ test "copies are listed by line, then by column, then as they're written" {
 
 test "a copy of private memory is private, but not what its fields point to" {
   own = "void *p = kmalloc(8) | void *p = kmalloc(8)"
-  expect found([own, "a = p | b = p", "a->n++ | b->n++; p->n++"]) == []
-  expect found([own, "a = p->dev", "a->n++ | p->dev->n++"]).has("A copied a from p->dev on line 3.")
+  expect finding_lines([own, "a = p | b = p", "a->n++ | b->n++; p->n++"]) == []
+  expect finding_lines([own, "a = p->dev", "a->n++ | p->dev->n++"])
+    .has("A copied a from p->dev on line 3.")
 }
 
 fn has_race_with_free(rows: [Str]) -> Bool {
-  found(rows).any(line => line.starts_with("Race:") and line.contains("frees"))
+  finding_lines(rows).any(line => line.starts_with("Race:") and line.contains("frees"))
 }
 
 test "a copy keeps the old object when its source is replaced" {
@@ -96,7 +101,7 @@ test "being lower on the page than the replacement doesn't make it another objec
 }
 
 test "an object that's taken out under a lock may be freed outside it" {
-  expect found([
+  expect finding_lines([
     "lock m; p = dev->buf; dev->buf = NULL",
     "unlock m; kfree(p)",
     "| lock m",
@@ -105,13 +110,14 @@ test "an object that's taken out under a lock may be freed outside it" {
 }
 
 test "a copy of a new object races with its allocation, and one of the old object doesn't" {
-  expect found(["dev->buf = kmalloc(8)", "| p = dev->buf", "| p->len = 0"])
+  expect finding_lines(["dev->buf = kmalloc(8)", "| p = dev->buf", "| p->len = 0"])
     .has("Race: [1] A allocates dev->buf, and [3] B writes p->len.")
-  expect found(["p = dev->buf; signal s", "p->len = 0 | wait s; dev->buf = kmalloc(8)"]) == []
+  expect finding_lines(["p = dev->buf; signal s", "p->len = 0 | wait s; dev->buf = kmalloc(8)"])
+    == []
 }
 
 test "a copy that misses a free only by who took a lock first is pointed out" {
-  expect found([
+  expect finding_lines([
     "lock m; kfree(dev->buf)",
     "dev->buf = NULL; unlock m",
     "| lock m; p = dev->buf; unlock m",
@@ -195,7 +201,7 @@ test "a copy is followed through a pointer that's freed, and past one" {
 }
 
 test "a copy that both steps went through doesn't link them" {
-  expect found(["p = dev->buf", "q = p", "kfree(p)", "q->len = 0"]) == [
+  expect finding_lines(["p = dev->buf", "q = p", "kfree(p)", "q->len = 0"]) == [
     "Use after free: [1] A frees p, and then [2] A writes q->len.",
     "A copied q from p on line 3.",
   ]
@@ -212,7 +218,7 @@ test "an assignment to a field isn't followed" {
 }
 
 test "a race through copies is reported once for a pair of steps" {
-  expect found([
+  expect finding_lines([
     "a = p | b = p",
     "wait s; free a | use b; signal t; wait u; use b",
     "| | signal s; signal u",
@@ -223,7 +229,7 @@ test "a race through copies is reported once for a pair of steps" {
 fn is_linked(step: Str, is_above: Bool) -> Bool {
   rows = ["d = dev; s = d->n; t = s; signal go", "use t | wait go; write dev->n"]
   extra = "| | local s, t, u; {step}"
-  found(if is_above { [extra[..]] + rows } else { rows + [extra[..]] }).any(
+  finding_lines(if is_above { [extra[..]] + rows } else { rows + [extra[..]] }).any(
     line => line.starts_with("Race:") and line.contains("A reads t") and line.contains("B writes")
   )
 }
@@ -286,5 +292,5 @@ test "any other copy is a number, and links nothing" {
 }
 
 test "two variables that are given one constant stay two" {
-  expect found(["state = READY; set state | mode = READY; read mode"]) == []
+  expect finding_lines(["state = READY; set state | mode = READY; read mode"]) == []
 }

@@ -1,17 +1,10 @@
 // Rule 10: what's below the end of a story changes nothing, and isn't skipped in silence.
 import random
-import ./findings
+import ./chance { pick }
+import ./drawing { printed }
 import ./layout
 import ./meaning
-import ./report
 import ./story
-
-fn pick(edit rng: random.Rng, choices: [Text]) -> Text { choices[rng.below(choices.size)] }
-
-fn printed(text: Str) -> Text {
-  parsed = story.parse(text)
-  report.text(parsed, findings.check(parsed))
-}
 
 fn notice(line: Int) -> Text { "The text from line {line} on was skipped.\n" }
 

@@ -1,11 +1,11 @@
 // Rule 13. Random stories are run on a real heap, which shares no code with the checker.
 import random
-import ./drawing { draw }
+import ./chance { pick }
+import ./drawing { draw, show }
 import ./findings { Finding }
 import ./layout
 import ./model { Arrow, Model }
 import ./random_story
-import ./report
 import ./story
 
 // A variable, or a field of the object with some number.
@@ -73,7 +73,7 @@ const uses: List<Text> = [
 const uses_of_freed: List<Text> = uses + ["atomic_inc(P)", "atomic_set(P, 0)"]
 
 fn any_use(edit rng: random.Rng, choices: [Text], pointer: Str) -> Text {
-  choices[rng.below(choices.size)].replace("P", pointer)
+  pick(edit rng, choices).replace("P", pointer)
 }
 
 fn Machine.step(edit self, edit rng: random.Rng) {
@@ -129,10 +129,10 @@ fn any_machine(edit rng: random.Rng) -> Machine {
   machine
 }
 
-// The rows of the findings of one kind. The story is printed, for `stet test -v` to show.
-fn Machine.found(self, is_wanted: fn(Finding) -> Bool) -> Set<(Size, Size)> {
+// The rows of the findings of one kind.
+fn Machine.finding_rows(self, is_wanted: fn(Finding) -> Bool) -> Set<(Size, Size)> {
   text = draw(@rows.map(row => row[..]))
-  for line in text.lines() { Console.print(line.trim_end()) }
+  show(text)
   parsed = story.parse(text)
   Set.of(findings.check(parsed).findings.filter(is_wanted).map(finding => {
     rows = finding.steps().map(step => Size(parsed.steps[step].first_line - 2))
@@ -143,7 +143,7 @@ fn Machine.found(self, is_wanted: fn(Finding) -> Bool) -> Set<(Size, Size)> {
 test "the uses after free are just those that happen on a heap" (seed: u64) {
   var rng = random.new(seed)
   machine = any_machine(edit rng)
-  expect machine.found(_ => true) == machine.stale
+  expect machine.finding_rows(_ => true) == machine.stale
 }
 
 test "writes that nothing orders race just if a heap has them in one object" (seed: u64) {
@@ -166,42 +166,30 @@ test "writes that nothing orders race just if a heap has them in one object" (se
     }
   }
 
-  expect machine.found(finding => finding is :race(_, _) | :not_forced(_, _, _)) == expected
+  expect machine.finding_rows(finding => finding is :race(_, _) | :not_forced(_, _, _)) == expected
 }
 
-// What's printed below the table, apart from the copies.
-fn explanations(text: Str) -> Text {
-  for line in text.lines() { Console.print(line.trim_end()) }
-  parsed = story.parse(text)
-  below =
-    report.text(parsed, findings.check(parsed)).cut_text("\n\n").1 else panic("there's a summary")
-  below.lines().filter(line => not line.contains(" copied ")).join("\n")
+fn without_copies(explanations: Str) -> List<Text> {
+  explanations.lines().filter(line => not line.contains(" copied ")).map(line => copy line)
 }
 
 test "a story gets the same findings when its threads go through copies" (seed: u64) {
   var rng = random.new(seed)
   drawn = layout.any_model(edit rng)
   style = layout.Style { ..layout.any_style(edit rng), wraps: false }
-  names = List.filled_by(3, thread => if rng.below(4) == 0 { "p" } else { "p_{thread}" })
+  names = layout.own_names.map(name => if rng.below(4) == 0 { "p" } else { copy name })
 
   // Nothing may assign to `p`, as that would only be assigning to the copy.
   steps = layout.steps_of(drawn).map(row => row.map(step => step.replace("p = ", "z = ")))
-  opening = List.filled_by(3, thread => "struct buf *p_{thread} = READ_ONCE(p)")
-  renamed = steps.map(row => List.filled_by(3, thread => row[thread].replace("p", names[thread])))
-  arrows = drawn.arrows.map(arrow => {
-    Arrow { tail: (arrow.tail.0 + 1, arrow.tail.1), head: (arrow.head.0 + 1, arrow.head.1) }
-  })
-
-  [expected, actual] = [steps, renamed].map(rows => {
-    var typing = random.new(seed)
-    explanations(style.text(edit typing, [opening] + rows, arrows))
-  }) else panic("there are two")
-
-  expect actual.replace("p_0", "p").replace("p_1", "p").replace("p_2", "p") == expected
+  opening = layout.own_names.map(name => "struct buf *{name} = READ_ONCE(p)")
+  renamed = steps.map(row => layout.with_names(row, names))
+  expected = without_copies(style.explained(seed, opening, steps, drawn.arrows))
+  actual = without_copies(style.explained(seed, opening, renamed, drawn.arrows))
+  expect actual.map(line => layout.without_own_names(line)) == expected
 }
 
 // The findings of a model whose lock `m`, or else whose signal `s`, has another name.
-fn found_with(drawn: Model, is_lock: Bool, name: Str) -> Set<(Text, List<Size>)> {
+fn findings_when_named(drawn: Model, is_lock: Bool, name: Str) -> Set<(Text, List<Size>)> {
   mentions: List<Text> = if is_lock { [" m", "&m"] } else { ["signal s", "wait s", "(s"] }
   var renamed = drawn
   for edit move in renamed.moves {
@@ -211,7 +199,7 @@ fn found_with(drawn: Model, is_lock: Bool, name: Str) -> Set<(Text, List<Size>)>
   }
 
   text = random_story.text(renamed, is_mirrored: false)
-  for line in text.lines() { Console.print(line.trim_end()) }
+  show(text)
   Set.of(findings.check(story.parse(text)).findings.map(finding => {
     kind = match finding {
       :race(_, _) => "race"
@@ -231,6 +219,6 @@ test "a lock or a signal `p` reads what `*p` does if it's freed, and otherwise n
   var rng = random.new(seed)
   drawn = layout.any_model(edit rng)
   is_freed = drawn.moves.any(move => move.touches.any(touch => touch.effect is :frees))
-  expect found_with(drawn, is_lock, "p")
-    == found_with(drawn, is_lock, if is_freed { "*p" } else { "other" })
+  expect findings_when_named(drawn, is_lock, "p")
+    == findings_when_named(drawn, is_lock, if is_freed { "*p" } else { "other" })
 }

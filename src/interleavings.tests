@@ -1,5 +1,6 @@
 // Compares the checker with the model, on random stories.
 import random
+import ./drawing { show }
 import ./findings { Stall, Touch, Verdict }
 import ./model { Arrow, Clash, Model, Spot, by_copy, clash }
 import ./random_story
@@ -8,10 +9,9 @@ import ./story
 // What the checker makes of a model's story.
 data Judged { spots: List<Spot>, arrows: Set<Arrow>, verdict: Verdict }
 
-// The story is printed, so that `stet test -v` shows it if the test fails.
 fn judge(model: Model, is_mirrored: Bool) -> Judged {
   text = random_story.text(model, is_mirrored)
-  for line in text.lines() { Console.print(line.trim_end()) }
+  show(text)
   parsed = story.parse(text)
   spots: List<Spot> = parsed.steps.map(step => {
     row = max(step.first_line - random_story.first_line, 0)

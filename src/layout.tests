@@ -1,5 +1,6 @@
 // Types one random story in many ways, and expects it to be read the same in each.
 import random
+import ./drawing { below_table, printed, show }
 import ./findings { Verdict }
 import ./model { Arrow, Model, thread_count }
 import ./random_story
@@ -136,9 +137,44 @@ pub fn Style.text(self, edit rng: random.Rng, steps: [List<Text>], arrows: [Arro
   }
 
   top = if @is_underlined { [names, rules][..] } else { [names][..] }
-  lines = (top + body).map(cells => copy @line(cells).trim_end())
-  for line in lines { Console.print(line) }
-  lines.join(@line_end)
+  text = (top + body).map(cells => copy @line(cells).trim_end()).join(@line_end)
+  show(text)
+  text
+}
+
+// With one seed, two versions of a story get the same blank lines, and so the same line numbers.
+pub fn Style.retyped(self, seed: u64, steps: [List<Text>], arrows: [Arrow]) -> Text {
+  var rng = random.new(seed)
+  @text(edit rng, steps, arrows)
+}
+
+// All that's printed below the table, for a story that's given one more row at its top.
+pub fn Style.explained(
+  self,
+  seed: u64,
+  opening: List<Text>,
+  steps: [List<Text>],
+  arrows: [Arrow],
+) -> Text {
+  lowered = arrows.map(arrow => {
+    Arrow { tail: (arrow.tail.0 + 1, arrow.tail.1), head: (arrow.head.0 + 1, arrow.head.1) }
+  })
+
+  below_table(printed(@retyped(seed, [opening] + steps, lowered)))
+}
+
+// What each thread may call `p`.
+pub const own_names: List<Text> = ["p_0", "p_1", "p_2"]
+
+// Puts each thread's name in place of `p`, in a row of steps.
+pub fn with_names(row: [Text], names: [Text]) -> List<Text> {
+  List.filled_by(row.size, thread => row[thread].replace("p", names[thread]))
+}
+
+pub fn without_own_names(text: Str) -> Text {
+  var restored = copy text
+  for name in own_names { restored = restored.replace(name, "p") }
+  restored
 }
 
 // The text of each row's steps.

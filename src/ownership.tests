@@ -1,17 +1,8 @@
 // Rule 12: memory is private if each thread allocates its own, and never if they might share it.
 import random
-import ./drawing { draw }
-import ./findings
+import ./chance { pick }
+import ./drawing { explained }
 import ./layout
-import ./model { Arrow }
-import ./report
-import ./story
-
-// All that's printed below the table.
-fn explanations(text: Str) -> Text {
-  parsed = story.parse(text)
-  report.text(parsed, findings.check(parsed)).cut_text("\n\n").1 else panic("there's a summary")
-}
 
 const openings: List<Text> = [
   "struct buf *p = kmalloc(sizeof(*p))",
@@ -26,18 +17,11 @@ test "private memory gets the findings that it would under a name of its own" (s
   var rng = random.new(seed)
   drawn = layout.any_model(edit rng)
   style = layout.Style { ..layout.any_style(edit rng), wraps: false }
-  rows = [List.filled_by(3, _ => copy openings[rng.below(openings.size)])] + layout.steps_of(drawn)
-  renamed = rows.map(row => List.filled_by(3, thread => row[thread].replace("p", "p_{thread}")))
-  arrows = drawn.arrows.map(arrow => {
-    Arrow { tail: (arrow.tail.0 + 1, arrow.tail.1), head: (arrow.head.0 + 1, arrow.head.1) }
-  })
-
-  [actual, expected] = [rows, renamed].map(steps => {
-    var typing = random.new(seed)
-    explanations(style.text(edit typing, steps, arrows))
-  }) else panic("there are two")
-
-  expect actual == expected.replace("p_0", "p").replace("p_1", "p").replace("p_2", "p")
+  opening = List.filled_by(3, _ => pick(edit rng, openings))
+  steps = layout.steps_of(drawn)
+  renamed = ([opening] + steps).map(row => layout.with_names(row, layout.own_names))
+  expected = style.explained(seed, renamed[0], renamed[1..], drawn.arrows)
+  expect style.explained(seed, opening, steps, drawn.arrows) == layout.without_own_names(expected)
 }
 
 const own = "struct buf *p = kmalloc(n)"
@@ -45,8 +29,7 @@ const own = "struct buf *p = kmalloc(n)"
 // Whether A's and B's `p->len` are taken for one, where B's steps above that are given.
 fn is_shared(steps: Str, third: Str = "") -> Bool {
   rows = [copy own] + steps.split_text(" / ").map(step => "| {step}") + ["| | {third}"]
-  found = explanations(draw(rows.map(row => row[..]) + ["p->len = 1 | p->len = 2"]))
-  found.contains("A writes p->len, and")
+  explained(rows.map(row => row[..]) + ["p->len = 1 | p->len = 2"]).contains("A writes p->len, and")
 }
 
 test "a pointer that's given another value, or may be, is shared" {
@@ -137,12 +120,12 @@ test "using a pointer, clearing it or allocating again leaves it private" {
 
 test "what private memory points to is shared" {
   step = each("p->dev->count++", "kfree(p->buf)", "p->slots[0] = 1", "**p = 1")
-  expect explanations(draw(["{own} | {own}", "{step} | {step}"])).contains("Race:")
+  expect explained(["{own} | {own}", "{step} | {step}"]).contains("Race:")
 }
 
 test "a lock in private memory protects nothing, unless the story points it somewhere" {
   rows = ["lock p->m; x++; unlock p->m", "| lock p->m; x++; unlock p->m"]
   start = "{own} | {own}"
-  expect explanations(draw([start[..]] + rows)).contains("A holds p->m, and B holds p->m.")
-  expect not explanations(draw([start[..], "p->m = &m | p->m = &m"] + rows)).contains("Race:")
+  expect explained([start[..]] + rows).contains("A holds p->m, and B holds p->m.")
+  expect not explained([start[..], "p->m = &m | p->m = &m"] + rows).contains("Race:")
 }

@@ -1,7 +1,5 @@
 // Rules 2 and 3 for readers, and what else sets a lock's readers apart from its writers.
-import ./drawing { explained }
-
-const safe = "The drawn order is possible, with no races."
+import ./drawing { explained, safe }
 
 test "a lock protects two accesses only if one of them holds it for writing" {
   (first, second) = (each("rlock", "lock"), each("rlock", "lock"))

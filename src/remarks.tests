@@ -1,5 +1,7 @@
 // Adds remarks to random stories, and expects the same verdict as without them.
 import random
+import ./chance { pick }
+import ./drawing { below_table }
 import ./findings
 import ./grid
 import ./report
@@ -11,8 +13,6 @@ const steps: List<Text> = [
   "x = 1", "r = x", "read p->n", "kfree(p)", "lock m", "unlock m", "signal s", "wait s", "foo()",
   "y = 2;",
 ]
-
-fn pick(edit rng: random.Rng, choices: [Text]) -> Text { choices[rng.below(choices.size)] }
 
 type Style = flush | centered | barred
 type Sheet { style: Style, threads: Size }
@@ -71,7 +71,7 @@ fn verdict(lines: [Text], after: Size = 0, added: Size = 0) -> Text {
     if line > after + added { line -= added }
   }
 
-  report.text(parsed, found).cut_text("\n\n").1 else panic("a report has a table and a summary")
+  below_table(report.text(parsed, found))
 }
 
 const marker_words: List<Text> = [

@@ -1,9 +1,8 @@
 import random
-import ./drawing { draw, explained }
+import ./chance { pick }
+import ./drawing { draw, explained, safe, show }
 import ./findings
 import ./story
-
-const sound = "The drawn order is possible, with no races."
 
 test "a lock that's taken through a copy is its object's" {
   (take_it, release) = each(
@@ -20,17 +19,17 @@ test "a lock that's taken through a copy is its object's" {
     "dev->buf->len++; {release}",
     "| lock dev->buf->m; dev->buf->len++",
     "| unlock dev->buf->m",
-  ]) == sound
+  ]) == safe
 }
 
 test "so is a signal, even if its field is assigned to" {
   expect explained([
     "p = dev->buf; p->len = 1; complete(&p->done)",
     "| wait dev->buf->done; use dev->buf->len",
-  ]) == sound
-  expect explained(["d = dev; signal d->ready", "| wait dev->ready; x = 1"]) == sound
+  ]) == safe
+  expect explained(["d = dev; signal d->ready", "| wait dev->ready; x = 1"]) == safe
   expect explained(["d = dev; wait d->ready", "| dev->ready = 1; signal dev->ready", "x = 1"])
-    == sound
+    == safe
 }
 
 test "a lock that's spelled the same still matches, whichever thread comes first" {
@@ -41,19 +40,19 @@ test "a lock that's spelled the same still matches, whichever thread comes first
   ]
   first = each(0..3)
   order = each([0, 1, 2], [0, 2, 1])
-  expect explained(order.map(at => turns[(first + at) % 3])) == sound
-  expect explained(["p = a; lock p->m", "p = b; unlock p->m", "| lock a->m; x++"]) == sound
+  expect explained(order.map(at => turns[(first + at) % 3])) == safe
+  expect explained(["p = a; lock p->m", "p = b; unlock p->m", "| lock a->m; x++"]) == safe
 }
 
 test "one name may lead to two locks in turn" {
   rows = ["p = a; lock p->m; x++; unlock p->m", "p = b; lock p->m; y++; unlock p->m"]
-  expect explained(rows + ["| lock a->m; lock b->m; x++; y++"]) == sound
+  expect explained(rows + ["| lock a->m; lock b->m; x++; y++"]) == safe
   expect explained(rows + ["| lock b->m; x++"]).starts_with("Not forced: [1] A writes x")
   expect explained([
     "p = d->buf; lock d->buf->m; unlock p->m",
     "d->buf = b; lock p->m; lock d->buf->m; x++",
-  ]) == sound
-  expect explained(["p = head; lock p->m; q = p", "p = p->next; lock p->m; unlock q->m"]) == sound
+  ]) == safe
+  expect explained(["p = head; lock p->m; q = p", "p = p->next; lock p->m; unlock q->m"]) == safe
 }
 
 test "two locks that a thread holds at once don't become one through a shared spelling" {
@@ -61,7 +60,7 @@ test "two locks that a thread holds at once don't become one through a shared sp
     "int *p = a; lock p->m; unlock p->m",
     "| int *p = b; lock p->m; unlock p->m",
     "| | lock a->m; lock b->m; x++",
-  ]) == sound
+  ]) == safe
 }
 
 test "a lock in private memory stays private through a copy" {
@@ -115,7 +114,7 @@ test "two locks that are reached by one name may be held at the same time" {
     "lock a->m",
     "| lock b->m; unlock b->m",
     "unlock a->m",
-  ]) == sound
+  ]) == safe
 }
 
 // A thread's turn under the lock of `object`, which it reaches through `names`, one after another.
@@ -145,7 +144,7 @@ fn Visit.steps(self, through_copies: Bool) -> List<Text> {
 }
 
 // The steps of each finding, where the threads' visits are shuffled together.
-fn found(visits: [Visit], through_copies: Bool, seed: u64) -> List<List<Size>> {
+fn numbered_steps(visits: [Visit], through_copies: Bool, seed: u64) -> List<List<Size>> {
   var rng = random.new(seed), rows = List<Text>()
   var columns = List.filled_by(3, thread => {
     own = visits.filter(visit => visit.thread == thread)
@@ -160,7 +159,7 @@ fn found(visits: [Visit], through_copies: Bool, seed: u64) -> List<List<Size>> {
   }
 
   text = draw(rows.map(row => row[..]))
-  for line in text.lines() { Console.print(line.trim_end()) }
+  show(text)
   findings.check(story.parse(text)).findings.map(finding => finding.steps())
 }
 
@@ -168,12 +167,11 @@ test "where each lock is taken by its own name too, a copy leads to just that lo
   var rng = random.new(seed)
   objects: List<Text> = ["a", "b", "dev->c"]
   var visits = objects.map(object => Visit { thread: rng.below(3), object, names: [] })
-  for _ in 0..rng.below(8) {
-    visits.push(any_visit(edit rng, objects[rng.below(objects.size)]))
-  }
+  for _ in 0..rng.below(8) { visits.push(any_visit(edit rng, pick(edit rng, objects))) }
 
   rng.shuffle(edit visits)
-  expect found(visits, through_copies: true, seed) == found(visits, through_copies: false, seed)
+  expect numbered_steps(visits, through_copies: true, seed)
+    == numbered_steps(visits, through_copies: false, seed)
 }
 
 test "where at most one lock is taken by its own name, one spelling is one lock" (seed: u64) {
@@ -181,7 +179,7 @@ test "where at most one lock is taken by its own name, one spelling is one lock"
   objects: List<Text> = ["a", "b", "dev->c"]
   var visits = List<Visit>()
   for thread in 0..3 {
-    visits.push(Visit { thread, object: objects[rng.below(objects.size)], names: ["q"] })
+    visits.push(Visit { thread, object: pick(edit rng, objects), names: ["q"] })
     if rng.below(2) == 0 { visits[thread].names.push("r{rng.below(2)}") }
   }
 
@@ -192,7 +190,8 @@ test "where at most one lock is taken by its own name, one spelling is one lock"
 
   rng.shuffle(edit visits)
   same = visits.map(visit => Visit { ..visit, object: "a" })
-  expect found(visits, through_copies: true, seed) == found(same, through_copies: false, seed)
+  expect numbered_steps(visits, through_copies: true, seed)
+    == numbered_steps(same, through_copies: false, seed)
 }
 
 // Whether A's and B's writes race, under `a->m` and `b->m`, once each has locked its `q->m`.

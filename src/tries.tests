@@ -1,8 +1,6 @@
 // Rules 2 and 8 for tries, and how a try's outcome is decided.
-import ./drawing { draw, explained }
+import ./drawing { draw, explained, safe }
 import ./story
-
-const safe = "The drawn order is possible, with no races."
 
 // What A's first try comes to, where its steps are given, with a ? if that step is marked.
 fn outcome(steps: Str) -> Text {

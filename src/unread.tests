@@ -1,13 +1,12 @@
 // Rule 5: what isn't understood is marked `?`, and no text is dropped without one.
 import random
+import ./chance { pick }
 import ./drawing
 import ./findings
 import ./layout
 import ./meaning
 import ./report
 import ./story
-
-fn pick(edit rng: random.Rng, choices: [Text]) -> Text { choices[rng.below(choices.size)] }
 
 // None of these is in the vocabulary. Each gets a name of its own in place of the N.
 const strangers: List<Text> = [

@@ -1,12 +1,11 @@
 // Rule 11: it makes no difference whether a thread takes a lock by "lock m" or by waiting for it.
 import random
+import ./chance { pick }
 import ./drawing { draw }
 import ./findings { Verdict }
 import ./layout
 import ./model { Model }
 import ./story
-
-fn pick(edit rng: random.Rng, choices: [Text]) -> Text { choices[rng.below(choices.size)] }
 
 fn verdict(rows: [Str]) -> Verdict { findings.check(story.parse(draw(rows))) }
 
@@ -48,8 +47,7 @@ test "a story has the same verdict, whichever of its locks are waited for" (seed
   drawn = layout.any_model(edit rng)
   style = layout.Style { ..layout.any_style(edit rng), wraps: false }
   [expected, actual] = [drawn, reworded(edit rng, drawn)].map(version => {
-    var typing = random.new(seed)
-    story.parse(style.text(edit typing, layout.steps_of(version), version.arrows))
+    story.parse(style.retyped(seed, layout.steps_of(version), version.arrows))
   }) else panic("there are two")
 
   expect actual.steps.all(step => step.meaning.is_complete)
@@ -142,8 +140,7 @@ test "a wait that's given a lock of the story's is a condition wait" (seed: u64)
   rows = layout.steps_of(drawn) + [["lock m; lock n; lock p->n", "", ""]]
   shortened = rows.map(row => row.map(step => step.replace("cond_wait", "wait")))
   [expected, actual] = [rows, shortened].map(steps => {
-    var typing = random.new(seed)
-    story.parse(style.text(edit typing, steps, drawn.arrows))
+    story.parse(style.retyped(seed, steps, drawn.arrows))
   }) else panic("there are two")
 
   expect actual.steps.map(step => step.meaning) == expected.steps.map(step => step.meaning)
