@@ -7,6 +7,19 @@ fn with_tool(scene: fn()) {
   scenarios.run(main, autostart: false, files: [("safe", safe_story), ("empty", "")], scene)
 }
 
+fn expect_report(input: Str, stdout: Str, exit_code: u8) {
+  with_tool(() => {
+    expect run_command("", input) == CommandResult { exit_code, stdout }
+  })
+}
+
+fn expect_findings(input: Str, ending: Str) {
+  with_tool(() => {
+    result = run_command("", input)
+    expect result.exit_code == 1 and result.stdout.ends_with(ending)
+  })
+}
+
 test "a safe story exits with 0, from a file or from standard input" with scenarios {
   stdout = """
     line  A          B
@@ -51,9 +64,7 @@ test "races are numbered" with scenarios {
     That leaves out what wasn't understood in 1 step, marked ?.
 
     """
-  with_tool(() => {
-    expect run_command("", input) == CommandResult { exit_code: 1, stdout }
-  })
+  expect_report(input, stdout, exit_code: 1)
 }
 
 test "impossible steps are numbered" with scenarios {
@@ -97,9 +108,7 @@ test "impossible steps are numbered" with scenarios {
     That leaves out what wasn't understood in 1 step, marked ?.
 
     """
-  with_tool(() => {
-    expect run_command("", input) == CommandResult { exit_code: 1, stdout }
-  })
+  expect_report(input, stdout, exit_code: 1)
 }
 
 test "an order that isn't forced is explained" with scenarios {
@@ -121,10 +130,7 @@ test "a use after free is explained" with scenarios {
     The drawn order is possible, with no races and 1 use after free.
 
     """
-  with_tool(() => {
-    result = run_command("", input: "A             B\nkfree(p) ---> read p->n")
-    expect result.exit_code == 1 and result.stdout.ends_with(ending)
-  })
+  expect_findings("A             B\nkfree(p) ---> read p->n", ending)
 }
 
 test "a deadlock is explained" with scenarios {
@@ -135,10 +141,7 @@ test "a deadlock is explained" with scenarios {
     The drawn order is possible, with no races and 1 deadlock.
 
     """
-  with_tool(() => {
-    result = run_command("", input: "A       B\nlock m  lock n\nlock n  lock m")
-    expect result.exit_code == 1 and result.stdout.ends_with(ending)
-  })
+  expect_findings("A       B\nlock m  lock n\nlock n  lock m", ending)
 }
 
 test "what can't be checked exits with 2" with scenarios {
@@ -185,9 +188,7 @@ test "a marker doesn't hide a race" with scenarios {
     The drawn order is possible, with 1 race.
 
     """
-  with_tool(() => {
-    expect run_command("", input) == CommandResult { exit_code: 1, stdout }
-  })
+  expect_report(input, stdout, exit_code: 1)
 }
 
 test "a marker may span the columns" with scenarios {
@@ -210,9 +211,7 @@ test "a marker may span the columns" with scenarios {
     The drawn order is possible, with 1 race.
 
     """
-  with_tool(() => {
-    expect run_command("", input) == CommandResult { exit_code: 1, stdout }
-  })
+  expect_report(input, stdout, exit_code: 1)
 }
 
 test "a labeled arrow orders its steps, and a marker doesn't" with scenarios {
@@ -242,9 +241,7 @@ test "a labeled arrow orders its steps, and a marker doesn't" with scenarios {
     The drawn order is possible, with 1 race.
 
     """
-  with_tool(() => {
-    expect run_command("", input) == CommandResult { exit_code: 1, stdout }
-  })
+  expect_report(input, stdout, exit_code: 1)
 }
 
 test "an action between two arrows is a step" with scenarios {
@@ -265,7 +262,7 @@ test "an action between two arrows is a step" with scenarios {
     The drawn order is possible, with no races.
 
     """
-  with_tool(() => { expect run_command("", input) == CommandResult { stdout } })
+  expect_report(input, stdout, exit_code: 0)
 }
 
 test "an unlock in a comment releases nothing" with scenarios {
@@ -295,7 +292,7 @@ test "an unlock in a comment releases nothing" with scenarios {
     The drawn order is possible, with no races.
 
     """
-  with_tool(() => { expect run_command("", input) == CommandResult { stdout } })
+  expect_report(input, stdout, exit_code: 0)
 }
 
 test "an action after a comment counts" with scenarios {
@@ -318,9 +315,7 @@ test "an action after a comment counts" with scenarios {
     The drawn order is possible, with 1 race.
 
     """
-  with_tool(() => {
-    expect run_command("", input) == CommandResult { exit_code: 1, stdout }
-  })
+  expect_report(input, stdout, exit_code: 1)
 }
 
 test "a comment hides nothing in another column" with scenarios {
@@ -342,7 +337,7 @@ test "a comment hides nothing in another column" with scenarios {
     The drawn order is possible, with no races.
 
     """
-  with_tool(() => { expect run_command("", input) == CommandResult { stdout } })
+  expect_report(input, stdout, exit_code: 0)
 }
 
 test "a comment that isn't closed ends with its line" with scenarios {
@@ -367,9 +362,7 @@ test "a comment that isn't closed ends with its line" with scenarios {
     The drawn order is possible, with 1 race.
 
     """
-  with_tool(() => {
-    expect run_command("", input) == CommandResult { exit_code: 1, stdout }
-  })
+  expect_report(input, stdout, exit_code: 1)
 }
 
 test "a last step that's taken for prose is said to be skipped" with scenarios {
@@ -396,9 +389,7 @@ test "a last step that's taken for prose is said to be skipped" with scenarios {
     The text from line 6 on was skipped.
 
     """
-  with_tool(() => {
-    expect run_command("", input) == CommandResult { exit_code: 1, stdout }
-  })
+  expect_report(input, stdout, exit_code: 1)
 }
 
 test "a patch below a story isn't read as its steps" with scenarios {
@@ -445,7 +436,7 @@ test "a patch below a story isn't read as its steps" with scenarios {
     The text from line 14 on was skipped.
 
     """
-  with_tool(() => { expect run_command("", input) == CommandResult { stdout } })
+  expect_report(input, stdout, exit_code: 0)
 }
 
 test "code below a story's comment isn't read as its steps" with scenarios {
@@ -478,7 +469,7 @@ test "code below a story's comment isn't read as its steps" with scenarios {
     The text from line 10 on was skipped.
 
     """
-  with_tool(() => { expect run_command("", input) == CommandResult { stdout } })
+  expect_report(input, stdout, exit_code: 0)
 }
 
 test "a second story with other names is refused" with scenarios {
@@ -525,9 +516,7 @@ test "threads that wait for each other's locks are deadlocked" with scenarios {
     The drawn order is possible, with no races and 1 deadlock.
 
     """
-  with_tool(() => {
-    expect run_command("", input) == CommandResult { exit_code: 1, stdout }
-  })
+  expect_report(input, stdout, exit_code: 1)
 }
 
 test "a thread that waits for a lock goes on once it's released" with scenarios {
@@ -562,7 +551,7 @@ test "a thread that waits for a lock goes on once it's released" with scenarios 
     That leaves out what wasn't understood in 1 step, marked ?.
 
     """
-  with_tool(() => { expect run_command("", input) == CommandResult { stdout } })
+  expect_report(input, stdout, exit_code: 0)
 }
 
 test "two private allocations are two objects" with scenarios {
@@ -602,9 +591,7 @@ test "two private allocations are two objects" with scenarios {
     The drawn order is possible, with 2 races and 1 use after free.
 
     """
-  with_tool(() => {
-    expect run_command("", input) == CommandResult { exit_code: 1, stdout }
-  })
+  expect_report(input, stdout, exit_code: 1)
 }
 
 test "a search that gives up says so" with scenarios {
@@ -623,10 +610,7 @@ test "a search that gives up says so" with scenarios {
     There were too many orders to try, so a numbered step may be sound.
 
     """
-  with_tool(() => {
-    result = run_command("", input: lines.join("\n"))
-    expect result.exit_code == 1 and result.stdout.ends_with(ending)
-  })
+  expect_findings(lines.join("\n"), ending)
 }
 
 test "readers share a lock, and a writer waits for them all" with scenarios {
@@ -659,7 +643,7 @@ test "readers share a lock, and a writer waits for them all" with scenarios {
     The drawn order is possible, with no races.
 
     """
-  with_tool(() => { expect run_command("", input) == CommandResult { stdout } })
+  expect_report(input, stdout, exit_code: 0)
 }
 
 test "two readers aren't protected from each other" with scenarios {
@@ -689,9 +673,7 @@ test "two readers aren't protected from each other" with scenarios {
     The drawn order is possible, with 1 race.
 
     """
-  with_tool(() => {
-    expect run_command("", input) == CommandResult { exit_code: 1, stdout }
-  })
+  expect_report(input, stdout, exit_code: 1)
 }
 
 test "a handover from a reader to a writer isn't forced" with scenarios {
@@ -725,9 +707,7 @@ test "a handover from a reader to a writer isn't forced" with scenarios {
     The drawn order is possible, with no races and 1 unforced order.
 
     """
-  with_tool(() => {
-    expect run_command("", input) == CommandResult { exit_code: 1, stdout }
-  })
+  expect_report(input, stdout, exit_code: 1)
 }
 
 test "a writer can't go on before its readers, and a release has to be of the right kind"
@@ -763,9 +743,7 @@ test "a writer can't go on before its readers, and a release has to be of the ri
     The drawn order is impossible, with no races.
 
     """
-  with_tool(() => {
-    expect run_command("", input) == CommandResult { exit_code: 1, stdout }
-  })
+  expect_report(input, stdout, exit_code: 1)
 }
 
 test "a reader that waits behind a writer can close a deadlock" with scenarios {
@@ -789,9 +767,7 @@ test "a reader that waits behind a writer can close a deadlock" with scenarios {
     The drawn order is possible, with no races and 1 deadlock.
 
     """
-  with_tool(() => {
-    expect run_command("", input) == CommandResult { exit_code: 1, stdout }
-  })
+  expect_report(input, stdout, exit_code: 1)
 }
 
 test "a try is impossible if it would have had to wait, and unknown if no release follows"
@@ -826,9 +802,7 @@ test "a try is impossible if it would have had to wait, and unknown if no releas
     That leaves out what wasn't understood in 1 step, marked ?.
 
     """
-  with_tool(() => {
-    expect run_command("", input) == CommandResult { exit_code: 1, stdout }
-  })
+  expect_report(input, stdout, exit_code: 1)
 }
 
 test "a try that fails protects nothing, and one that's released has succeeded" with scenarios {
@@ -864,9 +838,7 @@ test "a try that fails protects nothing, and one that's released has succeeded" 
     The drawn order is possible, with 1 race.
 
     """
-  with_tool(() => {
-    expect run_command("", input) == CommandResult { exit_code: 1, stdout }
-  })
+  expect_report(input, stdout, exit_code: 1)
 }
 
 test "a deadlock may be pasted from lockdep" with scenarios {
@@ -897,9 +869,7 @@ test "a deadlock may be pasted from lockdep" with scenarios {
     The drawn order is possible, with no races and 1 deadlock.
 
     """
-  with_tool(() => {
-    expect run_command("", input) == CommandResult { exit_code: 1, stdout }
-  })
+  expect_report(input, stdout, exit_code: 1)
 }
 
 test "a free through a copy races with a use of its source" with scenarios {
@@ -924,9 +894,7 @@ test "a free through a copy races with a use of its source" with scenarios {
     The drawn order is possible, with 1 race.
 
     """
-  with_tool(() => {
-    expect run_command("", input) == CommandResult { exit_code: 1, stdout }
-  })
+  expect_report(input, stdout, exit_code: 1)
 }
 
 test "two threads' copies of one pointer lead to the same fields" with scenarios {
@@ -958,9 +926,7 @@ test "two threads' copies of one pointer lead to the same fields" with scenarios
     The drawn order is possible, with 1 race.
 
     """
-  with_tool(() => {
-    expect run_command("", input) == CommandResult { exit_code: 1, stdout }
-  })
+  expect_report(input, stdout, exit_code: 1)
 }
 
 test "an order through a copy may be unforced" with scenarios {
@@ -993,9 +959,7 @@ test "an order through a copy may be unforced" with scenarios {
     The drawn order is possible, with no races and 1 unforced order.
 
     """
-  with_tool(() => {
-    expect run_command("", input) == CommandResult { exit_code: 1, stdout }
-  })
+  expect_report(input, stdout, exit_code: 1)
 }
 
 test "a lock protects what's done through a copy" with scenarios {
@@ -1024,7 +988,7 @@ test "a lock protects what's done through a copy" with scenarios {
     The drawn order is possible, with no races.
 
     """
-  with_tool(() => { expect run_command("", input) == CommandResult { stdout } })
+  expect_report(input, stdout, exit_code: 0)
 }
 
 test "a copy holds only from its step until the name's next value" with scenarios {
@@ -1049,7 +1013,7 @@ test "a copy holds only from its step until the name's next value" with scenario
     The drawn order is possible, with no races.
 
     """
-  with_tool(() => { expect run_command("", input) == CommandResult { stdout } })
+  expect_report(input, stdout, exit_code: 0)
 }
 
 test "a copy outlasts the lock that it was made under, and the free of its source" with scenarios {
@@ -1086,9 +1050,7 @@ test "a copy outlasts the lock that it was made under, and the free of its sourc
     The drawn order is possible, with 1 race and 1 use after free.
 
     """
-  with_tool(() => {
-    expect run_command("", input) == CommandResult { exit_code: 1, stdout }
-  })
+  expect_report(input, stdout, exit_code: 1)
 }
 
 test "a copy of a copy is used after a free" with scenarios {
@@ -1119,9 +1081,7 @@ test "a copy of a copy is used after a free" with scenarios {
     The drawn order is possible, with no races and 1 use after free.
 
     """
-  with_tool(() => {
-    expect run_command("", input) == CommandResult { exit_code: 1, stdout }
-  })
+  expect_report(input, stdout, exit_code: 1)
 }
 
 test "a completion that's been freed can't be signaled" with scenarios {
@@ -1143,9 +1103,7 @@ test "a completion that's been freed can't be signaled" with scenarios {
     The drawn order is possible, with 1 race and 1 use after free.
 
     """
-  with_tool(() => {
-    expect run_command("", input) == CommandResult { exit_code: 1, stdout }
-  })
+  expect_report(input, stdout, exit_code: 1)
 }
 
 test "an atomic uses what was freed, and doesn't renew it" with scenarios {
@@ -1174,9 +1132,7 @@ test "an atomic uses what was freed, and doesn't renew it" with scenarios {
     The drawn order is possible, with no races and 2 uses after free.
 
     """
-  with_tool(() => {
-    expect run_command("", input) == CommandResult { exit_code: 1, stdout }
-  })
+  expect_report(input, stdout, exit_code: 1)
 }
 
 test "two locks stay two when each thread reaches its own by one name" with scenarios {
@@ -1217,9 +1173,7 @@ test "two locks stay two when each thread reaches its own by one name" with scen
     The drawn order is possible, with 1 race.
 
     """
-  with_tool(() => {
-    expect run_command("", input) == CommandResult { exit_code: 1, stdout }
-  })
+  expect_report(input, stdout, exit_code: 1)
 }
 
 test "a copy that's declared as a double is followed" with scenarios {
@@ -1245,9 +1199,7 @@ test "a copy that's declared as a double is followed" with scenarios {
     The drawn order is possible, with 1 race and 1 use after free.
 
     """
-  with_tool(() => {
-    expect run_command("", input) == CommandResult { exit_code: 1, stdout }
-  })
+  expect_report(input, stdout, exit_code: 1)
 }
 
 test "a copied number doesn't race with its source" with scenarios {
@@ -1275,7 +1227,7 @@ test "a copied number doesn't race with its source" with scenarios {
     The drawn order is possible, with no races.
 
     """
-  with_tool(() => { expect run_command("", input) == CommandResult { stdout } })
+  expect_report(input, stdout, exit_code: 0)
 }
 
 test "a word with too many arguments is marked ?" with scenarios {
@@ -1294,7 +1246,7 @@ test "a word with too many arguments is marked ?" with scenarios {
     That leaves out what wasn't understood in 1 step, marked ?.
 
     """
-  with_tool(() => { expect run_command("", input) == CommandResult { stdout } })
+  expect_report(input, stdout, exit_code: 0)
 }
 
 test "a wait that's given a lock lets go of it" with scenarios {
@@ -1320,7 +1272,7 @@ test "a wait that's given a lock lets go of it" with scenarios {
     The drawn order is possible, with no races.
 
     """
-  with_tool(() => { expect run_command("", input) == CommandResult { stdout } })
+  expect_report(input, stdout, exit_code: 0)
 }
 
 test "an assignment renews a declared variable that was freed" with scenarios {
@@ -1343,5 +1295,5 @@ test "an assignment renews a declared variable that was freed" with scenarios {
     That leaves out what wasn't understood in 1 step, marked ?.
 
     """
-  with_tool(() => { expect run_command("", input) == CommandResult { stdout } })
+  expect_report(input, stdout, exit_code: 0)
 }
