@@ -80,3 +80,14 @@ test "a reader that goes away ends the tool with 141" with scenarios {
     expect process.wait_for_exit(1m) == 141
   })
 }
+
+test "a story with no action that's understood is refused" with scenarios {
+  input = """
+    CPU0                CPU1
+    foo_open()          foo_close()
+    """
+  stderr = "thread-stories: none of the steps is a read, a write, a free, a lock or a signal\n"
+  with_tool(() => {
+    expect run_command("", input) == CommandResult { exit_code: 2, stderr }
+  })
+}

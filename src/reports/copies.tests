@@ -308,3 +308,68 @@ test "two locks stay two when each thread reaches its own by one name" with scen
     """
   expect_report(input, stdout, exit_code: 1)
 }
+
+test "a lock that's awaited through a copy is spelled as its thread did" with scenarios {
+  input = """
+    CPU0                                CPU1
+    lock dev->m
+                                        d = dev
+                                        lock d->m
+                                        x++
+    """
+  stdout = """
+    line  CPU0              CPU1
+          ----              ----
+       2  lock dev->m
+       3                    d = dev
+       4                    lock d->m
+       5                [1] x++
+
+    Impossible: [1] CPU1 can't go on yet.
+      On line 4 it has to wait for lock d->m, which CPU0 has held since line 2.
+      CPU1 copied d from dev on line 3.
+
+    The drawn order is impossible, with no races.
+
+    """
+  expect_report(input, stdout, exit_code: 1)
+}
+
+test "a declared copy is followed, unless its type is in doubt" with scenarios {
+  input = """
+    CPU0                                CPU1
+    struct buf *q, *a = dev->buf;
+    std::Buf *b = a;
+    node *c = dev->buf;
+    complete(&go);
+                                        wait_for_completion(&go);
+                                        kfree(dev->buf);
+                                        complete(&done);
+    wait_for_completion(&done);
+    b->len = 0;
+    c->len = 0;
+    """
+  stdout = """
+    line      CPU0                                CPU1
+              ----                                ----
+       2      struct buf *q, *a = dev->buf;
+       3      std::Buf *b = a;
+       4  ?   node *c = dev->buf;
+       5      complete(&go);
+       6                                          wait_for_completion(&go);
+       7                                      [1] kfree(dev->buf);
+       8                                          complete(&done);
+       9      wait_for_completion(&done);
+      10  [2] b->len = 0;
+      11      c->len = 0;
+
+    Use after free: [1] CPU1 frees dev->buf, and then [2] CPU0 writes b->len.
+      CPU0 copied a from dev->buf on line 2.
+      CPU0 copied b from a on line 3.
+
+    The drawn order is possible, with no races and 1 use after free.
+    That leaves out what wasn't understood in 1 step, marked ?.
+
+    """
+  expect_report(input, stdout, exit_code: 1)
+}

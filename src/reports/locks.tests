@@ -348,3 +348,35 @@ test "a deadlock may be pasted from lockdep" with scenarios {
     """
   expect_report(input, stdout, exit_code: 1)
 }
+
+test "a wait, a condition wait and a try may reach one lock by two names" with scenarios {
+  input = """
+    CPU0                                CPU1
+    d = dev
+    wait for lock dev->m
+    wait(cv, d->m)
+                                        trylock dev->m
+                                        dev->ready = 1
+                                        signal cv
+                                        unlock dev->m
+    if (d->ready)
+    unlock d->m
+    """
+  stdout = """
+    line  CPU0                   CPU1
+          ----                   ----
+       2  d = dev
+       3  wait for lock dev->m
+       4  wait(cv, d->m)
+       5                         trylock dev->m
+       6                         dev->ready = 1
+       7                         signal cv
+       8                         unlock dev->m
+       9  if (d->ready)
+      10  unlock d->m
+
+    The drawn order is possible, with no races.
+
+    """
+  expect_report(input, stdout, exit_code: 0)
+}

@@ -1,6 +1,6 @@
-// Markers, comments, the end of a story, and steps that aren't understood.
-import server/scenarios
-import ../main { expect_report }
+// Columns, markers, comments, the end of a story, and steps that aren't understood.
+import server/scenarios { CommandResult, run_command }
+import ../main { expect_report, with_tool }
 
 test "a marker doesn't hide a race" with scenarios {
   input = """
@@ -324,4 +324,32 @@ test "a word with too many arguments is marked ?" with scenarios {
 
     """
   expect_report(input, stdout, exit_code: 0)
+}
+
+test "a column of times gets no ?, and two threads may have one name" with scenarios {
+  input = """
+    Time            worker          worker
+    t0              n++
+    t1                              n++
+    t2              wait for done
+    """
+  stdout = """
+    line  Time       worker #2           worker #3
+          ----       ---------           ---------
+       2  t0     [1] n++
+       3  t1                         [2] n++
+       4  t2         wait for done
+
+    Race: [1] worker #2 writes n, and [2] worker #3 writes n.
+      Nothing orders them. worker #2 holds no lock, and worker #3 holds no lock.
+
+    Still waiting: worker #2 on line 4, for signal done, and no other thread has one left to send.
+
+    The drawn order is possible, with 1 race.
+
+    """
+  with_tool(() => {
+    scenarios.write_file("story.txt", input)
+    expect run_command("story.txt") == CommandResult { exit_code: 1, stdout }
+  })
 }
