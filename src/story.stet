@@ -1,5 +1,5 @@
 // Turns the text of a story into its threads and their steps.
-import ./arrows { Anchor, Separated }
+import ./arrows { Anchor, Crossing, Separated }
 import ./ending
 import ./grid { Row }
 import ./header { Header }
@@ -7,6 +7,7 @@ import ./meaning
 import ./numbers
 import ./operands
 import ./ownership
+import ./passes
 import ./prose
 import ./quoting
 import ./remarks { Line }
@@ -54,13 +55,41 @@ fn thread_names(top: Header) -> List<Text> {
   })
 }
 
-// The lines that aren't asides have given their cells to the separated rows.
-fn read_steps(top: Header, lines: [Line], separated: Separated) -> List<Step> {
+// What lies between the line of names and the end of the story. An aside is a line that has only
+// remarks. The rows are laid out as if those weren't there, so they can't change how it's read.
+type Body {
+  top: Header,
+  lines: List<Line>,  // Those that aren't asides have given their cells to the rows.
+  rows: List<Row>,
+  line_numbers: List<Size>,  // for each row
+  skipped_from: Size?,
+}
+
+fn find_body(text: Str) -> Body {
+  var page = quoting.unquote(text)
+  top = header.find(page.rows) else fail Unreadable.no_header
+  cut_line = ending.cut(top, edit page.rows, page.margin_end)
+  var lines = remarks.lift(top, take page.rows)
+
+  var rows = List<Row>(), line_numbers = List<Size>()
+  for edit line in lines {
+    if line.is_aside { continue }
+    rows.push(replace(edit line.cells, []))
+    line_numbers.push(line.number)
+  }
+
+  rows.truncate(prose.story_height(top, rows))
+  prose_line = line_numbers.split_off(rows.size).first()
+  if prose_line is some(end) { lines.retain(line => line.number < end) }
+  Body { top, lines, rows, line_numbers, skipped_from: prose_line else cut_line }
+}
+
+fn Body.read_steps(self, separated: Separated) -> List<Step> {
   var lines_by_thread = Map<Size, List<Passage>>()
-  var y = 0, next_rows = top.names.map(_ => 0)
-  for line in lines {
+  var y = 0, next_rows = @top.names.map(_ => 0)
+  for line in @lines {
     entries = if line.is_aside {
-      line.aside_entries(top, separated.usual_margins)
+      line.aside_entries(@top, separated.usual_margins)
     } else {
       line.entries(separated.rows[y], separated.margins[y])
     }
@@ -99,6 +128,27 @@ fn read_steps(top: Header, lines: [Line], separated: Separated) -> List<Step> {
   steps.sorted_by(step => (step.first_line, step.thread))
 }
 
+// A column that's named "Time" may hold any labels, so only its actions count.
+fn ignore_time_labels(top: Header, edit steps: List<Step>) {
+  for edit step in steps {
+    is_clock = top.names[step.thread].text.equals_no_case_ascii("time")
+    if is_clock and step.meaning.actions.is_empty() { step.meaning = Meaning {} }
+  }
+}
+
+fn Body.refuse_unless_one_story(self, steps: [Step]) {
+  first_action = steps.first_where(step => not step.meaning.actions.is_empty())?.first_line
+  for y, line in @line_numbers {
+    names = header.at_row(@rows, y)
+    is_below_action = first_action is some(first) and first < line
+    if names.texts() == @top.texts() or (is_below_action and names.starts_another_story(@rows)) {
+      fail Unreadable.second_header(line)
+    }
+  }
+
+  if first_action is none { fail Unreadable.no_actions }
+}
+
 // An arrow passes over remarks to reach its step, but it may be drawn to a comment on purpose.
 fn Step.can_end_arrow(self, thread: Size, line: Size) -> Bool {
   @thread == thread
@@ -116,65 +166,34 @@ fn step_at(steps: [Step], anchor: Anchor, line_numbers: [Size]) -> Size? {
   }
 }
 
+fn Story.attach_arrow(edit self, crossing: Crossing, line_numbers: [Size]) {
+  ends =
+    (step_at(@steps, crossing.tail, line_numbers), step_at(@steps, crossing.head, line_numbers))
+  if ends is (some(tail), some(head)) and not crossing.trace.has_two_heads {
+    @arrows.push(Arrow { tail, head })
+  } else {
+    @unfollowed_lines.push_unique(line_numbers[crossing.head.row])
+  }
+}
+
 pub fn parse(text: Str) -> Story {
-  var page = quoting.unquote(text)
-  top = header.find(page.rows) else fail Unreadable.no_header
-  cut_line = ending.cut(top, edit page.rows, page.margin_end)
-  var lines = remarks.lift(top, take page.rows)
+  body = find_body(text)
+  separated = arrows.separate(body.top, body.rows)
+  var steps = body.read_steps(separated)
+  passes.settle(edit steps)
 
-  // The story is laid out as if its asides weren't there, so that they can't change how it's read.
-  var rows = List<Row>(), line_numbers = List<Size>()
-  for edit line in lines {
-    if line.is_aside { continue }
-    rows.push(replace(edit line.cells, []))
-    line_numbers.push(line.number)
-  }
-
-  rows.truncate(prose.story_height(top, rows))
-  prose_line = line_numbers.get(rows.size)
-  if prose_line is some(end) { lines.retain(line => line.number < end) }
-
-  separated = arrows.separate(top, rows)
-  var steps = read_steps(top, lines, separated)
-  waits.find_condition_waits(edit steps)
-  numbers.unlink(edit steps)
-  freed_operands = operands.resolve(edit steps)
-  ownership.separate(edit steps, freed_operands)
-  subjects.unify(edit steps)
-  waits.resolve(edit steps)
-  for edit step in steps {
-    is_clock = top.names[step.thread].text.equals_no_case_ascii("time")
-    if is_clock and step.meaning.actions.is_empty() { step.meaning = Meaning {} }
-  }
-
-  first_action = steps.first_where(step => not step.meaning.actions.is_empty())?.first_line
-  for y, line in line_numbers[..rows.size] {
-    names = header.at_row(rows, y)
-    is_below_action = first_action is some(first) and first < line
-    if names.texts() == top.texts() or (is_below_action and names.starts_another_story(rows)) {
-      fail Unreadable.second_header(line)
-    }
-  }
-
-  if first_action is none { fail Unreadable.no_actions }
+  // These two come after the passes, which may leave a step with no action.
+  ignore_time_labels(body.top, edit steps)
+  body.refuse_unless_one_story(steps)
 
   var story = Story {
-    threads: thread_names(top),
+    threads: thread_names(body.top),
     steps,
     arrows: [],
     unfollowed_lines: [],
-    skipped_from: prose_line else cut_line,
+    skipped_from: body.skipped_from,
   }
 
-  for crossing in separated.crossings {
-    ends =
-      (step_at(steps, crossing.tail, line_numbers), step_at(steps, crossing.head, line_numbers))
-    if ends is (some(tail), some(head)) and not crossing.trace.has_two_heads {
-      story.arrows.push(Arrow { tail, head })
-    } else {
-      story.unfollowed_lines.push_unique(line_numbers[crossing.head.row])
-    }
-  }
-
+  for crossing in separated.crossings { story.attach_arrow(crossing, body.line_numbers) }
   story
 }

@@ -47,7 +47,7 @@ pub fn find_condition_waits(edit steps: List<Step>) {
 }
 
 // A wait is for a lock if the story has one of that name, and no such signal.
-fn find_locks(edit steps: List<Step>) {
+pub fn find_locks(edit steps: List<Step>) {
   var locks = Set<Text>(), signals = Set<Text>()
   for step in steps {
     for action in step.meaning.actions {
@@ -87,7 +87,7 @@ data Entry { step: Size, index: Size, lock: Lock?, form: Form }
 
 // Of a thread's actions in a row that take one lock, only those in the plainest form count. But
 // a wait that asks for the lock in another mode is no remark on them.
-fn find_remarks(edit steps: List<Step>) {
+pub fn find_remarks(edit steps: List<Step>) {
   var by_thread = Map<Size, List<Entry>>()
   for at, step in steps {
     for index, action in step.meaning.actions {
@@ -108,12 +108,4 @@ fn find_remarks(edit steps: List<Step>) {
       }
     }
   }
-}
-
-pub fn resolve(edit steps: List<Step>) {
-  find_locks(edit steps)
-
-  // A wait may be a thread's next action on a lock that it has tried, or a remark on that try.
-  tries.resolve(edit steps)
-  find_remarks(edit steps)
 }
