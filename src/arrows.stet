@@ -2,14 +2,14 @@
 import ./columns { Margins, column_at }
 import ./grid { Row, hard_gap, is_blank }
 import ./header { Header }
-import ./tracing { End, Trace }
+import ./tracing { End, DrawnArrow }
 
 // Where to look for the step at one end of an arrow, if there's none on its own row.
 pub type Search = above | below
 
 pub data Anchor { thread: Size, row: Size, search: Search }
 
-pub data Crossing { tail: Anchor, head: Anchor, trace: Trace }
+pub data Crossing { tail: Anchor, head: Anchor, arrow: DrawnArrow }
 
 // The rows are left with just the text of their steps.
 pub data Separated {
@@ -22,7 +22,7 @@ pub data Separated {
 // How far from an arrow's end a step may start, and still be plainly the one that's meant.
 pub const reach = 3
 
-fn erase(edit rows: List<Row>, arrow: Trace) {
+fn erase(edit rows: List<Row>, arrow: DrawnArrow) {
   for point in arrow.cells { rows[point.y][point.x] = hard_gap }
 }
 
@@ -58,19 +58,19 @@ fn Layout.anchor(self, end: End, other: End, usual: Search) -> Anchor {
 }
 
 pub fn separate(top: Header, drawn: [Row]) -> Separated {
-  traces = tracing.arrows(drawn)
+  found = tracing.arrows(drawn)
   var rows = columns.without_bars(top, drawn)
   var bare = copy rows
-  for arrow in traces { erase(edit bare, arrow) }
+  for arrow in found { erase(edit bare, arrow) }
 
   (usual_margins, margins) = columns.margins(top, drawn, bare)
   layout = Layout { drawn, bare, margins }
   var crossings = List<Crossing>()
-  for arrow in traces {
+  for arrow in found {
     tail = layout.anchor(arrow.tail, arrow.head, :above)
     head = layout.anchor(arrow.head, arrow.tail, :below)
     if tail.thread == head.thread { continue }
-    crossings.push(Crossing { tail, head, trace: arrow })
+    crossings.push(Crossing { tail, head, arrow: arrow })
     erase(edit rows, arrow)
   }
 

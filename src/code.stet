@@ -152,12 +152,12 @@ fn Reader.read_call(edit self, start: Size, open: Size) -> Bool {
     @perform(vocabulary.unnamed(name) else return false)
     return true
   } else {
-    subject = @argument(open + 1) else return false
-    if name.ends_with("cond_wait") and @token(subject.end) == "," {
-      lock = @argument(subject.end + 1) else return false
-      for action in vocabulary.condition_wait(subject, lock) { @perform(action) }
+    named = @argument(open + 1) else return false
+    if name.ends_with("cond_wait") and @token(named.end) == "," {
+      lock = @argument(named.end + 1) else return false
+      for action in vocabulary.condition_wait(named, lock) { @perform(action) }
     } else {
-      @perform(verb.applied_to(subject))
+      @perform(verb.applied_to(named))
     }
 
     if vocabulary.max_arguments(name) is some(limit) and arguments(@tokens, open).size > limit {

@@ -5,7 +5,7 @@ import ./delimiters
 import ./grid { Row, cell, hard_gap, is_blank }
 import ./header { Header }
 import ./tokens
-import ./tracing { Trace }
+import ./tracing { DrawnArrow }
 
 // One row of a comment. It has the room from `from` up to `to`, and its text is from `start` up to
 // `end`, which are equal if there's none.
@@ -91,7 +91,7 @@ fn run_on_end(row: [Text], margin: Size) -> Size? {
 }
 
 // An arrow is in a comment if it starts there, unless it leaves another column's step.
-fn Part.holds(self, arrow: Trace, row: [Text]) -> Bool {
+fn Part.holds(self, arrow: DrawnArrow, row: [Text]) -> Bool {
   origin = arrow.origin()
   ahead = arrow.tail.at.x + 1
   leaves_step = arrow.tail.faces is :right
@@ -99,7 +99,7 @@ fn Part.holds(self, arrow: Trace, row: [Text]) -> Bool {
   @from <= origin.x < @to and not leaves_step
 }
 
-fn cover_arrow(edit parts: List<List<Part>>, arrow: Trace, row: [Text]) {
+fn cover_arrow(edit parts: List<List<Part>>, arrow: DrawnArrow, row: [Text]) {
   origin = arrow.origin()
   first = parts[origin.y].find_where(part => part.holds(arrow, row)) else return
   for point in arrow.cells {
@@ -145,7 +145,7 @@ pub fn find(top: Header, written: [Row], rows: [Row]) -> List<List<Part>> {
   var parts = rows.map(_ => List<Part>())
   for part in threads.flat_map(column => column.closed) { parts[part.y].push(part) }
   for crossing in separated.crossings {
-    cover_arrow(edit parts, crossing.trace, separated.rows[crossing.trace.origin().y])
+    cover_arrow(edit parts, crossing.arrow, separated.rows[crossing.arrow.origin().y])
   }
 
   parts

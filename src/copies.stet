@@ -1,4 +1,4 @@
-// Traces where each pointer that a thread follows came from. None of this depends on other threads.
+// Records where each pointer that a thread follows came from. None of it depends on other threads.
 import ./access { Access, spelled }
 import ./story { Step }
 import ./vocabulary { Action, Assignment }
@@ -33,7 +33,8 @@ pub data Change {
   has_copy: Bool,  // set if it makes a copy, or goes through one
 }
 
-pub data Trace {
+// What a story's turns do with pointers.
+pub data History {
   fetches: List<Fetch> = [],
   changes: List<Change> = [],
   copies: List<Copy> = [],
@@ -79,21 +80,21 @@ fn is_assignment(accesses: [Access], at: Size) -> Bool {
       and pointer_of(next) == access.name)
 }
 
-type Tracer {
-  trace: Trace = Trace {},
+type Recorder {
+  history: History = History {},
   held: Map<(Size, Text), Size> = Map(),  // the copy that each thread's variables hold by now
   step: Size = 0,
   thread: Size = 0,
 }
 
 // Fetches each pointer on a path, and returns the last.
-fn Tracer.walk(edit self, path: [Str]) -> Size? {
+fn Recorder.walk(edit self, path: [Str]) -> Size? {
   var last: Size? = none, has_copy = false
   for label in path {
     copied = if last is none { @held.get((@thread, copy label)) } else { none }
     if copied is not none { has_copy = true }
-    @trace.fetches.push(Fetch {
-      turn: @trace.reaches.size,
+    @history.fetches.push(Fetch {
+      turn: @history.reaches.size,
       thread: @thread,
       label,
       parent: last,
@@ -101,70 +102,70 @@ fn Tracer.walk(edit self, path: [Str]) -> Size? {
       has_copy,
     })
 
-    last = @trace.fetches.size - 1
+    last = @history.fetches.size - 1
   }
 
   last
 }
 
-fn Tracer.fetch(edit self, pointer: Str) -> Size {
+fn Recorder.fetch(edit self, pointer: Str) -> Size {
   @walk(labels(pointer)) else panic("a name has a label")
 }
 
-fn Tracer.change(edit self, name: Str, is_allocation: Bool = false, is_copy: Bool = false) {
+fn Recorder.change(edit self, name: Str, is_allocation: Bool = false, is_copy: Bool = false) {
   path = labels(name)
   parent = @walk(path[..path.size - 1])
-  @trace.changes.push(Change {
-    turn: @trace.reaches.size,
+  @history.changes.push(Change {
+    turn: @history.reaches.size,
     thread: @thread,
     label: path[path.size - 1],
     parent,
-    next_fetch: @trace.fetches.size,
+    next_fetch: @history.fetches.size,
     is_allocation,
-    has_copy: is_copy or (parent is some(object) and @trace.fetches[object].has_copy),
+    has_copy: is_copy or (parent is some(object) and @history.fetches[object].has_copy),
   })
 
   _ = @held.swap_remove((@thread, copy name))
 }
 
-fn Tracer.make_copy(edit self, name: Str, source: Str) {
+fn Recorder.make_copy(edit self, name: Str, source: Str) {
   fetch = @fetch(source)
   @change(name, is_copy: true)
-  @held[(@thread, copy name)] = @trace.copies.size
-  @trace.copies.push(Copy { step: @step, fetch, name, source })
+  @held[(@thread, copy name)] = @history.copies.size
+  @history.copies.push(Copy { step: @step, fetch, name, source })
 }
 
 // The fetch of a field that a variable holds a copy of, however many copies are between.
-fn Tracer.fetch_of(self, field: Str, variable: Str) -> Size? {
+fn Recorder.fetch_of(self, field: Str, variable: Str) -> Size? {
   var made = try @held.get((@thread, copy variable))
-  while @trace.copies[made].source != field {
-    made = try @trace.fetches[@trace.copies[made].fetch].copied
+  while @history.copies[made].source != field {
+    made = try @history.fetches[@history.copies[made].fetch].copied
   }
 
-  @trace.copies[made].fetch
+  @history.copies[made].fetch
 }
 
 // Storing a copy where it came from undoes its thread's changes since, such as clearing it. If
 // the thread has used the value in between, they have to stay, and this returns false.
-fn Tracer.put_back(edit self, origin: Size) -> Bool {
-  Fetch { thread, label, .. } = copy @trace.fetches[origin]
-  start = @trace.changes.partition_point(change => change.next_fetch <= origin)
-  first = @trace.changes[start..].first_where(
+fn Recorder.put_back(edit self, origin: Size) -> Bool {
+  Fetch { thread, label, .. } = copy @history.fetches[origin]
+  start = @history.changes.partition_point(change => change.next_fetch <= origin)
+  first = @history.changes[start..].first_where(
     change => change.thread == thread and change.label == label
   ) else return true
-  if @trace.fetches[first.next_fetch..].any(
+  if @history.fetches[first.next_fetch..].any(
     fetch => fetch.thread == thread and fetch.label == label
   ) {
     return false
   }
 
-  var later = @trace.changes.split_off(start)
+  var later = @history.changes.split_off(start)
   later.retain(change => change.thread != thread or change.label != label)
-  @trace.changes.append(later)
+  @history.changes.append(later)
   true
 }
 
-fn Tracer.assign(edit self, name: Str, value: Assignment?) {
+fn Recorder.assign(edit self, name: Str, value: Assignment?) {
   if value is some(Assignment { source, is_copy, .. }) {
     if is_copy { return @make_copy(name, source) }
     if @fetch_of(name, source) is some(origin) and @put_back(origin) { return }
@@ -173,14 +174,14 @@ fn Tracer.assign(edit self, name: Str, value: Assignment?) {
   @change(name)
 }
 
-fn Tracer.run(edit self, action: Action) {
+fn Recorder.run(edit self, action: Action) {
   subject: Size? = if action.sync is some(sync) {
     @fetch(action.spelling else spelled(sync.name()))
   } else {
     none
   }
 
-  @trace.subjects.push(subject)
+  @history.subjects.push(subject)
 
   var reaches = List<Reach>(), allocated = Set<Text>()
   for at, access in action.accesses {
@@ -197,11 +198,11 @@ fn Tracer.run(edit self, action: Action) {
       if action.accesses[at - 1].kind is not :allocate { _ = allocated.add(pointer) }
     }
 
-    if access.place.block != "*{pointer}" { _ = @trace.private.add(pointer) }
+    if access.place.block != "*{pointer}" { _ = @history.private.add(pointer) }
     reaches.push(Reach { access, fetch: @fetch(pointer) })
   }
 
-  @trace.reaches.push(reaches)
+  @history.reaches.push(reaches)
 }
 
 pub fn has_any(steps: [Step]) -> Bool {
@@ -213,36 +214,36 @@ pub fn has_any(steps: [Step]) -> Bool {
 }
 
 // Each thread's turns have to be in their own order.
-pub fn traced(steps: [Step], turns: [Turn]) -> Trace {
-  var tracer = Tracer {}
+pub fn history_of(steps: [Step], turns: [Turn]) -> History {
+  var recorder = Recorder {}
   for step in steps {
-    tracer.trace.locals.extend(step.meaning.locals.map(name => (step.thread, name)))
+    recorder.history.locals.extend(step.meaning.locals.map(name => (step.thread, name)))
   }
 
   for turn in turns {
-    (tracer.step, tracer.thread) = (turn.step, steps[turn.step].thread)
-    tracer.run(turn.action)
+    (recorder.step, recorder.thread) = (turn.step, steps[turn.step].thread)
+    recorder.run(turn.action)
   }
 
-  tracer.trace
+  recorder.history
 }
 
-pub fn Trace.is_subject_copied(self, turn: Size) -> Bool {
+pub fn History.is_subject_copied(self, turn: Size) -> Bool {
   @subjects[turn] is some(subject) and @fetches[subject].has_copy
 }
 
 // Whether a change is to what a thread means by that name, and not to a local of either thread.
-pub fn Trace.is_seen_by(self, change: Change, thread: Size) -> Bool {
+pub fn History.is_seen_by(self, change: Change, thread: Size) -> Bool {
   variable = change.label.cut('.').0
   change.thread == thread
     or not (@locals.has((thread, copy variable)) or @locals.has((change.thread, copy variable)))
 }
 
 // The fetch that a variable was copied from.
-pub fn Trace.source(self, fetch: Size) -> Size? { @copies[try @fetches[fetch].copied].fetch }
+pub fn History.source(self, fetch: Size) -> Size? { @copies[try @fetches[fetch].copied].fetch }
 
 // The copies that lead back from one fetch to another.
-pub fn Trace.copies_between(self, fetch: Size, origin: Size) -> List<Size> {
+pub fn History.copies_between(self, fetch: Size, origin: Size) -> List<Size> {
   var found = List<Size>(), at = fetch
   while at != origin {
     if @fetches[at].copied is some(copied) { found.push(copied) }

@@ -1,6 +1,6 @@
 // Checks a story, and says what's wrong with it in terms of its steps.
 import ./access { Access, changed_name, conflicts, is_conflict }
-import ./copies { Copy, Trace }
+import ./copies { Copy, History }
 import ./lifetimes
 import ./links { Cause, Orders }
 import ./objects { Objects }
@@ -344,19 +344,19 @@ fn arranged(found: [Finding]) -> List<Finding> {
   Set.of(found).keys().sorted_by(finding => (not finding.is_impossible(), finding.steps()))
 }
 
-fn Checker.verdict(self, replayed: Replay, trace: Trace) -> Verdict {
+fn Checker.verdict(self, replayed: Replay, history: History) -> Verdict {
   claim every finding in result.findings {
     is_no_false_race(@threads, @orders.events, @objects, finding)
   }
 
   claim misses_no_race(@threads, @orders.events, @objects, result.findings)
 
-  (unforced, gave_up) = @unforced_orders(Objects(trace, @orders.forced))
+  (unforced, gave_up) = @unforced_orders(Objects(history, @orders.forced))
   var found = replayed.impossible.map(impossible => @impossible(impossible))
   found.append(@races())
   found.append(unforced)
   found.append(
-    @stale_uses(Objects(trace, order: none), replayed.waiting + replayed.deadlocks.join([]))
+    @stale_uses(Objects(history, order: none), replayed.waiting + replayed.deadlocks.join([]))
   )
   for cycle in replayed.deadlocks { found.push(:deadlock(cycle.map(blocked => @stall(blocked)))) }
   Verdict {
@@ -370,7 +370,7 @@ pub fn check(story: Story) -> Verdict {
   spec scripts = script.threads_of(story)
   spec events = links.untangled(scripts, replay.run(scripts).order)
   spec known =
-    Objects(objects.trace_of(story, scripts, events), links.orders(scripts, events).drawn)
+    Objects(objects.history_of(story, scripts, events), links.orders(scripts, events).drawn)
   claim has_all_events(scripts, events)
   claim every finding in result.findings { is_no_false_race(scripts, events, known, finding) }
   claim misses_no_race(scripts, events, known, result.findings)
@@ -393,8 +393,8 @@ pub fn check(story: Story) -> Verdict {
   replayed = replay.run(threads)
   orders = links.orders(threads, links.untangled(threads, replayed.order))
   footprints = orders.events.map(id => footprint(threads, id))
-  trace = objects.trace_of(story, threads, orders.events)
-  Checker { threads, orders, footprints, objects: Objects(trace, orders.drawn) }.verdict(
-    replayed, trace,
+  history = objects.history_of(story, threads, orders.events)
+  Checker { threads, orders, footprints, objects: Objects(history, orders.drawn) }.verdict(
+    replayed, history,
   )
 }

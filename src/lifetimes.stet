@@ -5,13 +5,13 @@ import ./objects { Objects }
 import ./races { Footprint }
 
 // An access, and the position of its event.
-pub data Use { at: Size, access: Access }
+pub data TimedAccess { at: Size, access: Access }
 
-pub data StaleUse { free: Use, use: Use, copies: List<Copy> = [] }
+pub data StaleUse { free: TimedAccess, use: TimedAccess, copies: List<Copy> = [] }
 
 // Whether a name means a new object after this access. Another thread's assignment may only be
 // fetching its own copy of the old pointer, so only the thread that freed it is trusted.
-fn renews(access: Access, free: Use, is_same_thread: Bool) -> Bool {
+fn renews(access: Access, free: TimedAccess, is_same_thread: Bool) -> Bool {
   is_assignment = access.kind is :write and access.place.block != free.access.place.block
   access.name == free.access.name
     and (access.kind is :allocate or (is_assignment and is_same_thread))
@@ -19,12 +19,12 @@ fn renews(access: Access, free: Use, is_same_thread: Bool) -> Bool {
 
 // The frees of each block. An object may be freed twice, and a use may be only beside the first.
 type Frees {
-  by_block: Map<Text, List<Use>> = Map(),
+  by_block: Map<Text, List<TimedAccess>> = Map(),
   renewed_at: Map<(Size, Text), Size> = Map(),  // when a thread last renewed its local for a block
 }
 
 // Renewing a local does nothing for other threads, whose pointers still lead to the freed object.
-fn Frees.seen_by(self, thread: Size, block: Str) -> [Use] {
+fn Frees.seen_by(self, thread: Size, block: Str) -> [TimedAccess] {
   frees = @by_block.get(block) else return []
   start = @renewed_at.get((thread, copy block)) else return frees
   frees[frees.partition_point(free => free.at < start)..]
@@ -37,7 +37,7 @@ fn target_block(access: Access) -> Text {
 }
 
 // Takes a free and a use that are spelled the same.
-fn is_renewed_by_copy(objects: Objects, free: Use, use: Use) -> Bool {
+fn is_renewed_by_copy(objects: Objects, free: TimedAccess, use: TimedAccess) -> Bool {
   freed =
     objects.reaches(free.at).first_where(reach => reach.access == free.access) else return false
   objects.reaches(use.at)
@@ -46,8 +46,8 @@ fn is_renewed_by_copy(objects: Objects, free: Use, use: Use) -> Bool {
 
 fn stale_by_name(
   objects: Objects,
-  frees: [Use],
-  use: Use,
+  frees: [TimedAccess],
+  use: TimedAccess,
   follows: fn(Size, Size) -> Bool,
 ) -> StaleUse? {
   first = try frees.first_where(
@@ -60,7 +60,7 @@ fn stale_by_name(
 fn stale_by_copy(
   objects: Objects,
   frees: [(Size, Reach)],
-  use: Use,
+  use: TimedAccess,
   follows: fn(Size, Size) -> Bool,
 ) -> StaleUse? {
   for reach in objects.reaches(use.at).filter(reach => reach.access == use.access) {
@@ -70,7 +70,7 @@ fn stale_by_copy(
       if copies.is_empty() { continue }
       is_same_name = free.access.place.block == use.access.place.block
       return StaleUse {
-        free: Use { at, access: free.access },
+        free: TimedAccess { at, access: free.access },
         use,
         copies: if is_same_name { [] } else { copies },
       }
@@ -95,7 +95,7 @@ pub fn stale_uses(
     var used = Map<Text, StaleUse>()
     for access in footprint.accesses {
       if access.kind is :allocate { continue }
-      use = Use { at, access }
+      use = TimedAccess { at, access }
       candidates = [
         stale_by_name(objects, freed.seen_by(threads[at], access.place.block), use, follows),
         stale_by_copy(objects, all_frees, use, follows),
@@ -119,7 +119,7 @@ pub fn stale_uses(
     for access in footprint.accesses {
       target = target_block(access)
       if access.kind is :free {
-        freed.by_block.get_or_insert(target, []).push(Use { at, access })
+        freed.by_block.get_or_insert(target, []).push(TimedAccess { at, access })
       } else if freed.by_block.get(target)?.first() is some(free) and not used.has(target) {
         if renews(access, free, threads[free.at] == threads[at]) {
           _ = freed.by_block.swap_remove(target)

@@ -1,13 +1,13 @@
 // Tells when copies make two names lead to the same object.
 import ./access { Access }
-import ./copies { Change, Copy, Reach, Trace, Turn }
+import ./copies { Change, Copy, Reach, History, Turn }
 import ./order { Order }
 import ./script { EventId, Thread }
 import ./story { Story }
 import ./vocabulary { Action }
 
 pub type Objects {
-  pub readonly trace: Trace,  // It's empty if no copy can matter.
+  pub readonly history: History,  // It's empty if no copy can matter.
   order: Order?,  // which turns come before which. With none, they run as they're listed.
 
   // For each fetch, the first change of each series that replaces the pointer which it got.
@@ -20,11 +20,11 @@ data Series { label: Text, thread: Size, is_allocation: Bool, has_copy: Bool }
 // The fetches that a series hasn't replaced yet, and how many of its label's it has looked at.
 data Backlog { open: List<Size> = [], seen: Size = 0 }
 
-pub fn Objects.new(trace: Trace, order: Order?) -> Objects {
-  var objects = Objects { trace, order, replacements: trace.fetches.map(_ => List<Size>()) }
+pub fn Objects.new(history: History, order: Order?) -> Objects {
+  var objects = Objects { history, order, replacements: history.fetches.map(_ => List<Size>()) }
   var by_label = Map<Text, List<Size>>(), backlogs = Map<Series, Backlog>()
-  for at, fetch in trace.fetches { by_label.get_or_insert(fetch.label, []).push(at) }
-  for at, change in trace.changes {
+  for at, fetch in history.fetches { by_label.get_or_insert(fetch.label, []).push(at) }
+  for at, change in history.changes {
     fetches = by_label.get(change.label) else continue
     series = Series {
       label: change.label,
@@ -56,7 +56,7 @@ fn Objects.leads(self, first: Size, second: Size) -> Bool {
 // Takes an earlier fetch with the change's label. Another thread's assignment to a plain name may
 // only be fetching its own copy of the same pointer.
 fn Objects.replaces(self, change: Change, at: Size) -> Bool {
-  fetch = @trace.fetches[at]
+  fetch = @history.fetches[at]
   if not @leads(fetch.turn, change.turn) { return false }
   if (fetch.parent, change.parent) is (some(mine), some(theirs)) {
     return @meeting(mine, theirs, _ => true) is not none
@@ -67,19 +67,19 @@ fn Objects.replaces(self, change: Change, at: Size) -> Bool {
 
 // Whether a pointer is replaced between two fetches of it, by a change that counts.
 fn Objects.are_parted(self, a: Size, b: Size, counts: fn(Change) -> Bool) -> Bool {
-  later = @trace.fetches[max(a, b)]
+  later = @history.fetches[max(a, b)]
   @replacements[min(a, b)].any(at => {
-    change = @trace.changes[at]
+    change = @history.changes[at]
     change.next_fetch <= max(a, b)
       and @leads(change.turn, later.turn)
-      and @trace.is_seen_by(change, later.thread)
+      and @history.is_seen_by(change, later.thread)
       and counts(change)
   })
 }
 
 // A script leaves out the accesses to locals, so this goes back to the steps for its actions.
-pub fn trace_of(story: Story, threads: [Thread], events: [EventId]) -> Trace {
-  if not copies.has_any(story.steps) { return Trace {} }
+pub fn history_of(story: Story, threads: [Thread], events: [EventId]) -> History {
+  if not copies.has_any(story.steps) { return History {} }
   var unused = story.steps.map(
     step => step.meaning.actions.filter(action => action.form is not :remark).reversed()
   )
@@ -91,20 +91,20 @@ pub fn trace_of(story: Story, threads: [Thread], events: [EventId]) -> Trace {
     turns.push(Turn { step, action: unused[step].pop() else Action {} })
   }
 
-  trace = copies.traced(story.steps, turns)
+  history = copies.history_of(story.steps, turns)
 
   // A copy that nothing goes through may still renew a freed name.
-  is_used = trace.reaches.any(
-    own => own.any(reach => trace.fetches[reach.fetch].has_copy or reach.access.kind is :free)
-  ) or any turn in 0..turns.size { trace.is_subject_copied(turn) }
-  if is_used { trace } else { Trace {} }
+  is_used = history.reaches.any(
+    own => own.any(reach => history.fetches[reach.fetch].has_copy or reach.access.kind is :free)
+  ) or any turn in 0..turns.size { history.is_subject_copied(turn) }
+  if is_used { history } else { History {} }
 }
 
 fn Objects.is_same_variable(self, a: Size, b: Size, is_inside: Bool) -> Bool {
-  (mine, theirs) = (@trace.fetches[a], @trace.fetches[b])
+  (mine, theirs) = (@history.fetches[a], @history.fetches[b])
   mine.parent is none
     and mine.label == theirs.label
-    and (mine.thread == theirs.thread or not (is_inside and @trace.private.has(mine.label)))
+    and (mine.thread == theirs.thread or not (is_inside and @history.private.has(mine.label)))
 }
 
 // If two fetches give the same pointer, returns the fetches of one variable that they both go back
@@ -127,16 +127,16 @@ fn Objects.meeting(
         found = (mine, theirs)
       }
 
-      theirs = @trace.source(theirs) else break
+      theirs = @history.source(theirs) else break
     }
 
-    if @trace.source(mine) is some(source) {
+    if @history.source(mine) is some(source) {
       mine = source
       continue
     }
 
     // Neither is a copy now, so they can only be one field of the same object.
-    (x, y) = (@trace.fetches[mine], @trace.fetches[theirs])
+    (x, y) = (@history.fetches[mine], @history.fetches[theirs])
     if x.label != y.label or @are_parted(mine, theirs, counts) { return found }
     (some(my_parent), some(their_parent)) = (x.parent, y.parent) else return found
     (mine, others, depth) = (my_parent, their_parent, depth + 1)
@@ -144,10 +144,10 @@ fn Objects.meeting(
 }
 
 pub fn Objects.reaches(self, turn: Size) -> [Reach] {
-  if @trace.reaches.is_empty() { [] } else { @trace.reaches[turn] }
+  if @history.reaches.is_empty() { [] } else { @history.reaches[turn] }
 }
 
-fn Objects.has_copy(self, reach: Reach) -> Bool { @trace.fetches[reach.fetch].has_copy }
+fn Objects.has_copy(self, reach: Reach) -> Bool { @history.fetches[reach.fetch].has_copy }
 
 fn Objects.are_linked(self, x: Reach, y: Reach) -> Bool {
   (@has_copy(x) or @has_copy(y))
@@ -177,15 +177,15 @@ pub fn Objects.aliases(self, first: Size, second: Size) -> List<(Access, Access)
 // through doesn't link them.
 fn Objects.copies_linking(self, a: Size, b: Size, meeting: (Size, Size)?) -> List<Copy> {
   origins = meeting else return []
-  mine = Set.of(@trace.copies_between(a, origins.0))
-  theirs = Set.of(@trace.copies_between(b, origins.1))
+  mine = Set.of(@history.copies_between(a, origins.0))
+  theirs = Set.of(@history.copies_between(b, origins.1))
 
   // They're sorted so that a finding is the same whichever of its steps ran first.
   mine.difference(theirs)
     .union(theirs.difference(mine))
     .keys()
     .sorted()
-    .map(at => @trace.copies[at])
+    .map(at => @history.copies[at])
 }
 
 // The copies by which two turns' accesses touch the same object, if their names differ.
@@ -205,7 +205,7 @@ pub fn Objects.copies(self, first: Size, a: Access, second: Size, b: Access) -> 
 fn Objects.is_trusted(self, change: Change, free: Reach) -> Bool {
   change.next_fetch <= free.fetch
     or change.is_allocation
-    or change.thread == @trace.fetches[free.fetch].thread
+    or change.thread == @history.fetches[free.fetch].thread
 }
 
 // The copies by which a later access touches what was freed. It's empty if none make it do so.
@@ -218,7 +218,7 @@ pub fn Objects.copies_to_freed(self, free: Reach, use: Reach) -> List<Copy> {
 // Takes a free and a later access that are spelled the same. Returns whether copies show that the
 // name, or a pointer on the way to it, has been given another value in between.
 pub fn Objects.is_renewed(self, free: Reach, use: Reach) -> Bool {
-  freed = @trace.fetches[free.fetch]
+  freed = @history.fetches[free.fetch]
   var mine = free.fetch, theirs = use.fetch
   loop {
     is_parted = @are_parted(mine, theirs, change => {
@@ -227,21 +227,21 @@ pub fn Objects.is_renewed(self, free: Reach, use: Reach) -> Bool {
     })
 
     if is_parted { return true }
-    mine = @trace.fetches[mine].parent else return false
-    theirs = @trace.fetches[theirs].parent else panic("they're spelled the same")
+    mine = @history.fetches[mine].parent else return false
+    theirs = @history.fetches[theirs].parent else panic("they're spelled the same")
   }
 }
 
 // Takes two turns that use a lock or a signal.
 fn Objects.subjects(self, first: Size, second: Size) -> (Size, Size) {
   (some(a), some(b)) =
-    (@trace.subjects[first], @trace.subjects[second]) else panic("they have subjects")
+    (@history.subjects[first], @history.subjects[second]) else panic("they have subjects")
   (a, b)
 }
 
 // A field's value has no say in which lock or signal it is, unless that value was copied.
 fn Objects.subject_meeting(self, a: Size, b: Size) -> (Size, Size)? {
-  (mine, theirs) = (@trace.fetches[a], @trace.fetches[b])
+  (mine, theirs) = (@history.fetches[a], @history.fetches[b])
   is_one_field = mine.parent is not none and mine.label == theirs.label
   @meeting(a, b, change => not (is_one_field and change.label == mine.label), own_labels: 1)
 }
@@ -256,13 +256,13 @@ pub fn Objects.have_same_subject(self, first: Size, second: Size) -> Bool {
 pub fn Objects.have_same_origin(self, first: Size, second: Size) -> Bool {
   (a, b) = @subjects(first, second)
   (mine, theirs) = @subject_meeting(a, b) else return false
-  @trace.source(mine) is none and @trace.source(theirs) is none
+  @history.source(mine) is none and @history.source(theirs) is none
 }
 
 // The copies by which two turns use the same lock or signal.
 pub fn Objects.subject_copies(self, first: Size, second: Size) -> List<Copy> {
   // The only copy may have been in a wait that turned out to be a remark.
-  if @trace.subjects.is_empty() { return [] }
+  if @history.subjects.is_empty() { return [] }
   (a, b) = @subjects(first, second)
   @copies_linking(a, b, @subject_meeting(a, b))
 }

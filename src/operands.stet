@@ -1,5 +1,6 @@
-// Decides what a lock, a signal or an atomic touches. In `complete(done)` and `atomic_inc(n)`, the
-// name may be the thing itself. It's known to be a pointer if the story frees its object.
+// Decides what each operand touches. An operand is the name that's given to an action on a lock, a
+// signal or an atomic, as `done` is in `complete(done)` and `n` is in `atomic_inc(n)`. It may name
+// the thing itself or a pointer to it, and is taken for a pointer if the story frees its object.
 import ./access { Access, Place }
 import ./copies { Reach, Turn }
 import ./families { Families }
@@ -13,8 +14,8 @@ import ./vocabulary { Action, Assignment }
 fn followed(action: Action, is_pointer: fn(Str) -> Bool) -> Action {
   var accesses = List<Access>(), assignments = List<Assignment>()
   if action.sync is some(sync) and is_pointer(sync.name()) {
-    subject = reference.parse(tokens.split(sync.name()), 0) else panic("it was read as a name")
-    accesses = subject.access_target(:read)
+    named = reference.parse(tokens.split(sync.name()), 0) else panic("it was read as a name")
+    accesses = named.access_target(:read)
   }
 
   for at, access in action.accesses {
@@ -53,8 +54,8 @@ fn relatives(steps: [Step], freed: Set<Text>) -> Set<Text> {
   found
 }
 
-// What a story frees. A variable may be reused, so only a trace tells whether a relative leads to
-// a freed object. Its turns are the story's actions, in the order on the page.
+// What a story frees. A variable may be reused, so only its history tells whether a relative leads
+// to a freed object. Its turns are the story's actions, in the order on the page.
 type Freed { names: Set<Text>, relatives: Set<Text>, objects: Objects, frees: List<Reach> }
 
 fn Freed.new(steps: [Step]) -> Freed {
@@ -75,9 +76,9 @@ fn Freed.new(steps: [Step]) -> Freed {
     }
   }
 
-  trace = copies.traced(steps, turns)
-  frees = trace.reaches.flat_map(own => own.filter(reach => reach.access.kind is :free))
-  Freed { names, relatives: related, objects: Objects(trace, order: none), frees }
+  history = copies.history_of(steps, turns)
+  frees = history.reaches.flat_map(own => own.filter(reach => reach.access.kind is :free))
+  Freed { names, relatives: related, objects: Objects(history, order: none), frees }
 }
 
 fn Freed.has(self, turn: Size, name: Str) -> Bool {

@@ -24,10 +24,10 @@ fn private_pointers(steps: [Step], freed_operands: Set<Text>) -> Set<Text> {
     for statement in meaning.statements(step.code) {
       for name in pointers.variables(statement) {
         threads = declarers.get(name) else continue
-        for use in pointers.uses(statement, name, is_freed: freed_operands.has(name)) {
+        for effect in pointers.effects(statement, name, is_freed: freed_operands.has(name)) {
           edit is_own = has_allocated.get_or_insert((name, step.thread), false)
-          if use is :allocates { is_own = true }
-          is_safe = use is :clears or (is_own and use is not :replaces)
+          if effect is :allocates { is_own = true }
+          is_safe = effect is :clears or (is_own and effect is not :replaces)
           if not is_safe or not threads.has(step.thread) { _ = shared.add(name) }
         }
       }

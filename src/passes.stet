@@ -14,8 +14,8 @@ pub fn settle(edit steps: List<Step>) {
   // `Meaning.locals`.
   waits.find_condition_waits(edit steps)
 
-  // This needs the locks of the condition waits, since locking a name shows that it's a pointer.
-  // It settles which assignments are copies, which `operands` and `subjects` then follow.
+  // This needs each step's code and actions, for signs of a pointer. It settles which assignments
+  // are copies, and `operands` and `subjects` follow only those.
   numbers.unlink(edit steps)
 
   // This settles which accesses there are, and clears every `Access.is_operand`.

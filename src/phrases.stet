@@ -71,10 +71,10 @@ fn loose_lock_verb(tokens: [Text]) -> Verb? {
 
 // A value in capitals may be a variable, as in "set X = Y". One that's only a result isn't read.
 fn value_accesses(verb: Verb, tokens: [Text], rest: [Text]) -> List<Access>? {
-  is_operand = token_at(rest, 0) is "=" | "==" or (verb is :write and token_at(rest, 0) != "(")
+  is_read = token_at(rest, 0) is "=" | "==" or (verb is :write and token_at(rest, 0) != "(")
   value = if has_value_first(tokens) {
     tokens[1]
-  } else if is_operand and rest.size > 1 {
+  } else if is_read and rest.size > 1 {
     rest[if rest[1] == "-" { 2 } else { 1 }]
   } else {
     return []
@@ -131,9 +131,9 @@ pub fn parse(tokens: [Text]) -> Action? {
   if lock_in_mode(tokens) is some(action) { return action }
   if verb is :wait and wait_for_lock(tokens) is some(action) { return action }
   start = object_start(verb, tokens)
-  subject = try reference.parse(tokens, start)
-  rest = tokens[subject.end..]
-  if is_outcome(subject.name) or not is_remark(rest) { return none }
+  named = try reference.parse(tokens, start)
+  rest = tokens[named.end..]
+  if is_outcome(named.name) or not is_remark(rest) { return none }
   values = try value_accesses(verb, tokens, rest)
 
   // In "write r to X", either of the two may be the one that's changed.
@@ -141,11 +141,11 @@ pub fn parse(tokens: [Text]) -> Action? {
     return none
   }
 
-  indexes = try index_accesses(tokens[start..subject.end])
+  indexes = try index_accesses(tokens[start..named.end])
 
   // Clearing a pointer doesn't touch what it pointed to, which may have been freed.
   stores_null = verb is :write and tokens.any(token => token is "NULL" | "null")
-  action = (if stores_null { Verb.assign } else { verb }).applied_to(subject)
+  action = (if stores_null { Verb.assign } else { verb }).applied_to(named)
   form: Form = if verb is :wait { :wait_for_name } else { :direct }
   Action { ..action, accesses: indexes + values + action.accesses, form }
 }

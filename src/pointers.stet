@@ -6,8 +6,8 @@ import ./reference
 import ./tokens { closing_bracket, is_name, is_word, token_at }
 import ./vocabulary
 
-// One that reallocates needs the pointer's old value.
-pub type Use = reads | clears | allocates | reallocates | replaces
+// What one mention of a pointer does to it. One that reallocates needs the pointer's old value.
+pub type Effect = reads | clears | allocates | reallocates | replaces
 
 // The changes are those that the statement is known to make to the pointer itself.
 type Statement { tokens: [Text], changes: [Access], is_complete: Bool, is_freed: Bool }
@@ -22,7 +22,7 @@ fn Statement.ends_value(self, at: Int) -> Bool {
 fn is_null(token: Str) -> Bool { token is "NULL" | "null" | "nullptr" | "0" }
 
 // What it is to give the pointer `name` the value that starts at a position.
-fn Statement.assignment(self, name: Str, at: Size) -> Use {
+fn Statement.assignment(self, name: Str, at: Size) -> Effect {
   first = @token(at)
   if is_null(first) and @ends_value(at + 1) { return :clears }
   if first == "new" {
@@ -61,7 +61,7 @@ fn Statement.is_declared(self, at: Size) -> Bool {
   @token(at + 1) == "=" and (is_name(before) or (before == "," and not @changes.is_empty()))
 }
 
-fn Statement.use_at(self, at: Size) -> Use {
+fn Statement.effect_at(self, at: Size) -> Effect {
   (before, name, after) = (@token(at - 1), @token(at), @token(at + 1))
   if after is "->" | "[" { return :reads }
   if before == "*" and not @is_declared(at) { return :reads }
@@ -117,9 +117,9 @@ pub fn spelled_out(tokens: [Text]) -> List<Text> {
   names
 }
 
-// Returns a use for each time that the statement names the pointer. If its object is freed, an
+// Returns an effect for each time that the statement names the pointer. If its object is freed, an
 // atomic changes that, and not the pointer.
-pub fn uses(tokens: [Text], name: Str, is_freed: Bool) -> List<Use> {
+pub fn effects(tokens: [Text], name: Str, is_freed: Bool) -> List<Effect> {
   understood = meaning.of_statement(tokens)
   is_complete = understood.is_complete and not meaning.hides_action(tokens, understood)
   changes = understood.actions
@@ -130,11 +130,12 @@ pub fn uses(tokens: [Text], name: Str, is_freed: Bool) -> List<Use> {
     understood.locals.has(name) and changes.is_empty() and tokens.count(token => token == name) == 1
   if is_only_declared { return [] }
   statement = Statement { tokens, changes, is_complete, is_freed }
-  var found = List<Use>()
+  var found = List<Effect>()
   for at, token in tokens {
-    if token == name and is_variable(tokens, at) { found.push(statement.use_at(at)) }
+    if token == name and is_variable(tokens, at) { found.push(statement.effect_at(at)) }
   }
 
-  is_explained = found.count(use => use is :clears | :allocates | :reallocates) == changes.size
+  is_explained =
+    found.count(effect => effect is :clears | :allocates | :reallocates) == changes.size
   if is_explained { found } else { [:replaces] }
 }

@@ -1,5 +1,5 @@
 import ./access { Kind, Place }
-import ./copies { Trace }
+import ./copies { History }
 import ./order { Node }
 
 fn touch(kind: Kind, block: Str, fields: List<Text> = [], locks: List<Text> = []) -> Footprint {
@@ -12,7 +12,7 @@ fn touch(kind: Kind, block: Str, fields: List<Text> = [], locks: List<Text> = []
 // Whether two events of different threads race.
 fn do_race(first: Footprint, second: Footprint, sources: List<Size> = []) -> Bool {
   order = Order([Node { thread: 0, sources: [] }, Node { thread: 1, sources }])
-  not find([first, second], Objects(Trace {}, none), order).is_empty()
+  not find([first, second], Objects(History {}, none), order).is_empty()
 }
 
 test "one of the two has to change the object" {

@@ -187,11 +187,11 @@ fn take_uncontested_locks(edit state: Progress, line: Size) {
   }
 }
 
-type Outcome = kept(Progress) | impossible | gave_up
+type SearchResult = kept(Progress) | impossible | gave_up
 
 // Searches for an order that keeps to all of these lines. A wrapped step may have to take its locks
 // on an earlier line than it's due, which finishing one line at a time would miss.
-fn keep_to_lines(take start: Progress, lines: [Size]) -> Outcome {
+fn keep_to_lines(take start: Progress, lines: [Size]) -> SearchResult {
   // Each state to try has its line, and how many of the moves lead up to its own.
   var untried: List<(Size, Size, Progress)> = [(0, 0, start)], moves = List<EventId>()
   var seen = Set<(Size, List<Size>)>()

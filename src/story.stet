@@ -169,7 +169,7 @@ fn step_at(steps: [Step], anchor: Anchor, line_numbers: [Size]) -> Size? {
 fn Story.attach_arrow(edit self, crossing: Crossing, line_numbers: [Size]) {
   ends =
     (step_at(@steps, crossing.tail, line_numbers), step_at(@steps, crossing.head, line_numbers))
-  if ends is (some(tail), some(head)) and not crossing.trace.has_two_heads {
+  if ends is (some(tail), some(head)) and not crossing.arrow.has_two_heads {
     @arrows.push(Arrow { tail, head })
   } else {
     @unfollowed_lines.push_unique(line_numbers[crossing.head.row])

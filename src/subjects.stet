@@ -1,5 +1,6 @@
-// Gives one name to a lock or a signal that copies lead to by several. The replay needs those
-// names, so this goes by the order on the page.
+// Finds the subjects that copies lead to by several names. An action's subject is the lock or the
+// signal that it uses, so after `d = dev`, `lock d->m` and `lock dev->m` have the same one. The
+// replay needs to know the subjects, so this goes by the order on the page.
 import ./access { spelled }
 import ./copies { Turn }
 import ./objects { Objects }
@@ -37,7 +38,7 @@ fn Grouping.have_same_origin(self, a: Size, b: Size) -> Bool {
 }
 
 fn Grouping.is_copied(self, mention: Size) -> Bool {
-  @objects.trace.is_subject_copied(@mentions[mention].turn)
+  @objects.history.is_subject_copied(@mentions[mention].turn)
 }
 
 fn Grouping.name(self, mention: Size) -> Str { @mentions[mention].sync.name() }
@@ -154,10 +155,10 @@ pub fn unify(edit steps: List<Step>) {
     }
   }
 
-  trace = copies.traced(steps, turns)
-  if not mentions.any(mention => trace.is_subject_copied(mention.turn)) { return }
+  history = copies.history_of(steps, turns)
+  if not mentions.any(mention => history.is_subject_copied(mention.turn)) { return }
   leaders = List.filled_by(mentions.size, at => Size(at))
-  var grouping = Grouping { objects: Objects(trace, order: none), mentions, leaders }
+  var grouping = Grouping { objects: Objects(history, order: none), mentions, leaders }
   unmatched = grouping.join_by_name()
   grouping.join_by_spelling(unmatched, alike: grouping.join_by_origin(unmatched))
 

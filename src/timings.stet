@@ -43,9 +43,9 @@ fn Timings.run_up_to_locks(edit self, edit state: Progress, held_back: EventId?)
   }
 }
 
-type Outcome = reached | unreachable(limits: Cursors) | gave_up
+type Reachability = reached | unreachable(limits: Cursors) | gave_up
 
-fn Timings.search(edit self, goal: EventId, held_back: EventId?) -> Outcome {
+fn Timings.search(edit self, goal: EventId, held_back: EventId?) -> Reachability {
   var untried: List<Progress> = [progress.start(@threads)], seen = Set<Cursors>()
   var limits: Cursors = List.filled(@threads.size, 0)
   while untried.pop() is some(popped) {

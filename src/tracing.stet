@@ -19,12 +19,12 @@ pub table Direction | dy: Int | dx: Int | stroke: Str {
 // One end of an arrow, which faces the step that it belongs to.
 pub data End { at: Point, faces: Direction }
 
-pub data Trace { head: End, tail: End, cells: Set<Point>, has_two_heads: Bool }
+pub data DrawnArrow { head: End, tail: End, cells: Set<Point>, has_two_heads: Bool }
 
-pub fn Trace.is_straight(self) -> Bool { @head.at.y == @tail.at.y and @head.faces.dy == 0 }
+pub fn DrawnArrow.is_straight(self) -> Bool { @head.at.y == @tail.at.y and @head.faces.dy == 0 }
 
 // Where an arrow begins on the page, which is at its left end if it's straight.
-pub fn Trace.origin(self) -> Point {
+pub fn DrawnArrow.origin(self) -> Point {
   if @is_straight() and @head.faces is :left { @head.at } else { @tail.at }
 }
 
@@ -107,7 +107,7 @@ fn Canvas.next_heading(self, end: End, seen: Set<Point>) -> Direction? {
   none
 }
 
-fn Canvas.follow(self, head: End, backward: Direction) -> Trace {
+fn Canvas.follow(self, head: End, backward: Direction) -> DrawnArrow {
   var tail = End { at: head.at, faces: backward }, cells = Set.of([head.at])
   loop {
     var distance = 1
@@ -130,7 +130,7 @@ fn Canvas.follow(self, head: End, backward: Direction) -> Trace {
   has_two_heads = (tail.faces is :left and @at(beyond) is "<" | "←")
     or (tail.faces is :right and @at(beyond) is ">" | "→")
   if has_two_heads { _ = cells.add(beyond) }
-  Trace { head, tail, cells, has_two_heads }
+  DrawnArrow { head, tail, cells, has_two_heads }
 }
 
 // Where an arrowhead points, and the way back along its shaft.
@@ -143,7 +143,7 @@ table head_directions(cell: Str) -> (Direction, Direction)? {
 }
 
 // Tells an arrow from an operator or a letter that only looks like the start of one.
-fn Canvas.is_arrow(self, found: Trace) -> Bool {
+fn Canvas.is_arrow(self, found: DrawnArrow) -> Bool {
   head = found.head
   if head.faces.dx == 0 {
     return found.cells.size > 1 and @beside(head.at).all(is_blank)
@@ -158,16 +158,16 @@ fn Canvas.is_arrow(self, found: Trace) -> Bool {
   stands_alone and @at(found.tail.at) == "-" and not is_last
 }
 
-pub fn arrows(rows: [Row]) -> List<Trace> {
+pub fn arrows(rows: [Row]) -> List<DrawnArrow> {
   canvas = Canvas { rows }
-  var traces = List<Trace>()
+  var drawn = List<DrawnArrow>()
   for y, row in rows {
     for x, cell in row {
       (forward, backward) = head_directions(cell) else continue
       found = canvas.follow(End { at: Point { y, x }, faces: forward }, backward)
-      if canvas.is_arrow(found) { traces.push(found) }
+      if canvas.is_arrow(found) { drawn.push(found) }
     }
   }
 
-  traces
+  drawn
 }

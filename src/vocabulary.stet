@@ -53,6 +53,7 @@ pub type Form =
   | wait_for_name  // "wait for m", which may be a lock or a signal
   | remark         // a wait for a lock that the action beside it takes
 
+// What became of a try.
 pub type Outcome = succeeds | fails
 
 // The write at a position in an action's accesses, whose whole value is the name or field `source`.
@@ -169,30 +170,30 @@ pub fn is_atomic(name: Str) -> Bool { name.lower_ascii().contains("atomic_") }
 pub fn is_allocator(name: Str) -> Bool { name.ends_with("alloc") or name is "allocate" | "new" }
 
 // A lock or a signal that's part of an object can't be used without touching that object.
-fn synchronize(sync: Sync, subject: Reference) -> Action {
-  Action { accesses: if subject.is_behind_pointer() { subject.access(:read) } else { [] }, sync }
+fn synchronize(sync: Sync, named: Reference) -> Action {
+  Action { accesses: if named.is_behind_pointer() { named.access(:read) } else { [] }, sync }
 }
 
 fn tried(name: Str, mode: Mode, outcome: Outcome?) -> Sync {
   if outcome == :succeeds { :lock(Lock { name, mode }) } else { :attempt(Lock { name, mode }) }
 }
 
-pub fn Verb.applied_to(self, subject: Reference) -> Action {
+pub fn Verb.applied_to(self, named: Reference) -> Action {
   match self {
-    :read => Action { accesses: subject.access_both(:read) }
-    :inspect => Action { accesses: subject.access(:read) }
-    :assign => Action { accesses: subject.access(:write) }
-    :write => Action { accesses: subject.access_both(:write) }
-    :allocate => Action { accesses: subject.access_both(:allocate) }
-    :free => Action { accesses: subject.access_target(:free) }
-    :lock(mode) => synchronize(:lock(Lock { name: subject.name, mode }), subject)
+    :read => Action { accesses: named.access_both(:read) }
+    :inspect => Action { accesses: named.access(:read) }
+    :assign => Action { accesses: named.access(:write) }
+    :write => Action { accesses: named.access_both(:write) }
+    :allocate => Action { accesses: named.access_both(:allocate) }
+    :free => Action { accesses: named.access_target(:free) }
+    :lock(mode) => synchronize(:lock(Lock { name: named.name, mode }), named)
     :try_lock(mode, outcome) => Action {
-      ..synchronize(tried(subject.name, mode, outcome), subject),
+      ..synchronize(tried(named.name, mode, outcome), named),
       outcome,
     }
-    :unlock(mode) => synchronize(:unlock(subject.name, mode), subject)
-    :signal => synchronize(:signal(subject.name), subject)
-    :wait => synchronize(:wait(subject.name), subject)
+    :unlock(mode) => synchronize(:unlock(named.name, mode), named)
+    :signal => synchronize(:signal(named.name), named)
+    :wait => synchronize(:wait(named.name), named)
   }
 }
 
