@@ -3,85 +3,21 @@
 // Stories hold scraps of code that no C grammar would accept. So this goes through the names in
 // the statement, and tells what happens to each from the tokens on either side of it.
 import ./access { Access }
+import ./declarations
+import ./keywords { is_condition, is_keyword, is_prose }
 import ./reference { Reference }
 import ./tokens {
-  arguments, closing_bracket, comma_parts, is_name, is_word, opening_bracket, token_at,
+  arguments, closing_bracket, is_name, is_punctuation, is_word, opening_bracket, token_at,
 }
+import ./values { copied_name }
 import ./vocabulary { Action, Assignment, Meaning }
-
-fn is_condition(word: Str) -> Bool {
-  word is "if" | "while" | "return" | "assert" | "BUG_ON" | "WARN_ON"
-}
-
-fn is_keyword(word: Str) -> Bool {
-  is_condition(word)
-    or word is "else" | "struct" | "sizeof" | "new" | "likely" | "unlikely" | "NULL"
-}
-
-pub fn is_type(word: Str) -> Bool {
-  word is "int" | "long" | "bool" | "char" | "void" | "unsigned" | "struct" | "auto" | "local"
-    or word is "short" | "signed" | "float" | "double"
-    or is_sized_integer(word.trim_prefix("__"))
-    or word.ends_with("_t")
-}
-
-// The kernel's types, such as `u8`, `s32` and `le16`.
-fn is_sized_integer(word: Str) -> Bool {
-  ["u", "s", "le", "be"].any(kind => word.strip_prefix(kind) is some("8" | "16" | "32" | "64"))
-}
-
-fn is_capitalized(word: Str) -> Bool { word[0] is 'A'..='Z' }
 
 fn is_assignment(token: Str) -> Bool {
   token is "++" | "--" or (token.ends_with("=") and token is not "==" | "!=" | "<=" | ">=")
 }
 
-fn is_punctuation(token: Str) -> Bool { token is "." | "…" | "," | ":" | "!" | "?" }
-
-// Two words in a row are a sign of a sentence, and a star at the end is a sign of *emphasis*.
-fn is_prose(tokens: [Text]) -> Bool {
-  if token_at(tokens, tokens.size - 1) == "*" { return true }
-  for at in 1..tokens.size {
-    if is_word(tokens[at - 1]) and is_word(tokens[at]) and not is_keyword(tokens[at - 1]) {
-      return true
-    }
-  }
-
-  false
-}
-
 pub fn has_assignment(tokens: [Text]) -> Bool {
   not is_prose(tokens) and tokens.any(token => is_assignment(token))
-}
-
-// Whether a value stops at a position. In `p = q (old)`, the brackets may be a call's.
-fn ends_value(tokens: [Text], at: Size) -> Bool {
-  token_at(tokens, at) is "," | ")" | "=>"
-    or (token_at(tokens, at) == "(" and tokens[at - 1] == ")")
-    or tokens[at..].all(token => is_punctuation(token))
-}
-
-// A bare `new` or `malloc` stands for an allocation.
-fn is_copyable(name: Str) -> Bool {
-  not is_keyword(name)
-    and name is not "null" | "nullptr" | "true" | "false"
-    and not (vocabulary.is_allocator(name) and not name.contains("->") and not name.has('.'))
-}
-
-// Returns the name or the field that's all of the value at a position, alone or in `READ_ONCE`.
-fn copied_name(tokens: [Text], start: Size) -> Text? {
-  is_call =
-    token_at(tokens, start).equals_no_case_ascii("READ_ONCE") and token_at(tokens, start + 1) == "("
-  at = if is_call { start + 2 } else { start }
-  if not is_name(token_at(tokens, at)) { return none }
-  source = reference.parse(tokens, at) else panic("a name is a reference")
-  if source.name.ends_with("]") or not is_copyable(source.name) { return none }
-  if is_call and token_at(tokens, source.end) != ")" { return none }
-  if ends_value(tokens, if is_call { source.end + 1 } else { source.end }) {
-    source.name
-  } else {
-    none
-  }
 }
 
 type Reader {
@@ -228,29 +164,6 @@ fn Reader.has_leftover(self) -> Bool {
   follows_value and not is_keyword(last)
 }
 
-// Whether the star at a position follows what might be a type. A capitalized word may only begin a
-// sentence, so that takes a copy too.
-fn Reader.follows_type(self, star: Size, is_copy: Bool) -> Bool {
-  word = @tokens[..star].last_where(token => token != "*") else return false
-  lower = word.lower_ascii()
-  word == ">"
-    or (is_name(word)
-      and (is_copy or not is_capitalized(word))
-      and not (is_keyword(lower) or lower == "then" or vocabulary.verb(lower) is some(:write)))
-}
-
-// Whether what's read as a write to `*p` may declare `p`, as in `node *p = q` and
-// `node *n, *p = q`.
-fn Reader.might_declare(self, star: Size) -> Bool {
-  if @token(star) != "*" or not is_name(@token(star + 1)) or @token(star + 2) != "=" {
-    return false
-  }
-
-  is_copy = copied_name(@tokens, star + 3) is not none
-  first = @tokens.find_where(token => token is "*" | "(" | "[" | "=") else panic("there's a star")
-  @follows_type(star, is_copy) or (@tokens[first] == "*" and @follows_type(first, is_copy))
-}
-
 fn Reader.read_value(edit self, value: Reference) {
   @touch(value.access(:read))
   if value.is_behind_pointer() { @has_effect = true }
@@ -313,7 +226,7 @@ fn parse_expression(tokens: [Text], is_value: Bool = false) -> Meaning? {
   has_unread = any at, token in tokens {
     (is_assignment(token) and not reader.operators.has(at))
       or reader.follows_expression(at)
-      or reader.might_declare(at)
+      or declarations.is_doubtful_star(tokens, at)
   }
 
   if has_unread or reader.has_leftover() { reader.meaning.is_complete = false }
@@ -328,96 +241,6 @@ pub fn value_accesses(tokens: [Text]) -> List<Access>? {
   value = try parse_expression(tokens, is_value: true)
   if not value.is_complete or value.actions.any(action => action.sync is not none) { return none }
   value.actions.flat_map(action => action.accesses)
-}
-
-// Whether a statement starts with `const`, or as `Node *next` does. "Then *p" is only a sentence.
-fn starts_with_other_type(before_name: [Text]) -> Bool {
-  [first, ..] = before_name else return false
-  word = first.lower_ascii()
-  is_plain_word = is_keyword(word) or word == "then" or vocabulary.verb(word) is not none
-  first == "const"
-    or (is_capitalized(first) and not is_plain_word and token_at(before_name, 1) == "*")
-}
-
-// Returns what follows the scopes of a pointer's type, so `Buf *p` for `std::Buf *p`.
-fn after_scopes(declared: [Text]) -> [Text]? {
-  colon = try declared.find_last(":")
-  scopes = declared[..colon].strip_prefix(["const"]) else declared[..colon]
-  is_scoped = scopes.last() == ":"
-    and scopes.all(token => is_name(token) or token == ":")
-    and not is_prose(scopes)
-    and token_at(declared, colon + 2) == "*"
-  if is_scoped { declared[colon + 1..] } else { none }
-}
-
-fn without_stars(part: [Text]) -> [Text] {
-  part[part.find_where(token => token != "*") else part.size..]
-}
-
-fn is_lone_name(part: [Text]) -> Bool { part is [name] and is_name(name) }
-
-fn makes_copy(part: [Text]) -> Bool {
-  is_name(token_at(part, 0)) and token_at(part, 1) == "=" and copied_name(part, 2) is not none
-}
-
-// Takes a declaration from its first variable on, as in `a = NULL, *b = y`.
-fn declares_copy(tokens: [Text]) -> Bool {
-  makes_copy(tokens)
-    or comma_parts(tokens).any(part => token_at(part, 0) == "*" and makes_copy(without_stars(part)))
-}
-
-// "double check x = 1" is a sentence.
-fn starts_with_type(before_name: [Text]) -> Bool {
-  if before_name[0] is not "short" | "signed" | "double" { return is_type(before_name[0]) }
-  before_name.all(token => is_type(token) or token is "*" | "const")
-}
-
-// Returns the position of the first variable in a declaration such as `struct node *next = …`.
-// Others may come before the one with a value, if that has a star. "long wait, x = 1" is a
-// sentence.
-fn declared_name(tokens: [Text]) -> Size? {
-  parts = comma_parts(tokens[..try tokens.find("=")])
-  (first, others) = (parts[0], parts[1..])
-  unscoped = after_scopes(first)
-  is_declaration = first.size >= 2
-    and (starts_with_type(first[..first.size - 1])
-      or unscoped is not none
-      or (starts_with_other_type(first[..first.size - 1])
-        and declares_copy(tokens[first.size - 1..])))
-    and is_name(first[first.size - 1])
-    and (unscoped else first).all(token => is_name(token) or token == "*")
-    and others.all(part => is_lone_name(without_stars(part)))
-    and (others.is_empty() or others[others.size - 1][0] == "*")
-  if is_declaration { first.size - 1 } else { none }
-}
-
-// Reads a declaration from its first variable on. After the first value, `*b = 1` may be another
-// action, so a star is part of a type only before a copy or a lone name.
-fn parse_declaration(tokens: [Text]) -> Meaning? {
-  var code = List<List<Text>>(), locals = List<Text>()
-  for part in comma_parts(tokens) {
-    bare = without_stars(part)
-    if code.is_empty() or (bare.size < part.size and (makes_copy(bare) or is_lone_name(bare))) {
-      locals.push(bare[0])
-      if not is_lone_name(bare) { code.push(bare) }
-    } else {
-      code.push(part)
-    }
-  }
-
-  Meaning { ..(try parse_expression(code.join([","]))), locals }
-}
-
-// Reads `local a, b`.
-fn parse_locals(tokens: [Text]) -> Meaning? {
-  if token_at(tokens, 0) != "local" { return none }
-  var locals = List<Text>()
-  for part in tokens[1..].split_where(token => token == ",") {
-    [name] = part else return none
-    locals.push(name)
-  }
-
-  Meaning { locals }
 }
 
 // Puts brackets around the name in `if (trylock m)` or `ok = trylock m`.
@@ -437,12 +260,12 @@ fn with_tries_as_calls(tokens: [Text]) -> List<Text> {
 
 pub fn parse(statement: [Text]) -> Meaning? {
   tokens = with_tries_as_calls(statement)
-  if declared_name(tokens) is some(at) { return parse_declaration(tokens[at..]) }
+  if declarations.parse(tokens) is some(declaration) {
+    return Meaning { ..(try parse_expression(declaration.code)), locals: declaration.locals }
+  }
 
-  parse_locals(tokens)
-    else parse_expression(tokens)
-    else parse_without_remark(tokens)
-    else parse_leading_try(tokens)
+  if declarations.parse_locals(tokens) is some(locals) { return Meaning { locals } }
+  parse_expression(tokens) else parse_without_remark(tokens) else parse_leading_try(tokens)
 }
 
 // Reads a statement such as `kfree(p) (too early)`.

@@ -58,6 +58,13 @@ test "clearing or checking a pointer leaves its target alone" {
   expect summary(each("check p", "if (!p)", "p == NULL", "BUG_ON(p)")) == "read p"
 }
 
+test "a step in words knows fewer spellings of NULL than code does" {
+  expect summary("set p to null") == "write p"
+  expect summary("set p to 0") == "write p, write *p"
+  expect summary("set p to nullptr") == "?"
+  expect summary("p = nullptr") == "read nullptr, write p"
+}
+
 test "assignments" {
   expect summary(each("x = y + 1", "x += y", "x = READ_ONCE(y)", "x = 2 * y")) == "read y, write x"
   expect summary(each("x++", "--x", "WRITE_ONCE(x, 1)", "atomic_inc(&x)")) == "write x"
@@ -312,6 +319,11 @@ test "a copy's whole value is a name or a field" {
 test "a copy isn't hidden by a remark, or taken for an allocation" {
   expect copied("p = READ_ONCE(q) (still the old one)") == ["p from q"]
   expect summary("p = alloc->buf") == "read alloc, read *alloc.buf, write p"
+}
+
+test "a copy may end in punctuation, but brackets after its name may be a call's" {
+  expect copied("p = q!") == ["p from q"]
+  expect copied("p = q (old)") == []
 }
 
 test "other calls, arithmetic, casts, addresses and constants aren't copies" {

@@ -118,6 +118,11 @@ test "using a pointer, clearing it or allocating again leaves it private" {
   expect not is_shared(own, third: each("local p", "q->p = 1", "/* p */", own))
 }
 
+test "a remark may follow NULL, but other punctuation or any word before a star leaves a doubt" {
+  expect not is_shared("{own} / p = NULL (done)")
+  expect is_shared("{own} / {each("p = NULL!", "then *p = q")}")
+}
+
 test "what private memory points to is shared" {
   step = each("p->dev->count++", "kfree(p->buf)", "p->slots[0] = 1", "**p = 1")
   expect explained(["{own} | {own}", "{step} | {step}"]).contains("Race:")

@@ -1,6 +1,7 @@
 // Reads a statement that's written in words, such as "wait for done" or "write 1 to x".
 import ./access { Access }
 import ./code
+import ./keywords { is_null_in_words }
 import ./reference
 import ./tokens { closing_bracket, is_name, is_word, token_at }
 import ./vocabulary { Action, Form, Mode, Verb }
@@ -31,7 +32,10 @@ fn is_constant(tokens: [Text]) -> Bool {
   unsigned = tokens.strip_prefix(["-"]) else tokens
   word = unsigned.first() else return false
   rest = unsigned[1..]
-  is_value = not is_name(word) or word == word.upper_ascii() or word is "true" | "false" | "null"
+  is_value = not is_name(word)
+    or word == word.upper_ascii()
+    or word is "true" | "false"
+    or is_null_in_words(word)
   is_word(word) and is_value and (rest.is_empty() or (rest[0] == "(" and is_remark(rest)))
 }
 
@@ -144,7 +148,7 @@ pub fn parse(tokens: [Text]) -> Action? {
   indexes = try index_accesses(tokens[start..named.end])
 
   // Clearing a pointer doesn't touch what it pointed to, which may have been freed.
-  stores_null = verb is :write and tokens.any(token => token is "NULL" | "null")
+  stores_null = verb is :write and tokens.any(token => is_null_in_words(token))
   action = (if stores_null { Verb.assign } else { verb }).applied_to(named)
   form: Form = if verb is :wait { :wait_for_name } else { :direct }
   Action { ..action, accesses: indexes + values + action.accesses, form }

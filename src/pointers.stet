@@ -1,9 +1,11 @@
 // Tells what a statement does to a pointer. Where there's any doubt, it may give it another value.
 import ./access { Access }
-import ./code
+import ./declarations { before_stars, ends_pointer_type, may_declare_target }
+import ./keywords { is_null }
 import ./meaning
 import ./reference
 import ./tokens { closing_bracket, is_name, is_word, token_at }
+import ./values { ends_null_or_allocation }
 import ./vocabulary
 
 // What one mention of a pointer does to it. One that reallocates needs the pointer's old value.
@@ -14,17 +16,10 @@ type Statement { tokens: [Text], changes: [Access], is_complete: Bool, is_freed:
 
 fn Statement.token(self, at: Int) -> Str { token_at(@tokens, at) }
 
-// Whether a value stops here, though a remark or another action may follow.
-fn Statement.ends_value(self, at: Int) -> Bool {
-  @token(at) is "" | "," | ")" | "(" | "=>" or (@token(at) == "." and at == @tokens.size - 1)
-}
-
-fn is_null(token: Str) -> Bool { token is "NULL" | "null" | "nullptr" | "0" }
-
 // What it is to give the pointer `name` the value that starts at a position.
 fn Statement.assignment(self, name: Str, at: Size) -> Effect {
   first = @token(at)
-  if is_null(first) and @ends_value(at + 1) { return :clears }
+  if is_null(first) and ends_null_or_allocation(@tokens, at + 1) { return :clears }
   if first == "new" {
     return if is_name(@token(at + 1)) { :allocates } else { :replaces }
   }
@@ -34,7 +29,7 @@ fn Statement.assignment(self, name: Str, at: Size) -> Effect {
 
   // A realloc may return the memory that it's given.
   is_fresh = not first.ends_with("realloc") or (@token(at + 2) == name and @token(at + 3) == ",")
-  if not is_fresh or not @ends_value(close + 1) { return :replaces }
+  if not is_fresh or not ends_null_or_allocation(@tokens, close + 1) { return :replaces }
   if variables(@tokens[at..close]).has(name) { :reallocates } else { :allocates }
 }
 
@@ -50,24 +45,15 @@ fn Statement.only_passes(self, at: Size) -> Bool {
     )
 }
 
-// The token before a position, apart from any of one kind.
-fn Statement.token_before(self, at: Size, skipping: Str) -> Str {
-  @token(@tokens[..at].find_last_where(token => token != skipping) else -1)
-}
-
-// Whether the stars before an assignment's target are part of its type, as in `int *q, *p = r`.
-fn Statement.is_declared(self, at: Size) -> Bool {
-  before = @token_before(at, skipping: "*")
-  @token(at + 1) == "=" and (is_name(before) or (before == "," and not @changes.is_empty()))
-}
-
 fn Statement.effect_at(self, at: Size) -> Effect {
   (before, name, after) = (@token(at - 1), @token(at), @token(at + 1))
   if after is "->" | "[" { return :reads }
-  if before == "*" and not @is_declared(at) { return :reads }
+  if before == "*" and not may_declare_target(@tokens, at, is_changed: not @changes.is_empty()) {
+    return :reads
+  }
 
   if @changes.any(change => change.kind is :allocate) { return :allocates }
-  if @token_before(at, skipping: "(") == "&" { return :replaces }
+  if @tokens[..at].last_where(token => token != "(") == "&" { return :replaces }
 
   is_stored_to = after == ","
     and vocabulary.function(@token(at - 2)) is some(:assign | :write)
@@ -94,14 +80,10 @@ pub fn variables(tokens: [Text]) -> Set<Text> {
 // Whether the name at a position has a star that follows or declares it, and doesn't multiply it
 // or *stress* it.
 fn is_starred(tokens: [Text], at: Size) -> Bool {
-  next = token_at(tokens, at + 1)
-  if token_at(tokens, at - 1) != "*" or next == "*" { return false }
-  last = tokens[..at].find_last_where(token => token != "*") else return true
-  (before, word) = (token_at(tokens, last - 1), tokens[last])
-  if not is_word(word) { return word is not ")" | "]" | "++" | "--" }
-  before is "struct" | "union" | "const"
-    or (code.is_type(word) and (before is "" | "(" | "," or is_name(before)))
-    or (is_name(word) and next is "" | "," and (last == 0 or tokens[..last].ends_with([":", ":"])))
+  if token_at(tokens, at - 1) != "*" or token_at(tokens, at + 1) == "*" { return false }
+  last = before_stars(tokens, at) else return true
+  if not is_word(tokens[last]) { return tokens[last] is not ")" | "]" | "++" | "--" }
+  ends_pointer_type(tokens, last, at)
 }
 
 // The names that a statement follows or declares with a star, whether it's understood or not.

@@ -24,6 +24,8 @@ pub fn is_word(token: Str) -> Bool { token.chars.first() is some(c) and is_word_
 
 pub fn is_name(token: Str) -> Bool { is_word(token) and not token[0].is_digit() }
 
+pub fn is_punctuation(token: Str) -> Bool { token is "." | "…" | "," | ":" | "!" | "?" }
+
 // Returns the token at a position, which is empty before the first and after the last.
 pub fn token_at(tokens: [Text], at: Int) -> Str {
   if 0 <= at < tokens.size { tokens[at] } else { "" }
