@@ -7,12 +7,19 @@ pub table Kind | verb: Str {
   free         | "frees"
 }
 
-// An object. The block is a variable, such as `p`, or what a pointer points to, such as `*p`. The
-// fields lead to a part of it, so `p->a.b` is the block `*p` with the fields `a` and `b`.
-pub data Place { block: Text, fields: List<Text> = [] }
+// A variable, such as `p`, or what a pointer points to, such as `*p`. Private memory has a thread
+// as its owner, which tells it from other threads' blocks of the same name.
+pub data Block { name: Text, owner: Size? = none }
 
-// Tells one thread's own block, lock or signal from others that are spelled the same. No step's
-// text has a tab in it.
+// What a pointer points to.
+pub fn target_of(pointer: Str, owner: Size? = none) -> Block { Block { name: "*{pointer}", owner } }
+
+// An object. The fields lead to a part of the block, so `p->a.b` is the block `*p` with the fields
+// `a` and `b`.
+pub data Place { block: Block, fields: List<Text> = [] }
+
+// Tells one thread's own lock or signal from others that are spelled the same. No step's text has a
+// tab in it.
 pub fn owned(name: Str, thread: Size) -> Text { "{name}\t{thread}" }
 
 pub fn spelled(name: Str) -> Str { name.cut('\t').0 }
@@ -24,6 +31,9 @@ pub data Access {
   name: Text,
   is_operand: Bool = false,  // set for an atomic's with no `&`, until `operands` has settled it
 }
+
+// The pointer that an access goes through last.
+pub fn Access.pointer(self) -> Str? { @place.block.name.strip_prefix("*") }
 
 // Two places are the same object if one of them contains the other.
 pub spec fn is_same_object(a: Place, b: Place) -> Bool {

@@ -65,19 +65,16 @@ pub fn labels(name: Str) -> List<Str> {
 
 expect labels("*a.b->c[p->n].d->e") == ["a.b", "->c", "[p->n].d", "->e", "*"]
 
-// The pointer that an access goes through last.
-pub fn pointer_of(access: Access) -> Str? { spelled(access.place.block).strip_prefix("*") }
-
 // Whether the access at a position stores a value. A verb that also touches the target, as in
 // `write p`, may leave the pointer as it is.
 fn is_assignment(accesses: [Access], at: Size) -> Bool {
   access = accesses[at]
   access.kind is :write
-    and pointer_of(access) != access.name
+    and access.pointer() != access.name
     and not (accesses.get(at + 1) is some(next)
       and next.kind is :write
       and next.name == access.name
-      and pointer_of(next) == access.name)
+      and next.pointer() == access.name)
 }
 
 type Recorder {
@@ -189,7 +186,7 @@ fn Recorder.run(edit self, action: Action) {
       @assign(access.name, action.assignments.first_where(assignment => assignment.at == at))
     }
 
-    pointer = pointer_of(access) else continue
+    pointer = access.pointer() else continue
 
     if access.kind is :allocate and pointer == access.name {
       @change(pointer, is_allocation: true)
@@ -198,7 +195,8 @@ fn Recorder.run(edit self, action: Action) {
       if action.accesses[at - 1].kind is not :allocate { _ = allocated.add(pointer) }
     }
 
-    if access.place.block != "*{pointer}" { _ = @history.private.add(pointer) }
+    // Two threads' variables of one name lead to one object, unless each owns its memory.
+    if access.place.block.owner is not none { _ = @history.private.add(pointer) }
     reaches.push(Reach { access, fetch: @fetch(pointer) })
   }
 

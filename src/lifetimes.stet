@@ -1,5 +1,5 @@
 // Finds the uses of memory that's already been freed. A lock doesn't make one of these safe.
-import ./access { Access, owned, spelled }
+import ./access { Access, Block, target_of }
 import ./copies { Copy, Reach }
 import ./objects { Objects }
 import ./races { Footprint }
@@ -19,21 +19,20 @@ fn renews(access: Access, free: TimedAccess, is_same_thread: Bool) -> Bool {
 
 // The frees of each block. An object may be freed twice, and a use may be only beside the first.
 type Frees {
-  by_block: Map<Text, List<TimedAccess>> = Map(),
-  renewed_at: Map<(Size, Text), Size> = Map(),  // when a thread last renewed its local for a block
+  by_block: Map<Block, List<TimedAccess>> = Map(),
+  renewed_at: Map<(Size, Block), Size> = Map(),  // when a thread last renewed its local for a block
 }
 
 // Renewing a local does nothing for other threads, whose pointers still lead to the freed object.
-fn Frees.seen_by(self, thread: Size, block: Str) -> [TimedAccess] {
+fn Frees.seen_by(self, thread: Size, block: Block) -> [TimedAccess] {
   frees = @by_block.get(block) else return []
   start = @renewed_at.get((thread, copy block)) else return frees
   frees[frees.partition_point(free => free.at < start)..]
 }
 
 // The block that an access's name points to.
-fn target_block(access: Access) -> Text {
-  block = "*{access.name}"
-  if spelled(access.place.block) == block { access.place.block } else { block }
+fn target_block(access: Access) -> Block {
+  if access.pointer() == access.name { access.place.block } else { target_of(access.name) }
 }
 
 // Takes a free and a use that are spelled the same.
@@ -92,7 +91,7 @@ pub fn stale_uses(
   var freed = Frees {}, found = List<StaleUse>()
   var all_frees = List<(Size, Reach)>()  // These stay, since a copy outlasts its source's renewal.
   for at, footprint in footprints {
-    var used = Map<Text, StaleUse>()
+    var used = Map<Block, StaleUse>()
     for access in footprint.accesses {
       if access.kind is :allocate { continue }
       use = TimedAccess { at, access }
@@ -110,7 +109,7 @@ pub fn stale_uses(
     }
 
     for name in local_writes[at] {
-      for target in ["*{name}", owned("*{name}", threads[at])] {
+      for target in [target_of(name), target_of(name, owner: threads[at])] {
         freer = threads[freed.seen_by(threads[at], target).first()?.at else continue]
         if freer == threads[at] and not used.has(target) { freed.renewed_at[(freer, target)] = at }
       }

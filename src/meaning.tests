@@ -15,7 +15,7 @@ fn summary(text: Str) -> Text {
     }
 
     for access in action.accesses {
-      parts.push("{access.kind.name} {([access.place.block] + access.place.fields).join(".")}")
+      parts.push("{access.kind.name} {([access.place.block.name] + access.place.fields).join(".")}")
     }
   }
 

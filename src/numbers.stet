@@ -12,7 +12,7 @@ fn shown_pointers(step: Step) -> List<Text> {
   for action in step.meaning.actions {
     if action.sync is some(sync) and sync is not :wait(_) { names.push(sync.name()) }
     for access in action.accesses {
-      pointer = copies.pointer_of(access) else continue
+      pointer = access.pointer() else continue
       if pointer != access.name or access.kind is :allocate | :free { names.push(pointer) }
     }
   }

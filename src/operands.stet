@@ -1,7 +1,7 @@
 // Decides what each operand touches. An operand is the name that's given to an action on a lock, a
 // signal or an atomic, as `done` is in `complete(done)` and `n` is in `atomic_inc(n)`. It may name
 // the thing itself or a pointer to it, and is taken for a pointer if the story frees its object.
-import ./access { Access, Place }
+import ./access { Access, Place, target_of }
 import ./copies { Reach, Turn }
 import ./families { Families }
 import ./objects { Objects }
@@ -22,7 +22,7 @@ fn followed(action: Action, is_pointer: fn(Str) -> Bool) -> Action {
     plain = Access { ..access, is_operand: false }
     if access.is_operand and is_pointer(access.name) {
       accesses.push(Access { ..plain, kind: :read })
-      accesses.push(Access { ..plain, place: Place { block: "*{access.name}" } })
+      accesses.push(Access { ..plain, place: Place { block: target_of(access.name) } })
     } else {
       if action.assignments.first_where(assignment => assignment.at == at) is some(assignment) {
         assignments.push(Assignment { ..assignment, at: accesses.size })
@@ -84,8 +84,7 @@ fn Freed.new(steps: [Step]) -> Freed {
 fn Freed.has(self, turn: Size, name: Str) -> Bool {
   if not @relatives.has(name) { return @names.has(name) }
   @objects.reaches(turn).any(reach => {
-    reach.access.place.block == "*{name}"
-      and @frees.any(free => @objects.are_ever_linked(free, reach))
+    reach.access.pointer() == name and @frees.any(free => @objects.are_ever_linked(free, reach))
   })
 }
 

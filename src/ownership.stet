@@ -1,5 +1,5 @@
 // Gives each thread its own object, where all that use a pointer allocate into their own.
-import ./access { Access, Place, owned }
+import ./access { Access, Block, Place, owned, target_of }
 import ./meaning
 import ./pointers
 import ./story { Step }
@@ -44,11 +44,11 @@ fn private_pointers(steps: [Step], freed_operands: Set<Text>) -> Set<Text> {
 type Memory {
   pointers: Set<Text>,
   written: Set<Place> = Set(),  // the parts of it that are assigned to
-  blocks: Set<Text> = Set(),    // every block that the story touches
+  blocks: Set<Block> = Set(),   // every block that the story touches
 }
 
-fn Memory.has(self, place: Place) -> Bool {
-  place.block.strip_prefix("*") is some(pointer) and @pointers.has(pointer)
+fn Memory.has(self, access: Access) -> Bool {
+  access.pointer() is some(pointer) and @pointers.has(pointer)
 }
 
 // Whether an action's lock or signal is in private memory. A field that's assigned to or followed
@@ -56,8 +56,8 @@ fn Memory.has(self, place: Place) -> Bool {
 fn Memory.has_subject(self, accesses: [Access], name: Str) -> Bool {
   if @pointers.has(name) { return true }
   subject = accesses.first_where(access => access.name == name) else return false
-  @has(subject.place)
-    and not @blocks.has("*{name}")
+  @has(subject)
+    and not @blocks.has(target_of(name))
     and not @written.any(place => place.overlaps(subject.place))
 }
 
@@ -73,7 +73,7 @@ fn Memory.rename(self, edit action: Action, thread: Size) {
   }
 
   for edit access in action.accesses {
-    if @has(access.place) { access.place.block = owned(access.place.block, thread) }
+    if @has(access) { access.place.block.owner = thread }
   }
 }
 
@@ -83,7 +83,7 @@ pub fn separate(edit steps: List<Step>, freed_operands: Set<Text>) {
   for step in steps {
     for access in step.meaning.actions.flat_map(action => action.accesses) {
       _ = memory.blocks.add(access.place.block)
-      if access.kind is :write and memory.has(access.place) { _ = memory.written.add(access.place) }
+      if access.kind is :write and memory.has(access) { _ = memory.written.add(access.place) }
     }
   }
 

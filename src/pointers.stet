@@ -106,7 +106,7 @@ pub fn effects(tokens: [Text], name: Str, is_freed: Bool) -> List<Effect> {
   is_complete = understood.is_complete and not meaning.hides_action(tokens, understood)
   changes = understood.actions
     .flat_map(action => action.accesses)
-    .filter(access => access.place.block == name and access.kind is not :read)
+    .filter(access => access.place.block.name == name and access.kind is not :read)
     .filter(access => not (is_freed and access.is_operand))
   is_only_declared =
     understood.locals.has(name) and changes.is_empty() and tokens.count(token => token == name) == 1

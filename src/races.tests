@@ -1,10 +1,10 @@
-import ./access { Kind, Place }
+import ./access { Block, Kind, Place }
 import ./copies { History }
 import ./order { Node }
 
 fn touch(kind: Kind, block: Str, fields: List<Text> = [], locks: List<Text> = []) -> Footprint {
   Footprint {
-    accesses: [Access { kind, place: Place { block, fields }, name: block }],
+    accesses: [Access { kind, place: Place { block: Block { name: block }, fields }, name: block }],
     locks: locks.map(name => Lock { name, mode: :writing }),
   }
 }

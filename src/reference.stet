@@ -1,5 +1,5 @@
 // Reads the name of an object, such as `count`, `dev->buf` or `*slots[i]`.
-import ./access { Access, Kind, Place }
+import ./access { Access, Block, Kind, Place, target_of }
 import ./tokens { closing_bracket, is_name, token_at }
 
 pub data Reference {
@@ -11,7 +11,7 @@ pub data Reference {
 
 fn Reference.follow(edit self) {
   @pointers.push(Access { kind: :read, place: @place, name: @name })
-  @place = Place { block: "*{@name}" }
+  @place = Place { block: target_of(@name) }
 }
 
 // Takes in the next field or index, and returns false if there's none.
@@ -49,7 +49,13 @@ pub fn parse(tokens: [Text], start: Size) -> Reference? {
   name = token_at(tokens, at)
   if not is_name(name) { return none }
 
-  var reference = Reference { name, place: Place { block: name }, pointers: [], end: at + 1 }
+  var reference = Reference {
+    name,
+    place: Place { block: Block { name } },
+    pointers: [],
+    end: at + 1,
+  }
+
   while reference.extend(tokens) {}
   for _ in first_star..at {
     reference.follow()
@@ -73,10 +79,10 @@ pub fn Reference.access(self, kind: Kind) -> List<Access> {
 
 // An access to what the place points to, as in `free(p)`.
 pub fn Reference.access_target(self, kind: Kind) -> List<Access> {
-  @access(:read) + [Access { kind, place: Place { block: "*{@name}" }, name: @name }]
+  @access(:read) + [Access { kind, place: Place { block: target_of(@name) }, name: @name }]
 }
 
 // Words such as "use p" don't say whether they mean a pointer or its target, so they touch both.
 pub fn Reference.access_both(self, kind: Kind) -> List<Access> {
-  @access(kind) + [Access { kind, place: Place { block: "*{@name}" }, name: @name }]
+  @access(kind) + [Access { kind, place: Place { block: target_of(@name) }, name: @name }]
 }

@@ -242,9 +242,12 @@ fn events_of(at: Size, step: Step, actions: [Action], locals: Set<(Size, Text)>)
   claim every event in result { event.step == at and event.after.is_empty() }
 
   actions.map(action => {
-    accesses = action.accesses.filter(access => not locals.has((step.thread, access.place.block)))
+    accesses =
+      action.accesses.filter(access => not locals.has((step.thread, access.place.block.name)))
     local_writes = action.accesses
-      .filter(access => access.kind is :write and locals.has((step.thread, access.place.block)))
+      .filter(
+        access => access.kind is :write and locals.has((step.thread, access.place.block.name))
+      )
       .map(access => copy access.name)
     Event {
       step: at,

@@ -150,7 +150,7 @@ test "a read through a pointer is either seen or marked ?, however it's written"
   text = uses[each(0..uses.size)].replace("D", read)
   understood = meaning.of(text)
   accesses = understood.actions.flat_map(action => action.accesses)
-  is_seen = accesses.any(access => access.place.block == "*w")
+  is_seen = accesses.any(access => access.place.block.name == "*w")
   expect (text, is_seen or not understood.is_complete) == (text, true)
 }
 
