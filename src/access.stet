@@ -18,12 +18,6 @@ pub fn target_of(pointer: Str, owner: Size? = none) -> Block { Block { name: "*{
 // `a` and `b`.
 pub data Place { block: Block, fields: List<Text> = [] }
 
-// Tells one thread's own lock or signal from others that are spelled the same. No step's text has a
-// tab in it.
-pub fn owned(name: Str, thread: Size) -> Text { "{name}\t{thread}" }
-
-pub fn spelled(name: Str) -> Str { name.cut('\t').0 }
-
 // The name is the object as the story spells it.
 pub data Access {
   kind: Kind,

@@ -1,5 +1,5 @@
 // Records where each pointer that a thread follows came from. None of it depends on other threads.
-import ./access { Access, spelled }
+import ./access { Access }
 import ./story { Step }
 import ./vocabulary { Action, Assignment }
 
@@ -172,12 +172,7 @@ fn Recorder.assign(edit self, name: Str, value: Assignment?) {
 }
 
 fn Recorder.run(edit self, action: Action) {
-  subject: Size? = if action.sync is some(sync) {
-    @fetch(action.spelling else spelled(sync.name()))
-  } else {
-    none
-  }
-
+  subject: Size? = if action.sync is none { none } else { @fetch(action.subject_name) }
   @history.subjects.push(subject)
 
   var reaches = List<Reach>(), allocated = Set<Text>()

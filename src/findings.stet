@@ -13,7 +13,7 @@ import ./rules {
 import ./script { Event, EventId, Thread }
 import ./story { Story }
 import ./timings { Answer, Timings }
-import ./vocabulary { Lock }
+import ./vocabulary { Lock, Subject }
 
 // Every number here is a position in the story's steps.
 pub data Touch {
@@ -25,8 +25,8 @@ pub data Touch {
 
 pub type Blocker =
   | held(lock: Lock, taken: Size)
-  | behind(lock: Text, writer: Size)
-  | unsignaled(signal: Text, next: Size?)
+  | behind(lock: Subject, writer: Size)
+  | unsignaled(signal: Subject, next: Size?)
   | arrow(tail: Size)
 
 // The copies link its lock or its signal to the other step's, if they're spelled differently.
@@ -38,7 +38,7 @@ pub data Handover { from: Size, to: Size, cause: Cause }
 pub type Finding =
   | too_early(step: Size, stall: Stall)
   | cannot_take(Stall)
-  | not_held(step: Size, lock: Text)
+  | not_held(step: Size, lock: Subject)
   | wrong_release(step: Size, held: Lock)
   | race(first: Touch, second: Touch)
   | not_forced(first: Touch, second: Touch, handover: Handover)
@@ -187,7 +187,7 @@ fn Checker.position(self, id: EventId) -> Size {
 fn Checker.copies_to_obstacle(self, blocked: Blocked) -> List<Copy> {
   (:held(_, other) | :behind(_, other) | :unsignaled(_, some(other))) =
     blocked.obstacle else return []
-  if @event(blocked.event).action.spelling == @event(other).action.spelling { return [] }
+  if @event(blocked.event).action.subject_name == @event(other).action.subject_name { return [] }
   @objects.subject_copies(@position(blocked.event), @position(other))
 }
 

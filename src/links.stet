@@ -7,9 +7,9 @@ import ./rules {
   synchronizes,
 }
 import ./script { EventId, Thread }
-import ./vocabulary { Lock, Sync }
+import ./vocabulary { Lock, Subject, Sync }
 
-pub type Cause = arrow | signal(Text) | lock(name: Text, taken: Size)
+pub type Cause = arrow | signal(Subject) | lock(subject: Subject, taken: Size)
 
 // Events are given by their positions in `Orders.events`.
 pub data Link { from: Size, to: Size, cause: Cause, is_forced: Bool }
@@ -53,10 +53,10 @@ fn positions(order: [EventId]) -> Map<EventId, Size> {
 spec fn offer(threads: [Thread], id: EventId) -> Sync? {
   match sync_of(threads, id) {
     some(:signal(_)) => sync_of(threads, id)
-    some(:unlock(name, _)) if gives_up(threads, id, Lock { name, mode: :writing }) =>
-      :unlock(name, :writing)
-    some(:unlock(name, _)) if gives_up(threads, id, Lock { name, mode: :reading }) =>
-      :unlock(name, :reading)
+    some(:unlock(subject, _)) if gives_up(threads, id, Lock { subject, mode: :writing }) =>
+      :unlock(subject, :writing)
+    some(:unlock(subject, _)) if gives_up(threads, id, Lock { subject, mode: :reading }) =>
+      :unlock(subject, :reading)
     else => none
   }
 }
@@ -98,7 +98,7 @@ fn Linker.note(edit self, at: Size) {
   if sync is :signal(_) {
     @offers.get_or_insert((id.thread, sync), []).push(at)
   } else if thread.released(id.index) is some(hold) {
-    @offers.get_or_insert((id.thread, :unlock(hold.lock.name, hold.lock.mode)), []).push(at)
+    @offers.get_or_insert((id.thread, :unlock(hold.lock.subject, hold.lock.mode)), []).push(at)
   }
 }
 
@@ -139,7 +139,7 @@ fn Linker.arrow_links(self, to: Size) -> List<Link> {
 
 // As drawn, a wait follows every signal before it. But it's forced to follow only the signals that
 // it couldn't do without, even if every other thread sent all of its own first.
-fn Linker.signal_links(self, to: Size, signal: Str, sender: Size, spare: Int) -> List<Link> {
+fn Linker.signal_links(self, to: Size, signal: Subject, sender: Size, spare: Int) -> List<Link> {
   proved require @has_seen(to)
     and to < @events.size
     and sync_of(@threads, @events[to]) == :wait(signal)
@@ -165,7 +165,7 @@ fn Linker.signal_links(self, to: Size, signal: Str, sender: Size, spare: Int) ->
 }
 
 // How many more signals a wait could get than it needs.
-fn Linker.spare_signals(self, wait: EventId, signal: Str) -> Int {
+fn Linker.spare_signals(self, wait: EventId, signal: Subject) -> Int {
   own = @threads[wait.thread]
   @threads.sum(thread => thread.senders(signal).size)
     - own.senders(signal).size
@@ -181,21 +181,21 @@ fn Linker.lock_links(self, to: Size, lock: Lock, holder: Size) -> List<Link> {
   claim are_real(@threads, @events, to, result)
   claim every from in 0..to {
     if @events[from].thread == holder
-        and offer(@threads, @events[from]) is some(:unlock(name, mode))
-        and name == lock.name
+        and offer(@threads, @events[from]) is some(:unlock(subject, mode))
+        and subject == lock.subject
         and (mode == :writing or lock.mode is :writing) {
       covers(@events, result, from)
     }
   }
 
-  as_writer = @offers.get((holder, :unlock(lock.name, :writing)))?.last()
-  as_reader = @offers.get((holder, :unlock(lock.name, :reading)))?.last()
+  as_writer = @offers.get((holder, :unlock(lock.subject, :writing)))?.last()
+  as_reader = @offers.get((holder, :unlock(lock.subject, :reading)))?.last()
   is_from_reader = lock.mode is :writing and (as_reader else -1) > (as_writer else -1)
   from = (if is_from_reader { as_reader } else { as_writer }) else return []
   hold = @threads[holder].released(@events[from].index)
     else panic("only a lock that's held is passed on")
   taken = @position[EventId { thread: holder, index: hold.since }]
-  [Link { from, to, cause: :lock(lock.name, taken), is_forced: false }]
+  [Link { from, to, cause: :lock(lock.subject, taken), is_forced: false }]
 }
 
 spec fn are_all_links(threads: [Thread], events: [EventId], to: Int, links: [Link]) -> Bool {

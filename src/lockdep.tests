@@ -5,7 +5,9 @@ import ./story
 // The locks that a step takes, tries or releases, with a ? if part of it wasn't understood.
 fn names(text: Str) -> Text {
   understood = meaning.of(text)
-  locks = understood.actions.filter_map(action => action.sync?.lock_name())
+  locks = understood.actions
+    .filter(action => action.sync?.uses_lock() == true)
+    .map(action => copy action.subject_name)
   Set.of(locks).keys().join(" ") + if understood.is_complete { "" } else { "?" }
 }
 

@@ -4,13 +4,15 @@ fn summary(text: Str) -> Text {
   var parts = List<Text>()
   for action in meaning.actions {
     if action.sync is some(sync) {
+      name = action.subject_name
+      expect sync.subject() == :shared(name)
       parts.push(match sync {
-        :lock(lock) => if lock.mode is :reading { "rlock {lock.name}" } else { "lock {lock.name}" }
-        :attempt(lock) => "try {lock.name} for {lock.mode.name}"
-        :unlock(name, none) => "unlock {name}"
-        :unlock(name, some(mode)) => "unlock {name} for {mode.name}"
-        :signal(name) => "signal {name}"
-        :wait(name) => "wait {name}"
+        :lock(lock) => if lock.mode is :reading { "rlock {name}" } else { "lock {name}" }
+        :attempt(lock) => "try {name} for {lock.mode.name}"
+        :unlock(_, none) => "unlock {name}"
+        :unlock(_, some(mode)) => "unlock {name} for {mode.name}"
+        :signal(_) => "signal {name}"
+        :wait(_) => "wait {name}"
       })
     }
 

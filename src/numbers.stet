@@ -10,7 +10,7 @@ import ./story { Step }
 fn shown_pointers(step: Step) -> List<Text> {
   var names = meaning.statements(step.code).flat_map(statement => pointers.spelled_out(statement))
   for action in step.meaning.actions {
-    if action.sync is some(sync) and sync is not :wait(_) { names.push(sync.name()) }
+    if action.sync is some(sync) and sync is not :wait(_) { names.push(action.subject_name) }
     for access in action.accesses {
       pointer = access.pointer() else continue
       if pointer != access.name or access.kind is :allocate | :free { names.push(pointer) }

@@ -13,8 +13,9 @@ import ./vocabulary { Action, Assignment }
 // An action that goes through each of its operands that's a pointer, to what that points to.
 fn followed(action: Action, is_pointer: fn(Str) -> Bool) -> Action {
   var accesses = List<Access>(), assignments = List<Assignment>()
-  if action.sync is some(sync) and is_pointer(sync.name()) {
-    named = reference.parse(tokens.split(sync.name()), 0) else panic("it was read as a name")
+  if action.sync is not none and is_pointer(action.subject_name) {
+    named =
+      reference.parse(tokens.split(action.subject_name), 0) else panic("it was read as a name")
     accesses = named.access_target(:read)
   }
 
@@ -37,7 +38,7 @@ fn followed(action: Action, is_pointer: fn(Str) -> Bool) -> Action {
 
 fn operands(action: Action) -> List<Text> {
   var names = action.accesses.filter(access => access.is_operand).map(access => copy access.name)
-  if action.sync is some(sync) { names.push(sync.name()) }
+  if action.sync is not none { names.push(action.subject_name) }
   names
 }
 

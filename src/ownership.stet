@@ -1,5 +1,5 @@
 // Gives each thread its own object, where all that use a pointer allocate into their own.
-import ./access { Access, Block, Place, owned, target_of }
+import ./access { Access, Block, Place, target_of }
 import ./meaning
 import ./pointers
 import ./story { Step }
@@ -61,15 +61,9 @@ fn Memory.has_subject(self, accesses: [Access], name: Str) -> Bool {
     and not @written.any(place => place.overlaps(subject.place))
 }
 
-fn Memory.rename(self, edit action: Action, thread: Size) {
-  if edit action.sync is some(
-    :lock(Lock { name, .. })
-      | :attempt(Lock { name, .. })
-      | :unlock(name, _)
-      | :signal(name)
-      | :wait(name)
-  ) and @has_subject(action.accesses, name) {
-    name = owned(name, thread)
+fn Memory.give_to(self, thread: Size, edit action: Action) {
+  if edit action.sync is some(sync) and @has_subject(action.accesses, action.subject_name) {
+    sync.subject() = :private(action.subject_name, thread)
   }
 
   for edit access in action.accesses {
@@ -88,6 +82,6 @@ pub fn separate(edit steps: List<Step>, freed_operands: Set<Text>) {
   }
 
   for edit step in steps {
-    for edit action in step.meaning.actions { memory.rename(edit action, step.thread) }
+    for edit action in step.meaning.actions { memory.give_to(step.thread, edit action) }
   }
 }

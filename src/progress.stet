@@ -1,12 +1,12 @@
 // How far each thread has got, and what stands in the way of its next event.
 import ./rules { has_events_to }
 import ./script { Event, EventId, Thread }
-import ./vocabulary { Lock }
+import ./vocabulary { Lock, Subject }
 
 pub type Obstacle =
   | held(lock: Lock, taken: EventId)
-  | behind(lock: Text, writer: EventId)       // a reader's, once the story has ended
-  | unsignaled(signal: Text, next: EventId?)  // `next` is the first signal that's still to come.
+  | behind(lock: Subject, writer: EventId)       // a reader's, once the story has ended
+  | unsignaled(signal: Subject, next: EventId?)  // `next` is the first signal that's still to come.
   | arrow(tail: EventId)
 
 // The other thread's event that an obstacle is about.
@@ -86,7 +86,7 @@ pub fn Progress.holds_in_way(self, waiter: Size) -> List<Obstacle> {
     .map(((lock, taken)) => Obstacle.held(lock, taken))
 }
 
-fn Progress.missing_signal(self, waiter: Size, signal: Str, needed: Size) -> Obstacle? {
+fn Progress.missing_signal(self, waiter: Size, signal: Subject, needed: Size) -> Obstacle? {
   var sent = 0, to_come = List<EventId>()
   for number, thread in @threads {
     count = thread.sent_before(signal, @cursors[number])

@@ -5,7 +5,7 @@ import ./order { Node }
 fn touch(kind: Kind, block: Str, fields: List<Text> = [], locks: List<Text> = []) -> Footprint {
   Footprint {
     accesses: [Access { kind, place: Place { block: Block { name: block }, fields }, name: block }],
-    locks: locks.map(name => Lock { name, mode: :writing }),
+    locks: locks.map(name => Lock { subject: :shared(name), mode: :writing }),
   }
 }
 

@@ -4,14 +4,14 @@
 // late as it can, since the drawing doesn't show when it stopped waiting.
 import ./progress { Obstacle, Progress }
 import ./script { EventId, Thread }
-import ./vocabulary { Lock }
+import ./vocabulary { Lock, Subject }
 
 pub data Blocked { event: EventId, obstacle: Obstacle }
 
 pub type Impossible =
   | too_early(event: EventId, blocked: Blocked)  // Its thread is still blocked.
   | cannot_take(Blocked)                         // a try that would have had to wait
-  | not_held(event: EventId, lock: Text)
+  | not_held(event: EventId, lock: Subject)
   | wrong_release(event: EventId, held: Lock)
 
 pub data Replay {
@@ -32,7 +32,9 @@ fn is_wanted(state: Progress, lock: Lock, asker: Size, line: Size) -> Bool {
     for event in thread.events[state.cursors[number]..] {
       if event.first_line > line { break }
       if event.lock() is some(theirs) and theirs.excludes(lock) { takes = true }
-      if takes and event.action.sync is some(:unlock(name, _)) and name == lock.name { return true }
+      if takes and event.action.sync is some(:unlock(subject, _)) and subject == lock.subject {
+        return true
+      }
     }
   }
 
@@ -151,18 +153,19 @@ fn Replay.finish_line(edit self, take start: Progress, line: Size) -> Progress {
 // Whether a thread's part in a lock depends on how soon a step that runs on below this line is
 // done. That's its own step that takes or releases the lock, or one with an arrow to where it takes
 // it.
-fn depends_on_wrap(state: Progress, thread: Size, lock: Str, line: Size) -> Bool {
+fn depends_on_wrap(state: Progress, thread: Size, lock: Subject, line: Size) -> Bool {
   events = state.threads[thread].events
   begun = events[..events.partition_point(event => event.first_line <= line)]
   unfinished = begun[begun.partition_point(event => event.last_line <= line)..]
   if unfinished.any(
-    event => event.action.sync is some(:lock(Lock { name, .. }) | :unlock(name, _)) and name == lock
+    event => event.action.sync is some(:lock(Lock { subject, .. }) | :unlock(subject, _))
+      and subject == lock
   ) {
     return true
   }
 
   next = begun.get(state.cursors[thread]) else return false
-  next.lock()?.name == lock
+  next.lock()?.subject == lock
     and next.after.any(tail => state.event(tail).first_line <= line < state.event(tail).last_line)
 }
 
@@ -180,7 +183,7 @@ fn take_uncontested_locks(edit state: Progress, line: Size) {
       is_trying = state.wanted(other) is some(theirs)
         and theirs.excludes(lock)
         and state.event(state.next_id(other)).first_line <= line
-      (other != thread and is_trying) or depends_on_wrap(state, other, lock.name, line)
+      (other != thread and is_trying) or depends_on_wrap(state, other, lock.subject, line)
     })
 
     if rival is none { state.advance(thread) }
@@ -261,10 +264,10 @@ fn faulty_unlocks(threads: [Thread]) -> List<Impossible> {
   var found = List<Impossible>()
   for number, thread in threads {
     for index, event in thread.events {
-      some(:unlock(name, kind)) = event.action.sync else continue
+      some(:unlock(subject, kind)) = event.action.sync else continue
       id = EventId { thread: number, index }
       match thread.released(index) {
-        none => found.push(:not_held(id, name))
+        none => found.push(:not_held(id, subject))
         some(hold) => if kind is some(mode) and mode != hold.lock.mode {
           found.push(:wrong_release(id, hold.lock))
         }
@@ -287,12 +290,12 @@ fn lock_obstacles(state: Progress) -> List<List<Obstacle>> {
   }
 
   for thread, edit own in obstacles {
-    some(Lock { name, mode: :reading }) = state.wanted(thread) else continue
+    some(Lock { subject, mode: :reading }) = state.wanted(thread) else continue
     for writer in writers {
       asked = state.event(writer)
-      if asked.lock()?.name == name
+      if asked.lock()?.subject == subject
           and asked.first_line < state.event(state.next_id(thread)).first_line {
-        own.push(:behind(name, writer))
+        own.push(:behind(subject, writer))
       }
     }
 

@@ -1,13 +1,18 @@
 // Prints a story with its faulty steps numbered, and then explains them.
 import unicode
-import ./access { spelled }
 import ./copies { Copy }
 import ./findings { Finding, Handover, Stall, Touch, Verdict }
+import ./spellings { Spellings }
 import ./story { Step, Story }
-import ./vocabulary { Lock }
+import ./vocabulary { Lock, Subject }
 
 // The numbers are those of the faulty steps, in reading order.
-type Report { story: read Story, verdict: read Verdict, numbers: Map<Size, Int> }
+type Report {
+  story: read Story,
+  verdict: read Verdict,
+  numbers: Map<Size, Int>,
+  spellings: Spellings,
+}
 
 // A step that's wider than this runs on into the next column, if nothing is beside it.
 const widest_column = 48
@@ -79,18 +84,6 @@ fn Report.place(self, step: Size) -> Text { "{@thread(step)} on line {@line(step
 
 fn Report.actor(self, step: Size) -> Text { "[{@numbers[step]}] {@thread(step)}" }
 
-// A lock or a signal, as a step's thread spelled it last.
-fn Report.spelling(self, step: Size, name: Str) -> Str {
-  if spelled(name) == name { return name }
-  for earlier in reverse @story.steps[..=step] {
-    if earlier.thread != @story.steps[step].thread { continue }
-    action = earlier.meaning.actions.last_where(action => action.sync?.name() == name) else continue
-    return action.spelling else spelled(name)
-  }
-
-  spelled(name)
-}
-
 // A hold is a writer's unless it's said not to be.
 fn purpose(lock: Lock) -> Str {
   if lock.mode is :reading { " for reading" } else { "" }
@@ -98,12 +91,12 @@ fn purpose(lock: Lock) -> Str {
 
 fn Report.awaited(self, stall: Stall) -> Text {
   match stall.blocker {
-    :held(lock, taken) => "lock {@spelling(stall.step, lock.name)}, which {@thread(taken)} has held{purpose(lock)} since line {@line(taken)}"
-    :behind(lock, writer) => "lock {@spelling(stall.step, lock)}, which {@thread(writer)} has waited for since line {@line(writer)}"
+    :held(lock, taken) => "lock {@spellings.at(stall.step, lock.subject)}, which {@thread(taken)} has held{purpose(lock)} since line {@line(taken)}"
+    :behind(lock, writer) => "lock {@spellings.at(stall.step, lock)}, which {@thread(writer)} has waited for since line {@line(writer)}"
     :unsignaled(signal, some(next)) =>
-      "signal {@spelling(stall.step, signal)}, which comes from {@place(next)}"
+      "signal {@spellings.at(stall.step, signal)}, which comes from {@place(next)}"
     :unsignaled(signal, none) =>
-      "signal {@spelling(stall.step, signal)}, and no other thread has one left to send"
+      "signal {@spellings.at(stall.step, signal)}, and no other thread has one left to send"
     :arrow(tail) => "the arrow from {@place(tail)}"
   }
 }
@@ -116,7 +109,7 @@ fn Report.locks(self, touch: Touch) -> Text {
   held = if touch.locks.is_empty() {
     "no lock"
   } else {
-    touch.locks.map(lock => @spelling(touch.step, lock.name) + purpose(lock)).join(" and ")
+    touch.locks.map(lock => @spellings.at(touch.step, lock.subject) + purpose(lock)).join(" and ")
   }
 
   "{@thread(touch.step)} holds {held}"
@@ -125,8 +118,8 @@ fn Report.locks(self, touch: Touch) -> Text {
 fn Report.handover(self, handover: Handover) -> Text {
   (from, to) = (@place(handover.from), @place(handover.to))
   match handover.cause {
-    :lock(lock, _) => "lock {@spelling(handover.from, lock)} passing from {from} to {to}, and either might take it first"
-    :signal(signal) => "signal {@spelling(handover.from, signal)} from {from} reaching {to}, and it isn't the only one sent"
+    :lock(lock, _) => "lock {@spellings.at(handover.from, lock)} passing from {from} to {to}, and either might take it first"
+    :signal(signal) => "signal {@spellings.at(handover.from, signal)} from {from} reaching {to}, and it isn't the only one sent"
     :arrow => panic("an arrow is always forced")
   }
 }
@@ -146,10 +139,10 @@ fn Report.explanation(self, finding: Finding) -> List<Text> {
     ]
     :cannot_take(stall) => ["Impossible: {@actor(stall.step)} can't take {@awaited(stall)}."]
     :not_held(step, lock) => [
-      "Impossible: {@actor(step)} releases lock {@spelling(step, lock)}, which it doesn't hold.",
+      "Impossible: {@actor(step)} releases lock {@spellings.at(step, lock)}, which it doesn't hold.",
     ]
     :wrong_release(step, held) => [
-      "Impossible: {@actor(step)} releases lock {@spelling(step, held.name)}, which it holds for {held.mode.name}.",
+      "Impossible: {@actor(step)} releases lock {@spellings.at(step, held.subject)}, which it holds for {held.mode.name}.",
     ]
     :race(first, second) => [
       "Race: {@touch(first)}, and {@touch(second)}.",
@@ -208,7 +201,7 @@ pub fn text(story: Story, verdict: Verdict) -> Text {
     numbers[step] = at + 1
   }
 
-  report = Report { story, verdict, numbers }
+  report = Report { story, verdict, numbers, spellings: Spellings(story.steps) }
   sections = [
     report.drawing(),
     report.arrows(),

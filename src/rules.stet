@@ -2,7 +2,7 @@
 import ./access { Access }
 import ./order { Order, is_chained }
 import ./script { Event, EventId, Thread, holds_during, releases, times_held }
-import ./vocabulary { Lock, Sync }
+import ./vocabulary { Lock, Subject, Sync }
 
 pub spec fn is_event(threads: [Thread], id: EventId) -> Bool {
   id.thread < threads.size and id.index < threads[id.thread].events.size
@@ -56,10 +56,10 @@ pub spec fn gives_up(threads: [Thread], id: EventId, lock: Lock) -> Bool {
 pub spec fn synchronizes(threads: [Thread], first: EventId, second: EventId) -> Bool {
   has_arrow(threads, first, second) or match sync_of(threads, first) {
     some(:signal(signal)) => sync_of(threads, second) == :wait(signal)
-    some(:unlock(name, _)) => sync_of(threads, second) is some(:lock(taken))
-      and taken.name == name
-      and (gives_up(threads, first, Lock { name, mode: :writing })
-        or (taken.mode is :writing and gives_up(threads, first, Lock { name, mode: :reading })))
+    some(:unlock(subject, _)) => sync_of(threads, second) is some(:lock(taken))
+      and taken.subject == subject
+      and (gives_up(threads, first, Lock { subject, mode: :writing })
+        or (taken.mode is :writing and gives_up(threads, first, Lock { subject, mode: :reading })))
     else => false
   }
 }
@@ -91,7 +91,7 @@ pub spec fn are_unprotected(threads: [Thread], events: [EventId], first: Int, se
       every theirs: Lock {
         if holds(threads, events[first], mine)
             and holds(threads, events[second], theirs)
-            and mine.name == theirs.name {
+            and mine.subject == theirs.subject {
           mine.mode is :reading and theirs.mode is :reading
         }
       }

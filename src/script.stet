@@ -1,6 +1,6 @@
 // What each thread does, as a list of events. Nothing here depends on how the threads interleave.
 import ./story { Arrow, Step, Story }
-import ./vocabulary { Action, Lock, Mode }
+import ./vocabulary { Action, Lock, Mode, Subject }
 
 pub data EventId { thread: Size, index: Size }
 
@@ -13,7 +13,7 @@ pub data Event {
   action: Action,
   local_writes: List<Text> = [],  // the locals that it assigns to, which its action leaves out
   after: List<EventId> = [],      // the tails of the arrows that point to it
-  signals_needed: Size = 0,       // A thread's second wait for a name needs a second signal.
+  signals_needed: Size = 0,       // A thread's second wait for a subject needs a second signal.
 }
 
 // A lock, and the index of the event that took it.
@@ -29,8 +29,8 @@ pub spec fn times_held(events: [Event], lock: Lock, end: Int) -> Int {
   before = times_held(events, lock, end - 1)
   match events[end - 1].action.sync {
     some(:lock(taken)) if taken == lock => before + 1
-    some(:unlock(name, kind)) if name == lock.name => {
-      meant = Lock { name, mode: kind else :writing }
+    some(:unlock(subject, kind)) if subject == lock.subject => {
+      meant = Lock { subject, mode: kind else :writing }
       if meant == lock or times_held(events, meant, end - 1) == 0 {
         max(before - 1, 0)
       } else {
@@ -50,15 +50,16 @@ spec fn lists_holds(events: [Event], end: Int, held: [Hold]) -> Bool {
 pub type Thread {
   pub readonly events: List<Event>,
   pub readonly holds: List<List<Hold>>,  // before each event, and after the last
-  signals: Map<Text, List<Size>>,        // the events that send each signal
+  signals: Map<Subject, List<Size>>,     // the events that send each signal
 }
   claim @holds.size == @events.size + 1
   claim every end, held in @holds { lists_holds(@events, end, held) }
 
 // Which of a thread's holds an unlock gives up.
-fn released_at(held: [Hold], name: Str, kind: Mode?) -> Size? {
-  held.find_last_where(hold => hold.lock.name == name and hold.lock.mode == (kind else :writing))
-    else held.find_last_where(hold => hold.lock.name == name)
+fn released_at(held: [Hold], subject: Subject, kind: Mode?) -> Size? {
+  held.find_last_where(
+    hold => hold.lock.subject == subject and hold.lock.mode == (kind else :writing)
+  ) else held.find_last_where(hold => hold.lock.subject == subject)
 }
 
 fn holds_after(events: [Event], index: Size, before: [Hold]) -> List<Hold> {
@@ -68,7 +69,7 @@ fn holds_after(events: [Event], index: Size, before: [Hold]) -> List<Hold> {
   var held = copy before
   match events[index].action.sync {
     some(:lock(lock)) => held.push(Hold { lock, since: index })
-    some(:unlock(name, kind)) => if released_at(held, name, kind) is some(at) {
+    some(:unlock(subject, kind)) => if released_at(held, subject, kind) is some(at) {
       _ = held.remove(at)
     }
     some(:attempt(_) | :signal(_) | :wait(_)) | none => {}
@@ -80,7 +81,7 @@ fn holds_after(events: [Event], index: Size, before: [Hold]) -> List<Hold> {
 pub fn Thread.new(take events: List<Event>) -> Thread {
   claim result.events == events
 
-  var holds: List<List<Hold>> = [[]], signals = Map<Text, List<Size>>()
+  var holds: List<List<Hold>> = [[]], signals = Map<Subject, List<Size>>()
   for index, event in events {
     holds.push(holds_after(events, index, holds[index]))
     if event.action.sync is some(:signal(signal)) { signals.get_or_insert(signal, []).push(index) }
@@ -105,8 +106,8 @@ pub spec fn releases(events: [Event], lock: Lock, index: Int) -> Bool {
 pub fn Thread.released(self, index: Size) -> Hold? {
   claim every lock: Lock { (result?.lock == lock) == releases(@events, lock, index) }
 
-  some(:unlock(name, kind)) = @events[index].action.sync else return none
-  @holds[index][try released_at(@holds[index], name, kind)]
+  some(:unlock(subject, kind)) = @events[index].action.sync else return none
+  @holds[index][try released_at(@holds[index], subject, kind)]
 }
 
 // A lock protects the accesses of the events that take it and release it, too.
@@ -132,11 +133,11 @@ pub fn Thread.locks_during(self, index: Size) -> List<Lock> {
 }
 
 // The events that send a signal, in order.
-pub fn Thread.senders(self, signal: Str) -> [Size] {
+pub fn Thread.senders(self, signal: Subject) -> [Size] {
   if @signals.get(signal) is some(indexes) { indexes } else { [] }
 }
 
-pub fn Thread.sent_before(self, signal: Str, index: Size) -> Size {
+pub fn Thread.sent_before(self, signal: Subject, index: Size) -> Size {
   @senders(signal).partition_point(sender => sender < index)
 }
 
@@ -201,13 +202,13 @@ pub spec fn has_just_arrows(scripts: [List<Event>], arrows: [Arrow]) -> Bool {
   }
 }
 
-fn count_needed_signals(edit events: List<Event>, sent: Set<Text>) {
+fn count_needed_signals(edit events: List<Event>, sent: Set<Subject>) {
   claim events.size == (old events).size
   claim every at, event in events {
     event.step == (old events)[at].step and event.after == (old events)[at].after
   }
 
-  var waits = Map<Text, Size>()
+  var waits = Map<Subject, Size>()
   for edit event in events {
     some(:wait(signal)) = event.action.sync else continue
     waits.get_or_insert(signal, 0) += 1
@@ -217,8 +218,8 @@ fn count_needed_signals(edit events: List<Event>, sent: Set<Text>) {
   }
 }
 
-fn sent_signals(scripts: [List<Event>]) -> Set<Text> {
-  var sent = Set<Text>()
+fn sent_signals(scripts: [List<Event>]) -> Set<Subject> {
+  var sent = Set<Subject>()
   for events in scripts {
     for event in events {
       if event.action.sync is some(:signal(signal)) { _ = sent.add(signal) }

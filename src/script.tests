@@ -4,7 +4,8 @@ fn threads(text: Str) -> List<Thread> { threads_of(story.parse(text)) }
 
 test "a thread holds a lock from taking it until it lets go" {
   holds = threads("A  B\nlock m\nlock n\nunlock m")[0].holds
-  expect holds.map(held => held.map(hold => hold.lock.name).join(" ")) == ["", "m", "m n", "n"]
+  (m, n) = (Subject.shared("m"), Subject.shared("n"))
+  expect holds.map(held => held.map(hold => copy hold.lock.subject)) == [[], [m], [m, n], [n]]
 }
 
 test "a local variable is its thread's own, but not what it points to" {
@@ -24,10 +25,10 @@ test "a lock is in the way until it's released, and a wait until it's signaled" 
   expect state.obstacle(1) is none
   state.advance(0)
   expect state.obstacle(1)
-    == :held(Lock { name: "m", mode: :writing }, EventId { thread: 0, index: 0 })
+    == :held(Lock { subject: :shared("m"), mode: :writing }, EventId { thread: 0, index: 0 })
   state.advance(0)
   expect state.obstacle(1) is none
-  expect state.obstacle(2) == :unsignaled("s", EventId { thread: 0, index: 2 })
+  expect state.obstacle(2) == :unsignaled(:shared("s"), EventId { thread: 0, index: 2 })
   state.advance(0)
   expect state.obstacle(2) is none
 }

@@ -1,11 +1,10 @@
 // Finds the subjects that copies lead to by several names. An action's subject is the lock or the
 // signal that it uses, so after `d = dev`, `lock d->m` and `lock dev->m` have the same one. The
 // replay needs to know the subjects, so this goes by the order on the page.
-import ./access { spelled }
 import ./copies { Turn }
 import ./objects { Objects }
 import ./story { Step }
-import ./vocabulary { Sync }
+import ./vocabulary { Subject, Sync }
 
 // An action on a lock or a signal, and where to find it.
 data Mention { turn: Size, step: Size, index: Size, thread: Size, sync: Sync }
@@ -41,25 +40,28 @@ fn Grouping.is_copied(self, mention: Size) -> Bool {
   @objects.history.is_subject_copied(@mentions[mention].turn)
 }
 
-fn Grouping.name(self, mention: Size) -> Str { @mentions[mention].sync.name() }
+// Names are compared as subjects, so that those in private memory differ from thread to thread.
+fn Grouping.name(self, mention: Size) -> read Subject { @mentions[mention].sync.subject() }
 
 // Joins a release to its hold, and any other mention to the last that's spelled the same, if they
 // have one origin. Returns those others.
 fn Grouping.join_by_name(edit self) -> List<Size> {
-  var latest = Map<(Text, Bool), Size>(), holds = Map<Size, List<Size>>(), others = List<Size>()
+  var latest = Map<(Subject, Bool), Size>(), holds = Map<Size, List<Size>>(), others = List<Size>()
   for at in 0..@mentions.size {
     mention = copy @mentions[at]
-    name = mention.sync.name()
+    name = mention.sync.subject()
     edit held = holds.get_or_insert(mention.thread, [])
     if mention.sync is :unlock(_, _) {
       if (held.find_last_where(hold => @are_same(hold, at))
-            else held.find_last_where(hold => @mentions[hold].sync.name() == name))
+            else held.find_last_where(hold => @mentions[hold].sync.subject() == name))
           is some(found) {
         @join(held.remove(found), at)
         continue
       }
     } else if mention.sync is not :signal(_) {
-      held.retain(hold => @mentions[hold].sync is :lock(_) or @mentions[hold].sync.name() != name)
+      held.retain(
+        hold => @mentions[hold].sync is :lock(_) or @mentions[hold].sync.subject() != name
+      )
       for hold in held {
         if @mentions[hold].sync is :lock(_) and not @are_same(hold, at) { @nested.push((hold, at)) }
       }
@@ -166,14 +168,14 @@ pub fn unify(edit steps: List<Step>) {
   var mixed = Set<Size>()
   for at, mention in mentions {
     group = grouping.group(at)
-    if mention.sync.name() != mentions[group].sync.name() { _ = mixed.add(group) }
+    if mention.sync.subject() != mentions[group].sync.subject() { _ = mixed.add(group) }
   }
 
   for at, mention in mentions {
     group = grouping.group(at)
     if not mixed.has(group) { continue }
     edit action = steps[mention.step].meaning.actions[mention.index]
-    action.spelling = spelled(mention.sync.name())
-    action.sync = mention.sync.renamed("{spelled(mentions[group].sync.name())}\tcopy {group}")
+    edit sync = action.sync else panic("a mention has a subject")
+    sync.subject() = :linked(group)
   }
 }

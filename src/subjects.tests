@@ -81,6 +81,16 @@ test "the report spells a lock as each thread did" {
     ]
 }
 
+test "a thread that has two names for a lock is quoted by the one that it used last" {
+  expect explained(["d = dev; rlock(d->m)", "x++", "rlock(dev->m)", "y++", "| x++; y++"])
+      .lines()
+      .filter(line => line.contains("holds"))
+    == [
+      "  Nothing orders them. A holds d->m for reading, and B holds no lock.",
+      "  Nothing orders them. A holds dev->m for reading, and B holds no lock.",
+    ]
+}
+
 test "a step that's held up under another name is linked to its obstacle" {
   expect explained(["lock dev->m", "| d = dev; lock d->m", "| x++"]) == """
     Impossible: [1] B can't go on yet.

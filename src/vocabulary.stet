@@ -4,44 +4,37 @@ import ./reference { Reference }
 
 pub type Mode = reading | writing
 
+// Which lock or signal an action uses. Each is read as shared, and the passes may find otherwise.
+pub type Subject =
+  | shared(name: Text)                 // every thread means the same one by this name
+  | private(name: Text, thread: Size)  // it's in that thread's private memory
+  | linked(group: Size)                // copies lead to it by several names
+
+// A story with just one lock needn't name it.
+const default_lock_name = "lock"
+pub const unnamed_lock = Subject.shared(default_lock_name)
+
 // A lock, as one thread takes or holds it.
-pub data Lock { name: Text, mode: Mode }
+pub data Lock { subject: Subject, mode: Mode }
 
 // Whether two threads can't hold these at once.
 pub fn Lock.excludes(self, other: Lock) -> Bool {
-  @name == other.name and (@mode is :writing or other.mode is :writing)
+  @subject == other.subject and (@mode is :writing or other.mode is :writing)
 }
 
 pub type Sync =
   | lock(Lock)
-  | attempt(Lock)        // a try that isn't known to have succeeded, and so takes nothing
-  | unlock(Text, Mode?)  // With no mode, it releases either kind.
-  | signal(Text)
-  | wait(Text)
+  | attempt(Lock)           // a try that isn't known to have succeeded, and so takes nothing
+  | unlock(Subject, Mode?)  // With no mode, it releases either kind.
+  | signal(Subject)
+  | wait(Subject)
 
-// The lock that's taken, tried or released.
-pub fn Sync.lock_name(self) -> Str? {
-  match self {
-    :lock(lock) | :attempt(lock) => lock.name
-    :unlock(name, _) => name
-    :signal(_) | :wait(_) => none
-  }
-}
+pub fn Sync.uses_lock(self) -> Bool { self is :lock(_) | :attempt(_) | :unlock(_, _) }
 
-pub fn Sync.name(self) -> Str {
-  match self {
-    :lock(lock) | :attempt(lock) => lock.name
-    :unlock(name, _) | :signal(name) | :wait(name) => name
-  }
-}
-
-pub fn Sync.renamed(self, name: Str) -> Sync {
-  match self {
-    :lock(lock) => :lock(Lock { ..lock, name })
-    :attempt(lock) => :attempt(Lock { ..lock, name })
-    :unlock(_, mode) => :unlock(name, mode)
-    :signal(_) => :signal(name)
-    :wait(_) => :wait(name)
+pub fn Sync.subject(self) -> edit Subject {
+  match edit self {
+    :lock(lock) | :attempt(lock) => lock.subject
+    :unlock(subject, _) | :signal(subject) | :wait(subject) => subject
   }
 }
 
@@ -66,7 +59,7 @@ pub data Action {
   accesses: List<Access> = [],
   assignments: List<Assignment> = [],
   sync: Sync? = none,
-  spelling: Text? = none,        // of its lock or signal, if a copy has given that another name
+  subject_name: Text = "",       // its lock or signal as it's written, which no pass changes
   continues_call: Bool = false,  // set if the action before it is part of the same call
   form: Form = :direct,
   outcome: Outcome? = none,  // for a try, once it's known
@@ -171,12 +164,15 @@ pub fn is_allocator(name: Str) -> Bool { name.ends_with("alloc") or name is "all
 
 // A lock or a signal that's part of an object can't be used without touching that object.
 fn synchronize(sync: Sync, named: Reference) -> Action {
-  Action { accesses: if named.is_behind_pointer() { named.access(:read) } else { [] }, sync }
+  accesses = if named.is_behind_pointer() { named.access(:read) } else { [] }
+  Action { accesses, sync, subject_name: named.name }
 }
 
-fn tried(name: Str, mode: Mode, outcome: Outcome?) -> Sync {
-  if outcome == :succeeds { :lock(Lock { name, mode }) } else { :attempt(Lock { name, mode }) }
+fn tried(lock: Lock, outcome: Outcome?) -> Sync {
+  if outcome == :succeeds { :lock(lock) } else { :attempt(lock) }
 }
+
+fn lock_of(named: Reference, mode: Mode) -> Lock { Lock { subject: :shared(named.name), mode } }
 
 pub fn Verb.applied_to(self, named: Reference) -> Action {
   match self {
@@ -186,26 +182,23 @@ pub fn Verb.applied_to(self, named: Reference) -> Action {
     :write => Action { accesses: named.access_both(:write) }
     :allocate => Action { accesses: named.access_both(:allocate) }
     :free => Action { accesses: named.access_target(:free) }
-    :lock(mode) => synchronize(:lock(Lock { name: named.name, mode }), named)
+    :lock(mode) => synchronize(:lock(lock_of(named, mode)), named)
     :try_lock(mode, outcome) => Action {
-      ..synchronize(tried(named.name, mode, outcome), named),
+      ..synchronize(tried(lock_of(named, mode), outcome), named),
       outcome,
     }
-    :unlock(mode) => synchronize(:unlock(named.name, mode), named)
-    :signal => synchronize(:signal(named.name), named)
-    :wait => synchronize(:wait(named.name), named)
+    :unlock(mode) => synchronize(:unlock(:shared(named.name), mode), named)
+    :signal => synchronize(:signal(:shared(named.name)), named)
+    :wait => synchronize(:wait(:shared(named.name)), named)
   }
 }
 
-// A story with just one lock needn't name it. But `release()` may be any function.
+// An action on the lock with no name. But `release()` may be any function.
 pub fn unnamed(word: Str) -> Action? {
   if verb(word) is not none and not word.lower_ascii().contains("lock") { return none }
-  match function(word) else verb(word) {
-    some(:lock(mode)) => Action { sync: :lock(Lock { name: "lock", mode }) }
-    some(:try_lock(mode, outcome)) => Action { sync: tried("lock", mode, outcome), outcome }
-    some(:unlock(mode)) => Action { sync: :unlock("lock", mode) }
-    else => none
-  }
+  found = try (function(word) else verb(word))
+  if found is not :lock(_) | :try_lock(_, _) | :unlock(_) { return none }
+  found.applied_to(reference.parse([default_lock_name], 0) else panic("a name is a reference"))
 }
 
 // A wait on a condition variable gives up its lock, and takes it back afterward.

@@ -4,7 +4,7 @@ import ./meaning
 import ./story { Step }
 import ./tokens { arguments, closing_bracket, token_at }
 import ./tries
-import ./vocabulary { Action, Form, Lock }
+import ./vocabulary { Action, Form, Lock, Subject, unnamed_lock }
 
 // Puts `cond_wait` in place of the word in each `wait(cv, m)` whose `m` is a lock.
 fn with_condition_waits(code: Str, is_lock: fn(Str) -> Bool) -> Text {
@@ -19,7 +19,9 @@ fn with_condition_waits(code: Str, is_lock: fn(Str) -> Bool) -> Text {
     close = closing_bracket(lexed.tokens, at + 1) else continue
     (start, open) = (lexed.starts[at], lexed.starts[at + 1])
     call = meaning.of("cond_wait{step[open..=lexed.starts[close]]}")
-    if call.actions.first()?.sync is some(:unlock(lock, _)) and is_lock(lock) {
+    if call.actions is [first, ..]
+        and first.sync is some(:unlock(_, _))
+        and is_lock(first.subject_name) {
       reworded = "{reworded[..start]}cond_wait{reworded[open..]}"
     }
   }
@@ -33,8 +35,8 @@ pub fn find_condition_waits(edit steps: List<Step>) {
   var linked = Families(steps), locks = Set<Size>()
   for step in steps {
     for action in step.meaning.actions {
-      if action.sync is some(:lock(lock) | :attempt(lock)) {
-        _ = locks.add(linked.family(lock.name))
+      if action.sync is some(:lock(_) | :attempt(_)) {
+        _ = locks.add(linked.family(action.subject_name))
       }
     }
   }
@@ -48,14 +50,14 @@ pub fn find_condition_waits(edit steps: List<Step>) {
 
 // A wait is for a lock if the story has one of that name, and no such signal.
 pub fn find_locks(edit steps: List<Step>) {
-  var locks = Set<Text>(), signals = Set<Text>()
+  var locks = Set<Subject>(), signals = Set<Subject>()
   for step in steps {
     for action in step.meaning.actions {
       match action.sync {
-        some(:lock(lock) | :attempt(lock)) => _ = locks.add(lock.name)
+        some(:lock(lock) | :attempt(lock)) => _ = locks.add(lock.subject)
         // A bare "wait for lock" may be all that takes the lock with no name.
-        some(:unlock("lock", _)) => _ = locks.add("lock")
-        some(:signal(name)) => _ = signals.add(name)
+        some(:unlock(subject, _)) if subject == unnamed_lock => _ = locks.add(subject)
+        some(:signal(subject)) => _ = signals.add(subject)
         else => {}
       }
     }
@@ -64,11 +66,11 @@ pub fn find_locks(edit steps: List<Step>) {
   for edit step in steps {
     for edit action in step.meaning.actions {
       if action.form is not :wait_for_name { continue }
-      some(:wait(name)) = action.sync else panic("it's written as a wait")
-      if signals.has(name) {
+      some(:wait(subject)) = action.sync else panic("it's written as a wait")
+      if signals.has(subject) {
         action.form = :direct  // It's an ordinary wait for a signal.
-      } else if locks.has(name) {
-        action.sync = :lock(Lock { name, mode: :writing })
+      } else if locks.has(subject) {
+        action.sync = :lock(Lock { subject, mode: :writing })
       }
     }
 
@@ -79,7 +81,7 @@ pub fn find_locks(edit steps: List<Step>) {
 }
 
 fn is_bare(action: Action) -> Bool {
-  action.form is :wait_for_name and action.sync == :wait("lock")
+  action.form is :wait_for_name and action.sync == :wait(unnamed_lock)
 }
 
 // An action, and where to find it.
@@ -98,7 +100,7 @@ pub fn find_remarks(edit steps: List<Step>) {
   }
 
   for _, entries in by_thread {
-    for run in entries.chunks_by(entry => entry.lock?.name) {
+    for run in entries.chunks_by(entry => entry.lock?.subject) {
       if run[0].lock is none { continue }
       plainest = run.map(entry => Int(entry.form)).min()
       taken = Set.of(run.filter(entry => Int(entry.form) == plainest).map(entry => entry.lock))

@@ -56,7 +56,7 @@ fn is_unnamed_lock(statement: [Text]) -> Bool {
 }
 
 fn is_bare_wait(statement: [Text]) -> Bool {
-  statement.last() == "lock" and phrases.parse(statement)?.sync == :wait("lock")
+  statement.last() == "lock" and phrases.parse(statement)?.sync == :wait(vocabulary.unnamed_lock)
 }
 
 fn last_statement(text: Str) -> List<Text> {
