@@ -1,10 +1,8 @@
 // Records where each pointer that a thread follows came from. None of it depends on other threads.
 import ./access { Access }
 import ./story { Step }
+import ./turns { ActionId, Turn, action_at }
 import ./vocabulary { Action, Assignment }
-
-// An action, and the position of its step.
-pub data Turn { step: Size, action: Action }
 
 // In `name = source`, the source is read by `fetch`.
 pub data Copy { step: Size, fetch: Size, name: Text, source: Text }
@@ -219,6 +217,11 @@ pub fn history_of(steps: [Step], turns: [Turn]) -> History {
   }
 
   recorder.history
+}
+
+// The history of a story's actions, if each is what `adjusted` makes of it.
+pub fn history_on_page(steps: [Step], ids: [ActionId], adjusted: fn(Action) -> Action) -> History {
+  history_of(steps, ids.map(id => Turn { step: id.step, action: adjusted(action_at(steps, id)) }))
 }
 
 pub fn History.is_subject_copied(self, turn: Size) -> Bool {

@@ -1,9 +1,10 @@
 // Tells when copies make two names lead to the same object.
 import ./access { Access }
-import ./copies { Change, Copy, Reach, History, Turn }
+import ./copies { Change, Copy, History, Reach }
 import ./order { Order }
 import ./script { EventId, Thread }
 import ./story { Story }
+import ./turns { Turn }
 import ./vocabulary { Action }
 
 pub type Objects {

@@ -2,12 +2,13 @@
 // signal or an atomic, as `done` is in `complete(done)` and `n` is in `atomic_inc(n)`. It may name
 // the thing itself or a pointer to it, and is taken for a pointer if the story frees its object.
 import ./access { Access, Place, target_of }
-import ./copies { Reach, Turn }
+import ./copies { History, Reach }
 import ./families { Families }
 import ./objects { Objects }
 import ./reference
 import ./story { Step }
 import ./tokens
+import ./turns { ActionId, action_at }
 import ./vocabulary { Action, Assignment }
 
 // An action that goes through each of its operands that's a pointer, to what that points to.
@@ -59,25 +60,23 @@ fn relatives(steps: [Step], freed: Set<Text>) -> Set<Text> {
 // to a freed object. Its turns are the story's actions, in the order on the page.
 type Freed { names: Set<Text>, relatives: Set<Text>, objects: Objects, frees: List<Reach> }
 
-fn Freed.new(steps: [Step]) -> Freed {
-  var names = Set<Text>(), turns = List<Turn>()
-  for step in steps {
-    for action in step.meaning.actions {
-      names.extend(action.accesses.filter(access => access.kind is :free).map(free => free.name))
+fn Freed.new(steps: [Step], ids: [ActionId]) -> Freed {
+  var names = Set<Text>()
+  for id in ids {
+    for access in action_at(steps, id).accesses {
+      if access.kind is :free { _ = names.add(access.name) }
     }
   }
 
   related = relatives(steps, names)
-  if not related.is_empty() {
-    for at, step in steps {
-      for action in step.meaning.actions {
-        traced = followed(action, name => names.has(name) or related.has(name))
-        turns.push(Turn { step: at, action: traced })
-      }
-    }
+  history = if related.is_empty() {
+    History {}
+  } else {
+    copies.history_on_page(steps, ids, action => {
+      followed(action, name => names.has(name) or related.has(name))
+    })
   }
 
-  history = copies.history_of(steps, turns)
   frees = history.reaches.flat_map(own => own.filter(reach => reach.access.kind is :free))
   Freed { names, relatives: related, objects: Objects(history, order: none), frees }
 }
@@ -91,18 +90,16 @@ fn Freed.has(self, turn: Size, name: Str) -> Bool {
 
 // Returns the operands that turned out to be pointers.
 pub fn resolve(edit steps: List<Step>) -> Set<Text> {
-  freed = Freed(steps)
-  var pointers = Set<Text>(), turn = 0
-  for edit step in steps {
-    for edit action in step.meaning.actions {
-      action = followed(action, name => {
-        is_freed = freed.has(turn, name)
-        if is_freed { _ = pointers.add(name) }
-        is_freed
-      })
-
-      turn += 1
-    }
+  ids = turns.in_page_order(steps)
+  freed = Freed(steps, ids)
+  var pointers = Set<Text>()
+  for turn, id in ids {
+    edit action = action_at(edit steps, id)
+    action = followed(action, name => {
+      is_freed = freed.has(turn, name)
+      if is_freed { _ = pointers.add(name) }
+      is_freed
+    })
   }
 
   pointers

@@ -1,13 +1,14 @@
 // Finds the subjects that copies lead to by several names. An action's subject is the lock or the
 // signal that it uses, so after `d = dev`, `lock d->m` and `lock dev->m` have the same one. The
 // replay needs to know the subjects, so this goes by the order on the page.
-import ./copies { Turn }
+import ./copies
 import ./objects { Objects }
 import ./story { Step }
+import ./turns { action_at }
 import ./vocabulary { Subject, Sync }
 
-// An action on a lock or a signal, and where to find it.
-data Mention { turn: Size, step: Size, index: Size, thread: Size, sync: Sync }
+// An action on a lock or a signal.
+data Mention { turn: Size, thread: Size, sync: Sync }
 
 // Each mention's group is known by the position of one of its members.
 type Grouping {
@@ -146,18 +147,14 @@ fn Grouping.join_by_spelling(edit self, mentions: [Size], alike: [Size]) {
 
 pub fn unify(edit steps: List<Step>) {
   if not copies.has_any(steps) { return }
-  var turns = List<Turn>(), mentions = List<Mention>()
-  for at, step in steps {
-    for index, action in step.meaning.actions {
-      if action.sync is some(sync) {
-        mentions.push(Mention { turn: turns.size, step: at, index, thread: step.thread, sync })
-      }
-
-      turns.push(Turn { step: at, action })
-    }
+  ids = turns.in_page_order(steps)
+  var mentions = List<Mention>()
+  for turn, id in ids {
+    sync = action_at(steps, id).sync else continue
+    mentions.push(Mention { turn, thread: steps[id.step].thread, sync })
   }
 
-  history = copies.history_of(steps, turns)
+  history = copies.history_on_page(steps, ids, action => action)
   if not mentions.any(mention => history.is_subject_copied(mention.turn)) { return }
   leaders = List.filled_by(mentions.size, at => Size(at))
   var grouping = Grouping { objects: Objects(history, order: none), mentions, leaders }
@@ -174,7 +171,7 @@ pub fn unify(edit steps: List<Step>) {
   for at, mention in mentions {
     group = grouping.group(at)
     if not mixed.has(group) { continue }
-    edit action = steps[mention.step].meaning.actions[mention.index]
+    edit action = action_at(edit steps, ids[mention.turn])
     edit sync = action.sync else panic("a mention has a subject")
     sync.subject() = :linked(group)
   }

@@ -4,6 +4,7 @@ import ./meaning
 import ./story { Step }
 import ./tokens { arguments, closing_bracket, token_at }
 import ./tries
+import ./turns { ActionId, action_at }
 import ./vocabulary { Action, Form, Lock, Subject, unnamed_lock }
 
 // Puts `cond_wait` in place of the word in each `wait(cv, m)` whose `m` is a lock.
@@ -84,19 +85,17 @@ fn is_bare(action: Action) -> Bool {
   action.form is :wait_for_name and action.sync == :wait(unnamed_lock)
 }
 
-// An action, and where to find it.
-data Entry { step: Size, index: Size, lock: Lock?, form: Form }
+// An action, and the lock that it takes, if any.
+data Entry { id: ActionId, lock: Lock?, form: Form }
 
 // Of a thread's actions in a row that take one lock, only those in the plainest form count. But
 // a wait that asks for the lock in another mode is no remark on them.
 pub fn find_remarks(edit steps: List<Step>) {
   var by_thread = Map<Size, List<Entry>>()
-  for at, step in steps {
-    for index, action in step.meaning.actions {
-      lock: Lock? = if action.sync is some(:lock(taken)) { taken } else { none }
-      entry = Entry { step: at, index, lock, form: action.form }
-      by_thread.get_or_insert(step.thread, []).push(entry)
-    }
+  for id in turns.in_page_order(steps) {
+    action = action_at(steps, id)
+    lock: Lock? = if action.sync is some(:lock(taken)) { taken } else { none }
+    by_thread.get_or_insert(steps[id.step].thread, []).push(Entry { id, lock, form: action.form })
   }
 
   for _, entries in by_thread {
@@ -106,7 +105,7 @@ pub fn find_remarks(edit steps: List<Step>) {
       taken = Set.of(run.filter(entry => Int(entry.form) == plainest).map(entry => entry.lock))
       for entry in run.filter(entry => Int(entry.form) != plainest) {
         if entry.form is :wait_in_mode and not taken.has(entry.lock) { continue }
-        steps[entry.step].meaning.actions[entry.index] = Action { form: :remark }
+        action_at(edit steps, entry.id) = Action { form: :remark }
       }
     }
   }
