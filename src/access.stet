@@ -29,6 +29,9 @@ pub data Access {
 // The pointer that an access goes through last.
 pub fn Access.pointer(self) -> Str? { @place.block.name.strip_prefix("*") }
 
+// Whether an access is to what its name points to, as `kfree(p)` is, and not to the named place.
+pub fn Access.is_to_target(self) -> Bool { @pointer() == @name }
+
 // Two places are the same object if one of them contains the other.
 pub spec fn is_same_object(a: Place, b: Place) -> Bool {
   a.block == b.block

@@ -68,11 +68,11 @@ expect labels("*a.b->c[p->n].d->e") == ["a.b", "->c", "[p->n].d", "->e", "*"]
 fn is_assignment(accesses: [Access], at: Size) -> Bool {
   access = accesses[at]
   access.kind is :write
-    and access.pointer() != access.name
+    and not access.is_to_target()
     and not (accesses.get(at + 1) is some(next)
       and next.kind is :write
       and next.name == access.name
-      and next.pointer() == access.name)
+      and next.is_to_target())
 }
 
 type Recorder {
@@ -181,7 +181,7 @@ fn Recorder.run(edit self, action: Action) {
 
     pointer = access.pointer() else continue
 
-    if access.kind is :allocate and pointer == access.name {
+    if access.kind is :allocate and access.is_to_target() {
       @change(pointer, is_allocation: true)
 
       // `p = kmalloc(n)` has a write still to come, which is part of the same change.

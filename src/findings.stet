@@ -314,9 +314,7 @@ fn Checker.stale_uses(self, objects: Objects, stuck: [Blocked]) -> List<Finding>
   claim every finding in result { finding is :use_after_free(_, _) }
 
   lines = @earliest_lines(stuck)
-  threads = @orders.events.map(id => id.thread)
-  local_writes = @orders.events.map(id => copy @event(id).local_writes)
-  uses = lifetimes.stale_uses(@footprints, threads, local_writes, objects, (earlier, later) => {
+  uses = lifetimes.stale_uses(@threads, @orders.events, objects, (earlier, later) => {
     @orders.drawn.leads(earlier, later) or @event(@orders.events[earlier]).last_line < lines[later]
   })
 
@@ -331,7 +329,7 @@ fn footprint(threads: [Thread], id: EventId) -> Footprint {
 
   thread = threads[id.thread]
   Footprint {
-    accesses: thread.events[id.index].action.accesses,
+    accesses: thread.events[id.index].action.accesses.filter(access => not thread.is_local(access)),
     locks: thread.locks_during(id.index),
   }
 }

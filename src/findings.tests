@@ -21,6 +21,12 @@ test "a lost update" {
     == ["race 1 4", "race 2 3", "race 3 4"]
 }
 
+test "a local variable is its thread's own, but not what it points to" {
+  threads = script.threads_of(story.parse("A  B\nlocal p\np->x = 1"))
+  touched = footprint(threads, EventId { thread: 0, index: 0 })
+  expect touched.accesses.map(access => access.name) == ["p->x"]
+}
+
 test "a lock protects what's done while both hold it" {
   expect reported(["lock m", "x++", "unlock m", "| lock m", "| x++", "| unlock m"]) == []
   expect reported(["lock m", "x++", "unlock m", "| lock n", "| x++", "| unlock n"]) == ["race 2 5"]

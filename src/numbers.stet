@@ -13,7 +13,7 @@ fn shown_pointers(step: Step) -> List<Text> {
     if action.sync is some(sync) and sync is not :wait(_) { names.push(action.subject_name) }
     for access in action.accesses {
       pointer = access.pointer() else continue
-      if pointer != access.name or access.kind is :allocate | :free { names.push(pointer) }
+      if not access.is_to_target() or access.kind is :allocate | :free { names.push(pointer) }
     }
   }
 

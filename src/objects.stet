@@ -5,7 +5,6 @@ import ./order { Order }
 import ./script { EventId, Thread }
 import ./story { Story }
 import ./turns { Turn }
-import ./vocabulary { Action }
 
 pub type Objects {
   pub readonly history: History,  // It's empty if no copy can matter.
@@ -78,19 +77,13 @@ fn Objects.are_parted(self, a: Size, b: Size, counts: fn(Change) -> Bool) -> Boo
   })
 }
 
-// A script leaves out the accesses to locals, so this goes back to the steps for its actions.
+// The history of the events, in the order that they run.
 pub fn history_of(story: Story, threads: [Thread], events: [EventId]) -> History {
   if not copies.has_any(story.steps) { return History {} }
-  var unused = story.steps.map(
-    step => step.meaning.actions.filter(action => action.form is not :remark).reversed()
-  )
-  var turns = List<Turn>()
-  for id in events {
-    step = threads[id.thread].events[id.index].step
-
-    // An event that's only there for an arrow has no action in its step.
-    turns.push(Turn { step, action: unused[step].pop() else Action {} })
-  }
+  turns = events.map(id => {
+    event = threads[id.thread].events[id.index]
+    Turn { step: event.step, action: event.action }
+  })
 
   history = copies.history_of(story.steps, turns)
 

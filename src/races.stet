@@ -4,7 +4,7 @@ import ./objects { Objects }
 import ./order { Order, is_chained }
 import ./vocabulary { Lock }
 
-// What an event touches, and the locks that its thread holds meanwhile.
+// What an event touches, apart from locals, and the locks that its thread holds meanwhile.
 pub data Footprint { accesses: List<Access>, locks: List<Lock> = [] }
 
 // Two events, by their positions in an Order.

@@ -31,8 +31,13 @@ pub spec fn sync_of(threads: [Thread], id: EventId) -> Sync? {
   if is_event(threads, id) { threads[id.thread].events[id.index].action.sync } else { none }
 }
 
-pub spec fn accesses_of(threads: [Thread], id: EventId) -> [Access] {
-  if is_event(threads, id) { threads[id.thread].events[id.index].action.accesses } else { [] }
+// What an event touches, apart from the variables that its thread declares.
+pub spec fn accesses_of(threads: [Thread], id: EventId) -> List<Access> {
+  if not is_event(threads, id) { return [] }
+  thread = threads[id.thread]
+  thread.events[id.index].action.accesses.filter(
+    access => not thread.locals.has(access.place.block.name)
+  )
 }
 
 pub spec fn step_of(threads: [Thread], id: EventId) -> Int {

@@ -1,4 +1,5 @@
 // What each thread does, as a list of events. Nothing here depends on how the threads interleave.
+import ./access { Access }
 import ./story { Arrow, Step, Story }
 import ./vocabulary { Action, Lock, Mode, Subject }
 
@@ -11,9 +12,8 @@ pub data Event {
   first_line: Size,
   last_line: Size,
   action: Action,
-  local_writes: List<Text> = [],  // the locals that it assigns to, which its action leaves out
-  after: List<EventId> = [],      // the tails of the arrows that point to it
-  signals_needed: Size = 0,       // A thread's second wait for a subject needs a second signal.
+  after: List<EventId> = [],  // the tails of the arrows that point to it
+  signals_needed: Size = 0,   // A thread's second wait for a subject needs a second signal.
 }
 
 // A lock, and the index of the event that took it.
@@ -50,6 +50,7 @@ spec fn lists_holds(events: [Event], end: Int, held: [Hold]) -> Bool {
 pub type Thread {
   pub readonly events: List<Event>,
   pub readonly holds: List<List<Hold>>,  // before each event, and after the last
+  pub readonly locals: Set<Text>,        // the variables that it declares, anywhere in its column
   signals: Map<Subject, List<Size>>,     // the events that send each signal
 }
   claim @holds.size == @events.size + 1
@@ -78,7 +79,7 @@ fn holds_after(events: [Event], index: Size, before: [Hold]) -> List<Hold> {
   held
 }
 
-pub fn Thread.new(take events: List<Event>) -> Thread {
+pub fn Thread.new(take events: List<Event>, take locals: Set<Text>) -> Thread {
   claim result.events == events
 
   var holds: List<List<Hold>> = [[]], signals = Map<Subject, List<Size>>()
@@ -87,8 +88,10 @@ pub fn Thread.new(take events: List<Event>) -> Thread {
     if event.action.sync is some(:signal(signal)) { signals.get_or_insert(signal, []).push(index) }
   }
 
-  Thread { events, holds, signals }
+  Thread { events, holds, locals, signals }
 }
+
+pub fn Thread.is_local(self, access: Access) -> Bool { @locals.has(access.place.block.name) }
 
 pub fn Event.can_block(self) -> Bool {
   @action.sync is some(:lock(_) | :wait(_)) and not @action.is_try()
@@ -238,35 +241,20 @@ spec fn are_doors(scripts: [List<Event>], doors: Map<Size, Doors>) -> Bool {
   }
 }
 
-fn events_of(at: Size, step: Step, actions: [Action], locals: Set<(Size, Text)>) -> List<Event> {
+fn events_of(at: Size, step: Step, actions: [Action]) -> List<Event> {
   claim result.size == actions.size
   claim every event in result { event.step == at and event.after.is_empty() }
 
-  actions.map(action => {
-    accesses =
-      action.accesses.filter(access => not locals.has((step.thread, access.place.block.name)))
-    local_writes = action.accesses
-      .filter(
-        access => access.kind is :write and locals.has((step.thread, access.place.block.name))
-      )
-      .map(access => copy access.name)
-    Event {
-      step: at,
-      first_line: step.first_line,
-      last_line: step.last_line,
-      action: Action { ..action, accesses },
-      local_writes,
-    }
+  actions.map(action => Event {
+    step: at,
+    first_line: step.first_line,
+    last_line: step.last_line,
+    action,
   })
 }
 
 fn unlinked_scripts(story: Story) -> (Scripts, Map<Size, Doors>) {
   claim has_just_arrows(result.0, []) and are_doors(result.0, result.1)
-
-  var locals = Set<(Size, Text)>()
-  for step in story.steps {
-    locals.extend(step.meaning.locals.map(name => (step.thread, name)))
-  }
 
   tails = Set.of(story.arrows.map(arrow => arrow.tail))
   heads = Set.of(story.arrows.map(arrow => arrow.head))
@@ -278,7 +266,7 @@ fn unlinked_scripts(story: Story) -> (Scripts, Map<Size, Doors>) {
     actions = actions_of(step, tails.has(at), heads.has(at))
     if actions.is_empty() { continue }
     first = scripts[step.thread].size
-    scripts[step.thread].append(events_of(at, step, actions, locals))
+    scripts[step.thread].append(events_of(at, step, actions))
     doors[at] = Doors {
       entry: EventId { thread: step.thread, index: first + head_offset(actions) },
       exit: EventId { thread: step.thread, index: first + tail_offset(actions) },
@@ -324,5 +312,7 @@ pub fn threads_of(story: Story) -> List<Thread> {
   prove has_same_steps(scripts, linked)
 
   prove has_just_arrows(scripts, story.arrows)
-  scripts.map(events => Thread(events))
+  var locals = scripts.map(_ => Set<Text>())
+  for step in story.steps { locals[step.thread].extend(step.meaning.locals) }
+  List.filled_by(scripts.size, thread => Thread(scripts[thread], locals[thread]))
 }

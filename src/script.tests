@@ -8,11 +8,6 @@ test "a thread holds a lock from taking it until it lets go" {
   expect holds.map(held => held.map(hold => copy hold.lock.subject)) == [[], [m], [m, n], [n]]
 }
 
-test "a local variable is its thread's own, but not what it points to" {
-  event = threads("A  B\nlocal p\np->x = 1")[0].events[0]
-  expect event.action.accesses.map(access => access.name) == ["p->x"]
-}
-
 test "a remark is an event only at the end of an arrow" {
   both = threads("A          B\nread x\nsleeps\nposts ---> wakes")
   expect both.map(thread => thread.events.size) == [2, 1]
