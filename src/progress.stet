@@ -89,9 +89,10 @@ pub fn Progress.holds_in_way(self, waiter: Size) -> List<Obstacle> {
 fn Progress.missing_signal(self, waiter: Size, signal: Subject, needed: Size) -> Obstacle? {
   var sent = 0, to_come = List<EventId>()
   for number, thread in @threads {
-    count = thread.sent_before(signal, @cursors[number])
+    senders = thread.senders(signal)
+    count = senders.partition_point(sender => sender < @cursors[number])
     sent += count
-    if number != waiter and thread.senders(signal).get(count) is some(index) {
+    if number != waiter and senders.get(count) is some(index) {
       to_come.push(EventId { thread: number, index })
     }
   }

@@ -75,11 +75,13 @@ fn races_with(footprints: [Footprint], objects: Objects, order: Order, second: S
     if is_race(footprints, objects, order, first, second) { result.has(Pair { first, second }) }
   }
 
+  theirs = footprints[second]
+  if theirs.accesses.is_empty() { return [] }
   var races = List<Pair>()
   for first in 0..second {
     if order.leads(first, second) { continue }
-    (mine, theirs) = (footprints[first], footprints[second])
-    if mine.accesses.is_empty() or theirs.accesses.is_empty() or mine.locks_out(theirs) { continue }
+    mine = footprints[first]
+    if mine.accesses.is_empty() or mine.locks_out(theirs) { continue }
     if mine.conflicts_with(theirs, objects.aliases(first, second)) {
       races.push(Pair { first, second })
     }
