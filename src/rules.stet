@@ -33,6 +33,8 @@ pub spec fn sync_of(threads: [Thread], id: EventId) -> Sync? {
 
 // What an event touches, apart from the variables that its thread declares.
 pub spec fn accesses_of(threads: [Thread], id: EventId) -> List<Access> {
+  opaque  // The proofs about races are quicker if they don't look inside.
+
   if not is_event(threads, id) { return [] }
   thread = threads[id.thread]
   thread.events[id.index].action.accesses.filter(
