@@ -38,6 +38,15 @@ test "a safe story exits with 0, from a file or from standard input" with scenar
   })
 }
 
+const readme: Str = embed "../README.md"
+const example: Str = embed "../examples/teardown.txt"
+
+test "the example in README.md runs as shown" with scenarios {
+  [_, input, _, stdout, ..] = readme.split_text("```\n") else panic("it shows a story and a report")
+  expect input == example
+  expect_report(input, stdout, exit_code: 1)
+}
+
 test "what can't be checked exits with 2" with scenarios {
   with_tool(() => {
     expect run_command("x")
