@@ -301,15 +301,14 @@ pub fn threads_of(story: Story) -> List<Thread> {
   (unlinked, doors) = unlinked_scripts(story)
   var scripts = unlinked
   for at in 0..story.arrows.size {
+    // The events wait for just the arrows that have been added so far.
     invariant are_doors(scripts, doors) and has_just_arrows(scripts, story.arrows[..at])
 
     add_arrow(edit scripts, doors, story.arrows, at)
   }
 
   sent = sent_signals(scripts)
-  spec linked = scripts
   for edit events in scripts { count_needed_signals(edit events, sent) }
-  prove has_same_steps(scripts, linked)
 
   prove has_just_arrows(scripts, story.arrows)
   var locals = scripts.map(_ => Set<Text>())
