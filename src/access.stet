@@ -43,7 +43,7 @@ pub fn Place.has_fields_of(self, other: Place) -> Bool {
   @fields.starts_with(other.fields) or other.fields.starts_with(@fields)
 }
 
-pub fn Place.overlaps(self, other: Place) -> Bool {
+pub inline fn Place.overlaps(self, other: Place) -> Bool {
   claim result == is_same_object(self, other)
 
   @block == other.block and @has_fields_of(other)
@@ -55,7 +55,7 @@ pub spec fn is_conflict(a: Access, b: Access, aliases: [(Access, Access)]) -> Bo
     and not (a.kind is :read and b.kind is :read)
 }
 
-pub fn Access.conflicts_with(self, other: Access, aliases: [(Access, Access)]) -> Bool {
+pub inline fn Access.conflicts_with(self, other: Access, aliases: [(Access, Access)]) -> Bool {
   claim result == is_conflict(self, other, aliases)
 
   (@kind is not :read or other.kind is not :read)

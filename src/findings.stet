@@ -328,10 +328,11 @@ fn footprint(threads: [Thread], id: EventId) -> Footprint {
   claim is_footprint_of(threads, id, result)
 
   thread = threads[id.thread]
-  Footprint {
-    accesses: thread.events[id.index].action.accesses.filter(access => not thread.is_local(access)),
-    locks: thread.locks_during(id.index),
-  }
+
+  // The race search goes through these lists many times, and was slower on those from `filter`.
+  var accesses = copy thread.events[id.index].action.accesses
+  accesses.retain(access => not thread.is_local(access))
+  Footprint { accesses, locks: thread.locks_during(id.index) }
 }
 
 // A step with several actions may lead to the same finding more than once.

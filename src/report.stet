@@ -213,5 +213,12 @@ pub fn text(story: Story, verdict: Verdict) -> Text {
     ),
     report.summary(),
   ]
-  sections.filter(lines => not lines.is_empty()).map(lines => lines.join("\n") + "\n").join("\n")
+
+  var printed = ""
+  for lines in sections {
+    if not lines.is_empty() and not printed.is_empty() { printed.push('\n') }
+    for line in lines { printed.add("{line}\n") }
+  }
+
+  printed
 }
